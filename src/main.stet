@@ -1,4 +1,4 @@
-// which-lane --listen HOST:PORT --lanes FILE --data FOLDER
+// HANDHELDS=name:token,… which-lane --listen HOST:PORT --lanes FILE --data FOLDER
 //
 // A UDP server that assigns cars to nose-to-tail parking lanes by their owners' return times.
 import cli
@@ -8,6 +8,7 @@ import serving
 import settings
 import system
 import tasks
+import server/config
 import server/rules
 import server/saved_state
 import ./state { database, Layout }
@@ -19,12 +20,12 @@ data Options is cli.Cli {
   data: cli.File,       // the folder that records where the cars are
 }
 
-fn serve(address: net.Address) -> u8 {
+fn serve(address: net.Address, tokens: config.Tokens) -> u8 {
   _serving = serving.begin()
   socket = net.listen_udp(address.host, address.port)
   Console.line("listening on {address}")
   was_told_to_stop =
-    tasks.cancel_when(() => talk.serve(socket), () => { _ = Signal.wait_for_term() })
+    tasks.cancel_when(() => talk.serve(socket, tokens), () => { _ = Signal.wait_for_term() })
   if was_told_to_stop { 0 } else { io.report(1, "the socket failed") }
 }
 
@@ -33,9 +34,10 @@ fn serve(address: net.Address) -> u8 {
 fn main() -> u8 {
   system.private_file_modes()  // The data says who is away from home, and until when.
   options = cli.read<Options>("which-lane")
+  tokens = config.tokens_from_env("HANDHELDS")
   layout = settings.json_file<Layout>(options.lanes.path())
   with saved_state.Store = database.open_in(options.data.path()) {
     database.change(rules.no_caller(), (state, _) => state.set_layout(layout))
-    database.upkeep().run(() => serve(options.listen))
+    database.upkeep().run(() => serve(options.listen, tokens))
   }
 }

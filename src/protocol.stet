@@ -5,8 +5,8 @@ pub const max_request_size = 512
 
 pub type RequestNumber = Int where it >= 1
 
-// Every request is a number and then a body, which can be refused by that number if it's wrong.
-pub data Envelope { number: RequestNumber, words: List<Str> }
+// Every request begins with the handheld's token, and a number that its reply repeats.
+pub data Envelope { token: Str, number: RequestNumber, words: List<Str> }
 
 pub type Request = lane(LaneName)
 
@@ -16,8 +16,9 @@ pub type BadRequest = bad_command | bad_lane
 // Returns none for a datagram that isn't meant for this server.
 pub fn open_envelope(datagram: [u8]) -> Envelope? {
   words = (try datagram.utf8()).words().list()
-  [digits, ..] = words[..] else return none
-  Envelope { number: try RequestNumber.of(try digits.parse_digits(10)), words: copy words[1..] }
+  [token, digits, ..] = words[..] else return none
+  number = try RequestNumber.of(try digits.parse_digits(10))
+  Envelope { token, number, words: copy words[2..] }
 }
 
 pub fn parse(words: [Str]) -> Request {

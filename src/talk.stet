@@ -1,18 +1,20 @@
 // Receives datagrams, and sends one reply to each request.
 import net
 import tasks
+import server/auth
+import server/config
 import ./protocol
 import ./state { database }
 
 data Datagram { sender: net.Peer, bytes: List<u8> }
 
 // Returns true if it was canceled, and false if the socket failed.
-pub fn serve(socket: net.Socket) -> Bool {
+pub fn serve(socket: net.Socket, tokens: config.Tokens) -> Bool {
   tasks.workers<Datagram>(
     limits: tasks.request_limits,
     () => receive(socket),
     datagram => {
-      reply = respond(datagram.bytes) else return
+      reply = respond(datagram.bytes, tokens) else return
 
       // If this is lost, the handheld asks again.
       _ = Udp.reply(socket, datagram.sender, reply)
@@ -30,8 +32,14 @@ fn receive(socket: net.Socket) -> tasks.Next<Datagram> {
   }
 }
 
-fn respond(datagram: [u8]) -> Text? {
+fn respond(datagram: [u8], tokens: config.Tokens) -> Text? {
   envelope = try protocol.open_envelope(datagram)
+  if auth.verify_token_text(envelope.token, tokens) is none {
+    // A sender's address can be forged, so a stranger never gets more bytes than they sent.
+    denial = "{envelope.number} ERR denied\n"
+    return if denial.size <= datagram.size { denial } else { none }
+  }
+
   "{envelope.number} {answer(envelope)}\n"
 }
 
