@@ -1,11 +1,40 @@
-// One lane, which opens at only one end.
+// One lane, which opens at only one end, and the cars in it.
+import server/store
 
+pub type Plate = Text where is_label(it)
 pub type LaneName = Text where is_label(it)
-pub type LaneLength = Int where 100 <= it <= 10_000  // in centimeters
 
-// Labels have one spelling, so that two of them never stand for the same thing.
+// Lengths are in centimeters. A lane holds at most 100 cars, so any reply fits in one datagram.
+pub type Length = Int where 100 <= it <= 10_000
+
+// Labels have no lower case, so that "ab1" and "AB1" can't be taken for two cars.
 fn is_label(text: Str) -> Bool {
   1 <= text.size <= 16 and text.bytes.all(c => c is 'A'..='Z' | '0'..='9' | '-')
 }
 
-pub data Lane { length: LaneLength }
+pub data Car { plate: Plate, length: Length, leaves: Moment }
+
+// The cars are listed from the closed end, so each is in front of all those before it.
+pub type Lane { pub readonly length: Length, pub readonly cars: List<Car> = [] }
+  // No lane holds more than its length.
+  claim @cars.sum(car => car.length) <= @length
+
+pub Lane is store.Row
+
+pub fn Lane.new(length: Length) -> Lane { Lane { length } }
+
+pub fn Lane.room(self) -> Int { @length - @cars.sum(car => car.length) }
+
+// Returns when the first car leaves, or none if the lane is empty.
+pub fn Lane.next_departure(self) -> Moment? { @cars.min_by(car => car.leaves)?.leaves }
+
+// Returns whether parking this car here would put it in front of an earlier departure.
+pub fn Lane.is_trapped_by(self, car: Car) -> Bool {
+  @cars.any(parked => parked.leaves < car.leaves)
+}
+
+pub fn Lane.push(edit self, take car: Car) {
+  require car.length <= @room()
+
+  @cars.push(car)
+}

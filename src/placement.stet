@@ -1,0 +1,65 @@
+// Chooses the lane for a car, whether it has just arrived or is being moved.
+import ./lane { Car, Lane, LaneName }
+
+// How well a lane suits a car. Lower is better, and earlier fields count first.
+data Rank is Ordered {
+  traps: Bool,
+
+  // An empty lane suits any car, so it's saved for one that fits nowhere else.
+  is_empty: Bool,
+
+  // The time between this car's departure and the lane's next one. If the car traps nobody, a small
+  // gap saves the lanes that leave late for the cars that need them. If it does trap someone, a
+  // small gap puts off its move until its own departure is near, so that it seldom moves again.
+  gap: Duration,
+
+  // The tightest fit saves long spaces for long cars.
+  room: Int,
+}
+
+fn rank(lane: Lane, car: Car) -> Rank {
+  next = lane.next_departure() else car.leaves
+  Rank {
+    traps: lane.is_trapped_by(car),
+    is_empty: lane.cars.is_empty(),
+    gap: max(next, car.leaves) - min(next, car.leaves),
+    room: lane.room(),
+  }
+}
+
+pub spec fn fits(car: Car, lane: Lane) -> Bool {
+  lane.cars.sum(parked => parked.length) + car.length <= lane.length
+}
+
+pub spec fn traps_nobody(car: Car, lane: Lane) -> Bool {
+  every parked in lane.cars { car.leaves <= parked.leaves }
+}
+
+// Returns none if no lane has room. Of equally good lanes, it takes the first.
+pub fn choose_lane(lanes: Map<LaneName, Lane>, car: Car) -> LaneName? {
+  claim (result is none) == every _, lane in lanes { not fits(car, lane) }
+  claim if result is some(name) { lanes.has(name) and fits(car, lanes[name]) }
+  claim if result is some(name) and not traps_nobody(car, lanes[name]) {
+    every _, lane in lanes { not (fits(car, lane) and traps_nobody(car, lane)) }
+  }
+
+  var best: (LaneName, Rank)? = none
+  for name, lane in lanes {
+    invariant if best is some((chosen, its_rank)) {
+      lanes.has(chosen) and its_rank.traps == not traps_nobody(car, lanes[chosen])
+    }
+
+    invariant every seen, other in lanes {
+      if not _rest.has(seen) and fits(car, other) and traps_nobody(car, other) {
+        best is some((_, its_rank)) and not its_rank.traps
+      }
+    }
+
+    if car.length > lane.room() { continue }
+    candidate = rank(lane, car)
+    if best is some((_, best_rank)) and best_rank <= candidate { continue }
+    best = (name, candidate)
+  }
+
+  best.map(((name, _)) => name)
+}

@@ -1,0 +1,30 @@
+import ./samples { car, lanes_of }
+
+fn lane_for(day: Int, picture: Str) -> Text {
+  choose_lane(lanes_of(picture), car("NEW", day)) else "none"
+}
+
+test "a car goes where it traps nobody, even if that takes an empty lane" {
+  expect lane_for(5, "4__ 9__") == "B"
+  expect lane_for(5, "4__ ___") == "B"
+}
+
+test "an earlier departure counts however deep it's parked" { expect lane_for(5, "16_ 9__") == "B" }
+
+test "cars that leave together don't trap each other" { expect lane_for(5, "6__ 5__") == "B" }
+
+test "late lanes, empty lanes and long spaces are saved for cars that need them" {
+  expect lane_for(5, "9__ 6__ 7__") == "B"
+  expect lane_for(5, "___ 9__") == "B"
+  expect lane_for(5, "___ __ __") == "B"
+}
+
+test "a car that has to trap someone puts off its move for as long as it can" {
+  expect lane_for(5, "1__ 4__ 2__ 999") == "B"
+}
+
+test "a car needs its whole length" {
+  expect choose_lane(lanes_of("9_"), car("NEW", 1, length: 500)) == "A"
+  expect choose_lane(lanes_of("9_ _"), car("NEW", 1, length: 501)) is none
+  expect lane_for(5, "") == "none"
+}
