@@ -38,3 +38,10 @@ pub fn Lane.push(edit self, take car: Car) {
 
   @cars.push(car)
 }
+
+// Returns false if the cars wouldn't fit.
+pub fn Lane.resize(edit self, length: Length) -> Bool {
+  if @length - @room() > length { return false }
+  @length = length
+  true
+}

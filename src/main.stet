@@ -11,7 +11,7 @@ import tasks
 import server/config
 import server/rules
 import server/saved_state
-import ./state { database, Layout }
+import ./state { database, LaneInUse, Layout }
 import ./talk
 
 data Options is cli.Cli {
@@ -37,7 +37,13 @@ fn main() -> u8 {
   tokens = config.tokens_from_env("HANDHELDS")
   layout = settings.json_file<Layout>(options.lanes.path())
   with saved_state.Store = database.open_in(options.data.path()) {
-    database.change(rules.no_caller(), (state, _) => state.set_layout(layout))
+    database.change(
+      rules.no_caller(),
+      (state, _) => state.set_layout(layout),
+    ) catch LaneInUse(lane) {
+      fail config.invalid("--lanes", "has no room for the cars that are in lane {lane.name}")
+    }
+
     database.upkeep().run(() => serve(options.listen, tokens))
   }
 }

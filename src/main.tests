@@ -1,5 +1,7 @@
 // These tests run the real main on a simulated network, disk and clock.
-import server/scenarios { checkpoint, send_sigterm, udp_connect_to, write_bytes }
+import server/scenarios {
+  checkpoint, run_command, send_sigterm, udp_connect_to, write_bytes, write_file,
+}
 
 with scenarios
 
@@ -56,6 +58,14 @@ test "a datagram that isn't a request gets no reply" {
 
     expect send("ann", "1 LANE A{" ".repeat(512)}") == ""
     expect send("ann", "1 LANE A") == "1 OK 1000"
+  })
+}
+
+test "the server doesn't start with a layout that makes no sense" {
+  with_server(`{"A": 1000}`, () => {
+    send_sigterm()
+    write_file("lanes.json", each(`{}`, `{"A": 0}`, `{"a b": 500}`, `{"A": 500, "A": 600}`))
+    expect run_command("--listen=127.0.0.1:8090 --lanes=lanes.json --data=data").exit_code == 2
   })
 }
 

@@ -19,7 +19,25 @@ pub State is saved_state.Stored {
   fn rules(_before: State, _after: State, edit _tx: saved_state.Tx) {}
 }
 
-pub fn State.set_layout(edit self, layout: Layout) {
-  @lanes.clear()
-  for name, length in layout { @lanes.put(name, Lane(length)) }
+// The layout has no room for the cars in this lane.
+pub data LaneInUse { name: LaneName }
+
+// Adds, resizes and removes lanes, and leaves every car where it is.
+pub fn State.set_layout(edit self, layout: Layout) fails LaneInUse {
+  for (name, lane) in @lanes.all().to_list() {
+    if layout.has(name) { continue }
+    if not lane.cars.is_empty() { fail LaneInUse { name } }
+    @lanes.remove(name)
+  }
+
+  for name, length in layout {
+    var lane = @lanes.get(name) else Lane(length)
+    if not lane.resize(length) { fail LaneInUse { name } }
+    @save_lane(name, lane)
+  }
+}
+
+// A lane that hasn't changed isn't written to disk again.
+fn State.save_lane(edit self, name: LaneName, lane: Lane) {
+  if @lanes.read(name, saved => saved == lane) != true { @lanes.put(name, lane) }
 }
