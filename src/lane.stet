@@ -25,6 +25,8 @@ pub fn Lane.new(length: Length) -> Lane { Lane { length } }
 
 pub fn Lane.room(self) -> Int { @length - @cars.sum(car => car.length) }
 
+pub fn Lane.position_of(self, plate: Plate) -> Int? { @cars.find_where(car => car.plate == plate) }
+
 // Returns when the first car leaves, or none if the lane is empty.
 pub fn Lane.next_departure(self) -> Moment? { @cars.min_by(car => car.leaves)?.leaves }
 

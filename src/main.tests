@@ -1,6 +1,6 @@
 // These tests run the real main on a simulated network, disk and clock.
 import server/scenarios {
-  checkpoint, run_command, send_sigterm, udp_connect_to, write_bytes, write_file,
+  checkpoint, power_loss, run_command, send_sigterm, start, udp_connect_to, write_bytes, write_file,
 }
 
 with scenarios
@@ -34,10 +34,42 @@ fn send(handheld: Str, request: Str) -> Text {
 
 test "a lane has the length that the layout gives it" {
   with_server(`{"A": 1000}`, () => {
-    expect send("ann", "1 LANE a\n") == "1 OK 1000"
+    expect send("ann", "1 LANE a\n") == "1 OK 1000 0"
     expect send("ann", "2 LANE B") == "2 ERR no_such_lane"
     expect send("ann", "3 LANE ?") == "3 ERR bad_lane"
     expect send("ann", "4 WASH A") == "4 ERR bad_command"
+  })
+}
+
+test "cars are parked by return time, and are still there after a power cut" {
+  with_server(`{"A": 1000, "B": 1000}`, () => {
+    expect send("ann", "1 PARK red-1 450 2027-03-05T10:00:00Z") == "1 OK A"
+    expect send("ann", "2 PARK LATE 450 2027-03-05T10:00:01Z") == "2 OK B"
+    expect send("ann", "3 PARK EARLY 500 2027-03-05T11:00:00+02:00") == "3 OK A"
+
+    power_loss()
+    start([])
+    expect send("bo", "1 WHERE Red-1") == "1 OK A 1\nRED-1 450 2027-03-05T10:00:00Z"
+    expect send("bo", "2 LANE A")
+      == "2 OK 50 2\nRED-1 450 2027-03-05T10:00:00Z\nEARLY 500 2027-03-05T09:00:00Z"
+    expect send("bo", "3 PARK RED-1 450 2027-03-05T10:00:00Z") == "3 ERR already_parked"
+    expect send("bo", "4 PARK VAN 551 2027-03-05T10:00:00Z") == "4 ERR no_room"
+    expect send("bo", "5 WHERE VAN") == "5 ERR no_such_car"
+  })
+}
+
+test "each part of a car is checked, and any real date will do" {
+  with_server(`{"A": 1000}`, () => {
+    expect send("ann", "1 PARK RED 450") == "1 ERR bad_command"
+    expect send("ann", "2 PARK RÖD 450 2027-03-05T10:00:00Z") == "2 ERR bad_plate"
+    expect send("ann", "3 PARK RED 99 2027-03-05T10:00:00Z") == "3 ERR bad_length"
+    expect send("ann", "4 PARK RED 4.5 2027-03-05T10:00:00Z") == "4 ERR bad_length"
+    expect send("ann", "5 PARK RED 450 2027-02-30T10:00:00Z") == "5 ERR bad_time"
+    expect send("ann", "6 PARK RED 450 2027-03-05T10:00:00") == "6 ERR bad_time"
+    expect send("ann", "7 PARK FAR 100 9999-12-31T23:59:59Z") == "7 OK A"
+    expect send("ann", "8 PARK PAST 100 0000-01-01T00:00:00Z") == "8 OK A"
+    expect send("ann", "9 LANE A")
+      == "9 OK 800 2\nFAR 100 9999-12-31T23:59:59Z\nPAST 100 0000-01-01T00:00:00Z"
   })
 }
 
@@ -57,7 +89,7 @@ test "a datagram that isn't a request gets no reply" {
     }
 
     expect send("ann", "1 LANE A{" ".repeat(512)}") == ""
-    expect send("ann", "1 LANE A") == "1 OK 1000"
+    expect send("ann", "1 LANE A") == "1 OK 1000 0"
   })
 }
 
@@ -66,6 +98,20 @@ test "the server doesn't start with a layout that makes no sense" {
     send_sigterm()
     write_file("lanes.json", each(`{}`, `{"A": 0}`, `{"a b": 500}`, `{"A": 500, "A": 600}`))
     expect run_command("--listen=127.0.0.1:8090 --lanes=lanes.json --data=data").exit_code == 2
+  })
+}
+
+test "the server doesn't start with a layout that would lose a car" {
+  with_server(`{"A": 1000}`, () => {
+    expect send("ann", "1 PARK RED 450 2027-03-05T10:00:00Z") == "1 OK A"
+    send_sigterm()
+    write_file("lanes.json", each(`{"B": 1000}`, `{"A": 449}`))
+    refused = run_command("--listen=127.0.0.1:8090 --lanes=lanes.json --data=data")
+    expect refused.exit_code == 2 and refused.stderr.contains("has no room for the cars")
+
+    write_file("lanes.json", `{"A": 450}`)
+    start([])
+    expect send("ann", "2 LANE A") == "2 OK 0 1\nRED 450 2027-03-05T10:00:00Z"
   })
 }
 

@@ -1,5 +1,6 @@
 // Parses a datagram into a request. README.md describes the protocol.
-import ./lane { LaneName }
+import time
+import ./lane { Car, LaneName, Length, Plate }
 
 pub const max_request_size = 512
 
@@ -8,10 +9,13 @@ pub type RequestNumber = Int where it >= 1
 // Every request begins with the handheld's token, and a number that its reply repeats.
 pub data Envelope { token: Str, number: RequestNumber, words: List<Str> }
 
-pub type Request = lane(LaneName)
+// A command changes the lot, and a query only reads.
+pub type Request = command(Command) | query(Query)
+pub type Command = park(Car)
+pub type Query = locate(Plate) | lane(LaneName)
 
 // What's wrong with a request's body. The handheld gets "ERR" and the case's name.
-pub type BadRequest = bad_command | bad_lane
+pub type BadRequest = bad_command | bad_lane | bad_plate | bad_length | bad_time
 
 // Returns none for a datagram that isn't meant for this server.
 pub fn open_envelope(datagram: [u8]) -> Envelope? {
@@ -21,9 +25,30 @@ pub fn open_envelope(datagram: [u8]) -> Envelope? {
   Envelope { token, number, words: copy words[2..] }
 }
 
-pub fn parse(words: [Str]) -> Request {
+pub fn parse(words: [Str]) -> Request fails BadRequest {
   match words {
-    ["LANE", name] => :lane(LaneName.of(name.upper_ascii()) else fail BadRequest.bad_lane)
-    else => fail BadRequest.bad_command
+    ["PARK", plate, length, leaves] => {
+      car = Car {
+        plate: parse_plate(plate),
+        length: parse_length(length),
+        leaves: parse_time(leaves),
+      }
+
+      :command(:park(car))
+    }
+    ["WHERE", plate] => :query(:locate(parse_plate(plate)))
+    ["LANE", name] => :query(:lane(LaneName.of(name.upper_ascii()) else fail :bad_lane))
+    else => fail :bad_command
   }
 }
+
+fn parse_plate(word: Str) -> Plate fails BadRequest {
+  Plate.of(word.upper_ascii()) else fail :bad_plate
+}
+
+fn parse_length(word: Str) -> Length fails BadRequest {
+  centimeters = word.parse_digits(10) else fail :bad_length
+  Length.of(centimeters) else fail :bad_length
+}
+
+fn parse_time(word: Str) -> Moment fails BadRequest { time.parse(word) else fail :bad_time }

@@ -1,7 +1,8 @@
 // The saved data, and the rules that every change to it has to follow.
 import server/saved_state
 import server/store
-import ./lane { Lane, Length, LaneName }
+import ./lane { Lane, Length, LaneName, Plate }
+import ./lot { Lot }
 
 const max_lanes = 10_000
 
@@ -9,7 +10,19 @@ const max_lanes = 10_000
 pub type Layout = Map<LaneName, Length>
   where 1 <= it.size <= max_lanes, "must have 1 to 10000 lanes"
 
-pub type State { pub readonly lanes: store.Table<LaneName, Lane> = store.Table() }
+data LaneIndexes { plate: store.Index<Plate> }
+
+LaneIndexes is store.Indexes<LaneName, Lane> {
+  // The store refuses any change that would leave a plate in two lanes.
+  fn add_keys(edit self, _name: LaneName, lane: Lane) {
+    for car in lane.cars { @plate.add_unique(car.plate) }
+  }
+}
+
+// A car is recorded only in its lane, so there's no second record to disagree with that one.
+pub type State {
+  pub readonly lanes: store.Table<LaneName, Lane, store.InMemory, LaneIndexes> = store.Table(),
+}
 
 pub State is store.Tables
 
@@ -17,6 +30,17 @@ pub const database = saved_state.Database<State>.new()
 
 pub State is saved_state.Stored {
   fn rules(_before: State, _after: State, edit _tx: saved_state.Tx) {}
+}
+
+pub fn State.lane_with(self, plate: Plate) -> (LaneName, Lane)? {
+  @lanes.find(it => it.plate, plate)
+}
+
+// Returns a copy of the lot, with its lanes in the order of their names.
+pub fn State.lot(self) -> Lot { Lot { lanes: @lanes.all().to_map() } }
+
+pub fn State.save_lot(edit self, lot: Lot) {
+  for name, lane in lot.lanes { @save_lane(name, lane) }
 }
 
 // The layout has no room for the cars in this lane.

@@ -3,7 +3,9 @@ import net
 import tasks
 import server/auth
 import server/config
+import server/rules
 import ./protocol
+import ./requests
 import ./state { database }
 
 data Datagram { sender: net.Peer, bytes: List<u8> }
@@ -46,9 +48,18 @@ fn respond(datagram: [u8], tokens: config.Tokens) -> Text? {
 fn answer(envelope: protocol.Envelope) -> Text {
   request = protocol.parse(envelope.words) catch problem { return "ERR {problem.name}" }
   match request {
-    :lane(name) => {
-      lane = database.state().lanes.get(name) else return "ERR no_such_lane"
-      "OK {lane.length}"
-    }
+    :query(query) => requests.run_query(database.state(), query)
+    :command(command) => save(command)
+  }
+}
+
+// Returns the reply only once the command's moves are on disk.
+fn save(command: protocol.Command) -> Text {
+  database.change(
+    rules.no_caller(),
+    (state, _) => requests.run_command(edit state, command),
+  ) catch e {
+    Log.line("can't save a command: {e}")
+    "ERR retry"
   }
 }
