@@ -1,6 +1,8 @@
 // These tests run the real main on a simulated network, disk and clock.
+import tasks
 import server/scenarios {
-  checkpoint, power_loss, run_command, send_sigterm, start, udp_connect_to, write_bytes, write_file,
+  checkpoint, power_loss, run_command, send_sigterm, set_disk_fault, start, udp_connect_to,
+  write_bytes, write_file,
 }
 
 with scenarios
@@ -120,5 +122,70 @@ test "a shutdown is prompt and clean" {
     since = checkpoint()
     send_sigterm()
     expect since.exit_codes() == [0] and checkpoint().at - since.at < 1000
+  })
+}
+
+// ## Retransmissions
+
+// The words that park a 5 m car until this day of March.
+fn park(plate: Str, day: Int) -> Text { "PARK {plate} 500 {march(day)}" }
+
+fn march(day: Int) -> Text { "2027-03-{day.zero_pad(2)}T00:00:00Z" }
+
+test "a retransmission gets the first reply, even from a new address and after a restart" {
+  with_server(`{"A": 1000}`, () => {
+    for _ in 0..2 { expect send("ann", "7 {park("RED", 5)}") == "7 OK A" }
+
+    power_loss()
+    start([])
+    expect send_datagram("roaming", "{token_of("ann")} 7 {park("RED", 5)}") == "7 OK A"
+  })
+}
+
+test "a number that a handheld has used or passed runs nothing" {
+  with_server(`{"A": 1000}`, () => {
+    expect send("ann", "7 {park("RED", 5)}") == "7 OK A"
+    expect send("ann", "7 {park("BLUE", 5)}") == "7 ERR number_reused"
+    expect send("ann", "6 {park("BLUE", 5)}") == "6 ERR stale"
+    expect send("bo", "6 {park("BLUE", 5)}") == "6 OK A"
+  })
+}
+
+test "a handheld that has lost its memory can ask for its last command" {
+  with_server(`{"A": 1000}`, () => {
+    expect send("ann", "7 {park("RED", 5)}") == "7 OK A"
+    expect send("ann", "1 LAST") == "1 OK 7\n{park("RED", 5)}\nOK A"
+    expect send("bo", "1 LAST") == "1 OK 0"
+  })
+}
+
+test "of three cars that arrive at once, only one gets the last space" {
+  with_server(`{"A": 500}`, () => {
+    replies = simulate(only: [], () => {
+      tasks.map(["ann", "bo", "cy"], handheld => send(handheld, "1 {park(handheld, 5)}"))
+    })
+
+    expect replies.sorted() == ["1 ERR no_room", "1 ERR no_room", "1 OK A"]
+  })
+}
+
+test "a command that can't be saved is asked for again" {
+  with_server(`{"A": 1000}`, () => {
+    set_disk_fault(:full)
+    expect send("ann", "1 {park("RED", 5)}") == "1 ERR retry"
+    expect send("bo", "1 WHERE RED") == "1 ERR no_such_car"
+
+    set_disk_fault(:ok)
+    expect send("ann", "1 {park("RED", 5)}") == "1 OK A"
+  })
+}
+
+test "a retransmission isn't answered while the first copy is still on its way to disk" {
+  with_server(`{"A": 1000}`, () => {
+    set_disk_fault(:slow(3s))
+    udp_connect_to("ann", 8090)
+    datagram = "{token_of("ann")} 1 {park("RED", 5)}"
+    for _ in 0..2 { expect write_bytes("ann", datagram, 1s).bytes().is_empty() }
+    for _ in 0..2 { expect send_datagram("ann", []) == "1 OK A" }
   })
 }

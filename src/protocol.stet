@@ -12,7 +12,7 @@ pub data Envelope { token: Str, number: RequestNumber, words: List<Str> }
 // A command changes the lot, and a query only reads.
 pub type Request = command(Command) | query(Query)
 pub type Command = park(Car)
-pub type Query = locate(Plate) | lane(LaneName)
+pub type Query = locate(Plate) | lane(LaneName) | last
 
 // What's wrong with a request's body. The handheld gets "ERR" and the case's name.
 pub type BadRequest = bad_command | bad_lane | bad_plate | bad_length | bad_time
@@ -38,6 +38,7 @@ pub fn parse(words: [Str]) -> Request fails BadRequest {
     }
     ["WHERE", plate] => :query(:locate(parse_plate(plate)))
     ["LANE", name] => :query(:lane(LaneName.of(name.upper_ascii()) else fail :bad_lane))
+    ["LAST"] => :query(:last)
     else => fail :bad_command
   }
 }

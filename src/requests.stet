@@ -2,10 +2,27 @@
 import time
 import ./lane { Car }
 import ./lot { Lot, Refusal }
-import ./protocol { Command, Query }
-import ./state { State }
+import ./protocol { Command, Query, RequestNumber }
+import ./state { Receipt, State }
 
-pub fn run_command(edit state: State, command: Command) -> Text {
+// A command as a handheld sent it. A retransmission is the same in every field.
+pub data Submission { handheld: Text, number: RequestNumber, wording: Text, command: Command }
+
+// Runs a command unless its handheld has already reached its number. A refusal gets a receipt too,
+// or a late copy of a PARK that found no room could park a car that has been sent away.
+pub fn run_once(edit state: State, submission: Submission) -> Text {
+  Submission { handheld, number, wording, command } = submission
+  if state.receipts.get(handheld) is some(last) and number <= last.number {
+    if number < last.number { return "ERR stale" }
+    return if wording == last.wording { last.reply } else { "ERR number_reused" }
+  }
+
+  reply = run_command(edit state, command)
+  state.receipts.put(handheld, Receipt { number, wording, reply })
+  reply
+}
+
+fn run_command(edit state: State, command: Command) -> Text {
   var lot = state.lot()
   reply = apply(edit lot, command) catch refusal { return "ERR {refusal.name}" }
   state.save_lot(lot)
@@ -18,7 +35,7 @@ fn apply(edit lot: Lot, command: Command) -> Text fails Refusal {
   }
 }
 
-pub fn run_query(state: State, query: Query) -> Text {
+pub fn run_query(state: State, handheld: Str, query: Query) -> Text {
   match query {
     :locate(plate) => {
       (name, lane) = state.lane_with(plate) else return "ERR no_such_car"
@@ -28,6 +45,10 @@ pub fn run_query(state: State, query: Query) -> Text {
     :lane(name) => {
       lane = state.lanes.get(name) else return "ERR no_such_lane"
       "OK {lane.room()} {lane.cars.size}{lane.cars.map(car_line).join("")}"
+    }
+    :last => {
+      last = state.receipts.get(handheld) else return "OK 0"
+      "OK {last.number}\n{last.wording}\n{last.reply}"
     }
   }
 }

@@ -3,6 +3,7 @@ import server/saved_state
 import server/store
 import ./lane { Lane, Length, LaneName, Plate }
 import ./lot { Lot }
+import ./protocol { RequestNumber }
 
 const max_lanes = 10_000
 
@@ -19,9 +20,15 @@ LaneIndexes is store.Indexes<LaneName, Lane> {
   }
 }
 
-// A car is recorded only in its lane, so there's no second record to disagree with that one.
+// A handheld's latest command, as it was worded, and the reply that it got.
+pub data Receipt { number: RequestNumber, wording: Text, reply: Text }
+
 pub type State {
+  // A car is recorded only in its lane, so there's no second record to disagree with that one.
   pub readonly lanes: store.Table<LaneName, Lane, store.InMemory, LaneIndexes> = store.Table(),
+
+  // One for each handheld's name. They never expire, since a retransmission may be any age.
+  pub receipts: store.Table<Text, Receipt> = store.Table(),
 }
 
 pub State is store.Tables
@@ -29,7 +36,13 @@ pub State is store.Tables
 pub const database = saved_state.Database<State>.new()
 
 pub State is saved_state.Stored {
-  fn rules(_before: State, _after: State, edit _tx: saved_state.Tx) {}
+  fn rules(before: State, after: State, edit tx: saved_state.Tx) {
+    numbers_rise = after.receipts.all_changes(before.receipts, (_, earlier, later) => {
+      later is some(receipt) and receipt.number > (earlier?.number else 0)
+    })
+
+    tx.guard_rule("a receipt is only replaced by one with a higher number", numbers_rise)
+  }
 }
 
 pub fn State.lane_with(self, plate: Plate) -> (LaneName, Lane)? {

@@ -20,3 +20,18 @@ test "a layout can't take the ground from under a car" {
   expect state.set_layout(Map.of_pairs([("A", 1500)])) fails LaneInUse { name: "B" }
   expect state.set_layout(Map.of_pairs([("A", 999), ("B", 500)])) fails LaneInUse { name: "A" }
 }
+
+test "a receipt can't be removed, or go back to an earlier number" {
+  var before = State {}
+  before.receipts.put("ann", Receipt { number: 5, wording: "first", reply: "OK" })
+
+  var after = copy before, tx = saved_state.fake_tx("", Moment.epoch())
+  number = each(0, 4, 5, 6)
+  after.receipts.remove("ann")
+  if number > 0 {
+    after.receipts.put("ann", Receipt { number, wording: "second", reply: "OK" })
+  }
+
+  saved_state.run_rules(before, after, edit tx)
+  expect (tx.broken_rule is none) == (number == 6)
+}

@@ -36,29 +36,32 @@ fn receive(socket: net.Socket) -> tasks.Next<Datagram> {
 
 fn respond(datagram: [u8], tokens: config.Tokens) -> Text? {
   envelope = try protocol.open_envelope(datagram)
-  if auth.verify_token_text(envelope.token, tokens) is none {
+  handheld = auth.verify_token_text(envelope.token, tokens) else {
     // A sender's address can be forged, so a stranger never gets more bytes than they sent.
     denial = "{envelope.number} ERR denied\n"
     return if denial.size <= datagram.size { denial } else { none }
   }
 
-  "{envelope.number} {answer(envelope)}\n"
+  "{envelope.number} {answer(handheld.id, envelope)}\n"
 }
 
-fn answer(envelope: protocol.Envelope) -> Text {
+fn answer(handheld: Str, envelope: protocol.Envelope) -> Text {
   request = protocol.parse(envelope.words) catch problem { return "ERR {problem.name}" }
   match request {
-    :query(query) => requests.run_query(database.state(), query)
-    :command(command) => save(command)
+    :query(query) => requests.run_query(database.state(), handheld, query)
+    :command(command) => {
+      wording = envelope.words.join(" ")
+      submit(requests.Submission { handheld, number: envelope.number, wording, command })
+    }
   }
 }
 
-// Returns the reply only once the command's moves are on disk.
-fn save(command: protocol.Command) -> Text {
-  database.change(
-    rules.no_caller(),
-    (state, _) => requests.run_command(edit state, command),
-  ) catch e {
+// A command's moves and its receipt are one change, and the reply waits until that's on disk.
+fn submit(submission: requests.Submission) -> Text {
+  database.change(rules.no_caller(), (state, _) => {
+    requests.run_once(edit state, submission)
+  }) catch e {
+    // It may have been saved all the same, which a retransmission will find out.
     Log.line("can't save a command: {e}")
     "ERR retry"
   }
