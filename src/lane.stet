@@ -41,6 +41,13 @@ pub fn Lane.push(edit self, take car: Car) {
   @cars.push(car)
 }
 
+// Takes out the car at this position and all those in front of it.
+pub fn Lane.pull_from(edit self, position: Int) -> List<Car> {
+  require 0 <= position <= @cars.size
+
+  @cars.split_off(position)
+}
+
 // Returns false if the cars wouldn't fit.
 pub fn Lane.resize(edit self, length: Length) -> Bool {
   if @length - @room() > length { return false }

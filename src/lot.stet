@@ -5,12 +5,37 @@ import ./placement { choose_lane }
 pub data Lot { lanes: Map<LaneName, Lane> }
 
 // Why nothing was done. The handheld gets "ERR" and the case's name.
-pub type Refusal = already_parked | no_room
+pub type Refusal = already_parked | no_room | no_such_car
+
+// A job for an attendant: back these cars out of the lane `from`, and then park them in this order.
+pub data Job { from: LaneName, moves: List<Move> }
+pub data Move { plate: Plate, to: LaneName }
 
 // Returns the lane that the car should be driven into.
 pub fn Lot.park(edit self, car: Car) -> LaneName fails Refusal {
   if @locate(car.plate) is not none { fail :already_parked }
   @place(car) else fail :no_room
+}
+
+// The car leaves once those in front of it are out, and before they're parked again.
+pub fn Lot.fetch(edit self, plate: Plate) -> Job fails Refusal {
+  (from, position) = @locate(plate) else fail :no_such_car
+  in_front = @lanes[from].pull_from(position + 1)
+  _ = @lanes[from].pull_from(position)
+  @repark(from, in_front)
+}
+
+// Parks cars that have just come out of a lane. That lane is open to them again, so there's always
+// room. Those that leave last go first, so that none of them traps another.
+fn Lot.repark(edit self, from: LaneName, take cars: List<Car>) -> Job {
+  cars.sort_by(car => -car.leaves.micros())
+  var moves = List<Move>()
+  for car in cars {
+    to = @place(car) else panic("the lane that it came from has room")
+    moves.push(Move { plate: car.plate, to })
+  }
+
+  Job { from, moves }
 }
 
 // Returns a car's lane, and how many cars are behind it there.

@@ -7,6 +7,8 @@ fn Lot.plates(self) -> Text {
   @lanes.map((_, lane) => lane.cars.map(parked => "{parked.plate}").join(" ")).join(" | ")
 }
 
+fn Job.summary(self) -> Text { @moves.map(move => "{move.plate} to {move.to}").join(", ") }
+
 test "an arriving car goes at the open end of its lane" {
   var lot = lot_of("4__ 9__")
   expect lot.park(car("NEW", 5)) == "B"
@@ -17,5 +19,24 @@ test "a car that's refused changes nothing" {
   var lot = lot_of("4_ 9_")
   expect lot.park(car("B1", 1)) fails :already_parked
   expect lot.park(car("NEW", 1, length: 501)) fails :no_room
+  expect lot.fetch("NEW") fails :no_such_car
   expect lot == lot_of("4_ 9_")
+}
+
+test "a car at the open end leaves with no moves" {
+  var lot = lot_of("___ 95_")
+  expect lot.fetch("B2") == Job { from: "B", moves: [] }
+  expect lot.plates() == " | B1"
+}
+
+test "cars in the way go where they trap nobody, which may be back where they were" {
+  var lot = lot_of("5148 9___")
+  expect lot.fetch("A2").summary() == "A4 to B, A3 to A"
+  expect lot.plates() == "A1 A3 | B1 A4"
+}
+
+test "in a full lot, cars in the way go back in the order that they'll leave" {
+  var lot = lot_of("1375 99")
+  expect lot.fetch("A1").summary() == "A3 to A, A4 to A, A2 to A"
+  expect lot.plates() == "A3 A4 A2 | B1 B2"
 }

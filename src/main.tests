@@ -1,8 +1,8 @@
 // These tests run the real main on a simulated network, disk and clock.
 import tasks
 import server/scenarios {
-  checkpoint, power_loss, run_command, send_sigterm, set_disk_fault, start, udp_connect_to,
-  write_bytes, write_file,
+  checkpoint, move_clock, power_loss, run_command, send_sigterm, set_disk_fault, start,
+  udp_connect_to, write_bytes, write_file,
 }
 
 with scenarios
@@ -10,7 +10,8 @@ with scenarios
 fn token_of(handheld: Str) -> Text { "{handheld}-0123456789abcdef" }
 
 fn with_server(layout: Str, scenario: fn()) {
-  tokens = ["ann", "bo", "cy"].map(handheld => "{handheld}:{token_of(handheld)}").join(",")
+  tokens =
+    ["ann", "bo", "cy", "auditor"].map(handheld => "{handheld}:{token_of(handheld)}").join(",")
   scenarios.run(
     main,
     settings: [
@@ -33,6 +34,11 @@ fn send_datagram(socket: Str, datagram: [u8]) -> Text {
 fn send(handheld: Str, request: Str) -> Text {
   send_datagram(handheld, "{token_of(handheld)} {request}")
 }
+
+// The words that park a 5 m car until this day of March.
+fn park(plate: Str, day: Int) -> Text { "PARK {plate} 500 {march(day)}" }
+
+fn march(day: Int) -> Text { "2027-03-{day.zero_pad(2)}T00:00:00Z" }
 
 test "a lane has the length that the layout gives it" {
   with_server(`{"A": 1000}`, () => {
@@ -57,6 +63,19 @@ test "cars are parked by return time, and are still there after a power cut" {
     expect send("bo", "3 PARK RED-1 450 2027-03-05T10:00:00Z") == "3 ERR already_parked"
     expect send("bo", "4 PARK VAN 551 2027-03-05T10:00:00Z") == "4 ERR no_room"
     expect send("bo", "5 WHERE VAN") == "5 ERR no_such_car"
+  })
+}
+
+test "a fetch lists the cars to move and where each goes" {
+  with_server(`{"A": 1500, "B": 500}`, () => {
+    expect send("ann", "1 {park("GONE", 1)}") == "1 OK B"
+    expect send("ann", "2 {park("RED", 2)}") == "2 OK A"
+    expect send("ann", "3 {park("BLUE", 3)}") == "3 OK A"
+    expect send("ann", "4 {park("GREEN", 4)}") == "4 OK A"
+    expect send("ann", "5 FETCH gone") == "5 OK B 0"
+    expect send("ann", "6 FETCH RED") == "6 OK A 2\nGREEN B\nBLUE A"
+    expect send("ann", "7 FETCH RED") == "7 ERR no_such_car"
+    expect send("ann", "8 WHERE GREEN") == "8 OK B 0\nGREEN 500 {march(4)}"
   })
 }
 
@@ -127,11 +146,6 @@ test "a shutdown is prompt and clean" {
 
 // ## Retransmissions
 
-// The words that park a 5 m car until this day of March.
-fn park(plate: Str, day: Int) -> Text { "PARK {plate} 500 {march(day)}" }
-
-fn march(day: Int) -> Text { "2027-03-{day.zero_pad(2)}T00:00:00Z" }
-
 test "a retransmission gets the first reply, even from a new address and after a restart" {
   with_server(`{"A": 1000}`, () => {
     for _ in 0..2 { expect send("ann", "7 {park("RED", 5)}") == "7 OK A" }
@@ -148,6 +162,29 @@ test "a number that a handheld has used or passed runs nothing" {
     expect send("ann", "7 {park("BLUE", 5)}") == "7 ERR number_reused"
     expect send("ann", "6 {park("BLUE", 5)}") == "6 ERR stale"
     expect send("bo", "6 {park("BLUE", 5)}") == "6 OK A"
+  })
+}
+
+test "a late copy of a FETCH doesn't take out a car that has come back" {
+  with_server(`{"A": 1000}`, () => {
+    expect send("ann", "1 {park("RED", 5)}") == "1 OK A"
+    expect send("bo", "1 FETCH RED") == "1 OK A 0"
+    expect send("ann", "2 {park("RED", 9)}") == "2 OK A"
+    expect send("bo", "1 FETCH RED") == "1 OK A 0"
+    expect send("cy", "1 LANE A") == "1 OK 500 1\nRED 500 {march(9)}"
+  })
+}
+
+test "a late copy of a PARK doesn't add a car that has left or was sent away" {
+  with_server(`{"A": 500}`, () => {
+    expect send("ann", "1 {park("RED", 5)}") == "1 OK A"
+    expect send("bo", "1 {park("BLUE", 5)}") == "1 ERR no_room"
+    expect send("cy", "1 FETCH RED") == "1 OK A 0"
+
+    move_clock(24h * 400)
+    expect send("ann", "1 {park("RED", 5)}") == "1 OK A"
+    expect send("bo", "1 {park("BLUE", 5)}") == "1 ERR no_room"
+    expect send("cy", "2 LANE A") == "2 OK 500 0"
   })
 }
 
@@ -187,5 +224,53 @@ test "a retransmission isn't answered while the first copy is still on its way t
     datagram = "{token_of("ann")} 1 {park("RED", 5)}"
     for _ in 0..2 { expect write_bytes("ann", datagram, 1s).bytes().is_empty() }
     for _ in 0..2 { expect send_datagram("ann", []) == "1 OK A" }
+  })
+}
+
+// Leaves RED behind BLUE in lane A, and lane B empty.
+fn with_trapped_car(scenario: fn()) {
+  with_server(`{"A": 1000, "B": 500}`, () => {
+    for index, command in [park("GONE", 1), park("RED", 2), park("BLUE", 3), "FETCH GONE"] {
+      expect send("cy", "{index + 1} {command}").starts_with("{index + 1} OK")
+    }
+
+    scenario()
+  })
+}
+
+fn expect_fetched_once() {
+  expect send("auditor", "1 LANE A") == "1 OK 1000 0"
+  expect send("auditor", "2 LANE B") == "2 OK 0 1\nBLUE 500 {march(3)}"
+}
+
+test "copies of a FETCH that arrive at once all get the same job" {
+  with_trapped_car(() => {
+    replies = simulate(only: [], () => {
+      tasks.map_index(3, i => send_datagram("route-{i}", "{token_of("ann")} 1 FETCH RED"))
+    })
+
+    expect replies.all(reply => reply == "1 OK A 1\nBLUE B")
+    expect_fetched_once()
+  })
+}
+
+test "when two attendants ask for one car at once, only one is sent for it" {
+  with_trapped_car(() => {
+    replies = simulate(only: [], () => tasks.map(["ann", "bo"], name => send(name, "1 FETCH RED")))
+    expect replies.sorted() == ["1 ERR no_such_car", "1 OK A 1\nBLUE B"]
+    expect_fetched_once()
+  })
+}
+
+test "whatever fails, an answered FETCH is kept, and its retransmission moves nothing twice" {
+  with_trapped_car(() => {
+    first = simulate(() => send("ann", "1 FETCH RED"))
+    expect first is "1 OK A 1\nBLUE B" | "1 ERR retry" | ""
+    if first.starts_with("1 OK") { expect_fetched_once() }
+
+    expect send("ann", "1 FETCH RED") == "1 OK A 1\nBLUE B"
+    power_loss()
+    start([])
+    expect_fetched_once()
   })
 }

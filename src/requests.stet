@@ -1,7 +1,7 @@
 // Carries out each request on the State, and words its reply. Nothing here waits.
 import time
 import ./lane { Car }
-import ./lot { Lot, Refusal }
+import ./lot { Job, Lot, Refusal }
 import ./protocol { Command, Query, RequestNumber }
 import ./state { Receipt, State }
 
@@ -32,7 +32,13 @@ fn run_command(edit state: State, command: Command) -> Text {
 fn apply(edit lot: Lot, command: Command) -> Text fails Refusal {
   match command {
     :park(car) => "OK {lot.park(car)}"
+    :fetch(plate) => job_reply(lot.fetch(plate))
   }
+}
+
+fn job_reply(job: Job) -> Text {
+  lines = job.moves.map(move => "\n{move.plate} {move.to}")
+  "OK {job.from} {lines.size}{lines.join("")}"
 }
 
 pub fn run_query(state: State, handheld: Str, query: Query) -> Text {
