@@ -35,6 +35,14 @@ pub fn Lane.is_trapped_by(self, car: Car) -> Bool {
   @cars.any(parked => parked.leaves < car.leaves)
 }
 
+// Counts from the open end, up to the first car that isn't in front of an earlier departure. All of
+// these cars will have to move before they leave.
+pub fn Lane.blockers_at_front(self) -> Int {
+  next = @next_departure() else return 0
+  position = @cars.find_last_where(car => car.leaves == next) else panic("one of them leaves next")
+  @cars.size - position - 1
+}
+
 pub fn Lane.push(edit self, take car: Car) {
   require car.length <= @room()
 
@@ -46,6 +54,12 @@ pub fn Lane.pull_from(edit self, position: Int) -> List<Car> {
   require 0 <= position <= @cars.size
 
   @cars.split_off(position)
+}
+
+pub fn Lane.set_departure(edit self, position: Int, leaves: Moment) {
+  require 0 <= position < @cars.size
+
+  @cars[position].leaves = leaves
 }
 
 // Returns false if the cars wouldn't fit.

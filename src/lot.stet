@@ -9,7 +9,7 @@ pub type Refusal = already_parked | no_room | no_such_car
 
 // A job for an attendant: back these cars out of the lane `from`, and then park them in this order.
 pub data Job { from: LaneName, moves: List<Move> }
-pub data Move { plate: Plate, to: LaneName }
+pub data Move { car: Car, to: LaneName }
 
 // Returns the lane that the car should be driven into.
 pub fn Lot.park(edit self, car: Car) -> LaneName fails Refusal {
@@ -25,6 +25,36 @@ pub fn Lot.fetch(edit self, plate: Plate) -> Job fails Refusal {
   @repark(from, in_front)
 }
 
+// Changes a car's return time, and clears blockers from its lane before an owner is waiting. It
+// never digs for one, since that would move cars that could have stayed where they are.
+pub fn Lot.update(edit self, plate: Plate, leaves: Moment) -> Job fails Refusal {
+  (from, position) = @locate(plate) else fail :no_such_car
+  @lanes[from].set_departure(position, leaves)
+  @move_front(from, @clearable_count(from))
+}
+
+// Returns how many blockers can leave this lane together for places where they trap nobody. Each
+// try copies the lot, so it's a binary search.
+fn Lot.clearable_count(self, from: LaneName) -> Int {
+  var low = 0, high = @lanes[from].blockers_at_front()
+  while low < high {
+    count = high - (high - low) / 2
+    if @can_clear(from, count) { low = count } else { high = count - 1 }
+  }
+
+  low
+}
+
+fn Lot.can_clear(self, from: LaneName, count: Int) -> Bool {
+  var trial = copy self
+  trial.move_front(from, count).moves.all(move => not @lanes[move.to].is_trapped_by(move.car))
+}
+
+fn Lot.move_front(edit self, from: LaneName, count: Int) -> Job {
+  cars = @lanes[from].pull_from(@lanes[from].cars.size - count)
+  @repark(from, cars)
+}
+
 // Parks cars that have just come out of a lane. That lane is open to them again, so there's always
 // room. Those that leave last go first, so that none of them traps another.
 fn Lot.repark(edit self, from: LaneName, take cars: List<Car>) -> Job {
@@ -32,7 +62,7 @@ fn Lot.repark(edit self, from: LaneName, take cars: List<Car>) -> Job {
   var moves = List<Move>()
   for car in cars {
     to = @place(car) else panic("the lane that it came from has room")
-    moves.push(Move { plate: car.plate, to })
+    moves.push(Move { car, to })
   }
 
   Job { from, moves }

@@ -1,4 +1,4 @@
-import ./samples { car, lanes_of }
+import ./samples { car, lanes_of, on_day }
 
 fn lot_of(picture: Str) -> Lot { Lot { lanes: lanes_of(picture) } }
 
@@ -7,7 +7,9 @@ fn Lot.plates(self) -> Text {
   @lanes.map((_, lane) => lane.cars.map(parked => "{parked.plate}").join(" ")).join(" | ")
 }
 
-fn Job.summary(self) -> Text { @moves.map(move => "{move.plate} to {move.to}").join(", ") }
+fn Job.summary(self) -> Text {
+  @moves.map(move => "{move.car.plate} to {move.to}").join(", ")
+}
 
 test "an arriving car goes at the open end of its lane" {
   var lot = lot_of("4__ 9__")
@@ -20,6 +22,7 @@ test "a car that's refused changes nothing" {
   expect lot.park(car("B1", 1)) fails :already_parked
   expect lot.park(car("NEW", 1, length: 501)) fails :no_room
   expect lot.fetch("NEW") fails :no_such_car
+  expect lot.update("NEW", on_day(1)) fails :no_such_car
   expect lot == lot_of("4_ 9_")
 }
 
@@ -39,4 +42,31 @@ test "in a full lot, cars in the way go back in the order that they'll leave" {
   var lot = lot_of("1375 99")
   expect lot.fetch("A1").summary() == "A3 to A, A4 to A, A2 to A"
   expect lot.plates() == "A3 A4 A2 | B1 B2"
+}
+
+fn moves_after_update(picture: Str, plate: Plate, day: Int) -> Text {
+  var lot = lot_of(picture)
+  lot.update(plate, on_day(day)).summary()
+}
+
+test "an update that leaves the lane in order moves nothing" {
+  expect moves_after_update("953 ___", "A2", each(3, 5, 9)) == ""
+}
+
+test "a delayed car gets out of the way" {
+  expect moves_after_update("953 ___", "A3", 6) == "A3 to B"
+}
+
+test "a car that's wanted early is cleared" {
+  expect moves_after_update("953 ___", "A1", 1) == "A2 to B, A3 to B"
+}
+
+test "an update moves only as many cars as have somewhere better to go" {
+  expect moves_after_update("9543 9__", "A1", 1) == "A3 to B, A4 to B"
+  expect moves_after_update("9543 3___", "A1", 1) == "A4 to B"
+  expect moves_after_update("9543 2___", "A1", 1) == ""
+}
+
+test "an update doesn't move a car that will leave before it's in the way" {
+  expect moves_after_update("653 ___", "A2", 9) == ""
 }

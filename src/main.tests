@@ -79,6 +79,17 @@ test "a fetch lists the cars to move and where each goes" {
   })
 }
 
+test "an update saves the new time, and lists the cars to move" {
+  with_server(`{"A": 1000, "B": 1000}`, () => {
+    expect send("ann", "1 {park("RED", 5)}") == "1 OK A"
+    expect send("ann", "2 {park("BLUE", 3)}") == "2 OK A"
+    expect send("ann", "3 UPDATE BLUE {march(4)}") == "3 OK A 0"
+    expect send("ann", "4 UPDATE BLUE {march(6)}") == "4 OK A 1\nBLUE B"
+    expect send("ann", "3 UPDATE BLUE {march(4)}") == "3 ERR stale"
+    expect send("ann", "5 WHERE BLUE") == "5 OK B 0\nBLUE 500 {march(6)}"
+  })
+}
+
 test "each part of a car is checked, and any real date will do" {
   with_server(`{"A": 1000}`, () => {
     expect send("ann", "1 PARK RED 450") == "1 ERR bad_command"

@@ -11,7 +11,7 @@ pub data Envelope { token: Str, number: RequestNumber, words: List<Str> }
 
 // A command changes the lot, and a query only reads.
 pub type Request = command(Command) | query(Query)
-pub type Command = park(Car) | fetch(Plate)
+pub type Command = park(Car) | fetch(Plate) | update(plate: Plate, leaves: Moment)
 pub type Query = locate(Plate) | lane(LaneName) | last
 
 // What's wrong with a request's body. The handheld gets "ERR" and the case's name.
@@ -37,6 +37,7 @@ pub fn parse(words: [Str]) -> Request fails BadRequest {
       :command(:park(car))
     }
     ["FETCH", plate] => :command(:fetch(parse_plate(plate)))
+    ["UPDATE", plate, leaves] => :command(:update(parse_plate(plate), parse_time(leaves)))
     ["WHERE", plate] => :query(:locate(parse_plate(plate)))
     ["LANE", name] => :query(:lane(LaneName.of(name.upper_ascii()) else fail :bad_lane))
     ["LAST"] => :query(:last)

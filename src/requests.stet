@@ -33,11 +33,12 @@ fn apply(edit lot: Lot, command: Command) -> Text fails Refusal {
   match command {
     :park(car) => "OK {lot.park(car)}"
     :fetch(plate) => job_reply(lot.fetch(plate))
+    :update(plate, leaves) => job_reply(lot.update(plate, leaves))
   }
 }
 
 fn job_reply(job: Job) -> Text {
-  lines = job.moves.map(move => "\n{move.plate} {move.to}")
+  lines = job.moves.map(move => "\n{move.car.plate} {move.to}")
   "OK {job.from} {lines.size}{lines.join("")}"
 }
 
