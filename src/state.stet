@@ -35,6 +35,8 @@ pub State is store.Tables
 
 pub const database = saved_state.Database<State>.new()
 
+pub fn State.new() -> State { State {} }
+
 pub State is saved_state.Stored {
   fn rules(before: State, after: State, edit tx: saved_state.Tx) {
     numbers_rise = after.receipts.all_changes(before.receipts, (_, earlier, later) => {

@@ -1,0 +1,123 @@
+// These tests send long runs of commands, and have the model in yard.tests follow the replies.
+import random
+import ./lane { Length }
+import ./yard { Strip, Vehicle, Yard }
+
+// The server's records, the real cars, and every command so far with its reply.
+type Site { state: State = State(), yard: Yard = Yard {}, sent: List<(Submission, Text)> = [] }
+
+fn Site.new(lengths: [Length]) -> Site {
+  var site = Site {}
+  for index, length in lengths { site.yard.strips["L{index}"] = Strip { length } }
+  site.state.set_layout(Map.of(site.yard.strips.entry_list(), it => (it.key, it.value.length)))
+  site
+}
+
+fn vehicle_of(car: Car) -> Vehicle {
+  Vehicle { plate: car.plate, length: car.length, leaves: car.leaves }
+}
+
+// Three handhelds take turns.
+fn Site.send(edit self, command: Command) {
+  submission = Submission {
+    handheld: "handheld-{@sent.size % 3}",
+    number: @sent.size / 3 + 1,
+    wording: "{command}",
+    command,
+  }
+
+  reply = run_once(edit @state, submission)
+  match command {
+    :park(car) => @yard.park(vehicle_of(car), reply)
+    :fetch(plate) => @yard.fetch(plate, reply)
+    :update(plate, leaves) => @yard.update(plate, leaves, reply)
+  }
+
+  @sent.push((submission, reply))
+}
+
+fn Site.retransmit(edit self, commands_ago: Int) {
+  (submission, reply) = @sent.get(@sent.size - 1 - commands_ago) else return
+  expect run_once(edit @state, submission) == if commands_ago < 3 { reply } else { "ERR stale" }
+}
+
+fn Site.expect_records_match(self) {
+  for name, lane in @state.lot().lanes {
+    expect lane.cars.map(vehicle_of) == @yard.strips[name].vehicles
+  }
+}
+
+fn at_hour(hour: Int) -> Moment { Moment.epoch() + 1h * hour }
+
+// There are few plates, lengths and times, so that repeats, exact fits and ties are common.
+test "an attendant can follow every reply in a crowded lot" (seed: u32) {
+  var rng = random.new(seed)
+  var site = Site(List.filled_by(1 + rng.below(5), _ => Length(100 * (1 + rng.below(16)))))
+  for _ in 0..150 {
+    car = Car {
+      plate: "CAR-{rng.below(24)}",
+      length: 100 * (1 + rng.below(3)),
+      leaves: at_hour(rng.below(8)),
+    }
+
+    match rng.below(6) {
+      0 | 1 => site.send(:park(car))
+      2 => site.send(:fetch(car.plate))
+      3 | 4 => site.send(:update(car.plate, car.leaves))
+      else => site.retransmit(rng.below(8))
+    }
+
+    site.expect_records_match()
+  }
+}
+
+// Cars arrive every hour and stay for 1 to 14 days. One flight in five changes by up to a day.
+fn busy_season(trip_count: Int) -> List<Command> {
+  var rng = random.new(1), events = List<(Int, Command)>()
+  for arrives in 0..trip_count {
+    var returns = arrives + 25 + rng.below(13 * 24)
+    car = Car { plate: "CAR-{arrives}", length: 400 + rng.below(150), leaves: at_hour(returns) }
+    events.push((arrives, :park(car)))
+    if rng.below(5) == 0 {
+      notice = returns - 24
+      returns = notice + rng.below(49)
+      events.push((notice, :update(car.plate, at_hour(returns))))
+    }
+
+    events.push((returns, :fetch(car.plate)))
+  }
+
+  events.sorted_by(event => event.0).map(event => event.1)
+}
+
+// Counts the moves of an attendant who takes the first lane with room, and puts moved cars back.
+fn moves_without_advice(take lanes: List<Strip>, commands: [Command]) -> Int {
+  var count = 0
+  for command in commands {
+    match command {
+      :park(car) => {
+        edit lane = lanes.first_where(strip => strip.fits(vehicle_of(car))) else continue
+        lane.vehicles.push(vehicle_of(car))
+      }
+      :fetch(plate) => for edit lane in lanes {
+        position = lane.vehicles.find_where(vehicle => vehicle.plate == plate) else continue
+        _ = lane.vehicles.remove(position)
+        count += lane.vehicles.size - position
+      }
+      :update(_, _) => {}
+    }
+  }
+
+  count
+}
+
+test "a busy season takes under a fifth of the moves that it would without the server" {
+  commands = busy_season(1_000)
+  var site = Site(List.filled(40, Length(3_000)))
+  unadvised = moves_without_advice(site.yard.strips.values(), commands)
+  for command in commands { site.send(command) }
+
+  site.expect_records_match()
+  expect site.sent.all(((_, reply)) => reply.starts_with("OK"))
+  expect site.yard.move_count * 5 < unadvised
+}
