@@ -44,7 +44,7 @@ pub fn Lane.blockers_at_front(self) -> Int {
 }
 
 pub fn Lane.push(edit self, take car: Car) {
-  require car.length <= @room()
+  proved require car.length <= @room()
 
   @cars.push(car)
 }
@@ -58,6 +58,10 @@ pub fn Lane.pull_from(edit self, position: Int) -> List<Car> {
 
 pub fn Lane.set_departure(edit self, position: Int, leaves: Moment) {
   require 0 <= position < @cars.size
+
+  claim every plate: Text {
+    @cars.count(car => car.plate == plate) == (old @cars).count(car => car.plate == plate)
+  }
 
   @cars[position].leaves = leaves
 }

@@ -1,6 +1,6 @@
 // The whole lot, and the ways in which its cars come, go and move.
 import ./lane { Car, Lane, LaneName, Plate }
-import ./placement { choose_lane }
+import ./placement { choose_lane, fits, traps_nobody }
 
 pub data Lot { lanes: Map<LaneName, Lane> }
 
@@ -11,14 +11,34 @@ pub type Refusal = already_parked | no_room | no_such_car
 pub data Job { from: LaneName, moves: List<Move> }
 pub data Move { car: Car, to: LaneName }
 
+// The number of places that have a car with this plate.
+pub spec fn Lot.places(self, plate: Str) -> Int {
+  @lanes.values().sum(lane => lane.cars.count(car => car.plate == plate))
+}
+
 // Returns the lane that the car should be driven into.
 pub fn Lot.park(edit self, car: Car) -> LaneName fails Refusal {
+  // A car is taken exactly when it isn't here yet and fits somewhere. No other is added or lost.
+  claim succeeds == (old @places(car.plate) == 0 and any _, lane in old @lanes { fits(car, lane) })
+  claim if fails { identical(self, old self) }
+  claim every plate: Text {
+    @places(plate) == old @places(plate) + Int(succeeds and plate == car.plate)
+  }
+
   if @locate(car.plate) is not none { fail :already_parked }
   @place(car) else fail :no_room
 }
 
 // The car leaves once those in front of it are out, and before they're parked again.
 pub fn Lot.fetch(edit self, plate: Plate) -> Job fails Refusal {
+  // Any car that's here can be fetched. No other is added or lost.
+  claim never panics
+  claim succeeds == (old @places(plate) > 0)
+  claim if fails { identical(self, old self) }
+  claim every other: Text {
+    @places(other) == old @places(other) - Int(succeeds and other == plate)
+  }
+
   (from, position) = @locate(plate) else fail :no_such_car
   in_front = @lanes[from].pull_from(position + 1)
   _ = @lanes[from].pull_from(position)
@@ -28,6 +48,10 @@ pub fn Lot.fetch(edit self, plate: Plate) -> Job fails Refusal {
 // Changes a car's return time, and clears blockers from its lane before an owner is waiting. It
 // never digs for one, since that would move cars that could have stayed where they are.
 pub fn Lot.update(edit self, plate: Plate, leaves: Moment) -> Job fails Refusal {
+  claim succeeds == (old @places(plate) > 0)
+  claim if fails { identical(self, old self) }
+  claim every other: Text { @places(other) == old @places(other) }
+
   (from, position) = @locate(plate) else fail :no_such_car
   @lanes[from].set_departure(position, leaves)
   @move_front(from, @clearable_count(from))
@@ -51,6 +75,8 @@ fn Lot.can_clear(self, from: LaneName, count: Int) -> Bool {
 }
 
 fn Lot.move_front(edit self, from: LaneName, count: Int) -> Job {
+  claim every plate: Text { @places(plate) == old @places(plate) }
+
   cars = @lanes[from].pull_from(@lanes[from].cars.size - count)
   @repark(from, cars)
 }
@@ -58,9 +84,22 @@ fn Lot.move_front(edit self, from: LaneName, count: Int) -> Job {
 // Parks cars that have just come out of a lane. That lane is open to them again, so there's always
 // room. Those that leave last go first, so that none of them traps another.
 fn Lot.repark(edit self, from: LaneName, take cars: List<Car>) -> Job {
+  proved require @lanes.has(from) and cars.sum(car => car.length) <= @lanes[from].room()
+
+  claim never panics
+  claim every plate: Text {
+    @places(plate) == old @places(plate) + (old cars).count(car => car.plate == plate)
+  }
+
   cars.sort_by(car => -car.leaves.micros())
   var moves = List<Move>()
-  for car in cars {
+  for done, car in cars {
+    invariant @lanes.has(from)
+      and cars[done..].sum(waiting => waiting.length) <= @lanes[from].room()
+    invariant every plate: Text {
+      @places(plate) == old @places(plate) + cars[..done].count(parked => parked.plate == plate)
+    }
+
     to = @place(car) else panic("the lane that it came from has room")
     moves.push(Move { car, to })
   }
@@ -70,6 +109,11 @@ fn Lot.repark(edit self, from: LaneName, take cars: List<Car>) -> Job {
 
 // Returns a car's lane, and how many cars are behind it there.
 fn Lot.locate(self, plate: Plate) -> (LaneName, Int)? {
+  claim (result is none) == (@places(plate) == 0)
+  claim if result is some((name, position)) {
+    @lanes.has(name) and @lanes[name].cars.get(position)?.plate == plate
+  }
+
   for name, lane in @lanes {
     if lane.position_of(plate) is some(position) { return (name, position) }
   }
@@ -79,6 +123,21 @@ fn Lot.locate(self, plate: Plate) -> (LaneName, Int)? {
 
 // Every car that enters a lane goes through here. Returns none if no lane has room.
 fn Lot.place(edit self, car: Car) -> LaneName? {
+  claim (result is none) == every _, lane in old @lanes { not fits(car, lane) }
+  claim every plate: Text {
+    @places(plate) == old @places(plate) + Int(result is not none and plate == car.plate)
+  }
+
+  claim every name, lane in old @lanes {
+    @lanes.has(name) and @lanes[name].room() >= lane.room() - car.length
+  }
+
+  // It ends up in front of an earlier departure only if it would have in every lane with room.
+  claim if result is some(name) { @lanes[name].cars == (old @lanes)[name].cars + [car] }
+  claim if result is some(name) and not traps_nobody(car, (old @lanes)[name]) {
+    every _, lane in old @lanes { not (fits(car, lane) and traps_nobody(car, lane)) }
+  }
+
   name = try choose_lane(@lanes, car)
   @lanes[name].push(car)
   name

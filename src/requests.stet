@@ -8,9 +8,20 @@ import ./state { Receipt, State }
 // A command as a handheld sent it. A retransmission is the same in every field.
 pub data Submission { handheld: Text, number: RequestNumber, wording: Text, command: Command }
 
+spec fn is_settled(state: State, submission: Submission) -> Bool {
+  state.receipts.row(submission.handheld) is some(last) and submission.number <= last.number
+}
+
 // Runs a command unless its handheld has already reached its number. A refusal gets a receipt too,
 // or a late copy of a PARK that found no room could park a car that has been sent away.
 pub fn run_once(edit state: State, submission: Submission) -> Text {
+  // A submission that has been settled changes nothing, and it stays settled whatever comes after.
+  claim is_settled(state, submission)
+  claim if is_settled(old state, submission) { identical(state, old state) }
+  claim every earlier: Submission {
+    if is_settled(old state, earlier) { is_settled(state, earlier) }
+  }
+
   Submission { handheld, number, wording, command } = submission
   if state.receipts.get(handheld) is some(last) and number <= last.number {
     if number < last.number { return "ERR stale" }
