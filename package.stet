@@ -5,3 +5,5 @@ limits src/main.stet
   may listen on $--listen
   may read $--lanes, $BACKUP_SENT
   may edit $--data
+  only src/lot may use src/lane.Lane.push, src/lane.Lane.pull_from
+  only src/requests may use src/state.State.save_lot

@@ -16,6 +16,11 @@ pub spec fn Lot.places(self, plate: Str) -> Int {
   @lanes.values().sum(lane => lane.cars.count(car => car.plate == plate))
 }
 
+// Whether each of these cars is in the lane that its move names.
+pub spec fn Lot.agrees_with(self, moves: [Move]) -> Bool {
+  every move in moves { @lanes.has(move.to) and @lanes[move.to].cars.has(move.car) }
+}
+
 // Returns the lane that the car should be driven into.
 pub fn Lot.park(edit self, car: Car) -> LaneName fails Refusal {
   // A car is taken exactly when it isn't here yet and fits somewhere. No other is added or lost.
@@ -23,6 +28,12 @@ pub fn Lot.park(edit self, car: Car) -> LaneName fails Refusal {
   claim if fails { identical(self, old self) }
   claim every plate: Text {
     @places(plate) == old @places(plate) + Int(succeeds and plate == car.plate)
+  }
+
+  // It's in the lane that's returned, and traps nobody there unless it would in any lane with room.
+  claim if succeeds { @lanes[result].cars == (old @lanes)[result].cars + [car] }
+  claim if succeeds and not traps_nobody(car, (old @lanes)[result]) {
+    every _, lane in old @lanes { not (fits(car, lane) and traps_nobody(car, lane)) }
   }
 
   if @locate(car.plate) is not none { fail :already_parked }
@@ -34,6 +45,7 @@ pub fn Lot.fetch(edit self, plate: Plate) -> Job fails Refusal {
   // Any car that's here can be fetched. No other is added or lost.
   claim never panics
   claim succeeds == (old @places(plate) > 0)
+  claim if succeeds { @agrees_with(result.moves) }
   claim if fails { identical(self, old self) }
   claim every other: Text {
     @places(other) == old @places(other) - Int(succeeds and other == plate)
@@ -49,6 +61,7 @@ pub fn Lot.fetch(edit self, plate: Plate) -> Job fails Refusal {
 // never digs for one, since that would move cars that could have stayed where they are.
 pub fn Lot.update(edit self, plate: Plate, leaves: Moment) -> Job fails Refusal {
   claim succeeds == (old @places(plate) > 0)
+  claim if succeeds { @agrees_with(result.moves) }
   claim if fails { identical(self, old self) }
   claim every other: Text { @places(other) == old @places(other) }
 
@@ -75,6 +88,7 @@ fn Lot.can_clear(self, from: LaneName, count: Int) -> Bool {
 }
 
 fn Lot.move_front(edit self, from: LaneName, count: Int) -> Job {
+  claim @agrees_with(result.moves)
   claim every plate: Text { @places(plate) == old @places(plate) }
 
   cars = @lanes[from].pull_from(@lanes[from].cars.size - count)
@@ -87,6 +101,7 @@ fn Lot.repark(edit self, from: LaneName, take cars: List<Car>) -> Job {
   proved require @lanes.has(from) and cars.sum(car => car.length) <= @lanes[from].room()
 
   claim never panics
+  claim @agrees_with(result.moves)
   claim every plate: Text {
     @places(plate) == old @places(plate) + (old cars).count(car => car.plate == plate)
   }
@@ -96,6 +111,7 @@ fn Lot.repark(edit self, from: LaneName, take cars: List<Car>) -> Job {
   for done, car in cars {
     invariant @lanes.has(from)
       and cars[done..].sum(waiting => waiting.length) <= @lanes[from].room()
+    invariant @agrees_with(moves)
     invariant every plate: Text {
       @places(plate) == old @places(plate) + cars[..done].count(parked => parked.plate == plate)
     }

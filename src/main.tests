@@ -2,7 +2,7 @@
 import tasks
 import server/scenarios {
   checkpoint, move_clock, power_loss, run_command, send_sigterm, set_disk_fault, start,
-  udp_connect_to, write_bytes, write_file,
+  udp_connect_to, wait, write_bytes, write_file,
 }
 
 with scenarios
@@ -283,5 +283,16 @@ test "whatever fails, an answered FETCH is kept, and its retransmission moves no
     power_loss()
     start([])
     expect_fetched_once()
+  })
+}
+
+test "while the disk takes no writes at all, a FETCH waits, but the car can still be found" {
+  with_trapped_car(() => {
+    set_disk_fault(:full)
+    expect send("ann", "1 FETCH RED") == "1 ERR retry"
+    expect send("bo", "1 WHERE RED") == "1 OK A 1\nRED 500 {march(2)}"
+
+    set_disk_fault(:ok)
+    expect send("ann", "1 FETCH RED") == "1 OK A 1\nBLUE B"
   })
 }

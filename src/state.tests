@@ -21,6 +21,11 @@ test "a layout can't take the ground from under a car" {
   expect state.set_layout(Map.of_pairs([("A", 999), ("B", 500)])) fails LaneInUse { name: "A" }
 }
 
+test "the store has no room for a plate in two lanes" {
+  state = state_of("9 _")
+  expect state.lanes.has_conflict("B", lanes_of("9")["A"])
+}
+
 test "a receipt can't be removed, or go back to an earlier number" {
   var before = State {}
   before.receipts.put("ann", Receipt { number: 5, wording: "first", reply: "OK" })
