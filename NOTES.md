@@ -17,3 +17,11 @@
 4. A retransmission never moves a car twice, however late it comes, and even after a restart.
 5. A parked car can always be fetched, however full the lot is, and only the cars in its way move.
 6. An attendant who follows the replies finds each car where the server says, even after a power cut.
+
+## Other rules
+- Two cars with the same return time don't trap each other.
+- A return time may be in the past. An overdue car is an early departure until it's updated.
+- An arrival never moves other cars, so it's refused if no single lane has room for it.
+- Of equally good lanes, the one whose name sorts first is taken.
+- Any handheld may fetch or update any car.
+- A handheld's numbers go with its name, so they carry on if it gets a new token.
