@@ -69,6 +69,6 @@ In src/, lane, placement and lot have the parking rules, requests has the rule f
 
 **Checked on every change,** which is otherwise not saved: no plate is in two lanes, and a handheld's last number never goes back.
 
-**Only tested:** parsing, tokens and the wording of replies; that a repeat gets the first reply; that the moves are complete, can be driven in the order listed, and keep each car's length and time; which cars an UPDATE moves; that moves are few; changing the lanes; and saving, including that an answered command survives a crash or a power cut.
+**Only tested:** parsing, tokens and the wording of replies; that a repeat gets the first reply; that the moves are complete, can be driven in the order listed, and keep each car's length and time; which cars an UPDATE moves; that moves are few; changing the lanes; and copying the lot out of the store and back, including that an answered command survives a crash or a power cut.
 
 **Not tested:** when the disk is full, a FETCH is allowed to use the store's small reserve.
