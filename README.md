@@ -36,7 +36,7 @@ A request is one datagram of at most 512 bytes: `TOKEN NUMBER`, and then one of 
 | `LANE lane` | `OK room count` | `plate length time` for each car, from the closed end |
 | `LAST` | `OK number`, or `OK 0` | This handheld's last command, and then its reply |
 
-Plates and lanes' names have 1 to 16 of `A-Z`, `0-9` and `-`, and a request may use lower case. A length is 100 to 10,000 cm. A time is RFC 3339, with its offset.
+Plates and lanes' names have 1 to 16 of `A-Z`, `0-9` and `-`. A request may write those in lower case, but not its own word, such as `LANE`. A length is 100 to 10,000 cm. A time is RFC 3339, with its offset.
 
 **To carry out an UPDATE or a FETCH,** back `count` cars out of `lane` into the aisle. For a FETCH, drive out the next one, which is the owner's. Then park the others in the order listed. Some may go back into the same lane.
 

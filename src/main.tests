@@ -49,6 +49,15 @@ test "a lane has the length that the layout gives it" {
   })
 }
 
+test "plates and lanes' names may be in lower case, but a request's own word may not" {
+  with_server(`{"A": 1000}`, () => {
+    expect send("ann", "1 PARK red 500 {march(5)}") == "1 OK A"
+    expect send("ann", "2 LANE a") == "2 OK 500 1\nRED 500 {march(5)}"
+    expect send("ann", "3 lane a") == "3 ERR bad_command"
+    expect send("ann", "4 fetch RED") == "4 ERR bad_command"
+  })
+}
+
 test "cars are parked by return time, and are still there after a power cut" {
   with_server(`{"A": 1000, "B": 1000}`, () => {
     expect send("ann", "1 PARK red-1 450 2027-03-05T10:00:00Z") == "1 OK A"
