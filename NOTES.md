@@ -9,6 +9,9 @@
   only to places where they trap nobody. Anything else waits for the fetch.
 - **How much space goes between cars?** The server adds none, so a handheld has to include it in
   the car's length.
+- **Does rule 5 have to hold on a full disk?** We take it to be about a full lot. A FETCH that can't
+  be saved is put off, since answering it could break rules 4 and 6. The store's reserve covers
+  small ones for a while (README.md). Covering all of them would take a reserve of our own.
 
 ## Rules that must always hold
 1. Every car is in exactly one place, from when it's parked until it's fetched.

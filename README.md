@@ -24,6 +24,8 @@ Put commas between handhelds. Tokens travel in the clear, so keep the server on 
 
 A lot has up to 10,000 lanes. To change them, edit the file and restart. The server won't start if that would leave a parked car without room.
 
+When the disk is full, PARK and UPDATE get `ERR retry`, and FETCH carries on from the store's reserve. That lasts for a few hundred fetches, and only takes one that rewrites about 3 KB, which is some 50 to 100 cars in the lanes that it touches. Any other gets `ERR retry` too, until there's space.
+
 ## The protocol
 A request is one datagram of at most 512 bytes: `TOKEN NUMBER`, and then one of the lines below. The reply is one datagram, which begins with the same number. Other datagrams are ignored.
 
@@ -69,6 +71,4 @@ In src/, lane, placement and lot have the parking rules, requests has the rule f
 
 **Checked on every change,** which is otherwise not saved: no plate is in two lanes, and a handheld's last number never goes back.
 
-**Only tested:** parsing, tokens and the wording of replies; that a repeat gets the first reply; that the moves are complete, can be driven in the order listed, and keep each car's length and time; which cars an UPDATE moves; that moves are few; changing the lanes; and copying the lot out of the store and back, including that an answered command survives a crash or a power cut.
-
-**Not tested:** when the disk is full, a FETCH is allowed to use the store's small reserve.
+**Only tested:** parsing, tokens and the wording of replies; that a repeat gets the first reply; that the moves are complete, can be driven in the order listed, and keep each car's length and time; which cars an UPDATE moves; that moves are few; changing the lanes; and copying the lot out of the store and back, including that an answered command survives a crash or a power cut; and what happens on a full disk.

@@ -1,7 +1,7 @@
 // These tests run the real main on a simulated network, disk and clock.
 import tasks
 import server/scenarios {
-  checkpoint, move_clock, power_loss, run_command, send_sigterm, set_disk_fault, start,
+  checkpoint, main_host, move_clock, power_loss, run_command, send_sigterm, set_disk_fault, start,
   udp_connect_to, wait, write_bytes, write_file,
 }
 
@@ -303,5 +303,101 @@ test "while the disk takes no writes at all, a FETCH waits, but the car can stil
 
     set_disk_fault(:ok)
     expect send("ann", "1 FETCH RED") == "1 OK A 1\nBLUE B"
+  })
+}
+
+// ## A disk with no free space
+
+// Unlike the fault `:full`, this still lets the store use the space that it has set aside.
+fn set_free_space(bytes: Int) {
+  main_host().edit_disk(disk => { disk.free_bytes = bytes })
+}
+
+test "on a full disk, only a FETCH may use the reserve, and it's kept through a power cut" {
+  with_trapped_car(() => {
+    set_free_space(0)
+    expect send("bo", "1 {park("NEW", 5)}") == "1 ERR retry"
+    expect send("cy", "9 UPDATE BLUE {march(9)}") == "9 ERR retry"
+    expect send("ann", "1 FETCH RED") == "1 OK A 1\nBLUE B"
+    expect send("bo", "1 {park("NEW", 5)}") == "1 ERR retry"
+
+    power_loss()
+    start([])
+    expect_fetched_once()
+    expect send("ann", "1 FETCH RED") == "1 OK A 1\nBLUE B"
+    expect send("ann", "2 FETCH BLUE") == "2 OK B 0"
+
+    set_free_space(1 << 30)
+    expect send("bo", "1 {park("NEW", 5)}") == "1 OK B"
+  })
+}
+
+// These are as long as a label can be, so each change is as large as it can be.
+fn long_name(index: Int) -> Text { "LANE-{index.zero_pad(11)}" }
+
+fn long_plate(index: Int) -> Text { "PLATE-{index.zero_pad(10)}" }
+
+fn layout_of(lane_count: Int, length: Int) -> Text {
+  "\{{List.filled_by(lane_count, index => "\"{long_name(index)}\": {length}").join(", ")}}"
+}
+
+// Parks `depth` cars in each lane, in the order of their plates, and leaves room for one more. The
+// restart also leaves the store's journal with no space of its own.
+fn with_full_disk(lane_count: Int, depth: Int, car_length: Int, scenario: fn()) {
+  with_server(layout_of(lane_count, depth * car_length), () => {
+    for index in 0..lane_count * depth {
+      reply = send("cy", "{index + 1} PARK {long_plate(index)} {car_length} {march(3)}")
+      expect reply == "{index + 1} OK {long_name(index / depth)}"
+    }
+
+    send_sigterm()
+    write_file("lanes.json", layout_of(lane_count, (depth + 1) * car_length))
+    start([])
+    set_free_space(0)
+    scenario()
+  })
+}
+
+test "the reserve takes a FETCH that spreads a lane of seven cars over six others" {
+  with_full_disk(lane_count: 7, depth: 7, car_length: 400, () => {
+    moves = List.filled_by(6, index => "\n{long_plate(index + 1)} {long_name(index + 1)}")
+    expect send("ann", "1 FETCH {long_plate(0)}") == "1 OK {long_name(0)} 6{moves.join("")}"
+  })
+}
+
+test "a FETCH that's too large for the reserve moves nothing until there's space again" {
+  with_full_disk(lane_count: 1, depth: 99, car_length: 100, () => {
+    before = send("bo", "1 LANE {long_name(0)}")
+    for _ in 0..2 {
+      expect send("ann", "1 FETCH {long_plate(0)}") == "1 ERR retry"
+    }
+
+    expect send("bo", "1 LANE {long_name(0)}") == before
+
+    set_free_space(1 << 30)
+    expect send("ann", "1 FETCH {long_plate(0)}").starts_with("1 OK {long_name(0)} 98\n")
+  })
+}
+
+test "the reserve lasts for hundreds of FETCHes, and the next waits until there's space again" {
+  with_full_disk(lane_count: 20, depth: 50, car_length: 100, () => {
+    // Each is the car at the open end of its lane.
+    plates = List.filled_by(1_000, index => long_plate(index % 20 * 50 + 49 - index / 20))
+    var count = 0
+    while send("ann", "{count + 1} FETCH {plates[count]}").starts_with("{count + 1} OK") {
+      count += 1
+    }
+
+    expect count >= 200
+    next = "{count + 1} FETCH {plates[count]}"
+    expect send("ann", next) == "{count + 1} ERR retry"
+
+    power_loss()
+    start([])
+    expect send("bo", "1 WHERE {plates[count - 1]}") == "1 ERR no_such_car"
+    expect send("bo", "2 WHERE {plates[count]}").starts_with("2 OK")
+
+    set_free_space(1 << 30)
+    expect send("ann", next) == "{count + 1} OK {long_name(count % 20)} 0"
   })
 }

@@ -59,7 +59,7 @@ fn answer(handheld: Str, envelope: protocol.Envelope) -> Text {
 // A command's moves and its receipt are one change, and the reply waits until that's on disk.
 fn submit(submission: requests.Submission) -> Text {
   database.change(rules.no_caller(), (state, tx) => {
-    // A full disk mustn't keep people from their cars.
+    // A full disk shouldn't keep people from their cars. The store only allows this if it's small.
     if submission.command is :fetch(_) { tx.allow_when_full() }
     requests.run_once(edit state, submission)
   }) catch e {
