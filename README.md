@@ -58,7 +58,9 @@ A refusal is `ERR` and a word:
 ## How it works
 A car goes in front of the departure that comes soonest after its own, or else into an empty lane. If it has to trap someone, it goes where its move is put off longest. In a simulated season of 1,000 cars in 40 lanes of 30 m, that took about 500 moves, where taking the first lane with room took 3,000.
 
-In src/, lane, placement and lot have the parking rules, requests has the rule for retransmissions, state has what's saved, and protocol and talk handle the datagrams. A command looks at every car, which took about 5 ms with 26,000 cars in 10,000 lanes.
+In src/, lane, placement and lot have the parking rules, requests has the rule for retransmissions, state has what's saved, and protocol and talk handle the datagrams.
+
+A command copies the lot and looks at every car, which took about 5 ms with 26,000 cars in 10,000 lanes. In the largest lot, with a million cars, a PARK took 25 ms, the slowest FETCH 0.3 s and the slowest UPDATE 1.7 s, and other commands wait meanwhile. Give that lot 512 MB of memory. It used about 200 MB, but with too little room for the copy, commands get no reply.
 
 ## What's proved, and what isn't
 **Proved:**
@@ -71,4 +73,4 @@ In src/, lane, placement and lot have the parking rules, requests has the rule f
 
 **Checked on every change,** which is otherwise not saved: no plate is in two lanes, and a handheld's last number never goes back.
 
-**Only tested:** parsing, tokens and the wording of replies; that a repeat gets the first reply; that the moves are complete, can be driven in the order listed, and keep each car's length and time; which cars an UPDATE moves; that moves are few; changing the lanes; and copying the lot out of the store and back, including that an answered command survives a crash or a power cut; and what happens on a full disk.
+**Only tested:** parsing, tokens and the wording of replies; that a repeat gets the first reply; that the moves are complete, can be driven in the order listed, and keep each car's length and time; which cars an UPDATE moves; that moves are few; changing the lanes; and copying the lot out of the store and back, including that an answered command survives a crash or a power cut; what happens on a full disk; and the largest lot.

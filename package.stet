@@ -7,3 +7,13 @@ limits src/main.stet
   may edit $--data
   only src/lot may use src/lane.Lane.push, src/lane.Lane.pull_from
   only src/requests may use src/state.State.save_lot
+
+// This script builds a lot of its own, which is why it may put cars straight into lanes.
+limits test/largest.stet
+  may edit data, lanes.json
+  may read $BACKUP_SENT
+  may connect to 127.0.0.1:$PORT
+  may run $PROGRAM *
+  only test/largest may use exec.any_program
+  only src/lot, test/largest may use src/lane.Lane.push
+  only src/requests, test/largest may use src/state.State.save_lot

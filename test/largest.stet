@@ -1,0 +1,117 @@
+// Runs the built server on the largest lot that the limits allow: 10,000 lanes of 100 m, with 1 m
+// cars and the longest labels. A million PARKs would take hours, so this writes the store itself.
+import exec
+import io
+import net
+import settings
+import tasks
+import server/rules
+import server/saved_state
+import ../src/lane { Car, Lane, LaneName, Plate }
+import ../src/lot { Lot }
+import ../src/state { database }
+
+const lane_count = 10_000
+const token = "0123456789abcdef0123456789abcdef"
+
+fn lane_name(lane: Int) -> LaneName { "LANE-{lane.zero_pad(11)}" }
+
+// `depth` counts from the closed end.
+fn plate(lane: Int, depth: Int) -> Plate { "PLATE-{lane.zero_pad(6)}-{depth.zero_pad(3)}" }
+
+// Replaces whatever is in the lot. Every car leaves at the same time, in 2030.
+fn fill_lot(cars_per_lane: Int) {
+  leaves = Moment.from_seconds(1_900_000_000)
+  var lot = Lot { lanes: Map() }
+  for index in 0..lane_count {
+    var lane = Lane(10_000)
+    for depth in 0..cars_per_lane {
+      if lane.room() < 100 { panic("too many cars for a lane") }
+      lane.push(Car { plate: plate(index, depth), length: 100, leaves })
+    }
+
+    lot.lanes[lane_name(index)] = lane
+  }
+
+  with saved_state.Store = database.open_in("data") {
+    for batch in lot.lanes.entry_list().chunks(100) {
+      part = Lot { lanes: Map.of(batch, entry => (entry.key, entry.value)) }
+      database.change(rules.no_caller(), (state, _) => state.save_lot(part))
+    }
+  }
+}
+
+// Starts the server, and kills it once the scenario has ended.
+fn with_server(scenario: fn(net.Socket)) {
+  program = Env.get("PROGRAM") else panic("PROGRAM isn't set")
+  port = settings.port("PORT") else panic("PORT isn't set")
+  command =
+    exec.any_program(program, ["--listen=127.0.0.1:{port}", "--lanes=lanes.json", "--data=data"])
+
+  // README.md says that this much memory is enough.
+  variables = [exec.any_env("HANDHELDS", "ann:{token}"), exec.any_env("STET_MEMORY", "512M")]
+  :started(server) = exec.start(command, exec.Start {
+    output: :pipe,
+    error: :inherit,
+    settings: variables,
+  }) else panic("the server didn't start")
+
+  if Exec.stream(server, :output)?.next() is none { panic("the server didn't start") }
+
+  :ok(socket) = Udp.connect("127.0.0.1", port) else panic("can't open a socket")
+  scenario(socket)
+  _ = exec.stop(server, :kill, 10s)
+}
+
+fn check(socket: net.Socket, number: Int, request: Str, expected: Str) {
+  started = Clock.monotonic()
+  _ = Udp.write(socket, "{token} {number} {request}")
+  var reply = List<u8>()
+  :ok(_, _) = tasks.limit_waits(30s, () => Udp.receive(socket, edit reply, 8_192))
+    else panic("no reply to {request}")
+  Console.print("{request}: {(Clock.monotonic() - started).ms()} ms")
+  if reply.utf8_lossy() != "{number} {expected}\n" {
+    Console.print(reply.utf8_lossy())
+    panic("that's the wrong reply")
+  }
+}
+
+// The reply that moves `count` cars from in front of a lane's deepest one.
+fn job(from: Int, count: Int, to: fn(Int) -> Int) -> Text {
+  moves = List.filled_by(count, index => "\n{plate(from, index + 1)} {lane_name(to(index))}")
+  "OK {lane_name(from)} {count}{moves.join("")}"
+}
+
+// Every lane has room for one car, so each move weighs them all and each goes to a different lane.
+// These are the slowest commands, and the ones that save the most.
+fn check_one_space_per_lane() {
+  fill_lot(99)
+  with_server(socket => {
+    update = "UPDATE {plate(9_999, 0)} 2029-01-01T00:00:00Z"
+    check(socket, 1, update, job(9_999, 98, index => index))
+    check(socket, 2, "FETCH {plate(9_998, 0)}", job(9_998, 98, index => 98 + index))
+  })
+
+  with_server(socket => {
+    check(socket, 2, "FETCH {plate(9_998, 0)}", job(9_998, 98, index => 98 + index))
+    check(socket, 3, "LANE {lane_name(9_998)}", "OK 10000 0")
+  })
+}
+
+fn check_full_lot() {
+  fill_lot(100)
+  with_server(socket => {
+    park = "PARK NEW 100 2029-01-01T00:00:00Z"
+    check(socket, 4, park, "ERR no_room")
+    check(socket, 5, "FETCH {plate(9_999, 0)}", job(9_999, 99, _ => 9_999))
+    check(socket, 6, park, "OK {lane_name(9_999)}")
+    check(socket, 7, "WHERE NEW", "OK {lane_name(9_999)} 0\nNEW 100 2029-01-01T00:00:00Z")
+  })
+}
+
+fn main() {
+  lengths = List.filled_by(lane_count, index => "\"{lane_name(index)}\": 10000")
+  io.save("lanes.json", "\{{lengths.join(",")}}")
+  check_one_space_per_lane()
+  check_full_lot()
+}
