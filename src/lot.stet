@@ -1,6 +1,7 @@
 // The whole lot, and the ways in which its cars come, go and move.
 import ./lane { Car, Lane, LaneName, Plate }
 import ./placement { choose_lane, fits, traps_nobody }
+import ./tarmac { Cleared, Lanes, is_fetch, is_park }
 
 pub data Lot { lanes: Map<LaneName, Lane> }
 
@@ -10,6 +11,8 @@ pub type Refusal = already_parked | no_room | no_such_car
 // A job for an attendant: back these cars out of the lane `from`, and then park them in this order.
 pub data Job { from: LaneName, moves: List<Move> }
 pub data Move { car: Car, to: LaneName }
+
+pub spec fn Lot.contents(self) -> Lanes { SpecMap.of(@lanes) }
 
 // The number of places that have a car with this plate.
 pub spec fn Lot.places(self, plate: Str) -> Int {
@@ -32,9 +35,12 @@ pub fn Lot.park(edit self, car: Car) -> LaneName fails Refusal {
 
   // It's in the lane that's returned, and traps nobody there unless it would in any lane with room.
   claim if succeeds { @lanes[result].cars == (old @lanes)[result].cars + [car] }
-  claim if succeeds and not traps_nobody(car, (old @lanes)[result]) {
-    every _, lane in old @lanes { not (fits(car, lane) and traps_nobody(car, lane)) }
+  claim if succeeds and not traps_nobody(car, (old @lanes)[result].cars) {
+    every _, lane in old @lanes { not (fits(car, lane) and traps_nobody(car, lane.cars)) }
   }
+
+  // No other car or lane changes.
+  claim if succeeds { is_park(old @contents(), car, result, @contents()) }
 
   if @locate(car.plate) is not none { fail :already_parked }
   @place(car) else fail :no_room
@@ -51,10 +57,25 @@ pub fn Lot.fetch(edit self, plate: Plate) -> Job fails Refusal {
     @places(other) == old @places(other) - Int(succeeds and other == plate)
   }
 
+  // Only the cars in its way move, and each traps nobody unless it would in any lane with room.
+  claim if succeeds { is_fetch(old @contents(), plate, result, @contents()) }
+
   (from, position) = @locate(plate) else fail :no_such_car
   in_front = @lanes[from].pull_from(position + 1)
   _ = @lanes[from].pull_from(position)
-  @repark(from, in_front)
+  spec before = (old @lanes)[from].cars
+  spec pulled = Cleared { lanes: @contents(), from, staying: @lanes[from].cars }
+  spec cleared = Cleared { lanes: old @contents(), from, staying: before[..position] }
+  prove identical(in_front, before[position + 1..])
+  prove every other: Text {
+    @places(other) + in_front.count(car => car.plate == other)
+      == old @places(other) - Int(other == plate)
+  }
+
+  prove tarmac.starts_alike(pulled, cleared)
+  job = @repark(from, in_front)
+  proof tarmac.parks_alike(pulled, cleared, before[position + 1..], job.moves, @contents())
+  job
 }
 
 // Changes a car's return time, and clears blockers from its lane before an owner is waiting. It
@@ -106,17 +127,28 @@ fn Lot.repark(edit self, from: LaneName, take cars: List<Car>) -> Job {
     @places(plate) == old @places(plate) + (old cars).count(car => car.plate == plate)
   }
 
+  spec cleared = Cleared { lanes: old @contents(), from, staying: (old @lanes)[from].cars }
+  claim result.from == from and result.moves.size == old cars.size
+  claim cleared.parks(old cars, result.moves, @contents())
+
   cars.sort_by(car => -car.leaves.micros())
   var moves = List<Move>()
   for done, car in cars {
     invariant @lanes.has(from)
       and cars[done..].sum(waiting => waiting.length) <= @lanes[from].room()
     invariant @agrees_with(moves)
+    invariant moves.map(move => move.car) == cars[..done]
+    invariant cleared.leads_to(moves, @contents())
+    invariant cleared.traps_only_if_forced(moves)
     invariant every plate: Text {
       @places(plate) == old @places(plate) + cars[..done].count(parked => parked.plate == plate)
     }
 
+    spec now = @contents()
     to = @place(car) else panic("the lane that it came from has room")
+    prove is_park(now, car, to, @contents())
+    prove @agrees_with(moves)
+    proof tarmac.one_more_move(cleared, moves, Move { car, to }, now, @contents())
     moves.push(Move { car, to })
   }
 
@@ -139,6 +171,7 @@ fn Lot.locate(self, plate: Plate) -> (LaneName, Int)? {
 
 // Every car that enters a lane goes through here. Returns none if no lane has room.
 fn Lot.place(edit self, car: Car) -> LaneName? {
+  claim never panics
   claim (result is none) == every _, lane in old @lanes { not fits(car, lane) }
   claim every plate: Text {
     @places(plate) == old @places(plate) + Int(result is not none and plate == car.plate)
@@ -150,8 +183,14 @@ fn Lot.place(edit self, car: Car) -> LaneName? {
 
   // It ends up in front of an earlier departure only if it would have in every lane with room.
   claim if result is some(name) { @lanes[name].cars == (old @lanes)[name].cars + [car] }
-  claim if result is some(name) and not traps_nobody(car, (old @lanes)[name]) {
-    every _, lane in old @lanes { not (fits(car, lane) and traps_nobody(car, lane)) }
+  claim if result is some(name) and not traps_nobody(car, (old @lanes)[name].cars) {
+    every _, lane in old @lanes { not (fits(car, lane) and traps_nobody(car, lane.cars)) }
+  }
+
+  claim if result is some(name) {
+    is_park(old @contents(), car, name, @contents())
+  } else {
+    identical(self, old self)
   }
 
   name = try choose_lane(@lanes, car)

@@ -31,26 +31,26 @@ pub spec fn fits(car: Car, lane: Lane) -> Bool {
   lane.cars.sum(parked => parked.length) + car.length <= lane.length
 }
 
-pub spec fn traps_nobody(car: Car, lane: Lane) -> Bool {
-  every parked in lane.cars { car.leaves <= parked.leaves }
+pub spec fn traps_nobody(car: Car, behind: [Car]) -> Bool {
+  every parked in behind { car.leaves <= parked.leaves }
 }
 
 // Returns none if no lane has room. Of equally good lanes, it takes the first.
 pub fn choose_lane(lanes: Map<LaneName, Lane>, car: Car) -> LaneName? {
   claim (result is none) == every _, lane in lanes { not fits(car, lane) }
   claim if result is some(name) { lanes.has(name) and fits(car, lanes[name]) }
-  claim if result is some(name) and not traps_nobody(car, lanes[name]) {
-    every _, lane in lanes { not (fits(car, lane) and traps_nobody(car, lane)) }
+  claim if result is some(name) and not traps_nobody(car, lanes[name].cars) {
+    every _, lane in lanes { not (fits(car, lane) and traps_nobody(car, lane.cars)) }
   }
 
   var best: (LaneName, Rank)? = none
   for name, lane in lanes {
     invariant if best is some((chosen, its_rank)) {
-      lanes.has(chosen) and its_rank.traps == not traps_nobody(car, lanes[chosen])
+      lanes.has(chosen) and its_rank.traps == not traps_nobody(car, lanes[chosen].cars)
     }
 
     invariant every seen, other in lanes {
-      if not _rest.has(seen) and fits(car, other) and traps_nobody(car, other) {
+      if not _rest.has(seen) and fits(car, other) and traps_nobody(car, other.cars) {
         best is some((_, its_rank)) and not its_rank.traps
       }
     }

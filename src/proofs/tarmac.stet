@@ -1,0 +1,47 @@
+part of tarmac
+
+// A job's rules follow from parking its cars one at a time.
+pub proof fn one_more_move(cleared: Cleared, moves: [Move], move: Move, now: Lanes, next: Lanes) {
+  require cleared.traps_only_if_forced(moves), cleared.leads_to(moves, now)
+  require is_park(now, move.car, move.to, next)
+
+  claim cleared.traps_only_if_forced(moves + [move])
+  claim cleared.leads_to(moves + [move], next)
+
+  prove cleared.allows(moves, move)
+  prove every turn in 0..=moves.size { identical((moves + [move])[..turn], moves[..turn]) }
+}
+
+pub spec fn starts_alike(a: Cleared, b: Cleared) -> Bool {
+  every name: LaneName {
+    a.lanes.get(name)?.length == b.lanes.get(name)?.length
+      and identical(a.cars_in(name), b.cars_in(name))
+  }
+}
+
+proof fn allows_alike(a: Cleared, b: Cleared, moves: [Move], move: Move) {
+  require starts_alike(a, b), a.allows(moves, move)
+
+  claim b.allows(moves, move)
+
+  prove every name: LaneName {
+    identical(a.cars_after(moves, name), b.cars_after(moves, name))
+  }
+
+  prove every name: LaneName {
+    a.is_good_lane(moves, move.car, name) == b.is_good_lane(moves, move.car, name)
+  }
+}
+
+// A job is judged only by each lane's length and the cars that stay in it.
+pub proof fn parks_alike(a: Cleared, b: Cleared, aisle: [Car], moves: [Move], after: Lanes) {
+  require starts_alike(a, b), a.parks(aisle, moves, after)
+
+  claim b.parks(aisle, moves, after)
+
+  prove every turn, move in moves { b.allows(moves[..turn], move) } by {
+    allows_alike(a, b, moves[..turn], move)
+  }
+
+  prove b.leads_to(moves, after)
+}

@@ -1,0 +1,82 @@
+// What each command has to do to the cars on the ground. Only claims use this module. It says what
+// the lanes hold before and after, and shares no code with the functions that it describes.
+part proofs/tarmac
+
+import ./lane { Car, Lane, LaneName }
+import ./lot { Job, Move }
+import ./placement { fits, traps_nobody }
+
+pub type Lanes = SpecMap<LaneName, Lane>
+
+// The car goes at the open end of the lane `to`, and nothing else changes. It traps nobody there
+// unless it would in every lane with room.
+pub spec fn is_park(before: Lanes, car: Car, to: LaneName, after: Lanes) -> Bool {
+  opaque
+  chosen = before.get(to) else return false
+  is_added = after.get(to) is some(lane)
+    and lane.length == chosen.length
+    and lane.cars == chosen.cars + [car]
+  is_alone = every name: LaneName { name == to or identical(after.get(name), before.get(name)) }
+  is_forced = every name: LaneName {
+    if before.get(name) is some(lane) { not (fits(car, lane) and traps_nobody(car, lane.cars)) }
+  }
+
+  is_added and is_alone and (traps_nobody(car, chosen.cars) or is_forced)
+}
+
+// The lot while a job's cars wait in the aisle. Only `staying` is left in the lane `from`.
+pub spec data Cleared { lanes: Lanes, from: LaneName, staying: [Car] }
+
+pub spec fn Cleared.cars_in(self, name: LaneName) -> [Car] {
+  lane = @lanes.get(name) else return []
+  if name == @from { @staying } else { lane.cars }
+}
+
+// The cars in a lane once these moves have been made.
+pub spec fn Cleared.cars_after(self, moves: [Move], name: LaneName) -> [Car] {
+  @cars_in(name) + moves.filter(move => move.to == name).map(move => move.car)
+}
+
+// Whether, once these moves have been made, the lane has room for the car and no earlier departure.
+spec fn Cleared.is_good_lane(self, moves: [Move], car: Car, name: LaneName) -> Bool {
+  lane = @lanes.get(name) else return false
+  cars = @cars_after(moves, name)
+  cars.sum(parked => parked.length) + car.length <= lane.length and traps_nobody(car, cars)
+}
+
+// Whether the next move traps nobody, or else has no good lane to go to.
+spec fn Cleared.allows(self, made: [Move], next: Move) -> Bool {
+  opaque
+  traps_nobody(next.car, @cars_after(made, next.to))
+    or every name: LaneName { not @is_good_lane(made, next.car, name) }
+}
+
+pub spec fn Cleared.traps_only_if_forced(self, moves: [Move]) -> Bool {
+  every turn, move in moves { @allows(moves[..turn], move) }
+}
+
+// Whether these moves lead to `after`, with no other change to any lane or car.
+pub spec fn Cleared.leads_to(self, moves: [Move], after: Lanes) -> Bool {
+  (every move in moves { @lanes.has(move.to) }) and every name: LaneName {
+    after.get(name)?.length == @lanes.get(name)?.length
+      and if after.get(name) is some(lane) { lane.cars == @cars_after(moves, name) }
+  }
+}
+
+// Whether these moves park each car from the aisle once, by the rules, and that leads to `after`.
+pub spec fn Cleared.parks(self, aisle: [Car], moves: [Move], after: Lanes) -> Bool {
+  opaque
+  is_permutation(moves.map(move => move.car), aisle)
+    and @traps_only_if_forced(moves)
+    and @leads_to(moves, after)
+}
+
+// The job backs out just the cars in front of this one. It leaves, and they're parked again.
+pub spec fn is_fetch(before: Lanes, plate: Str, job: Job, after: Lanes) -> Bool {
+  lane = before.get(job.from) else return false
+  position = lane.cars.size - job.moves.size - 1
+  if position < 0 or lane.cars[position].plate != plate { return false }
+
+  cleared = Cleared { lanes: before, from: job.from, staying: lane.cars[..position] }
+  cleared.parks(lane.cars[position + 1..], job.moves, after)
+}
