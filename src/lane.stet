@@ -59,6 +59,8 @@ pub fn Lane.pull_from(edit self, position: Int) -> List<Car> {
 pub fn Lane.set_departure(edit self, position: Int, leaves: Moment) {
   require 0 <= position < @cars.size
 
+  claim @length == old @length
+  claim @cars == (old @cars).with_item_at(position, Car { ..(old @cars)[position], leaves })
   claim every plate: Text {
     @cars.count(car => car.plate == plate) == (old @cars).count(car => car.plate == plate)
   }

@@ -1,7 +1,7 @@
 // The whole lot, and the ways in which its cars come, go and move.
 import ./lane { Car, Lane, LaneName, Plate }
 import ./placement { choose_lane, fits, traps_nobody }
-import ./tarmac { Cleared, Lanes, is_fetch, is_park }
+import ./tarmac { Cleared, Lanes, is_fetch, is_park, is_update }
 
 pub data Lot { lanes: Map<LaneName, Lane> }
 
@@ -13,6 +13,12 @@ pub data Job { from: LaneName, moves: List<Move> }
 pub data Move { car: Car, to: LaneName }
 
 pub spec fn Lot.contents(self) -> Lanes { SpecMap.of(@lanes) }
+
+// The lot as it would be with this many cars backed out of a lane.
+spec fn Lot.cleared(self, from: LaneName, count: Int) -> Cleared {
+  cars = @lanes.get(from)?.cars else []
+  Cleared { lanes: @contents(), from, staying: cars[..(cars.size - count).clamp(0, cars.size)] }
+}
 
 // The number of places that have a car with this plate.
 pub spec fn Lot.places(self, plate: Str) -> Int {
@@ -86,14 +92,29 @@ pub fn Lot.update(edit self, plate: Plate, leaves: Moment) -> Job fails Refusal 
   claim if fails { identical(self, old self) }
   claim every other: Text { @places(other) == old @places(other) }
 
+  // Only its time changes, and only the cars that are listed move.
+  claim if succeeds {
+    is_update(old @contents(), plate, leaves, result, @contents())
+  }
+
   (from, position) = @locate(plate) else fail :no_such_car
   @lanes[from].set_departure(position, leaves)
-  @move_front(from, @clearable_count(from))
+  spec cars = @lanes[from].cars
+  prove identical(cars, tarmac.retimed((old @lanes)[from].cars, plate, leaves))
+  count = @clearable_count(from)
+  spec retimed = @cleared(from, count)
+  spec cleared = Cleared { ..retimed, lanes: old @contents() }
+  prove tarmac.starts_alike(retimed, cleared)
+  job = @move_front(from, count)
+  proof tarmac.parks_alike(retimed, cleared, cars[cars.size - count..], job.moves, @contents())
+  job
 }
 
 // Returns how many blockers can leave this lane together for places where they trap nobody. Each
 // try copies the lot, so it's a binary search.
 fn Lot.clearable_count(self, from: LaneName) -> Int {
+  claim 0 <= result <= @lanes[from].cars.size
+
   var low = 0, high = @lanes[from].blockers_at_front()
   while low < high {
     count = high - (high - low) / 2
@@ -112,8 +133,19 @@ fn Lot.move_front(edit self, from: LaneName, count: Int) -> Job {
   claim @agrees_with(result.moves)
   claim every plate: Text { @places(plate) == old @places(plate) }
 
+  spec before = (old @lanes)[from].cars
+  claim result.from == from and result.moves.size == count and 0 <= count <= before.size
+  claim (old self).cleared(from, count)
+    .parks(before[before.size - count..], result.moves, @contents())
+
   cars = @lanes[from].pull_from(@lanes[from].cars.size - count)
-  @repark(from, cars)
+  spec pulled = Cleared { lanes: @contents(), from, staying: @lanes[from].cars }
+  spec cleared = (old self).cleared(from, count)
+  prove identical(cars, before[before.size - count..])
+  prove tarmac.starts_alike(pulled, cleared)
+  job = @repark(from, cars)
+  proof tarmac.parks_alike(pulled, cleared, before[before.size - count..], job.moves, @contents())
+  job
 }
 
 // Parks cars that have just come out of a lane. That lane is open to them again, so there's always
@@ -159,7 +191,9 @@ fn Lot.repark(edit self, from: LaneName, take cars: List<Car>) -> Job {
 fn Lot.locate(self, plate: Plate) -> (LaneName, Int)? {
   claim (result is none) == (@places(plate) == 0)
   claim if result is some((name, position)) {
-    @lanes.has(name) and @lanes[name].cars.get(position)?.plate == plate
+    @lanes.has(name)
+      and @lanes[name].cars.get(position)?.plate == plate
+      and @lanes[name].cars.find_where(car => car.plate == plate) == position
   }
 
   for name, lane in @lanes {

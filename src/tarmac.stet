@@ -80,3 +80,20 @@ pub spec fn is_fetch(before: Lanes, plate: Str, job: Job, after: Lanes) -> Bool 
   cleared = Cleared { lanes: before, from: job.from, staying: lane.cars[..position] }
   cleared.parks(lane.cars[position + 1..], job.moves, after)
 }
+
+// A lane's cars once this one has its new time.
+pub spec fn retimed(cars: [Car], plate: Str, leaves: Moment) -> [Car] {
+  position = cars.find_where(car => car.plate == plate) else return cars
+  cars.with_item_at(position, Car { ..cars[position], leaves })
+}
+
+// The car gets its new time. The job backs cars out of its lane, and they're parked again.
+pub spec fn is_update(before: Lanes, plate: Str, leaves: Moment, job: Job, after: Lanes) -> Bool {
+  lane = before.get(job.from) else return false
+  cars = retimed(lane.cars, plate, leaves)
+  depth = cars.size - job.moves.size
+  if depth < 0 or not lane.cars.any(car => car.plate == plate) { return false }
+
+  cleared = Cleared { lanes: before, from: job.from, staying: cars[..depth] }
+  cleared.parks(cars[depth..], job.moves, after)
+}
