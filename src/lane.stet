@@ -38,6 +38,12 @@ pub fn Lane.is_trapped_by(self, car: Car) -> Bool {
 // Counts from the open end, up to the first car that isn't in front of an earlier departure. All of
 // these cars will have to move before they leave.
 pub fn Lane.blockers_at_front(self) -> Int {
+  claim 0 <= result <= @cars.size
+  claim result == 0
+    or (result < @cars.size and every at in @cars.size - result..@cars.size {
+      @cars[@cars.size - result - 1].leaves < @cars[at].leaves
+    })
+
   next = @next_departure() else return 0
   position = @cars.find_last_where(car => car.leaves == next) else panic("one of them leaves next")
   @cars.size - position - 1

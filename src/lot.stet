@@ -105,18 +105,27 @@ pub fn Lot.update(edit self, plate: Plate, leaves: Moment) -> Job fails Refusal 
   spec retimed = @cleared(from, count)
   spec cleared = Cleared { ..retimed, lanes: old @contents() }
   prove tarmac.starts_alike(retimed, cleared)
+  spec was = self
   job = @move_front(from, count)
+  prove count == 0 or identical(job, was.trial_job(from, count))
+  prove every move in job.moves { traps_nobody(move.car, was.lanes[move.to].cars) }
+  prove every car in cars[cars.size - count..] { not traps_nobody(car, cleared.staying) }
+  prove every move in job.moves { traps_nobody(move.car, cleared.cars_in(move.to)) }
   proof tarmac.parks_alike(retimed, cleared, cars[cars.size - count..], job.moves, @contents())
+  proof tarmac.frees(cleared, cars[cars.size - count..], job.moves, @contents())
   job
 }
 
 // Returns how many blockers can leave this lane together for places where they trap nobody. Each
 // try copies the lot, so it's a binary search.
 fn Lot.clearable_count(self, from: LaneName) -> Int {
-  claim 0 <= result <= @lanes[from].cars.size
+  claim 0 <= result <= @lanes[from].blockers_at_front()
+  claim result == 0 or @can_clear(from, result)
 
   var low = 0, high = @lanes[from].blockers_at_front()
   while low < high {
+    invariant low == 0 or @can_clear(from, low)
+
     count = high - (high - low) / 2
     if @can_clear(from, count) { low = count } else { high = count - 1 }
   }
@@ -125,8 +134,12 @@ fn Lot.clearable_count(self, from: LaneName) -> Int {
 }
 
 fn Lot.can_clear(self, from: LaneName, count: Int) -> Bool {
+  @trial_job(from, count).moves.all(move => not @lanes[move.to].is_trapped_by(move.car))
+}
+
+fn Lot.trial_job(self, from: LaneName, count: Int) -> Job {
   var trial = copy self
-  trial.move_front(from, count).moves.all(move => not @lanes[move.to].is_trapped_by(move.car))
+  trial.move_front(from, count)
 }
 
 fn Lot.move_front(edit self, from: LaneName, count: Int) -> Job {
@@ -134,6 +147,7 @@ fn Lot.move_front(edit self, from: LaneName, count: Int) -> Job {
   claim every plate: Text { @places(plate) == old @places(plate) }
 
   spec before = (old @lanes)[from].cars
+  claim tarmac.is_latest_first(result.moves)
   claim result.from == from and result.moves.size == count and 0 <= count <= before.size
   claim (old self).cleared(from, count)
     .parks(before[before.size - count..], result.moves, @contents())
@@ -160,6 +174,7 @@ fn Lot.repark(edit self, from: LaneName, take cars: List<Car>) -> Job {
   }
 
   spec cleared = Cleared { lanes: old @contents(), from, staying: (old @lanes)[from].cars }
+  claim tarmac.is_latest_first(result.moves)
   claim result.from == from and result.moves.size == old cars.size
   claim cleared.parks(old cars, result.moves, @contents())
 

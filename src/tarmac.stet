@@ -87,7 +87,16 @@ pub spec fn retimed(cars: [Car], plate: Str, leaves: Moment) -> [Car] {
   cars.with_item_at(position, Car { ..cars[position], leaves })
 }
 
-// The car gets its new time. The job backs cars out of its lane, and they're parked again.
+// Whether each car that moves was in front of an earlier departure, and no longer is.
+pub spec fn Cleared.only_frees(self, moves: [Move]) -> Bool {
+  opaque
+  every turn, move in moves {
+    not traps_nobody(move.car, @staying)
+      and traps_nobody(move.car, @cars_after(moves[..turn], move.to))
+  }
+}
+
+// The car gets its new time. The job backs blockers out of its lane, and they're parked again.
 pub spec fn is_update(before: Lanes, plate: Str, leaves: Moment, job: Job, after: Lanes) -> Bool {
   lane = before.get(job.from) else return false
   cars = retimed(lane.cars, plate, leaves)
@@ -95,5 +104,5 @@ pub spec fn is_update(before: Lanes, plate: Str, leaves: Moment, job: Job, after
   if depth < 0 or not lane.cars.any(car => car.plate == plate) { return false }
 
   cleared = Cleared { lanes: before, from: job.from, staying: cars[..depth] }
-  cleared.parks(cars[depth..], job.moves, after)
+  cleared.parks(cars[depth..], job.moves, after) and cleared.only_frees(job.moves)
 }

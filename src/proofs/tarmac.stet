@@ -45,3 +45,20 @@ pub proof fn parks_alike(a: Cleared, b: Cleared, aisle: [Car], moves: [Move], af
 
   prove b.leads_to(moves, after)
 }
+
+pub spec fn is_latest_first(moves: [Move]) -> Bool {
+  every later in 0..moves.size {
+    every earlier in 0..later { moves[later].car.leaves <= moves[earlier].car.leaves }
+  }
+}
+
+// Cars that are parked latest first don't trap each other.
+pub proof fn frees(cleared: Cleared, aisle: [Car], moves: [Move], after: Lanes) {
+  require cleared.parks(aisle, moves, after), is_latest_first(moves)
+  require every car in aisle { not traps_nobody(car, cleared.staying) }
+  require every move in moves { traps_nobody(move.car, cleared.cars_in(move.to)) }
+
+  claim cleared.only_frees(moves)
+
+  prove every move in moves { aisle.has(move.car) }
+}
