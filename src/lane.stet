@@ -44,6 +44,10 @@ pub fn Lane.blockers_at_front(self) -> Int {
       @cars[@cars.size - result - 1].leaves < @cars[at].leaves
     })
 
+  claim if result == 0 and @cars.last() is some(front) {
+    every car in @cars { front.leaves <= car.leaves }
+  }
+
   next = @next_departure() else return 0
   position = @cars.find_last_where(car => car.leaves == next) else panic("one of them leaves next")
   @cars.size - position - 1

@@ -105,6 +105,15 @@ pub fn Lot.update(edit self, plate: Plate, leaves: Moment) -> Job fails Refusal 
   spec retimed = @cleared(from, count)
   spec cleared = Cleared { ..retimed, lanes: old @contents() }
   prove tarmac.starts_alike(retimed, cleared)
+  prove if count == 0 { tarmac.front_may_stay(old @contents(), from, cars) } by {
+    tarmac.allows_alike(
+      @cleared(from, 1),
+      Cleared { ..@cleared(from, 1), lanes: old @contents() },
+      [],
+      Move { car: cars[cars.size - 1], to: from },
+    )
+  }
+
   spec was = self
   job = @move_front(from, count)
   prove count == 0 or identical(job, was.trial_job(from, count))
@@ -121,10 +130,12 @@ pub fn Lot.update(edit self, plate: Plate, leaves: Moment) -> Job fails Refusal 
 fn Lot.clearable_count(self, from: LaneName) -> Int {
   claim 0 <= result <= @lanes[from].blockers_at_front()
   claim result == 0 or @can_clear(from, result)
+  claim if result == 0 { tarmac.front_may_stay(@contents(), from, @lanes[from].cars) }
 
   var low = 0, high = @lanes[from].blockers_at_front()
   while low < high {
     invariant low == 0 or @can_clear(from, low)
+    invariant if high == 0 { tarmac.front_may_stay(@contents(), from, @lanes[from].cars) }
 
     count = high - (high - low) / 2
     if @can_clear(from, count) { low = count } else { high = count - 1 }
@@ -134,7 +145,17 @@ fn Lot.clearable_count(self, from: LaneName) -> Int {
 }
 
 fn Lot.can_clear(self, from: LaneName, count: Int) -> Bool {
-  @trial_job(from, count).moves.all(move => not @lanes[move.to].is_trapped_by(move.car))
+  claim if count == 1 and not result { tarmac.front_may_stay(@contents(), from, @lanes[from].cars) }
+
+  job = @trial_job(from, count)
+  spec cars = @lanes[from].cars
+  prove if count == 1 {
+    job.moves.size == 1
+      and identical(job.moves[0].car, cars[cars.size - 1])
+      and @cleared(from, 1).allows([], job.moves[0])
+  }
+
+  job.moves.all(move => not @lanes[move.to].is_trapped_by(move.car))
 }
 
 fn Lot.trial_job(self, from: LaneName, count: Int) -> Job {

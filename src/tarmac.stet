@@ -45,7 +45,7 @@ spec fn Cleared.is_good_lane(self, moves: [Move], car: Car, name: LaneName) -> B
 }
 
 // Whether the next move traps nobody, or else has no good lane to go to.
-spec fn Cleared.allows(self, made: [Move], next: Move) -> Bool {
+pub spec fn Cleared.allows(self, made: [Move], next: Move) -> Bool {
   opaque
   traps_nobody(next.car, @cars_after(made, next.to))
     or every name: LaneName { not @is_good_lane(made, next.car, name) }
@@ -96,12 +96,20 @@ pub spec fn Cleared.only_frees(self, moves: [Move]) -> Bool {
   }
 }
 
+// Whether the last of a lane's cars traps nobody there, or else has no good lane to go to.
+pub spec fn front_may_stay(lanes: Lanes, from: LaneName, cars: [Car]) -> Bool {
+  car = cars.last() else return true
+  Cleared { lanes, from, staying: cars[..cars.size - 1] }.allows([], Move { car, to: from })
+}
+
 // The car gets its new time. The job backs blockers out of its lane, and they're parked again.
 pub spec fn is_update(before: Lanes, plate: Str, leaves: Moment, job: Job, after: Lanes) -> Bool {
   lane = before.get(job.from) else return false
   cars = retimed(lane.cars, plate, leaves)
   depth = cars.size - job.moves.size
   if depth < 0 or not lane.cars.any(car => car.plate == plate) { return false }
+
+  if job.moves.is_empty() and not front_may_stay(before, job.from, cars) { return false }
 
   cleared = Cleared { lanes: before, from: job.from, staying: cars[..depth] }
   cleared.parks(cars[depth..], job.moves, after) and cleared.only_frees(job.moves)

@@ -19,7 +19,7 @@ pub spec fn starts_alike(a: Cleared, b: Cleared) -> Bool {
   }
 }
 
-proof fn allows_alike(a: Cleared, b: Cleared, moves: [Move], move: Move) {
+pub proof fn allows_alike(a: Cleared, b: Cleared, moves: [Move], move: Move) {
   require starts_alike(a, b), a.allows(moves, move)
 
   claim b.allows(moves, move)
