@@ -1,9 +1,10 @@
 // The saved data, and the rules that every change to it has to follow.
 import server/saved_state
 import server/store
-import ./lane { Lane, Length, LaneName, Plate }
+import ./lane { Car, Lane, Length, LaneName, Plate }
 import ./lot { Lot }
 import ./protocol { RequestNumber }
+import ./tarmac { are_same }
 
 const max_lanes = 10_000
 
@@ -47,14 +48,29 @@ pub State is saved_state.Stored {
   }
 }
 
+spec fn State.cars_in(self, name: LaneName) -> [Car] { @lanes.row(name)?.cars else [] }
+
 pub fn State.lane_with(self, plate: Plate) -> (LaneName, Lane)? {
   @lanes.find(it => it.plate, plate)
 }
 
 // Returns a copy of the lot, with its lanes in the order of their names.
-pub fn State.lot(self) -> Lot { Lot { lanes: @lanes.all().to_map() } }
+pub fn State.lot(self) -> Lot {
+  claim are_same(@lanes.contents(), result.contents())
+
+  Lot { lanes: @lanes.all().to_map() }
+}
 
 pub fn State.save_lot(edit self, lot: Lot) {
+  claim every name: LaneName {
+    identical(
+      @lanes.row(name),
+      if lot.lanes.has(name) { lot.lanes.get(name) } else { (old @lanes).row(name) },
+    )
+  }
+
+  claim identical(@receipts, old @receipts)
+
   for name, lane in lot.lanes { @save_lane(name, lane) }
 }
 
@@ -63,6 +79,13 @@ pub data LaneInUse { name: LaneName }
 
 // Adds, resizes and removes lanes, and leaves every car where it is.
 pub fn State.set_layout(edit self, layout: Layout) fails LaneInUse {
+  claim if succeeds {
+    every name: LaneName { @lanes.row(name)?.length == layout.get(name) }
+  }
+
+  claim every name: LaneName { @cars_in(name) == (old self).cars_in(name) }
+  claim identical(@receipts, old @receipts)
+
   for (name, lane) in @lanes.all().to_list() {
     if layout.has(name) { continue }
     if not lane.cars.is_empty() { fail LaneInUse { name } }
@@ -78,5 +101,12 @@ pub fn State.set_layout(edit self, layout: Layout) fails LaneInUse {
 
 // A lane that hasn't changed isn't written to disk again.
 fn State.save_lane(edit self, name: LaneName, lane: Lane) {
+  claim identical(@lanes.row(name), some(lane))
+  claim every other: LaneName {
+    other == name or identical(@lanes.row(other), (old @lanes).row(other))
+  }
+
+  claim identical(@receipts, old @receipts)
+
   if @lanes.read(name, saved => saved == lane) != true { @lanes.put(name, lane) }
 }

@@ -8,6 +8,10 @@ import ./placement { fits, traps_nobody }
 
 pub type Lanes = SpecMap<LaneName, Lane>
 
+pub spec fn are_same(a: Lanes, b: Lanes) -> Bool {
+  every name: LaneName { identical(a.get(name), b.get(name)) }
+}
+
 // The car goes at the open end of the lane `to`, and nothing else changes. It traps nobody there
 // unless it would in every lane with room.
 pub spec fn is_park(before: Lanes, car: Car, to: LaneName, after: Lanes) -> Bool {
