@@ -1,7 +1,7 @@
 // The whole lot, and the ways in which its cars come, go and move.
 import ./lane { Car, Lane, LaneName, Plate }
 import ./placement { choose_lane, fits, traps_nobody }
-import ./tarmac { Cleared, Lanes, is_fetch, is_park, is_update }
+import ./tarmac { Cleared, Lanes, has_car, is_fetch, is_park, is_update }
 
 pub data Lot { lanes: Map<LaneName, Lane> }
 
@@ -11,6 +11,9 @@ pub type Refusal = already_parked | no_room | no_such_car
 // A job for an attendant: back these cars out of the lane `from`, and then park them in this order.
 pub data Job { from: LaneName, moves: List<Move> }
 pub data Move { car: Car, to: LaneName }
+
+// What came of a command.
+pub type Outcome = parked(LaneName) | job(Job) | refused(Refusal)
 
 pub spec fn Lot.contents(self) -> Lanes { SpecMap.of(@lanes) }
 
@@ -45,6 +48,9 @@ pub fn Lot.park(edit self, car: Car) -> LaneName fails Refusal {
     every _, lane in old @lanes { not (fits(car, lane) and traps_nobody(car, lane.cars)) }
   }
 
+  claim (fails :already_parked) == has_car(old @contents(), car.plate)
+  claim never fails :no_such_car
+
   // No other car or lane changes.
   claim if succeeds { is_park(old @contents(), car, result, @contents()) }
 
@@ -57,6 +63,7 @@ pub fn Lot.fetch(edit self, plate: Plate) -> Job fails Refusal {
   // Any car that's here can be fetched. No other is added or lost.
   claim never panics
   claim succeeds == (old @places(plate) > 0)
+  claim succeeds or (fails :no_such_car and not has_car(old @contents(), plate))
   claim if succeeds { @agrees_with(result.moves) }
   claim if fails { identical(self, old self) }
   claim every other: Text {
@@ -88,6 +95,7 @@ pub fn Lot.fetch(edit self, plate: Plate) -> Job fails Refusal {
 // never digs for one, since that would move cars that could have stayed where they are.
 pub fn Lot.update(edit self, plate: Plate, leaves: Moment) -> Job fails Refusal {
   claim succeeds == (old @places(plate) > 0)
+  claim succeeds or (fails :no_such_car and not has_car(old @contents(), plate))
   claim if succeeds { @agrees_with(result.moves) }
   claim if fails { identical(self, old self) }
   claim every other: Text { @places(other) == old @places(other) }
@@ -226,6 +234,7 @@ fn Lot.repark(edit self, from: LaneName, take cars: List<Car>) -> Job {
 // Returns a car's lane, and how many cars are behind it there.
 fn Lot.locate(self, plate: Plate) -> (LaneName, Int)? {
   claim (result is none) == (@places(plate) == 0)
+  claim (result is none) == not has_car(@contents(), plate)
   claim if result is some((name, position)) {
     @lanes.has(name)
       and @lanes[name].cars.get(position)?.plate == plate

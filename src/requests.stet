@@ -1,9 +1,10 @@
 // Carries out each request on the State, and words its reply. Nothing here waits.
 import time
-import ./lane { Car }
-import ./lot { Job, Lot, Refusal }
+import ./lane { Car, LaneName }
+import ./lot { Job, Lot, Outcome }
 import ./protocol { Command, Query, RequestNumber }
 import ./state { Receipt, State }
+import ./tarmac { are_same, is_outcome }
 
 // A command as a handheld sent it. A retransmission is the same in every field.
 pub data Submission { handheld: Text, number: RequestNumber, wording: Text, command: Command }
@@ -22,29 +23,64 @@ pub fn run_once(edit state: State, submission: Submission) -> Text {
     if is_settled(old state, earlier) { is_settled(state, earlier) }
   }
 
+  // Any other is carried out on the saved lanes, and its reply tells of just what was done.
+  claim is_settled(old state, submission) or any outcome: Outcome {
+    is_outcome(old state.lanes.contents(), submission.command, outcome, state.lanes.contents())
+      and result == reply_to(outcome)
+  }
+
   Submission { handheld, number, wording, command } = submission
   if state.receipts.get(handheld) is some(last) and number <= last.number {
     if number < last.number { return "ERR stale" }
     return if wording == last.wording { last.reply } else { "ERR number_reused" }
   }
 
-  reply = run_command(edit state, command)
+  reply = reply_to(run_command(edit state, command))
   state.receipts.put(handheld, Receipt { number, wording, reply })
   reply
 }
 
-fn run_command(edit state: State, command: Command) -> Text {
+fn run_command(edit state: State, command: Command) -> Outcome {
+  claim is_outcome(old state.lanes.contents(), command, result, state.lanes.contents())
+  claim identical(state.receipts, old state.receipts)
+
   var lot = state.lot()
-  reply = apply(edit lot, command) catch refusal { return "ERR {refusal.name}" }
-  state.save_lot(lot)
-  reply
+  spec before = lot.contents()
+  outcome = apply(edit lot, command)
+  if outcome is not :refused(_) { state.save_lot(lot) }
+  prove are_same(lot.contents(), state.lanes.contents())
+  proof tarmac.outcome_alike(
+    before,
+    old state.lanes.contents(),
+    command,
+    outcome,
+    lot.contents(),
+    state.lanes.contents(),
+  )
+  outcome
 }
 
-fn apply(edit lot: Lot, command: Command) -> Text fails Refusal {
-  match command {
-    :park(car) => "OK {lot.park(car)}"
-    :fetch(plate) => job_reply(lot.fetch(plate))
-    :update(plate, leaves) => job_reply(lot.update(plate, leaves))
+fn apply(edit lot: Lot, command: Command) -> Outcome {
+  claim is_outcome(old lot.contents(), command, result, lot.contents())
+  claim every name: LaneName { lot.lanes.has(name) == (old lot).lanes.has(name) }
+  claim if result is :refused(_) { identical(lot, old lot) }
+
+  {
+    match command {
+      :park(car) => Outcome.parked(lot.park(car))
+      :fetch(plate) => :job(lot.fetch(plate))
+      :update(plate, leaves) => :job(lot.update(plate, leaves))
+    }
+  } catch refusal {
+    :refused(refusal)
+  }
+}
+
+fn reply_to(outcome: Outcome) -> Text {
+  match outcome {
+    :parked(lane) => "OK {lane}"
+    :job(job) => job_reply(job)
+    :refused(refusal) => "ERR {refusal.name}"
   }
 }
 

@@ -3,13 +3,40 @@
 part proofs/tarmac
 
 import ./lane { Car, Lane, LaneName }
-import ./lot { Job, Move }
+import ./lot { Job, Move, Outcome }
 import ./placement { fits, traps_nobody }
+import ./protocol { Command }
 
 pub type Lanes = SpecMap<LaneName, Lane>
 
 pub spec fn are_same(a: Lanes, b: Lanes) -> Bool {
   every name: LaneName { identical(a.get(name), b.get(name)) }
+}
+
+pub spec fn has_car(lanes: Lanes, plate: Str) -> Bool {
+  any name: LaneName {
+    lanes.get(name) is some(lane) and lane.cars.any(car => car.plate == plate)
+  }
+}
+
+pub spec fn has_room(lanes: Lanes, car: Car) -> Bool {
+  any name: LaneName { lanes.get(name) is some(lane) and fits(car, lane) }
+}
+
+// The command was carried out as its outcome says, or it couldn't be and nothing changed.
+pub spec fn is_outcome(before: Lanes, command: Command, outcome: Outcome, after: Lanes) -> Bool {
+  opaque
+  if outcome is :refused(_) and not are_same(before, after) { return false }
+
+  match (command, outcome) {
+    (:park(car), :parked(to)) => not has_car(before, car.plate) and is_park(before, car, to, after)
+    (:park(car), :refused(:already_parked)) => has_car(before, car.plate)
+    (:park(car), :refused(:no_room)) => not has_car(before, car.plate) and not has_room(before, car)
+    (:fetch(plate), :job(job)) => is_fetch(before, plate, job, after)
+    (:update(plate, leaves), :job(job)) => is_update(before, plate, leaves, job, after)
+    (:fetch(plate) | :update(plate, _), :refused(:no_such_car)) => not has_car(before, plate)
+    else => false
+  }
 }
 
 // The car goes at the open end of the lane `to`, and nothing else changes. It traps nobody there

@@ -62,3 +62,60 @@ pub proof fn frees(cleared: Cleared, aisle: [Car], moves: [Move], after: Lanes) 
 
   prove every move in moves { aisle.has(move.car) }
 }
+
+// The store and the lot's copy may list the same lanes in different orders.
+pub proof fn outcome_alike(
+  a: Lanes,
+  b: Lanes,
+  command: Command,
+  outcome: Outcome,
+  after_a: Lanes,
+  after_b: Lanes,
+) {
+  require are_same(a, b), are_same(after_a, after_b), is_outcome(a, command, outcome, after_a)
+
+  claim is_outcome(b, command, outcome, after_b)
+
+  match (command, outcome) {
+    (:fetch(plate), :job(job)) => fetch_alike(a, b, plate, job, after_a, after_b)
+    (:update(plate, leaves), :job(job)) => update_alike(a, b, plate, leaves, job, after_a, after_b)
+    else => {}
+  }
+}
+
+proof fn fetch_alike(a: Lanes, b: Lanes, plate: Str, job: Job, after_a: Lanes, after_b: Lanes) {
+  require are_same(a, b), are_same(after_a, after_b), is_fetch(a, plate, job, after_a)
+
+  claim is_fetch(b, plate, job, after_b)
+
+  cars = a.get(job.from)?.cars else []
+  position = cars.size - job.moves.size - 1
+  cleared = Cleared { lanes: a, from: job.from, staying: cars[..position] }
+  prove cleared.parks(cars[position + 1..], job.moves, after_b)
+  parks_alike(cleared, Cleared { ..cleared, lanes: b }, cars[position + 1..], job.moves, after_b)
+}
+
+proof fn update_alike(
+  a: Lanes,
+  b: Lanes,
+  plate: Str,
+  leaves: Moment,
+  job: Job,
+  after_a: Lanes,
+  after_b: Lanes,
+) {
+  require are_same(a, b), are_same(after_a, after_b), is_update(a, plate, leaves, job, after_a)
+
+  claim is_update(b, plate, leaves, job, after_b)
+
+  cars = retimed(a.get(job.from)?.cars else [], plate, leaves)
+  depth = cars.size - job.moves.size
+  cleared = Cleared { lanes: a, from: job.from, staying: cars[..depth] }
+  prove cleared.parks(cars[depth..], job.moves, after_b)
+  parks_alike(cleared, Cleared { ..cleared, lanes: b }, cars[depth..], job.moves, after_b)
+  prove Cleared { ..cleared, lanes: b }.only_frees(job.moves)
+  if job.moves.is_empty() and cars.last() is some(car) {
+    front = Cleared { ..cleared, staying: cars[..cars.size - 1] }
+    allows_alike(front, Cleared { ..front, lanes: b }, [], Move { car, to: job.from })
+  }
+}
