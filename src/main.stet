@@ -11,8 +11,12 @@ import tasks
 import server/config
 import server/rules
 import server/saved_state
-import ./state { database, LaneInUse, Layout }
+import ./requests
+import ./state { database, LaneInUse, Layout, State }
 import ./talk
+
+// No car moves without a receipt.
+claim never uses State.save_lot except [requests.run_once]
 
 data Options is cli.Cli {
   listen: net.Address,  // where handhelds send their requests

@@ -13,6 +13,14 @@ spec fn is_settled(state: State, submission: Submission) -> Bool {
   state.receipts.row(submission.handheld) is some(last) and submission.number <= last.number
 }
 
+// Whether this is its handheld's latest command, and got this reply.
+spec fn is_answered(state: State, submission: Submission, reply: Str) -> Bool {
+  state.receipts.row(submission.handheld) is some(last)
+    and last.number == submission.number
+    and last.wording == submission.wording
+    and last.reply == reply
+}
+
 // Runs a command unless its handheld has already reached its number. A refusal gets a receipt too,
 // or a late copy of a PARK that found no room could park a car that has been sent away.
 pub fn run_once(edit state: State, submission: Submission) -> Text {
@@ -27,6 +35,22 @@ pub fn run_once(edit state: State, submission: Submission) -> Text {
   claim is_settled(old state, submission) or any outcome: Outcome {
     is_outcome(old state.lanes.contents(), submission.command, outcome, state.lanes.contents())
       and result == reply_to(outcome)
+  }
+
+  // A repeat gets the first reply, until its own handheld sends a command with a higher number.
+  claim is_settled(old state, submission) or is_answered(state, submission, result)
+  claim every reply: Text {
+    if is_answered(old state, submission, reply) { result == reply }
+  }
+
+  claim every handheld: Text {
+    handheld == submission.handheld
+      or identical(state.receipts.row(handheld), (old state).receipts.row(handheld))
+  }
+
+  // Nothing else that has been settled is told that it was done.
+  claim if is_settled(old state, submission) and not is_answered(old state, submission, result) {
+    result is "ERR stale" | "ERR number_reused"
   }
 
   Submission { handheld, number, wording, command } = submission

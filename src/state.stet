@@ -44,7 +44,9 @@ pub State is saved_state.Stored {
       later is some(receipt) and receipt.number > (earlier?.number else 0)
     })
 
-    tx.guard_rule("a receipt is only replaced by one with a higher number", numbers_rise)
+    kept_numbers_rise =
+      tx.keeps_rule("a receipt is only replaced by one with a higher number", numbers_rise)
+    proved require kept_numbers_rise
   }
 }
 
