@@ -121,6 +121,28 @@ test "a stranger is refused, in no more bytes than they sent" {
   })
 }
 
+test "a stranger gets the same replies whatever is parked, and changes nothing" {
+  with_server(`{"A": 1000}`, () => {
+    is_parked = each(false, true)
+    if is_parked { expect send("ann", "1 {park("RED", 5)}") == "1 OK A" }
+    before = send("bo", "1 LANE A")
+
+    requests = [park("RED", 5), "FETCH RED", "UPDATE RED {march(9)}", "WHERE RED", "LANE A", "LAST"]
+    near_misses = ["ann", token_of("ann").upper_ascii(), token_of("ann") + "0", token_of("an")]
+    for request in requests {
+      for token in near_misses {
+        for number in 1..=2 {
+          datagram = "{token} {number} {request}".pad_end(20)
+          expect send_datagram("stranger", datagram) == "{number} ERR denied"
+        }
+      }
+    }
+
+    expect send("bo", "1 LANE A") == before
+    expect send("ann", "2 {park("BLUE", 5)}") == "2 OK A"
+  })
+}
+
 test "a datagram that isn't a request gets no reply" {
   with_server(`{"A": 1000}`, () => {
     expect send_datagram("stranger", [0xff, 0, 1]) == ""

@@ -4,9 +4,10 @@ import tasks
 import server/auth
 import server/config
 import server/rules
+import server/saved_state
 import ./protocol
 import ./requests
-import ./state { database }
+import ./state { database, State }
 
 data Datagram { sender: net.Peer, bytes: List<u8> }
 
@@ -35,6 +36,17 @@ fn receive(socket: net.Socket) -> tasks.Next<Datagram> {
 }
 
 fn respond(datagram: [u8], tokens: config.Tokens) -> Text? {
+  // The saved data is only reached for a handheld whose token is right, and under its own name.
+  claim never uses saved_state.Store except [answer]
+  claim before answer(name, asked) {
+    any auth.verify_token_text(token, _) returned some(proof) {
+      token == asked.token and proof.id == name
+    }
+  }
+
+  // A stranger never gets more bytes than they sent.
+  claim if result is some(reply) and answer never called { reply.size <= datagram.size }
+
   envelope = try protocol.open_envelope(datagram)
   handheld = auth.verify_token_text(envelope.token, tokens) else {
     // A sender's address can be forged, so a stranger never gets more bytes than they sent.
@@ -46,6 +58,10 @@ fn respond(datagram: [u8], tokens: config.Tokens) -> Text? {
 }
 
 fn answer(handheld: Str, envelope: protocol.Envelope) -> Text {
+  claim before submit(submission) {
+    submission.handheld == handheld and submission.number == envelope.number
+  }
+
   request = protocol.parse(envelope.words) catch problem { return "ERR {problem.name}" }
   match request {
     :query(query) => requests.run_query(database.state(), handheld, query)
@@ -58,6 +74,9 @@ fn answer(handheld: Str, envelope: protocol.Envelope) -> Text {
 
 // A command's moves and its receipt are one change, and the reply waits until that's on disk.
 fn submit(submission: requests.Submission) -> Text {
+  claim result == "ERR retry"
+    or any saved_state.Database<State>.change<Text>(_, _) returned reply { reply == result }
+
   database.change(rules.no_caller(), (state, tx) => {
     // A full disk shouldn't keep people from their cars. The store only allows this if it's small.
     if submission.command is :fetch(_) { tx.allow_when_full() }
