@@ -142,7 +142,6 @@ fn Lot.clearable_count(self, from: LaneName) -> Int {
 
   var low = 0, high = @lanes[from].blockers_at_front()
   while low < high {
-    invariant low == 0 or @can_clear(from, low)
     invariant if high == 0 { tarmac.front_may_stay(@contents(), from, @lanes[from].cars) }
 
     count = high - (high - low) / 2

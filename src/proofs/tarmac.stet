@@ -9,7 +9,6 @@ pub proof fn one_more_move(cleared: Cleared, moves: [Move], move: Move, now: Lan
   claim cleared.leads_to(moves + [move], next)
 
   prove cleared.allows(moves, move)
-  prove every turn in 0..=moves.size { identical((moves + [move])[..turn], moves[..turn]) }
 }
 
 pub spec fn starts_alike(a: Cleared, b: Cleared) -> Bool {
@@ -23,14 +22,6 @@ pub proof fn allows_alike(a: Cleared, b: Cleared, moves: [Move], move: Move) {
   require starts_alike(a, b), a.allows(moves, move)
 
   claim b.allows(moves, move)
-
-  prove every name: LaneName {
-    identical(a.cars_after(moves, name), b.cars_after(moves, name))
-  }
-
-  prove every name: LaneName {
-    a.is_good_lane(moves, move.car, name) == b.is_good_lane(moves, move.car, name)
-  }
 }
 
 // A job is judged only by each lane's length and the cars that stay in it.
@@ -42,8 +33,6 @@ pub proof fn parks_alike(a: Cleared, b: Cleared, aisle: [Car], moves: [Move], af
   prove every turn, move in moves { b.allows(moves[..turn], move) } by {
     allows_alike(a, b, moves[..turn], move)
   }
-
-  prove b.leads_to(moves, after)
 }
 
 pub spec fn is_latest_first(moves: [Move]) -> Bool {
@@ -91,7 +80,6 @@ proof fn fetch_alike(a: Lanes, b: Lanes, plate: Str, job: Job, after_a: Lanes, a
   cars = a.get(job.from)?.cars else []
   position = cars.size - job.moves.size - 1
   cleared = Cleared { lanes: a, from: job.from, staying: cars[..position] }
-  prove cleared.parks(cars[position + 1..], job.moves, after_b)
   parks_alike(cleared, Cleared { ..cleared, lanes: b }, cars[position + 1..], job.moves, after_b)
 }
 
@@ -111,7 +99,6 @@ proof fn update_alike(
   cars = retimed(a.get(job.from)?.cars else [], plate, leaves)
   depth = cars.size - job.moves.size
   cleared = Cleared { lanes: a, from: job.from, staying: cars[..depth] }
-  prove cleared.parks(cars[depth..], job.moves, after_b)
   parks_alike(cleared, Cleared { ..cleared, lanes: b }, cars[depth..], job.moves, after_b)
   prove Cleared { ..cleared, lanes: b }.only_frees(job.moves)
   if job.moves.is_empty() and cars.last() is some(car) {
