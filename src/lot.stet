@@ -48,6 +48,7 @@ pub fn Lot.park(edit self, car: Car) -> LaneName fails Refusal {
     every _, lane in old @lanes { not (fits(car, lane) and traps_nobody(car, lane.cars)) }
   }
 
+  // A refusal gives the true reason.
   claim (fails :already_parked) == has_car(old @contents(), car.plate)
   claim never fails :no_such_car
 
@@ -100,36 +101,27 @@ pub fn Lot.update(edit self, plate: Plate, leaves: Moment) -> Job fails Refusal 
   claim if fails { identical(self, old self) }
   claim every other: Text { @places(other) == old @places(other) }
 
-  // Only its time changes, and only the cars that are listed move.
+  // Its time changes. Only blockers move, and only to where they trap nobody.
   claim if succeeds {
     is_update(old @contents(), plate, leaves, result, @contents())
   }
 
   (from, position) = @locate(plate) else fail :no_such_car
   @lanes[from].set_departure(position, leaves)
-  spec cars = @lanes[from].cars
-  prove identical(cars, tarmac.retimed((old @lanes)[from].cars, plate, leaves))
-  count = @clearable_count(from)
-  spec retimed = @cleared(from, count)
-  spec cleared = Cleared { ..retimed, lanes: old @contents() }
-  prove tarmac.starts_alike(retimed, cleared)
-  prove if count == 0 { tarmac.front_may_stay(old @contents(), from, cars) } by {
-    tarmac.allows_alike(
-      @cleared(from, 1),
-      Cleared { ..@cleared(from, 1), lanes: old @contents() },
-      [],
-      Move { car: cars[cars.size - 1], to: from },
-    )
+  spec retimed = self
+  job = @move_front(from, @clearable_count(from))
+  proof {
+    cars = retimed.lanes[from].cars
+    aisle = cars[cars.size - job.moves.size..]
+    cleared = retimed.cleared(from, job.moves.size)
+    from_start = Cleared { ..cleared, lanes: old @contents() }
+    tarmac.parks_alike(cleared, from_start, aisle, job.moves, @contents())
+    tarmac.frees(from_start, aisle, job.moves, @contents())
+    if job.moves.is_empty() {
+      tarmac.front_alike(retimed.contents(), old @contents(), from, cars)
+    }
   }
 
-  spec was = self
-  job = @move_front(from, count)
-  prove count == 0 or identical(job, was.trial_job(from, count))
-  prove every move in job.moves { traps_nobody(move.car, was.lanes[move.to].cars) }
-  prove every car in cars[cars.size - count..] { not traps_nobody(car, cleared.staying) }
-  prove every move in job.moves { traps_nobody(move.car, cleared.cars_in(move.to)) }
-  proof tarmac.parks_alike(retimed, cleared, cars[cars.size - count..], job.moves, @contents())
-  proof tarmac.frees(cleared, cars[cars.size - count..], job.moves, @contents())
   job
 }
 

@@ -23,22 +23,6 @@ pub spec fn has_room(lanes: Lanes, car: Car) -> Bool {
   any name: LaneName { lanes.get(name) is some(lane) and fits(car, lane) }
 }
 
-// The command was carried out as its outcome says, or it couldn't be and nothing changed.
-pub spec fn is_outcome(before: Lanes, command: Command, outcome: Outcome, after: Lanes) -> Bool {
-  opaque
-  if outcome is :refused(_) and not are_same(before, after) { return false }
-
-  match (command, outcome) {
-    (:park(car), :parked(to)) => not has_car(before, car.plate) and is_park(before, car, to, after)
-    (:park(car), :refused(:already_parked)) => has_car(before, car.plate)
-    (:park(car), :refused(:no_room)) => not has_car(before, car.plate) and not has_room(before, car)
-    (:fetch(plate), :job(job)) => is_fetch(before, plate, job, after)
-    (:update(plate, leaves), :job(job)) => is_update(before, plate, leaves, job, after)
-    (:fetch(plate) | :update(plate, _), :refused(:no_such_car)) => not has_car(before, plate)
-    else => false
-  }
-}
-
 // The car goes at the open end of the lane `to`, and nothing else changes. It traps nobody there
 // unless it would in every lane with room.
 pub spec fn is_park(before: Lanes, car: Car, to: LaneName, after: Lanes) -> Bool {
@@ -133,7 +117,8 @@ pub spec fn front_may_stay(lanes: Lanes, from: LaneName, cars: [Car]) -> Bool {
   Cleared { lanes, from, staying: cars[..cars.size - 1] }.allows([], Move { car, to: from })
 }
 
-// The car gets its new time. The job backs blockers out of its lane, and they're parked again.
+// The car gets its new time. The job backs blockers out of its lane, and they're parked again. It
+// only moves nothing if the car at the open end may stay.
 pub spec fn is_update(before: Lanes, plate: Str, leaves: Moment, job: Job, after: Lanes) -> Bool {
   lane = before.get(job.from) else return false
   cars = retimed(lane.cars, plate, leaves)
@@ -144,4 +129,20 @@ pub spec fn is_update(before: Lanes, plate: Str, leaves: Moment, job: Job, after
 
   cleared = Cleared { lanes: before, from: job.from, staying: cars[..depth] }
   cleared.parks(cars[depth..], job.moves, after) and cleared.only_frees(job.moves)
+}
+
+// The command was carried out as its outcome says, or it couldn't be and nothing changed.
+pub spec fn is_outcome(before: Lanes, command: Command, outcome: Outcome, after: Lanes) -> Bool {
+  opaque
+  if outcome is :refused(_) and not are_same(before, after) { return false }
+
+  match (command, outcome) {
+    (:park(car), :parked(to)) => not has_car(before, car.plate) and is_park(before, car, to, after)
+    (:park(car), :refused(:already_parked)) => has_car(before, car.plate)
+    (:park(car), :refused(:no_room)) => not has_car(before, car.plate) and not has_room(before, car)
+    (:fetch(plate), :job(job)) => is_fetch(before, plate, job, after)
+    (:update(plate, leaves), :job(job)) => is_update(before, plate, leaves, job, after)
+    (:fetch(plate) | :update(plate, _), :refused(:no_such_car)) => not has_car(before, plate)
+    else => false
+  }
 }

@@ -1,3 +1,4 @@
+// Lemmas for the claims that use src/tarmac.stet.
 part of tarmac
 
 // A job's rules follow from parking its cars one at a time.
@@ -18,7 +19,7 @@ pub spec fn starts_alike(a: Cleared, b: Cleared) -> Bool {
   }
 }
 
-pub proof fn allows_alike(a: Cleared, b: Cleared, moves: [Move], move: Move) {
+proof fn allows_alike(a: Cleared, b: Cleared, moves: [Move], move: Move) {
   require starts_alike(a, b), a.allows(moves, move)
 
   claim b.allows(moves, move)
@@ -32,6 +33,18 @@ pub proof fn parks_alike(a: Cleared, b: Cleared, aisle: [Car], moves: [Move], af
 
   prove every turn, move in moves { b.allows(moves[..turn], move) } by {
     allows_alike(a, b, moves[..turn], move)
+  }
+}
+
+pub proof fn front_alike(a: Lanes, b: Lanes, from: LaneName, cars: [Car]) {
+  require front_may_stay(a, from, cars), a.get(from)?.length == b.get(from)?.length
+  require every name: LaneName { name == from or identical(a.get(name), b.get(name)) }
+
+  claim front_may_stay(b, from, cars)
+
+  if cars.last() is some(car) {
+    cleared = Cleared { lanes: a, from, staying: cars[..cars.size - 1] }
+    allows_alike(cleared, Cleared { ..cleared, lanes: b }, [], Move { car, to: from })
   }
 }
 
@@ -101,8 +114,5 @@ proof fn update_alike(
   cleared = Cleared { lanes: a, from: job.from, staying: cars[..depth] }
   parks_alike(cleared, Cleared { ..cleared, lanes: b }, cars[depth..], job.moves, after_b)
   prove Cleared { ..cleared, lanes: b }.only_frees(job.moves)
-  if job.moves.is_empty() and cars.last() is some(car) {
-    front = Cleared { ..cleared, staying: cars[..cars.size - 1] }
-    allows_alike(front, Cleared { ..front, lanes: b }, [], Move { car, to: job.from })
-  }
+  if job.moves.is_empty() { front_alike(a, b, job.from, cars) }
 }
