@@ -317,6 +317,32 @@ test "whatever fails, an answered FETCH is kept, and its retransmission moves no
   })
 }
 
+// Sends a command while anything may fail. LANE has to show `lane_b` once it has been answered.
+fn check_under_faults(command: Str, reply: Str, lane_b: Str) {
+  first = simulate(() => send("ann", "1 {command}"))
+  expect first == "1 {reply}" or first is "1 ERR retry" | ""
+  if first == "1 {reply}" { expect send("auditor", "1 LANE B") == "1 {lane_b}" }
+
+  expect send("ann", "1 {command}") == "1 {reply}"
+  power_loss()
+  start([])
+  expect send("auditor", "2 LANE B") == "2 {lane_b}"
+}
+
+test "whatever fails, an answered PARK is kept, and its retransmission gets the same lane" {
+  with_trapped_car(() => {
+    check_under_faults(park("NEW", 5), "OK B", lane_b: "OK 0 1\nNEW 500 {march(5)}")
+  })
+}
+
+test "whatever fails, an answered UPDATE is kept, and its retransmission gets the same job" {
+  with_trapped_car(() => {
+    command = "UPDATE BLUE {march(9)}"
+    check_under_faults(command, "OK A 1\nBLUE B", lane_b: "OK 0 1\nBLUE 500 {march(9)}")
+    expect send("auditor", "3 LANE A") == "3 OK 500 1\nRED 500 {march(2)}"
+  })
+}
+
 test "while the disk takes no writes at all, a FETCH waits, but the car can still be found" {
   with_trapped_car(() => {
     set_disk_fault(:full)

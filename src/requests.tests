@@ -1,6 +1,6 @@
 // These tests send long runs of commands, and have the model in yard.tests follow the replies.
 import random
-import ./lane { Length }
+import ./lane { Length, Plate }
 import ./yard { Strip, Vehicle, Yard }
 
 // The server's records, the real cars, and every command so far with its reply.
@@ -47,6 +47,14 @@ fn Site.expect_records_match(self) {
   }
 }
 
+// The reply to a query is what an attendant would see on the tarmac.
+fn Site.expect_queries_match(self, plate: Plate) {
+  expect run_query(@state, "auditor", :locate(plate)) == @yard.find(plate)
+  for name, strip in @yard.strips {
+    expect run_query(@state, "auditor", :lane(name)) == strip.listing()
+  }
+}
+
 fn at_hour(hour: Int) -> Moment { Moment.epoch() + 1h * hour }
 
 // There are few plates, lengths and times, so that repeats, exact fits and ties are common.
@@ -68,6 +76,7 @@ test "an attendant can follow every reply in a crowded lot" (seed: u32) {
     }
 
     site.expect_records_match()
+    site.expect_queries_match("CAR-{rng.below(24)}")
   }
 }
 

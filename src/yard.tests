@@ -1,6 +1,7 @@
 // A model of the tarmac, written from the spec. It carries out the server's replies as an attendant
 // would, knowing only their text, and expects each step to be possible and to follow the rules. It
 // uses none of the server's code.
+import time
 
 pub data Vehicle { plate: Text, length: Int, leaves: Moment }
 pub data Strip { length: Int, vehicles: List<Vehicle> = [] }
@@ -94,4 +95,23 @@ pub fn Yard.update(edit self, plate: Str, leaves: Moment, reply: Str) {
   aisle = @back_out(name, lines.size)
   expect aisle.all(vehicle => @strips[name].has_earlier_than(vehicle))
   @empty_aisle(aisle, lines, may_trap: false)
+}
+
+fn Vehicle.line(self) -> Text { "\n{@plate} {@length} {time.Timestamp.of(@leaves)}" }
+
+// What WHERE should reply.
+pub fn Yard.find(self, plate: Str) -> Text {
+  for name, strip in @strips {
+    for in_front, vehicle in strip.vehicles.reversed() {
+      if vehicle.plate == plate { return "OK {name} {in_front}{vehicle.line()}" }
+    }
+  }
+
+  "ERR no_such_car"
+}
+
+// What LANE should reply.
+pub fn Strip.listing(self) -> Text {
+  room = @length - @vehicles.sum(vehicle => vehicle.length)
+  "OK {room} {@vehicles.size}{@vehicles.map(vehicle => vehicle.line()).join("")}"
 }
