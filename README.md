@@ -58,19 +58,27 @@ A refusal is `ERR` and a word:
 ## How it works
 A car goes in front of the departure that comes soonest after its own, or else into an empty lane. If it has to trap someone, it goes where its move is put off longest. In a simulated season of 1,000 cars in 40 lanes of 30 m, that took about 500 moves, where taking the first lane with room took 3,000.
 
-In src/, lane, placement and lot have the parking rules, requests has the rule for retransmissions, state has what's saved, and protocol and talk handle the datagrams.
+In src/, lane, placement and lot have the parking rules, tarmac says for the proofs what each command must do, requests has the rule for retransmissions, state has what's saved, and protocol and talk handle the datagrams.
 
 A command copies the lot and looks at every car, which took about 5 ms with 26,000 cars in 10,000 lanes. In the largest lot, with a million cars, a PARK took 25 ms, the slowest FETCH 0.3 s and the slowest UPDATE 1.7 s, and other commands wait meanwhile. Give that lot 512 MB of memory. It used about 200 MB, but with too little room for the copy, commands get no reply.
 
 ## What's proved, and what isn't
-**Proved:**
+**Proved of the saved lanes,** for every command that hasn't been run before:
 - No lane holds more than its length.
-- A car is accepted exactly when its plate isn't in the lot and some lane has room for it. Parking adds just that plate, fetching removes just that plate, and no move or update loses or doubles one.
-- The step that puts a car in a lane, whether it's arriving or being moved, never puts it in front of an earlier departure when a lane without that problem has room.
-- Working out a fetch succeeds for any parked car, however full the lot is.
-- Each car that's parked or listed as moved ends up in the lane that's given for it.
-- Once a command has run, running it again changes nothing, whatever commands came between. This takes the store's tables on trust.
+- A PARK is accepted exactly when its plate isn't in the lot and some lane has room. A FETCH or an UPDATE is accepted exactly when its car is there. A refusal has the true reason, and moves nothing.
+- A PARK adds just its car, at the open end of the lane that's given.
+- A FETCH removes just its car, and moves exactly the cars in front of it. Working that out never crashes, however full the lot is.
+- An UPDATE sets the new time. It moves only cars that are in front of an earlier departure, from the open end of that car's lane, and only to where they trap nobody. It moves at least one if the car at the open end is in the way and has such a place to go.
+- Making the listed moves in order gives just the lanes that are saved. So no car is lost or doubled, and nothing else changes: no other car's lane or place, and no other length or time.
+- No car, arriving or moved, is put in front of an earlier departure when a lane without that problem has room at that point in the job.
 
-**Checked on every change,** which is otherwise not saved: no plate is in two lanes, and a handheld's last number never goes back.
+**Also proved:**
+- Once a command has run, running it again changes nothing, whatever commands came between. A repeat gets the first reply, until its handheld sends a command with a higher number. A handheld's last number never goes back.
+- A layout that's accepted gives the lot just those lanes and lengths, and moves no car.
+- A datagram without a right token can't read or change the saved data, and its reply is no longer than it was.
 
-**Only tested:** parsing, tokens and the wording of replies; that a repeat gets the first reply; that the moves are complete, can be driven in the order listed, and keep each car's length and time; which cars an UPDATE moves; that moves are few; changing the lanes; and copying the lot out of the store and back, including that an answered command survives a crash or a power cut; what happens on a full disk; and the largest lot.
+**Where the proofs stop.** The ones about commands begin with a parsed command and end with its outcome, such as a lane or a list of moves, before that's put into words. They're about calls that finish, so they don't cover running out of memory or time. They take the store on trust, both its tables and that it reads back what it saved. Another says that saving a command only returns a reply that the store has confirmed, or else `ERR retry`.
+
+**Checked on every change,** which is otherwise not saved: no plate is in two lanes.
+
+**Only tested:** parsing, and the wording of replies; that each datagram's command is run and its reply sent; the answers to WHERE, LANE and LAST; which of several allowed lanes is chosen, how many cars an UPDATE moves, and that moves are few; that a layout with room for the cars is accepted; that an answered command survives a crash or a power cut; what happens on a full disk; and the largest lot.
