@@ -41,11 +41,6 @@ pub proof fn front_alike(a: Lanes, b: Lanes, from: LaneName, cars: [Car]) {
   require every name: LaneName { name == from or identical(a.get(name), b.get(name)) }
 
   claim front_may_stay(b, from, cars)
-
-  if cars.last() is some(car) {
-    cleared = Cleared { lanes: a, from, staying: cars[..cars.size - 1] }
-    allows_alike(cleared, Cleared { ..cleared, lanes: b }, [], Move { car, to: from })
-  }
 }
 
 pub spec fn is_latest_first(moves: [Move]) -> Bool {
