@@ -13,6 +13,9 @@ data Datagram { sender: net.Peer, bytes: List<u8> }
 
 // Returns true if it was canceled, and false if the socket failed.
 pub fn serve(socket: net.Socket, tokens: config.Tokens) -> Bool {
+  // Every way to the saved data goes through the check of a token.
+  claim never uses saved_state.Store except [respond]
+
   tasks.workers<Datagram>(
     limits: tasks.request_limits,
     () => receive(socket),
