@@ -114,6 +114,13 @@ test "each part of a car is checked, and any real date will do" {
   })
 }
 
+test "a plate in Latin-1 is refused, so that the handheld stops asking" {
+  with_server(`{"A": 1000}`, () => {
+    datagram = concat(["{token_of("ann")} 1 PARK R", [0xd6], "D 450 {march(5)}"])
+    expect send_datagram("ann", datagram) == "1 ERR bad_plate"
+  })
+}
+
 test "a stranger is refused, in no more bytes than they sent" {
   with_server(`{"A": 1000}`, () => {
     expect send("stranger", "1 LANE A") == "1 ERR denied"
