@@ -121,6 +121,22 @@ test "a plate in Latin-1 is refused, so that the handheld stops asking" {
   })
 }
 
+// With a token, a number and a request's own words, this still fits in a datagram.
+type Noise = List<u8> where it.size <= 400
+
+// A handheld repeats a command until it's answered, so silence would leave it stuck.
+test "whatever bytes follow a right token and a number, there's a reply" (noise: Noise, at: u8) {
+  with_server(`{"A": 1000}`, () => {
+    requests = ["", park("RED", 5), "UPDATE RED {march(9)}", "FETCH RED", "WHERE RED", "LANE A"]
+    for index, request in requests {
+      cut = at % (request.size + 1)
+      envelope = "{token_of("ann")} {index + 1} "
+      reply = send_datagram("ann", concat([envelope, request[..cut], noise, request[cut..]]))
+      expect reply.starts_with("{index + 1} OK ") or reply.starts_with("{index + 1} ERR ")
+    }
+  })
+}
+
 test "a stranger is refused, in no more bytes than they sent" {
   with_server(`{"A": 1000}`, () => {
     expect send("stranger", "1 LANE A") == "1 ERR denied"
