@@ -7,7 +7,7 @@ pub const max_request_size = 512
 pub type RequestNumber = Int where it >= 1
 
 // Every request begins with the handheld's token, and a number that its reply repeats.
-pub data Envelope { token: Str, number: RequestNumber, words: List<Str> }
+pub data Envelope { token: Str, number: RequestNumber, words: List<Text> }
 
 // A command changes the lot, and a query only reads.
 pub type Request = command(Command) | query(Query)
@@ -19,13 +19,15 @@ pub type BadRequest = bad_command | bad_lane | bad_plate | bad_length | bad_time
 
 // Returns none for a datagram that isn't meant for this server.
 pub fn open_envelope(datagram: [u8]) -> Envelope? {
-  words = (try datagram.utf8()).words().list()
+  words = datagram.words().list()
   [token, digits, ..] = words[..] else return none
   number = try RequestNumber.of(try digits.parse_digits(10))
-  Envelope { token, number, words: copy words[2..] }
+
+  // The rest may be in any encoding, since a handheld has to be told what's wrong with it.
+  Envelope { token: try token.utf8(), number, words: words[2..].map(word => word.utf8_lossy()) }
 }
 
-pub fn parse(words: [Str]) -> Request fails BadRequest {
+pub fn parse(words: [Text]) -> Request fails BadRequest {
   match words {
     ["PARK", plate, length, leaves] => {
       car = Car {
