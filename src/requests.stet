@@ -9,7 +9,7 @@ import ./tarmac { are_same, is_outcome }
 // A command as a handheld sent it. A retransmission is the same in every field.
 pub data Submission { handheld: Text, number: RequestNumber, wording: Text, command: Command }
 
-spec fn is_settled(state: State, submission: Submission) -> Bool {
+pub spec fn is_settled(state: State, submission: Submission) -> Bool {
   state.receipts.row(submission.handheld) is some(last) and submission.number <= last.number
 }
 

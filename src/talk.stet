@@ -80,7 +80,13 @@ fn submit(submission: requests.Submission) -> Text {
   claim result == "ERR retry"
     or any saved_state.Database<State>.change<Text>(_, _) returned reply { reply == result }
 
+  // What's run is the command as it was sent, so a retransmission finds its own receipt.
+  claim before requests.run_once(_, run) { run == submission }
+  claim result == "ERR retry" or any requests.run_once(_, _) returned reply { reply == result }
+
   database.change(rules.no_caller(), (state, tx) => {
+    claim requests.is_settled(state, submission)
+
     // A full disk shouldn't keep people from their cars. The store only allows this if it's small.
     if submission.command is :fetch(_) { tx.allow_when_full() }
     requests.run_once(edit state, submission)
