@@ -20,7 +20,9 @@ Once it says that it's listening, bash can play the handheld:
     ask 4 FETCH RED                             # 4 OK A 0
     ask 4 FETCH RED                             # 4 OK A 0, and nothing moves
 
-Put commas between handhelds. Tokens travel in the clear, so keep the server on a private network.
+Put commas between handhelds, and no spaces in a token. Give each handheld a name of its own, and keep it: a retransmission is only recognized under the name that first sent it. Tokens travel in the clear, so keep the server on a private network.
+
+After the first start, set `DATA_THERE=1`. Without it, a mistyped `--data` starts an empty lot, with only a warning.
 
 A lot has up to 10,000 lanes. To change them, edit the file and restart. The server won't start if that would leave a parked car without room.
 
@@ -42,7 +44,11 @@ Plates and lanes' names have 1 to 16 of `A-Z`, `0-9` and `-`. A request may writ
 
 **To carry out an UPDATE or a FETCH,** back `count` cars out of `lane` into the aisle. For a FETCH, drive out the next one, which is the owner's. Then park the others in the order listed. Some may go back into the same lane.
 
-**To retransmit,** send the same datagram again. PARK, UPDATE and FETCH are *commands*. A handheld gives each command a higher number than its last, from 1, and repeats it until it gets a reply other than `ERR retry`. A repeat gets the first reply. The other requests may have any number from 1, so a handheld that has restarted can ask `LAST` where it had got to.
+**To retransmit,** send the same datagram again. PARK, UPDATE and FETCH are *commands*. A handheld gives each command a higher number than its last, from 1, and repeats it until it gets a reply other than `ERR retry`. A repeat gets the first reply.
+
+The other requests may have any number from 1. A late reply is only known by its number, so keep theirs apart from the commands', as by counting from 1,000,000,000.
+
+**After a restart,** a handheld asks `LAST` where it had got to, and goes on with the very next number. If that gets `number_reused`, its last command was still on its way, and `LAST` now has the reply. Skipping a number would lose that reply's moves.
 
 A refusal is `ERR` and a word:
 
@@ -60,25 +66,26 @@ A car goes in front of the departure that comes soonest after its own, or else i
 
 In src/, lane, placement and lot have the parking rules, tarmac says for the proofs what each command must do, requests has the rule for retransmissions, state has what's saved, and protocol and talk handle the datagrams.
 
-A command copies the lot and looks at every car, which took about 5 ms with 26,000 cars in 10,000 lanes. In the largest lot, with a million cars, a PARK took 25 ms, the slowest FETCH 0.3 s and the slowest UPDATE 1.7 s, and other commands wait meanwhile. Give that lot 512 MB of memory. It used about 200 MB, but with too little room for the copy, commands get no reply.
+A command copies the lot and looks at every car, which took about 5 ms with 26,000 cars in 10,000 lanes. In the largest lot, with a million cars, a PARK took 25 to 60 ms, the slowest FETCH 0.3 to 0.7 s and the slowest UPDATE 1.7 to 4.5 s, depending on the machine. Other commands wait meanwhile. Give that lot 512 MB of memory. It used about 200 MB, but with too little room for the copy, commands get no reply.
 
 ## What's proved, and what isn't
-**Proved of the saved lanes,** for every command that hasn't been run before:
+**Proved of the saved lanes,** for every command that has a higher number than its handheld's last, and doesn't get `ERR retry`:
 - No lane holds more than its length.
 - A PARK is accepted exactly when its plate isn't in the lot and some lane has room. A FETCH or an UPDATE is accepted exactly when its car is there. A refusal has the true reason, and moves nothing.
 - A PARK adds just its car, at the open end of the lane that's given.
 - A FETCH removes just its car, and moves exactly the cars in front of it. Working that out never crashes, however full the lot is.
 - An UPDATE sets the new time. It moves only cars that are in front of an earlier departure, from the open end of that car's lane, and only to where they trap nobody. It moves at least one if the car at the open end is in the way and has such a place to go.
 - Making the listed moves in order gives just the lanes that are saved. So no car is lost or doubled, and nothing else changes: no other car's lane or place, and no other length or time.
-- No car, arriving or moved, is put in front of an earlier departure when a lane without that problem has room at that point in the job.
+- No car, arriving or moved, is put in front of an earlier departure when a lane without that problem has room at that point in the job. A car that's moved first may have taken that room.
 
 **Also proved:**
-- Once a command has run, running it again changes nothing, whatever commands came between. A repeat gets the first reply, until its handheld sends a command with a higher number. A handheld's last number never goes back.
+- Once a command has run, a repeat under the same handheld's name changes nothing, whatever commands came between. It gets the first reply or `ERR retry`, until that handheld sends a command with a higher number. A handheld's last number never goes back.
+- A well-formed command gets its own reply once the store has confirmed it, or else `ERR retry`.
 - A layout that's accepted gives the lot just those lanes and lengths, and moves no car.
-- A datagram without a right token can't read or change the saved data, and its reply is no longer than it was.
+- A datagram without a right token can't read or change the saved data, and never gets a reply that's longer than itself.
 
-**Where the proofs stop.** The ones about commands begin with a parsed command and end with its outcome, such as a lane or a list of moves, before that's put into words. They're about calls that finish, so they don't cover running out of memory or time. They take the store on trust, both its tables and that it reads back what it saved. Another says that saving a command only returns a reply that the store has confirmed, or else `ERR retry`.
+**Where the proofs stop.** The ones about commands begin with a parsed command and end with its outcome, such as a lane or a list of moves, before that's put into words. They're about calls that finish, so they don't cover running out of memory or time. They take the store on trust, both its tables and that it reads back what it saved.
 
 **Checked on every change,** which is otherwise not saved: no plate is in two lanes.
 
-**Only tested:** parsing, and the wording of replies; that each datagram's command is run and its reply sent; the answers to WHERE, LANE and LAST; which of several allowed lanes is chosen, how many cars an UPDATE moves, and that moves are few; that a layout with room for the cars is accepted; that an answered command survives a crash or a power cut; what happens on a full disk; and the largest lot.
+**Only tested:** parsing, and the wording of replies; that each request is answered, and only gets `ERR retry` when it can't be saved; the answers to WHERE, LANE and LAST; which of several allowed lanes is chosen, how many cars an UPDATE moves, and that moves are few; that a layout with room for the cars is accepted; that an answered command survives a crash or a power cut; what happens on a full disk; and the largest lot.
