@@ -327,13 +327,28 @@ test "when two attendants ask for one car at once, only one is sent for it" {
   })
 }
 
+// The network may have doubled the first datagram, so its socket may still hold a reply to that.
+fn resend_from_new_socket(handheld: Str, request: Str) -> Text {
+  send_datagram("{handheld}-again", "{token_of(handheld)} {request}")
+}
+
+test "when both copies of a command meet a failed write, a later one is still carried out" {
+  with_trapped_car(() => {
+    faults = "error(Disk.write_at, 1, failed(other)), repeated(datagram, 2)"
+    expect simulate(replay: faults, () => send("ann", "1 FETCH RED")) == "1 ERR retry"
+    expect send_datagram("ann", []) == "1 ERR retry"
+    expect resend_from_new_socket("ann", "1 FETCH RED") == "1 OK A 1\nBLUE B"
+    expect_fetched_once()
+  })
+}
+
 test "whatever fails, an answered FETCH is kept, and its retransmission moves nothing twice" {
   with_trapped_car(() => {
     first = simulate(() => send("ann", "1 FETCH RED"))
     expect first is "1 OK A 1\nBLUE B" | "1 ERR retry" | ""
     if first.starts_with("1 OK") { expect_fetched_once() }
 
-    expect send("ann", "1 FETCH RED") == "1 OK A 1\nBLUE B"
+    expect resend_from_new_socket("ann", "1 FETCH RED") == "1 OK A 1\nBLUE B"
     power_loss()
     start([])
     expect_fetched_once()
@@ -346,7 +361,7 @@ fn check_under_faults(command: Str, reply: Str, lane_b: Str) {
   expect first == "1 {reply}" or first is "1 ERR retry" | ""
   if first == "1 {reply}" { expect send("auditor", "1 LANE B") == "1 {lane_b}" }
 
-  expect send("ann", "1 {command}") == "1 {reply}"
+  expect resend_from_new_socket("ann", "1 {command}") == "1 {reply}"
   power_loss()
   start([])
   expect send("auditor", "2 LANE B") == "2 {lane_b}"
