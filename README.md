@@ -80,7 +80,7 @@ A command copies the lot and looks at every car, which took about 5 ms with 26,0
 
 **Also proved:**
 - Once a command has run, a repeat under the same handheld's name changes nothing, whatever commands came between. It gets the first reply or `ERR retry`, until that handheld sends a command with a higher number. A handheld's last number never goes back.
-- A well-formed command gets its own reply once the store has confirmed it, or else `ERR retry`.
+- Saving a command gives either `ERR retry`, or that command's own reply once the store has confirmed it.
 - A layout that's accepted gives the lot just those lanes and lengths, and moves no car.
 - A datagram without a right token can't read or change the saved data, and never gets a reply that's longer than itself.
 
@@ -88,4 +88,4 @@ A command copies the lot and looks at every car, which took about 5 ms with 26,0
 
 **Checked on every change,** which is otherwise not saved: no plate is in two lanes.
 
-**Only tested:** parsing, and the wording of replies; that each request is answered, and only gets `ERR retry` when it can't be saved; the answers to WHERE, LANE and LAST; which of several allowed lanes is chosen, how many cars an UPDATE moves, and that moves are few; that a layout with room for the cars is accepted; that an answered command survives a crash or a power cut; what happens on a full disk; and the largest lot.
+**Only tested:** parsing, and the wording of replies; that each datagram's command is run and its reply sent, with `ERR retry` only when it can't be saved; the answers to WHERE, LANE and LAST; which of several allowed lanes is chosen, how many cars an UPDATE moves, and that moves are few; that a layout with room for the cars is accepted; that an answered command survives a crash or a power cut; what happens on a full disk; and the largest lot.
