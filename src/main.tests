@@ -392,6 +392,33 @@ test "while the disk takes no writes at all, a FETCH waits, but the car can stil
   })
 }
 
+// ## Holding lanes
+
+// Sends a request with this number, and returns the reply without it.
+fn ask(handheld: Str, number: Int, request: Str) -> Text {
+  send(handheld, "{number} {request}").strip_prefix("{number} ") else panic("no reply")
+}
+
+// The words that park a 3 m car until this day of March.
+fn park_small(plate: Str, day: Int) -> Text { "PARK {plate} 300 {march(day)}" }
+
+// Leaves RED behind BLUE in lane A, and lane B empty. Ann is still parking BLUE.
+fn with_ann_in_lane_a(scenario: fn()) {
+  with_server(`{"A": 1000, "B": 1000}`, () => {
+    expect ask("ann", 1, park_small("RED", 5)) == "OK A"
+    expect ask("ann", 2, park_small("BLUE", 3)) == "OK A"
+    scenario()
+  })
+}
+
+test "a car isn't parked in a lane that another attendant is on the way to" {
+  with_ann_in_lane_a(() => {
+    expect ask("ann", 3, "FETCH RED") == "OK A 1\nBLUE A"
+    expect ask("bo", 1, park_small("GREEN", 2)) == "OK B"
+    expect ask("bo", 2, "LANE A") == "OK 700 1\nBLUE 300 {march(3)}"
+  })
+}
+
 // ## A disk with no free space
 
 // Unlike the fault `:full`, this still lets the store use the space that it has set aside.
