@@ -3,7 +3,8 @@ import ./lane { Car, Lane, LaneName, Plate }
 import ./placement { choose_lane, fits, traps_nobody }
 import ./tarmac { Cleared, Lanes, has_car, is_fetch, is_park, is_update }
 
-pub data Lot { lanes: Map<LaneName, Lane> }
+// `held` has the lanes where other attendants are at work, which a car avoids if it can.
+pub data Lot { lanes: Map<LaneName, Lane>, held: Set<LaneName> = Set() }
 
 // Why nothing was done. The handheld gets "ERR" and the case's name.
 pub type Refusal = already_parked | no_room | no_such_car
@@ -263,7 +264,7 @@ fn Lot.place(edit self, car: Car) -> LaneName? {
     identical(self, old self)
   }
 
-  name = try choose_lane(@lanes, car)
+  name = try choose_lane(@lanes, @held, car)
   @lanes[name].push(car)
   name
 }

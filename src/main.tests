@@ -226,17 +226,20 @@ test "a number that a handheld has used or passed runs nothing" {
     expect send("ann", "7 {park("RED", 5)}") == "7 OK A"
     expect send("ann", "7 {park("BLUE", 5)}") == "7 ERR number_reused"
     expect send("ann", "6 {park("BLUE", 5)}") == "6 ERR stale"
+    expect send("ann", "8 DONE") == "8 OK"
     expect send("bo", "6 {park("BLUE", 5)}") == "6 OK A"
   })
 }
 
 test "a late copy of a FETCH doesn't take out a car that has come back" {
-  with_server(`{"A": 1000}`, () => {
+  with_server(`{"A": 1000, "B": 1000}`, () => {
     expect send("ann", "1 {park("RED", 5)}") == "1 OK A"
+    expect send("ann", "2 DONE") == "2 OK"
     expect send("bo", "1 FETCH RED") == "1 OK A 0"
-    expect send("ann", "2 {park("RED", 9)}") == "2 OK A"
+    expect send("ann", "3 {park("RED", 9)}") == "3 OK B"
+    expect send("ann", "4 DONE") == "4 OK"
     expect send("bo", "1 FETCH RED") == "1 OK A 0"
-    expect send("cy", "1 LANE A") == "1 OK 500 1\nRED 500 {march(9)}"
+    expect send("cy", "1 LANE B") == "1 OK 500 1\nRED 500 {march(9)}"
   })
 }
 
@@ -244,12 +247,14 @@ test "a late copy of a PARK doesn't add a car that has left or was sent away" {
   with_server(`{"A": 500}`, () => {
     expect send("ann", "1 {park("RED", 5)}") == "1 OK A"
     expect send("bo", "1 {park("BLUE", 5)}") == "1 ERR no_room"
+    expect send("ann", "2 DONE") == "2 OK"
     expect send("cy", "1 FETCH RED") == "1 OK A 0"
+    expect send("cy", "2 DONE") == "2 OK"
 
     move_clock(24h * 400)
-    expect send("ann", "1 {park("RED", 5)}") == "1 OK A"
+    expect send("ann", "1 {park("RED", 5)}") == "1 ERR stale"
     expect send("bo", "1 {park("BLUE", 5)}") == "1 ERR no_room"
-    expect send("cy", "2 LANE A") == "2 OK 500 0"
+    expect send("cy", "3 LANE A") == "3 OK 500 0"
   })
 }
 
@@ -295,7 +300,8 @@ test "a retransmission isn't answered while the first copy is still on its way t
 // Leaves RED behind BLUE in lane A, and lane B empty.
 fn with_trapped_car(scenario: fn()) {
   with_server(`{"A": 1000, "B": 500}`, () => {
-    for index, command in [park("GONE", 1), park("RED", 2), park("BLUE", 3), "FETCH GONE"] {
+    commands = [park("GONE", 1), park("RED", 2), park("BLUE", 3), "FETCH GONE", "DONE"]
+    for index, command in commands {
       expect send("cy", "{index + 1} {command}").starts_with("{index + 1} OK")
     }
 
@@ -426,7 +432,7 @@ fn set_free_space(bytes: Int) {
   main_host().edit_disk(disk => { disk.free_bytes = bytes })
 }
 
-test "on a full disk, only a FETCH may use the reserve, and it's kept through a power cut" {
+test "on a full disk, a FETCH may use the reserve, and it's kept through a power cut" {
   with_trapped_car(() => {
     set_free_space(0)
     expect send("bo", "1 {park("NEW", 5)}") == "1 ERR retry"
@@ -439,6 +445,7 @@ test "on a full disk, only a FETCH may use the reserve, and it's kept through a 
     expect_fetched_once()
     expect send("ann", "1 FETCH RED") == "1 OK A 1\nBLUE B"
     expect send("ann", "2 FETCH BLUE") == "2 OK B 0"
+    expect send("ann", "3 DONE") == "3 OK"
 
     set_free_space(1 << 30)
     expect send("bo", "1 {park("NEW", 5)}") == "1 OK B"
@@ -463,6 +470,7 @@ fn with_full_disk(lane_count: Int, depth: Int, car_length: Int, scenario: fn()) 
       expect reply == "{index + 1} OK {long_name(index / depth)}"
     }
 
+    expect ask("cy", lane_count * depth + 1, "DONE") == "OK"
     send_sigterm()
     write_file("lanes.json", layout_of(lane_count, (depth + 1) * car_length))
     start([])

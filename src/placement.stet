@@ -5,6 +5,9 @@ import ./lane { Car, Lane, LaneName }
 data Rank is Ordered {
   traps: Bool,
 
+  // A job that needs a held lane has to wait, but that's better than trapping someone.
+  is_held: Bool,
+
   // An empty lane suits any car, so it's saved for one that fits nowhere else.
   is_empty: Bool,
 
@@ -17,10 +20,11 @@ data Rank is Ordered {
   room: Int,
 }
 
-fn rank(lane: Lane, car: Car) -> Rank {
+fn rank(lane: Lane, is_held: Bool, car: Car) -> Rank {
   next = lane.next_departure() else car.leaves
   Rank {
     traps: lane.is_trapped_by(car),
+    is_held,
     is_empty: lane.cars.is_empty(),
     gap: max(next, car.leaves) - min(next, car.leaves),
     room: lane.room(),
@@ -36,7 +40,7 @@ pub spec fn traps_nobody(car: Car, behind: [Car]) -> Bool {
 }
 
 // Returns none if no lane has room. Of equally good lanes, it takes the first.
-pub fn choose_lane(lanes: Map<LaneName, Lane>, car: Car) -> LaneName? {
+pub fn choose_lane(lanes: Map<LaneName, Lane>, held: Set<LaneName>, car: Car) -> LaneName? {
   claim (result is none) == every _, lane in lanes { not fits(car, lane) }
   claim if result is some(name) { lanes.has(name) and fits(car, lanes[name]) }
   claim if result is some(name) and not traps_nobody(car, lanes[name].cars) {
@@ -56,7 +60,7 @@ pub fn choose_lane(lanes: Map<LaneName, Lane>, car: Car) -> LaneName? {
     }
 
     if car.length > lane.room() { continue }
-    candidate = rank(lane, car)
+    candidate = rank(lane, held.has(name), car)
     if best is some((_, best_rank)) and best_rank <= candidate { continue }
     best = (name, candidate)
   }

@@ -1,7 +1,7 @@
 import ./samples { car, lanes_of }
 
-fn lane_for(day: Int, picture: Str) -> Text {
-  choose_lane(lanes_of(picture), car("NEW", day)) else "none"
+fn lane_for(day: Int, picture: Str, held: [LaneName] = []) -> Text {
+  choose_lane(lanes_of(picture), Set.of(held), car("NEW", day)) else "none"
 }
 
 test "a car goes where it traps nobody, even if that takes an empty lane" {
@@ -23,8 +23,16 @@ test "a car that has to trap someone puts off its move for as long as it can" {
   expect lane_for(5, "1__ 4__ 2__ 999") == "B"
 }
 
+test "a free lane comes before a held one, unless only the held one traps nobody" {
+  expect lane_for(5, "6__ ___", held: ["A"]) == "B"
+  expect lane_for(5, "4__ 1__", held: ["A"]) == "B"
+  expect lane_for(5, "4__ 9__", held: ["B"]) == "B"
+  expect lane_for(5, "999 1__", held: ["B"]) == "B"
+  expect lane_for(5, "9__ 6__", held: ["A", "B"]) == "B"
+}
+
 test "a car needs its whole length" {
-  expect choose_lane(lanes_of("9_"), car("NEW", 1, length: 500)) == "A"
-  expect choose_lane(lanes_of("9_ _"), car("NEW", 1, length: 501)) is none
+  expect choose_lane(lanes_of("9_"), Set(), car("NEW", 1, length: 500)) == "A"
+  expect choose_lane(lanes_of("9_ _"), Set(), car("NEW", 1, length: 501)) is none
   expect lane_for(5, "") == "none"
 }

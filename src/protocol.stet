@@ -9,9 +9,10 @@ pub type RequestNumber = Int where it >= 1
 // Every request begins with the handheld's token, and a number that its reply repeats.
 pub data Envelope { token: Str, number: RequestNumber, words: List<Text> }
 
-// A command changes the lot, and a query only reads.
+// A command changes what's saved, and a query only reads.
 pub type Request = command(Command) | query(Query)
-pub type Command = park(Car) | fetch(Plate) | update(plate: Plate, leaves: Moment)
+pub type Command = car(CarCommand) | done
+pub type CarCommand = park(Car) | fetch(Plate) | update(plate: Plate, leaves: Moment)
 pub type Query = locate(Plate) | lane(LaneName) | last
 
 // What's wrong with a request's body. The handheld gets "ERR" and the case's name.
@@ -36,10 +37,11 @@ pub fn parse(words: [Text]) -> Request fails BadRequest {
         leaves: parse_time(leaves),
       }
 
-      :command(:park(car))
+      :command(:car(:park(car)))
     }
-    ["FETCH", plate] => :command(:fetch(parse_plate(plate)))
-    ["UPDATE", plate, leaves] => :command(:update(parse_plate(plate), parse_time(leaves)))
+    ["FETCH", plate] => :command(:car(:fetch(parse_plate(plate))))
+    ["UPDATE", plate, leaves] => :command(:car(:update(parse_plate(plate), parse_time(leaves))))
+    ["DONE"] => :command(:done)
     ["WHERE", plate] => :query(:locate(parse_plate(plate)))
     ["LANE", name] => :query(:lane(LaneName.of(name.upper_ascii()) else fail :bad_lane))
     ["LAST"] => :query(:last)

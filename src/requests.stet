@@ -2,12 +2,15 @@
 import time
 import ./lane { Car, LaneName }
 import ./lot { Job, Lot, Outcome }
-import ./protocol { Command, Query, RequestNumber }
+import ./protocol { CarCommand, Command, Query, RequestNumber }
 import ./state { Receipt, State }
 import ./tarmac { are_same, is_outcome }
 
 // A command as a handheld sent it. A retransmission is the same in every field.
 pub data Submission { handheld: Text, number: RequestNumber, wording: Text, command: Command }
+
+// What a command is told, and the lanes of the job that it opens.
+data Answer { reply: Text, holds: Set<LaneName> = Set() }
 
 pub spec fn is_settled(state: State, submission: Submission) -> Bool {
   state.receipts.row(submission.handheld) is some(last) and submission.number <= last.number
@@ -31,11 +34,21 @@ pub fn run_once(edit state: State, submission: Submission) -> Text {
     if is_settled(old state, earlier) { is_settled(state, earlier) }
   }
 
-  // Any other is carried out on the saved lanes, and its reply tells of just what was done.
-  claim is_settled(old state, submission) or any outcome: Outcome {
-    is_outcome(old state.lanes.contents(), submission.command, outcome, state.lanes.contents())
-      and result == reply_to(outcome)
+  // Any other is carried out on the saved lanes, and its reply tells of just what was done. Or else
+  // another's job is in its way, and no lane changes.
+  claim if not is_settled(old state, submission) and submission.command is :car(asked) {
+    (any outcome: Outcome {
+      is_outcome(old state.lanes.contents(), asked, outcome, state.lanes.contents())
+        and result == reply_to(outcome)
+    })
+      or (identical(state.lanes, old state.lanes) and any name: LaneName {
+        (old state).job_in(name) is some((holder, receipt))
+          and holder != submission.handheld
+          and result == busy_reply(name, holder, receipt)
+      })
   }
+
+  claim submission.command is :car(_) or identical(state.lanes, old state.lanes)
 
   // A repeat gets the first reply, until its own handheld sends a command with a higher number.
   claim is_settled(old state, submission) or is_answered(state, submission, result)
@@ -59,18 +72,30 @@ pub fn run_once(edit state: State, submission: Submission) -> Text {
     return if wording == last.wording { last.reply } else { "ERR number_reused" }
   }
 
-  reply = reply_to(run_command(edit state, command))
-  state.receipts.put(handheld, Receipt { number, wording, reply })
+  Answer { reply, holds } = match command {
+    :car(car_command) => run_car_command(edit state, handheld, car_command)
+    :done => Answer { reply: "OK" }
+  }
+
+  state.receipts.put(handheld, Receipt { number, wording, reply, holds })
   reply
 }
 
-fn run_command(edit state: State, command: Command) -> Outcome {
-  claim is_outcome(old state.lanes.contents(), command, result, state.lanes.contents())
+// Works out the job on a copy of the lot, and saves that unless the job needs a held lane. The
+// handheld's own last job isn't in the way, since this command ends it.
+fn run_car_command(edit state: State, handheld: Text, command: CarCommand) -> Answer {
   claim identical(state.receipts, old state.receipts)
 
   var lot = state.lot()
+  lot.held = state.held_by_others(handheld)
   spec before = lot.contents()
   outcome = apply(edit lot, command)
+  holds = lanes_needed(command, outcome)
+  if holds.intersection(lot.held).keys().min() is some(name) {
+    (holder, receipt) = state.job_in(name) else panic("a held lane has a job")
+    return Answer { reply: busy_reply(name, holder, receipt) }
+  }
+
   if outcome is not :refused(_) { state.save_lot(lot) }
   prove are_same(lot.contents(), state.lanes.contents())
   proof tarmac.outcome_alike(
@@ -81,10 +106,10 @@ fn run_command(edit state: State, command: Command) -> Outcome {
     lot.contents(),
     state.lanes.contents(),
   )
-  outcome
+  Answer { reply: reply_to(outcome), holds }
 }
 
-fn apply(edit lot: Lot, command: Command) -> Outcome {
+fn apply(edit lot: Lot, command: CarCommand) -> Outcome {
   claim is_outcome(old lot.contents(), command, result, lot.contents())
   claim every name: LaneName { lot.lanes.has(name) == (old lot).lanes.has(name) }
   claim if result is :refused(_) { identical(lot, old lot) }
@@ -100,6 +125,16 @@ fn apply(edit lot: Lot, command: Command) -> Outcome {
   }
 }
 
+// Returns the lanes that an attendant has to go to.
+fn lanes_needed(command: CarCommand, outcome: Outcome) -> Set<LaneName> {
+  match outcome {
+    :parked(to) => Set.of([to])
+    :job(job) if command is :update(_, _) and job.moves.is_empty() => Set()
+    :job(job) => Set.of([job.from] + job.moves.map(move => move.to))
+    :refused(_) => Set()
+  }
+}
+
 fn reply_to(outcome: Outcome) -> Text {
   match outcome {
     :parked(lane) => "OK {lane}"
@@ -111,6 +146,10 @@ fn reply_to(outcome: Outcome) -> Text {
 fn job_reply(job: Job) -> Text {
   lines = job.moves.map(move => "\n{move.car.plate} {move.to}")
   "OK {job.from} {lines.size}{lines.join("")}"
+}
+
+fn busy_reply(name: LaneName, holder: Text, receipt: Receipt) -> Text {
+  "ERR busy {name}\n{holder}\n{receipt.wording}\n{receipt.reply}"
 }
 
 pub fn run_query(state: State, handheld: Str, query: Query) -> Text {

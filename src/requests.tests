@@ -4,10 +4,15 @@ import ./lane { Length, Plate }
 import ./yard { Strip, Vehicle, Yard }
 
 // The server's records, the real cars, and every command so far with its reply.
-type Site { state: State = State(), yard: Yard = Yard {}, sent: List<(Submission, Text)> = [] }
+type Site {
+  handheld_count: Int,
+  state: State = State(),
+  yard: Yard = Yard {},
+  sent: List<(Submission, Text)> = [],
+}
 
-fn Site.new(lengths: [Length]) -> Site {
-  var site = Site {}
+fn Site.new(handheld_count: Int, lengths: [Length]) -> Site {
+  var site = Site { handheld_count }
   for index, length in lengths { site.yard.strips["L{index}"] = Strip { length } }
   site.state.set_layout(Map.of(site.yard.strips.entry_list(), it => (it.key, it.value.length)))
   site
@@ -17,28 +22,30 @@ fn vehicle_of(car: Car) -> Vehicle {
   Vehicle { plate: car.plate, length: car.length, leaves: car.leaves }
 }
 
-// Three handhelds take turns.
+// The handhelds take turns.
 fn Site.send(edit self, command: Command) {
   submission = Submission {
-    handheld: "handheld-{@sent.size % 3}",
-    number: @sent.size / 3 + 1,
+    handheld: "handheld-{@sent.size % @handheld_count}",
+    number: @sent.size / @handheld_count + 1,
     wording: "{command}",
     command,
   }
 
   reply = run_once(edit @state, submission)
-  match command {
-    :park(car) => @yard.park(vehicle_of(car), reply)
-    :fetch(plate) => @yard.fetch(plate, reply)
-    :update(plate, leaves) => @yard.update(plate, leaves, reply)
-  }
+  @yard.command(submission.handheld, submission.wording, reply, yard => match command {
+    :car(:park(car)) => yard.park(vehicle_of(car), reply)
+    :car(:fetch(plate)) => yard.fetch(plate, reply)
+    :car(:update(plate, leaves)) => yard.update(plate, leaves, reply)
+    :done => expect reply == "OK"
+  })
 
   @sent.push((submission, reply))
 }
 
 fn Site.retransmit(edit self, commands_ago: Int) {
   (submission, reply) = @sent.get(@sent.size - 1 - commands_ago) else return
-  expect run_once(edit @state, submission) == if commands_ago < 3 { reply } else { "ERR stale" }
+  expected = if commands_ago < @handheld_count { reply } else { "ERR stale" }
+  expect run_once(edit @state, submission) == expected
 }
 
 fn Site.expect_records_match(self) {
@@ -60,18 +67,20 @@ fn at_hour(hour: Int) -> Moment { Moment.epoch() + 1h * hour }
 // There are few plates, lengths and times, so that repeats, exact fits and ties are common.
 test "an attendant can follow every reply in a crowded lot" (seed: u32) {
   var rng = random.new(seed)
-  var site = Site(List.filled_by(1 + rng.below(5), _ => Length(100 * (1 + rng.below(16)))))
-  for _ in 0..150 {
+  lengths = List.filled_by(1 + rng.below(5), _ => Length(100 * (1 + rng.below(16))))
+  var site = Site(handheld_count: 1 + rng.below(4), lengths)
+  for _ in 0..200 {
     car = Car {
       plate: "CAR-{rng.below(24)}",
       length: 100 * (1 + rng.below(3)),
       leaves: at_hour(rng.below(8)),
     }
 
-    match rng.below(6) {
-      0 | 1 => site.send(:park(car))
-      2 => site.send(:fetch(car.plate))
-      3 | 4 => site.send(:update(car.plate, car.leaves))
+    match rng.below(7) {
+      0 | 1 => site.send(:car(:park(car)))
+      2 => site.send(:car(:fetch(car.plate)))
+      3 | 4 => site.send(:car(:update(car.plate, car.leaves)))
+      5 => site.send(:done)
       else => site.retransmit(rng.below(8))
     }
 
@@ -81,8 +90,8 @@ test "an attendant can follow every reply in a crowded lot" (seed: u32) {
 }
 
 // Cars arrive every hour and stay for 1 to 14 days. One flight in five changes by up to a day.
-fn busy_season(trip_count: Int) -> List<Command> {
-  var rng = random.new(1), events = List<(Int, Command)>()
+fn busy_season(trip_count: Int) -> List<CarCommand> {
+  var rng = random.new(1), events = List<(Int, CarCommand)>()
   for arrives in 0..trip_count {
     var returns = arrives + 25 + rng.below(13 * 24)
     car = Car { plate: "CAR-{arrives}", length: 400 + rng.below(150), leaves: at_hour(returns) }
@@ -100,7 +109,7 @@ fn busy_season(trip_count: Int) -> List<Command> {
 }
 
 // Counts the moves of an attendant who takes the first lane with room, and puts moved cars back.
-fn moves_without_advice(take lanes: List<Strip>, commands: [Command]) -> Int {
+fn moves_without_advice(take lanes: List<Strip>, commands: [CarCommand]) -> Int {
   var count = 0
   for command in commands {
     match command {
@@ -122,9 +131,9 @@ fn moves_without_advice(take lanes: List<Strip>, commands: [Command]) -> Int {
 
 test "a busy season takes under a fifth of the moves that it would without the server" {
   commands = busy_season(1_000)
-  var site = Site(List.filled(40, Length(3_000)))
+  var site = Site(handheld_count: 1, List.filled(40, Length(3_000)))
   unadvised = moves_without_advice(site.yard.strips.values(), commands)
-  for command in commands { site.send(command) }
+  for command in commands { site.send(:car(command)) }
 
   site.expect_records_match()
   expect site.sent.all(((_, reply)) => reply.starts_with("OK"))

@@ -90,10 +90,11 @@ test "attendants who work in any order find each car where they were told" (seed
 
     plate = "CAR-{rng.below(20)}"
     leaves = "2027-03-0{1 + rng.below(8)}T00:00:00Z"
-    match rng.below(4) {
+    match rng.below(5) {
       0 | 1 => shift.start_job(who, "PARK", plate, "{car_length} {leaves}")
       2 => shift.start_job(who, "FETCH", plate, "")
-      else => shift.start_job(who, "UPDATE", plate, leaves)
+      3 => shift.start_job(who, "UPDATE", plate, leaves)
+      else => expect shift.send(who, "DONE") == "OK"
     }
   }
 

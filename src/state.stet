@@ -21,15 +21,25 @@ LaneIndexes is store.Indexes<LaneName, Lane> {
   }
 }
 
-// A handheld's latest command, as it was worded, and the reply that it got.
-pub data Receipt { number: RequestNumber, wording: Text, reply: Text }
+// A handheld's latest command, as it was worded, and the reply that it got. The lanes that its job
+// holds are recorded only here, so the handheld's next receipt ends the job.
+pub data Receipt { number: RequestNumber, wording: Text, reply: Text, holds: Set<LaneName> = Set() }
+
+data ReceiptIndexes { lane: store.Index<LaneName> }
+
+ReceiptIndexes is store.Indexes<Text, Receipt> {
+  // The store refuses any change that would leave a lane in two open jobs.
+  fn add_keys(edit self, _handheld: Text, receipt: Receipt) {
+    for name in receipt.holds { @lane.add_unique(name) }
+  }
+}
 
 pub type State {
   // A car is recorded only in its lane, so there's no second record to disagree with that one.
   pub readonly lanes: store.Table<LaneName, Lane, store.InMemory, LaneIndexes> = store.Table(),
 
   // One for each handheld's name. They never expire, since a retransmission may be any age.
-  pub receipts: store.Table<Text, Receipt> = store.Table(),
+  pub receipts: store.Table<Text, Receipt, store.InMemory, ReceiptIndexes> = store.Table(),
 }
 
 pub State is store.Tables
@@ -54,6 +64,20 @@ spec fn State.cars_in(self, name: LaneName) -> [Car] { @lanes.row(name)?.cars el
 
 pub fn State.lane_with(self, plate: Plate) -> (LaneName, Lane)? {
   @lanes.find(it => it.plate, plate)
+}
+
+// Returns the handheld whose job holds this lane, and that job's receipt.
+pub fn State.job_in(self, name: LaneName) -> (Text, Receipt)? {
+  @receipts.find(it => it.lane, name)
+}
+
+pub fn State.held_by_others(self, handheld: Text) -> Set<LaneName> {
+  var held = Set<LaneName>()
+  for (other, receipt) in @receipts.all().to_list() {
+    if other != handheld { held.add_all(receipt.holds) }
+  }
+
+  held
 }
 
 // Returns a copy of the lot, with its lanes in the order of their names.

@@ -5,7 +5,7 @@ part proofs/tarmac
 import ./lane { Car, Lane, LaneName }
 import ./lot { Job, Move, Outcome }
 import ./placement { fits, traps_nobody }
-import ./protocol { Command }
+import ./protocol { CarCommand }
 
 pub type Lanes = SpecMap<LaneName, Lane>
 
@@ -132,7 +132,7 @@ pub spec fn is_update(before: Lanes, plate: Str, leaves: Moment, job: Job, after
 }
 
 // The command was carried out as its outcome says, or it couldn't be and nothing changed.
-pub spec fn is_outcome(before: Lanes, command: Command, outcome: Outcome, after: Lanes) -> Bool {
+pub spec fn is_outcome(before: Lanes, command: CarCommand, outcome: Outcome, after: Lanes) -> Bool {
   opaque
   if outcome is :refused(_) and not are_same(before, after) { return false }
 

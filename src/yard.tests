@@ -5,7 +5,18 @@ import time
 
 pub data Vehicle { plate: Text, length: Int, leaves: Moment }
 pub data Strip { length: Int, vehicles: List<Vehicle> = [] }
-pub data Yard { strips: Map<Text, Strip> = Map(), move_count: Int = 0 }
+
+// A job that hasn't ended, and the lanes that its reply names.
+pub data OpenJob { wording: Text, reply: Text, names: List<Text> }
+
+// `jobs` has each handheld's open job, and `visited` has the lanes of the one that's being
+// followed.
+pub data Yard {
+  strips: Map<Text, Strip> = Map(),
+  jobs: Map<Text, OpenJob> = Map(),
+  visited: List<Text> = [],
+  move_count: Int = 0,
+}
 
 pub fn Strip.fits(self, vehicle: Vehicle) -> Bool {
   @vehicles.sum(other => other.length) + vehicle.length <= @length
@@ -19,18 +30,80 @@ fn Yard.has(self, plate: Str) -> Bool {
   @strips.any((_, strip) => strip.vehicles.any(vehicle => vehicle.plate == plate))
 }
 
+fn Yard.holder_of(self, name: Str) -> Text? {
+  @jobs.keys().first_where(handheld => @jobs[handheld].names.has(name))
+}
+
+// Ends this handheld's job, has `follow` carry out the reply, and holds the lanes that it went to.
+pub fn Yard.command(edit self, handheld: Str, wording: Str, reply: Str, follow: fn(edit Yard)) {
+  @jobs.swap_remove(handheld)
+  @visited = []
+  follow(edit self)
+  expect @visited.all(name => @holder_of(name) is none)
+  @jobs[handheld] = OpenJob { wording, reply, names: @visited }
+}
+
+// The lane that a car should go to, whether or not it's held.
+fn Yard.best_lane(self, vehicle: Vehicle) -> Text {
+  roomy = @strips.keys().filter(name => @strips[name].fits(vehicle)).sorted()
+  roomy.min_by(name => {
+    strip = @strips[name]
+    next = strip.vehicles.map(other => other.leaves).min() else vehicle.leaves
+    (
+      strip.has_earlier_than(vehicle),
+      @holder_of(name) is not none,
+      strip.vehicles.is_empty(),
+      (next - vehicle.leaves).micros().abs(),
+      strip.length - strip.vehicles.sum(other => other.length),
+    )
+  }) else panic("no lane has room")
+}
+
+// The reply to a job that needs these lanes, or none if they're all free.
+fn Yard.busy_reply(self, names: [Text]) -> Text? {
+  name = try names.sorted().first_where(it => @holder_of(it) is not none)
+  holder = try @holder_of(name)
+  "ERR busy {name}\n{holder}\n{@jobs[holder].wording}\n{@jobs[holder].reply}"
+}
+
+// The same for a job that moves `count` cars from this lane, and may take out the next one.
+fn Yard.busy_reply_for_moves(self, from: Text, count: Int, is_fetch: Bool) -> Text? {
+  var trial = copy self, names: List<Text> = [from]
+  aisle = trial.back_out(from, count).reversed()
+  if is_fetch { _ = trial.back_out(from, 1) }
+  for vehicle in aisle.sorted_by(it => -it.leaves.micros()) {
+    names.push(trial.best_lane(vehicle))
+    trial.drive_in(vehicle, names[names.size - 1])
+  }
+
+  @busy_reply(names)
+}
+
+// Returns a car's lane, and how many cars are in front of it.
+fn Yard.locate(self, plate: Str) -> (Text, Int) {
+  for name, strip in @strips {
+    in_front = strip.vehicles.reversed().find_where(it => it.plate == plate) else continue
+    return (name, in_front)
+  }
+
+  panic("it isn't in the lot")
+}
+
 fn Yard.drive_in(edit self, vehicle: Vehicle, name: Str) {
   expect not @has(vehicle.plate)
   expect @strips[name].fits(vehicle)
   expect not @strips[name].has_earlier_than(vehicle)
     or @strips.all((_, strip) => not strip.fits(vehicle) or strip.has_earlier_than(vehicle))
+  expect name == @best_lane(vehicle)
   @strips[name].vehicles.push(vehicle)
+  @visited.push(name)
 }
 
 fn Yard.back_out(edit self, name: Str, count: Int) -> List<Vehicle> {
   var aisle = List<Vehicle>()
   for _ in 0..count {
     aisle.push(@strips[name].vehicles.pop() else panic("the lane is empty"))
+    @visited.push(name)
   }
 
   aisle
@@ -62,6 +135,11 @@ pub fn Yard.park(edit self, vehicle: Vehicle, reply: Str) {
   if @has(vehicle.plate) {
     expect reply == "ERR already_parked"
   } else if @strips.any((_, strip) => strip.fits(vehicle)) {
+    if @busy_reply([@best_lane(vehicle)]) is some(busy) {
+      expect reply == busy
+      return
+    }
+
     @drive_in(vehicle, reply.strip_prefix("OK ") else panic("a car that fits was refused"))
   } else {
     expect reply == "ERR no_room"
@@ -71,6 +149,12 @@ pub fn Yard.park(edit self, vehicle: Vehicle, reply: Str) {
 pub fn Yard.fetch(edit self, plate: Str, reply: Str) {
   if not @has(plate) {
     expect reply == "ERR no_such_car"
+    return
+  }
+
+  (from, in_front) = @locate(plate)
+  if @busy_reply_for_moves(from, in_front, is_fetch: true) is some(busy) {
+    expect reply == busy
     return
   }
 
@@ -86,10 +170,25 @@ pub fn Yard.update(edit self, plate: Str, leaves: Moment, reply: Str) {
     return
   }
 
+  (from, in_front) = @locate(plate)
+  position = @strips[from].vehicles.size - in_front - 1
+  if reply.starts_with("ERR busy") {
+    // The server chooses how many cars to move, but it has to be at least one that's in the way.
+    var trial = copy self
+    trial.strips[from].vehicles[position].leaves = leaves
+    strip = trial.strips[from]
+    expect strip.vehicles.last() is some(front) and strip.has_earlier_than(front)
+    replies = List.filled_by(strip.vehicles.size - 1, index => {
+      trial.busy_reply_for_moves(from, index + 1, is_fetch: false)
+    })
+
+    expect replies.has(some(reply))
+    return
+  }
+
   (name, lines) = read_job(reply)
-  edit updated = @strips[name].vehicles.first_where(vehicle => vehicle.plate == plate)
-    else panic("it isn't in that lane")
-  updated.leaves = leaves
+  expect name == from
+  @strips[name].vehicles[position].leaves = leaves
 
   // An update moves only cars that were in the way, and only to where they aren't.
   aisle = @back_out(name, lines.size)

@@ -33,6 +33,13 @@ class Handheld:
         self.number += 1
         return self.repeat(request)
 
+    def ask_until_free(self, request):
+        for _ in range(1_000):
+            reply = self.ask(request)
+            if not reply.startswith("ERR busy "):
+                return reply
+        raise AssertionError(f"{request} is always busy")
+
     def repeat(self, request):
         """Retransmits until it's answered, and skips the replies to earlier requests."""
         for _ in range(60):
@@ -61,8 +68,9 @@ def park_and_fetch(index):
         reply = handheld.ask(request)
         assert reply.startswith("OK") and handheld.repeat(request) == reply, reply
     for car in range(5):
-        assert handheld.ask(f"FETCH CAR-{index}-{car}").startswith("OK")
+        assert handheld.ask_until_free(f"FETCH CAR-{index}-{car}").startswith("OK")
         assert handheld.ask(f"WHERE CAR-{index}-{car}") == "ERR no_such_car"
+    assert handheld.ask("DONE") == "OK"
 
 
 # With only one lane, each of these cars has to trap all those before it.

@@ -64,7 +64,7 @@ pub proof fn frees(cleared: Cleared, aisle: [Car], moves: [Move], after: Lanes) 
 pub proof fn outcome_alike(
   a: Lanes,
   b: Lanes,
-  command: Command,
+  command: CarCommand,
   outcome: Outcome,
   after_a: Lanes,
   after_b: Lanes,
