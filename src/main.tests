@@ -127,12 +127,22 @@ type Noise = List<u8> where it.size <= 400
 // A handheld repeats a command until it's answered, so silence would leave it stuck.
 test "whatever bytes follow a right token and a number, there's a reply" (noise: Noise, at: u8) {
   with_server(`{"A": 1000}`, () => {
-    requests = ["", park("RED", 5), "UPDATE RED {march(9)}", "FETCH RED", "WHERE RED", "LANE A"]
+    requests = [
+      "",
+      park("RED", 5),
+      "UPDATE RED {march(9)}",
+      "FETCH RED",
+      "DONE A",
+      "WHERE RED",
+      "LANE A",
+    ]
     for index, request in requests {
       cut = at % (request.size + 1)
       envelope = "{token_of("ann")} {index + 1} "
       reply = send_datagram("ann", concat([envelope, request[..cut], noise, request[cut..]]))
-      expect reply.starts_with("{index + 1} OK ") or reply.starts_with("{index + 1} ERR ")
+      expect reply.starts_with("{index + 1} OK ")
+        or reply.starts_with("{index + 1} ERR ")
+        or (request == "DONE A" and reply == "{index + 1} OK")
     }
   })
 }
@@ -150,7 +160,16 @@ test "a stranger gets the same replies whatever is parked, and changes nothing" 
     if is_parked { expect send("ann", "1 {park("RED", 5)}") == "1 OK A" }
     before = send("bo", "1 LANE A")
 
-    requests = [park("RED", 5), "FETCH RED", "UPDATE RED {march(9)}", "WHERE RED", "LANE A", "LAST"]
+    requests = [
+      park("RED", 5),
+      "FETCH RED",
+      "UPDATE RED {march(9)}",
+      "DONE",
+      "DONE A",
+      "WHERE RED",
+      "LANE A",
+      "LAST",
+    ]
     near_misses = ["ann", token_of("ann").upper_ascii(), token_of("ann") + "0", token_of("an")]
     for request in requests {
       for token in near_misses {
@@ -495,6 +514,58 @@ test "a late copy of a DONE doesn't end the next job" {
   })
 }
 
+test "another attendant can finish a job, and its handheld is then told so" {
+  with_ann_in_lane_a(() => {
+    expect ask("ann", 3, "FETCH RED") == "OK A 1\nBLUE A"
+    expect ask("bo", 1, "DONE Z") == "ERR no_such_lane"
+    expect ask("bo", 2, "DONE ?") == "ERR bad_lane"
+    expect ask("bo", 2, "DONE A B") == "ERR bad_command"
+    expect ask("bo", 2, "DONE B") == "OK"
+    expect ask("ann", 3, "FETCH RED") == "OK A 1\nBLUE A"
+    expect ask("bo", 3, "DONE a") == "OK"
+
+    power_loss()
+    start([])
+    expect ask("ann", 3, "FETCH RED") == "ERR taken_over"
+    expect ask("ann", 3, "FETCH BLUE") == "ERR number_reused"
+    expect ask("ann", 4, "LAST") == "OK 3\nFETCH RED\nERR taken_over"
+    expect ask("bo", 4, "FETCH BLUE") == "OK A 0"
+  })
+}
+
+test "a DONE for one lane frees the whole job, and its repeat doesn't end a later one" {
+  with_ann_in_lane_a(() => {
+    expect ask("ann", 3, "UPDATE BLUE {march(6)}") == "OK A 1\nBLUE B"
+    expect ask("bo", 1, "DONE B") == "OK"
+    expect ask("cy", 1, "FETCH RED") == "OK A 0"
+    expect ask("ann", 4, "FETCH BLUE") == "OK B 0"
+    expect ask("bo", 1, "DONE B") == "OK"
+    expect ask("bo", 2, park_small("GREEN", 2)) == "ERR busy A\ncy\nFETCH RED\nOK A 0"
+    expect ask("ann", 4, "FETCH BLUE") == "OK B 0"
+  })
+}
+
+test "a DONE for any lane, even one that isn't there, ends its own handheld's job" {
+  with_ann_in_lane_a(() => {
+    (lane, reply) = each(("A", "OK"), ("B", "OK"), ("Z", "ERR no_such_lane"))
+    for _ in 0..2 { expect ask("ann", 3, "DONE {lane}") == reply }
+    expect ask("bo", 1, "FETCH BLUE") == "OK A 0"
+  })
+}
+
+test "whatever fails, an answered DONE is kept, and takes over the job only as it frees the lane" {
+  with_ann_in_lane_a(() => {
+    first = simulate(() => send("bo", "1 DONE A"))
+    expect first is "1 OK" | "1 ERR retry" | ""
+    power_loss()
+    start([])
+    repeat = ask("ann", 2, park_small("BLUE", 3))
+    expect repeat == "ERR taken_over" or (repeat == "OK A" and first != "1 OK")
+    expect ask("cy", 1, "FETCH BLUE")
+      == if repeat == "OK A" { busy_parking_blue() } else { "OK A 0" }
+  })
+}
+
 test "of three attendants who ask at once, each of two gets a lane, and the third has to wait" {
   with_server(`{"A": 1000, "B": 1000}`, () => {
     replies = simulate(only: [], () => {
@@ -577,6 +648,26 @@ test "a FETCH that's too large for the reserve moves nothing until there's space
 
     set_free_space(1 << 30)
     expect send("ann", "1 FETCH {long_plate(0)}").starts_with("1 OK {long_name(0)} 98\n")
+  })
+}
+
+test "on a full disk, either form of DONE ends a job that holds a hundred lanes" {
+  with_server(layout_of(1, 10_000), () => {
+    for index in 0..100 {
+      expect ask("ann", index + 1, "PARK {long_plate(index)} 100 {march(3)}").starts_with("OK")
+    }
+
+    // Each other lane has room for just one of those cars.
+    others = List.filled_by(99, index => ", \"{long_name(index + 1)}\": 100")
+    write_file("lanes.json", "\{\"{long_name(0)}\": 10000{others.join("")}}")
+    start([])
+    expect ask("ann", 101, "FETCH {long_plate(0)}").ends_with(long_name(99))
+
+    start([])
+    set_free_space(0)
+    (handheld, request) = each(("ann", "DONE"), ("bo", "DONE {long_name(50)}"))
+    expect ask(handheld, 102, request) == "OK"
+    expect ask("cy", 1, "FETCH {long_plate(99)}") == "OK {long_name(99)} 0"
   })
 }
 

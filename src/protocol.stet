@@ -11,7 +11,7 @@ pub data Envelope { token: Str, number: RequestNumber, words: List<Text> }
 
 // A command changes what's saved, and a query only reads.
 pub type Request = command(Command) | query(Query)
-pub type Command = car(CarCommand) | done
+pub type Command = car(CarCommand) | done(lane: LaneName?)
 pub type CarCommand = park(Car) | fetch(Plate) | update(plate: Plate, leaves: Moment)
 pub type Query = locate(Plate) | lane(LaneName) | last
 
@@ -41,12 +41,17 @@ pub fn parse(words: [Text]) -> Request fails BadRequest {
     }
     ["FETCH", plate] => :command(:car(:fetch(parse_plate(plate))))
     ["UPDATE", plate, leaves] => :command(:car(:update(parse_plate(plate), parse_time(leaves))))
-    ["DONE"] => :command(:done)
+    ["DONE"] => :command(:done(none))
+    ["DONE", name] => :command(:done(parse_lane(name)))
     ["WHERE", plate] => :query(:locate(parse_plate(plate)))
-    ["LANE", name] => :query(:lane(LaneName.of(name.upper_ascii()) else fail :bad_lane))
+    ["LANE", name] => :query(:lane(parse_lane(name)))
     ["LAST"] => :query(:last)
     else => fail :bad_command
   }
+}
+
+fn parse_lane(word: Str) -> LaneName fails BadRequest {
+  LaneName.of(word.upper_ascii()) else fail :bad_lane
 }
 
 fn parse_plate(word: Str) -> Plate fails BadRequest {

@@ -50,7 +50,8 @@ pub fn run_once(edit state: State, submission: Submission) -> Text {
 
   claim submission.command is :car(_) or identical(state.lanes, old state.lanes)
 
-  // A repeat gets the first reply, until its own handheld sends a command with a higher number.
+  // A repeat gets the first reply, until its own handheld sends a command with a higher number, or
+  // its job is taken over.
   claim is_settled(old state, submission) or is_answered(state, submission, result)
   claim every reply: Text {
     if is_answered(old state, submission, reply) { result == reply }
@@ -59,6 +60,10 @@ pub fn run_once(edit state: State, submission: Submission) -> Text {
   claim every handheld: Text {
     handheld == submission.handheld
       or identical(state.receipts.row(handheld), (old state).receipts.row(handheld))
+      or (submission.command is :done(some(name))
+        and (old state).receipts.row(handheld) is some(last)
+        and last.holds.has(name)
+        and state.receipts.row(handheld) == last.taken_over())
   }
 
   // Nothing else that has been settled is told that it was done.
@@ -74,11 +79,23 @@ pub fn run_once(edit state: State, submission: Submission) -> Text {
 
   Answer { reply, holds } = match command {
     :car(car_command) => run_car_command(edit state, handheld, car_command)
-    :done => Answer { reply: "OK" }
+    :done(none) => Answer { reply: "OK" }
+    :done(some(name)) => Answer { reply: take_over(edit state, name) }
   }
 
   state.receipts.put(handheld, Receipt { number, wording, reply, holds })
   reply
+}
+
+// Ends the whole job that holds this lane. Its own handheld must no longer be told to make the
+// moves.
+fn take_over(edit state: State, name: LaneName) -> Text {
+  if not state.lanes.has(name) { return "ERR no_such_lane" }
+  if state.job_in(name) is some((holder, receipt)) {
+    state.receipts.put(holder, receipt.taken_over())
+  }
+
+  "OK"
 }
 
 // Works out the job on a copy of the lot, and saves that unless the job needs a held lane. The

@@ -3,7 +3,7 @@ import random
 import ./lane { Length, Plate }
 import ./yard { Strip, Vehicle, Yard }
 
-// The server's records, the real cars, and every command so far with its reply.
+// The server's records, the real cars, and every command so far with the reply to its repeat.
 type Site {
   handheld_count: Int,
   state: State = State(),
@@ -36,7 +36,11 @@ fn Site.send(edit self, command: Command) {
     :car(:park(car)) => yard.park(vehicle_of(car), reply)
     :car(:fetch(plate)) => yard.fetch(plate, reply)
     :car(:update(plate, leaves)) => yard.update(plate, leaves, reply)
-    :done => expect reply == "OK"
+    :done(none) => expect reply == "OK"
+    :done(some(name)) => if yard.take_over(name, reply) is some(holder) {
+      edit job = @sent.last_where(it => it.0.handheld == holder) else panic("it has sent a command")
+      job.1 = "ERR taken_over"
+    }
   })
 
   @sent.push((submission, reply))
@@ -76,11 +80,12 @@ test "an attendant can follow every reply in a crowded lot" (seed: u32) {
       leaves: at_hour(rng.below(8)),
     }
 
-    match rng.below(7) {
+    match rng.below(8) {
       0 | 1 => site.send(:car(:park(car)))
       2 => site.send(:car(:fetch(car.plate)))
       3 | 4 => site.send(:car(:update(car.plate, car.leaves)))
-      5 => site.send(:done)
+      5 => site.send(:done(none))
+      6 => site.send(:done(LaneName("L{rng.below(6)}")))
       else => site.retransmit(rng.below(8))
     }
 

@@ -81,6 +81,14 @@ fn Shift.finish_job(edit self, who: Int) {
   while @take_step(who) {}
 }
 
+// One handheld has gone flat, so another attendant finishes its moves, and names one of its lanes.
+fn Shift.take_over(edit self, who: Int, flat: Int) {
+  :drive_in(lane, _) | :hand_over(lane, _) = @attendants[flat].steps.last() else return
+  request = "DONE {lane}"
+  @finish_job(flat)
+  expect @send(who, request) == "OK"
+}
+
 test "attendants who work in any order find each car where they were told" (seed: u32) {
   var rng = random.new(seed)
   var shift = Shift(1 + rng.below(6))
@@ -90,10 +98,11 @@ test "attendants who work in any order find each car where they were told" (seed
 
     plate = "CAR-{rng.below(20)}"
     leaves = "2027-03-0{1 + rng.below(8)}T00:00:00Z"
-    match rng.below(5) {
+    match rng.below(6) {
       0 | 1 => shift.start_job(who, "PARK", plate, "{car_length} {leaves}")
       2 => shift.start_job(who, "FETCH", plate, "")
       3 => shift.start_job(who, "UPDATE", plate, leaves)
+      4 => shift.take_over(who, flat: rng.below(shift.attendants.size))
       else => expect shift.send(who, "DONE") == "OK"
     }
   }

@@ -25,6 +25,14 @@ LaneIndexes is store.Indexes<LaneName, Lane> {
 // holds are recorded only here, so the handheld's next receipt ends the job.
 pub data Receipt { number: RequestNumber, wording: Text, reply: Text, holds: Set<LaneName> = Set() }
 
+pub fn Receipt.taken_over(self) -> Receipt {
+  Receipt { ..self, reply: "ERR taken_over", holds: Set() }
+}
+
+fn Receipt.may_become(self, later: Receipt) -> Bool {
+  later.number > @number or (not @holds.is_empty() and later == @taken_over())
+}
+
 data ReceiptIndexes { lane: store.Index<LaneName> }
 
 ReceiptIndexes is store.Indexes<Text, Receipt> {
@@ -51,11 +59,11 @@ pub fn State.new() -> State { State {} }
 pub State is saved_state.Stored {
   fn rules(before: State, after: State, edit tx: saved_state.Tx) {
     numbers_rise = after.receipts.all_changes(before.receipts, (_, earlier, later) => {
-      later is some(receipt) and receipt.number > (earlier?.number else 0)
+      later is some(receipt) and (earlier is not some(last) or last.may_become(receipt))
     })
 
     kept_numbers_rise =
-      tx.keeps_rule("a receipt is only replaced by one with a higher number", numbers_rise)
+      tx.keeps_rule("a receipt only gives way to a higher number, or gives up lanes", numbers_rise)
     proved require kept_numbers_rise
   }
 }

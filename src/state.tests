@@ -26,6 +26,36 @@ test "the store has no room for a plate in two lanes" {
   expect state.lanes.has_conflict("B", lanes_of("9")["A"])
 }
 
+fn fetching(holds: [LaneName]) -> Receipt {
+  Receipt { number: 5, wording: "FETCH RED", reply: "OK", holds: Set.of(holds) }
+}
+
+test "the store has no room for a lane in two jobs" {
+  var state = State {}
+  state.receipts.put("ann", fetching(["A", "B"]))
+  expect state.receipts.has_conflict("bo", fetching(["B", "C"]))
+  expect not state.receipts.has_conflict("bo", fetching(["C"]))
+}
+
+fn may_replace(earlier: Receipt, later: Receipt) -> Bool {
+  var before = State {}
+  before.receipts.put("ann", earlier)
+
+  var after = copy before, tx = saved_state.fake_tx("", Moment.epoch())
+  after.receipts.put("ann", later)
+  saved_state.run_rules(before, after, edit tx)
+  tx.broken_rule is none
+}
+
+test "a reply only changes when its open job is taken over, and a job gains no lanes" {
+  open = fetching(["A"])
+  expect may_replace(open, open.taken_over())
+  expect not may_replace(fetching([]), open.taken_over())
+  expect not may_replace(open, Receipt { ..open, reply: "ERR taken_over" })
+  expect not may_replace(open, Receipt { ..open.taken_over(), reply: "OK B" })
+  expect not may_replace(open, fetching(["A", "B"]))
+}
+
 test "a receipt can't be removed, or go back to an earlier number" {
   var before = State {}
   before.receipts.put("ann", Receipt { number: 5, wording: "first", reply: "OK" })

@@ -88,7 +88,7 @@ fn submit(submission: requests.Submission) -> Text {
     claim requests.is_settled(state, submission)
 
     // A full disk shouldn't keep people from their cars. The store only allows this if it's small.
-    if submission.command is :car(:fetch(_)) | :done { tx.allow_when_full() }
+    if submission.command is :car(:fetch(_)) | :done(_) { tx.allow_when_full() }
     requests.run_once(edit state, submission)
   }) catch e {
     // It may have been saved all the same, which a retransmission will find out.

@@ -196,6 +196,14 @@ pub fn Yard.update(edit self, plate: Str, leaves: Moment, reply: Str) {
   @empty_aisle(aisle, lines, may_trap: false)
 }
 
+// Returns the handheld whose job this ends, if the lane is held.
+pub fn Yard.take_over(edit self, name: Str, reply: Str) -> Text? {
+  expect reply == if @strips.has(name) { "OK" } else { "ERR no_such_lane" }
+  holder = try @holder_of(name)
+  @jobs.swap_remove(holder)
+  holder
+}
+
 fn Vehicle.line(self) -> Text { "\n{@plate} {@length} {time.Timestamp.of(@leaves)}" }
 
 // What WHERE should reply.
