@@ -566,6 +566,21 @@ test "whatever fails, an answered DONE is kept, and takes over the job only as i
   })
 }
 
+test "a lane that's removed is no longer held, even if it comes back, but the job's others are" {
+  with_trapped_car(() => {
+    expect ask("ann", 1, "FETCH RED") == "OK A 1\nBLUE B"
+    for layout in [`{"B": 500}`, `{"A": 1000, "B": 500}`] {
+      write_file("lanes.json", layout)
+      start([])
+    }
+
+    expect ask("bo", 1, "DONE A") == "OK"
+    expect ask("bo", 2, park("NEW", 5)) == "OK A"
+    expect ask("bo", 3, "FETCH BLUE") == "ERR busy B\nann\nFETCH RED\nOK A 1\nBLUE B"
+    expect ask("ann", 1, "FETCH RED") == "OK A 1\nBLUE B"
+  })
+}
+
 test "of three attendants who ask at once, each of two gets a lane, and the third has to wait" {
   with_server(`{"A": 1000, "B": 1000}`, () => {
     replies = simulate(only: [], () => {

@@ -30,7 +30,9 @@ pub fn Receipt.taken_over(self) -> Receipt {
 }
 
 fn Receipt.may_become(self, later: Receipt) -> Bool {
-  later.number > @number or (not @holds.is_empty() and later == @taken_over())
+  later.number > @number
+    or (not @holds.is_empty() and later == @taken_over())
+    or (@holds.has_all(later.holds) and later == Receipt { ..self, holds: later.holds })
 }
 
 data ReceiptIndexes { lane: store.Index<LaneName> }
@@ -111,6 +113,14 @@ pub fn State.save_lot(edit self, lot: Lot) {
 // The layout has no room for the cars in this lane.
 pub data LaneInUse { name: LaneName }
 
+spec fn is_cut_to(layout: Layout, before: Receipt?, after: Receipt?) -> Bool {
+  earlier = before else return after is none
+  later = after else return false
+  later == Receipt { ..earlier, holds: later.holds } and every name: LaneName {
+    later.holds.has(name) == (earlier.holds.has(name) and layout.has(name))
+  }
+}
+
 // Adds, resizes and removes lanes, and leaves every car where it is.
 pub fn State.set_layout(edit self, layout: Layout) fails LaneInUse {
   claim if succeeds {
@@ -118,7 +128,15 @@ pub fn State.set_layout(edit self, layout: Layout) fails LaneInUse {
   }
 
   claim every name: LaneName { @cars_in(name) == (old self).cars_in(name) }
-  claim identical(@receipts, old @receipts)
+
+  // A job keeps just the lanes that are still there, and nothing else about its receipt changes.
+  claim if succeeds {
+    every handheld: Text {
+      is_cut_to(layout, (old @receipts).row(handheld), @receipts.row(handheld))
+    }
+  }
+
+  claim if fails { identical(@receipts, old @receipts) }
 
   for (name, lane) in @lanes.all().to_list() {
     if layout.has(name) { continue }
@@ -130,6 +148,12 @@ pub fn State.set_layout(edit self, layout: Layout) fails LaneInUse {
     var lane = @lanes.get(name) else Lane(length)
     if not lane.resize(length) { fail LaneInUse { name } }
     @save_lane(name, lane)
+  }
+
+  for (handheld, receipt) in @receipts.all().to_list() {
+    var holds = copy receipt.holds
+    holds.retain(name => layout.has(name))
+    if holds != receipt.holds { @receipts.put(handheld, Receipt { ..receipt, holds }) }
   }
 }
 
