@@ -12,7 +12,8 @@ import ../src/lot { Lot }
 import ../src/state { database }
 
 const lane_count = 10_000
-const token = "0123456789abcdef0123456789abcdef"
+
+fn token_of(handheld: Str) -> Text { "{handheld}-0123456789abcdef" }
 
 fn lane_name(lane: Int) -> LaneName { "LANE-{lane.zero_pad(11)}" }
 
@@ -49,7 +50,8 @@ fn with_server(scenario: fn(net.Socket)) {
     exec.any_program(program, ["--listen=127.0.0.1:{port}", "--lanes=lanes.json", "--data=data"])
 
   // README.md says that this much memory is enough.
-  variables = [exec.any_env("HANDHELDS", "ann:{token}"), exec.any_env("STET_MEMORY", "512M")]
+  handhelds = "ann:{token_of("ann")},bo:{token_of("bo")}"
+  variables = [exec.any_env("HANDHELDS", handhelds), exec.any_env("STET_MEMORY", "512M")]
   :started(server) = exec.start(command, exec.Start {
     output: :pipe,
     error: :inherit,
@@ -63,9 +65,9 @@ fn with_server(scenario: fn(net.Socket)) {
   _ = exec.stop(server, :kill, 10s)
 }
 
-fn check(socket: net.Socket, number: Int, request: Str, expected: Str) {
+fn check(socket: net.Socket, number: Int, request: Str, expected: Str, handheld: Str = "ann") {
   started = Clock.monotonic()
-  _ = Udp.write(socket, "{token} {number} {request}")
+  _ = Udp.write(socket, "{token_of(handheld)} {number} {request}")
   var reply = List<u8>()
   :ok(_, _) = tasks.limit_waits(30s, () => Udp.receive(socket, edit reply, 8_192))
     else panic("no reply to {request}")
@@ -95,6 +97,15 @@ fn check_one_space_per_lane() {
   with_server(socket => {
     check(socket, 2, "FETCH {plate(9_998, 0)}", job(9_998, 98, index => 98 + index))
     check(socket, 3, "LANE {lane_name(9_998)}", "OK 10000 0")
+
+    // Ann holds 99 lanes, so this is worked out around them, and gets the longest refusal.
+    fetch = "FETCH {plate(100, 0)}"
+    anns_job = "FETCH {plate(9_998, 0)}\n{job(9_998, 98, index => 98 + index)}"
+    check(socket, 1, fetch, "ERR busy {lane_name(100)}\nann\n{anns_job}", handheld: "bo")
+    update = "UPDATE {plate(9_997, 0)} 2029-01-01T00:00:00Z"
+    check(socket, 2, update, job(9_997, 98, index => 196 + index), handheld: "bo")
+    check(socket, 3, "DONE {lane_name(100)}", "OK", handheld: "bo")
+    check(socket, 2, "FETCH {plate(9_998, 0)}", "ERR taken_over")
   })
 }
 
