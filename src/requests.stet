@@ -4,7 +4,7 @@ import ./lane { Car, LaneName }
 import ./lot { Job, Lot, Outcome }
 import ./protocol { CarCommand, Command, Query, RequestNumber }
 import ./state { Receipt, State }
-import ./tarmac { are_same, is_outcome }
+import ./tarmac { are_same, is_outcome, needs_lane, Lanes }
 
 // A command as a handheld sent it. A retransmission is the same in every field.
 pub data Submission { handheld: Text, number: RequestNumber, wording: Text, command: Command }
@@ -24,6 +24,62 @@ spec fn is_answered(state: State, submission: Submission, reply: Str) -> Bool {
     and last.reply == reply
 }
 
+// The command was carried out in lanes that were free, and its job holds just those.
+spec fn is_carried_out(
+  before: State,
+  handheld: Text,
+  command: CarCommand,
+  outcome: Outcome,
+  answer: Answer,
+) -> Bool {
+  answer.reply == reply_to(outcome) and every name: LaneName {
+    answer.holds.has(name) == needs_lane(command, outcome, name)
+      and not (answer.holds.has(name) and before.is_held_against(handheld, name))
+  }
+}
+
+// The reply has the first held lane that this outcome needs, and the job that holds it.
+spec fn is_put_off(
+  before: State,
+  handheld: Text,
+  command: CarCommand,
+  outcome: Outcome,
+  answer: Answer,
+) -> Bool {
+  answer.holds.is_empty() and any first: LaneName, holder: Text {
+    before.receipts.row(holder) is some(receipt)
+      and holder != handheld
+      and receipt.holds.has(first)
+      and needs_lane(command, outcome, first)
+      and answer.reply == busy_reply(first, holder, receipt)
+      and every name: LaneName {
+        if needs_lane(command, outcome, name) and before.is_held_against(handheld, name) {
+          first <= name
+        }
+      }
+  }
+}
+
+// There's an outcome that follows the rules. It was either saved, or put off with no change.
+spec fn is_answer(
+  before: State,
+  handheld: Text,
+  command: CarCommand,
+  answer: Answer,
+  after: Lanes,
+) -> Bool {
+  opaque
+  lanes = before.lanes.contents()
+  (any outcome: Outcome {
+    is_outcome(lanes, command, outcome, after)
+      and is_carried_out(before, handheld, command, outcome, answer)
+  })
+    or (are_same(lanes, after) and any outcome: Outcome, planned: Lanes {
+      is_outcome(lanes, command, outcome, planned)
+        and is_put_off(before, handheld, command, outcome, answer)
+    })
+}
+
 // Runs a command unless its handheld has already reached its number. A refusal gets a receipt too,
 // or a late copy of a PARK that found no room could park a car that has been sent away.
 pub fn run_once(edit state: State, submission: Submission) -> Text {
@@ -35,20 +91,33 @@ pub fn run_once(edit state: State, submission: Submission) -> Text {
   }
 
   // Any other is carried out on the saved lanes, and its reply tells of just what was done. Or else
-  // another's job is in its way, and no lane changes.
-  claim if not is_settled(old state, submission) and submission.command is :car(asked) {
-    (any outcome: Outcome {
-      is_outcome(old state.lanes.contents(), asked, outcome, state.lanes.contents())
-        and result == reply_to(outcome)
-    })
-      or (identical(state.lanes, old state.lanes) and any name: LaneName {
-        (old state).job_in(name) is some((holder, receipt))
-          and holder != submission.handheld
-          and result == busy_reply(name, holder, receipt)
-      })
+  // another's job is in its way. Either way, its handheld's last job ends.
+  claim if not is_settled(old state, submission) {
+    state.receipts.row(submission.handheld) is some(receipt) and match submission.command {
+      :car(asked) => is_answer(
+        old state,
+        submission.handheld,
+        asked,
+        Answer { reply: result, holds: receipt.holds },
+        state.lanes.contents(),
+      )
+      :done(name) => receipt.holds.is_empty()
+        and identical(state.lanes, old state.lanes)
+        and result
+          == if name is some(lane) and state.lanes.row(lane) is none {
+            "ERR no_such_lane"
+          } else {
+            "OK"
+          }
+    }
   }
 
-  claim submission.command is :car(_) or identical(state.lanes, old state.lanes)
+  // A lane can always be freed, whoever holds it.
+  claim if not is_settled(old state, submission)
+      and submission.command is :done(some(name))
+      and result == "OK" {
+    every handheld: Text { not state.is_holding(handheld, name) }
+  }
 
   // A repeat gets the first reply, until its own handheld sends a command with a higher number, or
   // its job is taken over.
@@ -101,6 +170,7 @@ fn take_over(edit state: State, name: LaneName) -> Text {
 // Works out the job on a copy of the lot, and saves that unless the job needs a held lane. The
 // handheld's own last job isn't in the way, since this command ends it.
 fn run_car_command(edit state: State, handheld: Text, command: CarCommand) -> Answer {
+  claim is_answer(old state, handheld, command, result, state.lanes.contents())
   claim identical(state.receipts, old state.receipts)
 
   var lot = state.lot()
@@ -110,6 +180,24 @@ fn run_car_command(edit state: State, handheld: Text, command: CarCommand) -> An
   holds = lanes_needed(command, outcome)
   if holds.intersection(lot.held).keys().min() is some(name) {
     (holder, receipt) = state.job_in(name) else panic("a held lane has a job")
+    prove holds.has(name) and lot.held.has(name)
+    prove holder != handheld
+    prove every other: LaneName {
+      if holds.has(other) and lot.held.has(other) { name <= other }
+    }
+
+    proof tarmac.outcome_alike(
+      before,
+      old state.lanes.contents(),
+      command,
+      outcome,
+      lot.contents(),
+      lot.contents(),
+    )
+    prove is_put_off(state, handheld, command, outcome, Answer {
+      reply: busy_reply(name, holder, receipt),
+    })
+
     return Answer { reply: busy_reply(name, holder, receipt) }
   }
 
@@ -128,6 +216,7 @@ fn run_car_command(edit state: State, handheld: Text, command: CarCommand) -> An
 
 fn apply(edit lot: Lot, command: CarCommand) -> Outcome {
   claim is_outcome(old lot.contents(), command, result, lot.contents())
+  claim identical(lot.held, old lot.held)
   claim every name: LaneName { lot.lanes.has(name) == (old lot).lanes.has(name) }
   claim if result is :refused(_) { identical(lot, old lot) }
 
@@ -144,6 +233,8 @@ fn apply(edit lot: Lot, command: CarCommand) -> Outcome {
 
 // Returns the lanes that an attendant has to go to.
 fn lanes_needed(command: CarCommand, outcome: Outcome) -> Set<LaneName> {
+  claim every name: LaneName { result.has(name) == needs_lane(command, outcome, name) }
+
   match outcome {
     :parked(to) => Set.of([to])
     :job(job) if command is :update(_, _) and job.moves.is_empty() => Set()

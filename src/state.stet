@@ -40,6 +40,10 @@ data ReceiptIndexes { lane: store.Index<LaneName> }
 ReceiptIndexes is store.Indexes<Text, Receipt> {
   // The store refuses any change that would leave a lane in two open jobs.
   fn add_keys(edit self, _handheld: Text, receipt: Receipt) {
+    claim every name: LaneName {
+      @lane.has(name) == ((old @lane).has(name) or receipt.holds.has(name))
+    }
+
     for name in receipt.holds { @lane.add_unique(name) }
   }
 }
@@ -76,14 +80,41 @@ pub fn State.lane_with(self, plate: Plate) -> (LaneName, Lane)? {
   @lanes.find(it => it.plate, plate)
 }
 
+pub spec fn State.is_holding(self, handheld: Text, name: LaneName) -> Bool {
+  @receipts.row(handheld) is some(receipt) and receipt.holds.has(name)
+}
+
+pub spec fn State.is_held_against(self, handheld: Text, name: LaneName) -> Bool {
+  any other: Text { other != handheld and @is_holding(other, name) }
+}
+
 // Returns the handheld whose job holds this lane, and that job's receipt.
 pub fn State.job_in(self, name: LaneName) -> (Text, Receipt)? {
+  claim if result is some((holder, receipt)) {
+    identical(@receipts.row(holder), some(receipt)) and receipt.holds.has(name)
+  }
+
+  claim every handheld: Text {
+    if @is_holding(handheld, name) { result is some((holder, _)) and holder == handheld }
+  }
+
   @receipts.find(it => it.lane, name)
 }
 
 pub fn State.held_by_others(self, handheld: Text) -> Set<LaneName> {
+  claim every name: LaneName { result.has(name) == @is_held_against(handheld, name) }
+
   var held = Set<LaneName>()
-  for (other, receipt) in @receipts.all().to_list() {
+  receipts = @receipts.all().to_list()
+  for done, (other, receipt) in receipts {
+    invariant every name: LaneName {
+      if held.has(name) { @is_held_against(handheld, name) }
+    }
+
+    invariant every (seen, its) in receipts[..done] { seen == handheld or held.has_all(its.holds) }
+
+    prove identical(@receipts.row(other), some(receipt))
+    prove every name in receipt.holds { @is_holding(other, name) }
     if other != handheld { held.add_all(receipt.holds) }
   }
 
@@ -150,9 +181,29 @@ pub fn State.set_layout(edit self, layout: Layout) fails LaneInUse {
     @save_lane(name, lane)
   }
 
-  for (handheld, receipt) in @receipts.all().to_list() {
-    var holds = copy receipt.holds
-    holds.retain(name => layout.has(name))
+  @release_lanes_outside(layout)
+}
+
+fn State.release_lanes_outside(edit self, layout: Layout) {
+  claim identical(@lanes, old @lanes)
+  claim every handheld: Text {
+    is_cut_to(layout, (old @receipts).row(handheld), @receipts.row(handheld))
+  }
+
+  receipts = @receipts.all().to_list()
+  for done, (handheld, receipt) in receipts {
+    invariant every other: Text {
+      identical(@receipts.row(other), (old @receipts).row(other))
+        or is_cut_to(layout, (old @receipts).row(other), @receipts.row(other))
+    }
+
+    invariant every (seen, _) in receipts[..done] {
+      is_cut_to(layout, (old @receipts).row(seen), @receipts.row(seen))
+    }
+
+    holds = receipt.holds.filter(name => layout.has(name))
+    prove identical((old @receipts).row(handheld), some(receipt))
+    prove is_cut_to(layout, some(receipt), some(Receipt { ..receipt, holds }))
     if holds != receipt.holds { @receipts.put(handheld, Receipt { ..receipt, holds }) }
   }
 }

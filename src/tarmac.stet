@@ -131,6 +131,18 @@ pub spec fn is_update(before: Lanes, plate: Str, leaves: Moment, job: Job, after
   cleared.parks(cars[depth..], job.moves, after) and cleared.only_frees(job.moves)
 }
 
+// Whether the command opens a job, and its reply names this lane.
+pub spec fn needs_lane(command: CarCommand, outcome: Outcome, name: LaneName) -> Bool {
+  match outcome {
+    :parked(to) => name == to
+    :job(job) => {
+      job.moves.any(move => move.to == name)
+        or (name == job.from and (command is not :update(_, _) or job.moves.size > 0))
+    }
+    :refused(_) => false
+  }
+}
+
 // The command was carried out as its outcome says, or it couldn't be and nothing changed.
 pub spec fn is_outcome(before: Lanes, command: CarCommand, outcome: Outcome, after: Lanes) -> Bool {
   opaque
