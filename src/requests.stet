@@ -4,7 +4,7 @@ import ./lane { Car, LaneName }
 import ./lot { Job, Lot, Outcome }
 import ./protocol { CarCommand, Command, Query, RequestNumber }
 import ./state { Receipt, State }
-import ./tarmac { are_same, is_outcome, needs_lane, Lanes }
+import ./tarmac { are_same, is_outcome, is_undisturbed, needs_lane, Lanes }
 
 // A command as a handheld sent it. A retransmission is the same in every field.
 pub data Submission { handheld: Text, number: RequestNumber, wording: Text, command: Command }
@@ -112,6 +112,15 @@ pub fn run_once(edit state: State, submission: Submission) -> Text {
     }
   }
 
+  // Nobody is sent into a lane where another attendant is at work, and whoever is sent to move a
+  // lane's cars has it to themselves.
+  claim if (old state).jobs_are_apart() { state.jobs_are_apart() }
+  claim every name: LaneName {
+    is_undisturbed(old state.lanes.contents(), state.lanes.contents(), name)
+      or (state.is_holding(submission.handheld, name)
+        and not (old state).is_held_against(submission.handheld, name))
+  }
+
   // A lane can always be freed, whoever holds it.
   claim if not is_settled(old state, submission)
       and submission.command is :done(some(name))
@@ -171,6 +180,15 @@ fn take_over(edit state: State, name: LaneName) -> Text {
 // handheld's own last job isn't in the way, since this command ends it.
 fn run_car_command(edit state: State, handheld: Text, command: CarCommand) -> Answer {
   claim is_answer(old state, handheld, command, result, state.lanes.contents())
+  claim every name: LaneName {
+    result.holds.has(name)
+      or is_undisturbed(old state.lanes.contents(), state.lanes.contents(), name)
+  }
+
+  claim every name: LaneName {
+    not (result.holds.has(name) and (old state).is_held_against(handheld, name))
+  }
+
   claim identical(state.receipts, old state.receipts)
 
   var lot = state.lot()
@@ -211,6 +229,7 @@ fn run_car_command(edit state: State, handheld: Text, command: CarCommand) -> An
     lot.contents(),
     state.lanes.contents(),
   )
+  proof tarmac.leaves_alone(old state.lanes.contents(), command, outcome, state.lanes.contents())
   Answer { reply: reply_to(outcome), holds }
 }
 

@@ -71,6 +71,10 @@ pub State is saved_state.Stored {
     kept_numbers_rise =
       tx.keeps_rule("a receipt only gives way to a higher number, or gives up lanes", numbers_rise)
     proved require kept_numbers_rise
+
+    if not tx.skips_proof {
+      proved require if before.jobs_are_apart() { after.jobs_are_apart() }
+    }
   }
 }
 
@@ -87,6 +91,15 @@ pub spec fn State.is_holding(self, handheld: Text, name: LaneName) -> Bool {
 pub spec fn State.is_held_against(self, handheld: Text, name: LaneName) -> Bool {
   any other: Text { other != handheld and @is_holding(other, name) }
 }
+
+// No lane is in two open jobs.
+pub spec fn State.jobs_are_apart(self) -> Bool {
+  every one: Text, other: Text, name: LaneName {
+    if @is_holding(one, name) and @is_holding(other, name) { one == other }
+  }
+}
+
+pub proof fn new_lot_has_no_shared_lane() { claim State {}.jobs_are_apart() }
 
 // Returns the handheld whose job holds this lane, and that job's receipt.
 pub fn State.job_in(self, name: LaneName) -> (Text, Receipt)? {

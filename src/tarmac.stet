@@ -131,6 +131,12 @@ pub spec fn is_update(before: Lanes, plate: Str, leaves: Moment, job: Job, after
   cleared.parks(cars[depth..], job.moves, after) and cleared.only_frees(job.moves)
 }
 
+// Whether an attendant would find the same cars in this lane, in the same order.
+pub spec fn is_undisturbed(before: Lanes, after: Lanes, name: LaneName) -> Bool {
+  (before.get(name)?.cars else []).map(car => car.plate)
+    == (after.get(name)?.cars else []).map(car => car.plate)
+}
+
 // Whether the command opens a job, and its reply names this lane.
 pub spec fn needs_lane(command: CarCommand, outcome: Outcome, name: LaneName) -> Bool {
   match outcome {

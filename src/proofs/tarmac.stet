@@ -60,6 +60,14 @@ pub proof fn frees(cleared: Cleared, aisle: [Car], moves: [Move], after: Lanes) 
   prove every move in moves { aisle.has(move.car) }
 }
 
+pub proof fn leaves_alone(before: Lanes, command: CarCommand, outcome: Outcome, after: Lanes) {
+  require is_outcome(before, command, outcome, after)
+
+  claim every name: LaneName {
+    needs_lane(command, outcome, name) or is_undisturbed(before, after, name)
+  }
+}
+
 // The store and the lot's copy may list the same lanes in different orders.
 pub proof fn outcome_alike(
   a: Lanes,
