@@ -4,7 +4,7 @@ import ./lane { Car, LaneName }
 import ./lot { Job, Lot, Outcome }
 import ./protocol { CarCommand, Command, Query, RequestNumber }
 import ./state { Receipt, State }
-import ./tarmac { are_same, is_outcome, is_undisturbed, needs_lane, Lanes }
+import ./tarmac { Lanes, are_same, is_outcome, is_undisturbed, needs_lane }
 
 // A command as a handheld sent it. A retransmission is the same in every field.
 pub data Submission { handheld: Text, number: RequestNumber, wording: Text, command: Command }
@@ -80,6 +80,10 @@ spec fn is_answer(
     })
 }
 
+spec fn done_reply(state: State, lane: LaneName?) -> Str {
+  if lane is some(name) and state.lanes.row(name) is none { "ERR no_such_lane" } else { "OK" }
+}
+
 // Runs a command unless its handheld has already reached its number. A refusal gets a receipt too,
 // or a late copy of a PARK that found no room could park a car that has been sent away.
 pub fn run_once(edit state: State, submission: Submission) -> Text {
@@ -103,12 +107,7 @@ pub fn run_once(edit state: State, submission: Submission) -> Text {
       )
       :done(name) => receipt.holds.is_empty()
         and identical(state.lanes, old state.lanes)
-        and result
-          == if name is some(lane) and state.lanes.row(lane) is none {
-            "ERR no_such_lane"
-          } else {
-            "OK"
-          }
+        and result == done_reply(old state, name)
     }
   }
 
@@ -165,8 +164,7 @@ pub fn run_once(edit state: State, submission: Submission) -> Text {
   reply
 }
 
-// Ends the whole job that holds this lane. Its own handheld must no longer be told to make the
-// moves.
+// Ends the whole job that holds this lane, so that a repeat no longer tells anyone to do it.
 fn take_over(edit state: State, name: LaneName) -> Text {
   if not state.lanes.has(name) { return "ERR no_such_lane" }
   if state.job_in(name) is some((holder, receipt)) {
@@ -198,44 +196,35 @@ fn run_car_command(edit state: State, handheld: Text, command: CarCommand) -> An
   holds = lanes_needed(command, outcome)
   if holds.intersection(lot.held).keys().min() is some(name) {
     (holder, receipt) = state.job_in(name) else panic("a held lane has a job")
-    prove holds.has(name) and lot.held.has(name)
-    prove holder != handheld
-    prove every other: LaneName {
-      if holds.has(other) and lot.held.has(other) { name <= other }
+    answer = Answer { reply: busy_reply(name, holder, receipt) }
+    proof {
+      planned = lot.contents()
+      tarmac.outcome_alike(before, state.lanes.contents(), command, outcome, planned, planned)
+      prove holds.has(name) and lot.held.has(name) and holder != handheld
+      prove every other: LaneName {
+        if holds.has(other) and lot.held.has(other) { name <= other }
+      }
+
+      prove is_put_off(state, handheld, command, outcome, answer)
     }
 
-    proof tarmac.outcome_alike(
-      before,
-      old state.lanes.contents(),
-      command,
-      outcome,
-      lot.contents(),
-      lot.contents(),
-    )
-    prove is_put_off(state, handheld, command, outcome, Answer {
-      reply: busy_reply(name, holder, receipt),
-    })
-
-    return Answer { reply: busy_reply(name, holder, receipt) }
+    return answer
   }
 
   if outcome is not :refused(_) { state.save_lot(lot) }
-  prove are_same(lot.contents(), state.lanes.contents())
-  proof tarmac.outcome_alike(
-    before,
-    old state.lanes.contents(),
-    command,
-    outcome,
-    lot.contents(),
-    state.lanes.contents(),
-  )
-  proof tarmac.leaves_alone(old state.lanes.contents(), command, outcome, state.lanes.contents())
+  proof {
+    was = old state.lanes.contents()
+    saved = state.lanes.contents()
+    prove are_same(lot.contents(), saved)
+    tarmac.outcome_alike(before, was, command, outcome, lot.contents(), saved)
+    tarmac.leaves_alone(was, command, outcome, saved)
+  }
+
   Answer { reply: reply_to(outcome), holds }
 }
 
 fn apply(edit lot: Lot, command: CarCommand) -> Outcome {
   claim is_outcome(old lot.contents(), command, result, lot.contents())
-  claim identical(lot.held, old lot.held)
   claim every name: LaneName { lot.lanes.has(name) == (old lot).lanes.has(name) }
   claim if result is :refused(_) { identical(lot, old lot) }
 

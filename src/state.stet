@@ -127,7 +127,6 @@ pub fn State.held_by_others(self, handheld: Text) -> Set<LaneName> {
     invariant every (seen, its) in receipts[..done] { seen == handheld or held.has_all(its.holds) }
 
     prove identical(@receipts.row(other), some(receipt))
-    prove every name in receipt.holds { @is_holding(other, name) }
     if other != handheld { held.add_all(receipt.holds) }
   }
 
@@ -215,7 +214,6 @@ fn State.release_lanes_outside(edit self, layout: Layout) {
     }
 
     holds = receipt.holds.filter(name => layout.has(name))
-    prove identical((old @receipts).row(handheld), some(receipt))
     prove is_cut_to(layout, some(receipt), some(Receipt { ..receipt, holds }))
     if holds != receipt.holds { @receipts.put(handheld, Receipt { ..receipt, holds }) }
   }
