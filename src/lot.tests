@@ -44,6 +44,19 @@ test "in a full lot, cars in the way go back in the order that they'll leave" {
   expect lot.plates() == "A3 A4 A2 | B1 B2"
 }
 
+test "each move avoids a held lane by itself, even if that takes a later one's only good lane" {
+  var lot = lot_of("_ 7_ 9__")
+  lot.lanes["A"] = Lane(2_500)
+  for parked in [car("STAYS", 2), car("OWNER", 1), car("LONG", 5, length: 1_000), car("SHORT", 6)] {
+    lot.lanes["A"].push(parked)
+  }
+
+  is_held = each(false, true)
+  if is_held { lot.held.add("B") }
+  expect lot.fetch("OWNER").summary()
+    == if is_held { "SHORT to C, LONG to A" } else { "SHORT to B, LONG to C" }
+}
+
 fn moves_after_update(picture: Str, plate: Plate, day: Int) -> Text {
   var lot = lot_of(picture)
   lot.update(plate, on_day(day)).summary()

@@ -680,6 +680,9 @@ test "on a full disk, either form of DONE ends a job that holds a hundred lanes"
 
     start([])
     set_free_space(0)
+
+    // A busy reply is saved with the whole job that it quotes, which is too large for the reserve.
+    expect ask("cy", 1, "FETCH {long_plate(99)}") == "ERR retry"
     (handheld, request) = each(("ann", "DONE"), ("bo", "DONE {long_name(50)}"))
     expect ask(handheld, 102, request) == "OK"
     expect ask("cy", 1, "FETCH {long_plate(99)}") == "OK {long_name(99)} 0"
