@@ -1,5 +1,5 @@
 # Which Lane for This Car
-A UDP server for a long-term parking lot whose lanes open at only one end. It picks each car's lane by its owner's return time, so that few cars have to move to free another. When some do, it says which, and where each should go.
+A UDP server for a long-term parking lot whose lanes open at only one end. It picks each car's lane by its owner's return time, so that few cars have to move to free another. When some do, it says which, and where each should go. It keeps other attendants out of those lanes until the moves are done.
 
 ## Running it
 `stet build` writes the program to tmp/main. It needs each lane's length in centimeters, and a name and a token for each handheld.
@@ -19,14 +19,17 @@ Once it says that it's listening, bash can play the handheld:
                                                 # BLUE B
     ask 4 FETCH RED                             # 4 OK A 0
     ask 4 FETCH RED                             # 4 OK A 0, and nothing moves
+    ask 5 DONE                                  # 5 OK
 
 Put commas between handhelds, and no spaces in a token. Give each handheld a name of its own, and keep it: a retransmission is only recognized under the name that first sent it. Tokens travel in the clear, so keep the server on a private network.
 
 After the first start, set `DATA_THERE=1`. Without it, a mistyped `--data` starts an empty lot, with only a warning.
 
-A lot has up to 10,000 lanes. To change them, edit the file and restart. The server won't start if that would leave a parked car without room.
+A lot has up to 10,000 lanes. To change them, edit the file and restart. The server won't start if that would leave a parked car without room. A lane that's removed is no longer held.
 
-When the disk is full, PARK and UPDATE get `ERR retry`, and FETCH carries on from the store's reserve. That lasts for a few hundred fetches, and only takes one that rewrites about 3 KB, which is some 50 to 100 cars in the lanes that it touches. Any other gets `ERR retry` too, until there's space.
+Data from before lanes were held opens with none held, so upgrade while no job is under way. That older release won't start on data that has had holds.
+
+When the disk is full, PARK and UPDATE get `ERR retry`, and FETCH and DONE carry on from the store's reserve. That lasts for a few hundred fetches, and only takes one that rewrites about 3 KB, which is some 50 to 100 cars in the lanes that it touches. Any other gets `ERR retry` too, until there's space, as does one whose `busy` reply would quote a job of nearly 100 moves. A DONE is small, however large its job.
 
 ## The protocol
 A request is one datagram of at most 512 bytes: `TOKEN NUMBER`, and then one of the lines below. The reply is one datagram, which begins with the same number. Other datagrams are ignored.
@@ -36,6 +39,7 @@ A request is one datagram of at most 512 bytes: `TOKEN NUMBER`, and then one of 
 | `PARK plate length time` | `OK lane` | |
 | `UPDATE plate time` | `OK lane count` | `plate lane` for each car to move |
 | `FETCH plate` | `OK lane count` | `plate lane` for each car to move |
+| `DONE` or `DONE lane` | `OK` | |
 | `WHERE plate` | `OK lane cars-in-front` | `plate length time` |
 | `LANE lane` | `OK room count` | `plate length time` for each car, from the closed end |
 | `LAST` | `OK number`, or `OK 0` | This handheld's last command, and then its reply |
@@ -44,11 +48,25 @@ Plates and lanes' names have 1 to 16 of `A-Z`, `0-9` and `-`. A request may writ
 
 **To carry out an UPDATE or a FETCH,** back `count` cars out of `lane` into the aisle. For a FETCH, drive out the next one, which is the owner's. Then park the others in the order listed. Some may go back into the same lane.
 
-**To retransmit,** send the same datagram again. PARK, UPDATE and FETCH are *commands*. A handheld gives each command a higher number than its last, from 1, and repeats it until it gets a reply other than `ERR retry`. A repeat gets the first reply.
+**When the moves are made,** send `DONE`. An accepted PARK or FETCH, or an UPDATE that moves cars, opens a *job*, which *holds* every lane that its reply names. Holds survive a restart and never time out. `DONE` gets `OK` even with no job open. The handheld's next command ends its job too, even if it's refused, so finish the moves first. A query, a repeat, and a request that's malformed, `stale` or `number_reused` end nothing, and a command that gets `retry` may not have. WHERE and LANE show the lot as it will be once the open jobs are done.
+
+**If a job needs a held lane,** its command is refused, and no car or return time changes. The reply has the first such lane by name, and then the holder's name, its command and that command's reply:
+
+    1 ERR busy A
+    ann
+    FETCH RED
+    OK A 1
+    BLUE A
+
+`already_parked`, `no_room` and `no_such_car` come before `busy`, and a held lane's room counts as room. An UPDATE that moves nothing is never `busy`.
+
+**If a handheld goes flat,** another attendant finishes its moves and sends `DONE lane`. That ends the whole job that holds the lane, whoever's it is, and a free lane gets `OK` too. The job's own handheld then gets `ERR taken_over` for a repeat, and as the reply in `LAST`.
+
+**To retransmit,** send the same datagram again. PARK, UPDATE, FETCH and DONE are *commands*. A handheld gives each command a higher number than its last, from 1, and repeats it until it gets a reply other than `ERR retry`. A repeat gets the first reply, unless its job has been taken over.
 
 The other requests may have any number from 1. A late reply is only known by its number, so keep theirs apart from the commands', as by counting from 1,000,000,000.
 
-**After a restart,** a handheld asks `LAST` where it had got to, and goes on with the very next number. If that gets `number_reused`, its last command was still on its way, and `LAST` now has the reply. Skipping a number would lose that reply's moves.
+**After a restart,** a handheld asks `LAST` where it had got to, finishes that job, and goes on with the very next number. If that gets `number_reused`, its last command was still on its way, and `LAST` now has the reply. Skipping a number would lose that reply's moves.
 
 A refusal is `ERR` and a word:
 
@@ -57,35 +75,41 @@ A refusal is `ERR` and a word:
 | `denied` | The token is wrong. |
 | `bad_command`, `bad_plate`, `bad_length`, `bad_time`, `bad_lane` | That part is malformed or out of range. |
 | `already_parked`, `no_room`, `no_such_car`, `no_such_lane` | The lot isn't as the request needs. To try a command again, give it a new number. |
+| `busy` | The job needs a lane that another holds. To try again, give it a new number. |
+| `taken_over` | Another attendant has finished this job, so don't make its moves. |
 | `stale` | The handheld has since sent a command with a higher number. |
 | `number_reused` | Its last command had this number, and other words. |
 | `retry` | The command may not have been saved. Send it again with the same number. |
 
 ## How it works
-A car goes in front of the departure that comes soonest after its own, or else into an empty lane. If it has to trap someone, it goes where its move is put off longest. In a simulated season of 1,000 cars in 40 lanes of 30 m, that took about 500 moves, where taking the first lane with room took 3,000.
+A car goes in front of the departure that comes soonest after its own, or else into an empty lane. If it has to trap someone, it goes where its move is put off longest. A free lane comes before a held one, unless only the held one traps nobody. In a simulated season of 1,000 cars in 40 lanes of 30 m, that took about 500 moves, where taking the first lane with room took 3,000.
 
-In src/, lane, placement and lot have the parking rules, tarmac says for the proofs what each command must do, requests has the rule for retransmissions, state has what's saved, and protocol and talk handle the datagrams.
+In src/, lane, placement and lot have the parking rules, tarmac says for the proofs what each command must do, requests has the rules for retransmissions and holds, state has what's saved, and protocol and talk handle the datagrams.
 
-A command copies the lot and looks at every car, which took about 5 ms with 26,000 cars in 10,000 lanes. In the largest lot, with a million cars, a PARK took 25 to 60 ms, the slowest FETCH 0.3 to 0.7 s and the slowest UPDATE 1.7 to 4.5 s, depending on the machine. Other commands wait meanwhile. Give that lot 512 MB of memory. It used about 200 MB, but with too little room for the copy, commands get no reply.
+A command copies the lot and looks at every car, which took about 5 ms with 26,000 cars in 10,000 lanes. In the largest lot, with a million cars, a PARK took 25 to 60 ms, the slowest FETCH 0.3 to 0.7 s and the slowest UPDATE 1.7 to 4.7 s, depending on the machine. Other commands wait meanwhile. Give that lot 512 MB of memory. It used about 200 MB, but with too little room for the copy, commands get no reply.
 
 ## What's proved, and what isn't
 **Proved of the saved lanes,** for every command that has a higher number than its handheld's last, and doesn't get `ERR retry`:
 - No lane holds more than its length.
-- A PARK is accepted exactly when its plate isn't in the lot and some lane has room. A FETCH or an UPDATE is accepted exactly when its car is there. A refusal has the true reason, and moves nothing.
+- Unless it's `busy`, a PARK is accepted exactly when its plate isn't in the lot and some lane has room, and a FETCH or an UPDATE exactly when its car is there. A refusal has the true reason, and moves nothing.
 - A PARK adds just its car, at the open end of the lane that's given.
 - A FETCH removes just its car, and moves exactly the cars in front of it. Working that out never crashes, however full the lot is.
 - An UPDATE sets the new time. It moves only cars that are in front of an earlier departure, from the open end of that car's lane, and only to where they trap nobody. It moves at least one if the car at the open end is in the way and has such a place to go.
 - Making the listed moves in order gives just the lanes that are saved. So no car is lost or doubled, and nothing else changes: no other car's lane or place, and no other length or time.
-- No car, arriving or moved, is put in front of an earlier departure when a lane without that problem has room at that point in the job. A car that's moved first may have taken that room.
+- No car, arriving or moved, is put in front of an earlier departure when a lane without that problem, held or free, has room at that point in the job. A car that's moved first may have taken that room.
+- A job holds just the lanes that its reply names, and no other job held any of them. No car enters or leaves any other lane, or changes places there.
+- A command is only `busy` if it would otherwise be accepted, and some way of carrying it out by these rules needs the lane that's given, which another handheld's job holds. So once the other jobs have ended, any parked car can be fetched.
+- It ends its handheld's last job. `DONE lane` also frees that lane, and ends the job that held it. No other job changes, and a DONE moves no car.
 
 **Also proved:**
-- Once a command has run, a repeat under the same handheld's name changes nothing, whatever commands came between. It gets the first reply or `ERR retry`, until that handheld sends a command with a higher number. A handheld's last number never goes back.
+- No change to the saved data puts a lane in two open jobs.
+- Once a command has run, a repeat under the same handheld's name changes nothing, whatever commands came between. It gets the first reply or `ERR retry`, until that handheld sends a command with a higher number, or its job is taken over. A handheld's last number never goes back.
 - Saving a command gives either `ERR retry`, or that command's own reply once the store has confirmed it.
-- A layout that's accepted gives the lot just those lanes and lengths, and moves no car.
+- A layout that's accepted gives the lot just those lanes and lengths, and moves no car. Each job keeps just those of its lanes that are still there.
 - A datagram without a right token can't read or change the saved data, and never gets a reply that's longer than itself.
 
 **Where the proofs stop.** The ones about commands begin with a parsed command and end with its outcome, such as a lane or a list of moves, before that's put into words. They're about calls that finish, so they don't cover running out of memory or time. They take the store on trust, both its tables and that it reads back what it saved.
 
-**Checked on every change,** which is otherwise not saved: no plate is in two lanes.
+**Checked on every change,** which is otherwise not saved: no plate is in two lanes, and no lane is in two open jobs.
 
-**Only tested:** parsing, and the wording of replies; that each datagram's command is run and its reply sent, with `ERR retry` only when it can't be saved; the answers to WHERE, LANE and LAST; which of several allowed lanes is chosen, how many cars an UPDATE moves, and that moves are few; that a layout with room for the cars is accepted; that an answered command survives a crash or a power cut; what happens on a full disk; and the largest lot.
+**Only tested:** parsing, and the wording of replies; that each datagram's command is run and its reply sent, with `ERR retry` only when it can't be saved; the answers to WHERE, LANE and LAST; which of several allowed lanes is chosen, and so that a free one is taken where it would save a `busy`; that attendants who work at once find their cars; how many cars an UPDATE moves, and that moves are few; that a layout with room for the cars is accepted; that an answered command survives a crash or a power cut; what happens on a full disk; and the largest lot.
