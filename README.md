@@ -112,4 +112,4 @@ A command copies the lot and looks at every car, which took about 5 ms with 26,0
 
 **Checked on every change,** which is otherwise not saved: no plate is in two lanes, and no lane is in two open jobs.
 
-**Only tested:** parsing, and the wording of replies; that each datagram's command is run and its reply sent, with `ERR retry` only when it can't be saved; the answers to WHERE, LANE and LAST; which of several allowed lanes is chosen, and so that a free one is taken where it would save a `busy`; that attendants who work at once find their cars; how many cars an UPDATE moves, and that moves are few; that a layout with room for the cars is accepted; that an answered command survives a crash or a power cut; what happens on a full disk; and the largest lot.
+**Only tested:** parsing, and the wording of replies; that each datagram's command is run and its reply sent, with `ERR retry` only when it can't be saved; the answers to WHERE, LANE and LAST; which of several allowed lanes is chosen, including that a free one comes before a held one; that attendants who work at once find their cars; how many cars an UPDATE moves, and that moves are few; that a layout with room for the cars is accepted; that an answered command survives a crash or a power cut; what happens on a full disk; and the largest lot.

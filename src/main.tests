@@ -139,10 +139,11 @@ test "whatever bytes follow a right token and a number, there's a reply" (noise:
     for index, request in requests {
       cut = at % (request.size + 1)
       envelope = "{token_of("ann")} {index + 1} "
-      reply = send_datagram("ann", concat([envelope, request[..cut], noise, request[cut..]]))
+      body = concat([request[..cut], noise, request[cut..]])
+      reply = send_datagram("ann", concat([envelope, body]))
       expect reply.starts_with("{index + 1} OK ")
         or reply.starts_with("{index + 1} ERR ")
-        or (request == "DONE A" and reply == "{index + 1} OK")
+        or (body.utf8_lossy().words().first() == "DONE" and reply == "{index + 1} OK")
     }
   })
 }
