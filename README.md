@@ -99,7 +99,7 @@ A command copies the lot and looks at every car, which took about 5 ms with 26,0
 - No car, arriving or moved, is put in front of an earlier departure when a lane without that problem, held or free, has room at that point in the job. A car that's moved first may have taken that room.
 - A job holds just the lanes that its reply names, and no other job held any of them. No car enters or leaves any other lane, or changes places there.
 - A command is only `busy` if it would otherwise be accepted, and some way of carrying it out by these rules needs the lane that's given, which another handheld's job holds. So once the other jobs have ended, any parked car can be fetched.
-- It ends its handheld's last job. `DONE lane` also frees that lane, and ends the job that held it. No other job changes, and a DONE moves no car.
+- A command ends its handheld's last job. `DONE lane` also frees that lane, and ends the job that held it. No other job changes, and a DONE moves no car.
 
 **Also proved:**
 - No change to the saved data puts a lane in two open jobs.
