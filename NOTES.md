@@ -1,13 +1,10 @@
 # Notes
 
 ## Open questions
-- **Should `DONE lane` say which job it means?** It ends whichever holds the lane when it arrives.
-  So if two attendants both take over a flat handheld's job, or a DONE is delayed, it may end a newer
-  job whose attendant is still at work, and rule 6 then fails. The alternative is to name the holder
-  and its number.
-- **Is rule 8 about each move, as rule 3 is?** We take it to be. So a short car may pass over a held
-  lane for a free one that was the only good lane for a longer car that's moved after it. That car
-  then traps someone, as it wouldn't have with no lane held. The alternative is to answer `busy`.
+- **May the holder's name in `DONE lane holder` have spaces?** HANDHELDS allows them, and `busy`
+  gives the name as it is. So we take several words as a name if a handheld of that name has ever
+  sent a command. Any other extra words still get `bad_command`. The alternative is to refuse such
+  names at the start, which would stop a lot that already has one.
 
 ## Rules that must always hold
 1. Every car is in exactly one place, from when it's parked until it's fetched.
@@ -20,13 +17,20 @@
    work, and even after a power cut.
 7. No lane is ever in two open jobs.
 8. A held lane is never a reason to put a car in front of an earlier departure.
+9. A CLEAR never traps a car that wasn't trapped, and each of its jobs frees a due car. So clearing
+   comes to an end, however full the lot is.
+10. CLEAR gets a bare `OK` only when no due car is trapped.
+
+Rules 1 to 8 hold for CLEAR's moves too.
 
 ## Other rules
 - Two cars with the same return time don't trap each other.
 - A return time may be in the past. An overdue car is an early departure until it's updated.
 - An arrival never moves other cars, so it's refused if no single lane has room for it.
 - Of equally good lanes, the one whose name sorts first is taken.
-- Any handheld may fetch or update any car.
+- Of moved cars with the same return time, the one that was deeper is parked first.
+- Any handheld may fetch, update or clear any car.
+- A holder's name has to be in the case that `busy` gave, unlike a plate or a lane's name.
 - A handheld's numbers go with its name, so they carry on if it gets a new token.
 - A handheld that's taken out of HANDHELDS keeps its holds, until someone sends `DONE lane`.
 - A lane that's removed and added again is free. The rest of its job's lanes stay held.
@@ -34,8 +38,10 @@
 The owner has decided these:
 - The aisle holds one lane's cars, for the length of a job.
 - An UPDATE doesn't dig. It moves only cars that would have to move anyway, and only to places where
-  they trap nobody. Anything else waits for the fetch.
-- Rule 3 is about each move, and not the whole job.
+  they trap nobody. Anything else waits for a CLEAR or the fetch.
+- Rules 3 and 8 are about each move, and not the whole job.
+- `DONE lane` may name the holder, but not its job. So it can still end that handheld's newer job,
+  and without a name it can end anyone's. Rule 6 doesn't cover a job that's ended too soon.
 - Lengths include clearance, so the server adds none.
 - Rule 5 is about a full lot, and not a full disk.
 - A handheld doesn't give up on a command, and isn't renamed.
