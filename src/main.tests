@@ -133,6 +133,7 @@ test "whatever bytes follow a right token and a number, there's a reply" (noise:
       "UPDATE RED {march(9)}",
       "FETCH RED",
       "DONE A",
+      "DONE A bo",
       "WHERE RED",
       "LANE A",
     ]
@@ -167,6 +168,7 @@ test "a stranger gets the same replies whatever is parked, and changes nothing" 
       "UPDATE RED {march(9)}",
       "DONE",
       "DONE A",
+      "DONE A ann",
       "WHERE RED",
       "LANE A",
       "LAST",
@@ -520,7 +522,7 @@ test "another attendant can finish a job, and its handheld is then told so" {
     expect ask("ann", 3, "FETCH RED") == "OK A 1\nBLUE A"
     expect ask("bo", 1, "DONE Z") == "ERR no_such_lane"
     expect ask("bo", 2, "DONE ?") == "ERR bad_lane"
-    expect ask("bo", 2, "DONE A B") == "ERR bad_command"
+    expect ask("bo", 2, "DONE A B C") == "ERR bad_command"
     expect ask("bo", 2, "DONE B") == "OK"
     expect ask("ann", 3, "FETCH RED") == "OK A 1\nBLUE A"
     expect ask("bo", 3, "DONE a") == "OK"
@@ -551,6 +553,30 @@ test "a DONE for any lane, even one that isn't there, ends its own handheld's jo
     (lane, reply) = each(("A", "OK"), ("B", "OK"), ("Z", "ERR no_such_lane"))
     for _ in 0..2 { expect ask("ann", 3, "DONE {lane}") == reply }
     expect ask("bo", 1, "FETCH BLUE") == "OK A 0"
+  })
+}
+
+test "a DONE that names the holder takes over that handheld's job, and nobody else's" {
+  with_ann_in_lane_a(() => {
+    expect ask("bo", 1, "DONE A ANN") == "ERR other_holder"
+    expect ask("bo", 2, "DONE a ann") == "OK"
+    expect ask("ann", 2, park_small("BLUE", 3)) == "ERR taken_over"
+    expect ask("bo", 3, "FETCH BLUE") == "OK A 0"
+    expect ask("cy", 1, "DONE A ann") == "ERR other_holder"
+    expect ask("cy", 2, "FETCH RED") == "ERR busy A\nbo\nFETCH BLUE\nOK A 0"
+    expect ask("bo", 3, "FETCH BLUE") == "OK A 0"
+  })
+}
+
+test "a DONE ends its own handheld's job, whoever it names and whatever it's told" {
+  with_ann_in_lane_a(() => {
+    expect ask("bo", 1, park_small("GREY", 1)) == "OK B"
+    (words, reply) =
+      each(("A cy", "OK"), ("B cy", "ERR other_holder"), ("Z cy", "ERR no_such_lane"))
+    for _ in 0..2 { expect ask("ann", 3, "DONE {words}") == reply }
+    expect ask("cy", 1, "DONE A nobody") == "OK"
+    expect ask("cy", 2, "FETCH BLUE") == "OK A 0"
+    expect ask("bo", 1, park_small("GREY", 1)) == "OK B"
   })
 }
 
@@ -667,7 +693,7 @@ test "a FETCH that's too large for the reserve moves nothing until there's space
   })
 }
 
-test "on a full disk, either form of DONE ends a job that holds a hundred lanes" {
+test "on a full disk, any form of DONE ends a job that holds a hundred lanes" {
   with_server(layout_of(1, 10_000), () => {
     for index in 0..100 {
       expect ask("ann", index + 1, "PARK {long_plate(index)} 100 {march(3)}").starts_with("OK")
@@ -684,7 +710,8 @@ test "on a full disk, either form of DONE ends a job that holds a hundred lanes"
 
     // A busy reply is saved with the whole job that it quotes, which is too large for the reserve.
     expect ask("cy", 1, "FETCH {long_plate(99)}") == "ERR retry"
-    (handheld, request) = each(("ann", "DONE"), ("bo", "DONE {long_name(50)}"))
+    (handheld, request) =
+      each(("ann", "DONE"), ("bo", "DONE {long_name(50)}"), ("bo", "DONE {long_name(50)} ann"))
     expect ask(handheld, 102, request) == "OK"
     expect ask("cy", 1, "FETCH {long_plate(99)}") == "OK {long_name(99)} 0"
   })

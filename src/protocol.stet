@@ -11,9 +11,12 @@ pub data Envelope { token: Str, number: RequestNumber, words: List<Text> }
 
 // A command changes what's saved, and a query only reads.
 pub type Request = command(Command) | query(Query)
-pub type Command = car(CarCommand) | done(lane: LaneName?)
+pub type Command = car(CarCommand) | done(Takeover?)
 pub type CarCommand = park(Car) | fetch(Plate) | update(plate: Plate, leaves: Moment)
 pub type Query = locate(Plate) | lane(LaneName) | last
+
+// Asks to end the job that holds a lane. If it names a holder, it spares anyone else's job.
+pub data Takeover { lane: LaneName, holder: Text? = none }
 
 // What's wrong with a request's body. The handheld gets "ERR" and the case's name.
 pub type BadRequest = bad_command | bad_lane | bad_plate | bad_length | bad_time
@@ -42,7 +45,8 @@ pub fn parse(words: [Text]) -> Request fails BadRequest {
     ["FETCH", plate] => :command(:car(:fetch(parse_plate(plate))))
     ["UPDATE", plate, leaves] => :command(:car(:update(parse_plate(plate), parse_time(leaves))))
     ["DONE"] => :command(:done(none))
-    ["DONE", name] => :command(:done(parse_lane(name)))
+    ["DONE", name] => :command(:done(Takeover { lane: parse_lane(name) }))
+    ["DONE", name, holder] => :command(:done(Takeover { lane: parse_lane(name), holder }))
     ["WHERE", plate] => :query(:locate(parse_plate(plate)))
     ["LANE", name] => :query(:lane(parse_lane(name)))
     ["LAST"] => :query(:last)

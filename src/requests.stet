@@ -2,7 +2,7 @@
 import time
 import ./lane { Car, LaneName }
 import ./lot { Job, Lot, Outcome }
-import ./protocol { CarCommand, Command, Query, RequestNumber }
+import ./protocol { CarCommand, Command, Query, RequestNumber, Takeover }
 import ./state { Receipt, State }
 import ./tarmac { Lanes, are_same, is_outcome, is_undisturbed, needs_lane }
 
@@ -80,8 +80,16 @@ spec fn is_answer(
     })
 }
 
-spec fn done_reply(state: State, lane: LaneName?) -> Str {
-  if lane is some(name) and state.lanes.row(name) is none { "ERR no_such_lane" } else { "OK" }
+spec fn done_reply(state: State, sender: Text, takeover: Takeover?) -> Str {
+  asked = takeover else return "OK"
+  if state.lanes.row(asked.lane) is none { return "ERR no_such_lane" }
+
+  named = asked.holder else return "OK"
+  is_anothers = any holder: Text {
+    holder != named and holder != sender and state.is_holding(holder, asked.lane)
+  }
+
+  if is_anothers { "ERR other_holder" } else { "OK" }
 }
 
 // Runs a command unless its handheld has already reached its number. A refusal gets a receipt too,
@@ -105,9 +113,9 @@ pub fn run_once(edit state: State, submission: Submission) -> Text {
         Answer { reply: result, holds: receipt.holds },
         state.lanes.contents(),
       )
-      :done(name) => receipt.holds.is_empty()
+      :done(takeover) => receipt.holds.is_empty()
         and identical(state.lanes, old state.lanes)
-        and result == done_reply(old state, name)
+        and result == done_reply(old state, submission.handheld, takeover)
     }
   }
 
@@ -122,9 +130,9 @@ pub fn run_once(edit state: State, submission: Submission) -> Text {
 
   // A lane can always be freed, whoever holds it.
   claim if not is_settled(old state, submission)
-      and submission.command is :done(some(name))
+      and submission.command is :done(some(takeover))
       and result == "OK" {
-    every handheld: Text { not state.is_holding(handheld, name) }
+    every handheld: Text { not state.is_holding(handheld, takeover.lane) }
   }
 
   // A repeat gets the first reply, until its own handheld sends a command with a higher number, or
@@ -137,9 +145,10 @@ pub fn run_once(edit state: State, submission: Submission) -> Text {
   claim every handheld: Text {
     handheld == submission.handheld
       or identical(state.receipts.row(handheld), (old state).receipts.row(handheld))
-      or (submission.command is :done(some(name))
+      or (submission.command is :done(some(takeover))
+        and (takeover.holder is none or takeover.holder == handheld)
         and (old state).receipts.row(handheld) is some(last)
-        and last.holds.has(name)
+        and last.holds.has(takeover.lane)
         and state.receipts.row(handheld) == last.taken_over())
   }
 
@@ -157,7 +166,7 @@ pub fn run_once(edit state: State, submission: Submission) -> Text {
   Answer { reply, holds } = match command {
     :car(car_command) => run_car_command(edit state, handheld, car_command)
     :done(none) => Answer { reply: "OK" }
-    :done(some(name)) => Answer { reply: take_over(edit state, name) }
+    :done(some(takeover)) => Answer { reply: take_over(edit state, handheld, takeover) }
   }
 
   state.receipts.put(handheld, Receipt { number, wording, reply, holds })
@@ -165,9 +174,13 @@ pub fn run_once(edit state: State, submission: Submission) -> Text {
 }
 
 // Ends the whole job that holds this lane, so that a repeat no longer tells anyone to do it.
-fn take_over(edit state: State, name: LaneName) -> Text {
-  if not state.lanes.has(name) { return "ERR no_such_lane" }
-  if state.job_in(name) is some((holder, receipt)) {
+fn take_over(edit state: State, sender: Text, takeover: Takeover) -> Text {
+  if not state.lanes.has(takeover.lane) { return "ERR no_such_lane" }
+  if state.job_in(takeover.lane) is some((holder, receipt)) {
+    if takeover.holder is some(named) and holder != named and holder != sender {
+      return "ERR other_holder"
+    }
+
     state.receipts.put(holder, receipt.taken_over())
   }
 

@@ -37,7 +37,7 @@ fn Site.send(edit self, command: Command) {
     :car(:fetch(plate)) => yard.fetch(plate, reply)
     :car(:update(plate, leaves)) => yard.update(plate, leaves, reply)
     :done(none) => expect reply == "OK"
-    :done(some(name)) => if yard.take_over(name, reply) is some(holder) {
+    :done(some(asked)) => if yard.take_over(asked.lane, asked.holder, reply) is some(holder) {
       edit job = @sent.last_where(it => it.0.handheld == holder) else panic("it has sent a command")
       job.1 = "ERR taken_over"
     }
@@ -85,7 +85,10 @@ test "an attendant can follow every reply in a crowded lot" (seed: u32) {
       2 => site.send(:car(:fetch(car.plate)))
       3 | 4 => site.send(:car(:update(car.plate, car.leaves)))
       5 => site.send(:done(none))
-      6 => site.send(:done(LaneName("L{rng.below(6)}")))
+      6 => {
+        holder: Text? = if rng.below(2) == 0 { none } else { "handheld-{rng.below(5)}" }
+        site.send(:done(Takeover { lane: "L{rng.below(6)}", holder }))
+      }
       else => site.retransmit(rng.below(8))
     }
 

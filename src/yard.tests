@@ -197,7 +197,12 @@ pub fn Yard.update(edit self, plate: Str, leaves: Moment, reply: Str) {
 }
 
 // Returns the handheld whose job this ends, if the lane is held.
-pub fn Yard.take_over(edit self, name: Str, reply: Str) -> Text? {
+pub fn Yard.take_over(edit self, name: Str, named: Text?, reply: Str) -> Text? {
+  if named is not none and @holder_of(name) is not none and @holder_of(name) != named {
+    expect reply == "ERR other_holder"
+    return none
+  }
+
   expect reply == if @strips.has(name) { "OK" } else { "ERR no_such_lane" }
   holder = try @holder_of(name)
   @jobs.swap_remove(holder)
