@@ -7,11 +7,11 @@ import server/scenarios {
 
 with scenarios
 
-fn token_of(handheld: Str) -> Text { "{handheld}-0123456789abcdef" }
+fn token_of(handheld: Str) -> Text { "{handheld.replace(" ", "-")}-0123456789abcdef" }
 
 fn with_server(layout: Str, scenario: fn()) {
-  tokens =
-    ["ann", "bo", "cy", "auditor"].map(handheld => "{handheld}:{token_of(handheld)}").join(",")
+  handhelds = ["ann", "bo", "cy", "auditor", "Gate  Ö 2"]
+  tokens = handhelds.map(handheld => "{handheld}:{token_of(handheld)}").join(",")
   scenarios.run(
     main,
     settings: [
@@ -565,6 +565,19 @@ test "a DONE that names the holder takes over that handheld's job, and nobody el
     expect ask("cy", 1, "DONE A ann") == "ERR other_holder"
     expect ask("cy", 2, "FETCH RED") == "ERR busy A\nbo\nFETCH BLUE\nOK A 0"
     expect ask("bo", 3, "FETCH BLUE") == "OK A 0"
+  })
+}
+
+test "a holder's name may have spaces, but any other extra words make a DONE malformed" {
+  with_server(`{"A": 1000}`, () => {
+    holder = "Gate  Ö 2"
+    expect ask(holder, 1, park("RED", 5)) == "OK A"
+    expect ask("ann", 1, "FETCH RED").lines()[1] == holder
+    expect ask("ann", 2, "DONE A {holder} now") == "ERR bad_command"
+    expect ask("ann", 2, "DONE A Gate") == "ERR other_holder"
+    expect ask("ann", 3, "DONE A {holder}") == "OK"
+    expect ask("ann", 4, "FETCH RED") == "OK A 0"
+    expect ask("bo", 1, "DONE A {holder}") == "ERR other_holder"
   })
 }
 

@@ -31,7 +31,9 @@ pub fn open_envelope(datagram: [u8]) -> Envelope? {
   Envelope { token: try token.utf8(), number, words: words[2..].map(word => word.utf8_lossy()) }
 }
 
-pub fn parse(words: [Text]) -> Request fails BadRequest {
+// A handheld's name may have spaces. `handheld_called` returns the name that some words spell, if
+// there is one, which tells it from a request with too many words.
+pub fn parse(words: [Text], handheld_called: fn([Text]) -> Text?) -> Request fails BadRequest {
   match words {
     ["PARK", plate, length, leaves] => {
       car = Car {
@@ -47,6 +49,10 @@ pub fn parse(words: [Text]) -> Request fails BadRequest {
     ["DONE"] => :command(:done(none))
     ["DONE", name] => :command(:done(Takeover { lane: parse_lane(name) }))
     ["DONE", name, holder] => :command(:done(Takeover { lane: parse_lane(name), holder }))
+    ["DONE", name, ..] => {
+      holder = handheld_called(words[2..]) else fail :bad_command
+      :command(:done(Takeover { lane: parse_lane(name), holder }))
+    }
     ["WHERE", plate] => :query(:locate(parse_plate(plate)))
     ["LANE", name] => :query(:lane(parse_lane(name)))
     ["LAST"] => :query(:last)

@@ -65,7 +65,13 @@ fn answer(handheld: Str, envelope: protocol.Envelope) -> Text {
     submission.handheld == handheld and submission.number == envelope.number
   }
 
-  request = protocol.parse(envelope.words) catch problem { return "ERR {problem.name}" }
+  request = protocol.parse(
+    envelope.words,
+    words => database.state().handheld_called(words),
+  ) catch problem {
+    return "ERR {problem.name}"
+  }
+
   match request {
     :query(query) => requests.run_query(database.state(), handheld, query)
     :command(command) => {
