@@ -14,6 +14,8 @@ fn is_label(text: Str) -> Bool {
 
 pub data Car { plate: Plate, length: Length, leaves: Moment }
 
+pub fn Car.is_due(self, due_by: Moment) -> Bool { @leaves <= due_by }
+
 // The cars are listed from the closed end, so each is in front of all those before it.
 pub type Lane { pub readonly length: Length, pub readonly cars: List<Car> = [] }
   // No lane holds more than its length.
@@ -33,6 +35,13 @@ pub fn Lane.next_departure(self) -> Moment? { @cars.min_by(car => car.leaves)?.l
 // Returns whether parking this car here would put it in front of an earlier departure.
 pub fn Lane.is_trapped_by(self, car: Car) -> Bool {
   @cars.any(parked => parked.leaves < car.leaves)
+}
+
+// Returns whether any car in front of this one leaves later.
+pub fn Lane.is_trapped_at(self, position: Int) -> Bool {
+  require 0 <= position < @cars.size
+
+  @cars[position + 1..].any(car => @cars[position].leaves < car.leaves)
 }
 
 // Counts from the open end, up to the first car that isn't in front of an earlier departure. All of

@@ -136,6 +136,7 @@ test "whatever bytes follow a right token and a number, there's a reply" (noise:
       "DONE A bo",
       "WHERE RED",
       "LANE A",
+      "DUE {march(9)} RED {march(5)}",
     ]
     for index, request in requests {
       cut = at % (request.size + 1)
@@ -171,6 +172,7 @@ test "a stranger gets the same replies whatever is parked, and changes nothing" 
       "DONE A ann",
       "WHERE RED",
       "LANE A",
+      "DUE {march(9)}",
       "LAST",
     ]
     near_misses = ["ann", token_of("ann").upper_ascii(), token_of("ann") + "0", token_of("an")]
@@ -628,6 +630,73 @@ test "of three attendants who ask at once, each of two gets a lane, and the thir
     })
 
     expect replies.map(reply => reply.lines()[0]).sorted() == ["ERR busy A", "OK A", "OK B"]
+  })
+}
+
+// ## Who is due
+
+// From the closed end, A has RED, B has BLUE and TAN, and C has GREY, GREEN and PINK. Ann's next
+// number is 8.
+fn with_six_cars(scenario: fn()) {
+  with_server(`{"A": 900, "B": 900, "C": 900}`, () => {
+    cars = [("RED", 2), ("BLUE", 3), ("GREY", 4), ("GREEN", 6), ("PINK", 7), ("TAN", 8)]
+    for index, (plate, day) in cars {
+      expect ask("ann", index + 1, park_small(plate, day)).starts_with("OK")
+    }
+
+    expect ask("ann", 7, "DONE") == "OK"
+    scenario()
+  })
+}
+
+test "DUE counts and lists the cars that are due, and says which are trapped" {
+  with_six_cars(() => {
+    expect ask("ann", 8, "DUE {march(4)}")
+      == "OK 3 2\nRED {march(2)} A 0\nBLUE {march(3)} B 1 trapped\nGREY {march(4)} C 2 trapped"
+    expect ask("ann", 9, "DUE {march(8)} GREY {march(4)}")
+      == "OK 6 3\nGREEN {march(6)} C 1 trapped\nPINK {march(7)} C 0\nTAN {march(8)} B 0"
+    expect ask("ann", 10, "DUE {march(1)}") == "OK 0 0"
+    expect ask("ann", 11, "DUE {march(4)} TAN {march(8)}") == "OK 3 2"
+  })
+}
+
+test "each part of a DUE is checked" {
+  with_server(`{"A": 1000}`, () => {
+    expect ask("ann", 1, "DUE") == "ERR bad_command"
+    expect ask("ann", 2, "DUE {march(8)} GREY") == "ERR bad_command"
+    expect ask("ann", 3, "DUE soon") == "ERR bad_time"
+    expect ask("ann", 4, "DUE {march(8)} ? soon") == "ERR bad_plate"
+    expect ask("ann", 5, "DUE {march(8)} GREY soon") == "ERR bad_time"
+  })
+}
+
+test "DUE lists 50 cars, and goes on from the last even if that car has left" {
+  with_server(`{"A": 6000}`, () => {
+    for index in 0..60 {
+      expect ask("ann", index + 1, "PARK P{(60 - index).zero_pad(2)} 100 {march(5)}") == "OK A"
+    }
+
+    first = List.filled_by(50, index => "\nP{(index + 1).zero_pad(2)} {march(5)} A {index}")
+    expect ask("ann", 61, "DUE {march(5)}") == "OK 60 0{first.join("")}"
+    expect ask("ann", 62, "FETCH P50").starts_with("OK A 49")
+
+    rest = List.filled_by(10, index => "\nP{index + 51} {march(5)} A {index + 49}")
+    expect ask("ann", 63, "DUE {march(5)} p50 {march(5)}") == "OK 59 0{rest.join("")}"
+  })
+}
+
+test "DUE goes on from just the time that it gave, however fine or far off" {
+  with_server(`{"A": 1000}`, () => {
+    expect ask("ann", 1, "PARK FAR 100 9999-12-31T23:59:59.999999Z") == "OK A"
+    expect ask("ann", 2, "PARK FINE 100 2027-03-05T02:00:00.0000019+02:00") == "OK A"
+    expect ask("ann", 3, "PARK PAST 100 0000-01-01T00:00:00Z") == "OK A"
+    expect ask("ann", 4, "DUE {march(5)}") == "OK 1 0\nPAST 0000-01-01T00:00:00Z A 0"
+
+    due = "DUE 9999-12-31T23:59:59.999999Z"
+    fine = "FINE 2027-03-05T00:00:00.000001Z"
+    far = "FAR 9999-12-31T23:59:59.999999Z"
+    expect ask("ann", 5, "{due} PAST 0000-01-01T00:00:00Z") == "OK 3 0\n{fine} A 1\n{far} A 2"
+    expect ask("ann", 6, "{due} {fine}") == "OK 3 0\n{far} A 2"
   })
 }
 

@@ -1,5 +1,6 @@
 // Parses a datagram into a request. README.md describes the protocol.
 import time
+import ./due { Cursor }
 import ./lane { Car, LaneName, Length, Plate }
 
 pub const max_request_size = 512
@@ -13,7 +14,7 @@ pub data Envelope { token: Str, number: RequestNumber, words: List<Text> }
 pub type Request = command(Command) | query(Query)
 pub type Command = car(CarCommand) | done(Takeover?)
 pub type CarCommand = park(Car) | fetch(Plate) | update(plate: Plate, leaves: Moment)
-pub type Query = locate(Plate) | lane(LaneName) | last
+pub type Query = locate(Plate) | lane(LaneName) | due(due_by: Moment, after: Cursor?) | last
 
 // Asks to end the job that holds a lane. If it names a holder, it spares anyone else's job.
 pub data Takeover { lane: LaneName, holder: Text? = none }
@@ -55,6 +56,8 @@ pub fn parse(words: [Text], handheld_called: fn([Text]) -> Text?) -> Request fai
     }
     ["WHERE", plate] => :query(:locate(parse_plate(plate)))
     ["LANE", name] => :query(:lane(parse_lane(name)))
+    ["DUE", due_by] => :query(:due(parse_time(due_by), none))
+    ["DUE", due_by, plate, leaves] => :query(:due(parse_time(due_by), parse_cursor(plate, leaves)))
     ["LAST"] => :query(:last)
     else => fail :bad_command
   }
@@ -66,6 +69,11 @@ fn parse_lane(word: Str) -> LaneName fails BadRequest {
 
 fn parse_plate(word: Str) -> Plate fails BadRequest {
   Plate.of(word.upper_ascii()) else fail :bad_plate
+}
+
+fn parse_cursor(plate_word: Str, time_word: Str) -> Cursor fails BadRequest {
+  plate = parse_plate(plate_word)
+  (parse_time(time_word), plate)
 }
 
 fn parse_length(word: Str) -> Length fails BadRequest {

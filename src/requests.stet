@@ -1,5 +1,6 @@
 // Carries out each request on the State, and words its reply. Nothing here waits.
 import time
+import ./due { DueCar, due_page }
 import ./lane { Car, LaneName }
 import ./lot { Job, Lot, Outcome }
 import ./protocol { CarCommand, Command, Query, RequestNumber, Takeover }
@@ -292,6 +293,10 @@ pub fn run_query(state: State, handheld: Str, query: Query) -> Text {
       lane = state.lanes.get(name) else return "ERR no_such_lane"
       "OK {lane.room()} {lane.cars.size}{lane.cars.map(car_line).join("")}"
     }
+    :due(due_by, after) => {
+      page = due_page(state, due_by, after)
+      "OK {page.due_count} {page.trapped_count}{page.cars.map(due_line).join("")}"
+    }
     :last => {
       last = state.receipts.get(handheld) else return "OK 0"
       "OK {last.number}\n{last.wording}\n{last.reply}"
@@ -300,3 +305,9 @@ pub fn run_query(state: State, handheld: Str, query: Query) -> Text {
 }
 
 fn car_line(car: Car) -> Text { "\n{car.plate} {car.length} {time.Timestamp.of(car.leaves)}" }
+
+fn due_line(listed: DueCar) -> Text {
+  DueCar { car, lane, in_front, is_trapped } = listed
+  mark = if is_trapped { " trapped" } else { "" }
+  "\n{car.plate} {time.Timestamp.of(car.leaves)} {lane} {in_front}{mark}"
+}

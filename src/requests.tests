@@ -66,6 +66,11 @@ fn Site.expect_queries_match(self, plate: Plate) {
   }
 }
 
+fn Site.expect_due_matches(self, due_by: Moment, after: (Moment, Plate)?) {
+  expect run_query(@state, "auditor", :due(due_by, after))
+    == @yard.due_listing(due_by, after.map(((leaves, plate)) => (leaves, "{plate}")))
+}
+
 fn at_hour(hour: Int) -> Moment { Moment.epoch() + 1h * hour }
 
 // There are few plates, lengths and times, so that repeats, exact fits and ties are common.
@@ -94,6 +99,21 @@ test "an attendant can follow every reply in a crowded lot" (seed: u32) {
 
     site.expect_records_match()
     site.expect_queries_match("CAR-{rng.below(24)}")
+    site.expect_due_matches(at_hour(rng.below(8)), none)
+  }
+}
+
+test "DUE lists the right page of a lot with several, from any place in the list" (seed: u32) {
+  var rng = random.new(seed)
+  var site = Site(handheld_count: 1, List.filled(5, Length(3_000)))
+  for _ in 0..150 {
+    car = Car { plate: "CAR-{rng.below(1_000)}", length: 100, leaves: at_hour(rng.below(8)) }
+    site.send(:car(:park(car)))
+  }
+
+  for hour in 0..8 {
+    site.expect_due_matches(at_hour(hour), none)
+    site.expect_due_matches(at_hour(hour), (at_hour(rng.below(8)), Plate("CAR-{rng.below(1_000)}")))
   }
 }
 

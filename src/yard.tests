@@ -227,3 +227,33 @@ pub fn Strip.listing(self) -> Text {
   room = @length - @vehicles.sum(vehicle => vehicle.length)
   "OK {room} {@vehicles.size}{@vehicles.map(vehicle => vehicle.line()).join("")}"
 }
+
+// A vehicle as it stands, and whether any in front of it leaves later.
+data Spot { vehicle: Vehicle, name: Text, in_front: Int, is_trapped: Bool }
+
+// Lists every vehicle, in order of return and then of plate.
+fn Yard.spots(self) -> List<Spot> {
+  var spots = List<Spot>()
+  for name, strip in @strips {
+    from_open_end = strip.vehicles.reversed()
+    for in_front, vehicle in from_open_end {
+      is_trapped = from_open_end[..in_front].any(other => other.leaves > vehicle.leaves)
+      spots.push(Spot { vehicle, name, in_front, is_trapped })
+    }
+  }
+
+  spots.sorted_by(spot => (spot.vehicle.leaves, spot.vehicle.plate[..]))
+}
+
+// What DUE should reply.
+pub fn Yard.due_listing(self, due_by: Moment, after: (Moment, Text)?) -> Text {
+  due = @spots().filter(spot => spot.vehicle.leaves <= due_by)
+  later =
+    due.filter(spot => after is not some(last) or last < (spot.vehicle.leaves, spot.vehicle.plate))
+  lines = later.first_items(50).map(spot => {
+    place = "{spot.name} {spot.in_front}{if spot.is_trapped { " trapped" } else { "" }}"
+    "\n{spot.vehicle.plate} {time.Timestamp.of(spot.vehicle.leaves)} {place}"
+  })
+
+  "OK {due.size} {due.count(spot => spot.is_trapped)}{lines.join("")}"
+}
