@@ -44,6 +44,23 @@ pub fn Lane.is_trapped_at(self, position: Int) -> Bool {
   @cars[position + 1..].any(car => @cars[position].leaves < car.leaves)
 }
 
+// Returns the positions of the cars that are due and trapped, from the closed end.
+pub fn Lane.trapped_due(self, due_by: Moment) -> List<Int> {
+  positions = List.filled_by(@cars.size, position => position)
+  positions.filter(position => @cars[position].is_due(due_by) and @is_trapped_at(position))
+}
+
+// Returns the position of the deepest car that traps a due car.
+pub fn Lane.deepest_trapper(self, due_by: Moment) -> Int? {
+  for position, car in @cars {
+    if @cars[..position].any(behind => behind.is_due(due_by) and behind.leaves < car.leaves) {
+      return position
+    }
+  }
+
+  none
+}
+
 // Counts from the open end, up to the first car that isn't in front of an earlier departure. All of
 // these cars will have to move before they leave.
 pub fn Lane.blockers_at_front(self) -> Int {

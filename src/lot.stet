@@ -14,7 +14,12 @@ pub data Job { from: LaneName, moves: List<Move> }
 pub data Move { car: Car, to: LaneName }
 
 // What came of a command.
-pub type Outcome = parked(LaneName) | job(Job) | refused(Refusal)
+pub type Outcome =
+  | parked(LaneName)
+  | job(Job)
+  | refused(Refusal)
+  | all_clear            // No due car is trapped.
+  | waits_for(LaneName)  // Every lane with a trapped due car is held, and this is the first.
 
 pub spec fn Lot.contents(self) -> Lanes { SpecMap.of(@lanes) }
 
@@ -126,6 +131,36 @@ pub fn Lot.update(edit self, plate: Plate, leaves: Moment) -> Job fails Refusal 
   job
 }
 
+// Frees the due cars of one lane, and traps no others. It only backs out a trapped due car if
+// moving the cars in its way wouldn't be enough.
+pub fn Lot.clear(edit self, due_by: Moment) -> Outcome {
+  from = @lane_to_clear(due_by) else return :all_clear
+  if @held.has(from) { return :waits_for(from) }
+
+  size = @lanes[from].cars.size
+  trapper = @lanes[from].deepest_trapper(due_by) else panic("a due car is trapped")
+  var trial = copy self
+  job = trial.move_front(from, size - trapper, goes_back: true)
+  if trial.lanes[from].trapped_due(due_by).is_empty() {
+    self = trial
+    return :job(job)
+  }
+
+  :job(@move_front(from, size - @lanes[from].trapped_due(due_by)[0], goes_back: true))
+}
+
+// Returns the free lane with the earliest trapped due car, or else the first held lane that has
+// one.
+fn Lot.lane_to_clear(self, due_by: Moment) -> LaneName? {
+  var free = List<(Moment, LaneName)>(), held = List<LaneName>()
+  for name, lane in @lanes {
+    earliest = lane.trapped_due(due_by).map(at => lane.cars[at].leaves).min() else continue
+    if @held.has(name) { held.push(name) } else { free.push((earliest, name)) }
+  }
+
+  if free.min() is some((_, name)) { name } else { held.min() }
+}
+
 // Returns how many blockers can leave this lane together for places where they trap nobody. Each
 // try copies the lot, so it's a binary search.
 fn Lot.clearable_count(self, from: LaneName) -> Int {
@@ -163,7 +198,7 @@ fn Lot.trial_job(self, from: LaneName, count: Int) -> Job {
   trial.move_front(from, count)
 }
 
-fn Lot.move_front(edit self, from: LaneName, count: Int) -> Job {
+fn Lot.move_front(edit self, from: LaneName, count: Int, goes_back: Bool = false) -> Job {
   claim @agrees_with(result.moves)
   claim every plate: Text { @places(plate) == old @places(plate) }
 
@@ -178,14 +213,15 @@ fn Lot.move_front(edit self, from: LaneName, count: Int) -> Job {
   spec cleared = (old self).cleared(from, count)
   prove identical(cars, before[before.size - count..])
   prove tarmac.starts_alike(pulled, cleared)
-  job = @repark(from, cars)
+  job = @repark(from, cars, goes_back)
   proof tarmac.parks_alike(pulled, cleared, before[before.size - count..], job.moves, @contents())
   job
 }
 
 // Parks cars that have just come out of a lane. That lane is open to them again, so there's always
-// room. Those that leave last go first, so that none of them traps another.
-fn Lot.repark(edit self, from: LaneName, take cars: List<Car>) -> Job {
+// room. Those that leave last go first, so that none of them traps another. With `goes_back`, a car
+// that would trap someone wherever it went returns to that lane.
+fn Lot.repark(edit self, from: LaneName, take cars: List<Car>, goes_back: Bool = false) -> Job {
   proved require @lanes.has(from) and cars.sum(car => car.length) <= @lanes[from].room()
 
   claim never panics
@@ -213,7 +249,8 @@ fn Lot.repark(edit self, from: LaneName, take cars: List<Car>) -> Job {
     }
 
     spec now = @contents()
-    to = @place(car) else panic("the lane that it came from has room")
+    to = @place(car, fallback: if goes_back { from } else { none })
+      else panic("the lane that it came from has room")
     prove is_park(now, car, to, @contents())
     prove @agrees_with(moves)
     proof tarmac.one_more_move(cleared, moves, Move { car, to }, now, @contents())
@@ -240,8 +277,11 @@ fn Lot.locate(self, plate: Plate) -> (LaneName, Int)? {
   none
 }
 
-// Every car that enters a lane goes through here. Returns none if no lane has room.
-fn Lot.place(edit self, car: Car) -> LaneName? {
+// Every car that enters a lane goes through here. Returns none if no lane has room. A car that has
+// to trap someone goes to `fallback`, if there is one.
+fn Lot.place(edit self, car: Car, fallback: LaneName? = none) -> LaneName? {
+  proved require if fallback is some(name) { @lanes.has(name) and fits(car, @lanes[name]) }
+
   claim never panics
   claim (result is none) == every _, lane in old @lanes { not fits(car, lane) }
   claim every plate: Text {
@@ -264,7 +304,8 @@ fn Lot.place(edit self, car: Car) -> LaneName? {
     identical(self, old self)
   }
 
-  name = try choose_lane(@lanes, @held, car)
+  best = try choose_lane(@lanes, @held, car)
+  name = if fallback is some(home) and @lanes[best].is_trapped_by(car) { home } else { best }
   @lanes[name].push(car)
   name
 }

@@ -83,3 +83,40 @@ test "an update moves only as many cars as have somewhere better to go" {
 test "an update doesn't move a car that will leave before it's in the way" {
   expect moves_after_update("653 ___", "A2", 9) == ""
 }
+
+// Returns the lane that's cleared and its moves.
+fn clearing(picture: Str, day: Int, held: [LaneName] = []) -> Text {
+  var lot = Lot { lanes: lanes_of(picture), held: Set.of(held) }
+  match lot.clear(on_day(day)) {
+    :job(job) => "{job.from}: {job.summary()}"
+    :waits_for(name) => "wait for {name}"
+    :all_clear => "all clear"
+    :parked(_) | :refused(_) => panic("that's another command's outcome")
+  }
+}
+
+test "there's nothing to clear unless a due car is trapped" {
+  expect clearing("", 5) == "all clear"
+  expect clearing("553 69_ ___", 5) == "all clear"
+  expect clearing("553 69_ ___", 6) == "B: B2 to C"
+}
+
+test "the free lane with the earliest trapped due car is cleared first" {
+  expect clearing("491 39 39 _", 5) == "B: B2 to D"
+  expect clearing("491 39 39 _", 5, held: ["B"]) == "C: C2 to D"
+  expect clearing("__ 49 39 39", 5, held: ["B", "C", "D"]) == "wait for B"
+}
+
+test "clearing digs to the deepest car that traps a due one, which may be due itself" {
+  expect clearing("69314 ___", 5) == "A: A5 to B"
+  expect clearing("5242 ___", 5) == "A: A3 to B, A4 to A"
+}
+
+test "a due car is backed out too if a car in its way has nowhere better to go" {
+  expect clearing("6389 9_", 5) == "A: A4 to B, A3 to A, A2 to A"
+  expect clearing("6389 9__", 5) == "A: A4 to B, A3 to B"
+}
+
+test "in a full lot, clearing puts the cars back in the order that they'll leave" {
+  expect clearing("92413 11", 2) == "A: A3 to A, A5 to A, A2 to A, A4 to A"
+}

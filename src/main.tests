@@ -131,6 +131,7 @@ test "whatever bytes follow a right token and a number, there's a reply" (noise:
       "",
       park("RED", 5),
       "UPDATE RED {march(9)}",
+      "CLEAR {march(9)}",
       "FETCH RED",
       "DONE A",
       "DONE A bo",
@@ -145,7 +146,8 @@ test "whatever bytes follow a right token and a number, there's a reply" (noise:
       reply = send_datagram("ann", concat([envelope, body]))
       expect reply.starts_with("{index + 1} OK ")
         or reply.starts_with("{index + 1} ERR ")
-        or (body.utf8_lossy().words().first() == "DONE" and reply == "{index + 1} OK")
+        or (body.utf8_lossy().words().first() is some("DONE" | "CLEAR")
+          and reply == "{index + 1} OK")
     }
   })
 }
@@ -167,6 +169,7 @@ test "a stranger gets the same replies whatever is parked, and changes nothing" 
       park("RED", 5),
       "FETCH RED",
       "UPDATE RED {march(9)}",
+      "CLEAR {march(9)}",
       "DONE",
       "DONE A",
       "DONE A ann",
@@ -697,6 +700,53 @@ test "DUE goes on from just the time that it gave, however fine or far off" {
     far = "FAR 9999-12-31T23:59:59.999999Z"
     expect ask("ann", 5, "{due} PAST 0000-01-01T00:00:00Z") == "OK 3 0\n{fine} A 1\n{far} A 2"
     expect ask("ann", 6, "{due} {fine}") == "OK 3 0\n{far} A 2"
+  })
+}
+
+// ## Clearing
+
+fn clear(day: Int) -> Text { "CLEAR {march(day)}" }
+
+const clearing_b = "OK B 2\nTAN B\nBLUE B"
+const clearing_c = "OK C 3\nPINK C\nGREEN C\nGREY C"
+
+test "a CLEAR needs a time, and gets a bare OK if no car that's due by then is trapped" {
+  with_six_cars(() => {
+    expect ask("ann", 8, clear(2)) == "OK"
+    expect ask("ann", 9, "CLEAR soon") == "ERR bad_time"
+    expect ask("ann", 10, "CLEAR") == "ERR bad_command"
+    expect ask("ann", 11, "{clear(4)} B") == "ERR bad_command"
+  })
+}
+
+test "each CLEAR frees one lane's due cars, and a repeat never gets the next job" {
+  with_six_cars(() => {
+    expect ask("ann", 8, clear(4)) == clearing_b
+    kill()
+    start([])
+    expect ask("ann", 8, clear(4)) == clearing_b
+    expect ask("ann", 9, clear(4)) == clearing_c
+    expect ask("ann", 10, clear(4)) == "OK"
+    expect ask("ann", 11, "DUE {march(4)}")
+      == "OK 3 0\nRED {march(2)} A 0\nBLUE {march(3)} B 0\nGREY {march(4)} C 0"
+  })
+}
+
+test "a due car stays where it is if the cars in its way have somewhere to go" {
+  with_six_cars(() => {
+    expect ask("ann", 8, "FETCH RED") == "OK A 0"
+    expect ask("ann", 9, clear(4)) == "OK B 1\nTAN A"
+    expect ask("ann", 10, clear(4)) == "OK C 2\nPINK A\nGREEN A"
+  })
+}
+
+test "a car that would trap someone anywhere goes back, where a FETCH would send it on" {
+  with_six_cars(() => {
+    expect ask("ann", 8, "UPDATE RED {march(5)}") == "OK A 0"
+    expect ask("ann", 9, "UPDATE GREEN {march(1)}") == "OK C 0"
+    (request, reply) =
+      each((clear(1), "OK C 2\nPINK C\nGREEN B"), ("FETCH GREEN", "OK C 1\nPINK A"))
+    expect ask("ann", 10, request) == reply
   })
 }
 

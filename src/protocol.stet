@@ -13,7 +13,13 @@ pub data Envelope { token: Str, number: RequestNumber, words: List<Text> }
 // A command changes what's saved, and a query only reads.
 pub type Request = command(Command) | query(Query)
 pub type Command = car(CarCommand) | done(Takeover?)
-pub type CarCommand = park(Car) | fetch(Plate) | update(plate: Plate, leaves: Moment)
+
+pub type CarCommand =
+  | park(Car)
+  | fetch(Plate)
+  | update(plate: Plate, leaves: Moment)
+  | clear(due_by: Moment)
+
 pub type Query = locate(Plate) | lane(LaneName) | due(due_by: Moment, after: Cursor?) | last
 
 // Asks to end the job that holds a lane. If it names a holder, it spares anyone else's job.
@@ -47,6 +53,7 @@ pub fn parse(words: [Text], handheld_called: fn([Text]) -> Text?) -> Request fai
     }
     ["FETCH", plate] => :command(:car(:fetch(parse_plate(plate))))
     ["UPDATE", plate, leaves] => :command(:car(:update(parse_plate(plate), parse_time(leaves))))
+    ["CLEAR", due_by] => :command(:car(:clear(parse_time(due_by))))
     ["DONE"] => :command(:done(none))
     ["DONE", name] => :command(:done(Takeover { lane: parse_lane(name) }))
     ["DONE", name, holder] => :command(:done(Takeover { lane: parse_lane(name), holder }))

@@ -225,7 +225,7 @@ fn run_car_command(edit state: State, handheld: Text, command: CarCommand) -> An
     return answer
   }
 
-  if outcome is not :refused(_) { state.save_lot(lot) }
+  if outcome is :parked(_) | :job(_) { state.save_lot(lot) }
   proof {
     was = old state.lanes.contents()
     saved = state.lanes.contents()
@@ -240,13 +240,14 @@ fn run_car_command(edit state: State, handheld: Text, command: CarCommand) -> An
 fn apply(edit lot: Lot, command: CarCommand) -> Outcome {
   claim is_outcome(old lot.contents(), command, result, lot.contents())
   claim every name: LaneName { lot.lanes.has(name) == (old lot).lanes.has(name) }
-  claim if result is :refused(_) { identical(lot, old lot) }
+  claim if result is not :parked(_) | :job(_) { identical(lot, old lot) }
 
   {
     match command {
       :park(car) => Outcome.parked(lot.park(car))
       :fetch(plate) => :job(lot.fetch(plate))
       :update(plate, leaves) => :job(lot.update(plate, leaves))
+      :clear(due_by) => lot.clear(due_by)
     }
   } catch refusal {
     :refused(refusal)
@@ -258,10 +259,10 @@ fn lanes_needed(command: CarCommand, outcome: Outcome) -> Set<LaneName> {
   claim every name: LaneName { result.has(name) == needs_lane(command, outcome, name) }
 
   match outcome {
-    :parked(to) => Set.of([to])
+    :parked(name) | :waits_for(name) => Set.of([name])
     :job(job) if command is :update(_, _) and job.moves.is_empty() => Set()
     :job(job) => Set.of([job.from] + job.moves.map(move => move.to))
-    :refused(_) => Set()
+    :refused(_) | :all_clear => Set()
   }
 }
 
@@ -270,6 +271,8 @@ fn reply_to(outcome: Outcome) -> Text {
     :parked(lane) => "OK {lane}"
     :job(job) => job_reply(job)
     :refused(refusal) => "ERR {refusal.name}"
+    :all_clear => "OK"
+    :waits_for(_) => panic("a held lane gets `busy_reply`")
   }
 }
 

@@ -36,6 +36,7 @@ fn Site.send(edit self, command: Command) {
     :car(:park(car)) => yard.park(vehicle_of(car), reply)
     :car(:fetch(plate)) => yard.fetch(plate, reply)
     :car(:update(plate, leaves)) => yard.update(plate, leaves, reply)
+    :car(:clear(_)) => panic("the model can't clear yet")
     :done(none) => expect reply == "OK"
     :done(some(asked)) => if yard.take_over(asked.lane, asked.holder, reply) is some(holder) {
       edit job = @sent.last_where(it => it.0.handheld == holder) else panic("it has sent a command")
@@ -150,7 +151,7 @@ fn moves_without_advice(take lanes: List<Strip>, commands: [CarCommand]) -> Int 
         _ = lane.vehicles.remove(position)
         count += lane.vehicles.size - position
       }
-      :update(_, _) => {}
+      :update(_, _) | :clear(_) => {}
     }
   }
 

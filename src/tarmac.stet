@@ -131,6 +131,34 @@ pub spec fn is_update(before: Lanes, plate: Str, leaves: Moment, job: Job, after
   cleared.parks(cars[depth..], job.moves, after) and cleared.only_frees(job.moves)
 }
 
+// Whether any car in front of this one leaves later.
+pub spec fn is_trapped(cars: [Car], position: Int) -> Bool {
+  0 <= position
+    and any front in position + 1..cars.size { cars[position].leaves < cars[front].leaves }
+}
+
+pub spec fn is_trapped_due(cars: [Car], due_by: Moment, position: Int) -> Bool {
+  0 <= position < cars.size and cars[position].leaves <= due_by and is_trapped(cars, position)
+}
+
+pub spec fn has_trapped_due(cars: [Car], due_by: Moment) -> Bool {
+  any position in 0..cars.size { is_trapped_due(cars, due_by, position) }
+}
+
+pub spec fn needs_clearing(lanes: Lanes, due_by: Moment, name: LaneName) -> Bool {
+  lanes.get(name) is some(lane) and has_trapped_due(lane.cars, due_by)
+}
+
+// The job backs cars out of a lane with a trapped due car, and they're parked again.
+pub spec fn is_clear(before: Lanes, due_by: Moment, job: Job, after: Lanes) -> Bool {
+  lane = before.get(job.from) else return false
+  depth = lane.cars.size - job.moves.size
+  if depth < 0 or not needs_clearing(before, due_by, job.from) { return false }
+
+  cleared = Cleared { lanes: before, from: job.from, staying: lane.cars[..depth] }
+  cleared.parks(lane.cars[depth..], job.moves, after)
+}
+
 // Whether an attendant would find the same cars in this lane, in the same order.
 pub spec fn is_undisturbed(before: Lanes, after: Lanes, name: LaneName) -> Bool {
   (before.get(name)?.cars else []).map(car => car.plate)
@@ -140,19 +168,19 @@ pub spec fn is_undisturbed(before: Lanes, after: Lanes, name: LaneName) -> Bool 
 // Whether the command opens a job, and its reply names this lane.
 pub spec fn needs_lane(command: CarCommand, outcome: Outcome, name: LaneName) -> Bool {
   match outcome {
-    :parked(to) => name == to
+    :parked(lane) | :waits_for(lane) => name == lane
     :job(job) => {
       job.moves.any(move => move.to == name)
         or (name == job.from and (command is not :update(_, _) or job.moves.size > 0))
     }
-    :refused(_) => false
+    :refused(_) | :all_clear => false
   }
 }
 
 // The command was carried out as its outcome says, or it couldn't be and nothing changed.
 pub spec fn is_outcome(before: Lanes, command: CarCommand, outcome: Outcome, after: Lanes) -> Bool {
   opaque
-  if outcome is :refused(_) and not are_same(before, after) { return false }
+  if outcome is not :parked(_) | :job(_) and not are_same(before, after) { return false }
 
   match (command, outcome) {
     (:park(car), :parked(to)) => not has_car(before, car.plate) and is_park(before, car, to, after)
@@ -161,6 +189,11 @@ pub spec fn is_outcome(before: Lanes, command: CarCommand, outcome: Outcome, aft
     (:fetch(plate), :job(job)) => is_fetch(before, plate, job, after)
     (:update(plate, leaves), :job(job)) => is_update(before, plate, leaves, job, after)
     (:fetch(plate) | :update(plate, _), :refused(:no_such_car)) => not has_car(before, plate)
+    (:clear(due_by), :job(job)) => is_clear(before, due_by, job, after)
+    (:clear(due_by), :waits_for(name)) => needs_clearing(before, due_by, name)
+    (:clear(due_by), :all_clear) => every name: LaneName {
+      not needs_clearing(before, due_by, name)
+    }
     else => false
   }
 }
