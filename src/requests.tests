@@ -36,7 +36,7 @@ fn Site.send(edit self, command: Command) {
     :car(:park(car)) => yard.park(vehicle_of(car), reply)
     :car(:fetch(plate)) => yard.fetch(plate, reply)
     :car(:update(plate, leaves)) => yard.update(plate, leaves, reply)
-    :car(:clear(_)) => panic("the model can't clear yet")
+    :car(:clear(due_by)) => yard.clear(due_by, reply)
     :done(none) => expect reply == "OK"
     :done(some(asked)) => if yard.take_over(asked.lane, asked.holder, reply) is some(holder) {
       edit job = @sent.last_where(it => it.0.handheld == holder) else panic("it has sent a command")
@@ -86,7 +86,7 @@ test "an attendant can follow every reply in a crowded lot" (seed: u32) {
       leaves: at_hour(rng.below(8)),
     }
 
-    match rng.below(8) {
+    match rng.below(9) {
       0 | 1 => site.send(:car(:park(car)))
       2 => site.send(:car(:fetch(car.plate)))
       3 | 4 => site.send(:car(:update(car.plate, car.leaves)))
@@ -95,6 +95,7 @@ test "an attendant can follow every reply in a crowded lot" (seed: u32) {
         holder: Text? = if rng.below(2) == 0 { none } else { "handheld-{rng.below(5)}" }
         site.send(:done(Takeover { lane: "L{rng.below(6)}", holder }))
       }
+      7 => site.send(:car(:clear(car.leaves)))
       else => site.retransmit(rng.below(8))
     }
 
@@ -116,6 +117,26 @@ test "DUE lists the right page of a lot with several, from any place in the list
     site.expect_due_matches(at_hour(hour), none)
     site.expect_due_matches(at_hour(hour), (at_hour(rng.below(8)), Plate("CAR-{rng.below(1_000)}")))
   }
+}
+
+// Cars arrive in no order until few more would fit, so many are trapped and there's little room.
+test "clearing ends within one job for each lane, however full the lot is" (seed: u32) {
+  var rng = random.new(seed)
+  lengths = List.filled_by(1 + rng.below(6), _ => Length(100 * (1 + rng.below(16))))
+  var site = Site(handheld_count: 1, lengths)
+  for index in 0..rng.below(40) {
+    length = Length(100 * (1 + rng.below(3)))
+    site.send(:car(:park(Car { plate: "CAR-{index}", length, leaves: at_hour(rng.below(12)) })))
+  }
+
+  for _ in 0..rng.below(4) { site.send(:car(:fetch("CAR-{rng.below(20)}"))) }
+
+  due_by = at_hour(rng.below(12))
+  for _ in 0..=lengths.size { site.send(:car(:clear(due_by))) }
+
+  site.expect_records_match()
+  expect site.sent.last()?.1 == "OK"
+  expect not run_query(site.state, "auditor", :due(due_by, none)).contains("trapped")
 }
 
 // Cars arrive every hour and stay for 1 to 14 days. One flight in five changes by up to a day.

@@ -100,11 +100,12 @@ test "attendants who work in any order find each car where they were told" (seed
 
     plate = "CAR-{rng.below(20)}"
     leaves = "2027-03-0{1 + rng.below(8)}T00:00:00Z"
-    match rng.below(6) {
+    match rng.below(7) {
       0 | 1 => shift.start_job(who, "PARK", plate, "{car_length} {leaves}")
       2 => shift.start_job(who, "FETCH", plate, "")
       3 => shift.start_job(who, "UPDATE", plate, leaves)
       4 => shift.take_over(who, flat: rng.below(shift.attendants.size))
+      5 => shift.start_job(who, "CLEAR", "", leaves)
       else => expect shift.send(who, "DONE") == "OK"
     }
   }

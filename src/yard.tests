@@ -43,9 +43,12 @@ pub fn Yard.command(edit self, handheld: Str, wording: Str, reply: Str, follow: 
   @jobs[handheld] = OpenJob { wording, reply, names: @visited }
 }
 
-// The lane that a car should go to, whether or not it's held.
-fn Yard.best_lane(self, vehicle: Vehicle) -> Text {
+// The lane that a car should go to, whether or not it's held. One that would trap someone in every
+// lane with room goes `home`, if that's given.
+fn Yard.best_lane(self, vehicle: Vehicle, home: Text? = none) -> Text {
   roomy = @strips.keys().filter(name => @strips[name].fits(vehicle)).sorted()
+  if home is some(name) and roomy.all(it => @strips[it].has_earlier_than(vehicle)) { return name }
+
   roomy.min_by(name => {
     strip = @strips[name]
     next = strip.vehicles.map(other => other.leaves).min() else vehicle.leaves
@@ -89,12 +92,13 @@ fn Yard.locate(self, plate: Str) -> (Text, Int) {
   panic("it isn't in the lot")
 }
 
-fn Yard.drive_in(edit self, vehicle: Vehicle, name: Str) {
+// A CLEAR gives the lane that it came from as `home`.
+fn Yard.drive_in(edit self, vehicle: Vehicle, name: Str, home: Text? = none) {
   expect not @has(vehicle.plate)
   expect @strips[name].fits(vehicle)
   expect not @strips[name].has_earlier_than(vehicle)
     or @strips.all((_, strip) => not strip.fits(vehicle) or strip.has_earlier_than(vehicle))
-  expect name == @best_lane(vehicle)
+  expect name == @best_lane(vehicle, home)
   @strips[name].vehicles.push(vehicle)
   @visited.push(name)
 }
@@ -243,6 +247,64 @@ fn Yard.spots(self) -> List<Spot> {
   }
 
   spots.sorted_by(spot => (spot.vehicle.leaves, spot.vehicle.plate[..]))
+}
+
+fn Yard.trapped_due(self, due_by: Moment) -> List<Spot> {
+  @spots().filter(spot => spot.is_trapped and spot.vehicle.leaves <= due_by)
+}
+
+// Backs out `count` cars and parks them again, as a CLEAR does. Returns the reply that says so.
+fn Yard.clear_front(edit self, from: Text, count: Int) -> Text {
+  var reply = "OK {from} {count}"
+  for vehicle in @back_out(from, count).reversed().sorted_by(it => -it.leaves.micros()) {
+    to = @best_lane(vehicle, home: from)
+    @drive_in(vehicle, to, home: from)
+    @move_count += 1
+    reply.add("\n{vehicle.plate} {to}")
+  }
+
+  reply
+}
+
+// Returns the yard once this lane's due cars are free, and the reply that frees them.
+fn Yard.cleared(self, from: Text, due_by: Moment) -> (Yard, Text) {
+  vehicles = @strips[from].vehicles
+  trapper = vehicles.find_where(vehicle => {
+    behind = vehicles[..vehicles.find(vehicle) else panic("it's in this lane")]
+    behind.any(other => other.leaves <= due_by and other.leaves < vehicle.leaves)
+  }) else panic("nothing traps a due car")
+
+  var trial = copy self
+  reply = trial.clear_front(from, vehicles.size - trapper)
+  if trial.trapped_due(due_by).all(spot => spot.name != from) { return (trial, reply) }
+
+  depths = @trapped_due(due_by).filter(spot => spot.name == from).map(spot => spot.in_front)
+  var deeper = copy self
+  deeper_reply = deeper.clear_front(from, 1 + (depths.max() else panic("no due car is trapped")))
+  (deeper, deeper_reply)
+}
+
+pub fn Yard.clear(edit self, due_by: Moment, reply: Str) {
+  stuck = @trapped_due(due_by)
+  free = stuck.filter(spot => @holder_of(spot.name) is none)
+  first = free.min_by(spot => (spot.vehicle.leaves, spot.name[..])) else {
+    expect reply == (@busy_reply(stuck.map(spot => spot.name)) else "OK")
+    return
+  }
+
+  (after, job) = @cleared(first.name, due_by)
+  busy = @busy_reply(after.visited)
+  expect reply == (busy else job)
+  if busy is not none { return }
+
+  // Whatever the rules above say, a job has to free a due car, and trap nobody.
+  expect after.trapped_due(due_by).size < stuck.size
+  expect @trapped_plates().has_all(after.trapped_plates())
+  self = after
+}
+
+fn Yard.trapped_plates(self) -> Set<Text> {
+  Set.of(@spots().filter(spot => spot.is_trapped).map(spot => spot.vehicle.plate))
 }
 
 // What DUE should reply.
