@@ -750,6 +750,64 @@ test "a car that would trap someone anywhere goes back, where a FETCH would send
   })
 }
 
+test "a CLEAR passes over a held lane, waits if there's no other, and holds its own" {
+  with_six_cars(() => {
+    expect ask("bo", 1, park_small("WHITE", 3)) == "OK B"
+    expect ask("ann", 8, clear(3)) == "ERR busy B\nbo\n{park_small("WHITE", 3)}\nOK B"
+    expect ask("ann", 9, clear(4)) == clearing_c
+    expect ask("cy", 1, "FETCH GREY") == "ERR busy C\nann\n{clear(4)}\n{clearing_c}"
+  })
+}
+
+test "a CLEAR waits for a held lane where a car would trap nobody" {
+  with_six_cars(() => {
+    expect ask("bo", 1, "FETCH RED") == "OK A 0"
+    expect ask("ann", 8, clear(4)) == "ERR busy A\nbo\nFETCH RED\nOK A 0"
+    expect ask("ann", 9, "DUE {march(3)}") == "OK 1 1\nBLUE {march(3)} B 1 trapped"
+    expect ask("bo", 2, "DONE") == "OK"
+    expect ask("ann", 10, clear(4)) == "OK B 1\nTAN A"
+  })
+}
+
+test "a CLEAR's job can be taken over, and a late DONE for it spares the next one in its lane" {
+  with_six_cars(() => {
+    expect ask("ann", 8, clear(3)) == clearing_b
+    expect ask("bo", 1, "DONE B ann") == "OK"
+    expect ask("ann", 8, clear(3)) == "ERR taken_over"
+    expect ask("bo", 2, "FETCH BLUE") == "OK B 0"
+    expect ask("cy", 1, "DONE B ann") == "ERR other_holder"
+    expect ask("cy", 2, "FETCH TAN") == "ERR busy B\nbo\nFETCH BLUE\nOK B 0"
+  })
+}
+
+test "a bare OK ends the last job, opens none, and stays a repeat's reply when there's more to do" {
+  with_six_cars(() => {
+    expect ask("ann", 8, clear(3)) == clearing_b
+    expect ask("ann", 9, clear(3)) == "OK"
+    expect ask("bo", 1, park_small("LATE", 9)) == "OK B"
+    expect ask("bo", 2, "DONE") == "OK"
+    expect ask("ann", 9, clear(3)) == "OK"
+    expect ask("ann", 10, clear(3)) == "OK B 2\nLATE B\nBLUE B"
+  })
+}
+
+test "three attendants who clear at once are each given a different lane, or told it's done" {
+  with_six_cars(() => {
+    replies = simulate(only: [], () => {
+      tasks.map(["ann", "bo", "cy"], handheld => ask(handheld, 8, clear(4)))
+    })
+
+    expect replies.sorted() == ["OK", clearing_b, clearing_c]
+  })
+}
+
+test "whatever fails, an answered CLEAR is kept, and its retransmission gets the same job" {
+  with_trapped_car(() => {
+    check_under_faults(clear(2), "OK A 1\nBLUE B", lane_b: "OK 0 1\nBLUE 500 {march(3)}")
+    expect send("auditor", "3 LANE A") == "3 OK 500 1\nRED 500 {march(2)}"
+  })
+}
+
 // ## A disk with no free space
 
 // Unlike the fault `:full`, this still lets the store use the space that it has set aside.
@@ -774,6 +832,17 @@ test "on a full disk, a FETCH may use the reserve, and it's kept through a power
 
     set_free_space(1 << 30)
     expect send("bo", "1 {park("NEW", 5)}") == "1 OK B"
+  })
+}
+
+test "on a full disk, a CLEAR waits until there's space, and DUE still answers" {
+  with_trapped_car(() => {
+    set_free_space(0)
+    expect ask("ann", 1, clear(2)) == "ERR retry"
+    expect ask("bo", 1, "DUE {march(2)}") == "OK 1 1\nRED {march(2)} A 1 trapped"
+
+    set_free_space(1 << 30)
+    expect ask("ann", 1, clear(2)) == "OK A 1\nBLUE B"
   })
 }
 
