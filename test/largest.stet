@@ -5,6 +5,7 @@ import io
 import net
 import settings
 import tasks
+import time
 import server/rules
 import server/saved_state
 import ../src/lane { Car, Lane, LaneName, Plate }
@@ -20,15 +21,16 @@ fn lane_name(lane: Int) -> LaneName { "LANE-{lane.zero_pad(11)}" }
 // `depth` counts from the closed end.
 fn plate(lane: Int, depth: Int) -> Plate { "PLATE-{lane.zero_pad(6)}-{depth.zero_pad(3)}" }
 
-// Replaces whatever is in the lot. Every car leaves at the same time, in 2030.
-fn fill_lot(cars_per_lane: Int) {
-  leaves = Moment.from_seconds(1_900_000_000)
+fn in_2030(seconds_early: Int = 0) -> Moment { Moment.from_seconds(1_900_000_000 - seconds_early) }
+
+// Replaces whatever is in the lot. `leaves` is given each car's lane and depth.
+fn fill_lot(cars_per_lane: Int, leaves: fn(Int, Int) -> Moment) {
   var lot = Lot { lanes: Map() }
   for index in 0..lane_count {
     var lane = Lane(10_000)
     for depth in 0..cars_per_lane {
       if lane.room() < 100 { panic("too many cars for a lane") }
-      lane.push(Car { plate: plate(index, depth), length: 100, leaves })
+      lane.push(Car { plate: plate(index, depth), length: 100, leaves: leaves(index, depth) })
     }
 
     lot.lanes[lane_name(index)] = lane
@@ -87,7 +89,7 @@ fn job(from: Int, count: Int, to: fn(Int) -> Int) -> Text {
 // Every lane has room for one car, so each move weighs them all and each goes to a different lane.
 // These are the slowest commands, and the ones that save the most.
 fn check_one_space_per_lane() {
-  fill_lot(99)
+  fill_lot(99, (_, _) => in_2030())
   with_server(socket => {
     update = "UPDATE {plate(9_999, 0)} 2029-01-01T00:00:00Z"
     check(socket, 1, update, job(9_999, 98, index => index))
@@ -110,7 +112,7 @@ fn check_one_space_per_lane() {
 }
 
 fn check_full_lot() {
-  fill_lot(100)
+  fill_lot(100, (_, _) => in_2030())
   with_server(socket => {
     park = "PARK NEW 100 2029-01-01T00:00:00Z"
     check(socket, 4, park, "ERR no_room")
@@ -120,9 +122,46 @@ fn check_full_lot() {
   })
 }
 
+// This is the slowest DUE. Each car leaves before all those that came before it, so it enters the
+// page, and it's only known to be free once all those in front of it have been looked at.
+fn check_all_due() {
+  fill_lot(100, (lane, depth) => in_2030(seconds_early: 100 * lane + depth))
+  lines = List.filled_by(100, in_front => {
+    leaves = time.Timestamp.of(in_2030(seconds_early: 999_999 - in_front))
+    "\n{plate(9_999, 99 - in_front)} {leaves} {lane_name(9_999)} {in_front}"
+  })
+
+  with_server(socket => {
+    due = "DUE 2031-01-01T00:00:00Z"
+    check(socket, 8, due, "OK 1000000 0{lines[..50].join("")}")
+    cursor = lines[49].words().list()[..2].join(" ")
+    check(socket, 9, "{due} {cursor}", "OK 1000000 0{lines[50..].join("")}")
+  })
+}
+
+// This is the slowest CLEAR. Every lane has room, but an early car at its open end. So 98 cars are
+// each weighed against the whole lot and go back, and that's done again with the car that they
+// trap.
+fn check_dropped_try() {
+  fill_lot(99, (lane, depth) => {
+    is_early = depth == if lane == 9_999 { 0 } else { 98 }
+    in_2030(seconds_early: if is_early { 1 + lane } else { 0 })
+  })
+
+  going_back = List.filled_by(98, index => "\n{plate(9_999, index + 1)} {lane_name(9_999)}")
+  freed = "\n{plate(9_999, 0)} {lane_name(9_998)}"
+  with_server(socket => {
+    clear = "CLEAR 2031-01-01T00:00:00Z"
+    check(socket, 10, clear, "OK {lane_name(9_999)} 99{going_back.join("")}{freed}")
+    check(socket, 11, clear, "OK")
+  })
+}
+
 fn main() {
   lengths = List.filled_by(lane_count, index => "\"{lane_name(index)}\": 10000")
   io.save("lanes.json", "\{{lengths.join(",")}}")
   check_one_space_per_lane()
   check_full_lot()
+  check_all_due()
+  check_dropped_try()
 }
