@@ -1,5 +1,6 @@
 // One lane, which opens at only one end, and the cars in it.
 import server/store
+import ./tarmac { has_trapped_due, is_trapped, is_trapped_due }
 
 pub type Plate = Text where is_label(it)
 pub type LaneName = Text where is_label(it)
@@ -41,17 +42,30 @@ pub fn Lane.is_trapped_by(self, car: Car) -> Bool {
 pub fn Lane.is_trapped_at(self, position: Int) -> Bool {
   require 0 <= position < @cars.size
 
+  claim result == is_trapped(@cars, position)
+
   @cars[position + 1..].any(car => @cars[position].leaves < car.leaves)
 }
 
 // Returns the positions of the cars that are due and trapped, from the closed end.
 pub fn Lane.trapped_due(self, due_by: Moment) -> List<Int> {
+  claim result.is_empty() == not has_trapped_due(@cars, due_by)
+  claim every position in result { is_trapped_due(@cars, due_by, position) }
+  claim if result.first() is some(deepest) {
+    every position in 0..deepest { not is_trapped_due(@cars, due_by, position) }
+  }
+
   positions = List.filled_by(@cars.size, position => position)
   positions.filter(position => @cars[position].is_due(due_by) and @is_trapped_at(position))
 }
 
 // Returns the position of the deepest car that traps a due car.
 pub fn Lane.deepest_trapper(self, due_by: Moment) -> Int? {
+  claim (result is none) == not has_trapped_due(@cars, due_by)
+  claim if result is some(trapper) {
+    trapper < @cars.size and any position in 0..trapper { is_trapped_due(@cars, due_by, position) }
+  }
+
   for position, car in @cars {
     if @cars[..position].any(behind => behind.is_due(due_by) and behind.leaves < car.leaves) {
       return position

@@ -1,7 +1,7 @@
 // The whole lot, and the ways in which its cars come, go and move.
 import ./lane { Car, Lane, LaneName, Plate }
 import ./placement { choose_lane, fits, traps_nobody }
-import ./tarmac { Cleared, Lanes, has_car, is_fetch, is_park, is_update }
+import ./tarmac { Cleared, Lanes, has_car, is_clear, is_fetch, is_park, is_update, needs_clearing }
 
 // `held` has the lanes where other attendants are at work, which a car avoids if it can.
 pub data Lot { lanes: Map<LaneName, Lane>, held: Set<LaneName> = Set() }
@@ -134,6 +134,17 @@ pub fn Lot.update(edit self, plate: Plate, leaves: Moment) -> Job fails Refusal 
 // Frees the due cars of one lane, and traps no others. It only backs out a trapped due car if
 // moving the cars in its way wouldn't be enough.
 pub fn Lot.clear(edit self, due_by: Moment) -> Outcome {
+  // There's a job, or a held lane to wait for, exactly when some due car is trapped.
+  claim match result {
+    :job(job) => is_clear(old @contents(), due_by, job, @contents())
+    :waits_for(name) => needs_clearing(@contents(), due_by, name) and @held.has(name)
+    :all_clear => every name: LaneName { not needs_clearing(@contents(), due_by, name) }
+    :parked(_) | :refused(_) => false
+  }
+
+  claim result is :job(_) or identical(self, old self)
+  claim every plate: Text { @places(plate) == old @places(plate) }
+
   from = @lane_to_clear(due_by) else return :all_clear
   if @held.has(from) { return :waits_for(from) }
 
@@ -152,8 +163,20 @@ pub fn Lot.clear(edit self, due_by: Moment) -> Outcome {
 // Returns the free lane with the earliest trapped due car, or else the first held lane that has
 // one.
 fn Lot.lane_to_clear(self, due_by: Moment) -> LaneName? {
+  claim if result is some(name) {
+    needs_clearing(@contents(), due_by, name)
+  } else {
+    every name: LaneName { not needs_clearing(@contents(), due_by, name) }
+  }
+
   var free = List<(Moment, LaneName)>(), held = List<LaneName>()
   for name, lane in @lanes {
+    invariant every (_, found) in free { needs_clearing(@contents(), due_by, found) }
+    invariant every found in held { needs_clearing(@contents(), due_by, found) }
+    invariant every seen, other in @lanes {
+      _rest.has(seen) or free.size + held.size > 0 or not tarmac.has_trapped_due(other.cars, due_by)
+    }
+
     earliest = lane.trapped_due(due_by).map(at => lane.cars[at].leaves).min() else continue
     if @held.has(name) { held.push(name) } else { free.push((earliest, name)) }
   }

@@ -33,7 +33,7 @@ spec fn is_carried_out(
   outcome: Outcome,
   answer: Answer,
 ) -> Bool {
-  answer.reply == reply_to(outcome) and every name: LaneName {
+  outcome is not :waits_for(_) and answer.reply == reply_to(outcome) and every name: LaneName {
     answer.holds.has(name) == needs_lane(command, outcome, name)
       and not (answer.holds.has(name) and before.is_held_against(handheld, name))
   }
@@ -241,6 +241,7 @@ fn apply(edit lot: Lot, command: CarCommand) -> Outcome {
   claim is_outcome(old lot.contents(), command, result, lot.contents())
   claim every name: LaneName { lot.lanes.has(name) == (old lot).lanes.has(name) }
   claim if result is not :parked(_) | :job(_) { identical(lot, old lot) }
+  claim if result is :waits_for(name) { lot.held.has(name) }
 
   {
     match command {
@@ -267,6 +268,8 @@ fn lanes_needed(command: CarCommand, outcome: Outcome) -> Set<LaneName> {
 }
 
 fn reply_to(outcome: Outcome) -> Text {
+  proved require outcome is not :waits_for(_)
+
   match outcome {
     :parked(lane) => "OK {lane}"
     :job(job) => job_reply(job)
