@@ -49,6 +49,7 @@ pub fn Lane.is_trapped_at(self, position: Int) -> Bool {
 
 // Returns the positions of the cars that are due and trapped, from the closed end.
 pub fn Lane.trapped_due(self, due_by: Moment) -> List<Int> {
+  claim never panics
   claim result.is_empty() == not has_trapped_due(@cars, due_by)
   claim every position in result { is_trapped_due(@cars, due_by, position) }
   claim if result.first() is some(deepest) {
@@ -61,6 +62,7 @@ pub fn Lane.trapped_due(self, due_by: Moment) -> List<Int> {
 
 // Returns the position of the deepest car that traps a due car.
 pub fn Lane.deepest_trapper(self, due_by: Moment) -> Int? {
+  claim never panics
   claim (result is none) == not has_trapped_due(@cars, due_by)
   claim if result is some(trapper) {
     trapper < @cars.size and any position in 0..trapper { is_trapped_due(@cars, due_by, position) }

@@ -134,6 +134,8 @@ pub fn Lot.update(edit self, plate: Plate, leaves: Moment) -> Job fails Refusal 
 // Frees the due cars of one lane, and traps no others. It only backs out a trapped due car if
 // moving the cars in its way wouldn't be enough.
 pub fn Lot.clear(edit self, due_by: Moment) -> Outcome {
+  claim never panics
+
   // There's a job, or a held lane to wait for, exactly when some due car is trapped.
   claim match result {
     :job(job) => is_clear(old @contents(), due_by, job, @contents())
@@ -163,6 +165,7 @@ pub fn Lot.clear(edit self, due_by: Moment) -> Outcome {
 // Returns the free lane with the earliest trapped due car, or else the first held lane that has
 // one.
 fn Lot.lane_to_clear(self, due_by: Moment) -> LaneName? {
+  claim never panics
   claim if result is some(name) {
     needs_clearing(@contents(), due_by, name)
   } else {
@@ -222,6 +225,9 @@ fn Lot.trial_job(self, from: LaneName, count: Int) -> Job {
 }
 
 fn Lot.move_front(edit self, from: LaneName, count: Int, goes_back: Bool = false) -> Job {
+  require @lanes.has(from) and 0 <= count <= @lanes[from].cars.size
+
+  claim never panics
   claim @agrees_with(result.moves)
   claim every plate: Text { @places(plate) == old @places(plate) }
 
@@ -231,13 +237,28 @@ fn Lot.move_front(edit self, from: LaneName, count: Int, goes_back: Bool = false
   claim (old self).cleared(from, count)
     .parks(before[before.size - count..], result.moves, @contents())
 
+  // If cars go back, none is newly trapped, and none that moved is trapped at all.
+  claim if goes_back { tarmac.traps_no_more(old @contents(), @contents()) }
+  claim if goes_back {
+    every position in before.size - count..@lanes[from].cars.size {
+      not tarmac.is_trapped(@lanes[from].cars, position)
+    }
+  }
+
   cars = @lanes[from].pull_from(@lanes[from].cars.size - count)
   spec pulled = Cleared { lanes: @contents(), from, staying: @lanes[from].cars }
   spec cleared = (old self).cleared(from, count)
   prove identical(cars, before[before.size - count..])
   prove tarmac.starts_alike(pulled, cleared)
   job = @repark(from, cars, goes_back)
-  proof tarmac.parks_alike(pulled, cleared, before[before.size - count..], job.moves, @contents())
+  proof {
+    aisle = before[before.size - count..]
+    tarmac.parks_alike(pulled, cleared, aisle, job.moves, @contents())
+    if goes_back {
+      tarmac.goes_back_safely(cleared, aisle, job.moves, @contents())
+    }
+  }
+
   job
 }
 
@@ -257,6 +278,7 @@ fn Lot.repark(edit self, from: LaneName, take cars: List<Car>, goes_back: Bool =
   claim tarmac.is_latest_first(result.moves)
   claim result.from == from and result.moves.size == old cars.size
   claim cleared.parks(old cars, result.moves, @contents())
+  claim if goes_back { cleared.traps_only_at_home(result.moves) }
 
   cars.sort_by(car => -car.leaves.micros())
   var moves = List<Move>()
@@ -267,6 +289,7 @@ fn Lot.repark(edit self, from: LaneName, take cars: List<Car>, goes_back: Bool =
     invariant moves.map(move => move.car) == cars[..done]
     invariant cleared.leads_to(moves, @contents())
     invariant cleared.traps_only_if_forced(moves)
+    invariant if goes_back { cleared.traps_only_at_home(moves) }
     invariant every plate: Text {
       @places(plate) == old @places(plate) + cars[..done].count(parked => parked.plate == plate)
     }
@@ -276,6 +299,10 @@ fn Lot.repark(edit self, from: LaneName, take cars: List<Car>, goes_back: Bool =
       else panic("the lane that it came from has room")
     prove is_park(now, car, to, @contents())
     prove @agrees_with(moves)
+    prove if goes_back {
+      to == from or traps_nobody(car, cleared.cars_after(moves, to))
+    }
+
     proof tarmac.one_more_move(cleared, moves, Move { car, to }, now, @contents())
     moves.push(Move { car, to })
   }
@@ -319,6 +346,10 @@ fn Lot.place(edit self, car: Car, fallback: LaneName? = none) -> LaneName? {
   claim if result is some(name) { @lanes[name].cars == (old @lanes)[name].cars + [car] }
   claim if result is some(name) and not traps_nobody(car, (old @lanes)[name].cars) {
     every _, lane in old @lanes { not (fits(car, lane) and traps_nobody(car, lane.cars)) }
+  }
+
+  claim if result is some(name) and fallback is some(home) {
+    name == home or traps_nobody(car, (old @lanes)[name].cars)
   }
 
   claim if result is some(name) {

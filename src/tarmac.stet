@@ -149,14 +149,45 @@ pub spec fn needs_clearing(lanes: Lanes, due_by: Moment, name: LaneName) -> Bool
   lanes.get(name) is some(lane) and has_trapped_due(lane.cars, due_by)
 }
 
-// The job backs cars out of a lane with a trapped due car, and they're parked again.
+// Whether each car that's trapped afterward was already trapped, and is still in the same place.
+pub spec fn traps_no_more(before: Lanes, after: Lanes) -> Bool {
+  opaque
+  every name: LaneName {
+    if after.get(name) is some(lane) {
+      before.get(name) is some(was) and was_trapped_already(was.cars, lane.cars)
+    }
+  }
+}
+
+spec fn was_trapped_already(before: [Car], after: [Car]) -> Bool {
+  every position in 0..after.size {
+    if is_trapped(after, position) {
+      is_trapped(before, position) and before[position] == after[position]
+    }
+  }
+}
+
+// The job backs cars out of a lane, from no deeper than a trapped due car, and they're parked
+// again. That frees all of the lane's due cars, and traps nobody.
 pub spec fn is_clear(before: Lanes, due_by: Moment, job: Job, after: Lanes) -> Bool {
   lane = before.get(job.from) else return false
   depth = lane.cars.size - job.moves.size
-  if depth < 0 or not needs_clearing(before, due_by, job.from) { return false }
+  if not any position in 0..=depth { is_trapped_due(lane.cars, due_by, position) } { return false }
 
   cleared = Cleared { lanes: before, from: job.from, staying: lane.cars[..depth] }
   cleared.parks(lane.cars[depth..], job.moves, after)
+    and not needs_clearing(after, due_by, job.from)
+    and traps_no_more(before, after)
+}
+
+// Clearing comes to an end, since each job leaves fewer lanes that need it.
+pub proof fn clearing_ends(before: Lanes, due_by: Moment, job: Job, after: Lanes) {
+  require is_clear(before, due_by, job, after)
+
+  claim needs_clearing(before, due_by, job.from) and not needs_clearing(after, due_by, job.from)
+  claim every name: LaneName {
+    if needs_clearing(after, due_by, name) { needs_clearing(before, due_by, name) }
+  }
 }
 
 // Whether an attendant would find the same cars in this lane, in the same order.

@@ -60,6 +60,62 @@ pub proof fn frees(cleared: Cleared, aisle: [Car], moves: [Move], after: Lanes) 
   prove every move in moves { aisle.has(move.car) }
 }
 
+// Whether each car goes back where it came from, or else traps none of the cars that stay put.
+pub spec fn Cleared.traps_only_at_home(self, moves: [Move]) -> Bool {
+  every move in moves {
+    move.to == @from or traps_nobody(move.car, @cars_in(move.to))
+  }
+}
+
+spec fn is_falling(cars: [Car]) -> Bool {
+  every later in 0..cars.size {
+    every earlier in 0..later { cars[later].leaves <= cars[earlier].leaves }
+  }
+}
+
+proof fn arrive_latest_first(moves: [Move], name: LaneName) {
+  require is_latest_first(moves)
+
+  claim is_falling(moves.filter(move => move.to == name).map(move => move.car))
+}
+
+// A car that goes back is only in front of those that it was in front of before.
+proof fn lane_traps_no_more(staying: [Car], aisle: [Car], added: [Car]) {
+  require is_falling(added)
+  require every car in added { aisle.has(car) or traps_nobody(car, staying) }
+
+  claim was_trapped_already(staying + aisle, staying + added)
+  claim every position in staying.size..staying.size + added.size {
+    not is_trapped(staying + added, position)
+  }
+}
+
+pub proof fn goes_back_safely(cleared: Cleared, aisle: [Car], moves: [Move], after: Lanes) {
+  require cleared.parks(aisle, moves, after), is_latest_first(moves)
+  require cleared.traps_only_at_home(moves)
+  require cleared.lanes.get(cleared.from) is some(lane) and lane.cars == cleared.staying + aisle
+
+  claim traps_no_more(cleared.lanes, after)
+  claim after.get(cleared.from) is some(lane) and every position in 0..lane.cars.size {
+    if is_trapped(lane.cars, position) { position < cleared.staying.size }
+  }
+
+  prove every move in moves { aisle.has(move.car) }
+  prove every name: LaneName {
+    if after.get(name) is some(lane) {
+      cleared.lanes.get(name) is some(was)
+        and was_trapped_already(was.cars, lane.cars)
+        and every position in 0..lane.cars.size {
+          if is_trapped(lane.cars, position) { position < cleared.cars_in(name).size }
+        }
+    }
+  } by {
+    added = moves.filter(move => move.to == name).map(move => move.car)
+    arrive_latest_first(moves, name)
+    lane_traps_no_more(cleared.cars_in(name), if name == cleared.from { aisle } else { [] }, added)
+  }
+}
+
 pub proof fn leaves_alone(before: Lanes, command: CarCommand, outcome: Outcome, after: Lanes) {
   require is_outcome(before, command, outcome, after)
 
@@ -84,6 +140,7 @@ pub proof fn outcome_alike(
   match (command, outcome) {
     (:fetch(plate), :job(job)) => fetch_alike(a, b, plate, job, after_a, after_b)
     (:update(plate, leaves), :job(job)) => update_alike(a, b, plate, leaves, job, after_a, after_b)
+    (:clear(due_by), :job(job)) => clear_alike(a, b, due_by, job, after_a, after_b)
     else => {}
   }
 }
@@ -118,4 +175,16 @@ proof fn update_alike(
   parks_alike(cleared, Cleared { ..cleared, lanes: b }, cars[depth..], job.moves, after_b)
   prove Cleared { ..cleared, lanes: b }.only_frees(job.moves)
   if job.moves.is_empty() { front_alike(a, b, job.from, cars) }
+}
+
+proof fn clear_alike(a: Lanes, b: Lanes, due_by: Moment, job: Job, after_a: Lanes, after_b: Lanes) {
+  require are_same(a, b), are_same(after_a, after_b), is_clear(a, due_by, job, after_a)
+
+  claim is_clear(b, due_by, job, after_b)
+
+  cars = a.get(job.from)?.cars else []
+  depth = cars.size - job.moves.size
+  cleared = Cleared { lanes: a, from: job.from, staying: cars[..depth] }
+  parks_alike(cleared, Cleared { ..cleared, lanes: b }, cars[depth..], job.moves, after_b)
+  prove traps_no_more(b, after_b)
 }
