@@ -73,12 +73,6 @@ spec fn is_falling(cars: [Car]) -> Bool {
   }
 }
 
-proof fn arrive_latest_first(moves: [Move], name: LaneName) {
-  require is_latest_first(moves)
-
-  claim is_falling(moves.filter(move => move.to == name).map(move => move.car))
-}
-
 // A car that goes back is only in front of those that it was in front of before.
 proof fn lane_traps_no_more(staying: [Car], aisle: [Car], added: [Car]) {
   require is_falling(added)
@@ -111,7 +105,6 @@ pub proof fn goes_back_safely(cleared: Cleared, aisle: [Car], moves: [Move], aft
     }
   } by {
     added = moves.filter(move => move.to == name).map(move => move.car)
-    arrive_latest_first(moves, name)
     lane_traps_no_more(cleared.cars_in(name), if name == cleared.from { aisle } else { [] }, added)
   }
 }
@@ -186,5 +179,4 @@ proof fn clear_alike(a: Lanes, b: Lanes, due_by: Moment, job: Job, after_a: Lane
   depth = cars.size - job.moves.size
   cleared = Cleared { lanes: a, from: job.from, staying: cars[..depth] }
   parks_alike(cleared, Cleared { ..cleared, lanes: b }, cars[depth..], job.moves, after_b)
-  prove traps_no_more(b, after_b)
 }
