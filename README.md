@@ -1,5 +1,5 @@
 # Which Lane for This Car
-A UDP server for a long-term parking lot whose lanes open at only one end. It picks each car's lane by its owner's return time, so that few cars have to move to free another. When some do, it says which, and where each should go. It keeps other attendants out of those lanes until the moves are done.
+A UDP server for a long-term parking lot whose lanes open at only one end. It picks each car's lane by its owner's return time, so that few cars have to move to free another. When some do, it says which, and where each should go. It keeps other attendants out of those lanes until the moves are done. In quiet hours, it says who is due, and how to clear the way before they come.
 
 ## Running it
 `stet build` writes the program to tmp/main. It needs each lane's length in centimeters, and a name and a token for each handheld.
@@ -29,7 +29,7 @@ A lot has up to 10,000 lanes. To change them, edit the file and restart. The ser
 
 Data from before lanes were held opens with none held, so upgrade while no job is under way. That older release won't start on data that has had holds.
 
-When the disk is full, PARK and UPDATE get `ERR retry`, and FETCH and DONE carry on from the store's reserve. That lasts for a few hundred fetches, and only takes one that rewrites about 3 KB, which is some 50 to 100 cars in the lanes that it touches. Any other gets `ERR retry` too, until there's space, as does one whose `busy` reply would quote a job of nearly 100 moves. A DONE is small, however large its job.
+When the disk is full, PARK, UPDATE and CLEAR get `ERR retry`, and FETCH and DONE carry on from the store's reserve. That lasts for a few hundred fetches, and only takes one that rewrites about 3 KB, which is some 50 to 100 cars in the lanes that it touches. Any other gets `ERR retry` too, until there's space, as does one whose `busy` reply would quote a job of nearly 100 moves. A DONE is small, however large its job.
 
 ## The protocol
 A request is one datagram of at most 512 bytes: `TOKEN NUMBER`, and then one of the lines below. The reply is one datagram, which begins with the same number. Other datagrams are ignored.
@@ -39,16 +39,25 @@ A request is one datagram of at most 512 bytes: `TOKEN NUMBER`, and then one of 
 | `PARK plate length time` | `OK lane` | |
 | `UPDATE plate time` | `OK lane count` | `plate lane` for each car to move |
 | `FETCH plate` | `OK lane count` | `plate lane` for each car to move |
-| `DONE` or `DONE lane` | `OK` | |
+| `CLEAR time` | `OK lane count`, or `OK` | `plate lane` for each car to move |
+| `DONE`, `DONE lane` or `DONE lane holder` | `OK` | |
+| `DUE time` or `DUE time plate time` | `OK due trapped` | `plate time lane cars-in-front` for each due car, and then ` trapped` if it is |
 | `WHERE plate` | `OK lane cars-in-front` | `plate length time` |
 | `LANE lane` | `OK room count` | `plate length time` for each car, from the closed end |
 | `LAST` | `OK number`, or `OK 0` | This handheld's last command, and then its reply |
 
 Plates and lanes' names have 1 to 16 of `A-Z`, `0-9` and `-`. A request may write those in lower case, but not its own word, such as `LANE`. A length is 100 to 10,000 cm. A time is RFC 3339, with its offset.
 
-**To carry out an UPDATE or a FETCH,** back `count` cars out of `lane` into the aisle. For a FETCH, drive out the next one, which is the owner's. Then park the others in the order listed. Some may go back into the same lane.
+**To carry out an UPDATE, a CLEAR or a FETCH,** back `count` cars out of `lane` into the aisle. For a FETCH, drive out the next one, which is the owner's. Then park the others in the order listed. Some may go back into the same lane.
 
-**When the moves are made,** send `DONE`. An accepted PARK or FETCH, or an UPDATE that moves cars, opens a *job*, which *holds* every lane that its reply names. Holds survive a restart and never time out. `DONE` gets `OK` even with no job open. The handheld's next command ends its job too, even if it's refused, so finish the moves first. A query, a repeat, and a request that's malformed, `stale` or `number_reused` end nothing, and a command that gets `retry` may not have. WHERE and LANE show the lot as it will be once the open jobs are done.
+**To see who is coming,** send `DUE time`. A car is *due* if its return is at or before that time, however long before, and *trapped* if any car in front of it leaves later. The reply lists at most 50 due cars, in order of return and then of plate. For the next 50, add the first two words of its last line, even if that car has since left. The two counts are always for the whole lot.
+
+**To get those cars ready,** send `CLEAR time`, make its moves, and send another, until the reply is a bare `OK`. That means that no due car is trapped, and opens no job.
+- Each job frees all the due cars in one lane. Of the lanes that no other job holds, it's the one with the earliest trapped due car, or the first by name in a tie. If every lane with a trapped due car is held, the reply is `busy`, with the first of those by name.
+- It backs out cars down to the deepest one that traps a due car. If parking those again would leave a due car trapped there, it goes down to the deepest trapped due car instead.
+- They're parked as for a FETCH, except that a car that would trap someone in every lane with room, held or free, goes back where it came from.
+
+**When the moves are made,** send `DONE`. An accepted PARK or FETCH, or an UPDATE or a CLEAR that moves cars, opens a *job*, which *holds* every lane that its reply names. Holds survive a restart and never time out. `DONE` gets `OK` even with no job open. The handheld's next command ends its job too, even if it's refused, so finish the moves first. A query, a repeat, and a request that's malformed, `stale` or `number_reused` end nothing, and a command that gets `retry` may not have. WHERE, LANE and DUE show the lot as it will be once the open jobs are done, and CLEAR goes by that too.
 
 **If a job needs a held lane,** its command is refused, and no car or return time changes. The reply has the first such lane by name, and then the holder's name, its command and that command's reply:
 
@@ -60,9 +69,11 @@ Plates and lanes' names have 1 to 16 of `A-Z`, `0-9` and `-`. A request may writ
 
 `already_parked`, `no_room` and `no_such_car` come before `busy`, and a held lane's room counts as room. An UPDATE that moves nothing is never `busy`.
 
-**If a handheld goes flat,** another attendant finishes its moves and sends `DONE lane`. That ends the whole job that holds the lane, whoever's it is, and a free lane gets `OK` too. The job's own handheld then gets `ERR taken_over` for a repeat, and as the reply in `LAST`.
+**If a handheld goes flat,** another attendant finishes its moves and sends `DONE lane holder`, with the holder's name just as `busy` gave it. That ends the whole job that holds the lane, and a free lane gets `OK` too. The job's own handheld then gets `ERR taken_over` for a repeat, and as the reply in `LAST`. If a handheld other than that one or the sender holds the lane, the reply is `ERR other_holder`, and that job goes on.
 
-**To retransmit,** send the same datagram again. PARK, UPDATE, FETCH and DONE are *commands*. A handheld gives each command a higher number than its last, from 1, and repeats it until it gets a reply other than `ERR retry`. A repeat gets the first reply, unless its job has been taken over.
+Prefer that form to `DONE lane`, which ends the lane's job whoever's it is. But the name doesn't say which job is meant, so it can still end the named handheld's newer job, if that one holds the lane too.
+
+**To retransmit,** send the same datagram again. PARK, UPDATE, FETCH, CLEAR and DONE are *commands*. A handheld gives each command a higher number than its last, from 1, and repeats it until it gets a reply other than `ERR retry`. A repeat gets the first reply, unless its job has been taken over.
 
 The other requests may have any number from 1. A late reply is only known by its number, so keep theirs apart from the commands', as by counting from 1,000,000,000.
 
@@ -76,6 +87,7 @@ A refusal is `ERR` and a word:
 | `bad_command`, `bad_plate`, `bad_length`, `bad_time`, `bad_lane` | That part is malformed or out of range. |
 | `already_parked`, `no_room`, `no_such_car`, `no_such_lane` | The lot isn't as the request needs. To try a command again, give it a new number. |
 | `busy` | The job needs a lane that another holds. To try again, give it a new number. |
+| `other_holder` | The lane is now in a third handheld's job, which goes on. |
 | `taken_over` | Another attendant has finished this job, so don't make its moves. |
 | `stale` | The handheld has since sent a command with a higher number. |
 | `number_reused` | Its last command had this number, and other words. |
@@ -84,9 +96,9 @@ A refusal is `ERR` and a word:
 ## How it works
 A car goes in front of the departure that comes soonest after its own, or else into an empty lane. If it has to trap someone, it goes where its move is put off longest. A free lane comes before a held one, unless only the held one traps nobody. In a simulated season of 1,000 cars in 40 lanes of 30 m, that took about 500 moves, where taking the first lane with room took 3,000.
 
-In src/, lane, placement and lot have the parking rules, tarmac says for the proofs what each command must do, requests has the rules for retransmissions and holds, state has what's saved, and protocol and talk handle the datagrams.
+In src/, lane, placement and lot have the parking rules, tarmac says for the proofs what each command must do, due lists who is due, requests has the rules for retransmissions and holds, state has what's saved, and protocol and talk handle the datagrams.
 
-A command copies the lot and looks at every car, which took about 5 ms with 26,000 cars in 10,000 lanes. In the largest lot, with a million cars, a PARK took 25 to 60 ms, the slowest FETCH 0.3 to 0.7 s and the slowest UPDATE 1.7 to 4.7 s, depending on the machine. Other commands wait meanwhile. Give that lot 512 MB of memory. It used about 200 MB, but with too little room for the copy, commands get no reply.
+A command copies the lot and looks at every car, which took about 5 ms with 26,000 cars in 10,000 lanes. In the largest lot, with a million cars, a PARK took 25 to 60 ms, the slowest FETCH 0.3 to 0.7 s and the slowest UPDATE 1.7 to 4.7 s, depending on the machine. Where that UPDATE took 4 s, the slowest CLEAR took 1 s and the slowest DUE 0.3 s. Other requests wait meanwhile. Give that lot 512 MB of memory. It used about 200 MB, but with too little room for the copy, commands get no reply.
 
 ## What's proved, and what isn't
 **Proved of the saved lanes,** for every command that has a higher number than its handheld's last, and doesn't get `ERR retry`:
@@ -95,11 +107,13 @@ A command copies the lot and looks at every car, which took about 5 ms with 26,0
 - A PARK adds just its car, at the open end of the lane that's given.
 - A FETCH removes just its car, and moves exactly the cars in front of it. Working that out never crashes, however full the lot is.
 - An UPDATE sets the new time. It moves only cars that are in front of an earlier departure, from the open end of that car's lane, and only to where they trap nobody. It moves at least one if the car at the open end is in the way and has such a place to go.
+- A CLEAR gets a bare `OK` exactly when no due car is trapped. Each of its jobs takes a lane that has a trapped due car, and leaves it with none. It moves no car from behind the deepest of those. Working that out never crashes, however full the lot is.
+- A CLEAR never traps a car that wasn't trapped, due or not. So each job leaves fewer lanes to clear, and clearing comes to an end, unless other commands trap more cars meanwhile.
 - Making the listed moves in order gives just the lanes that are saved. So no car is lost or doubled, and nothing else changes: no other car's lane or place, and no other length or time.
 - No car, arriving or moved, is put in front of an earlier departure when a lane without that problem, held or free, has room at that point in the job. A car that's moved first may have taken that room.
 - A job holds just the lanes that its reply names, and no other job held any of them. No car enters or leaves any other lane, or changes places there.
-- A command is only `busy` if it would otherwise be accepted, and some way of carrying it out by these rules needs the lane that's given, which another handheld's job holds. So once the other jobs have ended, any parked car can be fetched.
-- A command ends its handheld's last job. `DONE lane` also frees that lane, and ends the job that held it. No other job changes, and a DONE moves no car.
+- A command is only `busy` if it would otherwise be accepted, and some way of carrying it out by these rules needs the lane that's given, which another handheld's job holds. So once the other jobs have ended, any parked car can be fetched. For a CLEAR, any lane with a trapped due car counts as needed.
+- A command ends its handheld's last job. `DONE lane` also frees that lane, and ends the job that held it. So does `DONE lane holder`, except that it gets `ERR other_holder`, and spares that job, exactly when a third handheld holds the lane. No other job changes, and a DONE moves no car.
 
 **Also proved:**
 - No change to the saved data puts a lane in two open jobs.
@@ -112,4 +126,4 @@ A command copies the lot and looks at every car, which took about 5 ms with 26,0
 
 **Checked on every change,** which is otherwise not saved: no plate is in two lanes, and no lane is in two open jobs.
 
-**Only tested:** parsing, and the wording of replies; that each datagram's command is run and its reply sent, with `ERR retry` only when it can't be saved; the answers to WHERE, LANE and LAST; which of several allowed lanes is chosen, including that a free one comes before a held one; that attendants who work at once find their cars; how many cars an UPDATE moves, and that moves are few; that a layout with room for the cars is accepted; that an answered command survives a crash or a power cut; what happens on a full disk; and the largest lot.
+**Only tested:** parsing, and the wording of replies; that each datagram's command is run and its reply sent, with `ERR retry` only when it can't be saved; the answers to WHERE, LANE, DUE and LAST; which lane a CLEAR takes, that it only waits for a held one if no free one needs clearing, and which of its two depths it digs to; which of several allowed lanes is chosen, including that a free one comes before a held one; that attendants who work at once find their cars; how many cars an UPDATE moves, and that moves are few; that a layout with room for the cars is accepted; that an answered command survives a crash or a power cut; what happens on a full disk; and the largest lot.
