@@ -1,15 +1,20 @@
 # Notes
 
 ## Open questions
-- **May the holder's name in `DONE lane holder` have spaces?** HANDHELDS allows them, and `busy`
-  gives the name as it is. So we take several words as a name if a handheld of that name has ever
-  sent a command. Any other extra words still get `bad_command`. The alternative is to refuse such
-  names at the start, which would stop a lot that already has one.
+The ticket says that a closed lane has no room for moved cars. That clashes with two of the rules
+below, which it doesn't name. We keep both, so a car sometimes goes back into the closed lane that it
+has just been backed out of.
+- **May a FETCH put a car back in its closed lane?** We do, if no open lane has room for that car.
+  The alternative is to refuse the FETCH, and leave an owner without a car (rule 5).
+- **May a CLEAR put a car back in its closed lane?** We do, if no open lane has room for that car
+  without trapping a car that wasn't trapped (rule 9). The alternative is to trap that car, as a
+  FETCH does. The lane would empty sooner, but a CLEAR could block a car that's about to leave.
 
 ## Rules that must always hold
 1. Every car is in exactly one place, from when it's parked until it's fetched.
 2. No lane holds more than its length.
 3. A car is never placed in front of an earlier departure when a lane without that problem has room.
+   A closed lane counts as having none.
 4. A retransmission never moves a car twice, however late it comes, and even after a restart.
 5. Once the jobs in its way have ended, any parked car can be fetched, however full the lot is, and
    only the cars in its way move.
@@ -20,6 +25,9 @@
 9. A CLEAR never traps a car that wasn't trapped, and each of its jobs frees a due car. So clearing
    comes to an end, however full the lot is.
 10. CLEAR gets a bare `OK` only when no due car is trapped.
+11. No PARK is given a closed lane. No moved car is either, except that it goes back into its own
+    where rule 5 or 9 needs that.
+12. Closing or opening a lane moves no car, and changes no other handheld's job.
 
 Rules 1 to 8 hold for CLEAR's moves too.
 
@@ -29,11 +37,11 @@ Rules 1 to 8 hold for CLEAR's moves too.
 - An arrival never moves other cars, so it's refused if no single lane has room for it.
 - Of equally good lanes, the one whose name sorts first is taken.
 - Of moved cars with the same return time, the one that was deeper is parked first.
-- Any handheld may fetch, update or clear any car.
+- Any handheld may fetch, update or clear any car, and close or open any lane.
 - A holder's name has to be in the case that `busy` gave, unlike a plate or a lane's name.
 - A handheld's numbers go with its name, so they carry on if it gets a new token.
 - A handheld that's taken out of HANDHELDS keeps its holds, until someone sends `DONE lane`.
-- A lane that's removed and added again is free. The rest of its job's lanes stay held.
+- A lane that's removed and added again is free and open. The rest of its job's lanes stay held.
 
 The owner has decided these:
 - The aisle holds one lane's cars, for the length of a job.
@@ -42,6 +50,9 @@ The owner has decided these:
 - Rules 3 and 8 are about each move, and not the whole job.
 - `DONE lane` may name the holder, but not its job. So it can still end that handheld's newer job,
   and without a name it can end anyone's. Rule 6 doesn't cover a job that's ended too soon.
+- A holder's name may have spaces. Several words are taken as a name if a handheld of that name has
+  ever sent a command, and any other extra words get `bad_command`.
+- A CLEAR whose job needs a held lane is `busy`, and doesn't try another lane.
 - Lengths include clearance, so the server adds none.
 - Rule 5 is about a full lot, and not a full disk.
 - A handheld doesn't give up on a command, and isn't renamed.
