@@ -18,7 +18,11 @@ pub data Car { plate: Plate, length: Length, leaves: Moment }
 pub fn Car.is_due(self, due_by: Moment) -> Bool { @leaves <= due_by }
 
 // The cars are listed from the closed end, so each is in front of all those before it.
-pub type Lane { pub readonly length: Length, pub readonly cars: List<Car> = [] }
+pub type Lane {
+  pub readonly length: Length,
+  pub readonly cars: List<Car> = [],
+  pub readonly is_closed: Bool = false,  // It's being emptied for repairs.
+}
   // No lane holds more than its length.
   claim @cars.sum(car => car.length) <= @length
 
@@ -119,6 +123,8 @@ pub fn Lane.set_departure(edit self, position: Int, leaves: Moment) {
 
   @cars[position].leaves = leaves
 }
+
+pub fn Lane.set_closed(edit self, is_closed: Bool) { @is_closed = is_closed }
 
 // Returns false if the cars wouldn't fit.
 pub fn Lane.resize(edit self, length: Length) -> Bool {

@@ -15,8 +15,9 @@ import ./requests
 import ./state { database, LaneInUse, Layout, State }
 import ./talk
 
-// No car moves without a receipt.
+// No car moves, and no lane is closed or opened, without a receipt.
 claim never uses State.save_lot except [requests.run_once]
+claim never uses State.set_closed except [requests.run_once]
 
 data Options is cli.Cli {
   listen: net.Address,  // where handhelds send their requests

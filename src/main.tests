@@ -135,6 +135,8 @@ test "whatever bytes follow a right token and a number, there's a reply" (noise:
       "FETCH RED",
       "DONE A",
       "DONE A bo",
+      "CLOSE A",
+      "OPEN A",
       "WHERE RED",
       "LANE A",
       "DUE {march(9)} RED {march(5)}",
@@ -146,7 +148,7 @@ test "whatever bytes follow a right token and a number, there's a reply" (noise:
       reply = send_datagram("ann", concat([envelope, body]))
       expect reply.starts_with("{index + 1} OK ")
         or reply.starts_with("{index + 1} ERR ")
-        or (body.utf8_lossy().words().first() is some("DONE" | "CLEAR")
+        or (body.utf8_lossy().words().first() is some("DONE" | "CLEAR" | "CLOSE" | "OPEN")
           and reply == "{index + 1} OK")
     }
   })
@@ -173,6 +175,8 @@ test "a stranger gets the same replies whatever is parked, and changes nothing" 
       "DONE",
       "DONE A",
       "DONE A ann",
+      "CLOSE A",
+      "OPEN A",
       "WHERE RED",
       "LANE A",
       "DUE {march(9)}",
@@ -808,6 +812,75 @@ test "whatever fails, an answered CLEAR is kept, and its retransmission gets the
   })
 }
 
+// ## Closing lanes
+
+test "any handheld may open a lane, and a repeat of its CLOSE doesn't close it again" {
+  with_six_cars(() => {
+    expect ask("ann", 8, "CLOSE A") == "OK"
+    expect ask("bo", 1, "OPEN A") == "OK"
+    expect ask("ann", 8, "CLOSE A") == "OK"
+    expect ask("ann", 9, "LANE A") == "OK 600 1\nRED 300 {march(2)}"
+    expect ask("ann", 10, "CLOSE A!") == "ERR bad_lane"
+    expect ask("ann", 11, "CLOSE") == "ERR bad_command"
+    expect ask("ann", 12, "OPEN A B") == "ERR bad_command"
+  })
+}
+
+test "a CLOSE or an OPEN ends its own handheld's job, and opens none" {
+  with_ann_in_lane_a(() => {
+    (lane, reply) = each(("A", "OK"), ("b", "OK"), ("Z", "ERR no_such_lane"))
+    expect ask("ann", 3, "{each("CLOSE", "OPEN")} {lane}") == reply
+    expect ask("bo", 1, "FETCH BLUE") == "OK A 0"
+  })
+}
+
+test "a job goes on as its reply said, though its lane is closed" {
+  with_six_cars(() => {
+    expect ask("bo", 1, park_small("WHITE", 1)) == "OK A"
+    expect ask("ann", 8, "CLOSE A") == "OK"
+    expect ask("bo", 1, park_small("WHITE", 1)) == "OK A"
+    expect ask("ann", 9, "FETCH RED") == "ERR busy A\nbo\n{park_small("WHITE", 1)}\nOK A"
+    expect ask("bo", 2, "CLOSE Z") == "ERR no_such_lane"
+    expect ask("ann", 10, "FETCH WHITE") == "OK A 0"
+  })
+}
+
+test "WHERE and DUE don't show that a lane is closed" {
+  with_six_cars(() => {
+    expect ask("ann", 8, "CLOSE B") == "OK"
+    expect ask("ann", 9, "WHERE BLUE") == "OK B 1\nBLUE 300 {march(3)}"
+    expect ask("ann", 10, "DUE {march(3)}")
+      == "OK 2 1\nRED {march(2)} A 0\nBLUE {march(3)} B 1 trapped"
+  })
+}
+
+test "a lane stays closed through a restart and a new length, until it's removed" {
+  with_six_cars(() => {
+    expect ask("ann", 8, "FETCH RED") == "OK A 0"
+    expect ask("ann", 9, "CLOSE A") == "OK"
+    kill()
+    write_file("lanes.json", `{"A": 1200, "B": 900, "C": 900}`)
+    start([])
+    expect ask("ann", 10, "LANE A") == "OK 1200 0 closed"
+
+    for layout in [`{"B": 900, "C": 900}`, `{"A": 900, "B": 900, "C": 900}`] {
+      write_file("lanes.json", layout)
+      start([])
+    }
+
+    expect ask("ann", 11, "LANE A") == "OK 900 0"
+  })
+}
+
+test "whatever fails, an answered CLOSE or OPEN is kept" {
+  with_trapped_car(() => {
+    (before, command, lane_b) =
+      each(("OPEN B", "CLOSE B", "OK 500 0 closed"), ("CLOSE B", "OPEN B", "OK 500 0"))
+    expect ask("bo", 1, before) == "OK"
+    check_under_faults(command, "OK", lane_b)
+  })
+}
+
 // ## A disk with no free space
 
 // Unlike the fault `:full`, this still lets the store use the space that it has set aside.
@@ -843,6 +916,19 @@ test "on a full disk, a CLEAR waits until there's space, and DUE still answers" 
 
     set_free_space(1 << 30)
     expect ask("ann", 1, clear(2)) == "OK A 1\nBLUE B"
+  })
+}
+
+test "on a full disk, a CLOSE or an OPEN waits until there's space" {
+  with_trapped_car(() => {
+    set_free_space(0)
+    expect ask("ann", 1, "CLOSE B") == "ERR retry"
+    expect ask("bo", 1, "OPEN B") == "ERR retry"
+    expect ask("cy", 9, "LANE B") == "OK 500 0"
+
+    set_free_space(1 << 30)
+    expect ask("ann", 1, "CLOSE B") == "OK"
+    expect ask("cy", 9, "LANE B") == "OK 500 0 closed"
   })
 }
 

@@ -12,7 +12,7 @@ pub data Envelope { token: Str, number: RequestNumber, words: List<Text> }
 
 // A command changes what's saved, and a query only reads.
 pub type Request = command(Command) | query(Query)
-pub type Command = car(CarCommand) | done(Takeover?)
+pub type Command = car(CarCommand) | done(Takeover?) | set_closed(lane: LaneName, is_closed: Bool)
 
 pub type CarCommand =
   | park(Car)
@@ -61,6 +61,8 @@ pub fn parse(words: [Text], handheld_called: fn([Text]) -> Text?) -> Request fai
       holder = handheld_called(words[2..]) else fail :bad_command
       :command(:done(Takeover { lane: parse_lane(name), holder }))
     }
+    ["CLOSE", name] => :command(:set_closed(parse_lane(name), true))
+    ["OPEN", name] => :command(:set_closed(parse_lane(name), false))
     ["WHERE", plate] => :query(:locate(parse_plate(plate)))
     ["LANE", name] => :query(:lane(parse_lane(name)))
     ["DUE", due_by] => :query(:due(parse_time(due_by), none))

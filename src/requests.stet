@@ -5,7 +5,7 @@ import ./lane { Car, LaneName }
 import ./lot { Job, Lot, Outcome }
 import ./protocol { CarCommand, Command, Query, RequestNumber, Takeover }
 import ./state { Receipt, State }
-import ./tarmac { Lanes, are_same, is_outcome, is_undisturbed, needs_lane }
+import ./tarmac { Lanes, are_same, is_outcome, is_set_closed, is_undisturbed, needs_lane }
 
 // A command as a handheld sent it. A retransmission is the same in every field.
 pub data Submission { handheld: Text, number: RequestNumber, wording: Text, command: Command }
@@ -117,6 +117,9 @@ pub fn run_once(edit state: State, submission: Submission) -> Text {
       :done(takeover) => receipt.holds.is_empty()
         and identical(state.lanes, old state.lanes)
         and result == done_reply(old state, submission.handheld, takeover)
+      :set_closed(name, is_closed) => receipt.holds.is_empty()
+        and is_set_closed(old state.lanes.contents(), name, is_closed, state.lanes.contents())
+        and result == if (old state).lanes.row(name) is none { "ERR no_such_lane" } else { "OK" }
     }
   }
 
@@ -168,6 +171,9 @@ pub fn run_once(edit state: State, submission: Submission) -> Text {
     :car(car_command) => run_car_command(edit state, handheld, car_command)
     :done(none) => Answer { reply: "OK" }
     :done(some(takeover)) => Answer { reply: take_over(edit state, handheld, takeover) }
+    :set_closed(name, is_closed) => {
+      Answer { reply: if state.set_closed(name, is_closed) { "OK" } else { "ERR no_such_lane" } }
+    }
   }
 
   state.receipts.put(handheld, Receipt { number, wording, reply, holds })
@@ -297,7 +303,8 @@ pub fn run_query(state: State, handheld: Str, query: Query) -> Text {
     }
     :lane(name) => {
       lane = state.lanes.get(name) else return "ERR no_such_lane"
-      "OK {lane.room()} {lane.cars.size}{lane.cars.map(car_line).join("")}"
+      mark = if lane.is_closed { " closed" } else { "" }
+      "OK {lane.room()} {lane.cars.size}{mark}{lane.cars.map(car_line).join("")}"
     }
     :due(due_by, after) => {
       page = due_page(state, due_by, after)

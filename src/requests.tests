@@ -37,6 +37,7 @@ fn Site.send(edit self, command: Command) {
     :car(:fetch(plate)) => yard.fetch(plate, reply)
     :car(:update(plate, leaves)) => yard.update(plate, leaves, reply)
     :car(:clear(due_by)) => yard.clear(due_by, reply)
+    :set_closed(name, is_closed) => yard.set_closed(name, is_closed, reply)
     :done(none) => expect reply == "OK"
     :done(some(asked)) => if yard.take_over(asked.lane, asked.holder, reply) is some(holder) {
       edit job = @sent.last_where(it => it.0.handheld == holder) else panic("it has sent a command")

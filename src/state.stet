@@ -158,6 +158,14 @@ pub fn State.save_lot(edit self, lot: Lot) {
   for name, lane in lot.lanes { @save_lane(name, lane) }
 }
 
+// Returns false if there's no such lane.
+pub fn State.set_closed(edit self, name: LaneName, is_closed: Bool) -> Bool {
+  var lane = @lanes.get(name) else return false
+  lane.set_closed(is_closed)
+  @save_lane(name, lane)
+  true
+}
+
 // The layout has no room for the cars in this lane.
 pub data LaneInUse { name: LaneName }
 

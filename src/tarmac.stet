@@ -190,6 +190,18 @@ pub proof fn clearing_ends(before: Lanes, due_by: Moment, job: Job, after: Lanes
   }
 }
 
+// The lane, if there is one, is closed or open as asked, and nothing else changes.
+pub spec fn is_set_closed(before: Lanes, name: LaneName, is_closed: Bool, after: Lanes) -> Bool {
+  was = before.get(name) else return are_same(before, after)
+  lane = after.get(name) else return false
+  lane.is_closed == is_closed
+    and lane.length == was.length
+    and lane.cars == was.cars
+    and every other: LaneName {
+      other == name or identical(after.get(other), before.get(other))
+    }
+}
+
 // Whether an attendant would find the same cars in this lane, in the same order.
 pub spec fn is_undisturbed(before: Lanes, after: Lanes, name: LaneName) -> Bool {
   (before.get(name)?.cars else []).map(car => car.plate)

@@ -4,7 +4,7 @@
 import time
 
 pub data Vehicle { plate: Text, length: Int, leaves: Moment }
-pub data Strip { length: Int, vehicles: List<Vehicle> = [] }
+pub data Strip { length: Int, vehicles: List<Vehicle> = [], is_closed: Bool = false }
 
 // A job that hasn't ended, and the lanes that its reply names.
 pub data OpenJob { wording: Text, reply: Text, names: List<Text> }
@@ -213,6 +213,11 @@ pub fn Yard.take_over(edit self, name: Str, named: Text?, reply: Str) -> Text? {
   holder
 }
 
+pub fn Yard.set_closed(edit self, name: Str, is_closed: Bool, reply: Str) {
+  expect reply == if @strips.has(name) { "OK" } else { "ERR no_such_lane" }
+  if edit @strips.get(name) is some(strip) { strip.is_closed = is_closed }
+}
+
 fn Vehicle.line(self) -> Text { "\n{@plate} {@length} {time.Timestamp.of(@leaves)}" }
 
 // What WHERE should reply.
@@ -229,7 +234,8 @@ pub fn Yard.find(self, plate: Str) -> Text {
 // What LANE should reply.
 pub fn Strip.listing(self) -> Text {
   room = @length - @vehicles.sum(vehicle => vehicle.length)
-  "OK {room} {@vehicles.size}{@vehicles.map(vehicle => vehicle.line()).join("")}"
+  mark = if @is_closed { " closed" } else { "" }
+  "OK {room} {@vehicles.size}{mark}{@vehicles.map(vehicle => vehicle.line()).join("")}"
 }
 
 // A vehicle as it stands, and whether any in front of it leaves later.
