@@ -262,9 +262,10 @@ fn Lot.move_front(edit self, from: LaneName, count: Int, goes_back: Bool = false
   job
 }
 
-// Parks cars that have just come out of a lane. That lane is open to them again, so there's always
-// room. Those that leave last go first, so that none of them traps another. With `goes_back`, a car
-// that would trap someone wherever it went returns to that lane.
+// Parks cars that have just come out of a lane. A car with nowhere else to go returns there, even
+// if it's closed, so there's always room. Those that leave last go first, so that none of them
+// traps another. With `goes_back`, a car that would trap someone wherever it went returns there
+// too.
 fn Lot.repark(edit self, from: LaneName, take cars: List<Car>, goes_back: Bool = false) -> Job {
   proved require @lanes.has(from) and cars.sum(car => car.length) <= @lanes[from].room()
 
@@ -295,8 +296,7 @@ fn Lot.repark(edit self, from: LaneName, take cars: List<Car>, goes_back: Bool =
     }
 
     spec now = @contents()
-    to = @place(car, fallback: if goes_back { from } else { none })
-      else panic("the lane that it came from has room")
+    to = @place(car, home: from, goes_back) else panic("the lane that it came from has room")
     prove is_park(now, car, to, @contents())
     prove @agrees_with(moves)
     prove if goes_back {
@@ -327,10 +327,10 @@ fn Lot.locate(self, plate: Plate) -> (LaneName, Int)? {
   none
 }
 
-// Every car that enters a lane goes through here. Returns none if no lane has room. A car that has
-// to trap someone goes to `fallback`, if there is one.
-fn Lot.place(edit self, car: Car, fallback: LaneName? = none) -> LaneName? {
-  proved require if fallback is some(name) { @lanes.has(name) and fits(car, @lanes[name]) }
+// Every car that enters a lane goes through here. If no open lane has room, it goes `home`, or
+// else this returns none. With `goes_back`, so does a car that would have to trap someone.
+fn Lot.place(edit self, car: Car, home: LaneName? = none, goes_back: Bool = false) -> LaneName? {
+  proved require if home is some(name) { @lanes.has(name) and fits(car, @lanes[name]) }
 
   claim never panics
   claim (result is none) == every _, lane in old @lanes { not fits(car, lane) }
@@ -348,7 +348,7 @@ fn Lot.place(edit self, car: Car, fallback: LaneName? = none) -> LaneName? {
     every _, lane in old @lanes { not (fits(car, lane) and traps_nobody(car, lane.cars)) }
   }
 
-  claim if result is some(name) and fallback is some(home) {
+  claim if result is some(name) and goes_back {
     name == home or traps_nobody(car, (old @lanes)[name].cars)
   }
 
@@ -358,8 +358,8 @@ fn Lot.place(edit self, car: Car, fallback: LaneName? = none) -> LaneName? {
     identical(self, old self)
   }
 
-  best = try choose_lane(@lanes, @held, car)
-  name = if fallback is some(home) and @lanes[best].is_trapped_by(car) { home } else { best }
+  best = try (choose_lane(@lanes, @held, car) else home)
+  name = if goes_back and @lanes[best].is_trapped_by(car) { try home } else { best }
   @lanes[name].push(car)
   name
 }

@@ -44,6 +44,12 @@ test "in a full lot, cars in the way go back in the order that they'll leave" {
   expect lot.plates() == "A3 A4 A2 | B1 B2"
 }
 
+test "cars in the way only go back into a closed lane once no open one has room" {
+  var lot = lot_of("1375# 2_ ___#")
+  expect lot.fetch("A1").summary() == "A3 to B, A4 to A, A2 to A"
+  expect lot.plates() == "A4 A2 | B1 A3 | "
+}
+
 test "each move avoids a held lane by itself, even if that takes a later one's only good lane" {
   var lot = lot_of("_ 7_ 9__")
   lot.lanes["A"] = Lane(2_500)
@@ -82,6 +88,12 @@ test "an update moves only as many cars as have somewhere better to go" {
 
 test "an update doesn't move a car that will leave before it's in the way" {
   expect moves_after_update("653 ___", "A2", 9) == ""
+}
+
+test "an update moves cars out of a closed lane, but never into one" {
+  expect moves_after_update("9543# 9__", "A1", 1) == "A3 to B, A4 to B"
+  expect moves_after_update("9543# 2___ ___#", "A1", 1) == ""
+  expect moves_after_update("9543# ___#", "A1", 1) == ""
 }
 
 // Returns the lane that's cleared and its moves.

@@ -814,6 +814,63 @@ test "whatever fails, an answered CLEAR is kept, and its retransmission gets the
 
 // ## Closing lanes
 
+test "no car is parked in a closed lane until it's opened" {
+  with_six_cars(() => {
+    expect ask("ann", 8, "CLOSE A") == "OK"
+    expect ask("ann", 9, "CLOSE a") == "OK"
+    expect ask("ann", 10, "LANE A") == "OK 600 1 closed\nRED 300 {march(2)}"
+    expect ask("ann", 11, park_small("WHITE", 1)) == "OK B"
+    expect ask("ann", 12, park_small("BLACK", 1)) == "ERR no_room"
+    expect ask("ann", 13, "OPEN A") == "OK"
+    expect ask("ann", 14, "LANE A") == "OK 600 1\nRED 300 {march(2)}"
+    expect ask("ann", 15, park_small("BLACK", 1)) == "OK A"
+  })
+}
+
+test "an arriving car traps someone sooner than use a closed lane" {
+  with_six_cars(() => {
+    expect ask("ann", 8, "FETCH RED") == "OK A 0"
+    expect ask("ann", 9, "CLOSE A") == "OK"
+    expect ask("ann", 10, park_small("WHITE", 9)) == "OK B"
+  })
+}
+
+test "a car in a FETCH's way traps someone sooner than go back into a closed lane" {
+  with_six_cars(() => {
+    expect ask("ann", 8, "CLOSE B") == "OK"
+    expect ask("ann", 9, "FETCH BLUE") == "OK B 1\nTAN A"
+    expect ask("ann", 10, "LANE B") == "OK 900 0 closed"
+  })
+}
+
+test "neither an UPDATE nor a CLEAR moves a car to another lane that's closed" {
+  with_six_cars(() => {
+    expect ask("ann", 8, "FETCH RED") == "OK A 0"
+    expect ask("ann", 9, "CLOSE A") == "OK"
+    expect ask("ann", 10, "UPDATE TAN {march(9)}") == "OK B 0"
+    expect ask("ann", 11, clear(3)) == clearing_b
+    expect ask("ann", 12, "OPEN A") == "OK"
+    expect ask("ann", 13, "UPDATE PINK {march(8)}") == "OK C 2\nPINK A\nGREEN A"
+  })
+}
+
+test "a car can be fetched from a closed lane when no open one has room for those in its way" {
+  with_six_cars(() => {
+    expect ask("ann", 8, "CLOSE A") == "OK"
+    expect ask("ann", 9, "CLOSE C") == "OK"
+    expect ask("ann", 10, "FETCH GREY") == "OK C 2\nPINK B\nGREEN C"
+    expect ask("ann", 11, "LANE C") == "OK 600 1 closed\nGREEN 300 {march(6)}"
+  })
+}
+
+test "a CLEAR puts cars back into a closed lane sooner than trap one that was free" {
+  with_six_cars(() => {
+    expect ask("ann", 8, "CLOSE B") == "OK"
+    expect ask("ann", 9, clear(3)) == clearing_b
+    expect ask("ann", 10, clear(3)) == "OK"
+  })
+}
+
 test "any handheld may open a lane, and a repeat of its CLOSE doesn't close it again" {
   with_six_cars(() => {
     expect ask("ann", 8, "CLOSE A") == "OK"

@@ -39,7 +39,7 @@ pub spec fn traps_nobody(car: Car, behind: [Car]) -> Bool {
   every parked in behind { car.leaves <= parked.leaves }
 }
 
-// Returns none if no lane has room. Of equally good lanes, it takes the first.
+// Returns none if no open lane has room. Of equally good lanes, it takes the first.
 pub fn choose_lane(lanes: Map<LaneName, Lane>, held: Set<LaneName>, car: Car) -> LaneName? {
   claim (result is none) == every _, lane in lanes { not fits(car, lane) }
   claim if result is some(name) { lanes.has(name) and fits(car, lanes[name]) }
@@ -59,7 +59,7 @@ pub fn choose_lane(lanes: Map<LaneName, Lane>, held: Set<LaneName>, car: Car) ->
       }
     }
 
-    if car.length > lane.room() { continue }
+    if lane.is_closed or car.length > lane.room() { continue }
     candidate = rank(lane, held.has(name), car)
     if best is some((_, best_rank)) and best_rank <= candidate { continue }
     best = (name, candidate)

@@ -31,6 +31,13 @@ test "a free lane comes before a held one, unless only the held one traps nobody
   expect lane_for(5, "9__ 6__", held: ["A", "B"]) == "B"
 }
 
+test "a closed lane has no room, even if a car then has to trap someone or wait" {
+  expect lane_for(5, "6__# 9__ 7__") == "C"
+  expect lane_for(5, "___# 4__") == "B"
+  expect lane_for(5, "9__# 9__", held: ["B"]) == "B"
+  expect lane_for(5, "___# 99") == "none"
+}
+
 test "a car needs its whole length" {
   expect choose_lane(lanes_of("9_"), Set(), car("NEW", 1, length: 500)) == "A"
   expect choose_lane(lanes_of("9_ _"), Set(), car("NEW", 1, length: 501)) is none

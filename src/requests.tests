@@ -76,7 +76,7 @@ fn Site.expect_due_matches(self, due_by: Moment, after: (Moment, Plate)?) {
 fn at_hour(hour: Int) -> Moment { Moment.epoch() + 1h * hour }
 
 // There are few plates, lengths and times, so that repeats, exact fits and ties are common.
-test "an attendant can follow every reply in a crowded lot" (seed: u32) {
+test "an attendant can follow every reply in a crowded lot" (seed: u32, closes_lanes: Bool) {
   var rng = random.new(seed)
   lengths = List.filled_by(1 + rng.below(5), _ => Length(100 * (1 + rng.below(16))))
   var site = Site(handheld_count: 1 + rng.below(4), lengths)
@@ -85,6 +85,10 @@ test "an attendant can follow every reply in a crowded lot" (seed: u32) {
       plate: "CAR-{rng.below(24)}",
       length: 100 * (1 + rng.below(3)),
       leaves: at_hour(rng.below(8)),
+    }
+
+    if closes_lanes and rng.below(8) == 0 {
+      site.send(:set_closed("L{rng.below(6)}", rng.below(2) == 0))
     }
 
     match rng.below(9) {
@@ -121,7 +125,10 @@ test "DUE lists the right page of a lot with several, from any place in the list
 }
 
 // Cars arrive in no order until few more would fit, so many are trapped and there's little room.
-test "clearing ends within one job for each lane, however full the lot is" (seed: u32) {
+test "clearing ends within one job for each lane, however full the lot is" (
+  seed: u32,
+  closes_lanes: Bool,
+) {
   var rng = random.new(seed)
   lengths = List.filled_by(1 + rng.below(6), _ => Length(100 * (1 + rng.below(16))))
   var site = Site(handheld_count: 1, lengths)
@@ -131,6 +138,10 @@ test "clearing ends within one job for each lane, however full the lot is" (seed
   }
 
   for _ in 0..rng.below(4) { site.send(:car(:fetch("CAR-{rng.below(20)}"))) }
+
+  if closes_lanes {
+    for index in 0..lengths.size { site.send(:set_closed("L{index}", rng.below(2) == 0)) }
+  }
 
   due_by = at_hour(rng.below(12))
   for _ in 0..=lengths.size { site.send(:car(:clear(due_by))) }

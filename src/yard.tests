@@ -22,6 +22,9 @@ pub fn Strip.fits(self, vehicle: Vehicle) -> Bool {
   @vehicles.sum(other => other.length) + vehicle.length <= @length
 }
 
+// A closed lane counts as having no room.
+fn Strip.has_room_for(self, vehicle: Vehicle) -> Bool { not @is_closed and @fits(vehicle) }
+
 fn Strip.has_earlier_than(self, vehicle: Vehicle) -> Bool {
   @vehicles.any(other => other.leaves < vehicle.leaves)
 }
@@ -43,11 +46,18 @@ pub fn Yard.command(edit self, handheld: Str, wording: Str, reply: Str, follow: 
   @jobs[handheld] = OpenJob { wording, reply, names: @visited }
 }
 
-// The lane that a car should go to, whether or not it's held. One that would trap someone in every
-// lane with room goes `home`, if that's given.
-fn Yard.best_lane(self, vehicle: Vehicle, home: Text? = none) -> Text {
-  roomy = @strips.keys().filter(name => @strips[name].fits(vehicle)).sorted()
-  if home is some(name) and roomy.all(it => @strips[it].has_earlier_than(vehicle)) { return name }
+// Why a car needs a lane, and which one it has been backed out of.
+type Errand = arriving | moved(from: Text) | cleared(from: Text)
+
+// The lane that a car should go to, whether or not it's held. A moved car goes back if no lane has
+// room, and so does one that a CLEAR would otherwise have trap someone.
+fn Yard.best_lane(self, vehicle: Vehicle, errand: Errand) -> Text {
+  roomy = @strips.keys().filter(name => @strips[name].has_room_for(vehicle)).sorted()
+  match errand {
+    :arriving => {}
+    :moved(from) => if roomy.is_empty() { return from }
+    :cleared(from) => if roomy.all(it => @strips[it].has_earlier_than(vehicle)) { return from }
+  }
 
   roomy.min_by(name => {
     strip = @strips[name]
@@ -75,8 +85,8 @@ fn Yard.busy_reply_for_moves(self, from: Text, count: Int, is_fetch: Bool) -> Te
   aisle = trial.back_out(from, count).reversed()
   if is_fetch { _ = trial.back_out(from, 1) }
   for vehicle in aisle.sorted_by(it => -it.leaves.micros()) {
-    names.push(trial.best_lane(vehicle))
-    trial.drive_in(vehicle, names[names.size - 1])
+    names.push(trial.best_lane(vehicle, :moved(from)))
+    trial.drive_in(vehicle, names[names.size - 1], :moved(from))
   }
 
   @busy_reply(names)
@@ -92,13 +102,12 @@ fn Yard.locate(self, plate: Str) -> (Text, Int) {
   panic("it isn't in the lot")
 }
 
-// A CLEAR gives the lane that it came from as `home`.
-fn Yard.drive_in(edit self, vehicle: Vehicle, name: Str, home: Text? = none) {
+fn Yard.drive_in(edit self, vehicle: Vehicle, name: Str, errand: Errand) {
   expect not @has(vehicle.plate)
   expect @strips[name].fits(vehicle)
   expect not @strips[name].has_earlier_than(vehicle)
-    or @strips.all((_, strip) => not strip.fits(vehicle) or strip.has_earlier_than(vehicle))
-  expect name == @best_lane(vehicle, home)
+    or @strips.all((_, strip) => not strip.has_room_for(vehicle) or strip.has_earlier_than(vehicle))
+  expect name == @best_lane(vehicle, errand)
   @strips[name].vehicles.push(vehicle)
   @visited.push(name)
 }
@@ -114,13 +123,13 @@ fn Yard.back_out(edit self, name: Str, count: Int) -> List<Vehicle> {
 }
 
 // Each line is a plate and a lane.
-fn Yard.empty_aisle(edit self, take aisle: List<Vehicle>, lines: [Str], may_trap: Bool) {
+fn Yard.empty_aisle(edit self, from: Str, take aisle: List<Vehicle>, lines: [Str], may_trap: Bool) {
   for line in lines {
     [plate, name] = line.words().list()[..] else panic("a move is two words")
     index = aisle.find_where(vehicle => vehicle.plate == plate) else panic("it isn't in the aisle")
     vehicle = aisle.remove(index)
-    expect may_trap or not @strips[name].has_earlier_than(vehicle)
-    @drive_in(vehicle, name)
+    expect may_trap or not (@strips[name].is_closed or @strips[name].has_earlier_than(vehicle))
+    @drive_in(vehicle, name, :moved(from))
     @move_count += 1
   }
 
@@ -138,13 +147,14 @@ fn read_job(reply: Str) -> (Str, List<Str>) {
 pub fn Yard.park(edit self, vehicle: Vehicle, reply: Str) {
   if @has(vehicle.plate) {
     expect reply == "ERR already_parked"
-  } else if @strips.any((_, strip) => strip.fits(vehicle)) {
-    if @busy_reply([@best_lane(vehicle)]) is some(busy) {
+  } else if @strips.any((_, strip) => strip.has_room_for(vehicle)) {
+    if @busy_reply([@best_lane(vehicle, :arriving)]) is some(busy) {
       expect reply == busy
       return
     }
 
-    @drive_in(vehicle, reply.strip_prefix("OK ") else panic("a car that fits was refused"))
+    name = reply.strip_prefix("OK ") else panic("a car that fits was refused")
+    @drive_in(vehicle, name, :arriving)
   } else {
     expect reply == "ERR no_room"
   }
@@ -165,7 +175,7 @@ pub fn Yard.fetch(edit self, plate: Str, reply: Str) {
   (name, lines) = read_job(reply)
   aisle = @back_out(name, lines.size)
   expect @back_out(name, 1)[0].plate == plate
-  @empty_aisle(aisle, lines, may_trap: true)
+  @empty_aisle(name, aisle, lines, may_trap: true)
 }
 
 pub fn Yard.update(edit self, plate: Str, leaves: Moment, reply: Str) {
@@ -197,7 +207,7 @@ pub fn Yard.update(edit self, plate: Str, leaves: Moment, reply: Str) {
   // An update moves only cars that were in the way, and only to where they aren't.
   aisle = @back_out(name, lines.size)
   expect aisle.all(vehicle => @strips[name].has_earlier_than(vehicle))
-  @empty_aisle(aisle, lines, may_trap: false)
+  @empty_aisle(name, aisle, lines, may_trap: false)
 }
 
 // Returns the handheld whose job this ends, if the lane is held.
@@ -263,8 +273,8 @@ fn Yard.trapped_due(self, due_by: Moment) -> List<Spot> {
 fn Yard.clear_front(edit self, from: Text, count: Int) -> Text {
   var reply = "OK {from} {count}"
   for vehicle in @back_out(from, count).reversed().sorted_by(it => -it.leaves.micros()) {
-    to = @best_lane(vehicle, home: from)
-    @drive_in(vehicle, to, home: from)
+    to = @best_lane(vehicle, :cleared(from))
+    @drive_in(vehicle, to, :cleared(from))
     @move_count += 1
     reply.add("\n{vehicle.plate} {to}")
   }
