@@ -42,6 +42,12 @@ pub fn Lane.is_trapped_by(self, car: Car) -> Bool {
   @cars.any(parked => parked.leaves < car.leaves)
 }
 
+// Returns whether parking this car here would trap one that's free. Of those, the one at the open
+// end leaves first.
+pub fn Lane.is_newly_trapped_by(self, car: Car) -> Bool {
+  @cars.last() is some(front) and front.leaves < car.leaves
+}
+
 // Returns whether any car in front of this one leaves later.
 pub fn Lane.is_trapped_at(self, position: Int) -> Bool {
   require 0 <= position < @cars.size

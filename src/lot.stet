@@ -1,6 +1,6 @@
 // The whole lot, and the ways in which its cars come, go and move.
 import ./lane { Car, Lane, LaneName, Plate }
-import ./placement { choose_lane, fits, traps_nobody }
+import ./placement { MayTrap, choose_lane, fits, traps_nobody }
 import ./tarmac { Cleared, Lanes, has_car, is_clear, is_fetch, is_park, is_update, needs_clearing }
 
 // `held` has the lanes where other attendants are at work, which a car avoids if it can.
@@ -150,16 +150,19 @@ pub fn Lot.clear(edit self, due_by: Moment) -> Outcome {
   from = @lane_to_clear(due_by) else return :all_clear
   if @held.has(from) { return :waits_for(from) }
 
+  // A car goes back sooner than trap anyone, but into a closed lane only to spare a car that's
+  // free.
+  may_trap: MayTrap = if @lanes[from].is_closed { :already_trapped } else { :nobody }
   size = @lanes[from].cars.size
   trapper = @lanes[from].deepest_trapper(due_by) else panic("a due car is trapped")
   var trial = copy self
-  job = trial.move_front(from, size - trapper, goes_back: true)
+  job = trial.move_front(from, size - trapper, may_trap)
   if trial.lanes[from].trapped_due(due_by).is_empty() {
     self = trial
     return :job(job)
   }
 
-  :job(@move_front(from, size - @lanes[from].trapped_due(due_by)[0], goes_back: true))
+  :job(@move_front(from, size - @lanes[from].trapped_due(due_by)[0], may_trap))
 }
 
 // Returns the free lane with the earliest trapped due car, or else the first held lane that has
@@ -224,7 +227,7 @@ fn Lot.trial_job(self, from: LaneName, count: Int) -> Job {
   trial.move_front(from, count)
 }
 
-fn Lot.move_front(edit self, from: LaneName, count: Int, goes_back: Bool = false) -> Job {
+fn Lot.move_front(edit self, from: LaneName, count: Int, may_trap: MayTrap = :anyone) -> Job {
   require @lanes.has(from) and 0 <= count <= @lanes[from].cars.size
 
   claim never panics
@@ -237,9 +240,9 @@ fn Lot.move_front(edit self, from: LaneName, count: Int, goes_back: Bool = false
   claim (old self).cleared(from, count)
     .parks(before[before.size - count..], result.moves, @contents())
 
-  // If cars go back, none is newly trapped, and none that moved is trapped at all.
-  claim if goes_back { tarmac.traps_no_more(old @contents(), @contents()) }
-  claim if goes_back {
+  // In a CLEAR, no car is newly trapped, and none that moved is trapped at all.
+  claim if may_trap is not :anyone { tarmac.traps_no_more(old @contents(), @contents()) }
+  claim if may_trap is not :anyone {
     every position in before.size - count..@lanes[from].cars.size {
       not tarmac.is_trapped(@lanes[from].cars, position)
     }
@@ -250,11 +253,11 @@ fn Lot.move_front(edit self, from: LaneName, count: Int, goes_back: Bool = false
   spec cleared = (old self).cleared(from, count)
   prove identical(cars, before[before.size - count..])
   prove tarmac.starts_alike(pulled, cleared)
-  job = @repark(from, cars, goes_back)
+  job = @repark(from, cars, may_trap)
   proof {
     aisle = before[before.size - count..]
     tarmac.parks_alike(pulled, cleared, aisle, job.moves, @contents())
-    if goes_back {
+    if may_trap is not :anyone {
       tarmac.goes_back_safely(cleared, aisle, job.moves, @contents())
     }
   }
@@ -264,9 +267,8 @@ fn Lot.move_front(edit self, from: LaneName, count: Int, goes_back: Bool = false
 
 // Parks cars that have just come out of a lane. A car with nowhere else to go returns there, even
 // if it's closed, so there's always room. Those that leave last go first, so that none of them
-// traps another. With `goes_back`, a car that would trap someone wherever it went returns there
-// too.
-fn Lot.repark(edit self, from: LaneName, take cars: List<Car>, goes_back: Bool = false) -> Job {
+// traps another.
+fn Lot.repark(edit self, from: LaneName, take cars: List<Car>, may_trap: MayTrap = :anyone) -> Job {
   proved require @lanes.has(from) and cars.sum(car => car.length) <= @lanes[from].room()
 
   claim never panics
@@ -279,7 +281,7 @@ fn Lot.repark(edit self, from: LaneName, take cars: List<Car>, goes_back: Bool =
   claim tarmac.is_latest_first(result.moves)
   claim result.from == from and result.moves.size == old cars.size
   claim cleared.parks(old cars, result.moves, @contents())
-  claim if goes_back { cleared.traps_only_at_home(result.moves) }
+  claim if may_trap is not :anyone { cleared.traps_only_at_home(result.moves) }
 
   cars.sort_by(car => -car.leaves.micros())
   var moves = List<Move>()
@@ -290,16 +292,16 @@ fn Lot.repark(edit self, from: LaneName, take cars: List<Car>, goes_back: Bool =
     invariant moves.map(move => move.car) == cars[..done]
     invariant cleared.leads_to(moves, @contents())
     invariant cleared.traps_only_if_forced(moves)
-    invariant if goes_back { cleared.traps_only_at_home(moves) }
+    invariant if may_trap is not :anyone { cleared.traps_only_at_home(moves) }
     invariant every plate: Text {
       @places(plate) == old @places(plate) + cars[..done].count(parked => parked.plate == plate)
     }
 
     spec now = @contents()
-    to = @place(car, home: from, goes_back) else panic("the lane that it came from has room")
+    to = @place(car, home: from, may_trap) else panic("the lane that it came from has room")
     prove is_park(now, car, to, @contents())
     prove @agrees_with(moves)
-    prove if goes_back {
+    prove if may_trap is not :anyone {
       to == from or traps_nobody(car, cleared.cars_after(moves, to))
     }
 
@@ -327,9 +329,14 @@ fn Lot.locate(self, plate: Plate) -> (LaneName, Int)? {
   none
 }
 
-// Every car that enters a lane goes through here. If no open lane has room, it goes `home`, or
-// else this returns none. With `goes_back`, so does a car that would have to trap someone.
-fn Lot.place(edit self, car: Car, home: LaneName? = none, goes_back: Bool = false) -> LaneName? {
+// Every car that enters a lane goes through here. If no open lane will do, it goes `home`, or else
+// this returns none.
+fn Lot.place(
+  edit self,
+  car: Car,
+  home: LaneName? = none,
+  may_trap: MayTrap = :anyone,
+) -> LaneName? {
   proved require if home is some(name) { @lanes.has(name) and fits(car, @lanes[name]) }
 
   claim never panics
@@ -348,7 +355,7 @@ fn Lot.place(edit self, car: Car, home: LaneName? = none, goes_back: Bool = fals
     every _, lane in old @lanes { not (fits(car, lane) and traps_nobody(car, lane.cars)) }
   }
 
-  claim if result is some(name) and goes_back {
+  claim if result is some(name) and may_trap is not :anyone {
     name == home or traps_nobody(car, (old @lanes)[name].cars)
   }
 
@@ -358,8 +365,7 @@ fn Lot.place(edit self, car: Car, home: LaneName? = none, goes_back: Bool = fals
     identical(self, old self)
   }
 
-  best = try (choose_lane(@lanes, @held, car) else home)
-  name = if goes_back and @lanes[best].is_trapped_by(car) { try home } else { best }
+  name = try (choose_lane(@lanes, @held, car, may_trap) else home)
   @lanes[name].push(car)
   name
 }

@@ -129,6 +129,14 @@ test "a due car is backed out too if a car in its way has nowhere better to go" 
   expect clearing("6389 9__", 5) == "A: A4 to B, A3 to B"
 }
 
+test "clearing a closed lane puts a car in front of trapped ones, but never traps a free one" {
+  expect clearing("18 49_", 1) == "A: A2 to A, A1 to B"
+  expect clearing("18# 49_", 1) == "A: A2 to B"
+  expect clearing("18# 7_ 49_", 1) == "A: A2 to C"
+  expect clearing("18# 47_", 1) == "A: A2 to A, A1 to B"
+  expect clearing("18# 9 __#", 1) == "A: A2 to A, A1 to A"
+}
+
 test "in a full lot, clearing puts the cars back in the order that they'll leave" {
   expect clearing("92413 11", 2) == "A: A3 to A, A5 to A, A2 to A, A4 to A"
 }

@@ -871,6 +871,14 @@ test "a CLEAR puts cars back into a closed lane sooner than trap one that was fr
   })
 }
 
+test "a CLEAR takes a car out of a closed lane if it only blocks those that were trapped" {
+  with_six_cars(() => {
+    expect ask("ann", 8, "CLOSE C") == "OK"
+    expect ask("ann", 9, "UPDATE GREY {march(1)}") == "OK C 0"
+    expect ask("ann", 10, clear(1)) == "OK C 3\nPINK B\nGREEN C\nGREY A"
+  })
+}
+
 test "any handheld may open a lane, and a repeat of its CLOSE doesn't close it again" {
   with_six_cars(() => {
     expect ask("ann", 8, "CLOSE A") == "OK"

@@ -31,6 +31,17 @@ fn rank(lane: Lane, is_held: Bool, car: Car) -> Rank {
   }
 }
 
+// Which earlier departures a car may be put in front of, if every lane with room has one.
+pub type MayTrap = anyone | already_trapped | nobody
+
+fn MayTrap.allows_trapping(self, lane: Lane, car: Car) -> Bool {
+  match self {
+    :anyone => true
+    :already_trapped => not lane.is_newly_trapped_by(car)
+    :nobody => false
+  }
+}
+
 pub spec fn fits(car: Car, lane: Lane) -> Bool {
   lane.cars.sum(parked => parked.length) + car.length <= lane.length
 }
@@ -39,8 +50,13 @@ pub spec fn traps_nobody(car: Car, behind: [Car]) -> Bool {
   every parked in behind { car.leaves <= parked.leaves }
 }
 
-// Returns none if no open lane has room. Of equally good lanes, it takes the first.
-pub fn choose_lane(lanes: Map<LaneName, Lane>, held: Set<LaneName>, car: Car) -> LaneName? {
+// Returns none if no open lane will do. Of equally good lanes, it takes the first.
+pub fn choose_lane(
+  lanes: Map<LaneName, Lane>,
+  held: Set<LaneName>,
+  car: Car,
+  may_trap: MayTrap = :anyone,
+) -> LaneName? {
   claim (result is none) == every _, lane in lanes { not fits(car, lane) }
   claim if result is some(name) { lanes.has(name) and fits(car, lanes[name]) }
   claim if result is some(name) and not traps_nobody(car, lanes[name].cars) {
@@ -61,6 +77,7 @@ pub fn choose_lane(lanes: Map<LaneName, Lane>, held: Set<LaneName>, car: Car) ->
 
     if lane.is_closed or car.length > lane.room() { continue }
     candidate = rank(lane, held.has(name), car)
+    if candidate.traps and not may_trap.allows_trapping(lane, car) { continue }
     if best is some((_, best_rank)) and best_rank <= candidate { continue }
     best = (name, candidate)
   }

@@ -50,14 +50,19 @@ pub fn Yard.command(edit self, handheld: Str, wording: Str, reply: Str, follow: 
 type Errand = arriving | moved(from: Text) | cleared(from: Text)
 
 // The lane that a car should go to, whether or not it's held. A moved car goes back if no lane has
-// room, and so does one that a CLEAR would otherwise have trap someone.
+// room. In a CLEAR, it also goes back sooner than trap anyone, or if its lane is closed, sooner
+// than trap a car that was free.
 fn Yard.best_lane(self, vehicle: Vehicle, errand: Errand) -> Text {
-  roomy = @strips.keys().filter(name => @strips[name].has_room_for(vehicle)).sorted()
-  match errand {
-    :arriving => {}
-    :moved(from) => if roomy.is_empty() { return from }
-    :cleared(from) => if roomy.all(it => @strips[it].has_earlier_than(vehicle)) { return from }
+  var roomy = @strips.keys().filter(name => @strips[name].has_room_for(vehicle)).sorted()
+  if errand is :cleared(from) {
+    roomy.retain(name => if @strips[from].is_closed {
+      not @would_trap_more(vehicle, name)
+    } else {
+      not @strips[name].has_earlier_than(vehicle)
+    })
   }
+
+  if roomy.is_empty() and errand is :moved(from) | :cleared(from) { return from }
 
   roomy.min_by(name => {
     strip = @strips[name]
@@ -70,6 +75,12 @@ fn Yard.best_lane(self, vehicle: Vehicle, errand: Errand) -> Text {
       strip.length - strip.vehicles.sum(other => other.length),
     )
   }) else panic("no lane has room")
+}
+
+fn Yard.would_trap_more(self, vehicle: Vehicle, name: Str) -> Bool {
+  var trial = copy self
+  trial.strips[name].vehicles.push(vehicle)
+  trial.trapped_plates() != @trapped_plates()
 }
 
 // The reply to a job that needs these lanes, or none if they're all free.
