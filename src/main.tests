@@ -910,6 +910,22 @@ test "a job goes on as its reply said, though its lane is closed" {
   })
 }
 
+test "a PARK that races a CLOSE is either refused, or kept in the lane that's then closed" {
+  with_server(`{"A": 1000}`, () => {
+    replies = simulate(only: [], () => {
+      tasks.map([("ann", "CLOSE A"), ("bo", park("RED", 5))], ((who, words)) => ask(who, 1, words))
+    })
+
+    expect replies[0] == "OK" and replies[1] is "OK A" | "ERR no_room"
+    expect ask("cy", 1, "LANE A")
+      == if replies[1] == "OK A" {
+        "OK 500 1 closed\nRED 500 {march(5)}"
+      } else {
+        "OK 1000 0 closed"
+      }
+  })
+}
+
 test "WHERE and DUE don't show that a lane is closed" {
   with_six_cars(() => {
     expect ask("ann", 8, "CLOSE B") == "OK"

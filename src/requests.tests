@@ -201,3 +201,20 @@ test "a busy season takes under a fifth of the moves that it would without the s
   expect site.sent.all(((_, reply)) => reply.starts_with("OK"))
   expect site.yard.move_count * 5 < unadvised
 }
+
+// A car arrives each hour, and none stays for 15 days. The lot is too small for them all.
+test "a lane that's closed in a busy season is empty once its own cars have left, and stays so" {
+  var site = Site(handheld_count: 1, List.filled(25, Length(3_000)))
+  for command in busy_season(1_000) {
+    site.send(:car(command))
+    :park(car) = command else continue
+    if car.plate == "CAR-400" {
+      expect not site.yard.strips["L0"].vehicles.is_empty()
+      site.send(:set_closed("L0", true))
+    }
+
+    if car.plate == "CAR-760" or car.plate == "CAR-999" {
+      expect run_query(site.state, "auditor", :lane("L0")) == "OK 3000 0 closed"
+    }
+  }
+}

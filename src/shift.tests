@@ -91,12 +91,20 @@ fn Shift.take_over(edit self, who: Int, flat: Int) {
   expect @send(who, request) == "OK"
 }
 
-test "attendants who work in any order find each car where they were told" (seed: u32) {
+test "attendants who work in any order find each car where they were told" (
+  seed: u32,
+  closes_lanes: Bool,
+) {
   var rng = random.new(seed)
   var shift = Shift(1 + rng.below(6))
   for _ in 0..300 {
     who = rng.below(shift.attendants.size)
     if shift.take_step(who) { continue }
+
+    if closes_lanes and rng.below(8) == 0 {
+      verb = if rng.below(2) == 0 { "CLOSE" } else { "OPEN" }
+      expect shift.send(who, "{verb} L{rng.below(shift.ground.size)}") == "OK"
+    }
 
     plate = "CAR-{rng.below(20)}"
     leaves = "2027-03-0{1 + rng.below(8)}T00:00:00Z"

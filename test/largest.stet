@@ -139,21 +139,46 @@ fn check_all_due() {
   })
 }
 
-// This is the slowest CLEAR. Every lane has room, but an early car at its open end. So 98 cars are
-// each weighed against the whole lot and go back, and that's done again with the car that they
-// trap.
-fn check_dropped_try() {
+// Every lane has room, but an early car at its open end. In the last lane, it's at the closed end.
+fn fill_for_dropped_try() {
   fill_lot(99, (lane, depth) => {
     is_early = depth == if lane == 9_999 { 0 } else { 98 }
     in_2030(seconds_early: if is_early { 1 + lane } else { 0 })
   })
+}
 
+fn dropped_try_job() -> Text {
   going_back = List.filled_by(98, index => "\n{plate(9_999, index + 1)} {lane_name(9_999)}")
-  freed = "\n{plate(9_999, 0)} {lane_name(9_998)}"
+  "OK {lane_name(9_999)} 99{going_back.join("")}\n{plate(9_999, 0)} {lane_name(9_998)}"
+}
+
+// This is the slowest CLEAR. 98 cars are each weighed against the whole lot and go back, and that's
+// done again with the car that they trap.
+fn check_dropped_try() {
+  fill_for_dropped_try()
   with_server(socket => {
     clear = "CLEAR 2031-01-01T00:00:00Z"
-    check(socket, 10, clear, "OK {lane_name(9_999)} 99{going_back.join("")}{freed}")
+    check(socket, 10, clear, dropped_try_job())
     check(socket, 11, clear, "OK")
+  })
+}
+
+// The same lot, but the cars come out of a closed lane. A CLEAR has to put them back, since they'd
+// trap a free car anywhere else, and a FETCH spreads them over the others.
+fn check_closed_lane() {
+  fill_for_dropped_try()
+  lane = lane_name(9_999)
+  with_server(socket => {
+    check(socket, 12, "CLOSE {lane}", "OK")
+    check(socket, 13, "CLEAR 2031-01-01T00:00:00Z", dropped_try_job())
+    moves = List.filled_by(97, index => "\n{plate(9_999, index + 2)} {lane_name(index)}")
+    check(socket, 14, "FETCH {plate(9_999, 1)}", "OK {lane} 97{moves.join("")}")
+  })
+
+  with_server(socket => {
+    check(socket, 15, "LANE {lane}", "OK 10000 0 closed")
+    check(socket, 16, "OPEN {lane}", "OK")
+    check(socket, 17, "PARK NEW 100 2031-01-01T00:00:00Z", "OK {lane}")
   })
 }
 
@@ -164,4 +189,5 @@ fn main() {
   check_full_lot()
   check_all_due()
   check_dropped_try()
+  check_closed_lane()
 }
