@@ -1,7 +1,9 @@
 // The whole lot, and the ways in which its cars come, go and move.
 import ./lane { Car, Lane, LaneName, Plate }
-import ./placement { MayTrap, choose_lane, fits, traps_nobody }
-import ./tarmac { Cleared, Lanes, has_car, is_clear, is_fetch, is_park, is_update, needs_clearing }
+import ./placement { MayTrap, choose_lane, fits, has_room_for, traps_nobody, will_do }
+import ./tarmac {
+  Cleared, Lanes, has_car, is_clear, is_fetch, is_park, is_placed, is_update, needs_clearing,
+}
 
 // `held` has the lanes where other attendants are at work, which a car avoids if it can.
 pub data Lot { lanes: Map<LaneName, Lane>, held: Set<LaneName> = Set() }
@@ -41,8 +43,10 @@ pub spec fn Lot.agrees_with(self, moves: [Move]) -> Bool {
 
 // Returns the lane that the car should be driven into.
 pub fn Lot.park(edit self, car: Car) -> LaneName fails Refusal {
-  // A car is taken exactly when it isn't here yet and fits somewhere. No other is added or lost.
-  claim succeeds == (old @places(car.plate) == 0 and any _, lane in old @lanes { fits(car, lane) })
+  // A car is taken exactly when it isn't here yet and an open lane has room. No other is added or
+  // lost.
+  claim succeeds
+    == (old @places(car.plate) == 0 and any _, lane in old @lanes { has_room_for(car, lane) })
   claim if fails { identical(self, old self) }
   claim every plate: Text {
     @places(plate) == old @places(plate) + Int(succeeds and plate == car.plate)
@@ -51,7 +55,9 @@ pub fn Lot.park(edit self, car: Car) -> LaneName fails Refusal {
   // It's in the lane that's returned, and traps nobody there unless it would in any lane with room.
   claim if succeeds { @lanes[result].cars == (old @lanes)[result].cars + [car] }
   claim if succeeds and not traps_nobody(car, (old @lanes)[result].cars) {
-    every _, lane in old @lanes { not (fits(car, lane) and traps_nobody(car, lane.cars)) }
+    every _, lane in old @lanes {
+      not (has_room_for(car, lane) and traps_nobody(car, lane.cars))
+    }
   }
 
   // A refusal gives the true reason.
@@ -87,6 +93,7 @@ pub fn Lot.fetch(edit self, plate: Plate) -> Job fails Refusal {
   spec pulled = Cleared { lanes: @contents(), from, staying: @lanes[from].cars }
   spec cleared = Cleared { lanes: old @contents(), from, staying: before[..position] }
   prove identical(in_front, before[position + 1..])
+  prove in_front.sum(car => car.length) <= @lanes[from].room()
   prove every other: Text {
     @places(other) + in_front.count(car => car.plate == other)
       == old @places(other) - Int(other == plate)
@@ -229,35 +236,36 @@ fn Lot.trial_job(self, from: LaneName, count: Int) -> Job {
 
 fn Lot.move_front(edit self, from: LaneName, count: Int, may_trap: MayTrap = :anyone) -> Job {
   require @lanes.has(from) and 0 <= count <= @lanes[from].cars.size
+  proved require may_trap is not :nobody or tarmac.is_open(@contents(), from)
 
   claim never panics
   claim @agrees_with(result.moves)
   claim every plate: Text { @places(plate) == old @places(plate) }
 
   spec before = (old @lanes)[from].cars
+  spec is_for_clear = may_trap is not :anyone
+  spec cleared = Cleared { ..(old self).cleared(from, count), is_for_clear }
   claim tarmac.is_latest_first(result.moves)
   claim result.from == from and result.moves.size == count and 0 <= count <= before.size
-  claim (old self).cleared(from, count)
-    .parks(before[before.size - count..], result.moves, @contents())
+  claim cleared.parks(before[before.size - count..], result.moves, @contents())
 
   // In a CLEAR, no car is newly trapped, and none that moved is trapped at all.
-  claim if may_trap is not :anyone { tarmac.traps_no_more(old @contents(), @contents()) }
-  claim if may_trap is not :anyone {
+  claim if is_for_clear { tarmac.traps_no_more(old @contents(), @contents()) }
+  claim if is_for_clear {
     every position in before.size - count..@lanes[from].cars.size {
       not tarmac.is_trapped(@lanes[from].cars, position)
     }
   }
 
   cars = @lanes[from].pull_from(@lanes[from].cars.size - count)
-  spec pulled = Cleared { lanes: @contents(), from, staying: @lanes[from].cars }
-  spec cleared = (old self).cleared(from, count)
+  spec pulled = Cleared { lanes: @contents(), from, staying: @lanes[from].cars, is_for_clear }
   prove identical(cars, before[before.size - count..])
   prove tarmac.starts_alike(pulled, cleared)
   job = @repark(from, cars, may_trap)
   proof {
     aisle = before[before.size - count..]
     tarmac.parks_alike(pulled, cleared, aisle, job.moves, @contents())
-    if may_trap is not :anyone {
+    if is_for_clear {
       tarmac.goes_back_safely(cleared, aisle, job.moves, @contents())
     }
   }
@@ -270,6 +278,7 @@ fn Lot.move_front(edit self, from: LaneName, count: Int, may_trap: MayTrap = :an
 // traps another.
 fn Lot.repark(edit self, from: LaneName, take cars: List<Car>, may_trap: MayTrap = :anyone) -> Job {
   proved require @lanes.has(from) and cars.sum(car => car.length) <= @lanes[from].room()
+  proved require may_trap is not :nobody or tarmac.is_open(@contents(), from)
 
   claim never panics
   claim @agrees_with(result.moves)
@@ -277,11 +286,18 @@ fn Lot.repark(edit self, from: LaneName, take cars: List<Car>, may_trap: MayTrap
     @places(plate) == old @places(plate) + (old cars).count(car => car.plate == plate)
   }
 
-  spec cleared = Cleared { lanes: old @contents(), from, staying: (old @lanes)[from].cars }
+  spec is_for_clear = may_trap is not :anyone
+  spec cleared = Cleared {
+    lanes: old @contents(),
+    from,
+    staying: (old @lanes)[from].cars,
+    is_for_clear,
+  }
+
   claim tarmac.is_latest_first(result.moves)
   claim result.from == from and result.moves.size == old cars.size
   claim cleared.parks(old cars, result.moves, @contents())
-  claim if may_trap is not :anyone { cleared.traps_only_at_home(result.moves) }
+  claim if is_for_clear { cleared.traps_only_at_home(result.moves) }
 
   cars.sort_by(car => -car.leaves.micros())
   var moves = List<Move>()
@@ -292,20 +308,23 @@ fn Lot.repark(edit self, from: LaneName, take cars: List<Car>, may_trap: MayTrap
     invariant moves.map(move => move.car) == cars[..done]
     invariant cleared.leads_to(moves, @contents())
     invariant cleared.traps_only_if_forced(moves)
-    invariant if may_trap is not :anyone { cleared.traps_only_at_home(moves) }
+    invariant cleared.refills_only_if_forced(moves)
+    invariant if is_for_clear { cleared.traps_only_at_home(moves) }
     invariant every plate: Text {
       @places(plate) == old @places(plate) + cars[..done].count(parked => parked.plate == plate)
     }
 
     spec now = @contents()
     to = @place(car, home: from, may_trap) else panic("the lane that it came from has room")
-    prove is_park(now, car, to, @contents())
+    prove is_placed(now, car, to, @contents())
     prove @agrees_with(moves)
-    prove if may_trap is not :anyone {
-      to == from or traps_nobody(car, cleared.cars_after(moves, to))
+    proof {
+      move = Move { car, to }
+      tarmac.one_more_move(cleared, moves, move, now, @contents())
+      tarmac.one_more_refill(cleared, moves, move, now)
+      if is_for_clear { tarmac.spares_those_staying(cleared, moves, move) }
     }
 
-    proof tarmac.one_more_move(cleared, moves, Move { car, to }, now, @contents())
     moves.push(Move { car, to })
   }
 
@@ -340,7 +359,8 @@ fn Lot.place(
   proved require if home is some(name) { @lanes.has(name) and fits(car, @lanes[name]) }
 
   claim never panics
-  claim (result is none) == every _, lane in old @lanes { not fits(car, lane) }
+  claim (result is none)
+    == (home is none and every _, lane in old @lanes { not will_do(car, lane, may_trap) })
   claim every plate: Text {
     @places(plate) == old @places(plate) + Int(result is not none and plate == car.plate)
   }
@@ -352,15 +372,17 @@ fn Lot.place(
   // It ends up in front of an earlier departure only if it would have in every lane with room.
   claim if result is some(name) { @lanes[name].cars == (old @lanes)[name].cars + [car] }
   claim if result is some(name) and not traps_nobody(car, (old @lanes)[name].cars) {
-    every _, lane in old @lanes { not (fits(car, lane) and traps_nobody(car, lane.cars)) }
+    every _, lane in old @lanes {
+      not (has_room_for(car, lane) and traps_nobody(car, lane.cars))
+    }
   }
 
-  claim if result is some(name) and may_trap is not :anyone {
-    name == home or traps_nobody(car, (old @lanes)[name].cars)
+  claim if result is some(name) and not will_do(car, (old @lanes)[name], may_trap) {
+    name == home and every _, lane in old @lanes { not will_do(car, lane, may_trap) }
   }
 
   claim if result is some(name) {
-    is_park(old @contents(), car, name, @contents())
+    is_placed(old @contents(), car, name, @contents())
   } else {
     identical(self, old self)
   }

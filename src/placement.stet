@@ -1,5 +1,6 @@
 // Chooses the lane for a car, whether it has just arrived or is being moved.
 import ./lane { Car, Lane, LaneName }
+import ./tarmac { is_trapped }
 
 // How well a lane suits a car. Lower is better, and earlier fields count first.
 data Rank is Ordered {
@@ -35,6 +36,8 @@ fn rank(lane: Lane, is_held: Bool, car: Car) -> Rank {
 pub type MayTrap = anyone | already_trapped | nobody
 
 fn MayTrap.allows_trapping(self, lane: Lane, car: Car) -> Bool {
+  claim traps_nobody(car, lane.cars) or result == @permits(car, lane.cars)
+
   match self {
     :anyone => true
     :already_trapped => not lane.is_newly_trapped_by(car)
@@ -46,8 +49,26 @@ pub spec fn fits(car: Car, lane: Lane) -> Bool {
   lane.cars.sum(parked => parked.length) + car.length <= lane.length
 }
 
+pub spec fn has_room_for(car: Car, lane: Lane) -> Bool { not lane.is_closed and fits(car, lane) }
+
 pub spec fn traps_nobody(car: Car, behind: [Car]) -> Bool {
   every parked in behind { car.leaves <= parked.leaves }
+}
+
+pub spec fn traps_nobody_new(car: Car, behind: [Car]) -> Bool {
+  every position, parked in behind { car.leaves <= parked.leaves or is_trapped(behind, position) }
+}
+
+pub spec fn MayTrap.permits(self, car: Car, behind: [Car]) -> Bool {
+  match self {
+    :anyone => true
+    :already_trapped => traps_nobody_new(car, behind)
+    :nobody => traps_nobody(car, behind)
+  }
+}
+
+pub spec fn will_do(car: Car, lane: Lane, may_trap: MayTrap) -> Bool {
+  has_room_for(car, lane) and may_trap.permits(car, lane.cars)
 }
 
 // Returns none if no open lane will do. Of equally good lanes, it takes the first.
@@ -57,10 +78,12 @@ pub fn choose_lane(
   car: Car,
   may_trap: MayTrap = :anyone,
 ) -> LaneName? {
-  claim (result is none) == every _, lane in lanes { not fits(car, lane) }
-  claim if result is some(name) { lanes.has(name) and fits(car, lanes[name]) }
+  claim (result is none) == every _, lane in lanes { not will_do(car, lane, may_trap) }
+  claim if result is some(name) { lanes.has(name) and will_do(car, lanes[name], may_trap) }
   claim if result is some(name) and not traps_nobody(car, lanes[name].cars) {
-    every _, lane in lanes { not (fits(car, lane) and traps_nobody(car, lane.cars)) }
+    every _, lane in lanes {
+      not (has_room_for(car, lane) and traps_nobody(car, lane.cars))
+    }
   }
 
   var best: (LaneName, Rank)? = none
@@ -70,7 +93,7 @@ pub fn choose_lane(
     }
 
     invariant every seen, other in lanes {
-      if not _rest.has(seen) and fits(car, other) and traps_nobody(car, other.cars) {
+      if not _rest.has(seen) and has_room_for(car, other) and traps_nobody(car, other.cars) {
         best is some((_, its_rank)) and not its_rank.traps
       }
     }

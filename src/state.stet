@@ -4,7 +4,7 @@ import server/store
 import ./lane { Car, Lane, Length, LaneName, Plate }
 import ./lot { Lot }
 import ./protocol { RequestNumber }
-import ./tarmac { are_same }
+import ./tarmac { are_same, is_set_closed }
 
 const max_lanes = 10_000
 
@@ -79,6 +79,8 @@ pub State is saved_state.Stored {
 }
 
 spec fn State.cars_in(self, name: LaneName) -> [Car] { @lanes.row(name)?.cars else [] }
+
+spec fn State.is_closed(self, name: LaneName) -> Bool { @lanes.row(name)?.is_closed == true }
 
 pub fn State.lane_with(self, plate: Plate) -> (LaneName, Lane)? {
   @lanes.find(it => it.plate, plate)
@@ -160,6 +162,10 @@ pub fn State.save_lot(edit self, lot: Lot) {
 
 // Returns false if there's no such lane.
 pub fn State.set_closed(edit self, name: LaneName, is_closed: Bool) -> Bool {
+  claim result == ((old @lanes).row(name) is not none)
+  claim is_set_closed(old @lanes.contents(), name, is_closed, @lanes.contents())
+  claim identical(@receipts, old @receipts)
+
   var lane = @lanes.get(name) else return false
   lane.set_closed(is_closed)
   @save_lane(name, lane)
@@ -184,6 +190,13 @@ pub fn State.set_layout(edit self, layout: Layout) fails LaneInUse {
   }
 
   claim every name: LaneName { @cars_in(name) == (old self).cars_in(name) }
+
+  // A lane that stays is closed just if it was, and a new one is open.
+  claim if succeeds {
+    every name: LaneName {
+      @is_closed(name) == (layout.has(name) and (old self).is_closed(name))
+    }
+  }
 
   // A job keeps just the lanes that are still there, and nothing else about its receipt changes.
   claim if succeeds {

@@ -4,7 +4,7 @@ part proofs/tarmac
 
 import ./lane { Car, Lane, LaneName }
 import ./lot { Job, Move, Outcome }
-import ./placement { fits, traps_nobody }
+import ./placement { has_room_for, traps_nobody, traps_nobody_new }
 import ./protocol { CarCommand }
 
 pub type Lanes = SpecMap<LaneName, Lane>
@@ -20,27 +20,39 @@ pub spec fn has_car(lanes: Lanes, plate: Str) -> Bool {
 }
 
 pub spec fn has_room(lanes: Lanes, car: Car) -> Bool {
-  any name: LaneName { lanes.get(name) is some(lane) and fits(car, lane) }
+  any name: LaneName { lanes.get(name) is some(lane) and has_room_for(car, lane) }
 }
 
 // The car goes at the open end of the lane `to`, and nothing else changes. It traps nobody there
-// unless it would in every lane with room.
-pub spec fn is_park(before: Lanes, car: Car, to: LaneName, after: Lanes) -> Bool {
+// unless it would in every open lane with room.
+pub spec fn is_placed(before: Lanes, car: Car, to: LaneName, after: Lanes) -> Bool {
   opaque
   chosen = before.get(to) else return false
   is_added = after.get(to) is some(lane)
     and lane.length == chosen.length
+    and lane.is_closed == chosen.is_closed
     and lane.cars == chosen.cars + [car]
   is_alone = every name: LaneName { name == to or identical(after.get(name), before.get(name)) }
   is_forced = every name: LaneName {
-    if before.get(name) is some(lane) { not (fits(car, lane) and traps_nobody(car, lane.cars)) }
+    if before.get(name) is some(lane) {
+      not (has_room_for(car, lane) and traps_nobody(car, lane.cars))
+    }
   }
 
   is_added and is_alone and (traps_nobody(car, chosen.cars) or is_forced)
 }
 
+pub spec fn is_open(lanes: Lanes, name: LaneName) -> Bool {
+  lanes.get(name) is some(lane) and not lane.is_closed
+}
+
+// An arriving car is never given a closed lane.
+pub spec fn is_park(before: Lanes, car: Car, to: LaneName, after: Lanes) -> Bool {
+  is_open(before, to) and is_placed(before, car, to, after)
+}
+
 // The lot while a job's cars wait in the aisle. Only `staying` is left in the lane `from`.
-pub spec data Cleared { lanes: Lanes, from: LaneName, staying: [Car] }
+pub spec data Cleared { lanes: Lanes, from: LaneName, staying: [Car], is_for_clear: Bool = false }
 
 pub spec fn Cleared.cars_in(self, name: LaneName) -> [Car] {
   lane = @lanes.get(name) else return []
@@ -52,11 +64,16 @@ pub spec fn Cleared.cars_after(self, moves: [Move], name: LaneName) -> [Car] {
   @cars_in(name) + moves.filter(move => move.to == name).map(move => move.car)
 }
 
-// Whether, once these moves have been made, the lane has room for the car and no earlier departure.
-spec fn Cleared.is_good_lane(self, moves: [Move], car: Car, name: LaneName) -> Bool {
+// Whether, once these moves have been made, the lane is open and has room for the car.
+spec fn Cleared.has_room(self, moves: [Move], car: Car, name: LaneName) -> Bool {
   lane = @lanes.get(name) else return false
-  cars = @cars_after(moves, name)
-  cars.sum(parked => parked.length) + car.length <= lane.length and traps_nobody(car, cars)
+  not lane.is_closed
+    and @cars_after(moves, name).sum(parked => parked.length) + car.length <= lane.length
+}
+
+// Whether it also has no earlier departure.
+spec fn Cleared.is_good_lane(self, moves: [Move], car: Car, name: LaneName) -> Bool {
+  @has_room(moves, car, name) and traps_nobody(car, @cars_after(moves, name))
 }
 
 // Whether the next move traps nobody, or else has no good lane to go to.
@@ -70,10 +87,26 @@ pub spec fn Cleared.traps_only_if_forced(self, moves: [Move]) -> Bool {
   every turn, move in moves { @allows(moves[..turn], move) }
 }
 
+// Whether the next move is to an open lane, or else back where the car came from since no open lane
+// has room. For a CLEAR, room where it would trap a car that's free doesn't count.
+pub spec fn Cleared.respects_closures(self, made: [Move], next: Move) -> Bool {
+  opaque
+  is_open(@lanes, next.to)
+    or (next.to == @from and every name: LaneName {
+      not @has_room(made, next.car, name)
+        or (@is_for_clear and not traps_nobody_new(next.car, @cars_after(made, name)))
+    })
+}
+
+pub spec fn Cleared.refills_only_if_forced(self, moves: [Move]) -> Bool {
+  every turn, move in moves { @respects_closures(moves[..turn], move) }
+}
+
 // Whether these moves lead to `after`, with no other change to any lane or car.
 pub spec fn Cleared.leads_to(self, moves: [Move], after: Lanes) -> Bool {
   (every move in moves { @lanes.has(move.to) }) and every name: LaneName {
     after.get(name)?.length == @lanes.get(name)?.length
+      and is_open(after, name) == is_open(@lanes, name)
       and if after.get(name) is some(lane) { lane.cars == @cars_after(moves, name) }
   }
 }
@@ -83,6 +116,7 @@ pub spec fn Cleared.parks(self, aisle: [Car], moves: [Move], after: Lanes) -> Bo
   opaque
   is_permutation(moves.map(move => move.car), aisle)
     and @traps_only_if_forced(moves)
+    and @refills_only_if_forced(moves)
     and @leads_to(moves, after)
 }
 
@@ -174,7 +208,13 @@ pub spec fn is_clear(before: Lanes, due_by: Moment, job: Job, after: Lanes) -> B
   depth = lane.cars.size - job.moves.size
   if not any position in 0..=depth { is_trapped_due(lane.cars, due_by, position) } { return false }
 
-  cleared = Cleared { lanes: before, from: job.from, staying: lane.cars[..depth] }
+  cleared = Cleared {
+    lanes: before,
+    from: job.from,
+    staying: lane.cars[..depth],
+    is_for_clear: true,
+  }
+
   cleared.parks(lane.cars[depth..], job.moves, after)
     and not needs_clearing(after, due_by, job.from)
     and traps_no_more(before, after)

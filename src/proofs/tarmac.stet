@@ -4,7 +4,7 @@ part of tarmac
 // A job's rules follow from parking its cars one at a time.
 pub proof fn one_more_move(cleared: Cleared, moves: [Move], move: Move, now: Lanes, next: Lanes) {
   require cleared.traps_only_if_forced(moves), cleared.leads_to(moves, now)
-  require is_park(now, move.car, move.to, next)
+  require is_placed(now, move.car, move.to, next)
 
   claim cleared.traps_only_if_forced(moves + [move])
   claim cleared.leads_to(moves + [move], next)
@@ -12,9 +12,24 @@ pub proof fn one_more_move(cleared: Cleared, moves: [Move], move: Move, now: Lan
   prove cleared.allows(moves, move)
 }
 
+pub proof fn one_more_refill(cleared: Cleared, moves: [Move], move: Move, now: Lanes) {
+  require cleared.refills_only_if_forced(moves), cleared.leads_to(moves, now)
+  require is_open(now, move.to)
+    or (move.to == cleared.from and every name: LaneName {
+      if now.get(name) is some(lane) and has_room_for(move.car, lane) {
+        cleared.is_for_clear and not traps_nobody_new(move.car, lane.cars)
+      }
+    })
+
+  claim cleared.refills_only_if_forced(moves + [move])
+
+  prove cleared.respects_closures(moves, move)
+}
+
 pub spec fn starts_alike(a: Cleared, b: Cleared) -> Bool {
-  every name: LaneName {
+  a.from == b.from and a.is_for_clear == b.is_for_clear and every name: LaneName {
     a.lanes.get(name)?.length == b.lanes.get(name)?.length
+      and is_open(a.lanes, name) == is_open(b.lanes, name)
       and identical(a.cars_in(name), b.cars_in(name))
   }
 }
@@ -25,7 +40,13 @@ proof fn allows_alike(a: Cleared, b: Cleared, moves: [Move], move: Move) {
   claim b.allows(moves, move)
 }
 
-// A job is judged only by each lane's length and the cars that stay in it.
+proof fn closures_alike(a: Cleared, b: Cleared, moves: [Move], move: Move) {
+  require starts_alike(a, b), a.respects_closures(moves, move)
+
+  claim b.respects_closures(moves, move)
+}
+
+// A job is judged only by each lane's length, whether it's open, and the cars that stay in it.
 pub proof fn parks_alike(a: Cleared, b: Cleared, aisle: [Car], moves: [Move], after: Lanes) {
   require starts_alike(a, b), a.parks(aisle, moves, after)
 
@@ -34,10 +55,15 @@ pub proof fn parks_alike(a: Cleared, b: Cleared, aisle: [Car], moves: [Move], af
   prove every turn, move in moves { b.allows(moves[..turn], move) } by {
     allows_alike(a, b, moves[..turn], move)
   }
+
+  prove every turn, move in moves { b.respects_closures(moves[..turn], move) } by {
+    closures_alike(a, b, moves[..turn], move)
+  }
 }
 
 pub proof fn front_alike(a: Lanes, b: Lanes, from: LaneName, cars: [Car]) {
   require front_may_stay(a, from, cars), a.get(from)?.length == b.get(from)?.length
+  require is_open(a, from) == is_open(b, from)
   require every name: LaneName { name == from or identical(a.get(name), b.get(name)) }
 
   claim front_may_stay(b, from, cars)
@@ -60,11 +86,31 @@ pub proof fn frees(cleared: Cleared, aisle: [Car], moves: [Move], after: Lanes) 
   prove every move in moves { aisle.has(move.car) }
 }
 
-// Whether each car goes back where it came from, or else traps none of the cars that stay put.
+// Whether each car goes back where it came from, or else traps no free car that stays put.
 pub spec fn Cleared.traps_only_at_home(self, moves: [Move]) -> Bool {
   every move in moves {
-    move.to == @from or traps_nobody(move.car, @cars_in(move.to))
+    move.to == @from or traps_nobody_new(move.car, @cars_in(move.to))
   }
+}
+
+// The cars that have been added trapped nobody new, so whoever is trapped now was trapped before.
+pub proof fn spares_those_staying(cleared: Cleared, moves: [Move], move: Move) {
+  require cleared.traps_only_at_home(moves)
+  require move.to == cleared.from or traps_nobody_new(move.car, cleared.cars_after(moves, move.to))
+
+  claim cleared.traps_only_at_home(moves + [move])
+
+  if move.to != cleared.from {
+    added = moves.filter(made => made.to == move.to).map(made => made.car)
+    lane_spares_those_staying(cleared.cars_in(move.to), added, move.car)
+  }
+}
+
+proof fn lane_spares_those_staying(staying: [Car], added: [Car], next: Car) {
+  require every car in added { traps_nobody_new(car, staying) }
+  require traps_nobody_new(next, staying + added)
+
+  claim traps_nobody_new(next, staying)
 }
 
 spec fn is_falling(cars: [Car]) -> Bool {
@@ -76,7 +122,7 @@ spec fn is_falling(cars: [Car]) -> Bool {
 // A car that goes back is only in front of those that it was in front of before.
 proof fn lane_traps_no_more(staying: [Car], aisle: [Car], added: [Car]) {
   require is_falling(added)
-  require every car in added { aisle.has(car) or traps_nobody(car, staying) }
+  require every car in added { aisle.has(car) or traps_nobody_new(car, staying) }
 
   claim was_trapped_already(staying + aisle, staying + added)
   claim every position in staying.size..staying.size + added.size {
@@ -177,6 +223,6 @@ proof fn clear_alike(a: Lanes, b: Lanes, due_by: Moment, job: Job, after_a: Lane
 
   cars = a.get(job.from)?.cars else []
   depth = cars.size - job.moves.size
-  cleared = Cleared { lanes: a, from: job.from, staying: cars[..depth] }
+  cleared = Cleared { lanes: a, from: job.from, staying: cars[..depth], is_for_clear: true }
   parks_alike(cleared, Cleared { ..cleared, lanes: b }, cars[depth..], job.moves, after_b)
 }
