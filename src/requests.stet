@@ -132,6 +132,10 @@ pub fn run_once(edit state: State, submission: Submission) -> Text {
         and not (old state).is_held_against(submission.handheld, name))
   }
 
+  // A closed lane never gains a car, and only a CLOSE or an OPEN changes which lanes are closed.
+  claim submission.command is :set_closed(_, _)
+    or tarmac.keeps_closures(old state.lanes.contents(), state.lanes.contents())
+
   // A lane can always be freed, whoever holds it.
   claim if not is_settled(old state, submission)
       and submission.command is :done(some(takeover))
@@ -207,6 +211,7 @@ fn run_car_command(edit state: State, handheld: Text, command: CarCommand) -> An
     not (result.holds.has(name) and (old state).is_held_against(handheld, name))
   }
 
+  claim tarmac.keeps_closures(old state.lanes.contents(), state.lanes.contents())
   claim identical(state.receipts, old state.receipts)
 
   var lot = state.lot()
@@ -238,6 +243,7 @@ fn run_car_command(edit state: State, handheld: Text, command: CarCommand) -> An
     prove are_same(lot.contents(), saved)
     tarmac.outcome_alike(before, was, command, outcome, lot.contents(), saved)
     tarmac.leaves_alone(was, command, outcome, saved)
+    tarmac.closed_lanes_only_empty(was, command, outcome, saved)
   }
 
   Answer { reply: reply_to(outcome), holds }

@@ -248,6 +248,35 @@ pub spec fn is_undisturbed(before: Lanes, after: Lanes, name: LaneName) -> Bool 
     == (after.get(name)?.cars else []).map(car => car.plate)
 }
 
+// Whether each car that's in this lane afterward was in it before.
+pub spec fn gains_no_car(before: Lanes, after: Lanes, name: LaneName) -> Bool {
+  every car in (after.get(name)?.cars else []) {
+    (before.get(name)?.cars else []).any(was => was.plate == car.plate)
+  }
+}
+
+// Whether each lane is as open or closed as it was, and no closed one has gained a car.
+pub spec fn keeps_closures(before: Lanes, after: Lanes) -> Bool {
+  opaque
+  every name: LaneName {
+    is_open(after, name) == is_open(before, name)
+      and (is_open(before, name) or gains_no_car(before, after, name))
+  }
+}
+
+// An UPDATE never sends a car to a closed lane, even its own.
+pub proof fn update_uses_open_lanes(
+  before: Lanes,
+  plate: Str,
+  leaves: Moment,
+  job: Job,
+  after: Lanes,
+) {
+  require is_update(before, plate, leaves, job, after)
+
+  claim every move in job.moves { is_open(before, move.to) }
+}
+
 // Whether the command opens a job, and its reply names this lane.
 pub spec fn needs_lane(command: CarCommand, outcome: Outcome, name: LaneName) -> Bool {
   match outcome {

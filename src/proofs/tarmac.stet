@@ -163,6 +163,37 @@ pub proof fn leaves_alone(before: Lanes, command: CarCommand, outcome: Outcome, 
   }
 }
 
+proof fn gains_only_from_aisle(cleared: Cleared, aisle: [Car], moves: [Move], after: Lanes) {
+  require cleared.parks(aisle, moves, after)
+  require cleared.lanes.get(cleared.from) is some(lane)
+    and every car in cleared.staying + aisle { lane.cars.any(was => was.plate == car.plate) }
+
+  claim keeps_closures(cleared.lanes, after)
+
+  prove every move in moves { aisle.has(move.car) }
+  prove every move in moves { is_open(cleared.lanes, move.to) or move.to == cleared.from }
+}
+
+pub proof fn closed_lanes_only_empty(
+  before: Lanes,
+  command: CarCommand,
+  outcome: Outcome,
+  after: Lanes,
+) {
+  require is_outcome(before, command, outcome, after)
+
+  claim keeps_closures(before, after)
+
+  if outcome is :job(job) {
+    parked = before.get(job.from)?.cars else []
+    cars = if command is :update(plate, leaves) { retimed(parked, plate, leaves) } else { parked }
+    depth = cars.size - job.moves.size
+    staying = cars[..depth - Int(command is :fetch(_))]
+    cleared = Cleared { lanes: before, from: job.from, staying, is_for_clear: command is :clear(_) }
+    gains_only_from_aisle(cleared, cars[depth..], job.moves, after)
+  }
+}
+
 // The store and the lot's copy may list the same lanes in different orders.
 pub proof fn outcome_alike(
   a: Lanes,
