@@ -22,8 +22,6 @@ pub proof fn one_more_refill(cleared: Cleared, moves: [Move], move: Move, now: L
     })
 
   claim cleared.refills_only_if_forced(moves + [move])
-
-  prove cleared.respects_closures(moves, move)
 }
 
 pub spec fn starts_alike(a: Cleared, b: Cleared) -> Bool {
@@ -243,7 +241,6 @@ proof fn update_alike(
   depth = cars.size - job.moves.size
   cleared = Cleared { lanes: a, from: job.from, staying: cars[..depth] }
   parks_alike(cleared, Cleared { ..cleared, lanes: b }, cars[depth..], job.moves, after_b)
-  prove Cleared { ..cleared, lanes: b }.only_frees(job.moves)
   if job.moves.is_empty() { front_alike(a, b, job.from, cars) }
 }
 
