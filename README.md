@@ -1,5 +1,5 @@
 # Which Lane for This Car
-A UDP server for a long-term parking lot whose lanes open at only one end. It picks each car's lane by its owner's return time, so that few cars have to move to free another. When some do, it says which, and where each should go. It keeps other attendants out of those lanes until the moves are done. In quiet hours, it says who is due, and how to clear the way before they come.
+A UDP server for a long-term parking lot whose lanes open at only one end. It picks each car's lane by its owner's return time, so that few cars have to move to free another. When some do, it says which, and where each should go. It keeps other attendants out of those lanes until the moves are done. In quiet hours, it says who is due, and how to clear the way before they come. A lane can be closed, so that it empties for repairs.
 
 ## Running it
 `stet build` writes the program to tmp/main. It needs each lane's length in centimeters, and a name and a token for each handheld.
@@ -25,11 +25,11 @@ Put commas between handhelds, and no spaces in a token. Give each handheld a nam
 
 After the first start, set `DATA_THERE=1`. Without it, a mistyped `--data` starts an empty lot, with only a warning.
 
-A lot has up to 10,000 lanes. To change them, edit the file and restart. The server won't start if that would leave a parked car without room. A lane that's removed is no longer held.
+A lot has up to 10,000 lanes. To change them, edit the file and restart. The server won't start if that would leave a parked car without room. A lane that's removed is no longer held or closed.
 
-Data from before lanes were held opens with none held, so upgrade while no job is under way. That older release won't start on data that has had holds.
+Data from before lanes were held opens with none held, so upgrade while no job is under way. That older release won't start on data that has had holds. Data from before lanes could be closed opens with all of them open, and that release won't start on data that has had a closed lane.
 
-When the disk is full, PARK, UPDATE and CLEAR get `ERR retry`, and FETCH and DONE carry on from the store's reserve. That lasts for a few hundred fetches, and only takes one that rewrites about 3 KB, which is some 50 to 100 cars in the lanes that it touches. Any other gets `ERR retry` too, until there's space, as does one whose `busy` reply would quote a job of nearly 100 moves. A DONE is small, however large its job.
+When the disk is full, PARK, UPDATE, CLEAR, CLOSE and OPEN get `ERR retry`, and FETCH and DONE carry on from the store's reserve. That lasts for a few hundred fetches, and only takes one that rewrites about 3 KB, which is some 50 to 100 cars in the lanes that it touches. Any other gets `ERR retry` too, until there's space, as does one whose `busy` reply would quote a job of nearly 100 moves. A DONE is small, however large its job.
 
 ## The protocol
 A request is one datagram of at most 512 bytes: `TOKEN NUMBER`, and then one of the lines below. The reply is one datagram, which begins with the same number. Other datagrams are ignored.
@@ -41,9 +41,10 @@ A request is one datagram of at most 512 bytes: `TOKEN NUMBER`, and then one of 
 | `FETCH plate` | `OK lane count` | `plate lane` for each car to move |
 | `CLEAR time` | `OK lane count`, or `OK` | `plate lane` for each car to move |
 | `DONE`, `DONE lane` or `DONE lane holder` | `OK` | |
+| `CLOSE lane` or `OPEN lane` | `OK` | |
 | `DUE time` or `DUE time plate time` | `OK due trapped` | `plate time lane cars-in-front` for each due car, and then ` trapped` if it is |
 | `WHERE plate` | `OK lane cars-in-front` | `plate length time` |
-| `LANE lane` | `OK room count` | `plate length time` for each car, from the closed end |
+| `LANE lane` | `OK room count`, and then ` closed` if it is | `plate length time` for each car, from the closed end |
 | `LAST` | `OK number`, or `OK 0` | This handheld's last command, and then its reply |
 
 Plates and lanes' names have 1 to 16 of `A-Z`, `0-9` and `-`. A request may write those in lower case, but not its own word, such as `LANE`. A length is 100 to 10,000 cm. A time is RFC 3339, with its offset.
@@ -55,7 +56,12 @@ Plates and lanes' names have 1 to 16 of `A-Z`, `0-9` and `-`. A request may writ
 **To get those cars ready,** send `CLEAR time`, make its moves, and send another, until the reply is a bare `OK`. That means that no due car is trapped, and opens no job.
 - Each job frees all the due cars in one lane. Of the lanes that no other job holds, it's the one with the earliest trapped due car, or the first by name in a tie. If every lane with a trapped due car is held, the reply is `busy`, with the first of those by name.
 - It backs out cars down to the deepest one that traps a due car. If parking those again would leave a due car trapped there, it goes down to the deepest trapped due car instead.
-- They're parked as for a FETCH, except that a car that would trap someone in every lane with room, held or free, goes back where it came from.
+- They're parked as for a FETCH, except that a car that would trap someone in every lane with room, held or free, goes back where it came from. Closed lanes have their own rule, below.
+
+**To empty a lane for repairs,** send `CLOSE lane`, and afterward `OPEN lane`. Each gets `OK` even if the lane was already that way. Neither opens a job or is ever `busy`, and a job that's already open goes on as its reply said, so it may still bring cars in. A lane stays closed through a restart and a change of its length, and a new lane is open.
+- A closed lane counts as having no room, for arriving and moved cars alike, even if that traps someone in an open lane. LANE still gives its unused length.
+- Its own cars stay until a FETCH, an UPDATE or a CLEAR takes them out.
+- There are two exceptions, in which a car goes back into the closed lane that it has just been backed out of. A FETCH does that if no open lane has room for the car, so that any owner can still leave. A CLEAR does it if no open lane has room for the car without trapping one that wasn't trapped.
 
 **When the moves are made,** send `DONE`. An accepted PARK or FETCH, or an UPDATE or a CLEAR that moves cars, opens a *job*, which *holds* every lane that its reply names. Holds survive a restart and never time out. `DONE` gets `OK` even with no job open. The handheld's next command ends its job too, even if it's refused, so finish the moves first. A query, a repeat, and a request that's malformed, `stale` or `number_reused` end nothing, and a command that gets `retry` may not have. WHERE, LANE and DUE show the lot as it will be once the open jobs are done, and CLEAR goes by that too.
 
@@ -73,7 +79,7 @@ Plates and lanes' names have 1 to 16 of `A-Z`, `0-9` and `-`. A request may writ
 
 Prefer that form to `DONE lane`, which ends the lane's job whoever's it is. But the name doesn't say which job is meant, so it can still end the named handheld's newer job, if that one holds the lane too.
 
-**To retransmit,** send the same datagram again. PARK, UPDATE, FETCH, CLEAR and DONE are *commands*. A handheld gives each command a higher number than its last, from 1, and repeats it until it gets a reply other than `ERR retry`. A repeat gets the first reply, unless its job has been taken over.
+**To retransmit,** send the same datagram again. PARK, UPDATE, FETCH, CLEAR, DONE, CLOSE and OPEN are *commands*. A handheld gives each command a higher number than its last, from 1, and repeats it until it gets a reply other than `ERR retry`. A repeat gets the first reply, unless its job has been taken over.
 
 The other requests may have any number from 1. A late reply is only known by its number, so keep theirs apart from the commands', as by counting from 1,000,000,000.
 
@@ -98,19 +104,21 @@ A car goes in front of the departure that comes soonest after its own, or else i
 
 In src/, lane, placement and lot have the parking rules, tarmac says for the proofs what each command must do, due lists who is due, requests has the rules for retransmissions and holds, state has what's saved, and protocol and talk handle the datagrams.
 
-A command copies the lot and looks at every car, which took about 5 ms with 26,000 cars in 10,000 lanes. In the largest lot, with a million cars, a PARK took 25 to 60 ms, the slowest FETCH 0.3 to 0.7 s and the slowest UPDATE 1.7 to 4.7 s, depending on the machine. Where that UPDATE took 4 s, the slowest CLEAR took 1 s and the slowest DUE 0.3 s. Other requests wait meanwhile. Give that lot 512 MB of memory. It used about 200 MB, but with too little room for the copy, commands get no reply.
+A command for cars copies the lot and looks at every car, which took about 5 ms with 26,000 cars in 10,000 lanes. In the largest lot, with a million cars, a PARK took 25 to 60 ms, the slowest FETCH 0.3 to 0.7 s and the slowest UPDATE 1.7 to 4.7 s, depending on the machine. Where that UPDATE took 4 s, the slowest CLEAR took 1 s and the slowest DUE 0.3 s. A CLOSE or an OPEN only touches its own lane, and took 1 ms. Other requests wait meanwhile. Give that lot 512 MB of memory. It used about 200 MB, but with too little room for the copy, commands get no reply.
 
 ## What's proved, and what isn't
 **Proved of the saved lanes,** for every command that has a higher number than its handheld's last, and doesn't get `ERR retry`:
 - No lane holds more than its length.
-- Unless it's `busy`, a PARK is accepted exactly when its plate isn't in the lot and some lane has room, and a FETCH or an UPDATE exactly when its car is there. A refusal has the true reason, and moves nothing.
-- A PARK adds just its car, at the open end of the lane that's given.
+- Unless it's `busy`, a PARK is accepted exactly when its plate isn't in the lot and some open lane has room, and a FETCH or an UPDATE exactly when its car is there. A refusal has the true reason, and moves nothing.
+- A PARK adds just its car, at the open end of the lane that's given. That lane is never closed.
 - A FETCH removes just its car, and moves exactly the cars in front of it. Working that out never crashes, however full the lot is.
-- An UPDATE sets the new time. It moves only cars that are in front of an earlier departure, from the open end of that car's lane, and only to where they trap nobody. It moves at least one if the car at the open end is in the way and has such a place to go.
+- An UPDATE sets the new time. It moves only cars that are in front of an earlier departure, from the open end of that car's lane, and only to open lanes where they trap nobody. It moves at least one if the car at the open end is in the way and has such a place to go.
 - A CLEAR gets a bare `OK` exactly when no due car is trapped. Each of its jobs takes a lane that has a trapped due car, and leaves it with none. It moves no car from behind the deepest of those. Working that out never crashes, however full the lot is.
 - A CLEAR never traps a car that wasn't trapped, due or not. So each job leaves fewer lanes to clear, and clearing comes to an end, unless other commands trap more cars meanwhile.
 - Making the listed moves in order gives just the lanes that are saved. So no car is lost or doubled, and nothing else changes: no other car's lane or place, and no other length or time.
-- No car, arriving or moved, is put in front of an earlier departure when a lane without that problem, held or free, has room at that point in the job. A car that's moved first may have taken that room.
+- No car, arriving or moved, is put in front of an earlier departure when an open lane without that problem, held or free, has room at that point in the job. A car that's moved first may have taken that room.
+- A closed lane never gains a car. A moved car only goes back into its own closed lane if no open lane has room for it at that point in the job, or for a CLEAR, none where it would leave every free car free.
+- A CLOSE or an OPEN of a lane that's there gets `OK`, and leaves it closed or open as asked. It changes nothing else in any lane, and opens no job. No other command changes which lanes are closed.
 - A job holds just the lanes that its reply names, and no other job held any of them. No car enters or leaves any other lane, or changes places there.
 - A command is only `busy` if it would otherwise be accepted, and some way of carrying it out by these rules needs the lane that's given, which another handheld's job holds. So once the other jobs have ended, any parked car can be fetched. For a CLEAR, any lane with a trapped due car counts as needed.
 - A command ends its handheld's last job. `DONE lane` also frees that lane, and ends the job that held it. So does `DONE lane holder`, except that it gets `ERR other_holder`, and spares that job, exactly when a third handheld holds the lane. No other job changes, and a DONE moves no car.
@@ -119,11 +127,11 @@ A command copies the lot and looks at every car, which took about 5 ms with 26,0
 - No change to the saved data puts a lane in two open jobs.
 - Once a command has run, a repeat under the same handheld's name changes nothing, whatever commands came between. It gets the first reply or `ERR retry`, until that handheld sends a command with a higher number, or its job is taken over. A handheld's last number never goes back.
 - Saving a command gives either `ERR retry`, or that command's own reply once the store has confirmed it.
-- A layout that's accepted gives the lot just those lanes and lengths, and moves no car. Each job keeps just those of its lanes that are still there.
+- A layout that's accepted gives the lot just those lanes and lengths, and moves no car. A lane that stays is as open or closed as it was, and a new one is open. Each job keeps just those of its lanes that are still there.
 - A datagram without a right token can't read or change the saved data, and never gets a reply that's longer than itself.
 
 **Where the proofs stop.** The ones about commands begin with a parsed command and end with its outcome, such as a lane or a list of moves, before that's put into words. They're about calls that finish, so they don't cover running out of memory or time. They take the store on trust, both its tables and that it reads back what it saved.
 
 **Checked on every change,** which is otherwise not saved: no plate is in two lanes, and no lane is in two open jobs.
 
-**Only tested:** parsing, and the wording of replies; that each datagram's command is run and its reply sent, with `ERR retry` only when it can't be saved; the answers to WHERE, LANE, DUE and LAST; which lane a CLEAR takes, that it only waits for a held one if no free one needs clearing, and which of its two depths it digs to; which of several allowed lanes is chosen, including that a free one comes before a held one; that attendants who work at once find their cars; how many cars an UPDATE moves, and that moves are few; that a layout with room for the cars is accepted; that an answered command survives a crash or a power cut; what happens on a full disk; and the largest lot.
+**Only tested:** parsing, and the wording of replies; that each datagram's command is run and its reply sent, with `ERR retry` only when it can't be saved; the answers to WHERE, LANE, DUE and LAST; which lane a CLEAR takes, that it only waits for a held one if no free one needs clearing, and which of its two depths it digs to; that a car that's cleared from an open lane goes back sooner than block cars that are trapped already; which of several allowed lanes is chosen, including that a free one comes before a held one; that attendants who work at once find their cars; how many cars an UPDATE moves, and that moves are few; that a layout with room for the cars is accepted; that an answered command survives a crash or a power cut; what happens on a full disk; and the largest lot.
