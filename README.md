@@ -110,18 +110,23 @@ A command for cars copies the lot and looks at every car, which took about 5 ms 
 **Proved of the saved lanes,** for every command that has a higher number than its handheld's last, and doesn't get `ERR retry`:
 - No lane holds more than its length.
 - Unless it's `busy`, a PARK is accepted exactly when its plate isn't in the lot and some open lane has room, and a FETCH or an UPDATE exactly when its car is there. A refusal has the true reason, and moves nothing.
-- A PARK adds just its car, at the open end of the lane that's given. That lane is never closed.
+- A PARK adds just its car, at the open end of the lane that's given. It's never given a closed lane.
 - A FETCH removes just its car, and moves exactly the cars in front of it. Working that out never crashes, however full the lot is.
 - An UPDATE sets the new time. It moves only cars that are in front of an earlier departure, from the open end of that car's lane, and only to open lanes where they trap nobody. It moves at least one if the car at the open end is in the way and has such a place to go.
 - A CLEAR gets a bare `OK` exactly when no due car is trapped. Each of its jobs takes a lane that has a trapped due car, and leaves it with none. It moves no car from behind the deepest of those. Working that out never crashes, however full the lot is.
 - A CLEAR never traps a car that wasn't trapped, due or not. So each job leaves fewer lanes to clear, and clearing comes to an end, unless other commands trap more cars meanwhile.
 - Making the listed moves in order gives just the lanes that are saved. So no car is lost or doubled, and nothing else changes: no other car's lane or place, and no other length or time.
-- No car, arriving or moved, is put in front of an earlier departure when an open lane without that problem, held or free, has room at that point in the job. A car that's moved first may have taken that room.
-- A closed lane never gains a car. A moved car only goes back into its own closed lane if no open lane has room for it at that point in the job, or for a CLEAR, none where it would leave every free car free.
+- No car, arriving or moved, is put in front of an earlier departure when an open lane without that problem, held or free, has room for it.
+- A closed lane never gains a car. A moved car only goes back into its own closed lane if no open lane has room for it. For a CLEAR, room doesn't count if the car would trap one there that wasn't trapped.
 - A CLOSE or an OPEN of a lane that's there gets `OK`, and leaves it closed or open as asked. It changes nothing else in any lane, and opens no job. No other command changes which lanes are closed.
 - A job holds just the lanes that its reply names, and no other job held any of them. No car enters or leaves any other lane, or changes places there.
-- A command is only `busy` if it would otherwise be accepted, and some way of carrying it out by these rules needs the lane that's given, which another handheld's job holds. So once the other jobs have ended, any parked car can be fetched. For a CLEAR, any lane with a trapped due car counts as needed.
-- A command ends its handheld's last job. `DONE lane` also frees that lane, and ends the job that held it. So does `DONE lane holder`, except that it gets `ERR other_holder`, and spares that job, exactly when a third handheld holds the lane. No other job changes, and a DONE moves no car.
+- A command is only `busy` if it would otherwise be accepted, and another handheld's job holds a lane that these rules would let it use. The reply gives that lane. For a CLEAR, it may be any lane with a trapped due car. So once the other jobs have ended, any parked car can be fetched.
+- A command ends its handheld's last job. `DONE lane` also frees that lane, and ends the job that held it. No other job changes, and a DONE moves no car.
+- `DONE lane holder` does the same if the lane is free, or held by the sender or that holder. Otherwise it gets `ERR other_holder`, and the lane's job goes on. Working out which handheld the name means is only tested.
+
+Two limits apply to that list:
+- The saved lanes are the lot as it will be once the open jobs are done. So on the ground, a job from before a CLOSE may still bring cars into that lane.
+- Room is judged one move at a time, and a car that's moved first may take the room that a later one needed. So a job may trap a car, or put one back in a closed lane, where other moves wouldn't have.
 
 **Also proved:**
 - No change to the saved data puts a lane in two open jobs.
@@ -130,8 +135,17 @@ A command for cars copies the lot and looks at every car, which took about 5 ms 
 - A layout that's accepted gives the lot just those lanes and lengths, and moves no car. A lane that stays is as open or closed as it was, and a new one is open. Each job keeps just those of its lanes that are still there.
 - A datagram without a right token can't read or change the saved data, and never gets a reply that's longer than itself.
 
-**Where the proofs stop.** The ones about commands begin with a parsed command and end with its outcome, such as a lane or a list of moves, before that's put into words. They're about calls that finish, so they don't cover running out of memory or time. They take the store on trust, both its tables and that it reads back what it saved.
+**Where the proofs stop.** The ones about commands begin with a parsed command and end with its outcome, such as a lane or a list of moves, before that's put into words. They're about calls that finish, so they don't cover running out of memory or time. They take on trust the library's check of a token, the store's tables, and that the store reads back what it saved.
 
 **Checked on every change,** which is otherwise not saved: no plate is in two lanes, and no lane is in two open jobs.
 
-**Only tested:** parsing, and the wording of replies; that each datagram's command is run and its reply sent, with `ERR retry` only when it can't be saved; the answers to WHERE, LANE, DUE and LAST; which lane a CLEAR takes, that it only waits for a held one if no free one needs clearing, and which of its two depths it digs to; that a car that's cleared from an open lane goes back sooner than block cars that are trapped already; which of several allowed lanes is chosen, including that a free one comes before a held one; that attendants who work at once find their cars; how many cars an UPDATE moves, and that moves are few; that a layout with room for the cars is accepted; that an answered command survives a crash or a power cut; what happens on a full disk; and the largest lot.
+**Only tested:**
+- Parsing, the wording of replies, and the answers to WHERE, LANE, DUE and LAST.
+- That each datagram's command is run and its reply sent, with `ERR retry` only when it can't be saved.
+- Which of several allowed lanes a car gets, including that a free one comes before a held one. So it isn't proved that a command is only `busy` when it has to be.
+- Which lane a CLEAR takes, that it only waits for a held one if no free one needs clearing, and which of its two depths it digs to.
+- That a CLEAR puts a car back in its open lane, rather than in front of another lane's cars that are trapped already.
+- How many cars an UPDATE moves, and that moves are few.
+- That attendants who work at once find their cars.
+- That a layout with room for the cars is accepted.
+- That an answered command survives a crash or a power cut, what happens on a full disk, and the largest lot.
