@@ -37,3 +37,28 @@ All of it was on the built server, over real sockets.
 - A second server on the same data, also through a link, and a write that fails and is repeated. A disk that's really full wasn't tried.
 - Each data file removed, cut short or altered. The server refused to start or lost nothing, except that after a kill, a journal with its end cut off loses those commands, with a warning. If the data folder is swapped for a copy while in use, a command in the next moment still gets `OK` and isn't in the copy. Later ones get `ERR retry`.
 - 990,000 cars in 512 MB: a new length for every lane, twelve of the slowest UPDATEs at once, and 1,200 more commands. All were answered, in 230 MB. That UPDATE took 5 to 7 s here, against README.md's 1.7 to 4.7 s.
+
+## 2027-01-09, a second review, at 6928ad4
+No new bug was found. The program hasn't changed since the review above, and both of its bugs were seen again. This one looked where that one didn't.
+
+### For the owner to decide
+Each of these was seen, and follows from what README.md and NOTES.md say.
+- **On a full disk, should one PARK keep its handheld from fetching cars?** FETCH and DONE carry on from the reserve, but a handheld has to repeat a command until it gets a reply other than `ERR retry`, and never gives up. So each handheld is stuck from its first PARK, UPDATE, CLEAR, CLOSE or OPEN until there's space, and its last job keeps its lanes. Lanes A and B are 900 cm, A has RED 300 (3) and BLUE 300 (2), and the disk is full.
+
+      ann: FETCH BLUE          OK A 0
+      ann: PARK X 300 (1)      ERR retry, and so does each repeat
+      bob: FETCH RED           ERR busy A / ann / FETCH BLUE / OK A 0
+
+  `DONE A ann` frees the lane for bob, but ann stays stuck. Once every handheld has met an arriving car, nobody can use the reserve.
+- **Should the server start without a lane that an open job is still emptying?** Lanes A and B are 900 cm, and A has RED 400 (2) and BLUE 400 (3). `CLOSE A` gets `OK`, and ann's `FETCH RED` gets `OK A 1 / BLUE B`. Before her DONE, the server is started without A. It gives no warning, though both cars may still be there, and README.md says that it won't start if that "would leave a parked car without room". If it's then started with A again, bob's `PARK VAN 900 (9)` gets `OK A`, while ann's repeat still sends her into A.
+
+### What was tried
+All of it was on the built server, over real sockets.
+- **A full disk,** made by a tracer that limits the blocks in the data folder, and not by a real file system. In lots of 220 to 990,000 cars, the reserve took every car or at least 311 fetches, and the server restarted while the disk was full. If another program takes each block as it's freed, the reserve took no more fetches after 190, and a start with a new lane was refused. No car was lost.
+- **Faults over a long run:** 291,000 commands, with failing syncs, a disk that filled and emptied, and 243 restarts by SIGTERM or a kill. Every listed move could be made, each repeat after a restart got its first reply, and LANE always agreed with the replies.
+- **198,000 commands with no restart.** Memory stayed near 7 MB and the data under 4 MB whenever they were measured, and copies of the idle server's data started with the same last command and due cars.
+- **The releases from before holds and before closed lanes,** built from 9b700dd and c8f962f. Their data opens with its cars and receipts, after a kill too, and they refuse data that they can't keep.
+- **Settings:** 17 odd or broken lanes files, 19 odd values of HANDHELDS, and IPv6. A token with a space, as when a comma between handhelds is left out, starts with no warning, and those handhelds get `denied`.
+- **Names and order:** holders' names with accents, Unicode spaces or 255 bytes, ties among 600 lanes and 400 plates of mixed lengths, and request numbers up to 2^63 - 1.
+- **Strangers:** the server ignores its own replies. During a flood of three million wrong tokens, it answered 108 of 113 commands at the first try, and neither its memory nor its log grew.
+- **990,000 cars:** the slowest UPDATE took 4 to 5 s with three patterns of return times, and was still answered, in 19 s, on a core shared four ways. A burst of 100 DUEs was all answered, and a SIGTERM during that UPDATE left its car unchanged. In 192 MB a FETCH and a PARK worked, and in 128 MB they got no reply, as README.md warns.
