@@ -1107,3 +1107,60 @@ test "the reserve lasts for hundreds of FETCHes, and the next waits until there'
     expect send("ann", next) == "{count + 1} OK {long_name(count % 20)} 0"
   })
 }
+
+fn lane_a_with_red_and_blue() -> Text { "OK 300 2\nRED 300 {march(3)}\nBLUE 300 {march(2)}" }
+
+// Leaves RED behind BLUE in lane A, lane B empty, and no job open.
+fn with_two_cars_on_full_disk(scenario: fn()) {
+  with_server(`{"A": 900, "B": 900}`, () => {
+    expect ask("cy", 1, park_small("RED", 3)) == "OK A"
+    expect ask("cy", 2, park_small("BLUE", 2)) == "OK A"
+    expect ask("cy", 3, "DONE") == "OK"
+    set_free_space(0)
+    scenario()
+  })
+}
+
+test "on a full disk, an arrival is refused, which ends its handheld's last job" {
+  with_two_cars_on_full_disk(() => {
+    expect ask("ann", 1, "FETCH BLUE") == "OK A 0"
+    expect ask("ann", 2, park_small("X", 1)) == "ERR disk_full"
+    expect ask("bo", 1, "FETCH RED") == "OK A 0"
+    expect ask("ann", 3, "CLOSE B") == "ERR disk_full"
+    expect ask("ann", 4, clear(9)) == "ERR disk_full"
+    expect ask("ann", 5, "LANE B") == "OK 900 0"
+  })
+}
+
+test "a command that was refused on a full disk stays refused once there's space" {
+  with_two_cars_on_full_disk(() => {
+    expect ask("ann", 7, park_small("X", 1)) == "ERR disk_full"
+    expect ask("bo", 1, "UPDATE RED {march(1)}") == "ERR disk_full"
+
+    set_free_space(1 << 30)
+    if each(false, true) { power_loss() } else { kill() }
+    start([])
+    expect ask("ann", 7, park_small("X", 1)) == "ERR disk_full"
+    expect ask("bo", 1, "UPDATE RED {march(1)}") == "ERR disk_full"
+    expect ask("ann", 8, "LAST") == "OK 7\n{park_small("X", 1)}\nERR disk_full"
+    expect ask("ann", 9, "LANE A") == lane_a_with_red_and_blue()
+    expect ask("ann", 10, park_small("X", 1)) == "OK A"
+  })
+}
+
+test "a FETCH that's too large for the reserve doesn't keep its handheld from a smaller one" {
+  with_server(`{"A": 9900, "B": 300}`, () => {
+    expect ask("cy", 1, park_small("RED", 3)) == "OK B"
+    for index in 0..99 {
+      expect ask("cy", index + 2, "PARK {long_plate(index)} 100 {march(3)}") == "OK A"
+    }
+
+    expect ask("cy", 101, "DONE") == "OK"
+    before = ask("ann", 1, "LANE A")
+    start([])  // This leaves the store's journal with no space of its own.
+    set_free_space(0)
+    expect ask("ann", 2, "FETCH {long_plate(0)}") == "ERR disk_full"
+    expect ask("ann", 3, "LANE A") == before
+    expect ask("ann", 4, "FETCH RED") == "OK B 0"
+  })
+}
