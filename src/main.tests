@@ -1,4 +1,5 @@
 // These tests run the real main on a simulated network, disk and clock.
+import random
 import tasks
 import server/scenarios {
   checkpoint, kill, main_host, move_clock, power_loss, run_command, send_sigterm, set_disk_fault,
@@ -1162,5 +1163,63 @@ test "a FETCH that's too large for the reserve doesn't keep its handheld from a 
     expect ask("ann", 2, "FETCH {long_plate(0)}") == "ERR disk_full"
     expect ask("ann", 3, "LANE A") == before
     expect ask("ann", 4, "FETCH RED") == "OK B 0"
+  })
+}
+
+fn three_lanes() -> List<Text> {
+  ["A", "B", "C"].map(name => ask("auditor", 1, "LANE {name}"))
+}
+
+const six_plates: List<Text> = ["RED", "BLUE", "GREY", "GREEN", "PINK", "TAN"]
+
+// Any command for the lot of `with_six_cars`.
+fn draw_command(edit rng: random.Rng) -> Text {
+  plate = six_plates[rng.below(6)]
+  lane = ["A", "B", "C"][rng.below(3)]
+  day = 1 + rng.below(9)
+  commands: List<Text> = [
+    park_small(plate, day),
+    park_small("NEW", day),
+    "FETCH {plate}",
+    "UPDATE {plate} {march(day)}",
+    clear(day),
+    "DONE",
+    "DONE {lane}",
+    "CLOSE {lane}",
+    "OPEN {lane}",
+  ]
+
+  commands[rng.below(commands.size)]
+}
+
+// A handheld can't go on to another command while it gets `ERR retry`.
+test "on a full disk, no command leaves its handheld stuck, and every owner can leave" (seed: u32) {
+  with_six_cars(() => {
+    set_free_space(0)
+    var rng = random.new(seed)
+    for number in 8..20 {
+      handheld = ["ann", "bo"][rng.below(2)]
+      command = draw_command(edit rng)
+      before = three_lanes()
+      reply = ask(handheld, number, command)
+      expect reply != "ERR retry" and ask(handheld, number, command) == reply
+      if reply == "ERR disk_full" { expect three_lanes() == before }
+    }
+
+    // Whatever each was doing, its next command ends that job.
+    for handheld in ["ann", "bo"] { _ = ask(handheld, 20, park_small("LATE", 9)) }
+    for index, plate in six_plates {
+      is_parked = ask("auditor", 1, "WHERE {plate}").starts_with("OK")
+      expect ask("cy", index + 1, "FETCH {plate}").starts_with("OK") == is_parked
+    }
+  })
+}
+
+test "on a full disk, commands that arrive at once are each refused or carried out as if alone" {
+  with_six_cars(() => {
+    set_free_space(0)
+    commands = [("ann", park_small("NEW", 1)), ("bo", "FETCH RED"), ("cy", clear(4))]
+    replies = simulate(only: [], () => tasks.map(commands, ((who, words)) => ask(who, 8, words)))
+    expect replies == ["ERR disk_full", "OK A 0", "ERR disk_full"]
   })
 }
