@@ -37,6 +37,8 @@ Rules 1 to 8 hold for CLEAR's moves too.
 - An arrival never moves other cars, so it's refused if no single lane has room for it.
 - Of equally good lanes, the one whose name sorts first is taken.
 - Of moved cars with the same return time, the one that was deeper is parked first.
+- On a full disk, a command that would be refused anyway, as with `no_room`, may get `disk_full`
+  instead. A lack of memory or a limit on a file's size gets `retry`.
 - Any handheld may fetch, update or clear any car, and close or open any lane.
 - A holder's name has to be in the case that `busy` gave, unlike a plate or a lane's name.
 - A handheld's numbers go with its name, so they carry on if it gets a new token.
@@ -54,6 +56,6 @@ The owner has decided these:
   ever sent a command, and any other extra words get `bad_command`.
 - A CLEAR whose job needs a held lane is `busy`, and doesn't try another lane.
 - Lengths include clearance, so the server adds none.
-- Rule 5 is about a full lot, and not a full disk.
+- Rule 5 is about a full lot, and not a full disk. There, `disk_full` may use up the reserve.
 - A handheld doesn't give up on a command, and isn't renamed.
 - The million-car lot's time and memory are acceptable.

@@ -29,7 +29,7 @@ A lot has up to 10,000 lanes. To change them, edit the file and restart. The ser
 
 Data from before lanes were held opens with none held, so upgrade while no job is under way. That older release won't start on data that has had holds. Data from before lanes could be closed opens with all of them open, and that release won't start on data that has had a closed lane.
 
-When the disk is full, PARK, UPDATE, CLEAR, CLOSE and OPEN get `ERR retry`, and FETCH and DONE carry on from the store's reserve. That lasts for a few hundred fetches, and only takes one that rewrites about 3 KB, which is some 50 to 100 cars in the lanes that it touches. Any other gets `ERR retry` too, until there's space, as does one whose `busy` reply would quote a job of nearly 100 moves. A DONE is small, however large its job.
+When the disk is full, PARK, UPDATE, CLEAR, CLOSE and OPEN get `ERR disk_full`, and FETCH and DONE carry on from the store's reserve. That lasts for a few hundred fetches, and only takes one that rewrites about 3 KB, which is some 50 to 100 cars in the lanes that it touches. Any other gets `ERR disk_full` too, as does one whose `busy` reply would quote a job of nearly 100 moves. A DONE is small, however large its job. Each refusal is saved in the reserve as well, so refusals can use it up, and leave none for fetches. Once even a refusal can't be saved, commands get `ERR retry` until there's space.
 
 ## The protocol
 A request is one datagram of at most 512 bytes: `TOKEN NUMBER`, and then one of the lines below. The reply is one datagram, which begins with the same number. Other datagrams are ignored.
@@ -93,6 +93,7 @@ A refusal is `ERR` and a word:
 | `bad_command`, `bad_plate`, `bad_length`, `bad_time`, `bad_lane` | That part is malformed or out of range. |
 | `already_parked`, `no_room`, `no_such_car`, `no_such_lane` | The lot isn't as the request needs. To try a command again, give it a new number. |
 | `busy` | The job needs a lane that another holds. To try again, give it a new number. |
+| `disk_full` | There's no space to save the command. No car or lane has changed, and the handheld's last job has ended. To try again, give it a new number. |
 | `other_holder` | The lane is now in a third handheld's job, which goes on. |
 | `taken_over` | Another attendant has finished this job, so don't make its moves. |
 | `stale` | The handheld has since sent a command with a higher number. |
@@ -107,7 +108,7 @@ In src/, lane, placement and lot have the parking rules, tarmac says for the pro
 A command for cars copies the lot and looks at every car, which took about 5 ms with 26,000 cars in 10,000 lanes. In the largest lot, with a million cars, a PARK took 25 to 60 ms, the slowest FETCH 0.3 to 0.7 s and the slowest UPDATE 1.7 to 4.7 s, depending on the machine. Where that UPDATE took 4 s, the slowest CLEAR took 1 s and the slowest DUE 0.3 s. A CLOSE or an OPEN only touches its own lane, and took 1 ms. Other requests wait meanwhile. Give that lot 512 MB of memory. It used about 200 MB, but with too little room for the copy, commands get no reply.
 
 ## What's proved, and what isn't
-**Proved of the saved lanes,** for every command that has a higher number than its handheld's last, and doesn't get `ERR retry`:
+**Proved of the saved lanes,** for every command that has a higher number than its handheld's last, and doesn't get `ERR retry` or `ERR disk_full`:
 - No lane holds more than its length.
 - Unless it's `busy`, a PARK is accepted exactly when its plate isn't in the lot and some open lane has room, and a FETCH or an UPDATE exactly when its car is there. A refusal has the true reason, and moves nothing.
 - A PARK adds just its car, at the open end of the lane that's given. It's never given a closed lane.
@@ -132,6 +133,7 @@ Two limits apply to that list:
 - No change to the saved data puts a lane in two open jobs.
 - Once a command has run, a repeat under the same handheld's name changes nothing, whatever commands came between. It gets the first reply or `ERR retry`, until that handheld sends a command with a higher number, or its job is taken over. A handheld's last number never goes back.
 - Saving a command gives either `ERR retry`, or that command's own reply once the store has confirmed it.
+- A command is only refused for lack of space after the store has said that the disk is full. That refusal changes no lane, and ends its handheld's last job and nobody else's.
 - A layout that's accepted gives the lot just those lanes and lengths, and moves no car. A lane that stays is as open or closed as it was, and a new one is open. Each job keeps just those of its lanes that are still there.
 - A datagram without a right token can't read or change the saved data, and never gets a reply that's longer than itself.
 
@@ -141,11 +143,11 @@ Two limits apply to that list:
 
 **Only tested:**
 - Parsing, the wording of replies, and the answers to WHERE, LANE, DUE and LAST.
-- That each datagram's command is run and its reply sent, with `ERR retry` only when it can't be saved.
+- That each datagram's command is run and its reply sent, with `ERR retry` only when it can't be saved, and `ERR disk_full` in its place on a full disk.
 - Which of several allowed lanes a car gets, including that a free one comes before a held one. So it isn't proved that a command is only `busy` when it has to be.
 - Which lane a CLEAR takes, that it only waits for a held one if no free one needs clearing, and which of its two depths it digs to.
 - That a CLEAR puts a car back in its open lane, rather than in front of another lane's cars that are trapped already.
 - How many cars an UPDATE moves, and that moves are few.
 - That attendants who work at once find their cars.
 - That a layout with room for the cars is accepted.
-- That an answered command survives a crash or a power cut, what happens on a full disk, and the largest lot.
+- That an answered command survives a crash or a power cut, what fits in the reserve on a full disk, and the largest lot.

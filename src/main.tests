@@ -973,10 +973,10 @@ fn set_free_space(bytes: Int) {
 test "on a full disk, a FETCH may use the reserve, and it's kept through a power cut" {
   with_trapped_car(() => {
     set_free_space(0)
-    expect send("bo", "1 {park("NEW", 5)}") == "1 ERR retry"
-    expect send("cy", "9 UPDATE BLUE {march(9)}") == "9 ERR retry"
+    expect send("bo", "1 {park("NEW", 5)}") == "1 ERR disk_full"
+    expect send("cy", "9 UPDATE BLUE {march(9)}") == "9 ERR disk_full"
     expect send("ann", "1 FETCH RED") == "1 OK A 1\nBLUE B"
-    expect send("bo", "1 {park("NEW", 5)}") == "1 ERR retry"
+    expect send("bo", "2 {park("NEW", 5)}") == "2 ERR disk_full"
 
     power_loss()
     start([])
@@ -986,30 +986,30 @@ test "on a full disk, a FETCH may use the reserve, and it's kept through a power
     expect send("ann", "3 DONE") == "3 OK"
 
     set_free_space(1 << 30)
-    expect send("bo", "1 {park("NEW", 5)}") == "1 OK B"
+    expect send("bo", "3 {park("NEW", 5)}") == "3 OK B"
   })
 }
 
-test "on a full disk, a CLEAR waits until there's space, and DUE still answers" {
+test "on a full disk, a CLEAR is refused until there's space, and DUE still answers" {
   with_trapped_car(() => {
     set_free_space(0)
-    expect ask("ann", 1, clear(2)) == "ERR retry"
+    expect ask("ann", 1, clear(2)) == "ERR disk_full"
     expect ask("bo", 1, "DUE {march(2)}") == "OK 1 1\nRED {march(2)} A 1 trapped"
 
     set_free_space(1 << 30)
-    expect ask("ann", 1, clear(2)) == "OK A 1\nBLUE B"
+    expect ask("ann", 2, clear(2)) == "OK A 1\nBLUE B"
   })
 }
 
-test "on a full disk, a CLOSE or an OPEN waits until there's space" {
+test "on a full disk, a CLOSE or an OPEN is refused until there's space" {
   with_trapped_car(() => {
     set_free_space(0)
-    expect ask("ann", 1, "CLOSE B") == "ERR retry"
-    expect ask("bo", 1, "OPEN B") == "ERR retry"
+    expect ask("ann", 1, "CLOSE B") == "ERR disk_full"
+    expect ask("bo", 1, "OPEN B") == "ERR disk_full"
     expect ask("cy", 9, "LANE B") == "OK 500 0"
 
     set_free_space(1 << 30)
-    expect ask("ann", 1, "CLOSE B") == "OK"
+    expect ask("ann", 2, "CLOSE B") == "OK"
     expect ask("cy", 9, "LANE B") == "OK 500 0 closed"
   })
 }
@@ -1052,13 +1052,13 @@ test "a FETCH that's too large for the reserve moves nothing until there's space
   with_full_disk(lane_count: 1, depth: 99, car_length: 100, () => {
     before = send("bo", "1 LANE {long_name(0)}")
     for _ in 0..2 {
-      expect send("ann", "1 FETCH {long_plate(0)}") == "1 ERR retry"
+      expect send("ann", "1 FETCH {long_plate(0)}") == "1 ERR disk_full"
     }
 
     expect send("bo", "1 LANE {long_name(0)}") == before
 
     set_free_space(1 << 30)
-    expect send("ann", "1 FETCH {long_plate(0)}").starts_with("1 OK {long_name(0)} 98\n")
+    expect send("ann", "2 FETCH {long_plate(0)}").starts_with("2 OK {long_name(0)} 98\n")
   })
 }
 
@@ -1078,11 +1078,11 @@ test "on a full disk, any form of DONE ends a job that holds a hundred lanes" {
     set_free_space(0)
 
     // A busy reply is saved with the whole job that it quotes, which is too large for the reserve.
-    expect ask("cy", 1, "FETCH {long_plate(99)}") == "ERR retry"
+    expect ask("cy", 1, "FETCH {long_plate(99)}") == "ERR disk_full"
     (handheld, request) =
       each(("ann", "DONE"), ("bo", "DONE {long_name(50)}"), ("bo", "DONE {long_name(50)} ann"))
     expect ask(handheld, 102, request) == "OK"
-    expect ask("cy", 1, "FETCH {long_plate(99)}") == "OK {long_name(99)} 0"
+    expect ask("cy", 2, "FETCH {long_plate(99)}") == "OK {long_name(99)} 0"
   })
 }
 
@@ -1221,5 +1221,31 @@ test "on a full disk, commands that arrive at once are each refused or carried o
     commands = [("ann", park_small("NEW", 1)), ("bo", "FETCH RED"), ("cy", clear(4))]
     replies = simulate(only: [], () => tasks.map(commands, ((who, words)) => ask(who, 8, words)))
     expect replies == ["ERR disk_full", "OK A 0", "ERR disk_full"]
+  })
+}
+
+test "on a full disk, a command that was carried out before isn't refused when it's repeated" {
+  with_ann_in_lane_a(() => {
+    set_free_space(0)
+    expect ask("bo", 1, park_small("GREY", 1)) == "ERR disk_full"
+    expect ask("ann", 2, park_small("BLUE", 3)) == "OK A"
+    expect ask("ann", 2, park_small("GREY", 1)) == "ERR number_reused"
+    expect ask("ann", 1, park_small("RED", 5)) == "ERR stale"
+    expect ask("bo", 2, "FETCH BLUE") == busy_parking_blue()
+  })
+}
+
+test "whatever else fails on a full disk, a refused PARK is never carried out" {
+  with_two_cars_on_full_disk(() => {
+    request = "1 {park_small("X", 1)}"
+    first = simulate(() => send("ann", request))
+    expect first is "1 ERR disk_full" | "1 ERR retry" | ""
+
+    set_free_space(1 << 30)
+    power_loss()
+    start([])
+    repeat = resend_from_new_socket("ann", request)
+    expect repeat == "1 ERR disk_full" or (repeat == "1 OK A" and first != "1 ERR disk_full")
+    expect ask("auditor", 1, "WHERE X").starts_with("OK") == (repeat == "1 OK A")
   })
 }

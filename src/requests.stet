@@ -95,7 +95,8 @@ spec fn done_reply(state: State, sender: Text, takeover: Takeover?) -> Str {
 
 // Runs a command unless its handheld has already reached its number. A refusal gets a receipt too,
 // or a late copy of a PARK that found no room could park a car that has been sent away.
-pub fn run_once(edit state: State, submission: Submission) -> Text {
+// `lacks_space` says that the disk can't take what the command does, so it's refused.
+pub fn run_once(edit state: State, submission: Submission, lacks_space: Bool = false) -> Text {
   // A submission that has been settled changes nothing, and it stays settled whatever comes after.
   claim is_settled(state, submission)
   claim if is_settled(old state, submission) { identical(state, old state) }
@@ -105,7 +106,7 @@ pub fn run_once(edit state: State, submission: Submission) -> Text {
 
   // Any other is carried out on the saved lanes, and its reply tells of just what was done. Or else
   // another's job is in its way. Either way, its handheld's last job ends.
-  claim if not is_settled(old state, submission) {
+  claim if not is_settled(old state, submission) and not lacks_space {
     state.receipts.row(submission.handheld) is some(receipt) and match submission.command {
       :car(asked) => is_answer(
         old state,
@@ -121,6 +122,17 @@ pub fn run_once(edit state: State, submission: Submission) -> Text {
         and is_set_closed(old state.lanes.contents(), name, is_closed, state.lanes.contents())
         and result == if (old state).lanes.row(name) is none { "ERR no_such_lane" } else { "OK" }
     }
+  }
+
+  // A command that there's no space for ends its handheld's last job, and does nothing else.
+  claim if not is_settled(old state, submission) and lacks_space {
+    result == "ERR disk_full"
+      and identical(state.lanes, old state.lanes)
+      and (every name: LaneName { not state.is_holding(submission.handheld, name) })
+      and every handheld: Text {
+        handheld == submission.handheld
+          or identical(state.receipts.row(handheld), (old state).receipts.row(handheld))
+      }
   }
 
   // Nobody is sent into a lane where another attendant is at work, and whoever is sent to move a
@@ -172,6 +184,7 @@ pub fn run_once(edit state: State, submission: Submission) -> Text {
   }
 
   Answer { reply, holds } = match command {
+    _ if lacks_space => Answer { reply: "ERR disk_full" }
     :car(car_command) => run_car_command(edit state, handheld, car_command)
     :done(none) => Answer { reply: "OK" }
     :done(some(takeover)) => Answer { reply: take_over(edit state, handheld, takeover) }

@@ -1,4 +1,5 @@
 // Receives datagrams, and sends one reply to each request.
+import error
 import net
 import tasks
 import server/auth
@@ -81,7 +82,8 @@ fn answer(handheld: Str, envelope: protocol.Envelope) -> Text {
   }
 }
 
-// A command's moves and its receipt are one change, and the reply waits until that's on disk.
+// If the disk has no space for a command, its refusal is saved instead. That's final, where a
+// handheld that's told to retry can't go on to fetch a car.
 fn submit(submission: requests.Submission) -> Text {
   claim result == "ERR retry"
     or any saved_state.Database<State>.change<Text>(_, _) returned reply { reply == result }
@@ -90,15 +92,30 @@ fn submit(submission: requests.Submission) -> Text {
   claim before requests.run_once(_, run) { run == submission }
   claim result == "ERR retry" or any requests.run_once(_, _) returned reply { reply == result }
 
-  database.change(rules.no_caller(), (state, tx) => {
-    claim requests.is_settled(state, submission)
+  // A command is only refused for lack of space once the store has said that the disk is full.
+  claim before requests.run_once(_, _, lacks_space) {
+    if lacks_space { save failed error.Error { cause: :full, .. } }
+  }
 
-    // A full disk shouldn't keep people from their cars. The store only allows this if it's small.
-    if submission.command is :car(:fetch(_)) | :done(_) { tx.allow_when_full() }
-    requests.run_once(edit state, submission)
-  }) catch e {
+  {
+    save(submission, lacks_space: false) catch error.Error { cause: :full, .. } {
+      Log.line("can't save a command: the disk is full")
+      save(submission, lacks_space: true)
+    }
+  } catch e {
     // It may have been saved all the same, which a retransmission will find out.
     Log.line("can't save a command: {e}")
     "ERR retry"
   }
+}
+
+// A command's moves and its receipt are one change, and the reply waits until that's on disk.
+fn save(submission: requests.Submission, lacks_space: Bool) -> Text {
+  database.change(rules.no_caller(), (state, tx) => {
+    claim requests.is_settled(state, submission)
+
+    // A full disk shouldn't keep people from their cars. The store only allows this if it's small.
+    if lacks_space or submission.command is :car(:fetch(_)) | :done(_) { tx.allow_when_full() }
+    requests.run_once(edit state, submission, lacks_space)
+  })
 }
