@@ -3,7 +3,7 @@ import random
 import tasks
 import server/scenarios {
   checkpoint, kill, main_host, move_clock, power_loss, run_command, send_sigterm, set_disk_fault,
-  start, udp_connect_to, wait, write_bytes, write_file,
+  start, stored_rows, udp_connect_to, wait, write_bytes, write_file,
 }
 
 with scenarios
@@ -616,18 +616,32 @@ test "whatever fails, an answered DONE is kept, and takes over the job only as i
   })
 }
 
-test "a lane that's removed is no longer held, even if it comes back, but the job's others are" {
-  with_trapped_car(() => {
-    expect ask("ann", 1, "FETCH RED") == "OK A 1\nBLUE B"
-    for layout in [`{"B": 500}`, `{"A": 1000, "B": 500}`] {
-      write_file("lanes.json", layout)
-      start([])
-    }
+test "the server doesn't start without a lane that an attendant is still emptying" {
+  with_server(`{"A": 900, "B": 900}`, () => {
+    expect ask("cy", 1, "CLOSE B") == "OK"
+    expect ask("cy", 2, "PARK RED 400 {march(2)}") == "OK A"
+    expect ask("cy", 3, "PARK BLUE 400 {march(3)}") == "OK A"
+    expect ask("cy", 4, "OPEN B") == "OK"
+    expect ask("ann", 1, "CLOSE A") == "OK"
+    expect ask("ann", 2, "FETCH RED") == "OK A 1\nBLUE B"
 
-    expect ask("bo", 1, "DONE A") == "OK"
-    expect ask("bo", 2, park("NEW", 5)) == "OK A"
-    expect ask("bo", 3, "FETCH BLUE") == "ERR busy B\nann\nFETCH RED\nOK A 1\nBLUE B"
-    expect ask("ann", 1, "FETCH RED") == "OK A 1\nBLUE B"
+    send_sigterm()
+    saved = stored_rows()
+    write_file("lanes.json", `{"B": 900}`)
+    refused = run_command("--listen=127.0.0.1:8090 --lanes=lanes.json --data=data")
+    expect refused.exit_code == 2 and refused.stderr.contains("lane A, which ann holds")
+    expect stored_rows() == saved
+
+    write_file("lanes.json", `{"A": 1000, "B": 900}`)
+    start([])
+    expect ask("ann", 3, "LANE A") == "OK 1000 0 closed"
+    expect ask("bo", 1, "OPEN A") == "OK"
+    expect ask("bo", 2, "PARK VAN 900 {march(9)}") == "ERR busy A\nann\nFETCH RED\nOK A 1\nBLUE B"
+    expect ask("bo", 3, "DONE A ann") == "OK"
+
+    write_file("lanes.json", `{"B": 900}`)
+    start([])
+    expect ask("ann", 4, "LANE A") == "ERR no_such_lane"
   })
 }
 
