@@ -30,9 +30,7 @@ pub fn Receipt.taken_over(self) -> Receipt {
 }
 
 fn Receipt.may_become(self, later: Receipt) -> Bool {
-  later.number > @number
-    or (not @holds.is_empty() and later == @taken_over())
-    or (@holds.has_all(later.holds) and later == Receipt { ..self, holds: later.holds })
+  later == self or later.number > @number or (not @holds.is_empty() and later == @taken_over())
 }
 
 data ReceiptIndexes { lane: store.Index<LaneName> }
@@ -69,7 +67,7 @@ pub State is saved_state.Stored {
     })
 
     kept_numbers_rise =
-      tx.keeps_rule("a receipt only gives way to a higher number, or gives up lanes", numbers_rise)
+      tx.keeps_rule("a receipt only gives way to a higher number, or a takeover", numbers_rise)
     proved require kept_numbers_rise
 
     if not tx.skips_proof {
@@ -198,14 +196,13 @@ pub fn State.set_layout(edit self, layout: Layout) fails LaneInUse {
     }
   }
 
-  // A job keeps just the lanes that are still there, and nothing else about its receipt changes.
+  // Whatever the layout says, every job keeps all its lanes, and they're all still there.
+  claim identical(@receipts, old @receipts)
   claim if succeeds {
-    every handheld: Text {
-      is_cut_to(layout, (old @receipts).row(handheld), @receipts.row(handheld))
+    every handheld: Text, name: LaneName {
+      if (old self).is_holding(handheld, name) { @lanes.row(name) is not none }
     }
   }
-
-  claim if fails { identical(@receipts, old @receipts) }
 
   for (name, lane) in @lanes.all().to_list() {
     if layout.has(name) { continue }

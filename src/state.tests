@@ -47,13 +47,15 @@ fn may_replace(earlier: Receipt, later: Receipt) -> Bool {
   tx.broken_rule is none
 }
 
-test "a reply only changes when its open job is taken over, and a job gains no lanes" {
+test "a reply only changes when its open job is taken over, and a job keeps just its lanes" {
   open = fetching(["A"])
   expect may_replace(open, open.taken_over())
   expect not may_replace(fetching([]), open.taken_over())
   expect not may_replace(open, Receipt { ..open, reply: "ERR taken_over" })
   expect not may_replace(open, Receipt { ..open.taken_over(), reply: "OK B" })
   expect not may_replace(open, fetching(["A", "B"]))
+  expect not may_replace(open, fetching([]))
+  expect not may_replace(fetching(["A", "B"]), open)
 }
 
 test "a receipt can't be removed, or go back to an earlier number" {
