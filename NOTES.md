@@ -28,6 +28,7 @@ has just been backed out of.
 11. No PARK is given a closed lane. No moved car is either, except that it goes back into its own
     where rule 5 or 9 needs that.
 12. Closing or opening a lane moves no car, and changes no other handheld's job.
+13. A restart never frees a held lane, whatever the lanes file says.
 
 Rules 1 to 8 hold for CLEAR's moves too.
 
@@ -43,7 +44,7 @@ Rules 1 to 8 hold for CLEAR's moves too.
 - A holder's name has to be in the case that `busy` gave, unlike a plate or a lane's name.
 - A handheld's numbers go with its name, so they carry on if it gets a new token.
 - A handheld that's taken out of HANDHELDS keeps its holds, until someone sends `DONE lane`.
-- A lane that's removed and added again is free and open. The rest of its job's lanes stay held.
+- A lane that's removed and added again is open.
 
 The owner has decided these:
 - The aisle holds one lane's cars, for the length of a job.

@@ -25,7 +25,7 @@ Put commas between handhelds, and no spaces in a token. Give each handheld a nam
 
 After the first start, set `DATA_THERE=1`. Without it, a mistyped `--data` starts an empty lot, with only a warning.
 
-A lot has up to 10,000 lanes. To change them, edit the file and restart. The server won't start if that would leave a parked car without room. A lane that's removed is no longer held or closed.
+A lot has up to 10,000 lanes. To change them, edit the file and restart. The server won't start if that would leave a parked car without room, or if the file leaves out a held lane. It exits with 2, and names the lane and any holder. To remove a held lane, start with it still there, and end its job first. Its length may change meanwhile. A lane that's removed is no longer closed.
 
 Data from before lanes were held opens with none held, so upgrade while no job is under way. That older release won't start on data that has had holds. Data from before lanes could be closed opens with all of them open, and that release won't start on data that has had a closed lane.
 
@@ -134,7 +134,8 @@ Two limits apply to that list:
 - Once a command has run, a repeat under the same handheld's name changes nothing, whatever commands came between. It gets the first reply or `ERR retry`, until that handheld sends a command with a higher number, or its job is taken over. A handheld's last number never goes back.
 - Saving a command gives either `ERR retry`, or that command's own reply once the store has confirmed it.
 - A command is only refused for lack of space after the store has said that the disk is full. That refusal changes no lane, and ends its handheld's last job and nobody else's.
-- A layout that's accepted gives the lot just those lanes and lengths, and moves no car. A lane that stays is as open or closed as it was, and a new one is open. Each job keeps just those of its lanes that are still there.
+- A layout that's accepted gives the lot just those lanes and lengths, and moves no car. A lane that stays is as open or closed as it was, and a new one is open. Every held lane is still there, and no job changes.
+- A layout that leaves out a held lane is refused, with such a lane and its holder. No other layout is refused for that reason.
 - A datagram without a right token can't read or change the saved data, and never gets a reply that's longer than itself.
 
 **Where the proofs stop.** The ones about commands begin with a parsed command and end with its outcome, such as a lane or a list of moves, before that's put into words. They're about calls that finish, so they don't cover running out of memory or time. They take on trust the library's check of a token, the store's tables, and that the store reads back what it saved.
@@ -149,5 +150,5 @@ Two limits apply to that list:
 - That a CLEAR puts a car back in its open lane, rather than in front of another lane's cars that are trapped already.
 - How many cars an UPDATE moves, and that moves are few.
 - That attendants who work at once find their cars.
-- That a layout with room for the cars is accepted.
+- That a layout with every held lane, and room for the cars, is accepted.
 - That an answered command survives a crash or a power cut, what fits in the reserve on a full disk, and the largest lot.

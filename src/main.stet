@@ -12,7 +12,7 @@ import server/config
 import server/rules
 import server/saved_state
 import ./requests
-import ./state { database, LaneInUse, Layout, State }
+import ./state { database, LaneHeld, LaneInUse, Layout, State }
 import ./talk
 
 // No car moves, and no lane is closed or opened, without a receipt.
@@ -42,11 +42,14 @@ fn main() -> u8 {
   tokens = config.tokens_from_env("HANDHELDS")
   layout = settings.json_file<Layout>(options.lanes.path())
   with saved_state.Store = database.open_in(options.data.path()) {
-    database.change(
-      rules.no_caller(),
-      (state, _) => state.set_layout(layout),
-    ) catch LaneInUse(lane) {
-      fail config.invalid("--lanes", "has no room for the cars that are in lane {lane.name}")
+    database.change(rules.no_caller(), (state, _) => state.set_layout(layout)) catch e {
+      match e {
+        LaneHeld { name, holder } =>
+          fail config.invalid("--lanes", "leaves out lane {name}, which {holder} holds")
+        LaneInUse { name } =>
+          fail config.invalid("--lanes", "has no room for the cars that are in lane {name}")
+        else => fail e
+      }
     }
 
     database.upkeep().run(() => serve(options.listen, tokens))

@@ -222,6 +222,7 @@ test "the server doesn't start with a layout that makes no sense" {
 test "the server doesn't start with a layout that would lose a car" {
   with_server(`{"A": 1000}`, () => {
     expect send("ann", "1 PARK RED 450 2027-03-05T10:00:00Z") == "1 OK A"
+    expect send("ann", "2 DONE") == "2 OK"
     send_sigterm()
     write_file("lanes.json", each(`{"B": 1000}`, `{"A": 449}`))
     refused = run_command("--listen=127.0.0.1:8090 --lanes=lanes.json --data=data")

@@ -173,16 +173,30 @@ pub fn State.set_closed(edit self, name: LaneName, is_closed: Bool) -> Bool {
 // The layout has no room for the cars in this lane.
 pub data LaneInUse { name: LaneName }
 
-spec fn is_cut_to(layout: Layout, before: Receipt?, after: Receipt?) -> Bool {
-  earlier = before else return after is none
-  later = after else return false
-  later == Receipt { ..earlier, holds: later.holds } and every name: LaneName {
-    later.holds.has(name) == (earlier.holds.has(name) and layout.has(name))
+// The layout leaves out a lane of this handheld's open job.
+pub data LaneHeld { name: LaneName, holder: Text }
+
+fn State.hold_outside(self, layout: Layout) -> LaneHeld? {
+  claim if result is some(held) {
+    @is_holding(held.holder, held.name) and not layout.has(held.name)
   }
+
+  claim if result is none {
+    every handheld: Text, name: LaneName {
+      if @is_holding(handheld, name) { layout.has(name) }
+    }
+  }
+
+  for (holder, receipt) in @receipts.all().to_list() {
+    name = receipt.holds.keys().first_where(it => not layout.has(it)) else continue
+    return LaneHeld { name, holder }
+  }
+
+  none
 }
 
 // Adds, resizes and removes lanes, and leaves every car where it is.
-pub fn State.set_layout(edit self, layout: Layout) fails LaneInUse {
+pub fn State.set_layout(edit self, layout: Layout) fails LaneHeld | LaneInUse {
   claim if succeeds {
     every name: LaneName { @lanes.row(name)?.length == layout.get(name) }
   }
@@ -204,6 +218,17 @@ pub fn State.set_layout(edit self, layout: Layout) fails LaneInUse {
     }
   }
 
+  // If it leaves out a held lane, it's refused for that, with such a lane and its holder.
+  claim (fails LaneHeld(_)) == any handheld: Text, name: LaneName {
+    (old self).is_holding(handheld, name) and not layout.has(name)
+  }
+
+  claim if fails LaneHeld(held) {
+    @is_holding(held.holder, held.name) and not layout.has(held.name)
+  }
+
+  if @hold_outside(layout) is some(held) { fail held }
+
   for (name, lane) in @lanes.all().to_list() {
     if layout.has(name) { continue }
     if not lane.cars.is_empty() { fail LaneInUse { name } }
@@ -214,31 +239,6 @@ pub fn State.set_layout(edit self, layout: Layout) fails LaneInUse {
     var lane = @lanes.get(name) else Lane(length)
     if not lane.resize(length) { fail LaneInUse { name } }
     @save_lane(name, lane)
-  }
-
-  @release_lanes_outside(layout)
-}
-
-fn State.release_lanes_outside(edit self, layout: Layout) {
-  claim identical(@lanes, old @lanes)
-  claim every handheld: Text {
-    is_cut_to(layout, (old @receipts).row(handheld), @receipts.row(handheld))
-  }
-
-  receipts = @receipts.all().to_list()
-  for done, (handheld, receipt) in receipts {
-    invariant every other: Text {
-      identical(@receipts.row(other), (old @receipts).row(other))
-        or is_cut_to(layout, (old @receipts).row(other), @receipts.row(other))
-    }
-
-    invariant every (seen, _) in receipts[..done] {
-      is_cut_to(layout, (old @receipts).row(seen), @receipts.row(seen))
-    }
-
-    holds = receipt.holds.filter(name => layout.has(name))
-    prove is_cut_to(layout, some(receipt), some(Receipt { ..receipt, holds }))
-    if holds != receipt.holds { @receipts.put(handheld, Receipt { ..receipt, holds }) }
   }
 }
 

@@ -30,6 +30,16 @@ fn fetching(holds: [LaneName]) -> Receipt {
   Receipt { number: 5, wording: "FETCH RED", reply: "OK", holds: Set.of(holds) }
 }
 
+test "a layout can't leave out any of a job's lanes, with or without cars, but can resize them" {
+  var state = state_of("9 _ 7")
+  state.receipts.put("ann", fetching(["B", "C"]))
+  expect state.set_layout(Map.of_pairs([("C", 500)])) fails LaneHeld { name: "B", holder: "ann" }
+  expect state.set_layout(Map.of_pairs([("B", 500)])) fails LaneHeld { name: "C", holder: "ann" }
+
+  state.set_layout(Map.of_pairs([("A", 500), ("B", 100), ("C", 900)]))
+  expect state.held_by_others("bo") == Set.of<LaneName>(["B", "C"])
+}
+
 test "the store has no room for a lane in two jobs" {
   var state = State {}
   state.receipts.put("ann", fetching(["A", "B"]))
