@@ -234,6 +234,26 @@ test "the server doesn't start with a layout that would lose a car" {
   })
 }
 
+test "the server doesn't start if a name has two tokens, but names may differ just in case" {
+  with_server(`{"A": 900}`, () => {
+    start(["HANDHELDS=gate:ONE"])
+    expect send_datagram("one", "ONE 1 {park_small("RED", 2)}") == "1 OK A"
+
+    send_sigterm()
+    saved = stored_rows()
+    since = checkpoint()
+    start(["HANDHELDS={each("gate:ONE,gate:TWO", `{"ONE":"gate","TWO":"gate"}`)}"])
+    expect since.exit_codes() == [2] and since.was_logged("gate has more than one token")
+    expect not since.was_logged("ONE") and not since.was_logged("TWO")
+    expect stored_rows() == saved
+
+    start(["HANDHELDS=gate:TWO,Gate:ONE"])
+    expect send_datagram("two", "TWO 1 {park_small("RED", 2)}") == "1 OK A"
+    expect send_datagram("one", "ONE 2 {park_small("BLUE", 1)}")
+      == "2 ERR busy A\ngate\n{park_small("RED", 2)}\nOK A"
+  })
+}
+
 test "a shutdown is prompt and clean" {
   with_server(`{"A": 1000}`, () => {
     since = checkpoint()
