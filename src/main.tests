@@ -254,6 +254,50 @@ test "the server doesn't start if a name has two tokens, but names may differ ju
   })
 }
 
+// Writes these names and tokens as pairs, or as JSON with any spacing and escapes.
+fn draw_handhelds(edit rng: random.Rng, handhelds: [(Text, Text)]) -> Text {
+  if rng.below(2) == 0 {
+    return handhelds.map(((name, token)) => "{name}:{token}").join(",")
+  }
+
+  gap = ["", " ", "\n"][rng.below(3)]
+  members = handhelds.map(((name, token)) => {
+    spelling = if rng.below(2) == 0 { name.replace("a", `\u0061`) } else { name }
+    "\"{token}\"{gap}:{gap}\"{spelling}\""
+  })
+
+  "{gap}\{{members.join(",{gap}")}}{gap}"
+}
+
+test "however HANDHELDS is written, the server starts just if no two share a name" (seed: u32) {
+  with_server(`{"A": 900}`, () => {
+    var rng = random.new(seed)
+    names: List<Text> = ["gate", "Gate", "gate 2", "gate  2", "gäte", "van"]
+    handhelds = List.filled_by(1 + rng.below(4), index => {
+      (names[rng.below(names.size)], "SECRET{["", ":", ":gate:"][rng.below(3)]}{index}")
+    })
+
+    send_sigterm()
+    since = checkpoint()
+    start(["HANDHELDS={draw_handhelds(edit rng, handhelds)}"])
+    expect not since.was_logged("SECRET")
+
+    shared_names = names.filter(name => handhelds.count(it => it.0 == name) > 1)
+    if shared_names.is_empty() {
+      // Each has numbers of its own.
+      for (_, token) in handhelds {
+        expect send_datagram(token, "{token} 1 LAST") == "1 OK 0"
+        expect send_datagram(token, "{token} 1 DONE") == "1 OK"
+      }
+    } else {
+      expect since.exit_codes() == [2]
+      expect since.log_lines().any(line => shared_names.any(name => {
+        line.replace("\"", "").contains(": {name} has more than one token")
+      }))
+    }
+  })
+}
+
 test "a shutdown is prompt and clean" {
   with_server(`{"A": 1000}`, () => {
     since = checkpoint()
