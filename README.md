@@ -21,7 +21,7 @@ Once it says that it's listening, bash can play the handheld:
     ask 4 FETCH RED                             # 4 OK A 0, and nothing moves
     ask 5 DONE                                  # 5 OK
 
-Put commas between handhelds, and no spaces in a token. Give each handheld a name of its own, and keep it: a retransmission is only recognized under the name that first sent it. Tokens travel in the clear, so keep the server on a private network.
+Put commas between handhelds, and no spaces in a token. Give each handheld a name of its own, and keep it: a retransmission is only recognized under the name that first sent it. If a name has more than one token, the server gives that name and exits with 2. Names that differ in case or spacing are different names. Tokens travel in the clear, so keep the server on a private network.
 
 After the first start, set `DATA_THERE=1`. Without it, a mistyped `--data` starts an empty lot, with only a warning.
 
@@ -103,7 +103,7 @@ A refusal is `ERR` and a word:
 ## How it works
 A car goes in front of the departure that comes soonest after its own, or else into an empty lane. If it has to trap someone, it goes where its move is put off longest. A free lane comes before a held one, unless only the held one traps nobody. In a simulated season of 1,000 cars in 40 lanes of 30 m, that took about 500 moves, where taking the first lane with room took 3,000.
 
-In src/, lane, placement and lot have the parking rules, tarmac says for the proofs what each command must do, due lists who is due, requests has the rules for retransmissions and holds, state has what's saved, and protocol and talk handle the datagrams.
+In src/, lane, placement and lot have the parking rules, tarmac says for the proofs what each command must do, due lists who is due, requests has the rules for retransmissions and holds, state has what's saved, handhelds reads the tokens, and protocol and talk handle the datagrams.
 
 A command for cars copies the lot and looks at every car, which took about 5 ms with 26,000 cars in 10,000 lanes. In the largest lot, with a million cars, a PARK took 25 to 60 ms, the slowest FETCH 0.3 to 0.7 s and the slowest UPDATE 1.7 to 4.7 s, depending on the machine. Where that UPDATE took 4 s, the slowest CLEAR took 1 s and the slowest DUE 0.3 s. A CLOSE or an OPEN only touches its own lane, and took 1 ms. Other requests wait meanwhile. Give that lot 512 MB of memory. It used about 200 MB, but with too little room for the copy, commands get no reply.
 
@@ -150,5 +150,6 @@ Two limits apply to that list:
 - That a CLEAR puts a car back in its open lane, rather than in front of another lane's cars that are trapped already.
 - How many cars an UPDATE moves, and that moves are few.
 - That attendants who work at once find their cars.
+- That a name with two tokens is refused.
 - That a layout with every held lane, and room for the cars, is accepted.
 - That an answered command survives a crash or a power cut, what fits in the reserve on a full disk, and the largest lot.

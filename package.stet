@@ -7,6 +7,7 @@ limits src/main.stet
   may edit $--data
   only src/lot may use src/lane.Lane.push, src/lane.Lane.pull_from
   only src/requests may use src/state.State.save_lot
+  only src/handhelds may use settings.Secret.expose
   nobody may use saved_state.Tx.skip_proof
 
 // This script builds a lot of its own, which is why it may put cars straight into lanes.

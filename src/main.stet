@@ -11,6 +11,7 @@ import tasks
 import server/config
 import server/rules
 import server/saved_state
+import ./handhelds
 import ./requests
 import ./state { database, LaneHeld, LaneInUse, Layout, State }
 import ./talk
@@ -39,7 +40,7 @@ fn serve(address: net.Address, tokens: config.Tokens) -> u8 {
 fn main() -> u8 {
   system.private_file_modes()  // The data says who is away from home, and until when.
   options = cli.read<Options>("which-lane")
-  tokens = config.tokens_from_env("HANDHELDS")
+  tokens = handhelds.read_tokens()
   layout = settings.json_file<Layout>(options.lanes.path())
   with saved_state.Store = database.open_in(options.data.path()) {
     database.change(rules.no_caller(), (state, _) => state.set_layout(layout)) catch e {

@@ -292,7 +292,7 @@ test "however HANDHELDS is written, the server starts just if no two share a nam
     } else {
       expect since.exit_codes() == [2]
       expect since.log_lines().any(line => shared_names.any(name => {
-        line.replace("\"", "").contains(": {name} has more than one token")
+        line.replace("\"", "").contains("name {name} has more than one token")
       }))
     }
   })
