@@ -11,7 +11,7 @@ with scenarios
 fn token_of(handheld: Str) -> Text { "{handheld.replace(" ", "-")}-0123456789abcdef" }
 
 fn with_server(layout: Str, scenario: fn()) {
-  handhelds = ["ann", "bo", "cy", "auditor", "Gate  Ö 2"]
+  handhelds = ["ann", "bo", "cy", "auditor", "Gate  Ö 2", "North gate", "North  gate"]
   tokens = handhelds.map(handheld => "{handheld}:{token_of(handheld)}").join(",")
   scenarios.run(
     main,
@@ -653,6 +653,21 @@ test "a holder's name may have spaces, but any other extra words make a DONE mal
     expect ask("ann", 3, "DONE A {holder}") == "OK"
     expect ask("ann", 4, "FETCH RED") == "OK A 0"
     expect ask("bo", 1, "DONE A {holder}") == "ERR other_holder"
+  })
+}
+
+test "a DONE tells apart two holders whose names differ only in spacing" {
+  with_server(`{"A": 900}`, () => {
+    for handheld in ["North gate", "North  gate"] { expect ask(handheld, 1, "DONE") == "OK" }
+
+    expect ask("North gate", 2, park_small("RED", 2)) == "OK A"
+    expect ask("ann", 1, "DONE A North  gate") == "ERR other_holder"
+    expect ask("ann", 2, "DONE A North gate \n") == "OK"
+    expect ask("North gate", 2, park_small("RED", 2)) == "ERR taken_over"
+
+    expect ask("North  gate", 2, park_small("BLUE", 1)) == "OK A"
+    expect ask("ann", 3, "DONE A North gate") == "ERR other_holder"
+    expect ask("ann", 4, "DONE A North  gate") == "OK"
   })
 }
 
