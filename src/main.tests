@@ -671,6 +671,40 @@ test "a DONE tells apart two holders whose names differ only in spacing" {
   })
 }
 
+// Pieces of names that are easy to take for each other. A name may have U+FFFD, which is also what
+// a byte that isn't UTF-8 turns into.
+const name_middles: List<Text> = ["", " ", "  ", "\u{a0}", "\u{fffd}", "-"]
+
+fn draw_gap(edit rng: random.Rng) -> Text { [" ", "  ", "\t", "\r\n"][rng.below(4)] }
+
+test "a DONE ends another's job just if it has the very bytes of that handheld's name" (seed: u32) {
+  with_server(`{"A": 900}`, () => {
+    names = name_middles.map(middle => "n{middle}g")
+    pairs = List.filled_by(names.size, index => "{names[index]}:TOKEN-{index}")
+    start(["HANDHELDS=ann:{token_of("ann")},{pairs.join(",")}"])
+    for index in 0..names.size {
+      expect send_datagram("other", "TOKEN-{index} 1 DONE") == "1 OK"
+    }
+
+    var rng = random.new(seed)
+    holder = rng.below(names.size)
+    job = "TOKEN-{holder} 2 {park_small("RED", 2)}"
+    expect send_datagram("other", job) == "2 OK A"
+
+    var wrong = names.filter(name => name != names[holder]).map(name => copy name.bytes)
+    wrong.append([concat(["n", [0xff], "g"]), concat(["n\tg"]), concat(["n\ng"])])
+    wrong.append([concat([names[holder].upper_ascii()]), concat([names[holder], " g"])])
+    for index, name in wrong + [copy names[holder].bytes] {
+      words =
+        concat(["DONE", draw_gap(edit rng), "A", draw_gap(edit rng), name, draw_gap(edit rng)])
+      reply = send_datagram("ann", concat(["{token_of("ann")} {index + 1} ", words]))
+      is_right = index == wrong.size
+      expect reply == "{index + 1} {if is_right { "OK" } else { "ERR other_holder" }}"
+      expect send_datagram("other", job) == if is_right { "2 ERR taken_over" } else { "2 OK A" }
+    }
+  })
+}
+
 test "a DONE ends its own handheld's job, whoever it names and whatever it's told" {
   with_ann_in_lane_a(() => {
     expect ask("bo", 1, park_small("GREY", 1)) == "OK B"
