@@ -11,7 +11,7 @@ with scenarios
 fn token_of(handheld: Str) -> Text { "{handheld.replace(" ", "-")}-0123456789abcdef" }
 
 fn with_server(layout: Str, scenario: fn()) {
-  handhelds = ["ann", "bo", "cy", "auditor", "Gate  Ö 2", "North gate", "North  gate"]
+  handhelds = ["ann", "bo", "cy", "auditor", "Gate  Ö 2", "North gate", "North  gate", "c y"]
   tokens = handhelds.map(handheld => "{handheld}:{token_of(handheld)}").join(",")
   scenarios.run(
     main,
@@ -668,6 +668,18 @@ test "a DONE tells apart two holders whose names differ only in spacing" {
     expect ask("North  gate", 2, park_small("BLUE", 1)) == "OK A"
     expect ask("ann", 3, "DONE A North gate") == "ERR other_holder"
     expect ask("ann", 4, "DONE A North  gate") == "OK"
+  })
+}
+
+test "the repeat of a DONE that names a new handheld doesn't end that handheld's first job" {
+  with_server(`{"A": 900}`, () => {
+    expect ask("ann", 1, "DONE A c y") == "OK"
+    expect ask("c y", 1, park_small("X", 1)) == "OK A"
+    expect ask("ann", 1, "DONE A c y") == "OK"
+    expect ask("c y", 1, park_small("X", 1)) == "OK A"
+    expect ask("ann", 2, "DONE A B C") == "ERR other_holder"
+    expect ask("ann", 3, "DONE A c y") == "OK"
+    expect ask("c y", 1, park_small("X", 1)) == "ERR taken_over"
   })
 }
 
