@@ -1389,3 +1389,28 @@ test "whatever else fails on a full disk, a refused PARK is never carried out" {
     expect ask("auditor", 1, "WHERE X").starts_with("OK") == (repeat == "1 OK A")
   })
 }
+
+// ## Refusals
+
+// Ann's command may be refused for any reason, such as its number, its words or a full disk. Before
+// she repeats it, there's space, another handheld sends a command, and the server may restart.
+test "no repeat carries out a command that was refused" (seed: u32) {
+  with_six_cars(() => {
+    var rng = random.new(seed)
+    for round in 1..=6 {
+      other = ["bo", "c y", "North gate", "North  gate"][rng.below(4)]
+      number = 6 + round + rng.below(3)
+      command = draw_command(edit rng) + if rng.below(2) == 0 { " {other}" } else { "" }
+      if rng.below(3) == 0 { set_free_space(0) }
+      reply = ask("ann", number, command)
+
+      set_free_space(1 << 30)
+      _ = ask(other, round, draw_command(edit rng))
+      if rng.below(4) == 0 { start([]) }
+      if reply.starts_with("ERR") {
+        saved = stored_rows()
+        expect ask("ann", number, command) == reply and stored_rows() == saved
+      }
+    }
+  })
+}

@@ -66,6 +66,10 @@ fn answer(handheld: Str, envelope: protocol.Envelope) -> Text {
     submission.handheld == handheld and submission.number == envelope.number
   }
 
+  // A malformed request gets no receipt, so only its own bytes may decide that it's malformed.
+  // Otherwise a repeat could be carried out.
+  claim if protocol.parse failed _ { saved_state.Database<State>.state never called }
+
   request = protocol.parse(
     envelope.words,
     words => database.state().handheld_called(words),
