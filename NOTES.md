@@ -29,6 +29,10 @@ has just been backed out of.
     where rule 5 or 9 needs that.
 12. Closing or opening a lane moves no car, and changes no other handheld's job.
 13. A restart never frees a held lane, whatever the lanes file says.
+14. Once a handheld's command is refused with anything but `retry` or `denied`, no repeat carries it
+    out, even after a restart.
+15. `DONE lane holder` never ends anyone's job but the sender's and that of the handheld with exactly
+    that name.
 
 Rules 1 to 8 hold for CLEAR's moves too.
 
@@ -41,7 +45,8 @@ Rules 1 to 8 hold for CLEAR's moves too.
 - On a full disk, a command that would be refused anyway, as with `no_room`, may get `disk_full`
   instead. A lack of memory or a limit on a file's size gets `retry`.
 - Any handheld may fetch, update or clear any car, and close or open any lane.
-- A holder's name has to be in the case that `busy` gave, unlike a plate or a lane's name.
+- The spaces inside a holder's name are part of the command, so other spacing under the same number
+  is `number_reused`. LAST shows them, but gives a line end as a space.
 - A handheld's numbers go with its name, so they carry on if it gets a new token.
 - A handheld that's taken out of HANDHELDS keeps its holds, until someone sends `DONE lane`.
 - A lane that's removed and added again is open.
@@ -53,8 +58,6 @@ The owner has decided these:
 - Rules 3 and 8 are about each move, and not the whole job.
 - `DONE lane` may name the holder, but not its job. So it can still end that handheld's newer job,
   and without a name it can end anyone's. Rule 6 doesn't cover a job that's ended too soon.
-- A holder's name may have spaces. Several words are taken as a name if a handheld of that name has
-  ever sent a command, and any other extra words get `bad_command`.
 - A CLEAR whose job needs a held lane is `busy`, and doesn't try another lane.
 - Lengths include clearance, so the server adds none.
 - Rule 5 is about a full lot, and not a full disk. There, `disk_full` may use up the reserve.

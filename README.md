@@ -27,7 +27,7 @@ After the first start, set `DATA_THERE=1`. Without it, a mistyped `--data` start
 
 A lot has up to 10,000 lanes. To change them, edit the file and restart. The server won't start if that would leave a parked car without room, or if the file leaves out a held lane. It exits with 2, and names the lane and any holder. To remove a held lane, start with it still there, and end its job first. Its length may change meanwhile. A lane that's removed is no longer closed.
 
-Data from before lanes were held opens with none held, so upgrade while no job is under way. That older release won't start on data that has had holds. Data from before lanes could be closed opens with all of them open, and that release won't start on data that has had a closed lane.
+Data from before lanes were held opens with none held, so upgrade while no job is under way. That older release won't start on data that has had holds. Data from before lanes could be closed opens with all of them open, and that release won't start on data that has had a closed lane. Earlier releases read a holder's name of several words differently, so don't upgrade while a handheld is still repeating a DONE that has one.
 
 When the disk is full, PARK, UPDATE, CLEAR, CLOSE and OPEN get `ERR disk_full`, and FETCH and DONE carry on from the store's reserve. That lasts for a few hundred fetches, and only takes one that rewrites about 3 KB, which is some 50 to 100 cars in the lanes that it touches. Any other gets `ERR disk_full` too, as does one whose `busy` reply would quote a job of nearly 100 moves. A DONE is small, however large its job. Each refusal is saved in the reserve as well, so refusals can use it up, and leave none for fetches. Once even a refusal can't be saved, commands get `ERR retry` until there's space.
 
@@ -75,7 +75,7 @@ Plates and lanes' names have 1 to 16 of `A-Z`, `0-9` and `-`. A request may writ
 
 `already_parked`, `no_room` and `no_such_car` come before `busy`, and a held lane's room counts as room. An UPDATE that moves nothing is never `busy`.
 
-**If a handheld goes flat,** another attendant finishes its moves and sends `DONE lane holder`, with the holder's name just as `busy` gave it. That ends the whole job that holds the lane, and a free lane gets `OK` too. The job's own handheld then gets `ERR taken_over` for a repeat, and as the reply in `LAST`. If a handheld other than that one or the sender holds the lane, the reply is `ERR other_holder`, and that job goes on.
+**If a handheld goes flat,** another attendant finishes its moves and sends `DONE lane holder`, with the holder's name just as `busy` gave it. Everything after the lane is the name, apart from the white space at each end, and it has to match exactly, with its case and its inner spaces. That ends the whole job that holds the lane, and a free lane gets `OK` too. The job's own handheld then gets `ERR taken_over` for a repeat, and as the reply in `LAST`. If a handheld other than that one or the sender holds the lane, the reply is `ERR other_holder`, and that job goes on. A name that no handheld has gets those replies too, and never `bad_command`.
 
 Prefer that form to `DONE lane`, which ends the lane's job whoever's it is. But the name doesn't say which job is meant, so it can still end the named handheld's newer job, if that one holds the lane too.
 
@@ -123,7 +123,7 @@ A command for cars copies the lot and looks at every car, which took about 5 ms 
 - A job holds just the lanes that its reply names, and no other job held any of them. No car enters or leaves any other lane, or changes places there.
 - A command is only `busy` if it would otherwise be accepted, and another handheld's job holds a lane that these rules would let it use. The reply gives that lane. For a CLEAR, it may be any lane with a trapped due car. So once the other jobs have ended, any parked car can be fetched.
 - A command ends its handheld's last job. `DONE lane` also frees that lane, and ends the job that held it. No other job changes, and a DONE moves no car.
-- `DONE lane holder` does the same if the lane is free, or held by the sender or that holder. Otherwise it gets `ERR other_holder`, and the lane's job goes on. Working out which handheld the name means is only tested.
+- `DONE lane holder` does the same if the lane is free, or held by the sender or that holder. Otherwise it gets `ERR other_holder`, and the lane's job goes on. The name has to be the holder's, byte for byte. Cutting it out of the datagram is only tested.
 
 Two limits apply to that list:
 - The saved lanes are the lot as it will be once the open jobs are done. So on the ground, a job from before a CLOSE may still bring cars into that lane.
@@ -132,6 +132,7 @@ Two limits apply to that list:
 **Also proved:**
 - No change to the saved data puts a lane in two open jobs.
 - Once a command has run, a repeat under the same handheld's name changes nothing, whatever commands came between. It gets the first reply or `ERR retry`, until that handheld sends a command with a higher number, or its job is taken over. A handheld's last number never goes back.
+- The saved data isn't looked at to decide that a request is malformed.
 - Saving a command gives either `ERR retry`, or that command's own reply once the store has confirmed it.
 - A command is only refused for lack of space after the store has said that the disk is full. That refusal changes no lane, and ends its handheld's last job and nobody else's.
 - A layout that's accepted gives the lot just those lanes and lengths, and moves no car. A lane that stays is as open or closed as it was, and a new one is open. Every held lane is still there, and no job changes.

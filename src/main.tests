@@ -597,7 +597,8 @@ test "another attendant can finish a job, and its handheld is then told so" {
     expect ask("ann", 3, "FETCH RED") == "OK A 1\nBLUE A"
     expect ask("bo", 1, "DONE Z") == "ERR no_such_lane"
     expect ask("bo", 2, "DONE ?") == "ERR bad_lane"
-    expect ask("bo", 2, "DONE A B C") == "ERR bad_command"
+    expect ask("bo", 2, "DONE ? B C") == "ERR bad_lane"
+    expect ask("cy", 1, "DONE A B C") == "ERR other_holder"
     expect ask("bo", 2, "DONE B") == "OK"
     expect ask("ann", 3, "FETCH RED") == "OK A 1\nBLUE A"
     expect ask("bo", 3, "DONE a") == "OK"
@@ -643,12 +644,12 @@ test "a DONE that names the holder takes over that handheld's job, and nobody el
   })
 }
 
-test "a holder's name may have spaces, but any other extra words make a DONE malformed" {
+test "a holder's name may have spaces, and all that follows the lane is part of it" {
   with_server(`{"A": 1000}`, () => {
     holder = "Gate  Ö 2"
     expect ask(holder, 1, park("RED", 5)) == "OK A"
     expect ask("ann", 1, "FETCH RED").lines()[1] == holder
-    expect ask("ann", 2, "DONE A {holder} now") == "ERR bad_command"
+    expect ask("cy", 1, "DONE A {holder} now") == "ERR other_holder"
     expect ask("ann", 2, "DONE A Gate") == "ERR other_holder"
     expect ask("ann", 3, "DONE A {holder}") == "OK"
     expect ask("ann", 4, "FETCH RED") == "OK A 0"
@@ -668,6 +669,20 @@ test "a DONE tells apart two holders whose names differ only in spacing" {
     expect ask("North  gate", 2, park_small("BLUE", 1)) == "OK A"
     expect ask("ann", 3, "DONE A North gate") == "ERR other_holder"
     expect ask("ann", 4, "DONE A North  gate") == "OK"
+  })
+}
+
+test "the spaces in a holder's name are part of the command, and LAST keeps it to one line" {
+  with_server(`{"A": 900}`, () => {
+    expect ask("North gate", 1, park_small("RED", 2)) == "OK A"
+    expect ask("ann", 1, "DONE A North  gate") == "ERR other_holder"
+    expect ask("ann", 1, " DONE  A\tNorth  gate\r\n") == "ERR other_holder"
+    expect ask("ann", 1, "DONE A North gate") == "ERR number_reused"
+    expect ask("ann", 2, "LAST") == "OK 1\nDONE A North  gate\nERR other_holder"
+
+    expect ask("ann", 3, "DONE A x\r\nOK") == "ERR other_holder"
+    expect ask("ann", 4, "LAST") == "OK 3\nDONE A x  OK\nERR other_holder"
+    expect ask("North gate", 1, park_small("RED", 2)) == "OK A"
   })
 }
 
@@ -1372,6 +1387,15 @@ test "on a full disk, a command that was carried out before isn't refused when i
     expect ask("ann", 2, park_small("GREY", 1)) == "ERR number_reused"
     expect ask("ann", 1, park_small("RED", 5)) == "ERR stale"
     expect ask("bo", 2, "FETCH BLUE") == busy_parking_blue()
+  })
+}
+
+// Each of these bytes is saved as three.
+test "the reserve takes a DONE whose holder's name fills the datagram" {
+  with_full_disk(lane_count: 1, depth: 1, car_length: 100, () => {
+    words = "{token_of("ann")} 1 DONE {long_name(0)} "
+    name = List.filled(512 - words.size, u8(0xff))
+    expect send_datagram("ann", concat([words, name])) == "1 OK"
   })
 }
 

@@ -8,7 +8,7 @@ pub const max_request_size = 512
 pub type RequestNumber = Int where it >= 1
 
 // Every request begins with the handheld's token, and a number that its reply repeats.
-pub data Envelope { token: Str, number: RequestNumber, words: List<Text> }
+pub data Envelope { token: Str, number: RequestNumber, words: List<[u8]> }
 
 // A command changes what's saved, and a query only reads.
 pub type Request = command(Command) | query(Query)
@@ -22,26 +22,39 @@ pub type CarCommand =
 
 pub type Query = locate(Plate) | lane(LaneName) | due(due_by: Moment, after: Cursor?) | last
 
-// Asks to end the job that holds a lane. If it names a holder, it spares anyone else's job.
-pub data Takeover { lane: LaneName, holder: Text? = none }
+// Asks to end the job that holds a lane. If it names a holder, it spares anyone else's job. The
+// name is kept as bytes, since one that isn't UTF-8 mustn't turn into some handheld's.
+pub data Takeover { lane: LaneName, holder: List<u8>? = none }
 
 // What's wrong with a request's body. The handheld gets "ERR" and the case's name.
 pub type BadRequest = bad_command | bad_lane | bad_plate | bad_length | bad_time
 
 // Returns none for a datagram that isn't meant for this server.
 pub fn open_envelope(datagram: [u8]) -> Envelope? {
-  words = datagram.words().list()
-  [token, digits, ..] = words[..] else return none
+  (token, rest) = cut_word(datagram)
+  (digits, body) = cut_word(rest)
   number = try RequestNumber.of(try digits.parse_digits(10))
 
-  // The rest may be in any encoding, since a handheld has to be told what's wrong with it.
-  Envelope { token: try token.utf8(), number, words: words[2..].map(word => word.utf8_lossy()) }
+  // The body may be in any encoding, since a handheld has to be told what's wrong with it.
+  Envelope { token: try token.utf8(), number, words: words_of(body) }
 }
 
-// A handheld's name may have spaces. `handheld_called` returns the name that some words spell, if
-// there is one, which tells it from a request with too many words.
-pub fn parse(words: [Text], handheld_called: fn([Text]) -> Text?) -> Request fails BadRequest {
-  match words {
+// Returns the first word and the rest, each without the white space at its ends.
+fn cut_word(bytes: [u8]) -> ([u8], [u8]) {
+  trimmed = bytes.trim()
+  end = trimmed.find_where(byte => byte.is_space()) else trimmed.size
+  (trimmed[..end], trimmed[end..].trim())
+}
+
+// All that follows a DONE's lane is the holder's name, so it counts as one word, spaces and all.
+fn words_of(body: [u8]) -> List<[u8]> {
+  (verb, rest) = cut_word(body)
+  (lane, holder) = cut_word(rest)
+  if verb == "DONE" and not holder.is_empty() { [verb, lane, holder] } else { body.words().list() }
+}
+
+pub fn parse(words: [[u8]]) -> Request fails BadRequest {
+  match words.map(word => word.utf8_lossy())[..] {
     ["PARK", plate, length, leaves] => {
       car = Car {
         plate: parse_plate(plate),
@@ -56,11 +69,7 @@ pub fn parse(words: [Text], handheld_called: fn([Text]) -> Text?) -> Request fai
     ["CLEAR", due_by] => :command(:car(:clear(parse_time(due_by))))
     ["DONE"] => :command(:done(none))
     ["DONE", name] => :command(:done(Takeover { lane: parse_lane(name) }))
-    ["DONE", name, holder] => :command(:done(Takeover { lane: parse_lane(name), holder }))
-    ["DONE", name, ..] => {
-      holder = handheld_called(words[2..]) else fail :bad_command
-      :command(:done(Takeover { lane: parse_lane(name), holder }))
-    }
+    ["DONE", name, _] => :command(:done(Takeover { lane: parse_lane(name), holder: words[2] }))
     ["CLOSE", name] => :command(:set_closed(parse_lane(name), true))
     ["OPEN", name] => :command(:set_closed(parse_lane(name), false))
     ["WHERE", plate] => :query(:locate(parse_plate(plate)))

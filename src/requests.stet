@@ -87,7 +87,7 @@ spec fn done_reply(state: State, sender: Text, takeover: Takeover?) -> Str {
 
   named = asked.holder else return "OK"
   is_anothers = any holder: Text {
-    holder != named and holder != sender and state.is_holding(holder, asked.lane)
+    holder.bytes != named and holder != sender and state.is_holding(holder, asked.lane)
   }
 
   if is_anothers { "ERR other_holder" } else { "OK" }
@@ -166,7 +166,7 @@ pub fn run_once(edit state: State, submission: Submission, lacks_space: Bool = f
     handheld == submission.handheld
       or identical(state.receipts.row(handheld), (old state).receipts.row(handheld))
       or (submission.command is :done(some(takeover))
-        and (takeover.holder is none or takeover.holder == handheld)
+        and (takeover.holder is not some(named) or named == handheld.bytes)
         and (old state).receipts.row(handheld) is some(last)
         and last.holds.has(takeover.lane)
         and state.receipts.row(handheld) == last.taken_over())
@@ -201,7 +201,7 @@ pub fn run_once(edit state: State, submission: Submission, lacks_space: Bool = f
 fn take_over(edit state: State, sender: Text, takeover: Takeover) -> Text {
   if not state.lanes.has(takeover.lane) { return "ERR no_such_lane" }
   if state.job_in(takeover.lane) is some((holder, receipt)) {
-    if takeover.holder is some(named) and holder != named and holder != sender {
+    if takeover.holder is some(named) and holder.bytes != named and holder != sender {
       return "ERR other_holder"
     }
 
@@ -331,7 +331,9 @@ pub fn run_query(state: State, handheld: Str, query: Query) -> Text {
     }
     :last => {
       last = state.receipts.get(handheld) else return "OK 0"
-      "OK {last.number}\n{last.wording}\n{last.reply}"
+
+      // A holder's name may have line ends, which would pass for the start of the reply.
+      "OK {last.number}\n{last.wording.replace("\r", " ").replace("\n", " ")}\n{last.reply}"
     }
   }
 }

@@ -39,7 +39,11 @@ fn Site.send(edit self, command: Command) {
     :car(:clear(due_by)) => yard.clear(due_by, reply)
     :set_closed(name, is_closed) => yard.set_closed(name, is_closed, reply)
     :done(none) => expect reply == "OK"
-    :done(some(asked)) => if yard.take_over(asked.lane, asked.holder, reply) is some(holder) {
+    :done(some(asked)) => if yard.take_over(
+      asked.lane,
+      asked.holder.map(name => name.utf8_lossy()),
+      reply,
+    ) is some(holder) {
       edit job = @sent.last_where(it => it.0.handheld == holder) else panic("it has sent a command")
       job.1 = "ERR taken_over"
     }
@@ -97,7 +101,12 @@ test "an attendant can follow every reply in a crowded lot" (seed: u32, closes_l
       3 | 4 => site.send(:car(:update(car.plate, car.leaves)))
       5 => site.send(:done(none))
       6 => {
-        holder: Text? = if rng.below(2) == 0 { none } else { "handheld-{rng.below(5)}" }
+        holder: List<u8>? = if rng.below(2) == 0 {
+          none
+        } else {
+          concat(["handheld-{rng.below(5)}"])
+        }
+
         site.send(:done(Takeover { lane: "L{rng.below(6)}", holder }))
       }
       7 => site.send(:car(:clear(car.leaves)))

@@ -36,9 +36,7 @@ fn Shift.new(lane_count: Int) -> Shift {
 }
 
 fn Shift.send(edit self, who: Int, wording: Str) -> Text {
-  words = wording.words().map(word => "{word}")
-  :command(command) =
-    protocol.parse(words, name => @state.handheld_called(name)) else panic("a query")
+  :command(command) = protocol.parse(wording.bytes.words().list()) else panic("a query")
   edit attendant = @attendants[who]
   attendant.number += 1
   submission = Submission { handheld: attendant.name, number: attendant.number, wording, command }

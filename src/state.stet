@@ -84,11 +84,6 @@ pub fn State.lane_with(self, plate: Plate) -> (LaneName, Lane)? {
   @lanes.find(it => it.plate, plate)
 }
 
-// Returns the handheld whose name has these words, of those that have ever sent a command.
-pub fn State.handheld_called(self, words: [Text]) -> Text? {
-  @receipts.all().keys().first_where(name => name.words().list().join(" ") == words.join(" "))
-}
-
 pub spec fn State.is_holding(self, handheld: Text, name: LaneName) -> Bool {
   @receipts.row(handheld) is some(receipt) and receipt.holds.has(name)
 }

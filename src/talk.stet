@@ -70,17 +70,11 @@ fn answer(handheld: Str, envelope: protocol.Envelope) -> Text {
   // Otherwise a repeat could be carried out.
   claim if protocol.parse failed _ { saved_state.Database<State>.state never called }
 
-  request = protocol.parse(
-    envelope.words,
-    words => database.state().handheld_called(words),
-  ) catch problem {
-    return "ERR {problem.name}"
-  }
-
+  request = protocol.parse(envelope.words) catch problem { return "ERR {problem.name}" }
   match request {
     :query(query) => requests.run_query(database.state(), handheld, query)
     :command(command) => {
-      wording = envelope.words.join(" ")
+      wording = envelope.words.join(" ").utf8_lossy()
       submit(requests.Submission { handheld, number: envelope.number, wording, command })
     }
   }
