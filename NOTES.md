@@ -1,14 +1,7 @@
 # Notes
 
 ## Open questions
-The ticket says that a closed lane has no room for moved cars. That clashes with two of the rules
-below, which it doesn't name. We keep both, so a car sometimes goes back into the closed lane that it
-has just been backed out of.
-- **May a FETCH put a car back in its closed lane?** We do, if no open lane has room for that car.
-  The alternative is to refuse the FETCH, and leave an owner without a car (rule 5).
-- **May a CLEAR put a car back in its closed lane?** We do, if no open lane has room for that car
-  without trapping a car that wasn't trapped (rule 9). The alternative is to trap that car, as a
-  FETCH does. The lane would empty sooner, but a CLEAR could block a car that's about to leave.
+None.
 
 ## Rules that must always hold
 1. Every car is in exactly one place, from when it's parked until it's fetched.
@@ -26,7 +19,7 @@ has just been backed out of.
    comes to an end, however full the lot is.
 10. CLEAR gets a bare `OK` only when no due car is trapped.
 11. No PARK is given a closed lane. No moved car is either, except that it goes back into its own
-    where rule 5 or 9 needs that.
+    in the two cases that the owner has decided, below.
 12. Closing or opening a lane moves no car, and changes no other handheld's job.
 13. A restart never frees a held lane, whatever the lanes file says.
 14. Once a handheld's command is refused with anything but `retry` or `denied`, no repeat carries it
@@ -55,7 +48,11 @@ The owner has decided these:
 - The aisle holds one lane's cars, for the length of a job.
 - An UPDATE doesn't dig. It moves only cars that would have to move anyway, and only to places where
   they trap nobody. Anything else waits for a CLEAR or the fetch.
-- Rules 3 and 8 are about each move, and not the whole job.
+- A FETCH puts a car back in its closed lane if no open lane has room for it. A CLEAR does so if
+  every open lane with room would trap a car that wasn't trapped.
+- Rules 3, 8 and 11 are about each move, and not the whole job. So a car may go back into a closed
+  lane where other moves would have emptied it.
+- LANE doesn't show holds.
 - `DONE lane` may name the holder, but not its job. So it can still end that handheld's newer job,
   and without a name it can end anyone's. Rule 6 doesn't cover a job that's ended too soon.
 - A CLEAR whose job needs a held lane is `busy`, and doesn't try another lane.

@@ -61,6 +61,7 @@ Plates and lanes' names have 1 to 16 of `A-Z`, `0-9` and `-`. A request may writ
 **To empty a lane for repairs,** send `CLOSE lane`, and afterward `OPEN lane`. Each gets `OK` even if the lane was already that way. Neither opens a job or is ever `busy`, and a job that's already open goes on as its reply said, so it may still bring cars in. A lane stays closed through a restart and a change of its length, and a new lane is open.
 - A closed lane counts as having no room, for arriving and moved cars alike, even if that traps someone in an open lane. LANE still gives its unused length.
 - Its own cars stay until a FETCH, an UPDATE or a CLEAR takes them out.
+- **LANE can count 0 cars while an open job is still taking the last one out,** since it doesn't show holds. So look at the lane itself before repairs begin.
 - There are two exceptions, in which a car goes back into the closed lane that it has just been backed out of. A FETCH does that if no open lane has room for the car, so that any owner can still leave. A CLEAR does it if no open lane has room for the car without trapping one that wasn't trapped.
 
 **When the moves are made,** send `DONE`. An accepted PARK or FETCH, or an UPDATE or a CLEAR that moves cars, opens a *job*, which *holds* every lane that its reply names. Holds survive a restart and never time out. `DONE` gets `OK` even with no job open. The handheld's next command ends its job too, even if it's refused, so finish the moves first. A query, a repeat, and a request that's malformed, `stale` or `number_reused` end nothing, and a command that gets `retry` may not have. WHERE, LANE and DUE show the lot as it will be once the open jobs are done, and CLEAR goes by that too.
