@@ -39,7 +39,8 @@ Rules 1 to 8 hold for CLEAR's moves too.
   instead. A lack of memory or a limit on a file's size gets `retry`.
 - Any handheld may fetch, update or clear any car, and close or open any lane.
 - The spaces inside a holder's name are part of the command, so other spacing under the same number
-  is `number_reused`. LAST shows them, but gives a line end as a space.
+  is `number_reused`. LAST shows them, but gives a line end as a space and a byte that isn't UTF-8
+  as U+FFFD, and cuts the command at 512 bytes.
 - A handheld's numbers go with its name, so they carry on if it gets a new token.
 - A handheld that's taken out of HANDHELDS keeps its holds, until someone sends `DONE lane`.
 - A lane that's removed and added again is open.

@@ -1390,12 +1390,11 @@ test "on a full disk, a command that was carried out before isn't refused when i
   })
 }
 
-// Each of these bytes is saved as three.
 test "the reserve takes a DONE whose holder's name fills the datagram" {
   with_full_disk(lane_count: 1, depth: 1, car_length: 100, () => {
     words = "{token_of("ann")} 1 DONE {long_name(0)} "
-    name = List.filled(512 - words.size, u8(0xff))
-    expect send_datagram("ann", concat([words, name])) == "1 OK"
+    name = List.filled(512 - words.size, each(u8('x'), u8(0xff)))
+    for _ in 0..2 { expect send_datagram("ann", concat([words, name])) == "1 OK" }
   })
 }
 

@@ -74,7 +74,8 @@ fn answer(handheld: Str, envelope: protocol.Envelope) -> Text {
   match request {
     :query(query) => requests.run_query(database.state(), handheld, query)
     :command(command) => {
-      wording = envelope.words.join(" ").utf8_lossy()
+      // A byte that isn't UTF-8 turns into three, and a receipt has to fit in the disk's reserve.
+      wording = envelope.words.join(" ").utf8_lossy().first_bytes(protocol.max_request_size)
       submit(requests.Submission { handheld, number: envelope.number, wording, command })
     }
   }
