@@ -68,7 +68,10 @@ fn answer(handheld: Str, envelope: protocol.Envelope) -> Text {
 
   // A malformed request gets no receipt, so only its own bytes may decide that it's malformed.
   // Otherwise a repeat could be carried out.
-  claim if protocol.parse failed _ { saved_state.Database<State>.state never called }
+  claim never uses saved_state.Store except [submit, saved_state.Database.state]
+  claim if protocol.parse failed _ {
+    saved_state.Database<State>.state never called and submit never called
+  }
 
   request = protocol.parse(envelope.words) catch problem { return "ERR {problem.name}" }
   match request {
