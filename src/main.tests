@@ -445,29 +445,48 @@ test "when both copies of a command meet a failed write, a later one is still ca
   })
 }
 
-test "whatever fails, an answered FETCH is kept, and its retransmission moves nothing twice" {
+test "writes that stop for lack of space refuse a PARK for good, though the disk then has room" {
   with_trapped_car(() => {
-    first = simulate(() => send("ann", "1 FETCH RED"))
-    expect first is "1 OK A 1\nBLUE B" | "1 ERR retry" | ""
-    if first.starts_with("1 OK") { expect_fetched_once() }
-
-    expect resend_from_new_socket("ann", "1 FETCH RED") == "1 OK A 1\nBLUE B"
-    power_loss()
-    start([])
-    expect_fetched_once()
+    since = checkpoint()
+    faults = "cut_short(file_write, 1), cut_short(file_write, 3)"
+    expect simulate(replay: faults, () => ask("ann", 1, park("NEW", 5))) == "ERR disk_full"
+    expect since.was_logged("store: a write failed (full)")
+    expect ask("ann", 1, park("NEW", 5)) == "ERR disk_full"
+    expect ask("ann", 2, park("NEW", 5)) == "OK B"
   })
 }
 
-// Sends a command while anything may fail. LANE has to show `lane_b` once it has been answered.
-fn check_under_faults(command: Str, reply: Str, lane_b: Str) {
-  first = simulate(() => send("ann", "1 {command}"))
-  expect first == "1 {reply}" or first is "1 ERR retry" | ""
-  if first == "1 {reply}" { expect send("auditor", "1 LANE B") == "1 {lane_b}" }
+fn lanes_a_and_b() -> List<Text> { ["A", "B"].map(name => ask("auditor", 1, "LANE {name}")) }
 
-  expect resend_from_new_socket("ann", "1 {command}") == "1 {reply}"
+// Sends a command while anything may fail. LANE has to show `lane_b` once it has been answered. If
+// a fault filled the disk, it may be refused for good instead, and is then sent with a new number.
+fn check_under_faults(command: Str, reply: Str, lane_b: Str) {
+  before = lanes_a_and_b()
+  since = checkpoint()
+  first = simulate(() => send("ann", "1 {command}"))
+  expect first == "1 {reply}" or first is "1 ERR disk_full" | "1 ERR retry" | ""
+  after_first = lanes_a_and_b()
+
+  repeat = resend_from_new_socket("ann", "1 {command}")
+  expect repeat == first or first is "1 ERR retry" | ""
+  if repeat == "1 ERR disk_full" {
+    expect since.was_logged("store: a write failed (full)") and lanes_a_and_b() == before
+    expect resend_from_new_socket("ann", "2 {command}") == "2 {reply}"
+  } else {
+    expect repeat == "1 {reply}"
+  }
+
   power_loss()
   start([])
   expect send("auditor", "2 LANE B") == "2 {lane_b}"
+  if first == "1 {reply}" { expect after_first == lanes_a_and_b() }
+}
+
+test "whatever fails, an answered FETCH is kept, and its retransmission moves nothing twice" {
+  with_trapped_car(() => {
+    check_under_faults("FETCH RED", "OK A 1\nBLUE B", lane_b: "OK 0 1\nBLUE 500 {march(3)}")
+    expect_fetched_once()
+  })
 }
 
 test "whatever fails, an answered PARK is kept, and its retransmission gets the same lane" {
@@ -747,11 +766,12 @@ test "a DONE ends its own handheld's job, whoever it names and whatever it's tol
 test "whatever fails, an answered DONE is kept, and takes over the job only as it frees the lane" {
   with_ann_in_lane_a(() => {
     first = simulate(() => send("bo", "1 DONE A"))
-    expect first is "1 OK" | "1 ERR retry" | ""
+    expect first is "1 OK" | "1 ERR disk_full" | "1 ERR retry" | ""
     power_loss()
     start([])
     repeat = ask("ann", 2, park_small("BLUE", 3))
-    expect repeat == "ERR taken_over" or (repeat == "OK A" and first != "1 OK")
+    expect (repeat == "ERR taken_over" and first != "1 ERR disk_full")
+      or (repeat == "OK A" and first != "1 OK")
     expect ask("cy", 1, "FETCH BLUE")
       == if repeat == "OK A" { busy_parking_blue() } else { "OK A 0" }
   })
