@@ -3,7 +3,7 @@ import random
 import tasks
 import server/scenarios {
   checkpoint, kill, main_host, move_clock, power_loss, run_command, send_sigterm, set_disk_fault,
-  start, stored_rows, udp_connect_to, wait, write_bytes, write_file,
+  start, stored_rows, udp_connect_to, wait, wait_for, write_bytes, write_file,
 }
 
 with scenarios
@@ -1415,6 +1415,22 @@ test "the reserve takes a DONE whose holder's name fills the datagram" {
     words = "{token_of("ann")} 1 DONE {long_name(0)} "
     name = List.filled(512 - words.size, each(u8('x'), u8(0xff)))
     for _ in 0..2 { expect send_datagram("ann", concat([words, name])) == "1 OK" }
+  })
+}
+
+test "after a crash on a disk that takes no writes, cars can be found, and fetched once it does" {
+  with_trapped_car(() => {
+    set_disk_fault(:full)
+    expect ask("ann", 1, "FETCH RED") == "ERR retry"
+    kill()
+    start([])
+    expect ask("bo", 1, "WHERE RED") == "OK A 1\nRED 500 {march(2)}"
+    expect ask("ann", 1, "FETCH RED") == "ERR retry"
+
+    set_disk_fault(:ok)
+    wait_for(60s, () => ask("ann", 1, "FETCH RED") != "ERR retry")
+    expect ask("ann", 1, "FETCH RED") == "OK A 1\nBLUE B"
+    expect_fetched_once()
   })
 }
 
