@@ -29,7 +29,7 @@ A lot has up to 10,000 lanes. To change them, edit the file and restart. The ser
 
 Data from before lanes were held opens with none held, so upgrade while no job is under way. That older release won't start on data that has had holds. Data from before lanes could be closed opens with all of them open, and that release won't start on data that has had a closed lane. Earlier releases read a holder's name of several words differently, so don't upgrade while a handheld is still repeating a DONE that has one.
 
-When the disk is full, PARK, UPDATE, CLEAR, CLOSE and OPEN get `ERR disk_full`, and FETCH and DONE carry on from the store's reserve. That lasts for a few hundred fetches, and only takes one that rewrites about 3 KB, which is some 50 to 100 cars in the lanes that it touches. Any other gets `ERR disk_full` too, as does one whose `busy` reply would quote a job of nearly 100 moves. A DONE is small, however large its job. Each refusal is saved in the reserve as well, so refusals can use it up, and leave none for fetches. Once even a refusal can't be saved, commands get `ERR retry` until there's space.
+When the disk is full, PARK, UPDATE, CLEAR, CLOSE and OPEN get `ERR disk_full`, and FETCH and DONE carry on from the store's reserve. That lasts for a few hundred fetches, and only takes one that rewrites about 3 KB, which is some 50 to 100 cars in the lanes that it touches. Any other gets `ERR disk_full` too, as does one whose `busy` reply would quote a job of nearly 100 moves. A DONE is small, however large its job. Each refusal is saved in the reserve as well, so refusals can use it up, and leave none for fetches. Once even a refusal can't be saved, commands get `ERR retry` until there's space. That can also happen after a crash on a full disk. The server then still starts and answers queries, unless the lanes file has changed.
 
 ## The protocol
 A request is one datagram of at most 512 bytes: `TOKEN NUMBER`, and then one of the lines below. The reply is one datagram, which begins with the same number. Other datagrams are ignored.

@@ -35,6 +35,21 @@ fn serve(address: net.Address, tokens: config.Tokens) -> u8 {
   if was_told_to_stop { 0 } else { io.report(1, "the socket failed") }
 }
 
+fn apply_layout(layout: Layout) {
+  // After a crash on a full disk, the store may refuse every change, but cars can still be found.
+  if database.state().has_layout(layout) { return }
+
+  database.change(rules.no_caller(), (state, _) => state.set_layout(layout)) catch e {
+    match e {
+      LaneHeld { name, holder } =>
+        fail config.invalid("--lanes", "leaves out lane {name}, which {holder} holds")
+      LaneInUse { name } =>
+        fail config.invalid("--lanes", "has no room for the cars that are in lane {name}")
+      else => fail e
+    }
+  }
+}
+
 // The exit code is 2 for a bad setting, 3 if the data is in use, 4 if it's damaged, and 1 for any
 // other failure.
 fn main() -> u8 {
@@ -43,16 +58,7 @@ fn main() -> u8 {
   tokens = handhelds.read_tokens()
   layout = settings.json_file<Layout>(options.lanes.path())
   with saved_state.Store = database.open_in(options.data.path()) {
-    database.change(rules.no_caller(), (state, _) => state.set_layout(layout)) catch e {
-      match e {
-        LaneHeld { name, holder } =>
-          fail config.invalid("--lanes", "leaves out lane {name}, which {holder} holds")
-        LaneInUse { name } =>
-          fail config.invalid("--lanes", "has no room for the cars that are in lane {name}")
-        else => fail e
-      }
-    }
-
+    apply_layout(layout)
     database.upkeep().run(() => serve(options.listen, tokens))
   }
 }

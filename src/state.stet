@@ -165,6 +165,13 @@ pub fn State.set_closed(edit self, name: LaneName, is_closed: Bool) -> Bool {
   true
 }
 
+pub fn State.has_layout(self, layout: Layout) -> Bool {
+  claim result == every name: LaneName { @lanes.row(name)?.length == layout.get(name) }
+
+  layout.all((name, length) => @lanes.read(name, lane => lane.length) == length)
+    and @lanes.all().keys().all(name => layout.has(name))
+}
+
 // The layout has no room for the cars in this lane.
 pub data LaneInUse { name: LaneName }
 
