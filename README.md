@@ -106,7 +106,7 @@ A car goes in front of the departure that comes soonest after its own, or else i
 
 In src/, lane, placement and lot have the parking rules, tarmac says for the proofs what each command must do, due lists who is due, requests has the rules for retransmissions and holds, state has what's saved, handhelds reads the tokens, and protocol and talk handle the datagrams.
 
-A command for cars copies the lot and looks at every car, which took about 5 ms with 26,000 cars in 10,000 lanes. In the largest lot, with a million cars, a PARK took 25 to 60 ms, the slowest FETCH 0.3 to 0.7 s and the slowest UPDATE 1.7 to 4.7 s, depending on the machine. Where that UPDATE took 4 s, the slowest CLEAR took 1 s and the slowest DUE 0.3 s. A CLOSE or an OPEN only touches its own lane, and took 1 ms. Other requests wait meanwhile. Give that lot 512 MB of memory. It used about 200 MB, but with too little room for the copy, commands get no reply.
+A command for cars copies the lot and looks at every car, which took about 5 ms with 26,000 cars in 10,000 lanes. In the largest lot, with a million cars, a PARK took 25 to 60 ms, the slowest FETCH 0.3 to 0.7 s and the slowest UPDATE 1.7 to 7 s, depending on the machine. Where that UPDATE took 4 s, the slowest CLEAR took 1 s and the slowest DUE 0.3 s. A CLOSE or an OPEN only touches its own lane, and took 1 ms. Other requests wait meanwhile. Give that lot 512 MB of memory. It used about 200 MB, but with too little room for the copy, commands get no reply.
 
 ## What's proved, and what isn't
 **Proved of the saved lanes,** for every command that has a higher number than its handheld's last, and doesn't get `ERR retry` or `ERR disk_full`:
