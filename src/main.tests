@@ -32,8 +32,17 @@ fn send_datagram(socket: Str, datagram: [u8]) -> Text {
   write_bytes(socket, datagram, 10s).bytes().utf8_lossy().trim_end()
 }
 
-fn send(handheld: Str, request: Str) -> Text {
-  send_datagram(handheld, "{token_of(handheld)} {request}")
+// Sends a request, from the handheld's usual socket unless another is named. Returns the reply
+// without its number, or none if there wasn't one, as may happen under faults.
+fn try_ask(handheld: Str, number: Int, request: [u8], socket: Str? = none) -> Text? {
+  reply = send_datagram(socket else handheld, concat(["{token_of(handheld)} {number} ", request]))
+  if reply.is_empty() { return none }
+  Text(reply.strip_prefix("{number} ") else panic("the reply has another number"))
+}
+
+// The same, for a request that has to be answered.
+fn ask(handheld: Str, number: Int, request: [u8], socket: Str? = none) -> Text {
+  try_ask(handheld, number, request, socket) else panic("no reply")
 }
 
 // The words that park a 5 m car until this day of March.
@@ -43,82 +52,81 @@ fn march(day: Int) -> Text { "2027-03-{day.zero_pad(2)}T00:00:00Z" }
 
 test "a lane has the length that the layout gives it" {
   with_server(`{"A": 1000}`, () => {
-    expect send("ann", "1 LANE a\n") == "1 OK 1000 0"
-    expect send("ann", "2 LANE B") == "2 ERR no_such_lane"
-    expect send("ann", "3 LANE ?") == "3 ERR bad_lane"
-    expect send("ann", "4 WASH A") == "4 ERR bad_command"
+    expect ask("ann", 1, "LANE a\n") == "OK 1000 0"
+    expect ask("ann", 2, "LANE B") == "ERR no_such_lane"
+    expect ask("ann", 3, "LANE ?") == "ERR bad_lane"
+    expect ask("ann", 4, "WASH A") == "ERR bad_command"
   })
 }
 
 test "plates and lanes' names may be in lower case, but a request's own word may not" {
   with_server(`{"A": 1000}`, () => {
-    expect send("ann", "1 PARK red 500 {march(5)}") == "1 OK A"
-    expect send("ann", "2 LANE a") == "2 OK 500 1\nRED 500 {march(5)}"
-    expect send("ann", "3 lane a") == "3 ERR bad_command"
-    expect send("ann", "4 fetch RED") == "4 ERR bad_command"
+    expect ask("ann", 1, "PARK red 500 {march(5)}") == "OK A"
+    expect ask("ann", 2, "LANE a") == "OK 500 1\nRED 500 {march(5)}"
+    expect ask("ann", 3, "lane a") == "ERR bad_command"
+    expect ask("ann", 4, "fetch RED") == "ERR bad_command"
   })
 }
 
 test "cars are parked by return time, and are still there after a power cut" {
   with_server(`{"A": 1000, "B": 1000}`, () => {
-    expect send("ann", "1 PARK red-1 450 2027-03-05T10:00:00Z") == "1 OK A"
-    expect send("ann", "2 PARK LATE 450 2027-03-05T10:00:01Z") == "2 OK B"
-    expect send("ann", "3 PARK EARLY 500 2027-03-05T11:00:00+02:00") == "3 OK A"
+    expect ask("ann", 1, "PARK red-1 450 2027-03-05T10:00:00Z") == "OK A"
+    expect ask("ann", 2, "PARK LATE 450 2027-03-05T10:00:01Z") == "OK B"
+    expect ask("ann", 3, "PARK EARLY 500 2027-03-05T11:00:00+02:00") == "OK A"
 
     power_loss()
     start([])
-    expect send("bo", "1 WHERE Red-1") == "1 OK A 1\nRED-1 450 2027-03-05T10:00:00Z"
-    expect send("bo", "2 LANE A")
-      == "2 OK 50 2\nRED-1 450 2027-03-05T10:00:00Z\nEARLY 500 2027-03-05T09:00:00Z"
-    expect send("bo", "3 PARK RED-1 450 2027-03-05T10:00:00Z") == "3 ERR already_parked"
-    expect send("bo", "4 PARK VAN 551 2027-03-05T10:00:00Z") == "4 ERR no_room"
-    expect send("bo", "5 WHERE VAN") == "5 ERR no_such_car"
+    expect ask("bo", 1, "WHERE Red-1") == "OK A 1\nRED-1 450 2027-03-05T10:00:00Z"
+    expect ask("bo", 2, "LANE A")
+      == "OK 50 2\nRED-1 450 2027-03-05T10:00:00Z\nEARLY 500 2027-03-05T09:00:00Z"
+    expect ask("bo", 3, "PARK RED-1 450 2027-03-05T10:00:00Z") == "ERR already_parked"
+    expect ask("bo", 4, "PARK VAN 551 2027-03-05T10:00:00Z") == "ERR no_room"
+    expect ask("bo", 5, "WHERE VAN") == "ERR no_such_car"
   })
 }
 
 test "a fetch lists the cars to move and where each goes" {
   with_server(`{"A": 1500, "B": 500}`, () => {
-    expect send("ann", "1 {park("GONE", 1)}") == "1 OK B"
-    expect send("ann", "2 {park("RED", 2)}") == "2 OK A"
-    expect send("ann", "3 {park("BLUE", 3)}") == "3 OK A"
-    expect send("ann", "4 {park("GREEN", 4)}") == "4 OK A"
-    expect send("ann", "5 FETCH gone") == "5 OK B 0"
-    expect send("ann", "6 FETCH RED") == "6 OK A 2\nGREEN B\nBLUE A"
-    expect send("ann", "7 FETCH RED") == "7 ERR no_such_car"
-    expect send("ann", "8 WHERE GREEN") == "8 OK B 0\nGREEN 500 {march(4)}"
+    expect ask("ann", 1, park("GONE", 1)) == "OK B"
+    expect ask("ann", 2, park("RED", 2)) == "OK A"
+    expect ask("ann", 3, park("BLUE", 3)) == "OK A"
+    expect ask("ann", 4, park("GREEN", 4)) == "OK A"
+    expect ask("ann", 5, "FETCH gone") == "OK B 0"
+    expect ask("ann", 6, "FETCH RED") == "OK A 2\nGREEN B\nBLUE A"
+    expect ask("ann", 7, "FETCH RED") == "ERR no_such_car"
+    expect ask("ann", 8, "WHERE GREEN") == "OK B 0\nGREEN 500 {march(4)}"
   })
 }
 
 test "an update saves the new time, and lists the cars to move" {
   with_server(`{"A": 1000, "B": 1000}`, () => {
-    expect send("ann", "1 {park("RED", 5)}") == "1 OK A"
-    expect send("ann", "2 {park("BLUE", 3)}") == "2 OK A"
-    expect send("ann", "3 UPDATE BLUE {march(4)}") == "3 OK A 0"
-    expect send("ann", "4 UPDATE BLUE {march(6)}") == "4 OK A 1\nBLUE B"
-    expect send("ann", "3 UPDATE BLUE {march(4)}") == "3 ERR stale"
-    expect send("ann", "5 WHERE BLUE") == "5 OK B 0\nBLUE 500 {march(6)}"
+    expect ask("ann", 1, park("RED", 5)) == "OK A"
+    expect ask("ann", 2, park("BLUE", 3)) == "OK A"
+    expect ask("ann", 3, "UPDATE BLUE {march(4)}") == "OK A 0"
+    expect ask("ann", 4, "UPDATE BLUE {march(6)}") == "OK A 1\nBLUE B"
+    expect ask("ann", 3, "UPDATE BLUE {march(4)}") == "ERR stale"
+    expect ask("ann", 5, "WHERE BLUE") == "OK B 0\nBLUE 500 {march(6)}"
   })
 }
 
 test "each part of a car is checked, and any real date will do" {
   with_server(`{"A": 1000}`, () => {
-    expect send("ann", "1 PARK RED 450") == "1 ERR bad_command"
-    expect send("ann", "2 PARK RÖD 450 2027-03-05T10:00:00Z") == "2 ERR bad_plate"
-    expect send("ann", "3 PARK RED 99 2027-03-05T10:00:00Z") == "3 ERR bad_length"
-    expect send("ann", "4 PARK RED 4.5 2027-03-05T10:00:00Z") == "4 ERR bad_length"
-    expect send("ann", "5 PARK RED 450 2027-02-30T10:00:00Z") == "5 ERR bad_time"
-    expect send("ann", "6 PARK RED 450 2027-03-05T10:00:00") == "6 ERR bad_time"
-    expect send("ann", "7 PARK FAR 100 9999-12-31T23:59:59Z") == "7 OK A"
-    expect send("ann", "8 PARK PAST 100 0000-01-01T00:00:00Z") == "8 OK A"
-    expect send("ann", "9 LANE A")
-      == "9 OK 800 2\nFAR 100 9999-12-31T23:59:59Z\nPAST 100 0000-01-01T00:00:00Z"
+    expect ask("ann", 1, "PARK RED 450") == "ERR bad_command"
+    expect ask("ann", 2, "PARK RÖD 450 2027-03-05T10:00:00Z") == "ERR bad_plate"
+    expect ask("ann", 3, "PARK RED 99 2027-03-05T10:00:00Z") == "ERR bad_length"
+    expect ask("ann", 4, "PARK RED 4.5 2027-03-05T10:00:00Z") == "ERR bad_length"
+    expect ask("ann", 5, "PARK RED 450 2027-02-30T10:00:00Z") == "ERR bad_time"
+    expect ask("ann", 6, "PARK RED 450 2027-03-05T10:00:00") == "ERR bad_time"
+    expect ask("ann", 7, "PARK FAR 100 9999-12-31T23:59:59Z") == "OK A"
+    expect ask("ann", 8, "PARK PAST 100 0000-01-01T00:00:00Z") == "OK A"
+    expect ask("ann", 9, "LANE A")
+      == "OK 800 2\nFAR 100 9999-12-31T23:59:59Z\nPAST 100 0000-01-01T00:00:00Z"
   })
 }
 
 test "a plate in Latin-1 is refused, so that the handheld stops asking" {
   with_server(`{"A": 1000}`, () => {
-    datagram = concat(["{token_of("ann")} 1 PARK R", [0xd6], "D 450 {march(5)}"])
-    expect send_datagram("ann", datagram) == "1 ERR bad_plate"
+    expect ask("ann", 1, concat(["PARK R", [0xd6], "D 450 {march(5)}"])) == "ERR bad_plate"
   })
 }
 
@@ -144,20 +152,19 @@ test "whatever bytes follow a right token and a number, there's a reply" (noise:
     ]
     for index, request in requests {
       cut = at % (request.size + 1)
-      envelope = "{token_of("ann")} {index + 1} "
       body = concat([request[..cut], noise, request[cut..]])
-      reply = send_datagram("ann", concat([envelope, body]))
-      expect reply.starts_with("{index + 1} OK ")
-        or reply.starts_with("{index + 1} ERR ")
+      reply = ask("ann", index + 1, body)
+      expect reply.starts_with("OK ")
+        or reply.starts_with("ERR ")
         or (body.utf8_lossy().words().first() is some("DONE" | "CLEAR" | "CLOSE" | "OPEN")
-          and reply == "{index + 1} OK")
+          and reply == "OK")
     }
   })
 }
 
 test "a stranger is refused, in no more bytes than they sent" {
   with_server(`{"A": 1000}`, () => {
-    expect send("stranger", "1 LANE A") == "1 ERR denied"
+    expect ask("stranger", 1, "LANE A") == "ERR denied"
     expect send_datagram("stranger", "x 1 LANE A") == ""
   })
 }
@@ -165,8 +172,8 @@ test "a stranger is refused, in no more bytes than they sent" {
 test "a stranger gets the same replies whatever is parked, and changes nothing" {
   with_server(`{"A": 1000}`, () => {
     is_parked = each(false, true)
-    if is_parked { expect send("ann", "1 {park("RED", 5)}") == "1 OK A" }
-    before = send("bo", "1 LANE A")
+    if is_parked { expect ask("ann", 1, park("RED", 5)) == "OK A" }
+    before = ask("bo", 1, "LANE A")
 
     requests = [
       park("RED", 5),
@@ -193,8 +200,8 @@ test "a stranger gets the same replies whatever is parked, and changes nothing" 
       }
     }
 
-    expect send("bo", "1 LANE A") == before
-    expect send("ann", "2 {park("BLUE", 5)}") == "2 OK A"
+    expect ask("bo", 1, "LANE A") == before
+    expect ask("ann", 2, park("BLUE", 5)) == "OK A"
   })
 }
 
@@ -203,11 +210,11 @@ test "a datagram that isn't a request gets no reply" {
     expect send_datagram("stranger", [0xff, 0, 1]) == ""
     expect send_datagram("stranger", "1 ERR denied\n") == ""
     for request in ["LANE A", "0 LANE A", "-1 LANE A", "9223372036854775808 LANE A"] {
-      expect send("ann", request) == ""
+      expect send_datagram("ann", "{token_of("ann")} {request}") == ""
     }
 
-    expect send("ann", "1 LANE A{" ".repeat(512)}") == ""
-    expect send("ann", "1 LANE A") == "1 OK 1000 0"
+    expect try_ask("ann", 1, "LANE A{" ".repeat(512)}") is none
+    expect ask("ann", 1, "LANE A") == "OK 1000 0"
   })
 }
 
@@ -221,8 +228,8 @@ test "the server doesn't start with a layout that makes no sense" {
 
 test "the server doesn't start with a layout that would lose a car" {
   with_server(`{"A": 1000}`, () => {
-    expect send("ann", "1 PARK RED 450 2027-03-05T10:00:00Z") == "1 OK A"
-    expect send("ann", "2 DONE") == "2 OK"
+    expect ask("ann", 1, "PARK RED 450 2027-03-05T10:00:00Z") == "OK A"
+    expect ask("ann", 2, "DONE") == "OK"
     send_sigterm()
     write_file("lanes.json", each(`{"B": 1000}`, `{"A": 449}`))
     refused = run_command("--listen=127.0.0.1:8090 --lanes=lanes.json --data=data")
@@ -230,7 +237,7 @@ test "the server doesn't start with a layout that would lose a car" {
 
     write_file("lanes.json", `{"A": 450}`)
     start([])
-    expect send("ann", "2 LANE A") == "2 OK 0 1\nRED 450 2027-03-05T10:00:00Z"
+    expect ask("ann", 2, "LANE A") == "OK 0 1\nRED 450 2027-03-05T10:00:00Z"
   })
 }
 
@@ -310,77 +317,77 @@ test "a shutdown is prompt and clean" {
 
 test "a retransmission gets the first reply, even from a new address and after a restart" {
   with_server(`{"A": 1000}`, () => {
-    for _ in 0..2 { expect send("ann", "7 {park("RED", 5)}") == "7 OK A" }
+    for _ in 0..2 { expect ask("ann", 7, park("RED", 5)) == "OK A" }
 
     power_loss()
     start([])
-    expect send_datagram("roaming", "{token_of("ann")} 7 {park("RED", 5)}") == "7 OK A"
+    expect ask("ann", 7, park("RED", 5), socket: "roaming") == "OK A"
   })
 }
 
 test "a number that a handheld has used or passed runs nothing" {
   with_server(`{"A": 1000}`, () => {
-    expect send("ann", "7 {park("RED", 5)}") == "7 OK A"
-    expect send("ann", "7 {park("BLUE", 5)}") == "7 ERR number_reused"
-    expect send("ann", "6 {park("BLUE", 5)}") == "6 ERR stale"
-    expect send("ann", "8 DONE") == "8 OK"
-    expect send("bo", "6 {park("BLUE", 5)}") == "6 OK A"
+    expect ask("ann", 7, park("RED", 5)) == "OK A"
+    expect ask("ann", 7, park("BLUE", 5)) == "ERR number_reused"
+    expect ask("ann", 6, park("BLUE", 5)) == "ERR stale"
+    expect ask("ann", 8, "DONE") == "OK"
+    expect ask("bo", 6, park("BLUE", 5)) == "OK A"
   })
 }
 
 test "a late copy of a FETCH doesn't take out a car that has come back" {
   with_server(`{"A": 1000, "B": 1000}`, () => {
-    expect send("ann", "1 {park("RED", 5)}") == "1 OK A"
-    expect send("ann", "2 DONE") == "2 OK"
-    expect send("bo", "1 FETCH RED") == "1 OK A 0"
-    expect send("ann", "3 {park("RED", 9)}") == "3 OK B"
-    expect send("ann", "4 DONE") == "4 OK"
-    expect send("bo", "1 FETCH RED") == "1 OK A 0"
-    expect send("cy", "1 LANE B") == "1 OK 500 1\nRED 500 {march(9)}"
+    expect ask("ann", 1, park("RED", 5)) == "OK A"
+    expect ask("ann", 2, "DONE") == "OK"
+    expect ask("bo", 1, "FETCH RED") == "OK A 0"
+    expect ask("ann", 3, park("RED", 9)) == "OK B"
+    expect ask("ann", 4, "DONE") == "OK"
+    expect ask("bo", 1, "FETCH RED") == "OK A 0"
+    expect ask("cy", 1, "LANE B") == "OK 500 1\nRED 500 {march(9)}"
   })
 }
 
 test "a late copy of a PARK doesn't add a car that has left or was sent away" {
   with_server(`{"A": 500}`, () => {
-    expect send("ann", "1 {park("RED", 5)}") == "1 OK A"
-    expect send("bo", "1 {park("BLUE", 5)}") == "1 ERR no_room"
-    expect send("ann", "2 DONE") == "2 OK"
-    expect send("cy", "1 FETCH RED") == "1 OK A 0"
-    expect send("cy", "2 DONE") == "2 OK"
+    expect ask("ann", 1, park("RED", 5)) == "OK A"
+    expect ask("bo", 1, park("BLUE", 5)) == "ERR no_room"
+    expect ask("ann", 2, "DONE") == "OK"
+    expect ask("cy", 1, "FETCH RED") == "OK A 0"
+    expect ask("cy", 2, "DONE") == "OK"
 
     move_clock(24h * 400)
-    expect send("ann", "1 {park("RED", 5)}") == "1 ERR stale"
-    expect send("bo", "1 {park("BLUE", 5)}") == "1 ERR no_room"
-    expect send("cy", "3 LANE A") == "3 OK 500 0"
+    expect ask("ann", 1, park("RED", 5)) == "ERR stale"
+    expect ask("bo", 1, park("BLUE", 5)) == "ERR no_room"
+    expect ask("cy", 3, "LANE A") == "OK 500 0"
   })
 }
 
 test "a handheld that has lost its memory can ask for its last command" {
   with_server(`{"A": 1000}`, () => {
-    expect send("ann", "7 {park("RED", 5)}") == "7 OK A"
-    expect send("ann", "1 LAST") == "1 OK 7\n{park("RED", 5)}\nOK A"
-    expect send("bo", "1 LAST") == "1 OK 0"
+    expect ask("ann", 7, park("RED", 5)) == "OK A"
+    expect ask("ann", 1, "LAST") == "OK 7\n{park("RED", 5)}\nOK A"
+    expect ask("bo", 1, "LAST") == "OK 0"
   })
 }
 
 test "of three cars that arrive at once, only one gets the last space" {
   with_server(`{"A": 500}`, () => {
     replies = simulate(only: [], () => {
-      tasks.map(["ann", "bo", "cy"], handheld => send(handheld, "1 {park(handheld, 5)}"))
+      tasks.map(["ann", "bo", "cy"], handheld => ask(handheld, 1, park(handheld, 5)))
     })
 
-    expect replies.sorted() == ["1 ERR no_room", "1 ERR no_room", "1 OK A"]
+    expect replies.sorted() == ["ERR no_room", "ERR no_room", "OK A"]
   })
 }
 
 test "a command that can't be saved is asked for again" {
   with_server(`{"A": 1000}`, () => {
     set_disk_fault(:full)
-    expect send("ann", "1 {park("RED", 5)}") == "1 ERR retry"
-    expect send("bo", "1 WHERE RED") == "1 ERR no_such_car"
+    expect ask("ann", 1, park("RED", 5)) == "ERR retry"
+    expect ask("bo", 1, "WHERE RED") == "ERR no_such_car"
 
     set_disk_fault(:ok)
-    expect send("ann", "1 {park("RED", 5)}") == "1 OK A"
+    expect ask("ann", 1, park("RED", 5)) == "OK A"
   })
 }
 
@@ -398,49 +405,45 @@ test "a retransmission isn't answered while the first copy is still on its way t
 fn with_trapped_car(scenario: fn()) {
   with_server(`{"A": 1000, "B": 500}`, () => {
     commands = [park("GONE", 1), park("RED", 2), park("BLUE", 3), "FETCH GONE", "DONE"]
-    for index, command in commands {
-      expect send("cy", "{index + 1} {command}").starts_with("{index + 1} OK")
-    }
+    for index, command in commands { expect ask("cy", index + 1, command).starts_with("OK") }
 
     scenario()
   })
 }
 
 fn expect_fetched_once() {
-  expect send("auditor", "1 LANE A") == "1 OK 1000 0"
-  expect send("auditor", "2 LANE B") == "2 OK 0 1\nBLUE 500 {march(3)}"
+  expect ask("auditor", 1, "LANE A") == "OK 1000 0"
+  expect ask("auditor", 2, "LANE B") == "OK 0 1\nBLUE 500 {march(3)}"
 }
 
 test "copies of a FETCH that arrive at once all get the same job" {
   with_trapped_car(() => {
     replies = simulate(only: [], () => {
-      tasks.map_index(3, i => send_datagram("route-{i}", "{token_of("ann")} 1 FETCH RED"))
+      tasks.map_index(3, i => ask("ann", 1, "FETCH RED", socket: "route-{i}"))
     })
 
-    expect replies.all(reply => reply == "1 OK A 1\nBLUE B")
+    expect replies.all(reply => reply == "OK A 1\nBLUE B")
     expect_fetched_once()
   })
 }
 
 test "when two attendants ask for one car at once, only one is sent for it" {
   with_trapped_car(() => {
-    replies = simulate(only: [], () => tasks.map(["ann", "bo"], name => send(name, "1 FETCH RED")))
-    expect replies.sorted() == ["1 ERR no_such_car", "1 OK A 1\nBLUE B"]
+    replies = simulate(only: [], () => tasks.map(["ann", "bo"], name => ask(name, 1, "FETCH RED")))
+    expect replies.sorted() == ["ERR no_such_car", "OK A 1\nBLUE B"]
     expect_fetched_once()
   })
 }
 
-// The network may have doubled the first datagram, so its socket may still hold a reply to that.
-fn resend_from_new_socket(handheld: Str, request: Str) -> Text {
-  send_datagram("{handheld}-again", "{token_of(handheld)} {request}")
-}
+// A fault may double a datagram, so the socket that sent it may still hold a reply to the copy.
+const new_socket = "ann-again"
 
 test "when both copies of a command meet a failed write, a later one is still carried out" {
   with_trapped_car(() => {
     faults = "error(Disk.write_at, 1, failed(other)), repeated(datagram, 2)"
-    expect simulate(replay: faults, () => send("ann", "1 FETCH RED")) == "1 ERR retry"
+    expect simulate(replay: faults, () => ask("ann", 1, "FETCH RED")) == "ERR retry"
     expect send_datagram("ann", []) == "1 ERR retry"
-    expect resend_from_new_socket("ann", "1 FETCH RED") == "1 OK A 1\nBLUE B"
+    expect ask("ann", 1, "FETCH RED", new_socket) == "OK A 1\nBLUE B"
     expect_fetched_once()
   })
 }
@@ -463,23 +466,23 @@ fn lanes_a_and_b() -> List<Text> { ["A", "B"].map(name => ask("auditor", 1, "LAN
 fn check_under_faults(command: Str, reply: Str, lane_b: Str) {
   before = lanes_a_and_b()
   since = checkpoint()
-  first = simulate(() => send("ann", "1 {command}"))
-  expect first == "1 {reply}" or first is "1 ERR disk_full" | "1 ERR retry" | ""
+  first = simulate(() => try_ask("ann", 1, command))
+  expect first == reply or first is some("ERR disk_full" | "ERR retry") | none
   after_first = lanes_a_and_b()
 
-  repeat = resend_from_new_socket("ann", "1 {command}")
-  expect repeat == first or first is "1 ERR retry" | ""
-  if repeat == "1 ERR disk_full" {
+  repeat = ask("ann", 1, command, new_socket)
+  expect first == repeat or first is some("ERR retry") | none
+  if repeat == "ERR disk_full" {
     expect since.was_logged("store: a write failed (full)") and lanes_a_and_b() == before
-    expect resend_from_new_socket("ann", "2 {command}") == "2 {reply}"
+    expect ask("ann", 2, command, new_socket) == reply
   } else {
-    expect repeat == "1 {reply}"
+    expect repeat == reply
   }
 
   power_loss()
   start([])
-  expect send("auditor", "2 LANE B") == "2 {lane_b}"
-  if first == "1 {reply}" { expect after_first == lanes_a_and_b() }
+  expect ask("auditor", 2, "LANE B") == lane_b
+  if first == reply { expect after_first == lanes_a_and_b() }
 }
 
 test "whatever fails, an answered FETCH is kept, and its retransmission moves nothing twice" {
@@ -499,27 +502,22 @@ test "whatever fails, an answered UPDATE is kept, and its retransmission gets th
   with_trapped_car(() => {
     command = "UPDATE BLUE {march(9)}"
     check_under_faults(command, "OK A 1\nBLUE B", lane_b: "OK 0 1\nBLUE 500 {march(9)}")
-    expect send("auditor", "3 LANE A") == "3 OK 500 1\nRED 500 {march(2)}"
+    expect ask("auditor", 3, "LANE A") == "OK 500 1\nRED 500 {march(2)}"
   })
 }
 
 test "while the disk takes no writes at all, a FETCH waits, but the car can still be found" {
   with_trapped_car(() => {
     set_disk_fault(:full)
-    expect send("ann", "1 FETCH RED") == "1 ERR retry"
-    expect send("bo", "1 WHERE RED") == "1 OK A 1\nRED 500 {march(2)}"
+    expect ask("ann", 1, "FETCH RED") == "ERR retry"
+    expect ask("bo", 1, "WHERE RED") == "OK A 1\nRED 500 {march(2)}"
 
     set_disk_fault(:ok)
-    expect send("ann", "1 FETCH RED") == "1 OK A 1\nBLUE B"
+    expect ask("ann", 1, "FETCH RED") == "OK A 1\nBLUE B"
   })
 }
 
 // ## Holding lanes
-
-// Sends a request with this number, and returns the reply without it.
-fn ask(handheld: Str, number: Int, request: Str) -> Text {
-  send(handheld, "{number} {request}").strip_prefix("{number} ") else panic("no reply")
-}
 
 // The words that park a 3 m car until this day of March.
 fn park_small(plate: Str, day: Int) -> Text { "PARK {plate} 300 {march(day)}" }
@@ -743,9 +741,8 @@ test "a DONE ends another's job just if it has the very bytes of that handheld's
     for index, name in wrong + [copy names[holder].bytes] {
       words =
         concat(["DONE", draw_gap(edit rng), "A", draw_gap(edit rng), name, draw_gap(edit rng)])
-      reply = send_datagram("ann", concat(["{token_of("ann")} {index + 1} ", words]))
       is_right = index == wrong.size
-      expect reply == "{index + 1} {if is_right { "OK" } else { "ERR other_holder" }}"
+      expect ask("ann", index + 1, words) == if is_right { "OK" } else { "ERR other_holder" }
       expect send_datagram("other", job) == if is_right { "2 ERR taken_over" } else { "2 OK A" }
     }
   })
@@ -765,13 +762,13 @@ test "a DONE ends its own handheld's job, whoever it names and whatever it's tol
 
 test "whatever fails, an answered DONE is kept, and takes over the job only as it frees the lane" {
   with_ann_in_lane_a(() => {
-    first = simulate(() => send("bo", "1 DONE A"))
-    expect first is "1 OK" | "1 ERR disk_full" | "1 ERR retry" | ""
+    first = simulate(() => try_ask("bo", 1, "DONE A"))
+    expect first is some("OK" | "ERR disk_full" | "ERR retry") | none
     power_loss()
     start([])
     repeat = ask("ann", 2, park_small("BLUE", 3))
-    expect (repeat == "ERR taken_over" and first != "1 ERR disk_full")
-      or (repeat == "OK A" and first != "1 OK")
+    expect (repeat == "ERR taken_over" and first != "ERR disk_full")
+      or (repeat == "OK A" and first != "OK")
     expect ask("cy", 1, "FETCH BLUE")
       == if repeat == "OK A" { busy_parking_blue() } else { "OK A 0" }
   })
@@ -984,7 +981,7 @@ test "three attendants who clear at once are each given a different lane, or tol
 test "whatever fails, an answered CLEAR is kept, and its retransmission gets the same job" {
   with_trapped_car(() => {
     check_under_faults(clear(2), "OK A 1\nBLUE B", lane_b: "OK 0 1\nBLUE 500 {march(3)}")
-    expect send("auditor", "3 LANE A") == "3 OK 500 1\nRED 500 {march(2)}"
+    expect ask("auditor", 3, "LANE A") == "OK 500 1\nRED 500 {march(2)}"
   })
 }
 
@@ -1148,20 +1145,20 @@ fn set_free_space(bytes: Int) {
 test "on a full disk, a FETCH may use the reserve, and it's kept through a power cut" {
   with_trapped_car(() => {
     set_free_space(0)
-    expect send("bo", "1 {park("NEW", 5)}") == "1 ERR disk_full"
-    expect send("cy", "9 UPDATE BLUE {march(9)}") == "9 ERR disk_full"
-    expect send("ann", "1 FETCH RED") == "1 OK A 1\nBLUE B"
-    expect send("bo", "2 {park("NEW", 5)}") == "2 ERR disk_full"
+    expect ask("bo", 1, park("NEW", 5)) == "ERR disk_full"
+    expect ask("cy", 9, "UPDATE BLUE {march(9)}") == "ERR disk_full"
+    expect ask("ann", 1, "FETCH RED") == "OK A 1\nBLUE B"
+    expect ask("bo", 2, park("NEW", 5)) == "ERR disk_full"
 
     power_loss()
     start([])
     expect_fetched_once()
-    expect send("ann", "1 FETCH RED") == "1 OK A 1\nBLUE B"
-    expect send("ann", "2 FETCH BLUE") == "2 OK B 0"
-    expect send("ann", "3 DONE") == "3 OK"
+    expect ask("ann", 1, "FETCH RED") == "OK A 1\nBLUE B"
+    expect ask("ann", 2, "FETCH BLUE") == "OK B 0"
+    expect ask("ann", 3, "DONE") == "OK"
 
     set_free_space(1 << 30)
-    expect send("bo", "3 {park("NEW", 5)}") == "3 OK B"
+    expect ask("bo", 3, park("NEW", 5)) == "OK B"
   })
 }
 
@@ -1203,8 +1200,8 @@ fn layout_of(lane_count: Int, length: Int) -> Text {
 fn with_full_disk(lane_count: Int, depth: Int, car_length: Int, scenario: fn()) {
   with_server(layout_of(lane_count, depth * car_length), () => {
     for index in 0..lane_count * depth {
-      reply = send("cy", "{index + 1} PARK {long_plate(index)} {car_length} {march(3)}")
-      expect reply == "{index + 1} OK {long_name(index / depth)}"
+      reply = ask("cy", index + 1, "PARK {long_plate(index)} {car_length} {march(3)}")
+      expect reply == "OK {long_name(index / depth)}"
     }
 
     expect ask("cy", lane_count * depth + 1, "DONE") == "OK"
@@ -1219,21 +1216,21 @@ fn with_full_disk(lane_count: Int, depth: Int, car_length: Int, scenario: fn()) 
 test "the reserve takes a FETCH that spreads a lane of seven cars over six others" {
   with_full_disk(lane_count: 7, depth: 7, car_length: 400, () => {
     moves = List.filled_by(6, index => "\n{long_plate(index + 1)} {long_name(index + 1)}")
-    expect send("ann", "1 FETCH {long_plate(0)}") == "1 OK {long_name(0)} 6{moves.join("")}"
+    expect ask("ann", 1, "FETCH {long_plate(0)}") == "OK {long_name(0)} 6{moves.join("")}"
   })
 }
 
 test "a FETCH that's too large for the reserve moves nothing until there's space again" {
   with_full_disk(lane_count: 1, depth: 99, car_length: 100, () => {
-    before = send("bo", "1 LANE {long_name(0)}")
+    before = ask("bo", 1, "LANE {long_name(0)}")
     for _ in 0..2 {
-      expect send("ann", "1 FETCH {long_plate(0)}") == "1 ERR disk_full"
+      expect ask("ann", 1, "FETCH {long_plate(0)}") == "ERR disk_full"
     }
 
-    expect send("bo", "1 LANE {long_name(0)}") == before
+    expect ask("bo", 1, "LANE {long_name(0)}") == before
 
     set_free_space(1 << 30)
-    expect send("ann", "2 FETCH {long_plate(0)}").starts_with("2 OK {long_name(0)} 98\n")
+    expect ask("ann", 2, "FETCH {long_plate(0)}").starts_with("OK {long_name(0)} 98\n")
   })
 }
 
@@ -1266,21 +1263,19 @@ test "the reserve lasts for hundreds of FETCHes, and the next waits until there'
     // Each is the car at the open end of its lane.
     plates = List.filled_by(1_000, index => long_plate(index % 20 * 50 + 49 - index / 20))
     var count = 0
-    while send("ann", "{count + 1} FETCH {plates[count]}").starts_with("{count + 1} OK") {
-      count += 1
-    }
+    while ask("ann", count + 1, "FETCH {plates[count]}").starts_with("OK") { count += 1 }
 
     expect count >= 200
-    next = "{count + 1} FETCH {plates[count]}"
-    expect send("ann", next) == "{count + 1} ERR retry"
+    next = "FETCH {plates[count]}"
+    expect ask("ann", count + 1, next) == "ERR retry"
 
     power_loss()
     start([])
-    expect send("bo", "1 WHERE {plates[count - 1]}") == "1 ERR no_such_car"
-    expect send("bo", "2 WHERE {plates[count]}").starts_with("2 OK")
+    expect ask("bo", 1, "WHERE {plates[count - 1]}") == "ERR no_such_car"
+    expect ask("bo", 2, "WHERE {plates[count]}").starts_with("OK")
 
     set_free_space(1 << 30)
-    expect send("ann", next) == "{count + 1} OK {long_name(count % 20)} 0"
+    expect ask("ann", count + 1, next) == "OK {long_name(count % 20)} 0"
   })
 }
 
@@ -1436,16 +1431,16 @@ test "after a crash on a disk that takes no writes, cars can be found, and fetch
 
 test "whatever else fails on a full disk, a refused PARK is never carried out" {
   with_two_cars_on_full_disk(() => {
-    request = "1 {park_small("X", 1)}"
-    first = simulate(() => send("ann", request))
-    expect first is "1 ERR disk_full" | "1 ERR retry" | ""
+    request = park_small("X", 1)
+    first = simulate(() => try_ask("ann", 1, request))
+    expect first is some("ERR disk_full" | "ERR retry") | none
 
     set_free_space(1 << 30)
     power_loss()
     start([])
-    repeat = resend_from_new_socket("ann", request)
-    expect repeat == "1 ERR disk_full" or (repeat == "1 OK A" and first != "1 ERR disk_full")
-    expect ask("auditor", 1, "WHERE X").starts_with("OK") == (repeat == "1 OK A")
+    repeat = ask("ann", 1, request, new_socket)
+    expect repeat == "ERR disk_full" or (repeat == "OK A" and first != "ERR disk_full")
+    expect ask("auditor", 1, "WHERE X").starts_with("OK") == (repeat == "OK A")
   })
 }
 
