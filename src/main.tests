@@ -45,10 +45,8 @@ fn ask(handheld: Str, number: Int, request: [u8], socket: Str? = none) -> Text {
   try_ask(handheld, number, request, socket) else panic("no reply")
 }
 
-// The words that park a 5 m car until this day of March.
-fn park(plate: Str, day: Int) -> Text { "PARK {plate} 500 {march(day)}" }
-
-fn march(day: Int) -> Text { "2027-03-{day.zero_pad(2)}T00:00:00Z" }
+// Ten in the morning, on this day of March.
+fn march(day: Int) -> Text { "2027-03-{day.zero_pad(2)}T10:00:00Z" }
 
 test "a lane has the length that the layout gives it" {
   with_server(`{"A": 1000}`, () => {
@@ -70,27 +68,26 @@ test "plates and lanes' names may be in lower case, but a request's own word may
 
 test "cars are parked by return time, and are still there after a power cut" {
   with_server(`{"A": 1000, "B": 1000}`, () => {
-    expect ask("ann", 1, "PARK red-1 450 2027-03-05T10:00:00Z") == "OK A"
+    expect ask("ann", 1, "PARK red-1 450 {march(5)}") == "OK A"
     expect ask("ann", 2, "PARK LATE 450 2027-03-05T10:00:01Z") == "OK B"
     expect ask("ann", 3, "PARK EARLY 500 2027-03-05T11:00:00+02:00") == "OK A"
 
     power_loss()
     start([])
-    expect ask("bo", 1, "WHERE Red-1") == "OK A 1\nRED-1 450 2027-03-05T10:00:00Z"
-    expect ask("bo", 2, "LANE A")
-      == "OK 50 2\nRED-1 450 2027-03-05T10:00:00Z\nEARLY 500 2027-03-05T09:00:00Z"
-    expect ask("bo", 3, "PARK RED-1 450 2027-03-05T10:00:00Z") == "ERR already_parked"
-    expect ask("bo", 4, "PARK VAN 551 2027-03-05T10:00:00Z") == "ERR no_room"
+    expect ask("bo", 1, "WHERE Red-1") == "OK A 1\nRED-1 450 {march(5)}"
+    expect ask("bo", 2, "LANE A") == "OK 50 2\nRED-1 450 {march(5)}\nEARLY 500 2027-03-05T09:00:00Z"
+    expect ask("bo", 3, "PARK RED-1 450 {march(5)}") == "ERR already_parked"
+    expect ask("bo", 4, "PARK VAN 551 {march(5)}") == "ERR no_room"
     expect ask("bo", 5, "WHERE VAN") == "ERR no_such_car"
   })
 }
 
 test "a fetch lists the cars to move and where each goes" {
   with_server(`{"A": 1500, "B": 500}`, () => {
-    expect ask("ann", 1, park("GONE", 1)) == "OK B"
-    expect ask("ann", 2, park("RED", 2)) == "OK A"
-    expect ask("ann", 3, park("BLUE", 3)) == "OK A"
-    expect ask("ann", 4, park("GREEN", 4)) == "OK A"
+    expect ask("ann", 1, "PARK GONE 500 {march(1)}") == "OK B"
+    expect ask("ann", 2, "PARK RED 500 {march(2)}") == "OK A"
+    expect ask("ann", 3, "PARK BLUE 500 {march(3)}") == "OK A"
+    expect ask("ann", 4, "PARK GREEN 500 {march(4)}") == "OK A"
     expect ask("ann", 5, "FETCH gone") == "OK B 0"
     expect ask("ann", 6, "FETCH RED") == "OK A 2\nGREEN B\nBLUE A"
     expect ask("ann", 7, "FETCH RED") == "ERR no_such_car"
@@ -100,8 +97,8 @@ test "a fetch lists the cars to move and where each goes" {
 
 test "an update saves the new time, and lists the cars to move" {
   with_server(`{"A": 1000, "B": 1000}`, () => {
-    expect ask("ann", 1, park("RED", 5)) == "OK A"
-    expect ask("ann", 2, park("BLUE", 3)) == "OK A"
+    expect ask("ann", 1, "PARK RED 500 {march(5)}") == "OK A"
+    expect ask("ann", 2, "PARK BLUE 500 {march(3)}") == "OK A"
     expect ask("ann", 3, "UPDATE BLUE {march(4)}") == "OK A 0"
     expect ask("ann", 4, "UPDATE BLUE {march(6)}") == "OK A 1\nBLUE B"
     expect ask("ann", 3, "UPDATE BLUE {march(4)}") == "ERR stale"
@@ -112,9 +109,9 @@ test "an update saves the new time, and lists the cars to move" {
 test "each part of a car is checked, and any real date will do" {
   with_server(`{"A": 1000}`, () => {
     expect ask("ann", 1, "PARK RED 450") == "ERR bad_command"
-    expect ask("ann", 2, "PARK RÖD 450 2027-03-05T10:00:00Z") == "ERR bad_plate"
-    expect ask("ann", 3, "PARK RED 99 2027-03-05T10:00:00Z") == "ERR bad_length"
-    expect ask("ann", 4, "PARK RED 4.5 2027-03-05T10:00:00Z") == "ERR bad_length"
+    expect ask("ann", 2, "PARK RÖD 450 {march(5)}") == "ERR bad_plate"
+    expect ask("ann", 3, "PARK RED 99 {march(5)}") == "ERR bad_length"
+    expect ask("ann", 4, "PARK RED 4.5 {march(5)}") == "ERR bad_length"
     expect ask("ann", 5, "PARK RED 450 2027-02-30T10:00:00Z") == "ERR bad_time"
     expect ask("ann", 6, "PARK RED 450 2027-03-05T10:00:00") == "ERR bad_time"
     expect ask("ann", 7, "PARK FAR 100 9999-12-31T23:59:59Z") == "OK A"
@@ -138,7 +135,7 @@ test "whatever bytes follow a right token and a number, there's a reply" (noise:
   with_server(`{"A": 1000}`, () => {
     requests = [
       "",
-      park("RED", 5),
+      "PARK RED 500 {march(5)}",
       "UPDATE RED {march(9)}",
       "CLEAR {march(9)}",
       "FETCH RED",
@@ -172,11 +169,11 @@ test "a stranger is refused, in no more bytes than they sent" {
 test "a stranger gets the same replies whatever is parked, and changes nothing" {
   with_server(`{"A": 1000}`, () => {
     is_parked = each(false, true)
-    if is_parked { expect ask("ann", 1, park("RED", 5)) == "OK A" }
+    if is_parked { expect ask("ann", 1, "PARK RED 500 {march(5)}") == "OK A" }
     before = ask("bo", 1, "LANE A")
 
     requests = [
-      park("RED", 5),
+      "PARK RED 500 {march(5)}",
       "FETCH RED",
       "UPDATE RED {march(9)}",
       "CLEAR {march(9)}",
@@ -201,7 +198,7 @@ test "a stranger gets the same replies whatever is parked, and changes nothing" 
     }
 
     expect ask("bo", 1, "LANE A") == before
-    expect ask("ann", 2, park("BLUE", 5)) == "OK A"
+    expect ask("ann", 2, "PARK BLUE 500 {march(5)}") == "OK A"
   })
 }
 
@@ -228,7 +225,7 @@ test "the server doesn't start with a layout that makes no sense" {
 
 test "the server doesn't start with a layout that would lose a car" {
   with_server(`{"A": 1000}`, () => {
-    expect ask("ann", 1, "PARK RED 450 2027-03-05T10:00:00Z") == "OK A"
+    expect ask("ann", 1, "PARK RED 450 {march(5)}") == "OK A"
     expect ask("ann", 2, "DONE") == "OK"
     send_sigterm()
     write_file("lanes.json", each(`{"B": 1000}`, `{"A": 449}`))
@@ -237,14 +234,14 @@ test "the server doesn't start with a layout that would lose a car" {
 
     write_file("lanes.json", `{"A": 450}`)
     start([])
-    expect ask("ann", 2, "LANE A") == "OK 0 1\nRED 450 2027-03-05T10:00:00Z"
+    expect ask("ann", 2, "LANE A") == "OK 0 1\nRED 450 {march(5)}"
   })
 }
 
 test "the server doesn't start if a name has two tokens, but names may differ just in case" {
   with_server(`{"A": 900}`, () => {
     start(["HANDHELDS=gate:ONE"])
-    expect send_datagram("one", "ONE 1 {park_small("RED", 2)}") == "1 OK A"
+    expect send_datagram("one", "ONE 1 PARK RED 300 {march(2)}") == "1 OK A"
 
     send_sigterm()
     saved = stored_rows()
@@ -255,9 +252,9 @@ test "the server doesn't start if a name has two tokens, but names may differ ju
     expect stored_rows() == saved
 
     start(["HANDHELDS=gate:TWO,Gate:ONE"])
-    expect send_datagram("two", "TWO 1 {park_small("RED", 2)}") == "1 OK A"
-    expect send_datagram("one", "ONE 2 {park_small("BLUE", 1)}")
-      == "2 ERR busy A\ngate\n{park_small("RED", 2)}\nOK A"
+    expect send_datagram("two", "TWO 1 PARK RED 300 {march(2)}") == "1 OK A"
+    expect send_datagram("one", "ONE 2 PARK BLUE 300 {march(1)}")
+      == "2 ERR busy A\ngate\nPARK RED 300 {march(2)}\nOK A"
   })
 }
 
@@ -317,30 +314,30 @@ test "a shutdown is prompt and clean" {
 
 test "a retransmission gets the first reply, even from a new address and after a restart" {
   with_server(`{"A": 1000}`, () => {
-    for _ in 0..2 { expect ask("ann", 7, park("RED", 5)) == "OK A" }
+    for _ in 0..2 { expect ask("ann", 7, "PARK RED 500 {march(5)}") == "OK A" }
 
     power_loss()
     start([])
-    expect ask("ann", 7, park("RED", 5), socket: "roaming") == "OK A"
+    expect ask("ann", 7, "PARK RED 500 {march(5)}", socket: "roaming") == "OK A"
   })
 }
 
 test "a number that a handheld has used or passed runs nothing" {
   with_server(`{"A": 1000}`, () => {
-    expect ask("ann", 7, park("RED", 5)) == "OK A"
-    expect ask("ann", 7, park("BLUE", 5)) == "ERR number_reused"
-    expect ask("ann", 6, park("BLUE", 5)) == "ERR stale"
+    expect ask("ann", 7, "PARK RED 500 {march(5)}") == "OK A"
+    expect ask("ann", 7, "PARK BLUE 500 {march(5)}") == "ERR number_reused"
+    expect ask("ann", 6, "PARK BLUE 500 {march(5)}") == "ERR stale"
     expect ask("ann", 8, "DONE") == "OK"
-    expect ask("bo", 6, park("BLUE", 5)) == "OK A"
+    expect ask("bo", 6, "PARK BLUE 500 {march(5)}") == "OK A"
   })
 }
 
 test "a late copy of a FETCH doesn't take out a car that has come back" {
   with_server(`{"A": 1000, "B": 1000}`, () => {
-    expect ask("ann", 1, park("RED", 5)) == "OK A"
+    expect ask("ann", 1, "PARK RED 500 {march(5)}") == "OK A"
     expect ask("ann", 2, "DONE") == "OK"
     expect ask("bo", 1, "FETCH RED") == "OK A 0"
-    expect ask("ann", 3, park("RED", 9)) == "OK B"
+    expect ask("ann", 3, "PARK RED 500 {march(9)}") == "OK B"
     expect ask("ann", 4, "DONE") == "OK"
     expect ask("bo", 1, "FETCH RED") == "OK A 0"
     expect ask("cy", 1, "LANE B") == "OK 500 1\nRED 500 {march(9)}"
@@ -349,23 +346,23 @@ test "a late copy of a FETCH doesn't take out a car that has come back" {
 
 test "a late copy of a PARK doesn't add a car that has left or was sent away" {
   with_server(`{"A": 500}`, () => {
-    expect ask("ann", 1, park("RED", 5)) == "OK A"
-    expect ask("bo", 1, park("BLUE", 5)) == "ERR no_room"
+    expect ask("ann", 1, "PARK RED 500 {march(5)}") == "OK A"
+    expect ask("bo", 1, "PARK BLUE 500 {march(5)}") == "ERR no_room"
     expect ask("ann", 2, "DONE") == "OK"
     expect ask("cy", 1, "FETCH RED") == "OK A 0"
     expect ask("cy", 2, "DONE") == "OK"
 
     move_clock(24h * 400)
-    expect ask("ann", 1, park("RED", 5)) == "ERR stale"
-    expect ask("bo", 1, park("BLUE", 5)) == "ERR no_room"
+    expect ask("ann", 1, "PARK RED 500 {march(5)}") == "ERR stale"
+    expect ask("bo", 1, "PARK BLUE 500 {march(5)}") == "ERR no_room"
     expect ask("cy", 3, "LANE A") == "OK 500 0"
   })
 }
 
 test "a handheld that has lost its memory can ask for its last command" {
   with_server(`{"A": 1000}`, () => {
-    expect ask("ann", 7, park("RED", 5)) == "OK A"
-    expect ask("ann", 1, "LAST") == "OK 7\n{park("RED", 5)}\nOK A"
+    expect ask("ann", 7, "PARK RED 500 {march(5)}") == "OK A"
+    expect ask("ann", 1, "LAST") == "OK 7\nPARK RED 500 {march(5)}\nOK A"
     expect ask("bo", 1, "LAST") == "OK 0"
   })
 }
@@ -373,7 +370,7 @@ test "a handheld that has lost its memory can ask for its last command" {
 test "of three cars that arrive at once, only one gets the last space" {
   with_server(`{"A": 500}`, () => {
     replies = simulate(only: [], () => {
-      tasks.map(["ann", "bo", "cy"], handheld => ask(handheld, 1, park(handheld, 5)))
+      tasks.map(["ann", "bo", "cy"], handheld => ask(handheld, 1, "PARK {handheld} 500 {march(5)}"))
     })
 
     expect replies.sorted() == ["ERR no_room", "ERR no_room", "OK A"]
@@ -383,11 +380,11 @@ test "of three cars that arrive at once, only one gets the last space" {
 test "a command that can't be saved is asked for again" {
   with_server(`{"A": 1000}`, () => {
     set_disk_fault(:full)
-    expect ask("ann", 1, park("RED", 5)) == "ERR retry"
+    expect ask("ann", 1, "PARK RED 500 {march(5)}") == "ERR retry"
     expect ask("bo", 1, "WHERE RED") == "ERR no_such_car"
 
     set_disk_fault(:ok)
-    expect ask("ann", 1, park("RED", 5)) == "OK A"
+    expect ask("ann", 1, "PARK RED 500 {march(5)}") == "OK A"
   })
 }
 
@@ -395,7 +392,7 @@ test "a retransmission isn't answered while the first copy is still on its way t
   with_server(`{"A": 1000}`, () => {
     set_disk_fault(:slow(3s))
     udp_connect_to("ann", 8090)
-    datagram = "{token_of("ann")} 1 {park("RED", 5)}"
+    datagram = "{token_of("ann")} 1 PARK RED 500 {march(5)}"
     for _ in 0..2 { expect write_bytes("ann", datagram, 1s).bytes().is_empty() }
     for _ in 0..2 { expect send_datagram("ann", []) == "1 OK A" }
   })
@@ -404,7 +401,13 @@ test "a retransmission isn't answered while the first copy is still on its way t
 // Leaves RED behind BLUE in lane A, and lane B empty.
 fn with_trapped_car(scenario: fn()) {
   with_server(`{"A": 1000, "B": 500}`, () => {
-    commands = [park("GONE", 1), park("RED", 2), park("BLUE", 3), "FETCH GONE", "DONE"]
+    commands = [
+      "PARK GONE 500 {march(1)}",
+      "PARK RED 500 {march(2)}",
+      "PARK BLUE 500 {march(3)}",
+      "FETCH GONE",
+      "DONE",
+    ]
     for index, command in commands { expect ask("cy", index + 1, command).starts_with("OK") }
 
     scenario()
@@ -452,10 +455,11 @@ test "writes that stop for lack of space refuse a PARK for good, though the disk
   with_trapped_car(() => {
     since = checkpoint()
     faults = "cut_short(file_write, 1), cut_short(file_write, 3)"
-    expect simulate(replay: faults, () => ask("ann", 1, park("NEW", 5))) == "ERR disk_full"
+    expect simulate(replay: faults, () => ask("ann", 1, "PARK NEW 500 {march(5)}"))
+      == "ERR disk_full"
     expect since.was_logged("store: a write failed (full)")
-    expect ask("ann", 1, park("NEW", 5)) == "ERR disk_full"
-    expect ask("ann", 2, park("NEW", 5)) == "OK B"
+    expect ask("ann", 1, "PARK NEW 500 {march(5)}") == "ERR disk_full"
+    expect ask("ann", 2, "PARK NEW 500 {march(5)}") == "OK B"
   })
 }
 
@@ -494,7 +498,7 @@ test "whatever fails, an answered FETCH is kept, and its retransmission moves no
 
 test "whatever fails, an answered PARK is kept, and its retransmission gets the same lane" {
   with_trapped_car(() => {
-    check_under_faults(park("NEW", 5), "OK B", lane_b: "OK 0 1\nNEW 500 {march(5)}")
+    check_under_faults("PARK NEW 500 {march(5)}", "OK B", lane_b: "OK 0 1\nNEW 500 {march(5)}")
   })
 }
 
@@ -519,14 +523,11 @@ test "while the disk takes no writes at all, a FETCH waits, but the car can stil
 
 // ## Holding lanes
 
-// The words that park a 3 m car until this day of March.
-fn park_small(plate: Str, day: Int) -> Text { "PARK {plate} 300 {march(day)}" }
-
 // Leaves RED behind BLUE in lane A, and lane B empty. Ann is still parking BLUE.
 fn with_ann_in_lane_a(scenario: fn()) {
   with_server(`{"A": 1000, "B": 1000}`, () => {
-    expect ask("ann", 1, park_small("RED", 5)) == "OK A"
-    expect ask("ann", 2, park_small("BLUE", 3)) == "OK A"
+    expect ask("ann", 1, "PARK RED 300 {march(5)}") == "OK A"
+    expect ask("ann", 2, "PARK BLUE 300 {march(3)}") == "OK A"
     scenario()
   })
 }
@@ -534,12 +535,12 @@ fn with_ann_in_lane_a(scenario: fn()) {
 test "a car isn't parked in a lane that another attendant is on the way to" {
   with_ann_in_lane_a(() => {
     expect ask("ann", 3, "FETCH RED") == "OK A 1\nBLUE A"
-    expect ask("bo", 1, park_small("GREEN", 2)) == "OK B"
+    expect ask("bo", 1, "PARK GREEN 300 {march(2)}") == "OK B"
     expect ask("bo", 2, "LANE A") == "OK 700 1\nBLUE 300 {march(3)}"
   })
 }
 
-fn busy_parking_blue() -> Text { "ERR busy A\nann\n{park_small("BLUE", 3)}\nOK A" }
+fn busy_parking_blue() -> Text { "ERR busy A\nann\nPARK BLUE 300 {march(3)}\nOK A" }
 
 const busy_fetching_red = "ERR busy A\nann\nFETCH RED\nOK A 1\nBLUE A"
 
@@ -558,13 +559,13 @@ test "a hold outlasts a restart and any wait, and a repeat of a busy command sta
 
 test "a car waits for a held lane sooner than trap someone in a free one" {
   with_ann_in_lane_a(() => {
-    expect ask("bo", 1, park_small("GREY", 1)) == "OK B"
+    expect ask("bo", 1, "PARK GREY 300 {march(1)}") == "OK B"
     expect ask("bo", 2, "DONE") == "OK"
-    expect ask("cy", 1, park_small("GREEN", 2)) == busy_parking_blue()
+    expect ask("cy", 1, "PARK GREEN 300 {march(2)}") == busy_parking_blue()
     expect ask("cy", 2, "PARK VAN 800 {march(2)}") == "ERR no_room"
-    expect ask("cy", 3, park_small("RED", 2)) == "ERR already_parked"
+    expect ask("cy", 3, "PARK RED 300 {march(2)}") == "ERR already_parked"
     expect ask("ann", 3, "DONE") == "OK"
-    expect ask("cy", 4, park_small("GREEN", 2)) == "OK A"
+    expect ask("cy", 4, "PARK GREEN 300 {march(2)}") == "OK A"
   })
 }
 
@@ -575,7 +576,7 @@ test "an UPDATE only needs its lanes if it moves cars, and a busy one keeps the 
     expect ask("bo", 3, "WHERE BLUE") == "OK A 0\nBLUE 300 {march(4)}"
     expect ask("ann", 3, "DONE") == "OK"
     expect ask("bo", 4, "UPDATE BLUE {march(6)}") == "OK A 1\nBLUE B"
-    expect ask("ann", 4, park_small("GREEN", 2))
+    expect ask("ann", 4, "PARK GREEN 300 {march(2)}")
       == "ERR busy A\nbo\nUPDATE BLUE {march(6)}\nOK A 1\nBLUE B"
   })
 }
@@ -584,7 +585,7 @@ test "a refused command ends a job, but a query, a repeat or a bad request doesn
   with_ann_in_lane_a(() => {
     expect ask("ann", 3, "WHERE RED") == "OK A 1\nRED 300 {march(5)}"
     expect ask("ann", 4, "PARK X 5 {march(1)}") == "ERR bad_length"
-    expect ask("ann", 2, park_small("BLUE", 3)) == "OK A"
+    expect ask("ann", 2, "PARK BLUE 300 {march(3)}") == "OK A"
     expect ask("ann", 2, "DONE") == "ERR number_reused"
     expect ask("bo", 1, "FETCH BLUE") == busy_parking_blue()
     expect ask("ann", 5, "FETCH NOBODY") == "ERR no_such_car"
@@ -594,8 +595,8 @@ test "a refused command ends a job, but a query, a repeat or a bad request doesn
 
 test "two attendants who want each other's lanes don't wait for each other" {
   with_ann_in_lane_a(() => {
-    expect ask("bo", 1, park_small("GREY", 1)) == "OK B"
-    expect ask("ann", 3, "FETCH GREY") == "ERR busy B\nbo\n{park_small("GREY", 1)}\nOK B"
+    expect ask("bo", 1, "PARK GREY 300 {march(1)}") == "OK B"
+    expect ask("ann", 3, "FETCH GREY") == "ERR busy B\nbo\nPARK GREY 300 {march(1)}\nOK B"
     expect ask("bo", 2, "FETCH BLUE") == "OK A 0"
   })
 }
@@ -636,7 +637,7 @@ test "a DONE for one lane frees the whole job, and its repeat doesn't end a late
     expect ask("cy", 1, "FETCH RED") == "OK A 0"
     expect ask("ann", 4, "FETCH BLUE") == "OK B 0"
     expect ask("bo", 1, "DONE B") == "OK"
-    expect ask("bo", 2, park_small("GREEN", 2)) == "ERR busy A\ncy\nFETCH RED\nOK A 0"
+    expect ask("bo", 2, "PARK GREEN 300 {march(2)}") == "ERR busy A\ncy\nFETCH RED\nOK A 0"
     expect ask("ann", 4, "FETCH BLUE") == "OK B 0"
   })
 }
@@ -653,7 +654,7 @@ test "a DONE that names the holder takes over that handheld's job, and nobody el
   with_ann_in_lane_a(() => {
     expect ask("bo", 1, "DONE A ANN") == "ERR other_holder"
     expect ask("bo", 2, "DONE a ann") == "OK"
-    expect ask("ann", 2, park_small("BLUE", 3)) == "ERR taken_over"
+    expect ask("ann", 2, "PARK BLUE 300 {march(3)}") == "ERR taken_over"
     expect ask("bo", 3, "FETCH BLUE") == "OK A 0"
     expect ask("cy", 1, "DONE A ann") == "ERR other_holder"
     expect ask("cy", 2, "FETCH RED") == "ERR busy A\nbo\nFETCH BLUE\nOK A 0"
@@ -664,7 +665,7 @@ test "a DONE that names the holder takes over that handheld's job, and nobody el
 test "a holder's name may have spaces, and all that follows the lane is part of it" {
   with_server(`{"A": 1000}`, () => {
     holder = "Gate  Ö 2"
-    expect ask(holder, 1, park("RED", 5)) == "OK A"
+    expect ask(holder, 1, "PARK RED 500 {march(5)}") == "OK A"
     expect ask("ann", 1, "FETCH RED").lines()[1] == holder
     expect ask("cy", 1, "DONE A {holder} now") == "ERR other_holder"
     expect ask("ann", 2, "DONE A Gate") == "ERR other_holder"
@@ -678,12 +679,12 @@ test "a DONE tells apart two holders whose names differ only in spacing" {
   with_server(`{"A": 900}`, () => {
     for handheld in ["North gate", "North  gate"] { expect ask(handheld, 1, "DONE") == "OK" }
 
-    expect ask("North gate", 2, park_small("RED", 2)) == "OK A"
+    expect ask("North gate", 2, "PARK RED 300 {march(2)}") == "OK A"
     expect ask("ann", 1, "DONE A North  gate") == "ERR other_holder"
     expect ask("ann", 2, "DONE A North gate \n") == "OK"
-    expect ask("North gate", 2, park_small("RED", 2)) == "ERR taken_over"
+    expect ask("North gate", 2, "PARK RED 300 {march(2)}") == "ERR taken_over"
 
-    expect ask("North  gate", 2, park_small("BLUE", 1)) == "OK A"
+    expect ask("North  gate", 2, "PARK BLUE 300 {march(1)}") == "OK A"
     expect ask("ann", 3, "DONE A North gate") == "ERR other_holder"
     expect ask("ann", 4, "DONE A North  gate") == "OK"
   })
@@ -691,7 +692,7 @@ test "a DONE tells apart two holders whose names differ only in spacing" {
 
 test "the spaces in a holder's name are part of the command, and LAST keeps it to one line" {
   with_server(`{"A": 900}`, () => {
-    expect ask("North gate", 1, park_small("RED", 2)) == "OK A"
+    expect ask("North gate", 1, "PARK RED 300 {march(2)}") == "OK A"
     expect ask("ann", 1, "DONE A North  gate") == "ERR other_holder"
     expect ask("ann", 1, " DONE  A\tNorth  gate\r\n") == "ERR other_holder"
     expect ask("ann", 1, "DONE A North gate") == "ERR number_reused"
@@ -699,19 +700,19 @@ test "the spaces in a holder's name are part of the command, and LAST keeps it t
 
     expect ask("ann", 3, "DONE A x\r\nOK") == "ERR other_holder"
     expect ask("ann", 4, "LAST") == "OK 3\nDONE A x  OK\nERR other_holder"
-    expect ask("North gate", 1, park_small("RED", 2)) == "OK A"
+    expect ask("North gate", 1, "PARK RED 300 {march(2)}") == "OK A"
   })
 }
 
 test "the repeat of a DONE that names a new handheld doesn't end that handheld's first job" {
   with_server(`{"A": 900}`, () => {
     expect ask("ann", 1, "DONE A c y") == "OK"
-    expect ask("c y", 1, park_small("X", 1)) == "OK A"
+    expect ask("c y", 1, "PARK X 300 {march(1)}") == "OK A"
     expect ask("ann", 1, "DONE A c y") == "OK"
-    expect ask("c y", 1, park_small("X", 1)) == "OK A"
+    expect ask("c y", 1, "PARK X 300 {march(1)}") == "OK A"
     expect ask("ann", 2, "DONE A B C") == "ERR other_holder"
     expect ask("ann", 3, "DONE A c y") == "OK"
-    expect ask("c y", 1, park_small("X", 1)) == "ERR taken_over"
+    expect ask("c y", 1, "PARK X 300 {march(1)}") == "ERR taken_over"
   })
 }
 
@@ -732,7 +733,7 @@ test "a DONE ends another's job just if it has the very bytes of that handheld's
 
     var rng = random.new(seed)
     holder = rng.below(names.size)
-    job = "TOKEN-{holder} 2 {park_small("RED", 2)}"
+    job = "TOKEN-{holder} 2 PARK RED 300 {march(2)}"
     expect send_datagram("other", job) == "2 OK A"
 
     var wrong = names.filter(name => name != names[holder]).map(name => copy name.bytes)
@@ -750,13 +751,13 @@ test "a DONE ends another's job just if it has the very bytes of that handheld's
 
 test "a DONE ends its own handheld's job, whoever it names and whatever it's told" {
   with_ann_in_lane_a(() => {
-    expect ask("bo", 1, park_small("GREY", 1)) == "OK B"
+    expect ask("bo", 1, "PARK GREY 300 {march(1)}") == "OK B"
     (words, reply) =
       each(("A cy", "OK"), ("B cy", "ERR other_holder"), ("Z cy", "ERR no_such_lane"))
     for _ in 0..2 { expect ask("ann", 3, "DONE {words}") == reply }
     expect ask("cy", 1, "DONE A nobody") == "OK"
     expect ask("cy", 2, "FETCH BLUE") == "OK A 0"
-    expect ask("bo", 1, park_small("GREY", 1)) == "OK B"
+    expect ask("bo", 1, "PARK GREY 300 {march(1)}") == "OK B"
   })
 }
 
@@ -766,7 +767,7 @@ test "whatever fails, an answered DONE is kept, and takes over the job only as i
     expect first is some("OK" | "ERR disk_full" | "ERR retry") | none
     power_loss()
     start([])
-    repeat = ask("ann", 2, park_small("BLUE", 3))
+    repeat = ask("ann", 2, "PARK BLUE 300 {march(3)}")
     expect (repeat == "ERR taken_over" and first != "ERR disk_full")
       or (repeat == "OK A" and first != "OK")
     expect ask("cy", 1, "FETCH BLUE")
@@ -806,7 +807,7 @@ test "the server doesn't start without a lane that an attendant is still emptyin
 test "of three attendants who ask at once, each of two gets a lane, and the third has to wait" {
   with_server(`{"A": 1000, "B": 1000}`, () => {
     replies = simulate(only: [], () => {
-      tasks.map(["ann", "bo", "cy"], handheld => ask(handheld, 1, park(handheld, 5)))
+      tasks.map(["ann", "bo", "cy"], handheld => ask(handheld, 1, "PARK {handheld} 500 {march(5)}"))
     })
 
     expect replies.map(reply => reply.lines()[0]).sorted() == ["ERR busy A", "OK A", "OK B"]
@@ -821,7 +822,7 @@ fn with_six_cars(scenario: fn()) {
   with_server(`{"A": 900, "B": 900, "C": 900}`, () => {
     cars = [("RED", 2), ("BLUE", 3), ("GREY", 4), ("GREEN", 6), ("PINK", 7), ("TAN", 8)]
     for index, (plate, day) in cars {
-      expect ask("ann", index + 1, park_small(plate, day)).starts_with("OK")
+      expect ask("ann", index + 1, "PARK {plate} 300 {march(day)}").starts_with("OK")
     }
 
     expect ask("ann", 7, "DONE") == "OK"
@@ -868,12 +869,12 @@ test "DUE lists 50 cars, and goes on from the last even if that car has left" {
 test "DUE goes on from just the time that it gave, however fine or far off" {
   with_server(`{"A": 1000}`, () => {
     expect ask("ann", 1, "PARK FAR 100 9999-12-31T23:59:59.999999Z") == "OK A"
-    expect ask("ann", 2, "PARK FINE 100 2027-03-05T02:00:00.0000019+02:00") == "OK A"
+    expect ask("ann", 2, "PARK FINE 100 2027-03-05T12:00:00.0000019+02:00") == "OK A"
     expect ask("ann", 3, "PARK PAST 100 0000-01-01T00:00:00Z") == "OK A"
     expect ask("ann", 4, "DUE {march(5)}") == "OK 1 0\nPAST 0000-01-01T00:00:00Z A 0"
 
     due = "DUE 9999-12-31T23:59:59.999999Z"
-    fine = "FINE 2027-03-05T00:00:00.000001Z"
+    fine = "FINE 2027-03-05T10:00:00.000001Z"
     far = "FAR 9999-12-31T23:59:59.999999Z"
     expect ask("ann", 5, "{due} PAST 0000-01-01T00:00:00Z") == "OK 3 0\n{fine} A 1\n{far} A 2"
     expect ask("ann", 6, "{due} {fine}") == "OK 3 0\n{far} A 2"
@@ -882,28 +883,26 @@ test "DUE goes on from just the time that it gave, however fine or far off" {
 
 // ## Clearing
 
-fn clear(day: Int) -> Text { "CLEAR {march(day)}" }
-
 const clearing_b = "OK B 2\nTAN B\nBLUE B"
 const clearing_c = "OK C 3\nPINK C\nGREEN C\nGREY C"
 
 test "a CLEAR needs a time, and gets a bare OK if no car that's due by then is trapped" {
   with_six_cars(() => {
-    expect ask("ann", 8, clear(2)) == "OK"
+    expect ask("ann", 8, "CLEAR {march(2)}") == "OK"
     expect ask("ann", 9, "CLEAR soon") == "ERR bad_time"
     expect ask("ann", 10, "CLEAR") == "ERR bad_command"
-    expect ask("ann", 11, "{clear(4)} B") == "ERR bad_command"
+    expect ask("ann", 11, "CLEAR {march(4)} B") == "ERR bad_command"
   })
 }
 
 test "each CLEAR frees one lane's due cars, and a repeat never gets the next job" {
   with_six_cars(() => {
-    expect ask("ann", 8, clear(4)) == clearing_b
+    expect ask("ann", 8, "CLEAR {march(4)}") == clearing_b
     kill()
     start([])
-    expect ask("ann", 8, clear(4)) == clearing_b
-    expect ask("ann", 9, clear(4)) == clearing_c
-    expect ask("ann", 10, clear(4)) == "OK"
+    expect ask("ann", 8, "CLEAR {march(4)}") == clearing_b
+    expect ask("ann", 9, "CLEAR {march(4)}") == clearing_c
+    expect ask("ann", 10, "CLEAR {march(4)}") == "OK"
     expect ask("ann", 11, "DUE {march(4)}")
       == "OK 3 0\nRED {march(2)} A 0\nBLUE {march(3)} B 0\nGREY {march(4)} C 0"
   })
@@ -912,8 +911,8 @@ test "each CLEAR frees one lane's due cars, and a repeat never gets the next job
 test "a due car stays where it is if the cars in its way have somewhere to go" {
   with_six_cars(() => {
     expect ask("ann", 8, "FETCH RED") == "OK A 0"
-    expect ask("ann", 9, clear(4)) == "OK B 1\nTAN A"
-    expect ask("ann", 10, clear(4)) == "OK C 2\nPINK A\nGREEN A"
+    expect ask("ann", 9, "CLEAR {march(4)}") == "OK B 1\nTAN A"
+    expect ask("ann", 10, "CLEAR {march(4)}") == "OK C 2\nPINK A\nGREEN A"
   })
 }
 
@@ -922,35 +921,35 @@ test "a car that would trap someone anywhere goes back, where a FETCH would send
     expect ask("ann", 8, "UPDATE RED {march(5)}") == "OK A 0"
     expect ask("ann", 9, "UPDATE GREEN {march(1)}") == "OK C 0"
     (request, reply) =
-      each((clear(1), "OK C 2\nPINK C\nGREEN B"), ("FETCH GREEN", "OK C 1\nPINK A"))
+      each(("CLEAR {march(1)}", "OK C 2\nPINK C\nGREEN B"), ("FETCH GREEN", "OK C 1\nPINK A"))
     expect ask("ann", 10, request) == reply
   })
 }
 
 test "a CLEAR passes over a held lane, waits if there's no other, and holds its own" {
   with_six_cars(() => {
-    expect ask("bo", 1, park_small("WHITE", 3)) == "OK B"
-    expect ask("ann", 8, clear(3)) == "ERR busy B\nbo\n{park_small("WHITE", 3)}\nOK B"
-    expect ask("ann", 9, clear(4)) == clearing_c
-    expect ask("cy", 1, "FETCH GREY") == "ERR busy C\nann\n{clear(4)}\n{clearing_c}"
+    expect ask("bo", 1, "PARK WHITE 300 {march(3)}") == "OK B"
+    expect ask("ann", 8, "CLEAR {march(3)}") == "ERR busy B\nbo\nPARK WHITE 300 {march(3)}\nOK B"
+    expect ask("ann", 9, "CLEAR {march(4)}") == clearing_c
+    expect ask("cy", 1, "FETCH GREY") == "ERR busy C\nann\nCLEAR {march(4)}\n{clearing_c}"
   })
 }
 
 test "a CLEAR waits for a held lane where a car would trap nobody" {
   with_six_cars(() => {
     expect ask("bo", 1, "FETCH RED") == "OK A 0"
-    expect ask("ann", 8, clear(4)) == "ERR busy A\nbo\nFETCH RED\nOK A 0"
+    expect ask("ann", 8, "CLEAR {march(4)}") == "ERR busy A\nbo\nFETCH RED\nOK A 0"
     expect ask("ann", 9, "DUE {march(3)}") == "OK 1 1\nBLUE {march(3)} B 1 trapped"
     expect ask("bo", 2, "DONE") == "OK"
-    expect ask("ann", 10, clear(4)) == "OK B 1\nTAN A"
+    expect ask("ann", 10, "CLEAR {march(4)}") == "OK B 1\nTAN A"
   })
 }
 
 test "a CLEAR's job can be taken over, and a late DONE for it spares the next one in its lane" {
   with_six_cars(() => {
-    expect ask("ann", 8, clear(3)) == clearing_b
+    expect ask("ann", 8, "CLEAR {march(3)}") == clearing_b
     expect ask("bo", 1, "DONE B ann") == "OK"
-    expect ask("ann", 8, clear(3)) == "ERR taken_over"
+    expect ask("ann", 8, "CLEAR {march(3)}") == "ERR taken_over"
     expect ask("bo", 2, "FETCH BLUE") == "OK B 0"
     expect ask("cy", 1, "DONE B ann") == "ERR other_holder"
     expect ask("cy", 2, "FETCH TAN") == "ERR busy B\nbo\nFETCH BLUE\nOK B 0"
@@ -959,19 +958,19 @@ test "a CLEAR's job can be taken over, and a late DONE for it spares the next on
 
 test "a bare OK ends the last job, opens none, and stays a repeat's reply when there's more to do" {
   with_six_cars(() => {
-    expect ask("ann", 8, clear(3)) == clearing_b
-    expect ask("ann", 9, clear(3)) == "OK"
-    expect ask("bo", 1, park_small("LATE", 9)) == "OK B"
+    expect ask("ann", 8, "CLEAR {march(3)}") == clearing_b
+    expect ask("ann", 9, "CLEAR {march(3)}") == "OK"
+    expect ask("bo", 1, "PARK LATE 300 {march(9)}") == "OK B"
     expect ask("bo", 2, "DONE") == "OK"
-    expect ask("ann", 9, clear(3)) == "OK"
-    expect ask("ann", 10, clear(3)) == "OK B 2\nLATE B\nBLUE B"
+    expect ask("ann", 9, "CLEAR {march(3)}") == "OK"
+    expect ask("ann", 10, "CLEAR {march(3)}") == "OK B 2\nLATE B\nBLUE B"
   })
 }
 
 test "three attendants who clear at once are each given a different lane, or told it's done" {
   with_six_cars(() => {
     replies = simulate(only: [], () => {
-      tasks.map(["ann", "bo", "cy"], handheld => ask(handheld, 8, clear(4)))
+      tasks.map(["ann", "bo", "cy"], handheld => ask(handheld, 8, "CLEAR {march(4)}"))
     })
 
     expect replies.sorted() == ["OK", clearing_b, clearing_c]
@@ -980,7 +979,7 @@ test "three attendants who clear at once are each given a different lane, or tol
 
 test "whatever fails, an answered CLEAR is kept, and its retransmission gets the same job" {
   with_trapped_car(() => {
-    check_under_faults(clear(2), "OK A 1\nBLUE B", lane_b: "OK 0 1\nBLUE 500 {march(3)}")
+    check_under_faults("CLEAR {march(2)}", "OK A 1\nBLUE B", lane_b: "OK 0 1\nBLUE 500 {march(3)}")
     expect ask("auditor", 3, "LANE A") == "OK 500 1\nRED 500 {march(2)}"
   })
 }
@@ -992,11 +991,11 @@ test "no car is parked in a closed lane until it's opened" {
     expect ask("ann", 8, "CLOSE A") == "OK"
     expect ask("ann", 9, "CLOSE a") == "OK"
     expect ask("ann", 10, "LANE A") == "OK 600 1 closed\nRED 300 {march(2)}"
-    expect ask("ann", 11, park_small("WHITE", 1)) == "OK B"
-    expect ask("ann", 12, park_small("BLACK", 1)) == "ERR no_room"
+    expect ask("ann", 11, "PARK WHITE 300 {march(1)}") == "OK B"
+    expect ask("ann", 12, "PARK BLACK 300 {march(1)}") == "ERR no_room"
     expect ask("ann", 13, "OPEN A") == "OK"
     expect ask("ann", 14, "LANE A") == "OK 600 1\nRED 300 {march(2)}"
-    expect ask("ann", 15, park_small("BLACK", 1)) == "OK A"
+    expect ask("ann", 15, "PARK BLACK 300 {march(1)}") == "OK A"
   })
 }
 
@@ -1004,7 +1003,7 @@ test "an arriving car traps someone sooner than use a closed lane" {
   with_six_cars(() => {
     expect ask("ann", 8, "FETCH RED") == "OK A 0"
     expect ask("ann", 9, "CLOSE A") == "OK"
-    expect ask("ann", 10, park_small("WHITE", 9)) == "OK B"
+    expect ask("ann", 10, "PARK WHITE 300 {march(9)}") == "OK B"
   })
 }
 
@@ -1021,7 +1020,7 @@ test "neither an UPDATE nor a CLEAR moves a car to another lane that's closed" {
     expect ask("ann", 8, "FETCH RED") == "OK A 0"
     expect ask("ann", 9, "CLOSE A") == "OK"
     expect ask("ann", 10, "UPDATE TAN {march(9)}") == "OK B 0"
-    expect ask("ann", 11, clear(3)) == clearing_b
+    expect ask("ann", 11, "CLEAR {march(3)}") == clearing_b
     expect ask("ann", 12, "OPEN A") == "OK"
     expect ask("ann", 13, "UPDATE PINK {march(8)}") == "OK C 2\nPINK A\nGREEN A"
   })
@@ -1039,8 +1038,8 @@ test "a car can be fetched from a closed lane when no open one has room for thos
 test "a CLEAR puts cars back into a closed lane sooner than trap one that was free" {
   with_six_cars(() => {
     expect ask("ann", 8, "CLOSE B") == "OK"
-    expect ask("ann", 9, clear(3)) == clearing_b
-    expect ask("ann", 10, clear(3)) == "OK"
+    expect ask("ann", 9, "CLEAR {march(3)}") == clearing_b
+    expect ask("ann", 10, "CLEAR {march(3)}") == "OK"
   })
 }
 
@@ -1048,7 +1047,7 @@ test "a CLEAR takes a car out of a closed lane if it only blocks those that were
   with_six_cars(() => {
     expect ask("ann", 8, "CLOSE C") == "OK"
     expect ask("ann", 9, "UPDATE GREY {march(1)}") == "OK C 0"
-    expect ask("ann", 10, clear(1)) == "OK C 3\nPINK B\nGREEN C\nGREY A"
+    expect ask("ann", 10, "CLEAR {march(1)}") == "OK C 3\nPINK B\nGREEN C\nGREY A"
   })
 }
 
@@ -1074,10 +1073,10 @@ test "a CLOSE or an OPEN ends its own handheld's job, and opens none" {
 
 test "a job goes on as its reply said, though its lane is closed" {
   with_six_cars(() => {
-    expect ask("bo", 1, park_small("WHITE", 1)) == "OK A"
+    expect ask("bo", 1, "PARK WHITE 300 {march(1)}") == "OK A"
     expect ask("ann", 8, "CLOSE A") == "OK"
-    expect ask("bo", 1, park_small("WHITE", 1)) == "OK A"
-    expect ask("ann", 9, "FETCH RED") == "ERR busy A\nbo\n{park_small("WHITE", 1)}\nOK A"
+    expect ask("bo", 1, "PARK WHITE 300 {march(1)}") == "OK A"
+    expect ask("ann", 9, "FETCH RED") == "ERR busy A\nbo\nPARK WHITE 300 {march(1)}\nOK A"
     expect ask("bo", 2, "CLOSE Z") == "ERR no_such_lane"
     expect ask("ann", 10, "FETCH WHITE") == "OK A 0"
   })
@@ -1086,7 +1085,10 @@ test "a job goes on as its reply said, though its lane is closed" {
 test "a PARK that races a CLOSE is either refused, or kept in the lane that's then closed" {
   with_server(`{"A": 1000}`, () => {
     replies = simulate(only: [], () => {
-      tasks.map([("ann", "CLOSE A"), ("bo", park("RED", 5))], ((who, words)) => ask(who, 1, words))
+      tasks.map(
+        [("ann", "CLOSE A"), ("bo", "PARK RED 500 {march(5)}")],
+        ((who, words)) => ask(who, 1, words),
+      )
     })
 
     expect replies[0] == "OK" and replies[1] is "OK A" | "ERR no_room"
@@ -1145,10 +1147,10 @@ fn set_free_space(bytes: Int) {
 test "on a full disk, a FETCH may use the reserve, and it's kept through a power cut" {
   with_trapped_car(() => {
     set_free_space(0)
-    expect ask("bo", 1, park("NEW", 5)) == "ERR disk_full"
+    expect ask("bo", 1, "PARK NEW 500 {march(5)}") == "ERR disk_full"
     expect ask("cy", 9, "UPDATE BLUE {march(9)}") == "ERR disk_full"
     expect ask("ann", 1, "FETCH RED") == "OK A 1\nBLUE B"
-    expect ask("bo", 2, park("NEW", 5)) == "ERR disk_full"
+    expect ask("bo", 2, "PARK NEW 500 {march(5)}") == "ERR disk_full"
 
     power_loss()
     start([])
@@ -1158,18 +1160,18 @@ test "on a full disk, a FETCH may use the reserve, and it's kept through a power
     expect ask("ann", 3, "DONE") == "OK"
 
     set_free_space(1 << 30)
-    expect ask("bo", 3, park("NEW", 5)) == "OK B"
+    expect ask("bo", 3, "PARK NEW 500 {march(5)}") == "OK B"
   })
 }
 
 test "on a full disk, a CLEAR is refused until there's space, and DUE still answers" {
   with_trapped_car(() => {
     set_free_space(0)
-    expect ask("ann", 1, clear(2)) == "ERR disk_full"
+    expect ask("ann", 1, "CLEAR {march(2)}") == "ERR disk_full"
     expect ask("bo", 1, "DUE {march(2)}") == "OK 1 1\nRED {march(2)} A 1 trapped"
 
     set_free_space(1 << 30)
-    expect ask("ann", 2, clear(2)) == "OK A 1\nBLUE B"
+    expect ask("ann", 2, "CLEAR {march(2)}") == "OK A 1\nBLUE B"
   })
 }
 
@@ -1284,8 +1286,8 @@ fn lane_a_with_red_and_blue() -> Text { "OK 300 2\nRED 300 {march(3)}\nBLUE 300 
 // Leaves RED behind BLUE in lane A, lane B empty, and no job open.
 fn with_two_cars_on_full_disk(scenario: fn()) {
   with_server(`{"A": 900, "B": 900}`, () => {
-    expect ask("cy", 1, park_small("RED", 3)) == "OK A"
-    expect ask("cy", 2, park_small("BLUE", 2)) == "OK A"
+    expect ask("cy", 1, "PARK RED 300 {march(3)}") == "OK A"
+    expect ask("cy", 2, "PARK BLUE 300 {march(2)}") == "OK A"
     expect ask("cy", 3, "DONE") == "OK"
     set_free_space(0)
     scenario()
@@ -1295,33 +1297,33 @@ fn with_two_cars_on_full_disk(scenario: fn()) {
 test "on a full disk, an arrival is refused, which ends its handheld's last job" {
   with_two_cars_on_full_disk(() => {
     expect ask("ann", 1, "FETCH BLUE") == "OK A 0"
-    expect ask("ann", 2, park_small("X", 1)) == "ERR disk_full"
+    expect ask("ann", 2, "PARK X 300 {march(1)}") == "ERR disk_full"
     expect ask("bo", 1, "FETCH RED") == "OK A 0"
     expect ask("ann", 3, "CLOSE B") == "ERR disk_full"
-    expect ask("ann", 4, clear(9)) == "ERR disk_full"
+    expect ask("ann", 4, "CLEAR {march(9)}") == "ERR disk_full"
     expect ask("ann", 5, "LANE B") == "OK 900 0"
   })
 }
 
 test "a command that was refused on a full disk stays refused once there's space" {
   with_two_cars_on_full_disk(() => {
-    expect ask("ann", 7, park_small("X", 1)) == "ERR disk_full"
+    expect ask("ann", 7, "PARK X 300 {march(1)}") == "ERR disk_full"
     expect ask("bo", 1, "UPDATE RED {march(1)}") == "ERR disk_full"
 
     set_free_space(1 << 30)
     if each(false, true) { power_loss() } else { kill() }
     start([])
-    expect ask("ann", 7, park_small("X", 1)) == "ERR disk_full"
+    expect ask("ann", 7, "PARK X 300 {march(1)}") == "ERR disk_full"
     expect ask("bo", 1, "UPDATE RED {march(1)}") == "ERR disk_full"
-    expect ask("ann", 8, "LAST") == "OK 7\n{park_small("X", 1)}\nERR disk_full"
+    expect ask("ann", 8, "LAST") == "OK 7\nPARK X 300 {march(1)}\nERR disk_full"
     expect ask("ann", 9, "LANE A") == lane_a_with_red_and_blue()
-    expect ask("ann", 10, park_small("X", 1)) == "OK A"
+    expect ask("ann", 10, "PARK X 300 {march(1)}") == "OK A"
   })
 }
 
 test "a FETCH that's too large for the reserve doesn't keep its handheld from a smaller one" {
   with_server(`{"A": 9900, "B": 300}`, () => {
-    expect ask("cy", 1, park_small("RED", 3)) == "OK B"
+    expect ask("cy", 1, "PARK RED 300 {march(3)}") == "OK B"
     for index in 0..99 {
       expect ask("cy", index + 2, "PARK {long_plate(index)} 100 {march(3)}") == "OK A"
     }
@@ -1348,11 +1350,11 @@ fn draw_command(edit rng: random.Rng) -> Text {
   lane = ["A", "B", "C"][rng.below(3)]
   day = 1 + rng.below(9)
   commands: List<Text> = [
-    park_small(plate, day),
-    park_small("NEW", day),
+    "PARK {plate} 300 {march(day)}",
+    "PARK NEW 300 {march(day)}",
     "FETCH {plate}",
     "UPDATE {plate} {march(day)}",
-    clear(day),
+    "CLEAR {march(day)}",
     "DONE",
     "DONE {lane}",
     "CLOSE {lane}",
@@ -1377,7 +1379,7 @@ test "on a full disk, no command leaves its handheld stuck, and every owner can 
     }
 
     // Whatever each was doing, its next command ends that job.
-    for handheld in ["ann", "bo"] { _ = ask(handheld, 20, park_small("LATE", 9)) }
+    for handheld in ["ann", "bo"] { _ = ask(handheld, 20, "PARK LATE 300 {march(9)}") }
     for index, plate in six_plates {
       is_parked = ask("auditor", 1, "WHERE {plate}").starts_with("OK")
       expect ask("cy", index + 1, "FETCH {plate}").starts_with("OK") == is_parked
@@ -1388,7 +1390,7 @@ test "on a full disk, no command leaves its handheld stuck, and every owner can 
 test "on a full disk, commands that arrive at once are each refused or carried out as if alone" {
   with_six_cars(() => {
     set_free_space(0)
-    commands = [("ann", park_small("NEW", 1)), ("bo", "FETCH RED"), ("cy", clear(4))]
+    commands = [("ann", "PARK NEW 300 {march(1)}"), ("bo", "FETCH RED"), ("cy", "CLEAR {march(4)}")]
     replies = simulate(only: [], () => tasks.map(commands, ((who, words)) => ask(who, 8, words)))
     expect replies == ["ERR disk_full", "OK A 0", "ERR disk_full"]
   })
@@ -1397,10 +1399,10 @@ test "on a full disk, commands that arrive at once are each refused or carried o
 test "on a full disk, a command that was carried out before isn't refused when it's repeated" {
   with_ann_in_lane_a(() => {
     set_free_space(0)
-    expect ask("bo", 1, park_small("GREY", 1)) == "ERR disk_full"
-    expect ask("ann", 2, park_small("BLUE", 3)) == "OK A"
-    expect ask("ann", 2, park_small("GREY", 1)) == "ERR number_reused"
-    expect ask("ann", 1, park_small("RED", 5)) == "ERR stale"
+    expect ask("bo", 1, "PARK GREY 300 {march(1)}") == "ERR disk_full"
+    expect ask("ann", 2, "PARK BLUE 300 {march(3)}") == "OK A"
+    expect ask("ann", 2, "PARK GREY 300 {march(1)}") == "ERR number_reused"
+    expect ask("ann", 1, "PARK RED 300 {march(5)}") == "ERR stale"
     expect ask("bo", 2, "FETCH BLUE") == busy_parking_blue()
   })
 }
@@ -1431,7 +1433,7 @@ test "after a crash on a disk that takes no writes, cars can be found, and fetch
 
 test "whatever else fails on a full disk, a refused PARK is never carried out" {
   with_two_cars_on_full_disk(() => {
-    request = park_small("X", 1)
+    request = "PARK X 300 {march(1)}"
     first = simulate(() => try_ask("ann", 1, request))
     expect first is some("ERR disk_full" | "ERR retry") | none
 
