@@ -11,7 +11,9 @@ with scenarios
 fn token_of(handheld: Str) -> Text { "{handheld.replace(" ", "-")}-0123456789abcdef" }
 
 fn with_server(layout: Str, scenario: fn()) {
-  handhelds = ["ann", "bo", "cy", "auditor", "Gate  Ö 2", "North gate", "North  gate", "c y"]
+  handhelds = [
+    "ann", "bo", "cy", "auditor", "foreman", "Gate  Ö 2", "North gate", "North  gate", "c y",
+  ]
   tokens = handhelds.map(handheld => "{handheld}:{token_of(handheld)}").join(",")
   scenarios.run(
     main,
@@ -398,25 +400,35 @@ test "a retransmission isn't answered while the first copy is still on its way t
   })
 }
 
-// Leaves RED behind BLUE in lane A, and lane B empty.
-fn with_trapped_car(scenario: fn()) {
-  with_server(`{"A": 1000, "B": 500}`, () => {
-    commands = [
-      "PARK GONE 500 {march(1)}",
-      "PARK RED 500 {march(2)}",
-      "PARK BLUE 500 {march(3)}",
-      "FETCH GONE",
-      "DONE",
-    ]
-    for index, command in commands { expect ask("cy", index + 1, command).starts_with("OK") }
+// Lane A is 9 m long, and has RED behind BLUE. Each is 3 m long, and BLUE leaves on the 3rd. Lane B
+// is empty. `parker` has used the numbers 1 and 2, and its job for BLUE is still open.
+fn with_red_behind_blue(red_day: Int, b_length: Int, parker: Str, scenario: fn()) {
+  with_server("\{\"A\": 900, \"B\": {b_length}}", () => {
+    expect ask("foreman", 1, "CLOSE B") == "OK"
+    expect ask(parker, 1, "PARK RED 300 {march(red_day)}") == "OK A"
+    expect ask(parker, 2, "PARK BLUE 300 {march(3)}") == "OK A"
+    expect ask("foreman", 2, "OPEN B") == "OK"
+    scenario()
+  })
+}
 
+// RED leaves on the 5th, so it isn't trapped, and Ann is still parking BLUE.
+fn with_ann_in_lane_a(scenario: fn()) {
+  with_red_behind_blue(red_day: 5, b_length: 900, parker: "ann", scenario)
+}
+
+// RED leaves on the 2nd, so BLUE traps it, and B is just long enough for BLUE. No job is open, and
+// Cy's next number is 4.
+fn with_trapped_car(scenario: fn()) {
+  with_red_behind_blue(red_day: 2, b_length: 300, parker: "cy", () => {
+    expect ask("cy", 3, "DONE") == "OK"
     scenario()
   })
 }
 
 fn expect_fetched_once() {
-  expect ask("auditor", 1, "LANE A") == "OK 1000 0"
-  expect ask("auditor", 2, "LANE B") == "OK 0 1\nBLUE 500 {march(3)}"
+  expect ask("auditor", 1, "LANE A") == "OK 900 0"
+  expect ask("auditor", 2, "LANE B") == "OK 0 1\nBLUE 300 {march(3)}"
 }
 
 test "copies of a FETCH that arrive at once all get the same job" {
@@ -455,29 +467,30 @@ test "writes that stop for lack of space refuse a PARK for good, though the disk
   with_trapped_car(() => {
     since = checkpoint()
     faults = "cut_short(file_write, 1), cut_short(file_write, 3)"
-    expect simulate(replay: faults, () => ask("ann", 1, "PARK NEW 500 {march(5)}"))
+    expect simulate(replay: faults, () => ask("ann", 1, "PARK NEW 300 {march(5)}"))
       == "ERR disk_full"
     expect since.was_logged("store: a write failed (full)")
-    expect ask("ann", 1, "PARK NEW 500 {march(5)}") == "ERR disk_full"
-    expect ask("ann", 2, "PARK NEW 500 {march(5)}") == "OK B"
+    expect ask("ann", 1, "PARK NEW 300 {march(5)}") == "ERR disk_full"
+    expect ask("ann", 2, "PARK NEW 300 {march(5)}") == "OK B"
   })
 }
 
-fn lanes_a_and_b() -> List<Text> { ["A", "B"].map(name => ask("auditor", 1, "LANE {name}")) }
+// What LANE says of each of these lanes.
+fn listings(lanes: [Str]) -> List<Text> { lanes.map(name => ask("auditor", 1, "LANE {name}")) }
 
 // Sends a command while anything may fail. LANE has to show `lane_b` once it has been answered. If
 // a fault filled the disk, it may be refused for good instead, and is then sent with a new number.
 fn check_under_faults(command: Str, reply: Str, lane_b: Str) {
-  before = lanes_a_and_b()
+  before = listings(["A", "B"])
   since = checkpoint()
   first = simulate(() => try_ask("ann", 1, command))
   expect first == reply or first is some("ERR disk_full" | "ERR retry") | none
-  after_first = lanes_a_and_b()
+  after_first = listings(["A", "B"])
 
   repeat = ask("ann", 1, command, new_socket)
   expect first == repeat or first is some("ERR retry") | none
   if repeat == "ERR disk_full" {
-    expect since.was_logged("store: a write failed (full)") and lanes_a_and_b() == before
+    expect since.was_logged("store: a write failed (full)") and listings(["A", "B"]) == before
     expect ask("ann", 2, command, new_socket) == reply
   } else {
     expect repeat == reply
@@ -486,27 +499,27 @@ fn check_under_faults(command: Str, reply: Str, lane_b: Str) {
   power_loss()
   start([])
   expect ask("auditor", 2, "LANE B") == lane_b
-  if first == reply { expect after_first == lanes_a_and_b() }
+  if first == reply { expect after_first == listings(["A", "B"]) }
 }
 
 test "whatever fails, an answered FETCH is kept, and its retransmission moves nothing twice" {
   with_trapped_car(() => {
-    check_under_faults("FETCH RED", "OK A 1\nBLUE B", lane_b: "OK 0 1\nBLUE 500 {march(3)}")
+    check_under_faults("FETCH RED", "OK A 1\nBLUE B", lane_b: "OK 0 1\nBLUE 300 {march(3)}")
     expect_fetched_once()
   })
 }
 
 test "whatever fails, an answered PARK is kept, and its retransmission gets the same lane" {
   with_trapped_car(() => {
-    check_under_faults("PARK NEW 500 {march(5)}", "OK B", lane_b: "OK 0 1\nNEW 500 {march(5)}")
+    check_under_faults("PARK NEW 300 {march(5)}", "OK B", lane_b: "OK 0 1\nNEW 300 {march(5)}")
   })
 }
 
 test "whatever fails, an answered UPDATE is kept, and its retransmission gets the same job" {
   with_trapped_car(() => {
     command = "UPDATE BLUE {march(9)}"
-    check_under_faults(command, "OK A 1\nBLUE B", lane_b: "OK 0 1\nBLUE 500 {march(9)}")
-    expect ask("auditor", 3, "LANE A") == "OK 500 1\nRED 500 {march(2)}"
+    check_under_faults(command, "OK A 1\nBLUE B", lane_b: "OK 0 1\nBLUE 300 {march(9)}")
+    expect ask("auditor", 3, "LANE A") == "OK 600 1\nRED 300 {march(2)}"
   })
 }
 
@@ -514,7 +527,7 @@ test "while the disk takes no writes at all, a FETCH waits, but the car can stil
   with_trapped_car(() => {
     set_disk_fault(:full)
     expect ask("ann", 1, "FETCH RED") == "ERR retry"
-    expect ask("bo", 1, "WHERE RED") == "OK A 1\nRED 500 {march(2)}"
+    expect ask("bo", 1, "WHERE RED") == "OK A 1\nRED 300 {march(2)}"
 
     set_disk_fault(:ok)
     expect ask("ann", 1, "FETCH RED") == "OK A 1\nBLUE B"
@@ -523,20 +536,11 @@ test "while the disk takes no writes at all, a FETCH waits, but the car can stil
 
 // ## Holding lanes
 
-// Leaves RED behind BLUE in lane A, and lane B empty. Ann is still parking BLUE.
-fn with_ann_in_lane_a(scenario: fn()) {
-  with_server(`{"A": 1000, "B": 1000}`, () => {
-    expect ask("ann", 1, "PARK RED 300 {march(5)}") == "OK A"
-    expect ask("ann", 2, "PARK BLUE 300 {march(3)}") == "OK A"
-    scenario()
-  })
-}
-
 test "a car isn't parked in a lane that another attendant is on the way to" {
   with_ann_in_lane_a(() => {
     expect ask("ann", 3, "FETCH RED") == "OK A 1\nBLUE A"
     expect ask("bo", 1, "PARK GREEN 300 {march(2)}") == "OK B"
-    expect ask("bo", 2, "LANE A") == "OK 700 1\nBLUE 300 {march(3)}"
+    expect ask("bo", 2, "LANE A") == "OK 600 1\nBLUE 300 {march(3)}"
   })
 }
 
@@ -562,7 +566,7 @@ test "a car waits for a held lane sooner than trap someone in a free one" {
     expect ask("bo", 1, "PARK GREY 300 {march(1)}") == "OK B"
     expect ask("bo", 2, "DONE") == "OK"
     expect ask("cy", 1, "PARK GREEN 300 {march(2)}") == busy_parking_blue()
-    expect ask("cy", 2, "PARK VAN 800 {march(2)}") == "ERR no_room"
+    expect ask("cy", 2, "PARK VAN 700 {march(2)}") == "ERR no_room"
     expect ask("cy", 3, "PARK RED 300 {march(2)}") == "ERR already_parked"
     expect ask("ann", 3, "DONE") == "OK"
     expect ask("cy", 4, "PARK GREEN 300 {march(2)}") == "OK A"
@@ -979,8 +983,8 @@ test "three attendants who clear at once are each given a different lane, or tol
 
 test "whatever fails, an answered CLEAR is kept, and its retransmission gets the same job" {
   with_trapped_car(() => {
-    check_under_faults("CLEAR {march(2)}", "OK A 1\nBLUE B", lane_b: "OK 0 1\nBLUE 500 {march(3)}")
-    expect ask("auditor", 3, "LANE A") == "OK 500 1\nRED 500 {march(2)}"
+    check_under_faults("CLEAR {march(2)}", "OK A 1\nBLUE B", lane_b: "OK 0 1\nBLUE 300 {march(3)}")
+    expect ask("auditor", 3, "LANE A") == "OK 600 1\nRED 300 {march(2)}"
   })
 }
 
@@ -1131,7 +1135,7 @@ test "a lane stays closed through a restart and a new length, until it's removed
 test "whatever fails, an answered CLOSE or OPEN is kept" {
   with_trapped_car(() => {
     (before, command, lane_b) =
-      each(("OPEN B", "CLOSE B", "OK 500 0 closed"), ("CLOSE B", "OPEN B", "OK 500 0"))
+      each(("OPEN B", "CLOSE B", "OK 300 0 closed"), ("CLOSE B", "OPEN B", "OK 300 0"))
     expect ask("bo", 1, before) == "OK"
     check_under_faults(command, "OK", lane_b)
   })
@@ -1147,10 +1151,10 @@ fn set_free_space(bytes: Int) {
 test "on a full disk, a FETCH may use the reserve, and it's kept through a power cut" {
   with_trapped_car(() => {
     set_free_space(0)
-    expect ask("bo", 1, "PARK NEW 500 {march(5)}") == "ERR disk_full"
+    expect ask("bo", 1, "PARK NEW 300 {march(5)}") == "ERR disk_full"
     expect ask("cy", 9, "UPDATE BLUE {march(9)}") == "ERR disk_full"
     expect ask("ann", 1, "FETCH RED") == "OK A 1\nBLUE B"
-    expect ask("bo", 2, "PARK NEW 500 {march(5)}") == "ERR disk_full"
+    expect ask("bo", 2, "PARK NEW 300 {march(5)}") == "ERR disk_full"
 
     power_loss()
     start([])
@@ -1160,7 +1164,7 @@ test "on a full disk, a FETCH may use the reserve, and it's kept through a power
     expect ask("ann", 3, "DONE") == "OK"
 
     set_free_space(1 << 30)
-    expect ask("bo", 3, "PARK NEW 500 {march(5)}") == "OK B"
+    expect ask("bo", 3, "PARK NEW 300 {march(5)}") == "OK B"
   })
 }
 
@@ -1180,11 +1184,11 @@ test "on a full disk, a CLOSE or an OPEN is refused until there's space" {
     set_free_space(0)
     expect ask("ann", 1, "CLOSE B") == "ERR disk_full"
     expect ask("bo", 1, "OPEN B") == "ERR disk_full"
-    expect ask("cy", 9, "LANE B") == "OK 500 0"
+    expect ask("cy", 9, "LANE B") == "OK 300 0"
 
     set_free_space(1 << 30)
     expect ask("ann", 2, "CLOSE B") == "OK"
-    expect ask("cy", 9, "LANE B") == "OK 500 0 closed"
+    expect ask("cy", 9, "LANE B") == "OK 300 0 closed"
   })
 }
 
@@ -1281,32 +1285,21 @@ test "the reserve lasts for hundreds of FETCHes, and the next waits until there'
   })
 }
 
-fn lane_a_with_red_and_blue() -> Text { "OK 300 2\nRED 300 {march(3)}\nBLUE 300 {march(2)}" }
-
-// Leaves RED behind BLUE in lane A, lane B empty, and no job open.
-fn with_two_cars_on_full_disk(scenario: fn()) {
-  with_server(`{"A": 900, "B": 900}`, () => {
-    expect ask("cy", 1, "PARK RED 300 {march(3)}") == "OK A"
-    expect ask("cy", 2, "PARK BLUE 300 {march(2)}") == "OK A"
-    expect ask("cy", 3, "DONE") == "OK"
-    set_free_space(0)
-    scenario()
-  })
-}
-
 test "on a full disk, an arrival is refused, which ends its handheld's last job" {
-  with_two_cars_on_full_disk(() => {
+  with_trapped_car(() => {
+    set_free_space(0)
     expect ask("ann", 1, "FETCH BLUE") == "OK A 0"
     expect ask("ann", 2, "PARK X 300 {march(1)}") == "ERR disk_full"
     expect ask("bo", 1, "FETCH RED") == "OK A 0"
     expect ask("ann", 3, "CLOSE B") == "ERR disk_full"
     expect ask("ann", 4, "CLEAR {march(9)}") == "ERR disk_full"
-    expect ask("ann", 5, "LANE B") == "OK 900 0"
+    expect ask("ann", 5, "LANE B") == "OK 300 0"
   })
 }
 
 test "a command that was refused on a full disk stays refused once there's space" {
-  with_two_cars_on_full_disk(() => {
+  with_trapped_car(() => {
+    set_free_space(0)
     expect ask("ann", 7, "PARK X 300 {march(1)}") == "ERR disk_full"
     expect ask("bo", 1, "UPDATE RED {march(1)}") == "ERR disk_full"
 
@@ -1316,7 +1309,7 @@ test "a command that was refused on a full disk stays refused once there's space
     expect ask("ann", 7, "PARK X 300 {march(1)}") == "ERR disk_full"
     expect ask("bo", 1, "UPDATE RED {march(1)}") == "ERR disk_full"
     expect ask("ann", 8, "LAST") == "OK 7\nPARK X 300 {march(1)}\nERR disk_full"
-    expect ask("ann", 9, "LANE A") == lane_a_with_red_and_blue()
+    expect ask("ann", 9, "LANE A") == "OK 300 2\nRED 300 {march(2)}\nBLUE 300 {march(3)}"
     expect ask("ann", 10, "PARK X 300 {march(1)}") == "OK A"
   })
 }
@@ -1336,10 +1329,6 @@ test "a FETCH that's too large for the reserve doesn't keep its handheld from a 
     expect ask("ann", 3, "LANE A") == before
     expect ask("ann", 4, "FETCH RED") == "OK B 0"
   })
-}
-
-fn three_lanes() -> List<Text> {
-  ["A", "B", "C"].map(name => ask("auditor", 1, "LANE {name}"))
 }
 
 const six_plates: List<Text> = ["RED", "BLUE", "GREY", "GREEN", "PINK", "TAN"]
@@ -1372,10 +1361,10 @@ test "on a full disk, no command leaves its handheld stuck, and every owner can 
     for number in 8..20 {
       handheld = ["ann", "bo"][rng.below(2)]
       command = draw_command(edit rng)
-      before = three_lanes()
+      before = listings(["A", "B", "C"])
       reply = ask(handheld, number, command)
       expect reply != "ERR retry" and ask(handheld, number, command) == reply
-      if reply == "ERR disk_full" { expect three_lanes() == before }
+      if reply == "ERR disk_full" { expect listings(["A", "B", "C"]) == before }
     }
 
     // Whatever each was doing, its next command ends that job.
@@ -1421,7 +1410,7 @@ test "after a crash on a disk that takes no writes, cars can be found, and fetch
     expect ask("ann", 1, "FETCH RED") == "ERR retry"
     kill()
     start([])
-    expect ask("bo", 1, "WHERE RED") == "OK A 1\nRED 500 {march(2)}"
+    expect ask("bo", 1, "WHERE RED") == "OK A 1\nRED 300 {march(2)}"
     expect ask("ann", 1, "FETCH RED") == "ERR retry"
 
     set_disk_fault(:ok)
@@ -1432,7 +1421,8 @@ test "after a crash on a disk that takes no writes, cars can be found, and fetch
 }
 
 test "whatever else fails on a full disk, a refused PARK is never carried out" {
-  with_two_cars_on_full_disk(() => {
+  with_trapped_car(() => {
+    set_free_space(0)
     request = "PARK X 300 {march(1)}"
     first = simulate(() => try_ask("ann", 1, request))
     expect first is some("ERR disk_full" | "ERR retry") | none
