@@ -50,6 +50,20 @@ fn ask(handheld: Str, number: Int, request: [u8], socket: Str? = none) -> Text {
 // Ten in the morning, on this day of March.
 fn march(day: Int) -> Text { "2027-03-{day.zero_pad(2)}T10:00:00Z" }
 
+// The store can still use its reserve, so a FETCH may work, and other commands get `ERR disk_full`.
+fn fill_disk() {
+  main_host().edit_disk(disk => { disk.free_bytes = 0 })
+}
+
+fn make_space() {
+  main_host().edit_disk(disk => { disk.free_bytes = 1_000_000_000 })
+}
+
+// Not even the reserve can be written, so no refusal is saved, and commands get `ERR retry`.
+fn fail_all_writes() { set_disk_fault(:full) }
+
+fn mend_disk() { set_disk_fault(:ok) }
+
 test "a lane has the length that the layout gives it" {
   with_server(`{"A": 1000}`, () => {
     expect ask("ann", 1, "LANE a\n") == "OK 1000 0"
@@ -381,11 +395,11 @@ test "of three cars that arrive at once, only one gets the last space" {
 
 test "a command that can't be saved is asked for again" {
   with_server(`{"A": 1000}`, () => {
-    set_disk_fault(:full)
+    fail_all_writes()
     expect ask("ann", 1, "PARK RED 500 {march(5)}") == "ERR retry"
     expect ask("bo", 1, "WHERE RED") == "ERR no_such_car"
 
-    set_disk_fault(:ok)
+    mend_disk()
     expect ask("ann", 1, "PARK RED 500 {march(5)}") == "OK A"
   })
 }
@@ -525,11 +539,11 @@ test "whatever fails, an answered UPDATE is kept, and its retransmission gets th
 
 test "while the disk takes no writes at all, a FETCH waits, but the car can still be found" {
   with_trapped_car(() => {
-    set_disk_fault(:full)
+    fail_all_writes()
     expect ask("ann", 1, "FETCH RED") == "ERR retry"
     expect ask("bo", 1, "WHERE RED") == "OK A 1\nRED 300 {march(2)}"
 
-    set_disk_fault(:ok)
+    mend_disk()
     expect ask("ann", 1, "FETCH RED") == "OK A 1\nBLUE B"
   })
 }
@@ -1143,14 +1157,9 @@ test "whatever fails, an answered CLOSE or OPEN is kept" {
 
 // ## A disk with no free space
 
-// Unlike the fault `:full`, this still lets the store use the space that it has set aside.
-fn set_free_space(bytes: Int) {
-  main_host().edit_disk(disk => { disk.free_bytes = bytes })
-}
-
 test "on a full disk, a FETCH may use the reserve, and it's kept through a power cut" {
   with_trapped_car(() => {
-    set_free_space(0)
+    fill_disk()
     expect ask("bo", 1, "PARK NEW 300 {march(5)}") == "ERR disk_full"
     expect ask("cy", 9, "UPDATE BLUE {march(9)}") == "ERR disk_full"
     expect ask("ann", 1, "FETCH RED") == "OK A 1\nBLUE B"
@@ -1163,30 +1172,30 @@ test "on a full disk, a FETCH may use the reserve, and it's kept through a power
     expect ask("ann", 2, "FETCH BLUE") == "OK B 0"
     expect ask("ann", 3, "DONE") == "OK"
 
-    set_free_space(1 << 30)
+    make_space()
     expect ask("bo", 3, "PARK NEW 300 {march(5)}") == "OK B"
   })
 }
 
 test "on a full disk, a CLEAR is refused until there's space, and DUE still answers" {
   with_trapped_car(() => {
-    set_free_space(0)
+    fill_disk()
     expect ask("ann", 1, "CLEAR {march(2)}") == "ERR disk_full"
     expect ask("bo", 1, "DUE {march(2)}") == "OK 1 1\nRED {march(2)} A 1 trapped"
 
-    set_free_space(1 << 30)
+    make_space()
     expect ask("ann", 2, "CLEAR {march(2)}") == "OK A 1\nBLUE B"
   })
 }
 
 test "on a full disk, a CLOSE or an OPEN is refused until there's space" {
   with_trapped_car(() => {
-    set_free_space(0)
+    fill_disk()
     expect ask("ann", 1, "CLOSE B") == "ERR disk_full"
     expect ask("bo", 1, "OPEN B") == "ERR disk_full"
     expect ask("cy", 9, "LANE B") == "OK 300 0"
 
-    set_free_space(1 << 30)
+    make_space()
     expect ask("ann", 2, "CLOSE B") == "OK"
     expect ask("cy", 9, "LANE B") == "OK 300 0 closed"
   })
@@ -1214,7 +1223,7 @@ fn with_full_disk(lane_count: Int, depth: Int, car_length: Int, scenario: fn()) 
     send_sigterm()
     write_file("lanes.json", layout_of(lane_count, (depth + 1) * car_length))
     start([])
-    set_free_space(0)
+    fill_disk()
     scenario()
   })
 }
@@ -1235,7 +1244,7 @@ test "a FETCH that's too large for the reserve moves nothing until there's space
 
     expect ask("bo", 1, "LANE {long_name(0)}") == before
 
-    set_free_space(1 << 30)
+    make_space()
     expect ask("ann", 2, "FETCH {long_plate(0)}").starts_with("OK {long_name(0)} 98\n")
   })
 }
@@ -1253,7 +1262,7 @@ test "on a full disk, any form of DONE ends a job that holds a hundred lanes" {
     expect ask("ann", 101, "FETCH {long_plate(0)}").ends_with(long_name(99))
 
     start([])
-    set_free_space(0)
+    fill_disk()
 
     // A busy reply is saved with the whole job that it quotes, which is too large for the reserve.
     expect ask("cy", 1, "FETCH {long_plate(99)}") == "ERR disk_full"
@@ -1280,14 +1289,14 @@ test "the reserve lasts for hundreds of FETCHes, and the next waits until there'
     expect ask("bo", 1, "WHERE {plates[count - 1]}") == "ERR no_such_car"
     expect ask("bo", 2, "WHERE {plates[count]}").starts_with("OK")
 
-    set_free_space(1 << 30)
+    make_space()
     expect ask("ann", count + 1, next) == "OK {long_name(count % 20)} 0"
   })
 }
 
 test "on a full disk, an arrival is refused, which ends its handheld's last job" {
   with_trapped_car(() => {
-    set_free_space(0)
+    fill_disk()
     expect ask("ann", 1, "FETCH BLUE") == "OK A 0"
     expect ask("ann", 2, "PARK X 300 {march(1)}") == "ERR disk_full"
     expect ask("bo", 1, "FETCH RED") == "OK A 0"
@@ -1299,11 +1308,11 @@ test "on a full disk, an arrival is refused, which ends its handheld's last job"
 
 test "a command that was refused on a full disk stays refused once there's space" {
   with_trapped_car(() => {
-    set_free_space(0)
+    fill_disk()
     expect ask("ann", 7, "PARK X 300 {march(1)}") == "ERR disk_full"
     expect ask("bo", 1, "UPDATE RED {march(1)}") == "ERR disk_full"
 
-    set_free_space(1 << 30)
+    make_space()
     if each(false, true) { power_loss() } else { kill() }
     start([])
     expect ask("ann", 7, "PARK X 300 {march(1)}") == "ERR disk_full"
@@ -1324,7 +1333,7 @@ test "a FETCH that's too large for the reserve doesn't keep its handheld from a 
     expect ask("cy", 101, "DONE") == "OK"
     before = ask("ann", 1, "LANE A")
     start([])  // This leaves the store's journal with no space of its own.
-    set_free_space(0)
+    fill_disk()
     expect ask("ann", 2, "FETCH {long_plate(0)}") == "ERR disk_full"
     expect ask("ann", 3, "LANE A") == before
     expect ask("ann", 4, "FETCH RED") == "OK B 0"
@@ -1356,7 +1365,7 @@ fn draw_command(edit rng: random.Rng) -> Text {
 // A handheld can't go on to another command while it gets `ERR retry`.
 test "on a full disk, no command leaves its handheld stuck, and every owner can leave" (seed: u32) {
   with_six_cars(() => {
-    set_free_space(0)
+    fill_disk()
     var rng = random.new(seed)
     for number in 8..20 {
       handheld = ["ann", "bo"][rng.below(2)]
@@ -1378,7 +1387,7 @@ test "on a full disk, no command leaves its handheld stuck, and every owner can 
 
 test "on a full disk, commands that arrive at once are each refused or carried out as if alone" {
   with_six_cars(() => {
-    set_free_space(0)
+    fill_disk()
     commands = [("ann", "PARK NEW 300 {march(1)}"), ("bo", "FETCH RED"), ("cy", "CLEAR {march(4)}")]
     replies = simulate(only: [], () => tasks.map(commands, ((who, words)) => ask(who, 8, words)))
     expect replies == ["ERR disk_full", "OK A 0", "ERR disk_full"]
@@ -1387,7 +1396,7 @@ test "on a full disk, commands that arrive at once are each refused or carried o
 
 test "on a full disk, a command that was carried out before isn't refused when it's repeated" {
   with_ann_in_lane_a(() => {
-    set_free_space(0)
+    fill_disk()
     expect ask("bo", 1, "PARK GREY 300 {march(1)}") == "ERR disk_full"
     expect ask("ann", 2, "PARK BLUE 300 {march(3)}") == "OK A"
     expect ask("ann", 2, "PARK GREY 300 {march(1)}") == "ERR number_reused"
@@ -1406,14 +1415,14 @@ test "the reserve takes a DONE whose holder's name fills the datagram" {
 
 test "after a crash on a disk that takes no writes, cars can be found, and fetched once it does" {
   with_trapped_car(() => {
-    set_disk_fault(:full)
+    fail_all_writes()
     expect ask("ann", 1, "FETCH RED") == "ERR retry"
     kill()
     start([])
     expect ask("bo", 1, "WHERE RED") == "OK A 1\nRED 300 {march(2)}"
     expect ask("ann", 1, "FETCH RED") == "ERR retry"
 
-    set_disk_fault(:ok)
+    mend_disk()
     wait_for(60s, () => ask("ann", 1, "FETCH RED") != "ERR retry")
     expect ask("ann", 1, "FETCH RED") == "OK A 1\nBLUE B"
     expect_fetched_once()
@@ -1422,12 +1431,12 @@ test "after a crash on a disk that takes no writes, cars can be found, and fetch
 
 test "whatever else fails on a full disk, a refused PARK is never carried out" {
   with_trapped_car(() => {
-    set_free_space(0)
+    fill_disk()
     request = "PARK X 300 {march(1)}"
     first = simulate(() => try_ask("ann", 1, request))
     expect first is some("ERR disk_full" | "ERR retry") | none
 
-    set_free_space(1 << 30)
+    make_space()
     power_loss()
     start([])
     repeat = ask("ann", 1, request, new_socket)
@@ -1447,10 +1456,10 @@ test "no repeat carries out a command that was refused" (seed: u32) {
       other = ["bo", "c y", "North gate", "North  gate"][rng.below(4)]
       number = 6 + round + rng.below(3)
       command = draw_command(edit rng) + if rng.below(2) == 0 { " {other}" } else { "" }
-      if rng.below(3) == 0 { set_free_space(0) }
+      if rng.below(3) == 0 { fill_disk() }
       reply = ask("ann", number, command)
 
-      set_free_space(1 << 30)
+      make_space()
       _ = ask(other, round, draw_command(edit rng))
       if rng.below(4) == 0 { start([]) }
       if reply.starts_with("ERR") {
