@@ -2,67 +2,19 @@
 import random
 import tasks
 import server/scenarios {
-  checkpoint, kill, main_host, move_clock, power_loss, run_command, send_sigterm, set_disk_fault,
-  start, stored_rows, udp_connect_to, wait, wait_for, write_bytes, write_file,
+  checkpoint, kill, move_clock, power_loss, run_command, send_sigterm, set_disk_fault, start,
+  stored_rows, udp_connect_to, wait_for, write_bytes, write_file,
+}
+import ./scenes/harness {
+  ask, fail_all_writes, fill_disk, listings, make_space, march, mend_disk, new_socket,
+  send_datagram, token_of, try_ask, with_server,
+}
+import ./scenes/lots {
+  draw_command, expect_fetched_once, six_plates, with_ann_in_lane_a, with_six_cars,
+  with_trapped_car,
 }
 
 with scenarios
-
-fn token_of(handheld: Str) -> Text { "{handheld.replace(" ", "-")}-0123456789abcdef" }
-
-fn with_server(layout: Str, scenario: fn()) {
-  handhelds = [
-    "ann", "bo", "cy", "auditor", "foreman", "Gate  Ö 2", "North gate", "North  gate", "c y",
-  ]
-  tokens = handhelds.map(handheld => "{handheld}:{token_of(handheld)}").join(",")
-  scenarios.run(
-    main,
-    settings: [
-      "HANDHELDS={tokens}",
-      "--listen=127.0.0.1:8090",
-      "--lanes=lanes.json",
-      "--data=data",
-    ],
-    files: [("lanes.json", layout)],
-    scenario,
-  )
-}
-
-// Sends a datagram from the named socket. Returns the reply, which is empty if there wasn't one.
-fn send_datagram(socket: Str, datagram: [u8]) -> Text {
-  udp_connect_to(socket, 8090)
-  write_bytes(socket, datagram, 10s).bytes().utf8_lossy().trim_end()
-}
-
-// Sends a request, from the handheld's usual socket unless another is named. Returns the reply
-// without its number, or none if there wasn't one, as may happen under faults.
-fn try_ask(handheld: Str, number: Int, request: [u8], socket: Str? = none) -> Text? {
-  reply = send_datagram(socket else handheld, concat(["{token_of(handheld)} {number} ", request]))
-  if reply.is_empty() { return none }
-  Text(reply.strip_prefix("{number} ") else panic("the reply has another number"))
-}
-
-// The same, for a request that has to be answered.
-fn ask(handheld: Str, number: Int, request: [u8], socket: Str? = none) -> Text {
-  try_ask(handheld, number, request, socket) else panic("no reply")
-}
-
-// Ten in the morning, on this day of March.
-fn march(day: Int) -> Text { "2027-03-{day.zero_pad(2)}T10:00:00Z" }
-
-// The store can still use its reserve, so a FETCH may work, and other commands get `ERR disk_full`.
-fn fill_disk() {
-  main_host().edit_disk(disk => { disk.free_bytes = 0 })
-}
-
-fn make_space() {
-  main_host().edit_disk(disk => { disk.free_bytes = 1_000_000_000 })
-}
-
-// Not even the reserve can be written, so no refusal is saved, and commands get `ERR retry`.
-fn fail_all_writes() { set_disk_fault(:full) }
-
-fn mend_disk() { set_disk_fault(:ok) }
 
 test "a lane has the length that the layout gives it" {
   with_server(`{"A": 1000}`, () => {
@@ -414,37 +366,6 @@ test "a retransmission isn't answered while the first copy is still on its way t
   })
 }
 
-// Lane A is 9 m long, and has RED behind BLUE. Each is 3 m long, and BLUE leaves on the 3rd. Lane B
-// is empty. `parker` has used the numbers 1 and 2, and its job for BLUE is still open.
-fn with_red_behind_blue(red_day: Int, b_length: Int, parker: Str, scenario: fn()) {
-  with_server("\{\"A\": 900, \"B\": {b_length}}", () => {
-    expect ask("foreman", 1, "CLOSE B") == "OK"
-    expect ask(parker, 1, "PARK RED 300 {march(red_day)}") == "OK A"
-    expect ask(parker, 2, "PARK BLUE 300 {march(3)}") == "OK A"
-    expect ask("foreman", 2, "OPEN B") == "OK"
-    scenario()
-  })
-}
-
-// RED leaves on the 5th, so it isn't trapped, and Ann is still parking BLUE.
-fn with_ann_in_lane_a(scenario: fn()) {
-  with_red_behind_blue(red_day: 5, b_length: 900, parker: "ann", scenario)
-}
-
-// RED leaves on the 2nd, so BLUE traps it, and B is just long enough for BLUE. No job is open, and
-// Cy's next number is 4.
-fn with_trapped_car(scenario: fn()) {
-  with_red_behind_blue(red_day: 2, b_length: 300, parker: "cy", () => {
-    expect ask("cy", 3, "DONE") == "OK"
-    scenario()
-  })
-}
-
-fn expect_fetched_once() {
-  expect ask("auditor", 1, "LANE A") == "OK 900 0"
-  expect ask("auditor", 2, "LANE B") == "OK 0 1\nBLUE 300 {march(3)}"
-}
-
 test "copies of a FETCH that arrive at once all get the same job" {
   with_trapped_car(() => {
     replies = simulate(only: [], () => {
@@ -463,9 +384,6 @@ test "when two attendants ask for one car at once, only one is sent for it" {
     expect_fetched_once()
   })
 }
-
-// A fault may double a datagram, so the socket that sent it may still hold a reply to the copy.
-const new_socket = "ann-again"
 
 test "when both copies of a command meet a failed write, a later one is still carried out" {
   with_trapped_car(() => {
@@ -488,9 +406,6 @@ test "writes that stop for lack of space refuse a PARK for good, though the disk
     expect ask("ann", 2, "PARK NEW 300 {march(5)}") == "OK B"
   })
 }
-
-// What LANE says of each of these lanes.
-fn listings(lanes: [Str]) -> List<Text> { lanes.map(name => ask("auditor", 1, "LANE {name}")) }
 
 // Sends a command while anything may fail. LANE has to show `lane_b` once it has been answered. If
 // a fault filled the disk, it may be refused for good instead, and is then sent with a new number.
@@ -833,20 +748,6 @@ test "of three attendants who ask at once, each of two gets a lane, and the thir
 }
 
 // ## Who is due
-
-// From the closed end, A has RED, B has BLUE and TAN, and C has GREY, GREEN and PINK. Ann's next
-// number is 8.
-fn with_six_cars(scenario: fn()) {
-  with_server(`{"A": 900, "B": 900, "C": 900}`, () => {
-    cars = [("RED", 2), ("BLUE", 3), ("GREY", 4), ("GREEN", 6), ("PINK", 7), ("TAN", 8)]
-    for index, (plate, day) in cars {
-      expect ask("ann", index + 1, "PARK {plate} 300 {march(day)}").starts_with("OK")
-    }
-
-    expect ask("ann", 7, "DONE") == "OK"
-    scenario()
-  })
-}
 
 test "DUE counts and lists the cars that are due, and says which are trapped" {
   with_six_cars(() => {
@@ -1338,28 +1239,6 @@ test "a FETCH that's too large for the reserve doesn't keep its handheld from a 
     expect ask("ann", 3, "LANE A") == before
     expect ask("ann", 4, "FETCH RED") == "OK B 0"
   })
-}
-
-const six_plates: List<Text> = ["RED", "BLUE", "GREY", "GREEN", "PINK", "TAN"]
-
-// Any command for the lot of `with_six_cars`.
-fn draw_command(edit rng: random.Rng) -> Text {
-  plate = six_plates[rng.below(6)]
-  lane = ["A", "B", "C"][rng.below(3)]
-  day = 1 + rng.below(9)
-  commands: List<Text> = [
-    "PARK {plate} 300 {march(day)}",
-    "PARK NEW 300 {march(day)}",
-    "FETCH {plate}",
-    "UPDATE {plate} {march(day)}",
-    "CLEAR {march(day)}",
-    "DONE",
-    "DONE {lane}",
-    "CLOSE {lane}",
-    "OPEN {lane}",
-  ]
-
-  commands[rng.below(commands.size)]
 }
 
 // A handheld can't go on to another command while it gets `ERR retry`.
