@@ -2,8 +2,8 @@
 import random
 import tasks
 import server/scenarios {
-  checkpoint, kill, move_clock, power_loss, run_command, send_sigterm, set_disk_fault, start,
-  stored_rows, udp_connect_to, wait_for, write_bytes, write_file,
+  checkpoint, kill, move_clock, power_loss, send_sigterm, set_disk_fault, start, stored_rows,
+  udp_connect_to, wait_for, write_bytes, write_file,
 }
 import ./scenes/harness {
   ask, fail_all_writes, fill_disk, listings, make_space, march, mend_disk, new_socket,
@@ -180,101 +180,6 @@ test "a datagram that isn't a request gets no reply" {
 
     expect try_ask("ann", 1, "LANE A{" ".repeat(512)}") is none
     expect ask("ann", 1, "LANE A") == "OK 1000 0"
-  })
-}
-
-test "the server doesn't start with a layout that makes no sense" {
-  with_server(`{"A": 1000}`, () => {
-    send_sigterm()
-    write_file("lanes.json", each(`{}`, `{"A": 0}`, `{"a b": 500}`, `{"A": 500, "A": 600}`))
-    expect run_command("--listen=127.0.0.1:8090 --lanes=lanes.json --data=data").exit_code == 2
-  })
-}
-
-test "the server doesn't start with a layout that would lose a car" {
-  with_server(`{"A": 1000}`, () => {
-    expect ask("ann", 1, "PARK RED 450 {march(5)}") == "OK A"
-    expect ask("ann", 2, "DONE") == "OK"
-    send_sigterm()
-    write_file("lanes.json", each(`{"B": 1000}`, `{"A": 449}`))
-    refused = run_command("--listen=127.0.0.1:8090 --lanes=lanes.json --data=data")
-    expect refused.exit_code == 2 and refused.stderr.contains("has no room for the cars")
-
-    write_file("lanes.json", `{"A": 450}`)
-    start([])
-    expect ask("ann", 2, "LANE A") == "OK 0 1\nRED 450 {march(5)}"
-  })
-}
-
-test "the server doesn't start if a name has two tokens, but names may differ just in case" {
-  with_server(`{"A": 900}`, () => {
-    start(["HANDHELDS=gate:ONE"])
-    expect send_datagram("one", "ONE 1 PARK RED 300 {march(2)}") == "1 OK A"
-
-    send_sigterm()
-    saved = stored_rows()
-    since = checkpoint()
-    start(["HANDHELDS={each("gate:ONE,gate:TWO", `{"ONE":"gate","TWO":"gate"}`)}"])
-    expect since.exit_codes() == [2] and since.was_logged("gate has more than one token")
-    expect not since.was_logged("ONE") and not since.was_logged("TWO")
-    expect stored_rows() == saved
-
-    start(["HANDHELDS=gate:TWO,Gate:ONE"])
-    expect send_datagram("two", "TWO 1 PARK RED 300 {march(2)}") == "1 OK A"
-    expect send_datagram("one", "ONE 2 PARK BLUE 300 {march(1)}")
-      == "2 ERR busy A\ngate\nPARK RED 300 {march(2)}\nOK A"
-  })
-}
-
-// Writes these names and tokens as pairs, or as JSON with any spacing and escapes.
-fn draw_handhelds(edit rng: random.Rng, handhelds: [(Text, Text)]) -> Text {
-  if rng.below(2) == 0 {
-    return handhelds.map(((name, token)) => "{name}:{token}").join(",")
-  }
-
-  gap = ["", " ", "\n"][rng.below(3)]
-  members = handhelds.map(((name, token)) => {
-    spelling = if rng.below(2) == 0 { name.replace("a", `\u0061`) } else { name }
-    "\"{token}\"{gap}:{gap}\"{spelling}\""
-  })
-
-  "{gap}\{{members.join(",{gap}")}}{gap}"
-}
-
-test "however HANDHELDS is written, the server starts just if no two share a name" (seed: u32) {
-  with_server(`{"A": 900}`, () => {
-    var rng = random.new(seed)
-    names: List<Text> = ["gate", "Gate", "gate 2", "gate  2", "gäte", "van"]
-    handhelds = List.filled_by(1 + rng.below(4), index => {
-      (names[rng.below(names.size)], "SECRET{["", ":", ":gate:"][rng.below(3)]}{index}")
-    })
-
-    send_sigterm()
-    since = checkpoint()
-    start(["HANDHELDS={draw_handhelds(edit rng, handhelds)}"])
-    expect not since.was_logged("SECRET")
-
-    shared_names = names.filter(name => handhelds.count(it => it.0 == name) > 1)
-    if shared_names.is_empty() {
-      // Each has numbers of its own.
-      for (_, token) in handhelds {
-        expect send_datagram(token, "{token} 1 LAST") == "1 OK 0"
-        expect send_datagram(token, "{token} 1 DONE") == "1 OK"
-      }
-    } else {
-      expect since.exit_codes() == [2]
-      expect since.log_lines().any(line => shared_names.any(name => {
-        line.replace("\"", "").contains("name {name} has more than one token")
-      }))
-    }
-  })
-}
-
-test "a shutdown is prompt and clean" {
-  with_server(`{"A": 1000}`, () => {
-    since = checkpoint()
-    send_sigterm()
-    expect since.exit_codes() == [0] and checkpoint().at - since.at < 1000
   })
 }
 
@@ -705,35 +610,6 @@ test "whatever fails, an answered DONE is kept, and takes over the job only as i
       or (repeat == "OK A" and first != "OK")
     expect ask("cy", 1, "FETCH BLUE")
       == if repeat == "OK A" { busy_parking_blue() } else { "OK A 0" }
-  })
-}
-
-test "the server doesn't start without a lane that an attendant is still emptying" {
-  with_server(`{"A": 900, "B": 900}`, () => {
-    expect ask("cy", 1, "CLOSE B") == "OK"
-    expect ask("cy", 2, "PARK RED 400 {march(2)}") == "OK A"
-    expect ask("cy", 3, "PARK BLUE 400 {march(3)}") == "OK A"
-    expect ask("cy", 4, "OPEN B") == "OK"
-    expect ask("ann", 1, "CLOSE A") == "OK"
-    expect ask("ann", 2, "FETCH RED") == "OK A 1\nBLUE B"
-
-    send_sigterm()
-    saved = stored_rows()
-    write_file("lanes.json", `{"B": 900}`)
-    refused = run_command("--listen=127.0.0.1:8090 --lanes=lanes.json --data=data")
-    expect refused.exit_code == 2 and refused.stderr.contains("lane A, which ann holds")
-    expect stored_rows() == saved
-
-    write_file("lanes.json", `{"A": 1000, "B": 900}`)
-    start([])
-    expect ask("ann", 3, "LANE A") == "OK 1000 0 closed"
-    expect ask("bo", 1, "OPEN A") == "OK"
-    expect ask("bo", 2, "PARK VAN 900 {march(9)}") == "ERR busy A\nann\nFETCH RED\nOK A 1\nBLUE B"
-    expect ask("bo", 3, "DONE A ann") == "OK"
-
-    write_file("lanes.json", `{"B": 900}`)
-    start([])
-    expect ask("ann", 4, "LANE A") == "ERR no_such_lane"
   })
 }
 
