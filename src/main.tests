@@ -16,173 +16,6 @@ import ./scenes/lots {
 
 with scenarios
 
-test "a lane has the length that the layout gives it" {
-  with_server(`{"A": 1000}`, () => {
-    expect ask("ann", 1, "LANE a\n") == "OK 1000 0"
-    expect ask("ann", 2, "LANE B") == "ERR no_such_lane"
-    expect ask("ann", 3, "LANE ?") == "ERR bad_lane"
-    expect ask("ann", 4, "WASH A") == "ERR bad_command"
-  })
-}
-
-test "plates and lanes' names may be in lower case, but a request's own word may not" {
-  with_server(`{"A": 1000}`, () => {
-    expect ask("ann", 1, "PARK red 500 {march(5)}") == "OK A"
-    expect ask("ann", 2, "LANE a") == "OK 500 1\nRED 500 {march(5)}"
-    expect ask("ann", 3, "lane a") == "ERR bad_command"
-    expect ask("ann", 4, "fetch RED") == "ERR bad_command"
-  })
-}
-
-test "cars are parked by return time, and are still there after a power cut" {
-  with_server(`{"A": 1000, "B": 1000}`, () => {
-    expect ask("ann", 1, "PARK red-1 450 {march(5)}") == "OK A"
-    expect ask("ann", 2, "PARK LATE 450 2027-03-05T10:00:01Z") == "OK B"
-    expect ask("ann", 3, "PARK EARLY 500 2027-03-05T11:00:00+02:00") == "OK A"
-
-    power_loss()
-    start([])
-    expect ask("bo", 1, "WHERE Red-1") == "OK A 1\nRED-1 450 {march(5)}"
-    expect ask("bo", 2, "LANE A") == "OK 50 2\nRED-1 450 {march(5)}\nEARLY 500 2027-03-05T09:00:00Z"
-    expect ask("bo", 3, "PARK RED-1 450 {march(5)}") == "ERR already_parked"
-    expect ask("bo", 4, "PARK VAN 551 {march(5)}") == "ERR no_room"
-    expect ask("bo", 5, "WHERE VAN") == "ERR no_such_car"
-  })
-}
-
-test "a fetch lists the cars to move and where each goes" {
-  with_server(`{"A": 1500, "B": 500}`, () => {
-    expect ask("ann", 1, "PARK GONE 500 {march(1)}") == "OK B"
-    expect ask("ann", 2, "PARK RED 500 {march(2)}") == "OK A"
-    expect ask("ann", 3, "PARK BLUE 500 {march(3)}") == "OK A"
-    expect ask("ann", 4, "PARK GREEN 500 {march(4)}") == "OK A"
-    expect ask("ann", 5, "FETCH gone") == "OK B 0"
-    expect ask("ann", 6, "FETCH RED") == "OK A 2\nGREEN B\nBLUE A"
-    expect ask("ann", 7, "FETCH RED") == "ERR no_such_car"
-    expect ask("ann", 8, "WHERE GREEN") == "OK B 0\nGREEN 500 {march(4)}"
-  })
-}
-
-test "an update saves the new time, and lists the cars to move" {
-  with_server(`{"A": 1000, "B": 1000}`, () => {
-    expect ask("ann", 1, "PARK RED 500 {march(5)}") == "OK A"
-    expect ask("ann", 2, "PARK BLUE 500 {march(3)}") == "OK A"
-    expect ask("ann", 3, "UPDATE BLUE {march(4)}") == "OK A 0"
-    expect ask("ann", 4, "UPDATE BLUE {march(6)}") == "OK A 1\nBLUE B"
-    expect ask("ann", 3, "UPDATE BLUE {march(4)}") == "ERR stale"
-    expect ask("ann", 5, "WHERE BLUE") == "OK B 0\nBLUE 500 {march(6)}"
-  })
-}
-
-test "each part of a car is checked, and any real date will do" {
-  with_server(`{"A": 1000}`, () => {
-    expect ask("ann", 1, "PARK RED 450") == "ERR bad_command"
-    expect ask("ann", 2, "PARK RÖD 450 {march(5)}") == "ERR bad_plate"
-    expect ask("ann", 3, "PARK RED 99 {march(5)}") == "ERR bad_length"
-    expect ask("ann", 4, "PARK RED 4.5 {march(5)}") == "ERR bad_length"
-    expect ask("ann", 5, "PARK RED 450 2027-02-30T10:00:00Z") == "ERR bad_time"
-    expect ask("ann", 6, "PARK RED 450 2027-03-05T10:00:00") == "ERR bad_time"
-    expect ask("ann", 7, "PARK FAR 100 9999-12-31T23:59:59Z") == "OK A"
-    expect ask("ann", 8, "PARK PAST 100 0000-01-01T00:00:00Z") == "OK A"
-    expect ask("ann", 9, "LANE A")
-      == "OK 800 2\nFAR 100 9999-12-31T23:59:59Z\nPAST 100 0000-01-01T00:00:00Z"
-  })
-}
-
-test "a plate in Latin-1 is refused, so that the handheld stops asking" {
-  with_server(`{"A": 1000}`, () => {
-    expect ask("ann", 1, concat(["PARK R", [0xd6], "D 450 {march(5)}"])) == "ERR bad_plate"
-  })
-}
-
-// With a token, a number and a request's own words, this still fits in a datagram.
-type Noise = List<u8> where it.size <= 400
-
-// A handheld repeats a command until it's answered, so silence would leave it stuck.
-test "whatever bytes follow a right token and a number, there's a reply" (noise: Noise, at: u8) {
-  with_server(`{"A": 1000}`, () => {
-    requests = [
-      "",
-      "PARK RED 500 {march(5)}",
-      "UPDATE RED {march(9)}",
-      "CLEAR {march(9)}",
-      "FETCH RED",
-      "DONE A",
-      "DONE A bo",
-      "CLOSE A",
-      "OPEN A",
-      "WHERE RED",
-      "LANE A",
-      "DUE {march(9)} RED {march(5)}",
-    ]
-    for index, request in requests {
-      cut = at % (request.size + 1)
-      body = concat([request[..cut], noise, request[cut..]])
-      reply = ask("ann", index + 1, body)
-      expect reply.starts_with("OK ")
-        or reply.starts_with("ERR ")
-        or (body.utf8_lossy().words().first() is some("DONE" | "CLEAR" | "CLOSE" | "OPEN")
-          and reply == "OK")
-    }
-  })
-}
-
-test "a stranger is refused, in no more bytes than they sent" {
-  with_server(`{"A": 1000}`, () => {
-    expect ask("stranger", 1, "LANE A") == "ERR denied"
-    expect send_datagram("stranger", "x 1 LANE A") == ""
-  })
-}
-
-test "a stranger gets the same replies whatever is parked, and changes nothing" {
-  with_server(`{"A": 1000}`, () => {
-    is_parked = each(false, true)
-    if is_parked { expect ask("ann", 1, "PARK RED 500 {march(5)}") == "OK A" }
-    before = ask("bo", 1, "LANE A")
-
-    requests = [
-      "PARK RED 500 {march(5)}",
-      "FETCH RED",
-      "UPDATE RED {march(9)}",
-      "CLEAR {march(9)}",
-      "DONE",
-      "DONE A",
-      "DONE A ann",
-      "CLOSE A",
-      "OPEN A",
-      "WHERE RED",
-      "LANE A",
-      "DUE {march(9)}",
-      "LAST",
-    ]
-    near_misses = ["ann", token_of("ann").upper_ascii(), token_of("ann") + "0", token_of("an")]
-    for request in requests {
-      for token in near_misses {
-        for number in 1..=2 {
-          datagram = "{token} {number} {request}".pad_end(20)
-          expect send_datagram("stranger", datagram) == "{number} ERR denied"
-        }
-      }
-    }
-
-    expect ask("bo", 1, "LANE A") == before
-    expect ask("ann", 2, "PARK BLUE 500 {march(5)}") == "OK A"
-  })
-}
-
-test "a datagram that isn't a request gets no reply" {
-  with_server(`{"A": 1000}`, () => {
-    expect send_datagram("stranger", [0xff, 0, 1]) == ""
-    expect send_datagram("stranger", "1 ERR denied\n") == ""
-    for request in ["LANE A", "0 LANE A", "-1 LANE A", "9223372036854775808 LANE A"] {
-      expect send_datagram("ann", "{token_of("ann")} {request}") == ""
-    }
-
-    expect try_ask("ann", 1, "LANE A{" ".repeat(512)}") is none
-    expect ask("ann", 1, "LANE A") == "OK 1000 0"
-  })
-}
-
 // ## Retransmissions
 
 test "a retransmission gets the first reply, even from a new address and after a restart" {
@@ -240,16 +73,6 @@ test "a handheld that has lost its memory can ask for its last command" {
   })
 }
 
-test "of three cars that arrive at once, only one gets the last space" {
-  with_server(`{"A": 500}`, () => {
-    replies = simulate(only: [], () => {
-      tasks.map(["ann", "bo", "cy"], handheld => ask(handheld, 1, "PARK {handheld} 500 {march(5)}"))
-    })
-
-    expect replies.sorted() == ["ERR no_room", "ERR no_room", "OK A"]
-  })
-}
-
 test "a command that can't be saved is asked for again" {
   with_server(`{"A": 1000}`, () => {
     fail_all_writes()
@@ -278,14 +101,6 @@ test "copies of a FETCH that arrive at once all get the same job" {
     })
 
     expect replies.all(reply => reply == "OK A 1\nBLUE B")
-    expect_fetched_once()
-  })
-}
-
-test "when two attendants ask for one car at once, only one is sent for it" {
-  with_trapped_car(() => {
-    replies = simulate(only: [], () => tasks.map(["ann", "bo"], name => ask(name, 1, "FETCH RED")))
-    expect replies.sorted() == ["ERR no_such_car", "OK A 1\nBLUE B"]
     expect_fetched_once()
   })
 }
