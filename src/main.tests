@@ -1,187 +1,17 @@
 // These tests run the real main on a simulated network, disk and clock.
 import random
 import tasks
-import server/scenarios {
-  checkpoint, kill, move_clock, power_loss, send_sigterm, set_disk_fault, start, stored_rows,
-  udp_connect_to, wait_for, write_bytes, write_file,
-}
+import server/scenarios { kill, move_clock, power_loss, send_sigterm, start, write_file }
 import ./scenes/harness {
-  ask, fail_all_writes, fill_disk, listings, make_space, march, mend_disk, new_socket,
-  send_datagram, token_of, try_ask, with_server,
+  ask, fill_disk, listings, make_space, march, new_socket, send_datagram, token_of, try_ask,
+  with_server,
 }
 import ./scenes/lots {
-  draw_command, expect_fetched_once, six_plates, with_ann_in_lane_a, with_six_cars,
-  with_trapped_car,
+  busy_parking_blue, draw_command, expect_fetched_once, six_plates, with_ann_in_lane_a,
+  with_six_cars, with_trapped_car,
 }
 
 with scenarios
-
-// ## Retransmissions
-
-test "a retransmission gets the first reply, even from a new address and after a restart" {
-  with_server(`{"A": 1000}`, () => {
-    for _ in 0..2 { expect ask("ann", 7, "PARK RED 500 {march(5)}") == "OK A" }
-
-    power_loss()
-    start([])
-    expect ask("ann", 7, "PARK RED 500 {march(5)}", socket: "roaming") == "OK A"
-  })
-}
-
-test "a number that a handheld has used or passed runs nothing" {
-  with_server(`{"A": 1000}`, () => {
-    expect ask("ann", 7, "PARK RED 500 {march(5)}") == "OK A"
-    expect ask("ann", 7, "PARK BLUE 500 {march(5)}") == "ERR number_reused"
-    expect ask("ann", 6, "PARK BLUE 500 {march(5)}") == "ERR stale"
-    expect ask("ann", 8, "DONE") == "OK"
-    expect ask("bo", 6, "PARK BLUE 500 {march(5)}") == "OK A"
-  })
-}
-
-test "a late copy of a FETCH doesn't take out a car that has come back" {
-  with_server(`{"A": 1000, "B": 1000}`, () => {
-    expect ask("ann", 1, "PARK RED 500 {march(5)}") == "OK A"
-    expect ask("ann", 2, "DONE") == "OK"
-    expect ask("bo", 1, "FETCH RED") == "OK A 0"
-    expect ask("ann", 3, "PARK RED 500 {march(9)}") == "OK B"
-    expect ask("ann", 4, "DONE") == "OK"
-    expect ask("bo", 1, "FETCH RED") == "OK A 0"
-    expect ask("cy", 1, "LANE B") == "OK 500 1\nRED 500 {march(9)}"
-  })
-}
-
-test "a late copy of a PARK doesn't add a car that has left or was sent away" {
-  with_server(`{"A": 500}`, () => {
-    expect ask("ann", 1, "PARK RED 500 {march(5)}") == "OK A"
-    expect ask("bo", 1, "PARK BLUE 500 {march(5)}") == "ERR no_room"
-    expect ask("ann", 2, "DONE") == "OK"
-    expect ask("cy", 1, "FETCH RED") == "OK A 0"
-    expect ask("cy", 2, "DONE") == "OK"
-
-    move_clock(24h * 400)
-    expect ask("ann", 1, "PARK RED 500 {march(5)}") == "ERR stale"
-    expect ask("bo", 1, "PARK BLUE 500 {march(5)}") == "ERR no_room"
-    expect ask("cy", 3, "LANE A") == "OK 500 0"
-  })
-}
-
-test "a handheld that has lost its memory can ask for its last command" {
-  with_server(`{"A": 1000}`, () => {
-    expect ask("ann", 7, "PARK RED 500 {march(5)}") == "OK A"
-    expect ask("ann", 1, "LAST") == "OK 7\nPARK RED 500 {march(5)}\nOK A"
-    expect ask("bo", 1, "LAST") == "OK 0"
-  })
-}
-
-test "a command that can't be saved is asked for again" {
-  with_server(`{"A": 1000}`, () => {
-    fail_all_writes()
-    expect ask("ann", 1, "PARK RED 500 {march(5)}") == "ERR retry"
-    expect ask("bo", 1, "WHERE RED") == "ERR no_such_car"
-
-    mend_disk()
-    expect ask("ann", 1, "PARK RED 500 {march(5)}") == "OK A"
-  })
-}
-
-test "a retransmission isn't answered while the first copy is still on its way to disk" {
-  with_server(`{"A": 1000}`, () => {
-    set_disk_fault(:slow(3s))
-    udp_connect_to("ann", 8090)
-    datagram = "{token_of("ann")} 1 PARK RED 500 {march(5)}"
-    for _ in 0..2 { expect write_bytes("ann", datagram, 1s).bytes().is_empty() }
-    for _ in 0..2 { expect send_datagram("ann", []) == "1 OK A" }
-  })
-}
-
-test "copies of a FETCH that arrive at once all get the same job" {
-  with_trapped_car(() => {
-    replies = simulate(only: [], () => {
-      tasks.map_index(3, i => ask("ann", 1, "FETCH RED", socket: "route-{i}"))
-    })
-
-    expect replies.all(reply => reply == "OK A 1\nBLUE B")
-    expect_fetched_once()
-  })
-}
-
-test "when both copies of a command meet a failed write, a later one is still carried out" {
-  with_trapped_car(() => {
-    faults = "error(Disk.write_at, 1, failed(other)), repeated(datagram, 2)"
-    expect simulate(replay: faults, () => ask("ann", 1, "FETCH RED")) == "ERR retry"
-    expect send_datagram("ann", []) == "1 ERR retry"
-    expect ask("ann", 1, "FETCH RED", new_socket) == "OK A 1\nBLUE B"
-    expect_fetched_once()
-  })
-}
-
-test "writes that stop for lack of space refuse a PARK for good, though the disk then has room" {
-  with_trapped_car(() => {
-    since = checkpoint()
-    faults = "cut_short(file_write, 1), cut_short(file_write, 3)"
-    expect simulate(replay: faults, () => ask("ann", 1, "PARK NEW 300 {march(5)}"))
-      == "ERR disk_full"
-    expect since.was_logged("store: a write failed (full)")
-    expect ask("ann", 1, "PARK NEW 300 {march(5)}") == "ERR disk_full"
-    expect ask("ann", 2, "PARK NEW 300 {march(5)}") == "OK B"
-  })
-}
-
-// Sends a command while anything may fail. LANE has to show `lane_b` once it has been answered. If
-// a fault filled the disk, it may be refused for good instead, and is then sent with a new number.
-fn check_under_faults(command: Str, reply: Str, lane_b: Str) {
-  before = listings(["A", "B"])
-  since = checkpoint()
-  first = simulate(() => try_ask("ann", 1, command))
-  expect first == reply or first is some("ERR disk_full" | "ERR retry") | none
-  after_first = listings(["A", "B"])
-
-  repeat = ask("ann", 1, command, new_socket)
-  expect first == repeat or first is some("ERR retry") | none
-  if repeat == "ERR disk_full" {
-    expect since.was_logged("store: a write failed (full)") and listings(["A", "B"]) == before
-    expect ask("ann", 2, command, new_socket) == reply
-  } else {
-    expect repeat == reply
-  }
-
-  power_loss()
-  start([])
-  expect ask("auditor", 2, "LANE B") == lane_b
-  if first == reply { expect after_first == listings(["A", "B"]) }
-}
-
-test "whatever fails, an answered FETCH is kept, and its retransmission moves nothing twice" {
-  with_trapped_car(() => {
-    check_under_faults("FETCH RED", "OK A 1\nBLUE B", lane_b: "OK 0 1\nBLUE 300 {march(3)}")
-    expect_fetched_once()
-  })
-}
-
-test "whatever fails, an answered PARK is kept, and its retransmission gets the same lane" {
-  with_trapped_car(() => {
-    check_under_faults("PARK NEW 300 {march(5)}", "OK B", lane_b: "OK 0 1\nNEW 300 {march(5)}")
-  })
-}
-
-test "whatever fails, an answered UPDATE is kept, and its retransmission gets the same job" {
-  with_trapped_car(() => {
-    command = "UPDATE BLUE {march(9)}"
-    check_under_faults(command, "OK A 1\nBLUE B", lane_b: "OK 0 1\nBLUE 300 {march(9)}")
-    expect ask("auditor", 3, "LANE A") == "OK 600 1\nRED 300 {march(2)}"
-  })
-}
-
-test "while the disk takes no writes at all, a FETCH waits, but the car can still be found" {
-  with_trapped_car(() => {
-    fail_all_writes()
-    expect ask("ann", 1, "FETCH RED") == "ERR retry"
-    expect ask("bo", 1, "WHERE RED") == "OK A 1\nRED 300 {march(2)}"
-
-    mend_disk()
-    expect ask("ann", 1, "FETCH RED") == "OK A 1\nBLUE B"
-  })
-}
 
 // ## Holding lanes
 
@@ -192,8 +22,6 @@ test "a car isn't parked in a lane that another attendant is on the way to" {
     expect ask("bo", 2, "LANE A") == "OK 600 1\nBLUE 300 {march(3)}"
   })
 }
-
-fn busy_parking_blue() -> Text { "ERR busy A\nann\nPARK BLUE 300 {march(3)}\nOK A" }
 
 const busy_fetching_red = "ERR busy A\nann\nFETCH RED\nOK A 1\nBLUE A"
 
@@ -414,20 +242,6 @@ test "a DONE ends its own handheld's job, whoever it names and whatever it's tol
   })
 }
 
-test "whatever fails, an answered DONE is kept, and takes over the job only as it frees the lane" {
-  with_ann_in_lane_a(() => {
-    first = simulate(() => try_ask("bo", 1, "DONE A"))
-    expect first is some("OK" | "ERR disk_full" | "ERR retry") | none
-    power_loss()
-    start([])
-    repeat = ask("ann", 2, "PARK BLUE 300 {march(3)}")
-    expect (repeat == "ERR taken_over" and first != "ERR disk_full")
-      or (repeat == "OK A" and first != "OK")
-    expect ask("cy", 1, "FETCH BLUE")
-      == if repeat == "OK A" { busy_parking_blue() } else { "OK A 0" }
-  })
-}
-
 test "of three attendants who ask at once, each of two gets a lane, and the third has to wait" {
   with_server(`{"A": 1000, "B": 1000}`, () => {
     replies = simulate(only: [], () => {
@@ -587,13 +401,6 @@ test "three attendants who clear at once are each given a different lane, or tol
   })
 }
 
-test "whatever fails, an answered CLEAR is kept, and its retransmission gets the same job" {
-  with_trapped_car(() => {
-    check_under_faults("CLEAR {march(2)}", "OK A 1\nBLUE B", lane_b: "OK 0 1\nBLUE 300 {march(3)}")
-    expect ask("auditor", 3, "LANE A") == "OK 600 1\nRED 300 {march(2)}"
-  })
-}
-
 // ## Closing lanes
 
 test "no car is parked in a closed lane until it's opened" {
@@ -735,15 +542,6 @@ test "a lane stays closed through a restart and a new length, until it's removed
     }
 
     expect ask("ann", 11, "LANE A") == "OK 900 0"
-  })
-}
-
-test "whatever fails, an answered CLOSE or OPEN is kept" {
-  with_trapped_car(() => {
-    (before, command, lane_b) =
-      each(("OPEN B", "CLOSE B", "OK 300 0 closed"), ("CLOSE B", "OPEN B", "OK 300 0"))
-    expect ask("bo", 1, before) == "OK"
-    check_under_faults(command, "OK", lane_b)
   })
 }
 
@@ -983,22 +781,6 @@ test "the reserve takes a DONE whose holder's name fills the datagram" {
   })
 }
 
-test "after a crash on a disk that takes no writes, cars can be found, and fetched once it does" {
-  with_trapped_car(() => {
-    fail_all_writes()
-    expect ask("ann", 1, "FETCH RED") == "ERR retry"
-    kill()
-    start([])
-    expect ask("bo", 1, "WHERE RED") == "OK A 1\nRED 300 {march(2)}"
-    expect ask("ann", 1, "FETCH RED") == "ERR retry"
-
-    mend_disk()
-    wait_for(60s, () => ask("ann", 1, "FETCH RED") != "ERR retry")
-    expect ask("ann", 1, "FETCH RED") == "OK A 1\nBLUE B"
-    expect_fetched_once()
-  })
-}
-
 test "whatever else fails on a full disk, a refused PARK is never carried out" {
   with_trapped_car(() => {
     fill_disk()
@@ -1012,30 +794,5 @@ test "whatever else fails on a full disk, a refused PARK is never carried out" {
     repeat = ask("ann", 1, request, new_socket)
     expect repeat == "ERR disk_full" or (repeat == "OK A" and first != "ERR disk_full")
     expect ask("auditor", 1, "WHERE X").starts_with("OK") == (repeat == "OK A")
-  })
-}
-
-// ## Refusals
-
-// Ann's command may be refused for any reason, such as its number, its words or a full disk. Before
-// she repeats it, there's space, another handheld sends a command, and the server may restart.
-test "no repeat carries out a command that was refused" (seed: u32) {
-  with_six_cars(() => {
-    var rng = random.new(seed)
-    for round in 1..=6 {
-      other = ["bo", "c y", "North gate", "North  gate"][rng.below(4)]
-      number = 6 + round + rng.below(3)
-      command = draw_command(edit rng) + if rng.below(2) == 0 { " {other}" } else { "" }
-      if rng.below(3) == 0 { fill_disk() }
-      reply = ask("ann", number, command)
-
-      make_space()
-      _ = ask(other, round, draw_command(edit rng))
-      if rng.below(4) == 0 { start([]) }
-      if reply.starts_with("ERR") {
-        saved = stored_rows()
-        expect ask("ann", number, command) == reply and stored_rows() == saved
-      }
-    }
   })
 }

@@ -22,6 +22,9 @@ pub fn with_ann_in_lane_a(scenario: fn()) {
   with_red_behind_blue(red_day: 5, b_length: 900, parker: "ann", scenario)
 }
 
+// What a command that needs lane A is then told.
+pub fn busy_parking_blue() -> Text { "ERR busy A\nann\nPARK BLUE 300 {march(3)}\nOK A" }
+
 // RED leaves on the 2nd, so BLUE traps it, and B is just long enough for BLUE. No job is open, and
 // Cy's next number is 4.
 pub fn with_trapped_car(scenario: fn()) {
