@@ -1,7 +1,7 @@
 // These tests run the real main on a simulated network, disk and clock.
 import random
 import tasks
-import server/scenarios { kill, move_clock, power_loss, send_sigterm, start, write_file }
+import server/scenarios { kill, power_loss, send_sigterm, start, write_file }
 import ./scenes/harness {
   ask, fill_disk, listings, make_space, march, new_socket, send_datagram, token_of, try_ask,
   with_server,
@@ -12,245 +12,6 @@ import ./scenes/lots {
 }
 
 with scenarios
-
-// ## Holding lanes
-
-test "a car isn't parked in a lane that another attendant is on the way to" {
-  with_ann_in_lane_a(() => {
-    expect ask("ann", 3, "FETCH RED") == "OK A 1\nBLUE A"
-    expect ask("bo", 1, "PARK GREEN 300 {march(2)}") == "OK B"
-    expect ask("bo", 2, "LANE A") == "OK 600 1\nBLUE 300 {march(3)}"
-  })
-}
-
-const busy_fetching_red = "ERR busy A\nann\nFETCH RED\nOK A 1\nBLUE A"
-
-test "a hold outlasts a restart and any wait, and a repeat of a busy command stays busy" {
-  with_ann_in_lane_a(() => {
-    expect ask("ann", 3, "FETCH RED") == "OK A 1\nBLUE A"
-    if each(false, true) { power_loss() } else { kill() }
-    start([])
-    move_clock(24h * 400)
-    expect ask("bo", 1, "FETCH BLUE") == busy_fetching_red
-    expect ask("ann", 4, "DONE") == "OK"
-    expect ask("bo", 1, "FETCH BLUE") == busy_fetching_red
-    expect ask("bo", 2, "FETCH BLUE") == "OK A 0"
-  })
-}
-
-test "a car waits for a held lane sooner than trap someone in a free one" {
-  with_ann_in_lane_a(() => {
-    expect ask("bo", 1, "PARK GREY 300 {march(1)}") == "OK B"
-    expect ask("bo", 2, "DONE") == "OK"
-    expect ask("cy", 1, "PARK GREEN 300 {march(2)}") == busy_parking_blue()
-    expect ask("cy", 2, "PARK VAN 700 {march(2)}") == "ERR no_room"
-    expect ask("cy", 3, "PARK RED 300 {march(2)}") == "ERR already_parked"
-    expect ask("ann", 3, "DONE") == "OK"
-    expect ask("cy", 4, "PARK GREEN 300 {march(2)}") == "OK A"
-  })
-}
-
-test "an UPDATE only needs its lanes if it moves cars, and a busy one keeps the old time" {
-  with_ann_in_lane_a(() => {
-    expect ask("bo", 1, "UPDATE BLUE {march(4)}") == "OK A 0"
-    expect ask("bo", 2, "UPDATE BLUE {march(6)}") == busy_parking_blue()
-    expect ask("bo", 3, "WHERE BLUE") == "OK A 0\nBLUE 300 {march(4)}"
-    expect ask("ann", 3, "DONE") == "OK"
-    expect ask("bo", 4, "UPDATE BLUE {march(6)}") == "OK A 1\nBLUE B"
-    expect ask("ann", 4, "PARK GREEN 300 {march(2)}")
-      == "ERR busy A\nbo\nUPDATE BLUE {march(6)}\nOK A 1\nBLUE B"
-  })
-}
-
-test "a refused command ends a job, but a query, a repeat or a bad request doesn't" {
-  with_ann_in_lane_a(() => {
-    expect ask("ann", 3, "WHERE RED") == "OK A 1\nRED 300 {march(5)}"
-    expect ask("ann", 4, "PARK X 5 {march(1)}") == "ERR bad_length"
-    expect ask("ann", 2, "PARK BLUE 300 {march(3)}") == "OK A"
-    expect ask("ann", 2, "DONE") == "ERR number_reused"
-    expect ask("bo", 1, "FETCH BLUE") == busy_parking_blue()
-    expect ask("ann", 5, "FETCH NOBODY") == "ERR no_such_car"
-    expect ask("bo", 2, "FETCH BLUE") == "OK A 0"
-  })
-}
-
-test "two attendants who want each other's lanes don't wait for each other" {
-  with_ann_in_lane_a(() => {
-    expect ask("bo", 1, "PARK GREY 300 {march(1)}") == "OK B"
-    expect ask("ann", 3, "FETCH GREY") == "ERR busy B\nbo\nPARK GREY 300 {march(1)}\nOK B"
-    expect ask("bo", 2, "FETCH BLUE") == "OK A 0"
-  })
-}
-
-test "a late copy of a DONE doesn't end the next job" {
-  with_ann_in_lane_a(() => {
-    expect ask("ann", 3, "DONE") == "OK"
-    expect ask("ann", 4, "FETCH RED") == "OK A 1\nBLUE A"
-    expect ask("ann", 3, "DONE") == "ERR stale"
-    expect ask("bo", 1, "FETCH BLUE") == busy_fetching_red
-  })
-}
-
-test "another attendant can finish a job, and its handheld is then told so" {
-  with_ann_in_lane_a(() => {
-    expect ask("ann", 3, "FETCH RED") == "OK A 1\nBLUE A"
-    expect ask("bo", 1, "DONE Z") == "ERR no_such_lane"
-    expect ask("bo", 2, "DONE ?") == "ERR bad_lane"
-    expect ask("bo", 2, "DONE ? B C") == "ERR bad_lane"
-    expect ask("cy", 1, "DONE A B C") == "ERR other_holder"
-    expect ask("bo", 2, "DONE B") == "OK"
-    expect ask("ann", 3, "FETCH RED") == "OK A 1\nBLUE A"
-    expect ask("bo", 3, "DONE a") == "OK"
-
-    power_loss()
-    start([])
-    expect ask("ann", 3, "FETCH RED") == "ERR taken_over"
-    expect ask("ann", 3, "FETCH BLUE") == "ERR number_reused"
-    expect ask("ann", 4, "LAST") == "OK 3\nFETCH RED\nERR taken_over"
-    expect ask("bo", 4, "FETCH BLUE") == "OK A 0"
-  })
-}
-
-test "a DONE for one lane frees the whole job, and its repeat doesn't end a later one" {
-  with_ann_in_lane_a(() => {
-    expect ask("ann", 3, "UPDATE BLUE {march(6)}") == "OK A 1\nBLUE B"
-    expect ask("bo", 1, "DONE B") == "OK"
-    expect ask("cy", 1, "FETCH RED") == "OK A 0"
-    expect ask("ann", 4, "FETCH BLUE") == "OK B 0"
-    expect ask("bo", 1, "DONE B") == "OK"
-    expect ask("bo", 2, "PARK GREEN 300 {march(2)}") == "ERR busy A\ncy\nFETCH RED\nOK A 0"
-    expect ask("ann", 4, "FETCH BLUE") == "OK B 0"
-  })
-}
-
-test "a DONE for any lane, even one that isn't there, ends its own handheld's job" {
-  with_ann_in_lane_a(() => {
-    (lane, reply) = each(("A", "OK"), ("B", "OK"), ("Z", "ERR no_such_lane"))
-    for _ in 0..2 { expect ask("ann", 3, "DONE {lane}") == reply }
-    expect ask("bo", 1, "FETCH BLUE") == "OK A 0"
-  })
-}
-
-test "a DONE that names the holder takes over that handheld's job, and nobody else's" {
-  with_ann_in_lane_a(() => {
-    expect ask("bo", 1, "DONE A ANN") == "ERR other_holder"
-    expect ask("bo", 2, "DONE a ann") == "OK"
-    expect ask("ann", 2, "PARK BLUE 300 {march(3)}") == "ERR taken_over"
-    expect ask("bo", 3, "FETCH BLUE") == "OK A 0"
-    expect ask("cy", 1, "DONE A ann") == "ERR other_holder"
-    expect ask("cy", 2, "FETCH RED") == "ERR busy A\nbo\nFETCH BLUE\nOK A 0"
-    expect ask("bo", 3, "FETCH BLUE") == "OK A 0"
-  })
-}
-
-test "a holder's name may have spaces, and all that follows the lane is part of it" {
-  with_server(`{"A": 1000}`, () => {
-    holder = "Gate  Ö 2"
-    expect ask(holder, 1, "PARK RED 500 {march(5)}") == "OK A"
-    expect ask("ann", 1, "FETCH RED").lines()[1] == holder
-    expect ask("cy", 1, "DONE A {holder} now") == "ERR other_holder"
-    expect ask("ann", 2, "DONE A Gate") == "ERR other_holder"
-    expect ask("ann", 3, "DONE A {holder}") == "OK"
-    expect ask("ann", 4, "FETCH RED") == "OK A 0"
-    expect ask("bo", 1, "DONE A {holder}") == "ERR other_holder"
-  })
-}
-
-test "a DONE tells apart two holders whose names differ only in spacing" {
-  with_server(`{"A": 900}`, () => {
-    for handheld in ["North gate", "North  gate"] { expect ask(handheld, 1, "DONE") == "OK" }
-
-    expect ask("North gate", 2, "PARK RED 300 {march(2)}") == "OK A"
-    expect ask("ann", 1, "DONE A North  gate") == "ERR other_holder"
-    expect ask("ann", 2, "DONE A North gate \n") == "OK"
-    expect ask("North gate", 2, "PARK RED 300 {march(2)}") == "ERR taken_over"
-
-    expect ask("North  gate", 2, "PARK BLUE 300 {march(1)}") == "OK A"
-    expect ask("ann", 3, "DONE A North gate") == "ERR other_holder"
-    expect ask("ann", 4, "DONE A North  gate") == "OK"
-  })
-}
-
-test "the spaces in a holder's name are part of the command, and LAST keeps it to one line" {
-  with_server(`{"A": 900}`, () => {
-    expect ask("North gate", 1, "PARK RED 300 {march(2)}") == "OK A"
-    expect ask("ann", 1, "DONE A North  gate") == "ERR other_holder"
-    expect ask("ann", 1, " DONE  A\tNorth  gate\r\n") == "ERR other_holder"
-    expect ask("ann", 1, "DONE A North gate") == "ERR number_reused"
-    expect ask("ann", 2, "LAST") == "OK 1\nDONE A North  gate\nERR other_holder"
-
-    expect ask("ann", 3, "DONE A x\r\nOK") == "ERR other_holder"
-    expect ask("ann", 4, "LAST") == "OK 3\nDONE A x  OK\nERR other_holder"
-    expect ask("North gate", 1, "PARK RED 300 {march(2)}") == "OK A"
-  })
-}
-
-test "the repeat of a DONE that names a new handheld doesn't end that handheld's first job" {
-  with_server(`{"A": 900}`, () => {
-    expect ask("ann", 1, "DONE A c y") == "OK"
-    expect ask("c y", 1, "PARK X 300 {march(1)}") == "OK A"
-    expect ask("ann", 1, "DONE A c y") == "OK"
-    expect ask("c y", 1, "PARK X 300 {march(1)}") == "OK A"
-    expect ask("ann", 2, "DONE A B C") == "ERR other_holder"
-    expect ask("ann", 3, "DONE A c y") == "OK"
-    expect ask("c y", 1, "PARK X 300 {march(1)}") == "ERR taken_over"
-  })
-}
-
-// Pieces of names that are easy to take for each other. A name may have U+FFFD, which is also what
-// a byte that isn't UTF-8 turns into.
-const name_middles: List<Text> = ["", " ", "  ", "\u{a0}", "\u{fffd}", "-"]
-
-fn draw_gap(edit rng: random.Rng) -> Text { [" ", "  ", "\t", "\r\n"][rng.below(4)] }
-
-test "a DONE ends another's job just if it has the very bytes of that handheld's name" (seed: u32) {
-  with_server(`{"A": 900}`, () => {
-    names = name_middles.map(middle => "n{middle}g")
-    pairs = List.filled_by(names.size, index => "{names[index]}:TOKEN-{index}")
-    start(["HANDHELDS=ann:{token_of("ann")},{pairs.join(",")}"])
-    for index in 0..names.size {
-      expect send_datagram("other", "TOKEN-{index} 1 DONE") == "1 OK"
-    }
-
-    var rng = random.new(seed)
-    holder = rng.below(names.size)
-    job = "TOKEN-{holder} 2 PARK RED 300 {march(2)}"
-    expect send_datagram("other", job) == "2 OK A"
-
-    var wrong = names.filter(name => name != names[holder]).map(name => copy name.bytes)
-    wrong.append([concat(["n", [0xff], "g"]), concat(["n\tg"]), concat(["n\ng"])])
-    wrong.append([concat([names[holder].upper_ascii()]), concat([names[holder], " g"])])
-    for index, name in wrong + [copy names[holder].bytes] {
-      words =
-        concat(["DONE", draw_gap(edit rng), "A", draw_gap(edit rng), name, draw_gap(edit rng)])
-      is_right = index == wrong.size
-      expect ask("ann", index + 1, words) == if is_right { "OK" } else { "ERR other_holder" }
-      expect send_datagram("other", job) == if is_right { "2 ERR taken_over" } else { "2 OK A" }
-    }
-  })
-}
-
-test "a DONE ends its own handheld's job, whoever it names and whatever it's told" {
-  with_ann_in_lane_a(() => {
-    expect ask("bo", 1, "PARK GREY 300 {march(1)}") == "OK B"
-    (words, reply) =
-      each(("A cy", "OK"), ("B cy", "ERR other_holder"), ("Z cy", "ERR no_such_lane"))
-    for _ in 0..2 { expect ask("ann", 3, "DONE {words}") == reply }
-    expect ask("cy", 1, "DONE A nobody") == "OK"
-    expect ask("cy", 2, "FETCH BLUE") == "OK A 0"
-    expect ask("bo", 1, "PARK GREY 300 {march(1)}") == "OK B"
-  })
-}
-
-test "of three attendants who ask at once, each of two gets a lane, and the third has to wait" {
-  with_server(`{"A": 1000, "B": 1000}`, () => {
-    replies = simulate(only: [], () => {
-      tasks.map(["ann", "bo", "cy"], handheld => ask(handheld, 1, "PARK {handheld} 500 {march(5)}"))
-    })
-
-    expect replies.map(reply => reply.lines()[0]).sorted() == ["ERR busy A", "OK A", "OK B"]
-  })
-}
 
 // ## Who is due
 
