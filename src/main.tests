@@ -13,299 +13,6 @@ import ./scenes/lots {
 
 with scenarios
 
-// ## Who is due
-
-test "DUE counts and lists the cars that are due, and says which are trapped" {
-  with_six_cars(() => {
-    expect ask("ann", 8, "DUE {march(4)}")
-      == "OK 3 2\nRED {march(2)} A 0\nBLUE {march(3)} B 1 trapped\nGREY {march(4)} C 2 trapped"
-    expect ask("ann", 9, "DUE {march(8)} GREY {march(4)}")
-      == "OK 6 3\nGREEN {march(6)} C 1 trapped\nPINK {march(7)} C 0\nTAN {march(8)} B 0"
-    expect ask("ann", 10, "DUE {march(1)}") == "OK 0 0"
-    expect ask("ann", 11, "DUE {march(4)} TAN {march(8)}") == "OK 3 2"
-  })
-}
-
-test "each part of a DUE is checked" {
-  with_server(`{"A": 1000}`, () => {
-    expect ask("ann", 1, "DUE") == "ERR bad_command"
-    expect ask("ann", 2, "DUE {march(8)} GREY") == "ERR bad_command"
-    expect ask("ann", 3, "DUE soon") == "ERR bad_time"
-    expect ask("ann", 4, "DUE {march(8)} ? soon") == "ERR bad_plate"
-    expect ask("ann", 5, "DUE {march(8)} GREY soon") == "ERR bad_time"
-  })
-}
-
-test "DUE lists 50 cars, and goes on from the last even if that car has left" {
-  with_server(`{"A": 6000}`, () => {
-    for index in 0..60 {
-      expect ask("ann", index + 1, "PARK P{(60 - index).zero_pad(2)} 100 {march(5)}") == "OK A"
-    }
-
-    first = List.filled_by(50, index => "\nP{(index + 1).zero_pad(2)} {march(5)} A {index}")
-    expect ask("ann", 61, "DUE {march(5)}") == "OK 60 0{first.join("")}"
-    expect ask("ann", 62, "FETCH P50").starts_with("OK A 49")
-
-    rest = List.filled_by(10, index => "\nP{index + 51} {march(5)} A {index + 49}")
-    expect ask("ann", 63, "DUE {march(5)} p50 {march(5)}") == "OK 59 0{rest.join("")}"
-  })
-}
-
-test "DUE goes on from just the time that it gave, however fine or far off" {
-  with_server(`{"A": 1000}`, () => {
-    expect ask("ann", 1, "PARK FAR 100 9999-12-31T23:59:59.999999Z") == "OK A"
-    expect ask("ann", 2, "PARK FINE 100 2027-03-05T12:00:00.0000019+02:00") == "OK A"
-    expect ask("ann", 3, "PARK PAST 100 0000-01-01T00:00:00Z") == "OK A"
-    expect ask("ann", 4, "DUE {march(5)}") == "OK 1 0\nPAST 0000-01-01T00:00:00Z A 0"
-
-    due = "DUE 9999-12-31T23:59:59.999999Z"
-    fine = "FINE 2027-03-05T10:00:00.000001Z"
-    far = "FAR 9999-12-31T23:59:59.999999Z"
-    expect ask("ann", 5, "{due} PAST 0000-01-01T00:00:00Z") == "OK 3 0\n{fine} A 1\n{far} A 2"
-    expect ask("ann", 6, "{due} {fine}") == "OK 3 0\n{far} A 2"
-  })
-}
-
-// ## Clearing
-
-const clearing_b = "OK B 2\nTAN B\nBLUE B"
-const clearing_c = "OK C 3\nPINK C\nGREEN C\nGREY C"
-
-test "a CLEAR needs a time, and gets a bare OK if no car that's due by then is trapped" {
-  with_six_cars(() => {
-    expect ask("ann", 8, "CLEAR {march(2)}") == "OK"
-    expect ask("ann", 9, "CLEAR soon") == "ERR bad_time"
-    expect ask("ann", 10, "CLEAR") == "ERR bad_command"
-    expect ask("ann", 11, "CLEAR {march(4)} B") == "ERR bad_command"
-  })
-}
-
-test "each CLEAR frees one lane's due cars, and a repeat never gets the next job" {
-  with_six_cars(() => {
-    expect ask("ann", 8, "CLEAR {march(4)}") == clearing_b
-    kill()
-    start([])
-    expect ask("ann", 8, "CLEAR {march(4)}") == clearing_b
-    expect ask("ann", 9, "CLEAR {march(4)}") == clearing_c
-    expect ask("ann", 10, "CLEAR {march(4)}") == "OK"
-    expect ask("ann", 11, "DUE {march(4)}")
-      == "OK 3 0\nRED {march(2)} A 0\nBLUE {march(3)} B 0\nGREY {march(4)} C 0"
-  })
-}
-
-test "a due car stays where it is if the cars in its way have somewhere to go" {
-  with_six_cars(() => {
-    expect ask("ann", 8, "FETCH RED") == "OK A 0"
-    expect ask("ann", 9, "CLEAR {march(4)}") == "OK B 1\nTAN A"
-    expect ask("ann", 10, "CLEAR {march(4)}") == "OK C 2\nPINK A\nGREEN A"
-  })
-}
-
-test "a car that would trap someone anywhere goes back, where a FETCH would send it on" {
-  with_six_cars(() => {
-    expect ask("ann", 8, "UPDATE RED {march(5)}") == "OK A 0"
-    expect ask("ann", 9, "UPDATE GREEN {march(1)}") == "OK C 0"
-    (request, reply) =
-      each(("CLEAR {march(1)}", "OK C 2\nPINK C\nGREEN B"), ("FETCH GREEN", "OK C 1\nPINK A"))
-    expect ask("ann", 10, request) == reply
-  })
-}
-
-test "a CLEAR passes over a held lane, waits if there's no other, and holds its own" {
-  with_six_cars(() => {
-    expect ask("bo", 1, "PARK WHITE 300 {march(3)}") == "OK B"
-    expect ask("ann", 8, "CLEAR {march(3)}") == "ERR busy B\nbo\nPARK WHITE 300 {march(3)}\nOK B"
-    expect ask("ann", 9, "CLEAR {march(4)}") == clearing_c
-    expect ask("cy", 1, "FETCH GREY") == "ERR busy C\nann\nCLEAR {march(4)}\n{clearing_c}"
-  })
-}
-
-test "a CLEAR waits for a held lane where a car would trap nobody" {
-  with_six_cars(() => {
-    expect ask("bo", 1, "FETCH RED") == "OK A 0"
-    expect ask("ann", 8, "CLEAR {march(4)}") == "ERR busy A\nbo\nFETCH RED\nOK A 0"
-    expect ask("ann", 9, "DUE {march(3)}") == "OK 1 1\nBLUE {march(3)} B 1 trapped"
-    expect ask("bo", 2, "DONE") == "OK"
-    expect ask("ann", 10, "CLEAR {march(4)}") == "OK B 1\nTAN A"
-  })
-}
-
-test "a CLEAR's job can be taken over, and a late DONE for it spares the next one in its lane" {
-  with_six_cars(() => {
-    expect ask("ann", 8, "CLEAR {march(3)}") == clearing_b
-    expect ask("bo", 1, "DONE B ann") == "OK"
-    expect ask("ann", 8, "CLEAR {march(3)}") == "ERR taken_over"
-    expect ask("bo", 2, "FETCH BLUE") == "OK B 0"
-    expect ask("cy", 1, "DONE B ann") == "ERR other_holder"
-    expect ask("cy", 2, "FETCH TAN") == "ERR busy B\nbo\nFETCH BLUE\nOK B 0"
-  })
-}
-
-test "a bare OK ends the last job, opens none, and stays a repeat's reply when there's more to do" {
-  with_six_cars(() => {
-    expect ask("ann", 8, "CLEAR {march(3)}") == clearing_b
-    expect ask("ann", 9, "CLEAR {march(3)}") == "OK"
-    expect ask("bo", 1, "PARK LATE 300 {march(9)}") == "OK B"
-    expect ask("bo", 2, "DONE") == "OK"
-    expect ask("ann", 9, "CLEAR {march(3)}") == "OK"
-    expect ask("ann", 10, "CLEAR {march(3)}") == "OK B 2\nLATE B\nBLUE B"
-  })
-}
-
-test "three attendants who clear at once are each given a different lane, or told it's done" {
-  with_six_cars(() => {
-    replies = simulate(only: [], () => {
-      tasks.map(["ann", "bo", "cy"], handheld => ask(handheld, 8, "CLEAR {march(4)}"))
-    })
-
-    expect replies.sorted() == ["OK", clearing_b, clearing_c]
-  })
-}
-
-// ## Closing lanes
-
-test "no car is parked in a closed lane until it's opened" {
-  with_six_cars(() => {
-    expect ask("ann", 8, "CLOSE A") == "OK"
-    expect ask("ann", 9, "CLOSE a") == "OK"
-    expect ask("ann", 10, "LANE A") == "OK 600 1 closed\nRED 300 {march(2)}"
-    expect ask("ann", 11, "PARK WHITE 300 {march(1)}") == "OK B"
-    expect ask("ann", 12, "PARK BLACK 300 {march(1)}") == "ERR no_room"
-    expect ask("ann", 13, "OPEN A") == "OK"
-    expect ask("ann", 14, "LANE A") == "OK 600 1\nRED 300 {march(2)}"
-    expect ask("ann", 15, "PARK BLACK 300 {march(1)}") == "OK A"
-  })
-}
-
-test "an arriving car traps someone sooner than use a closed lane" {
-  with_six_cars(() => {
-    expect ask("ann", 8, "FETCH RED") == "OK A 0"
-    expect ask("ann", 9, "CLOSE A") == "OK"
-    expect ask("ann", 10, "PARK WHITE 300 {march(9)}") == "OK B"
-  })
-}
-
-test "a car in a FETCH's way traps someone sooner than go back into a closed lane" {
-  with_six_cars(() => {
-    expect ask("ann", 8, "CLOSE B") == "OK"
-    expect ask("ann", 9, "FETCH BLUE") == "OK B 1\nTAN A"
-    expect ask("ann", 10, "LANE B") == "OK 900 0 closed"
-  })
-}
-
-test "neither an UPDATE nor a CLEAR moves a car to another lane that's closed" {
-  with_six_cars(() => {
-    expect ask("ann", 8, "FETCH RED") == "OK A 0"
-    expect ask("ann", 9, "CLOSE A") == "OK"
-    expect ask("ann", 10, "UPDATE TAN {march(9)}") == "OK B 0"
-    expect ask("ann", 11, "CLEAR {march(3)}") == clearing_b
-    expect ask("ann", 12, "OPEN A") == "OK"
-    expect ask("ann", 13, "UPDATE PINK {march(8)}") == "OK C 2\nPINK A\nGREEN A"
-  })
-}
-
-test "a car can be fetched from a closed lane when no open one has room for those in its way" {
-  with_six_cars(() => {
-    expect ask("ann", 8, "CLOSE A") == "OK"
-    expect ask("ann", 9, "CLOSE C") == "OK"
-    expect ask("ann", 10, "FETCH GREY") == "OK C 2\nPINK B\nGREEN C"
-    expect ask("ann", 11, "LANE C") == "OK 600 1 closed\nGREEN 300 {march(6)}"
-  })
-}
-
-test "a CLEAR puts cars back into a closed lane sooner than trap one that was free" {
-  with_six_cars(() => {
-    expect ask("ann", 8, "CLOSE B") == "OK"
-    expect ask("ann", 9, "CLEAR {march(3)}") == clearing_b
-    expect ask("ann", 10, "CLEAR {march(3)}") == "OK"
-  })
-}
-
-test "a CLEAR takes a car out of a closed lane if it only blocks those that were trapped" {
-  with_six_cars(() => {
-    expect ask("ann", 8, "CLOSE C") == "OK"
-    expect ask("ann", 9, "UPDATE GREY {march(1)}") == "OK C 0"
-    expect ask("ann", 10, "CLEAR {march(1)}") == "OK C 3\nPINK B\nGREEN C\nGREY A"
-  })
-}
-
-test "any handheld may open a lane, and a repeat of its CLOSE doesn't close it again" {
-  with_six_cars(() => {
-    expect ask("ann", 8, "CLOSE A") == "OK"
-    expect ask("bo", 1, "OPEN A") == "OK"
-    expect ask("ann", 8, "CLOSE A") == "OK"
-    expect ask("ann", 9, "LANE A") == "OK 600 1\nRED 300 {march(2)}"
-    expect ask("ann", 10, "CLOSE A!") == "ERR bad_lane"
-    expect ask("ann", 11, "CLOSE") == "ERR bad_command"
-    expect ask("ann", 12, "OPEN A B") == "ERR bad_command"
-  })
-}
-
-test "a CLOSE or an OPEN ends its own handheld's job, and opens none" {
-  with_ann_in_lane_a(() => {
-    (lane, reply) = each(("A", "OK"), ("b", "OK"), ("Z", "ERR no_such_lane"))
-    expect ask("ann", 3, "{each("CLOSE", "OPEN")} {lane}") == reply
-    expect ask("bo", 1, "FETCH BLUE") == "OK A 0"
-  })
-}
-
-test "a job goes on as its reply said, though its lane is closed" {
-  with_six_cars(() => {
-    expect ask("bo", 1, "PARK WHITE 300 {march(1)}") == "OK A"
-    expect ask("ann", 8, "CLOSE A") == "OK"
-    expect ask("bo", 1, "PARK WHITE 300 {march(1)}") == "OK A"
-    expect ask("ann", 9, "FETCH RED") == "ERR busy A\nbo\nPARK WHITE 300 {march(1)}\nOK A"
-    expect ask("bo", 2, "CLOSE Z") == "ERR no_such_lane"
-    expect ask("ann", 10, "FETCH WHITE") == "OK A 0"
-  })
-}
-
-test "a PARK that races a CLOSE is either refused, or kept in the lane that's then closed" {
-  with_server(`{"A": 1000}`, () => {
-    replies = simulate(only: [], () => {
-      tasks.map(
-        [("ann", "CLOSE A"), ("bo", "PARK RED 500 {march(5)}")],
-        ((who, words)) => ask(who, 1, words),
-      )
-    })
-
-    expect replies[0] == "OK" and replies[1] is "OK A" | "ERR no_room"
-    expect ask("cy", 1, "LANE A")
-      == if replies[1] == "OK A" {
-        "OK 500 1 closed\nRED 500 {march(5)}"
-      } else {
-        "OK 1000 0 closed"
-      }
-  })
-}
-
-test "WHERE and DUE don't show that a lane is closed" {
-  with_six_cars(() => {
-    expect ask("ann", 8, "CLOSE B") == "OK"
-    expect ask("ann", 9, "WHERE BLUE") == "OK B 1\nBLUE 300 {march(3)}"
-    expect ask("ann", 10, "DUE {march(3)}")
-      == "OK 2 1\nRED {march(2)} A 0\nBLUE {march(3)} B 1 trapped"
-  })
-}
-
-test "a lane stays closed through a restart and a new length, until it's removed" {
-  with_six_cars(() => {
-    expect ask("ann", 8, "FETCH RED") == "OK A 0"
-    expect ask("ann", 9, "CLOSE A") == "OK"
-    kill()
-    write_file("lanes.json", `{"A": 1200, "B": 900, "C": 900}`)
-    start([])
-    expect ask("ann", 10, "LANE A") == "OK 1200 0 closed"
-
-    for layout in [`{"B": 900, "C": 900}`, `{"A": 900, "B": 900, "C": 900}`] {
-      write_file("lanes.json", layout)
-      start([])
-    }
-
-    expect ask("ann", 11, "LANE A") == "OK 900 0"
-  })
-}
-
 // ## A disk with no free space
 
 test "on a full disk, a FETCH may use the reserve, and it's kept through a power cut" {

@@ -56,6 +56,10 @@ pub fn with_six_cars(scenario: fn()) {
   })
 }
 
+// The replies to a CLEAR that frees BLUE, and to one that frees GREY.
+pub const clearing_b = "OK B 2\nTAN B\nBLUE B"
+pub const clearing_c = "OK C 3\nPINK C\nGREEN C\nGREY C"
+
 pub const six_plates: List<Text> = ["RED", "BLUE", "GREY", "GREEN", "PINK", "TAN"]
 
 // Any command for the lot of `with_six_cars`.
