@@ -55,6 +55,25 @@ test "a car can be fetched from a closed lane when no open one has room for thos
   })
 }
 
+test "room is judged one move at a time, so a car may go back where other moves would spare it" {
+  with_server(`{"A": 1200, "B": 900, "C": 700}`, () => {
+    expect ask("ann", 1, "CLOSE B") == "OK"
+    expect ask("ann", 2, "CLOSE C") == "OK"
+    expect ask("ann", 3, "PARK RED 400 {march(2)}") == "OK A"
+    expect ask("ann", 4, "PARK VAN 500 {march(3)}") == "OK A"
+    expect ask("ann", 5, "PARK MINI 300 {march(4)}") == "OK A"
+    expect ask("ann", 6, "OPEN B") == "OK"
+    expect ask("ann", 7, "PARK X 400 {march(5)}") == "OK B"
+    expect ask("ann", 8, "OPEN C") == "OK"
+    expect ask("ann", 9, "PARK Y 400 {march(6)}") == "OK C"
+    expect ask("ann", 10, "CLOSE A") == "OK"
+
+    // Sending MINI to C would have left room for VAN in B.
+    expect ask("ann", 11, "FETCH RED") == "OK A 2\nMINI B\nVAN A"
+    expect ask("ann", 12, "LANE A") == "OK 700 1 closed\nVAN 500 {march(3)}"
+  })
+}
+
 test "a CLEAR puts cars back into a closed lane sooner than trap one that was free" {
   with_six_cars(() => {
     expect ask("ann", 8, "CLOSE B") == "OK"

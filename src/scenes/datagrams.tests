@@ -17,6 +17,14 @@ test "a datagram that isn't a request gets no reply" {
   })
 }
 
+test "a request may have 512 bytes, and no more" {
+  with_server(`{"A": 900}`, () => {
+    request = "{token_of("ann")} 1 LANE A"
+    expect send_datagram("ann", request.pad_end(512)) == "1 OK 900 0"
+    expect send_datagram("ann", request.pad_end(513)) == ""
+  })
+}
+
 test "plates and lanes' names may be in lower case, but a request's own word may not" {
   with_server(`{"A": 1000}`, () => {
     expect ask("ann", 1, "PARK red 500 {march(5)}") == "OK A"
@@ -38,6 +46,17 @@ test "each part of a car is checked, and any real date will do" {
     expect ask("ann", 8, "PARK PAST 100 0000-01-01T00:00:00Z") == "OK A"
     expect ask("ann", 9, "LANE A")
       == "OK 800 2\nFAR 100 9999-12-31T23:59:59Z\nPAST 100 0000-01-01T00:00:00Z"
+  })
+}
+
+test "a car may be 100 m long, and a plate or a lane's name may have 16 letters" {
+  with_server(`{"A": 10000, "B": 100}`, () => {
+    expect ask("ann", 1, "PARK BUS 10001 {march(2)}") == "ERR bad_length"
+    expect ask("ann", 2, "PARK BUS 10000 {march(2)}") == "OK A"
+    expect ask("ann", 3, "PARK ABCDEFGHIJKLMNOPQ 100 {march(2)}") == "ERR bad_plate"
+    expect ask("ann", 4, "PARK ABCDEFGHIJKLMNOP 100 {march(2)}") == "OK B"
+    expect ask("ann", 5, "LANE ABCDEFGHIJKLMNOPQ") == "ERR bad_lane"
+    expect ask("ann", 6, "LANE ABCDEFGHIJKLMNOP") == "ERR no_such_lane"
   })
 }
 

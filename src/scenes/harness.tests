@@ -5,19 +5,20 @@ import ../main
 
 pub fn token_of(handheld: Str) -> Text { "{handheld.replace(" ", "-")}-0123456789abcdef" }
 
+// The server's command line.
+pub fn arguments(port: Int = 8090, folder: Str = "data") -> List<Text> {
+  ["--listen=127.0.0.1:{port}", "--lanes=lanes.json", "--data={folder}"]
+}
+
 pub fn with_server(layout: Str, scenario: fn()) {
   handhelds = [
     "ann", "bo", "cy", "auditor", "foreman", "Gate  Ö 2", "North gate", "North  gate", "c y",
   ]
   tokens = handhelds.map(handheld => "{handheld}:{token_of(handheld)}").join(",")
+  settings = ["HANDHELDS={tokens}"] + arguments()
   scenarios.run(
     main.main,
-    settings: [
-      "HANDHELDS={tokens}",
-      "--listen=127.0.0.1:8090",
-      "--lanes=lanes.json",
-      "--data=data",
-    ],
+    settings: settings.map(it => it[..]),
     files: [("lanes.json", layout)],
     scenario,
   )

@@ -19,6 +19,26 @@ test "a retransmission gets the first reply, even from a new address and after a
   })
 }
 
+test "a repeat may have other spacing, but not another spelling of its plate or time" {
+  with_server(`{"A": 900}`, () => {
+    park = "PARK RED 300 {march(2)}"
+    expect ask("ann", 7, park) == "OK A"
+    expect ask("ann", 7, "PARK  RED\t300 {march(2)} \n") == "OK A"
+    expect send_datagram("ann", "{token_of("ann")} 007 {park}") == "7 OK A"
+    expect ask("ann", 7, "PARK red 300 {march(2)}") == "ERR number_reused"
+    expect ask("ann", 7, "PARK RED 300 2027-03-02T12:00:00+02:00") == "ERR number_reused"
+    expect ask("ann", 8, "LAST") == "OK 7\n{park}\nOK A"
+  })
+}
+
+test "after the highest number that there is, any other command is stale" {
+  with_server(`{"A": 900}`, () => {
+    expect ask("ann", 9_223_372_036_854_775_807, "DONE") == "OK"
+    expect ask("ann", 5, "DONE") == "ERR stale"
+    expect ask("ann", 6, "LAST") == "OK 9223372036854775807\nDONE\nOK"
+  })
+}
+
 test "a number that a handheld has used or passed runs nothing" {
   with_server(`{"A": 1000}`, () => {
     expect ask("ann", 7, "PARK RED 500 {march(5)}") == "OK A"

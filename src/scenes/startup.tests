@@ -1,7 +1,9 @@
 // Starting and stopping the server, and the settings that it refuses.
 import random
-import server/scenarios { checkpoint, send_sigterm, start, stored_rows, write_file }
-import ./harness { ask, march, send_datagram, with_server }
+import server/scenarios {
+  checkpoint, main_host, run_command, send_sigterm, start, stored_rows, write_file,
+}
+import ./harness { arguments, ask, march, send_datagram, token_of, with_server }
 
 with scenarios
 
@@ -24,12 +26,41 @@ test "a shutdown is prompt and clean" {
   })
 }
 
+// ## The data folder
+
+test "a second server can't have the same data, and DATA_THERE makes no new folder" {
+  with_server(`{"A": 900}`, () => {
+    expect ask("ann", 1, "PARK RED 300 {march(2)}") == "OK A"
+    expect run_command(arguments(port: 8091).join(" ")).exit_code == 3
+
+    mistyped = arguments(port: 8091, folder: "dta").join(" ")
+    expect run_command("DATA_THERE=1 {mistyped}").exit_code == 2
+    main_host().edit_disk(disk => {
+      expect disk.folders.has("data") and not disk.folders.has("dta")
+    })
+
+    expect ask("ann", 2, "WHERE RED") == "OK A 0\nRED 300 {march(2)}"
+  })
+}
+
 // ## The lanes file
 
 test "the server doesn't start with a layout that makes no sense" {
   with_server(`{"A": 1000}`, () => {
     write_file("lanes.json", each(`{}`, `{"A": 0}`, `{"a b": 500}`, `{"A": 500, "A": 600}`))
     expect refused_start().contains("lanes.json")
+  })
+}
+
+test "the server doesn't start with a lower-case name, too long a lane or too many lanes" {
+  with_server(`{"A": 900}`, () => {
+    too_many = List.filled_by(10_001, index => "\"L{index}\": 900").join(",")
+    write_file("lanes.json", each(`{"a": 900}`, `{"A": 10001}`, "\{{too_many}}"))
+    expect refused_start().contains("lanes.json")
+
+    write_file("lanes.json", `{"A": 900}`)
+    start([])
+    expect ask("ann", 1, "LANE A") == "OK 900 0"
   })
 }
 
@@ -86,6 +117,22 @@ test "the server doesn't start if a name has two tokens, but names may differ ju
     expect send_datagram("two", "TWO 1 PARK RED 300 {march(2)}") == "1 OK A"
     expect send_datagram("one", "ONE 2 PARK BLUE 300 {march(1)}")
       == "2 ERR busy A\ngate\nPARK RED 300 {march(2)}\nOK A"
+  })
+}
+
+test "a handheld that's taken out keeps its holds, and has its numbers under a new token" {
+  with_server(`{"A": 900}`, () => {
+    park = "PARK RED 300 {march(2)}"
+    expect ask("ann", 1, park) == "OK A"
+
+    start(["HANDHELDS=bob:{token_of("bob")}"])
+    expect ask("ann", 1, park) == "ERR denied"
+    expect ask("bob", 1, "FETCH RED") == "ERR busy A\nann\n{park}\nOK A"
+    expect ask("bob", 2, "DONE A ann") == "OK"
+    expect ask("bob", 3, "FETCH RED") == "OK A 0"
+
+    start(["HANDHELDS=bob:{token_of("bob")},ann:NEW"])
+    expect send_datagram("ann", "NEW 1 {park}") == "1 ERR taken_over"
   })
 }
 
