@@ -1,9 +1,8 @@
-// Carries out each request on the State, and words its reply. Nothing here waits.
-import time
-import ./due { DueCar, due_page }
-import ./lane { Car, LaneName }
-import ./lot { Job, Lot, Outcome }
-import ./protocol { CarCommand, Command, Query, RequestNumber, Takeover }
+// Carries out each command on the State. Nothing here waits.
+import ./lane { LaneName }
+import ./lot { Lot, Outcome }
+import ./protocol { CarCommand, Command, RequestNumber, Takeover }
+import ./replies { busy_reply, reply_to }
 import ./state { Receipt, State }
 import ./tarmac { Lanes, are_same, is_outcome, is_set_closed, is_undisturbed, needs_lane }
 
@@ -290,58 +289,4 @@ fn lanes_needed(command: CarCommand, outcome: Outcome) -> Set<LaneName> {
     :job(job) => Set.of([job.from] + job.moves.map(move => move.to))
     :refused(_) | :all_clear => Set()
   }
-}
-
-fn reply_to(outcome: Outcome) -> Text {
-  proved require outcome is not :waits_for(_)
-
-  match outcome {
-    :parked(lane) => "OK {lane}"
-    :job(job) => job_reply(job)
-    :refused(refusal) => "ERR {refusal.name}"
-    :all_clear => "OK"
-    :waits_for(_) => panic("a held lane gets `busy_reply`")
-  }
-}
-
-fn job_reply(job: Job) -> Text {
-  lines = job.moves.map(move => "\n{move.car.plate} {move.to}")
-  "OK {job.from} {lines.size}{lines.join("")}"
-}
-
-fn busy_reply(name: LaneName, holder: Text, receipt: Receipt) -> Text {
-  "ERR busy {name}\n{holder}\n{receipt.wording}\n{receipt.reply}"
-}
-
-pub fn run_query(state: State, handheld: Str, query: Query) -> Text {
-  match query {
-    :locate(plate) => {
-      (name, lane) = state.lane_with(plate) else return "ERR no_such_car"
-      position = lane.position_of(plate) else panic("a lane is indexed by its own cars")
-      "OK {name} {lane.cars.size - position - 1}{car_line(lane.cars[position])}"
-    }
-    :lane(name) => {
-      lane = state.lanes.get(name) else return "ERR no_such_lane"
-      mark = if lane.is_closed { " closed" } else { "" }
-      "OK {lane.room()} {lane.cars.size}{mark}{lane.cars.map(car_line).join("")}"
-    }
-    :due(due_by, after) => {
-      page = due_page(state, due_by, after)
-      "OK {page.due_count} {page.trapped_count}{page.cars.map(due_line).join("")}"
-    }
-    :last => {
-      last = state.receipts.get(handheld) else return "OK 0"
-
-      // A holder's name may have line ends, which would pass for the start of the reply.
-      "OK {last.number}\n{last.wording.replace("\r", " ").replace("\n", " ")}\n{last.reply}"
-    }
-  }
-}
-
-fn car_line(car: Car) -> Text { "\n{car.plate} {car.length} {time.Timestamp.of(car.leaves)}" }
-
-fn due_line(listed: DueCar) -> Text {
-  DueCar { car, lane, in_front, is_trapped } = listed
-  mark = if is_trapped { " trapped" } else { "" }
-  "\n{car.plate} {time.Timestamp.of(car.leaves)} {lane} {in_front}{mark}"
 }

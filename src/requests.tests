@@ -1,6 +1,7 @@
 // These tests send long runs of commands, and have the model in yard.tests follow the replies.
 import random
-import ./lane { Length, Plate }
+import ./lane { Car, Length, Plate }
+import ./queries { run_query }
 import ./yard { Strip, Vehicle, Yard }
 
 // The server's records, the real cars, and every command so far with the reply to its repeat.

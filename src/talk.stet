@@ -7,6 +7,7 @@ import server/config
 import server/rules
 import server/saved_state
 import ./protocol
+import ./queries
 import ./requests
 import ./state { database, State }
 
@@ -75,7 +76,7 @@ fn answer(handheld: Str, envelope: protocol.Envelope) -> Text {
 
   request = protocol.parse(envelope.words) catch problem { return "ERR {problem.name}" }
   match request {
-    :query(query) => requests.run_query(database.state(), handheld, query)
+    :query(query) => queries.run_query(database.state(), handheld, query)
     :command(command) => {
       // A byte that isn't UTF-8 turns into three, and a receipt has to fit in the disk's reserve.
       wording = envelope.words.join(" ").utf8_lossy().first_bytes(protocol.max_request_size)
