@@ -6,7 +6,7 @@ limits src/main.stet
   may read $--lanes, $BACKUP_SENT
   may edit $--data
   only src/lot may use src/lane.Lane.push, src/lane.Lane.pull_from
-  only src/requests may use src/state.State.save_lot
+  only src/commands may use src/state.State.save_lot
   only src/handhelds may use settings.Secret.expose
   nobody may use saved_state.Tx.skip_proof
 
@@ -18,4 +18,4 @@ limits test/largest.stet
   may run $PROGRAM *
   only test/largest may use exec.any_program
   only src/lot, test/largest may use src/lane.Lane.push
-  only src/requests, test/largest may use src/state.State.save_lot
+  only src/commands, test/largest may use src/state.State.save_lot

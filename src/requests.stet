@@ -1,96 +1,13 @@
-// Carries out each command on the State. Nothing here waits.
+// Runs each command once, and answers its repeats from its receipt. Nothing here waits.
+import ./commands { Answer }
 import ./lane { LaneName }
-import ./lot { Lot, Outcome }
-import ./protocol { CarCommand, Command, RequestNumber, Takeover }
-import ./replies { busy_reply, reply_to }
+import ./ledger { done_reply, is_answer, is_answered, is_settled }
+import ./protocol { Command, RequestNumber }
 import ./state { Receipt, State }
-import ./tarmac { Lanes, are_same, is_outcome, is_set_closed, is_undisturbed, needs_lane }
+import ./tarmac { is_set_closed, is_undisturbed }
 
 // A command as a handheld sent it. A retransmission is the same in every field.
 pub data Submission { handheld: Text, number: RequestNumber, wording: Text, command: Command }
-
-// What a command is told, and the lanes of the job that it opens.
-data Answer { reply: Text, holds: Set<LaneName> = Set() }
-
-pub spec fn is_settled(state: State, submission: Submission) -> Bool {
-  state.receipts.row(submission.handheld) is some(last) and submission.number <= last.number
-}
-
-// Whether this is its handheld's latest command, and got this reply.
-spec fn is_answered(state: State, submission: Submission, reply: Str) -> Bool {
-  state.receipts.row(submission.handheld) is some(last)
-    and last.number == submission.number
-    and last.wording == submission.wording
-    and last.reply == reply
-}
-
-// The command was carried out in lanes that were free, and its job holds just those.
-spec fn is_carried_out(
-  before: State,
-  handheld: Text,
-  command: CarCommand,
-  outcome: Outcome,
-  answer: Answer,
-) -> Bool {
-  outcome is not :waits_for(_) and answer.reply == reply_to(outcome) and every name: LaneName {
-    answer.holds.has(name) == needs_lane(command, outcome, name)
-      and not (answer.holds.has(name) and before.is_held_against(handheld, name))
-  }
-}
-
-// The reply has the first held lane that this outcome needs, and the job that holds it.
-spec fn is_put_off(
-  before: State,
-  handheld: Text,
-  command: CarCommand,
-  outcome: Outcome,
-  answer: Answer,
-) -> Bool {
-  answer.holds.is_empty() and any first: LaneName, holder: Text {
-    before.receipts.row(holder) is some(receipt)
-      and holder != handheld
-      and receipt.holds.has(first)
-      and needs_lane(command, outcome, first)
-      and answer.reply == busy_reply(first, holder, receipt)
-      and every name: LaneName {
-        if needs_lane(command, outcome, name) and before.is_held_against(handheld, name) {
-          first <= name
-        }
-      }
-  }
-}
-
-// There's an outcome that follows the rules. It was either saved, or put off with no change.
-spec fn is_answer(
-  before: State,
-  handheld: Text,
-  command: CarCommand,
-  answer: Answer,
-  after: Lanes,
-) -> Bool {
-  opaque
-  lanes = before.lanes.contents()
-  (any outcome: Outcome {
-    is_outcome(lanes, command, outcome, after)
-      and is_carried_out(before, handheld, command, outcome, answer)
-  })
-    or (are_same(lanes, after) and any outcome: Outcome, planned: Lanes {
-      is_outcome(lanes, command, outcome, planned)
-        and is_put_off(before, handheld, command, outcome, answer)
-    })
-}
-
-spec fn done_reply(state: State, sender: Text, takeover: Takeover?) -> Str {
-  asked = takeover else return "OK"
-  if state.lanes.row(asked.lane) is none { return "ERR no_such_lane" }
-
-  named = asked.holder else return "OK"
-  is_anothers = any holder: Text {
-    holder.bytes != named and holder != sender and state.is_holding(holder, asked.lane)
-  }
-
-  if is_anothers { "ERR other_holder" } else { "OK" }
-}
 
 // Runs a command unless its handheld has already reached its number. A refusal gets a receipt too,
 // or a late copy of a PARK that found no room could park a car that has been sent away.
@@ -182,111 +99,12 @@ pub fn run_once(edit state: State, submission: Submission, lacks_space: Bool = f
     return if wording == last.wording { last.reply } else { "ERR number_reused" }
   }
 
-  Answer { reply, holds } = match command {
-    _ if lacks_space => Answer { reply: "ERR disk_full" }
-    :car(car_command) => run_car_command(edit state, handheld, car_command)
-    :done(none) => Answer { reply: "OK" }
-    :done(some(takeover)) => Answer { reply: take_over(edit state, handheld, takeover) }
-    :set_closed(name, is_closed) => {
-      Answer { reply: if state.set_closed(name, is_closed) { "OK" } else { "ERR no_such_lane" } }
-    }
+  Answer { reply, holds } = if lacks_space {
+    Answer { reply: "ERR disk_full" }
+  } else {
+    commands.run(edit state, handheld, command)
   }
 
   state.receipts.put(handheld, Receipt { number, wording, reply, holds })
   reply
-}
-
-// Ends the whole job that holds this lane, so that a repeat no longer tells anyone to do it.
-fn take_over(edit state: State, sender: Text, takeover: Takeover) -> Text {
-  if not state.lanes.has(takeover.lane) { return "ERR no_such_lane" }
-  if state.job_in(takeover.lane) is some((holder, receipt)) {
-    if takeover.holder is some(named) and holder.bytes != named and holder != sender {
-      return "ERR other_holder"
-    }
-
-    state.receipts.put(holder, receipt.taken_over())
-  }
-
-  "OK"
-}
-
-// Works out the job on a copy of the lot, and saves that unless the job needs a held lane. The
-// handheld's own last job isn't in the way, since this command ends it.
-fn run_car_command(edit state: State, handheld: Text, command: CarCommand) -> Answer {
-  claim is_answer(old state, handheld, command, result, state.lanes.contents())
-  claim every name: LaneName {
-    result.holds.has(name)
-      or is_undisturbed(old state.lanes.contents(), state.lanes.contents(), name)
-  }
-
-  claim every name: LaneName {
-    not (result.holds.has(name) and (old state).is_held_against(handheld, name))
-  }
-
-  claim tarmac.keeps_closures(old state.lanes.contents(), state.lanes.contents())
-  claim identical(state.receipts, old state.receipts)
-
-  var lot = state.lot()
-  lot.held = state.held_by_others(handheld)
-  spec before = lot.contents()
-  outcome = apply(edit lot, command)
-  holds = lanes_needed(command, outcome)
-  if holds.intersection(lot.held).keys().min() is some(name) {
-    (holder, receipt) = state.job_in(name) else panic("a held lane has a job")
-    answer = Answer { reply: busy_reply(name, holder, receipt) }
-    proof {
-      planned = lot.contents()
-      tarmac.outcome_alike(before, state.lanes.contents(), command, outcome, planned, planned)
-      prove holds.has(name) and lot.held.has(name) and holder != handheld
-      prove every other: LaneName {
-        if holds.has(other) and lot.held.has(other) { name <= other }
-      }
-
-      prove is_put_off(state, handheld, command, outcome, answer)
-    }
-
-    return answer
-  }
-
-  if outcome is :parked(_) | :job(_) { state.save_lot(lot) }
-  proof {
-    was = old state.lanes.contents()
-    saved = state.lanes.contents()
-    prove are_same(lot.contents(), saved)
-    tarmac.outcome_alike(before, was, command, outcome, lot.contents(), saved)
-    tarmac.leaves_alone(was, command, outcome, saved)
-    tarmac.closed_lanes_only_empty(was, command, outcome, saved)
-  }
-
-  Answer { reply: reply_to(outcome), holds }
-}
-
-fn apply(edit lot: Lot, command: CarCommand) -> Outcome {
-  claim is_outcome(old lot.contents(), command, result, lot.contents())
-  claim every name: LaneName { lot.lanes.has(name) == (old lot).lanes.has(name) }
-  claim if result is not :parked(_) | :job(_) { identical(lot, old lot) }
-  claim if result is :waits_for(name) { lot.held.has(name) }
-
-  {
-    match command {
-      :park(car) => Outcome.parked(lot.park(car))
-      :fetch(plate) => :job(lot.fetch(plate))
-      :update(plate, leaves) => :job(lot.update(plate, leaves))
-      :clear(due_by) => lot.clear(due_by)
-    }
-  } catch refusal {
-    :refused(refusal)
-  }
-}
-
-// Returns the lanes that an attendant has to go to.
-fn lanes_needed(command: CarCommand, outcome: Outcome) -> Set<LaneName> {
-  claim every name: LaneName { result.has(name) == needs_lane(command, outcome, name) }
-
-  match outcome {
-    :parked(name) | :waits_for(name) => Set.of([name])
-    :job(job) if command is :update(_, _) and job.moves.is_empty() => Set()
-    :job(job) => Set.of([job.from] + job.moves.map(move => move.to))
-    :refused(_) | :all_clear => Set()
-  }
 }

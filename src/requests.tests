@@ -1,6 +1,7 @@
 // These tests send long runs of commands, and have the model in yard.tests follow the replies.
 import random
 import ./lane { Car, Length, Plate }
+import ./protocol { CarCommand, Takeover }
 import ./queries { run_query }
 import ./yard { Strip, Vehicle, Yard }
 

@@ -6,6 +6,7 @@ import server/auth
 import server/config
 import server/rules
 import server/saved_state
+import ./ledger
 import ./protocol
 import ./queries
 import ./requests
@@ -115,7 +116,7 @@ fn submit(submission: requests.Submission) -> Text {
 // A command's moves and its receipt are one change, and the reply waits until that's on disk.
 fn save(submission: requests.Submission, lacks_space: Bool) -> Text {
   database.change(rules.no_caller(), (state, tx) => {
-    claim requests.is_settled(state, submission)
+    claim ledger.is_settled(state, submission)
 
     // A full disk shouldn't keep people from their cars. The store only allows this if it's small.
     if lacks_space or submission.command is :car(:fetch(_)) | :done(_) { tx.allow_when_full() }
