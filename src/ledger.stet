@@ -7,19 +7,50 @@ import ./protocol { CarCommand, Takeover }
 import ./replies { busy_reply, reply_to }
 import ./requests { Submission }
 import ./state { State }
-import ./tarmac { Lanes, are_same, is_outcome, needs_lane }
+import ./tarmac { Lanes, are_same, is_outcome, is_set_closed, is_undisturbed, needs_lane }
 
+// ## Repeats
+
+// Whether its handheld has already reached its number.
 pub spec fn is_settled(state: State, submission: Submission) -> Bool {
   state.receipts.row(submission.handheld) is some(last) and submission.number <= last.number
 }
 
 // Whether this is its handheld's latest command, and got this reply.
-pub spec fn is_answered(state: State, submission: Submission, reply: Str) -> Bool {
+spec fn is_answered(state: State, submission: Submission, reply: Str) -> Bool {
   state.receipts.row(submission.handheld) is some(last)
     and last.number == submission.number
     and last.wording == submission.wording
     and last.reply == reply
 }
+
+// The submission is settled afterward, as is every one that was before. If it was already, nothing
+// changes.
+pub spec fn settles_for_good(before: State, submission: Submission, after: State) -> Bool {
+  is_settled(after, submission)
+    and (if is_settled(before, submission) { identical(after, before) })
+    and every earlier: Submission {
+      if is_settled(before, earlier) { is_settled(after, earlier) }
+    }
+}
+
+// A new command's reply is saved, and its repeat gets the saved reply. Nothing else that has been
+// settled is told that it was done.
+pub spec fn repeats_first_reply(
+  before: State,
+  submission: Submission,
+  reply: Str,
+  after: State,
+) -> Bool {
+  if not is_settled(before, submission) { return is_answered(after, submission, reply) }
+
+  (is_answered(before, submission, reply) or reply is "ERR stale" | "ERR number_reused")
+    and every saved: Text {
+      if is_answered(before, submission, saved) { reply == saved }
+    }
+}
+
+// ## New commands
 
 // The command was carried out in lanes that were free, and its job holds just those.
 spec fn is_carried_out(
@@ -77,7 +108,7 @@ pub spec fn is_answer(
     })
 }
 
-pub spec fn done_reply(state: State, sender: Text, takeover: Takeover?) -> Str {
+spec fn done_reply(state: State, sender: Text, takeover: Takeover?) -> Str {
   asked = takeover else return "OK"
   if state.lanes.row(asked.lane) is none { return "ERR no_such_lane" }
 
@@ -87,4 +118,74 @@ pub spec fn done_reply(state: State, sender: Text, takeover: Takeover?) -> Str {
   }
 
   if is_anothers { "ERR other_holder" } else { "OK" }
+}
+
+// The command is carried out on the saved lanes, and its reply tells of just what was done. Or else
+// another's job is in its way. Either way, its handheld's last job ends.
+pub spec fn does_what_it_says(
+  before: State,
+  submission: Submission,
+  reply: Text,
+  after: State,
+) -> Bool {
+  receipt = after.receipts.row(submission.handheld) else return false
+  match submission.command {
+    :car(command) => {
+      answer = Answer { reply, holds: receipt.holds }
+      is_answer(before, submission.handheld, command, answer, after.lanes.contents())
+    }
+    :done(takeover) => receipt.holds.is_empty()
+      and identical(after.lanes, before.lanes)
+      and reply == done_reply(before, submission.handheld, takeover)
+    :set_closed(name, is_closed) => receipt.holds.is_empty()
+      and is_set_closed(before.lanes.contents(), name, is_closed, after.lanes.contents())
+      and reply == if before.lanes.row(name) is none { "ERR no_such_lane" } else { "OK" }
+  }
+}
+
+// The handheld's job ends, and no lane or other handheld's receipt changes.
+pub spec fn only_ends_job(before: State, handheld: Text, after: State) -> Bool {
+  identical(after.lanes, before.lanes)
+    and (every name: LaneName { not after.is_holding(handheld, name) })
+    and every other: Text {
+      other == handheld or identical(after.receipts.row(other), before.receipts.row(other))
+    }
+}
+
+// ## Other attendants
+
+// Nobody is sent into a lane where another attendant is at work, and whoever is sent to move a
+// lane's cars has it to themselves.
+pub spec fn keeps_attendants_apart(before: State, handheld: Text, after: State) -> Bool {
+  (if before.jobs_are_apart() { after.jobs_are_apart() }) and every name: LaneName {
+    is_undisturbed(before.lanes.contents(), after.lanes.contents(), name)
+      or (after.is_holding(handheld, name) and not before.is_held_against(handheld, name))
+  }
+}
+
+// Another handheld's receipt only changes if its job is taken over, by a DONE that gives one of its
+// lanes and doesn't name someone else.
+pub spec fn spares_other_jobs(before: State, submission: Submission, after: State) -> Bool {
+  every handheld: Text {
+    handheld == submission.handheld
+      or identical(after.receipts.row(handheld), before.receipts.row(handheld))
+      or (submission.command is :done(some(takeover))
+        and (takeover.holder is not some(named) or named == handheld.bytes)
+        and before.receipts.row(handheld) is some(last)
+        and last.holds.has(takeover.lane)
+        and after.receipts.row(handheld) == last.taken_over())
+  }
+}
+
+// Once a new `DONE lane` gets `OK`, nobody holds that lane.
+pub spec fn frees_named_lane(
+  before: State,
+  submission: Submission,
+  reply: Str,
+  after: State,
+) -> Bool {
+  :done(some(takeover)) = submission.command else return true
+  if is_settled(before, submission) or reply != "OK" { return true }
+
+  every handheld: Text { not after.is_holding(handheld, takeover.lane) }
 }

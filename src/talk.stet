@@ -86,40 +86,53 @@ fn answer(handheld: Str, envelope: protocol.Envelope) -> Text {
   }
 }
 
-// If the disk has no space for a command, its refusal is saved instead. That's final, where a
-// handheld that's told to retry can't go on to fetch a car.
+// Returns the command's reply once that's on disk, or else asks for the command again.
 fn submit(submission: requests.Submission) -> Text {
   claim result == "ERR retry"
     or any saved_state.Database<State>.change<Text>(_, _) returned reply { reply == result }
+  claim result == "ERR retry"
+    or (any requests.run_once(_, _) returned reply { reply == result })
+    or (any requests.refuse_once(_, _) returned reply { reply == result })
 
-  // What's run is the command as it was sent, so a retransmission finds its own receipt.
+  // What's saved is the command as it was sent, so a retransmission finds its own receipt.
   claim before requests.run_once(_, run) { run == submission }
-  claim result == "ERR retry" or any requests.run_once(_, _) returned reply { reply == result }
+  claim before requests.refuse_once(_, refused) { refused == submission }
 
   // A command is only refused for lack of space once the store has said that the disk is full.
-  claim before requests.run_once(_, _, lacks_space) {
-    if lacks_space { save failed error.Error { cause: :full, .. } }
-  }
+  claim before requests.refuse_once(_, _) { save_command failed error.Error { cause: :full, .. } }
 
-  {
-    save(submission, lacks_space: false) catch error.Error { cause: :full, .. } {
-      Log.line("can't save a command: the disk is full")
-      save(submission, lacks_space: true)
-    }
-  } catch e {
+  save_command_or_refusal(submission) catch e {
     // It may have been saved all the same, which a retransmission will find out.
     Log.line("can't save a command: {e}")
     "ERR retry"
   }
 }
 
-// A command's moves and its receipt are one change, and the reply waits until that's on disk.
-fn save(submission: requests.Submission, lacks_space: Bool) -> Text {
+// If the disk has no space for a command, its refusal is saved instead. That's final, where a
+// handheld that's told to retry can't go on to fetch a car.
+fn save_command_or_refusal(submission: requests.Submission) -> Text {
+  save_command(submission) catch error.Error { cause: :full, .. } {
+    Log.line("can't save a command: the disk is full")
+    save_refusal(submission)
+  }
+}
+
+// A command's moves and its receipt are one change.
+fn save_command(submission: requests.Submission) -> Text {
   database.change(rules.no_caller(), (state, tx) => {
     claim ledger.is_settled(state, submission)
 
     // A full disk shouldn't keep people from their cars. The store only allows this if it's small.
-    if lacks_space or submission.command is :car(:fetch(_)) | :done(_) { tx.allow_when_full() }
-    requests.run_once(edit state, submission, lacks_space)
+    if submission.command is :car(:fetch(_)) | :done(_) { tx.allow_when_full() }
+    requests.run_once(edit state, submission)
+  })
+}
+
+fn save_refusal(submission: requests.Submission) -> Text {
+  database.change(rules.no_caller(), (state, tx) => {
+    claim ledger.is_settled(state, submission)
+
+    tx.allow_when_full()
+    requests.refuse_once(edit state, submission)
   })
 }
