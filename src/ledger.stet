@@ -4,8 +4,8 @@ import ./commands { Answer }
 import ./lane { LaneName }
 import ./lot { Outcome }
 import ./protocol { CarCommand, Takeover }
+import ./receipts { Submission }
 import ./replies { busy_reply, reply_to }
-import ./requests { Submission }
 import ./state { State }
 import ./tarmac { Lanes, are_same, is_outcome, is_set_closed, is_undisturbed, needs_lane }
 

@@ -12,13 +12,13 @@ import server/config
 import server/rules
 import server/saved_state
 import ./handhelds
-import ./requests
+import ./receipts
 import ./state { database, LaneHeld, LaneInUse, Layout, State }
 import ./talk
 
 // No car moves, and no lane is closed or opened, without a receipt.
-claim never uses State.save_lot except [requests.run_once]
-claim never uses State.set_closed except [requests.run_once]
+claim never uses State.save_lot except [receipts.run_once]
+claim never uses State.set_closed except [receipts.run_once]
 
 data Options is cli.Cli {
   listen: net.Address,  // where handhelds send their requests

@@ -1,8 +1,10 @@
 // These tests send long runs of commands, and have the model in yard.tests follow the replies.
 import random
 import ./lane { Car, Length, Plate }
-import ./protocol { CarCommand, Takeover }
+import ./protocol { CarCommand, Command, Takeover }
 import ./queries { run_query }
+import ./receipts { Submission, run_once }
+import ./state { State }
 import ./yard { Strip, Vehicle, Yard }
 
 // The server's records, the real cars, and every command so far with the reply to its repeat.

@@ -2,7 +2,7 @@
 // cars and know nothing of the server's rules, so this catches whatever sends one to the wrong car.
 import random
 import ./protocol
-import ./requests { Submission }
+import ./receipts { Submission }
 import ./state { State }
 
 type Step =
@@ -40,7 +40,7 @@ fn Shift.send(edit self, who: Int, wording: Str) -> Text {
   edit attendant = @attendants[who]
   attendant.number += 1
   submission = Submission { handheld: attendant.name, number: attendant.number, wording, command }
-  requests.run_once(edit @state, submission)
+  receipts.run_once(edit @state, submission)
 }
 
 // Turns the reply into steps, as README.md says to.

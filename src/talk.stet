@@ -9,7 +9,7 @@ import server/saved_state
 import ./ledger
 import ./protocol
 import ./queries
-import ./requests
+import ./receipts
 import ./state { database, State }
 
 data Datagram { sender: net.Peer, bytes: List<u8> }
@@ -81,25 +81,25 @@ fn answer(handheld: Str, envelope: protocol.Envelope) -> Text {
     :command(command) => {
       // A byte that isn't UTF-8 turns into three, and a receipt has to fit in the disk's reserve.
       wording = envelope.words.join(" ").utf8_lossy().first_bytes(protocol.max_request_size)
-      submit(requests.Submission { handheld, number: envelope.number, wording, command })
+      submit(receipts.Submission { handheld, number: envelope.number, wording, command })
     }
   }
 }
 
 // Returns the command's reply once that's on disk, or else asks for the command again.
-fn submit(submission: requests.Submission) -> Text {
+fn submit(submission: receipts.Submission) -> Text {
   claim result == "ERR retry"
     or any saved_state.Database<State>.change<Text>(_, _) returned reply { reply == result }
   claim result == "ERR retry"
-    or (any requests.run_once(_, _) returned reply { reply == result })
-    or (any requests.refuse_once(_, _) returned reply { reply == result })
+    or (any receipts.run_once(_, _) returned reply { reply == result })
+    or (any receipts.refuse_once(_, _) returned reply { reply == result })
 
   // What's saved is the command as it was sent, so a retransmission finds its own receipt.
-  claim before requests.run_once(_, run) { run == submission }
-  claim before requests.refuse_once(_, refused) { refused == submission }
+  claim before receipts.run_once(_, run) { run == submission }
+  claim before receipts.refuse_once(_, refused) { refused == submission }
 
   // A command is only refused for lack of space once the store has said that the disk is full.
-  claim before requests.refuse_once(_, _) { save_command failed error.Error { cause: :full, .. } }
+  claim before receipts.refuse_once(_, _) { save_command failed error.Error { cause: :full, .. } }
 
   save_command_or_refusal(submission) catch e {
     // It may have been saved all the same, which a retransmission will find out.
@@ -110,7 +110,7 @@ fn submit(submission: requests.Submission) -> Text {
 
 // If the disk has no space for a command, its refusal is saved instead. That's final, where a
 // handheld that's told to retry can't go on to fetch a car.
-fn save_command_or_refusal(submission: requests.Submission) -> Text {
+fn save_command_or_refusal(submission: receipts.Submission) -> Text {
   save_command(submission) catch error.Error { cause: :full, .. } {
     Log.line("can't save a command: the disk is full")
     save_refusal(submission)
@@ -118,21 +118,21 @@ fn save_command_or_refusal(submission: requests.Submission) -> Text {
 }
 
 // A command's moves and its receipt are one change.
-fn save_command(submission: requests.Submission) -> Text {
+fn save_command(submission: receipts.Submission) -> Text {
   database.change(rules.no_caller(), (state, tx) => {
     claim ledger.is_settled(state, submission)
 
     // A full disk shouldn't keep people from their cars. The store only allows this if it's small.
     if submission.command is :car(:fetch(_)) | :done(_) { tx.allow_when_full() }
-    requests.run_once(edit state, submission)
+    receipts.run_once(edit state, submission)
   })
 }
 
-fn save_refusal(submission: requests.Submission) -> Text {
+fn save_refusal(submission: receipts.Submission) -> Text {
   database.change(rules.no_caller(), (state, tx) => {
     claim ledger.is_settled(state, submission)
 
     tx.allow_when_full()
-    requests.refuse_once(edit state, submission)
+    receipts.refuse_once(edit state, submission)
   })
 }
