@@ -2,6 +2,7 @@
 import time
 import ./due { Cursor }
 import ./lane { Car, LaneName, Length, Plate }
+import ./wording { cut_word, words_of }
 
 pub const max_request_size = 512
 
@@ -39,22 +40,8 @@ pub fn open_envelope(datagram: [u8]) -> Envelope? {
   Envelope { token: try token.utf8(), number, words: words_of(body) }
 }
 
-// Returns the first word and the rest, each without the white space at its ends.
-fn cut_word(bytes: [u8]) -> ([u8], [u8]) {
-  trimmed = bytes.trim()
-  end = trimmed.find_where(byte => byte.is_space()) else trimmed.size
-  (trimmed[..end], trimmed[end..].trim())
-}
-
-// All that follows a DONE's lane is the holder's name, so it counts as one word, spaces and all.
-fn words_of(body: [u8]) -> List<[u8]> {
-  (verb, rest) = cut_word(body)
-  (lane, holder) = cut_word(rest)
-  if verb == "DONE" and not holder.is_empty() { [verb, lane, holder] } else { body.words().list() }
-}
-
 pub fn parse(words: [[u8]]) -> Request fails BadRequest {
-  match words.map(word => word.utf8_lossy())[..] {
+  match words {
     ["PARK", plate, length, leaves] => {
       car = Car {
         plate: parse_plate(plate),
@@ -69,7 +56,7 @@ pub fn parse(words: [[u8]]) -> Request fails BadRequest {
     ["CLEAR", due_by] => :command(:car(:clear(parse_time(due_by))))
     ["DONE"] => :command(:done(none))
     ["DONE", name] => :command(:done(Takeover { lane: parse_lane(name) }))
-    ["DONE", name, _] => :command(:done(Takeover { lane: parse_lane(name), holder: words[2] }))
+    ["DONE", name, holder] => :command(:done(Takeover { lane: parse_lane(name), holder }))
     ["CLOSE", name] => :command(:set_closed(parse_lane(name), true))
     ["OPEN", name] => :command(:set_closed(parse_lane(name), false))
     ["WHERE", plate] => :query(:locate(parse_plate(plate)))
@@ -81,22 +68,24 @@ pub fn parse(words: [[u8]]) -> Request fails BadRequest {
   }
 }
 
-fn parse_lane(word: Str) -> LaneName fails BadRequest {
-  LaneName.of(word.upper_ascii()) else fail :bad_lane
+fn parse_lane(word: [u8]) -> LaneName fails BadRequest {
+  LaneName.of(word.utf8_lossy().upper_ascii()) else fail :bad_lane
 }
 
-fn parse_plate(word: Str) -> Plate fails BadRequest {
-  Plate.of(word.upper_ascii()) else fail :bad_plate
+fn parse_plate(word: [u8]) -> Plate fails BadRequest {
+  Plate.of(word.utf8_lossy().upper_ascii()) else fail :bad_plate
 }
 
-fn parse_cursor(plate_word: Str, time_word: Str) -> Cursor fails BadRequest {
+fn parse_cursor(plate_word: [u8], time_word: [u8]) -> Cursor fails BadRequest {
   plate = parse_plate(plate_word)
   (parse_time(time_word), plate)
 }
 
-fn parse_length(word: Str) -> Length fails BadRequest {
+fn parse_length(word: [u8]) -> Length fails BadRequest {
   centimeters = word.parse_digits(10) else fail :bad_length
   Length.of(centimeters) else fail :bad_length
 }
 
-fn parse_time(word: Str) -> Moment fails BadRequest { time.parse(word) else fail :bad_time }
+fn parse_time(word: [u8]) -> Moment fails BadRequest {
+  time.parse(word.utf8_lossy()) else fail :bad_time
+}

@@ -4,6 +4,7 @@ import ./due { DueCar, due_page }
 import ./lane { Car }
 import ./protocol { Query }
 import ./state { State }
+import ./wording { on_one_line }
 
 pub fn run_query(state: State, handheld: Str, query: Query) -> Text {
   match query {
@@ -23,9 +24,7 @@ pub fn run_query(state: State, handheld: Str, query: Query) -> Text {
     }
     :last => {
       last = state.receipts.get(handheld) else return "OK 0"
-
-      // A holder's name may have line ends, which would pass for the start of the reply.
-      "OK {last.number}\n{last.wording.replace("\r", " ").replace("\n", " ")}\n{last.reply}"
+      "OK {last.number}\n{on_one_line(last.wording)}\n{last.reply}"
     }
   }
 }

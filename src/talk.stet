@@ -11,6 +11,7 @@ import ./protocol
 import ./queries
 import ./receipts
 import ./state { database, State }
+import ./wording { wording_of }
 
 data Datagram { sender: net.Peer, bytes: List<u8> }
 
@@ -79,8 +80,7 @@ fn answer(handheld: Str, envelope: protocol.Envelope) -> Text {
   match request {
     :query(query) => queries.run_query(database.state(), handheld, query)
     :command(command) => {
-      // A byte that isn't UTF-8 turns into three, and a receipt has to fit in the disk's reserve.
-      wording = envelope.words.join(" ").utf8_lossy().first_bytes(protocol.max_request_size)
+      wording = wording_of(envelope.words)
       submit(receipts.Submission { handheld, number: envelope.number, wording, command })
     }
   }
