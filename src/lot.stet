@@ -2,7 +2,7 @@
 import ./lane { Car, Lane, LaneName, Plate }
 import ./placement { MayTrap, choose_lane, fits, has_room_for, traps_nobody, will_do }
 import ./tarmac {
-  Cleared, Lanes, has_car, is_clear, is_fetch, is_park, is_placed, is_update, needs_clearing,
+  MidJob, Lanes, has_car, is_clear, is_fetch, is_park, is_placed, is_update, needs_clearing,
 }
 
 // `held` has the lanes where other attendants are at work, which a car avoids if it can.
@@ -26,9 +26,9 @@ pub type Outcome =
 pub spec fn Lot.contents(self) -> Lanes { SpecMap.of(@lanes) }
 
 // The lot as it would be with this many cars backed out of a lane.
-spec fn Lot.cleared(self, from: LaneName, count: Int) -> Cleared {
+spec fn Lot.mid_job(self, from: LaneName, count: Int) -> MidJob {
   cars = @lanes.get(from)?.cars else []
-  Cleared { lanes: @contents(), from, staying: cars[..(cars.size - count).clamp(0, cars.size)] }
+  MidJob { lanes: @contents(), from, staying: cars[..(cars.size - count).clamp(0, cars.size)] }
 }
 
 // The number of places that have a car with this plate.
@@ -90,8 +90,8 @@ pub fn Lot.fetch(edit self, plate: Plate) -> Job fails Refusal {
   in_front = @lanes[from].pull_from(position + 1)
   _ = @lanes[from].pull_from(position)
   spec before = (old @lanes)[from].cars
-  spec pulled = Cleared { lanes: @contents(), from, staying: @lanes[from].cars }
-  spec cleared = Cleared { lanes: old @contents(), from, staying: before[..position] }
+  spec pulled = MidJob { lanes: @contents(), from, staying: @lanes[from].cars }
+  spec mid_job = MidJob { lanes: old @contents(), from, staying: before[..position] }
   prove identical(in_front, before[position + 1..])
   prove in_front.sum(car => car.length) <= @lanes[from].room()
   prove every other: Text {
@@ -99,13 +99,13 @@ pub fn Lot.fetch(edit self, plate: Plate) -> Job fails Refusal {
       == old @places(other) - Int(other == plate)
   }
 
-  prove tarmac.starts_alike(pulled, cleared)
+  prove tarmac.starts_alike(pulled, mid_job)
   job = @repark(from, in_front)
-  proof tarmac.parks_alike(pulled, cleared, before[position + 1..], job.moves, @contents())
+  proof tarmac.parks_alike(pulled, mid_job, before[position + 1..], job.moves, @contents())
   job
 }
 
-// Changes a car's return time, and clears blockers from its lane before an owner is waiting. It
+// Changes a car's return time, and moves blockers out of its lane before an owner is waiting. It
 // never digs for one, since that would move cars that could have stayed where they are.
 pub fn Lot.update(edit self, plate: Plate, leaves: Moment) -> Job fails Refusal {
   claim succeeds == (old @places(plate) > 0)
@@ -122,13 +122,13 @@ pub fn Lot.update(edit self, plate: Plate, leaves: Moment) -> Job fails Refusal 
   (from, position) = @locate(plate) else fail :no_such_car
   @lanes[from].set_departure(position, leaves)
   spec retimed = self
-  job = @move_front(from, @clearable_count(from))
+  job = @move_front(from, @movable_count(from))
   proof {
     cars = retimed.lanes[from].cars
     aisle = cars[cars.size - job.moves.size..]
-    cleared = retimed.cleared(from, job.moves.size)
-    from_start = Cleared { ..cleared, lanes: old @contents() }
-    tarmac.parks_alike(cleared, from_start, aisle, job.moves, @contents())
+    mid_job = retimed.mid_job(from, job.moves.size)
+    from_start = MidJob { ..mid_job, lanes: old @contents() }
+    tarmac.parks_alike(mid_job, from_start, aisle, job.moves, @contents())
     tarmac.frees(from_start, aisle, job.moves, @contents())
     if job.moves.is_empty() {
       tarmac.front_alike(retimed.contents(), old @contents(), from, cars)
@@ -199,9 +199,9 @@ fn Lot.lane_to_clear(self, due_by: Moment) -> LaneName? {
 
 // Returns how many blockers can leave this lane together for places where they trap nobody. Each
 // try copies the lot, so it's a binary search.
-fn Lot.clearable_count(self, from: LaneName) -> Int {
+fn Lot.movable_count(self, from: LaneName) -> Int {
   claim 0 <= result <= @lanes[from].blockers_at_front()
-  claim result == 0 or @can_clear(from, result)
+  claim result == 0 or @can_move_front(from, result)
   claim if result == 0 { tarmac.front_may_stay(@contents(), from, @lanes[from].cars) }
 
   var low = 0, high = @lanes[from].blockers_at_front()
@@ -209,13 +209,17 @@ fn Lot.clearable_count(self, from: LaneName) -> Int {
     invariant if high == 0 { tarmac.front_may_stay(@contents(), from, @lanes[from].cars) }
 
     count = high - (high - low) / 2
-    if @can_clear(from, count) { low = count } else { high = count - 1 }
+    if @can_move_front(from, count) { low = count } else { high = count - 1 }
   }
 
   low
 }
 
-fn Lot.can_clear(self, from: LaneName, count: Int) -> Bool {
+// Returns whether these blockers would all go where they trap nobody. It's enough to judge each
+// move against the lot from before the job. The cars are parked latest first, so none traps one
+// that has moved. And a blocker that goes back traps a car that stays, with or without the others
+// there.
+fn Lot.can_move_front(self, from: LaneName, count: Int) -> Bool {
   claim if count == 1 and not result { tarmac.front_may_stay(@contents(), from, @lanes[from].cars) }
 
   job = @trial_job(from, count)
@@ -223,7 +227,7 @@ fn Lot.can_clear(self, from: LaneName, count: Int) -> Bool {
   prove if count == 1 {
     job.moves.size == 1
       and identical(job.moves[0].car, cars[cars.size - 1])
-      and @cleared(from, 1).allows([], job.moves[0])
+      and @mid_job(from, 1).allows([], job.moves[0])
   }
 
   job.moves.all(move => not @lanes[move.to].is_trapped_by(move.car))
@@ -243,30 +247,30 @@ fn Lot.move_front(edit self, from: LaneName, count: Int, may_trap: MayTrap = :an
   claim every plate: Text { @places(plate) == old @places(plate) }
 
   spec before = (old @lanes)[from].cars
-  spec is_for_clear = may_trap is not :anyone
-  spec cleared = Cleared { ..(old self).cleared(from, count), is_for_clear }
+  spec spares_free_cars = may_trap is not :anyone
+  spec mid_job = MidJob { ..(old self).mid_job(from, count), spares_free_cars }
   claim tarmac.is_latest_first(result.moves)
   claim result.from == from and result.moves.size == count and 0 <= count <= before.size
-  claim cleared.parks(before[before.size - count..], result.moves, @contents())
+  claim mid_job.parks(before[before.size - count..], result.moves, @contents())
 
   // In a CLEAR, no car is newly trapped, and none that moved is trapped at all.
-  claim if is_for_clear { tarmac.traps_no_more(old @contents(), @contents()) }
-  claim if is_for_clear {
+  claim if spares_free_cars { tarmac.traps_no_more(old @contents(), @contents()) }
+  claim if spares_free_cars {
     every position in before.size - count..@lanes[from].cars.size {
       not tarmac.is_trapped(@lanes[from].cars, position)
     }
   }
 
   cars = @lanes[from].pull_from(@lanes[from].cars.size - count)
-  spec pulled = Cleared { lanes: @contents(), from, staying: @lanes[from].cars, is_for_clear }
+  spec pulled = MidJob { lanes: @contents(), from, staying: @lanes[from].cars, spares_free_cars }
   prove identical(cars, before[before.size - count..])
-  prove tarmac.starts_alike(pulled, cleared)
+  prove tarmac.starts_alike(pulled, mid_job)
   job = @repark(from, cars, may_trap)
   proof {
     aisle = before[before.size - count..]
-    tarmac.parks_alike(pulled, cleared, aisle, job.moves, @contents())
-    if is_for_clear {
-      tarmac.goes_back_safely(cleared, aisle, job.moves, @contents())
+    tarmac.parks_alike(pulled, mid_job, aisle, job.moves, @contents())
+    if spares_free_cars {
+      tarmac.goes_back_safely(mid_job, aisle, job.moves, @contents())
     }
   }
 
@@ -286,18 +290,18 @@ fn Lot.repark(edit self, from: LaneName, take cars: List<Car>, may_trap: MayTrap
     @places(plate) == old @places(plate) + (old cars).count(car => car.plate == plate)
   }
 
-  spec is_for_clear = may_trap is not :anyone
-  spec cleared = Cleared {
+  spec spares_free_cars = may_trap is not :anyone
+  spec mid_job = MidJob {
     lanes: old @contents(),
     from,
     staying: (old @lanes)[from].cars,
-    is_for_clear,
+    spares_free_cars,
   }
 
   claim tarmac.is_latest_first(result.moves)
   claim result.from == from and result.moves.size == old cars.size
-  claim cleared.parks(old cars, result.moves, @contents())
-  claim if is_for_clear { cleared.traps_only_at_home(result.moves) }
+  claim mid_job.parks(old cars, result.moves, @contents())
+  claim if spares_free_cars { mid_job.traps_only_at_home(result.moves) }
 
   cars.sort_by(car => -car.leaves.micros())
   var moves = List<Move>()
@@ -306,10 +310,10 @@ fn Lot.repark(edit self, from: LaneName, take cars: List<Car>, may_trap: MayTrap
       and cars[done..].sum(waiting => waiting.length) <= @lanes[from].room()
     invariant @agrees_with(moves)
     invariant moves.map(move => move.car) == cars[..done]
-    invariant cleared.leads_to(moves, @contents())
-    invariant cleared.traps_only_if_forced(moves)
-    invariant cleared.refills_only_if_forced(moves)
-    invariant if is_for_clear { cleared.traps_only_at_home(moves) }
+    invariant mid_job.leads_to(moves, @contents())
+    invariant mid_job.traps_only_if_forced(moves)
+    invariant mid_job.refills_only_if_forced(moves)
+    invariant if spares_free_cars { mid_job.traps_only_at_home(moves) }
     invariant every plate: Text {
       @places(plate) == old @places(plate) + cars[..done].count(parked => parked.plate == plate)
     }
@@ -320,9 +324,9 @@ fn Lot.repark(edit self, from: LaneName, take cars: List<Car>, may_trap: MayTrap
     prove @agrees_with(moves)
     proof {
       move = Move { car, to }
-      tarmac.one_more_move(cleared, moves, move, now, @contents())
-      tarmac.one_more_refill(cleared, moves, move, now)
-      if is_for_clear { tarmac.spares_those_staying(cleared, moves, move) }
+      tarmac.one_more_move(mid_job, moves, move, now, @contents())
+      tarmac.one_more_refill(mid_job, moves, move, now)
+      if spares_free_cars { tarmac.spares_those_staying(mid_job, moves, move) }
     }
 
     moves.push(Move { car, to })

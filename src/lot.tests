@@ -76,7 +76,7 @@ test "a delayed car gets out of the way" {
   expect moves_after_update("953 ___", "A3", 6) == "A3 to B"
 }
 
-test "a car that's wanted early is cleared" {
+test "the cars in front of one that's wanted early get out of its way" {
   expect moves_after_update("953 ___", "A1", 1) == "A2 to B, A3 to B"
 }
 

@@ -51,59 +51,65 @@ pub spec fn is_park(before: Lanes, car: Car, to: LaneName, after: Lanes) -> Bool
   is_open(before, to) and is_placed(before, car, to, after)
 }
 
-// The lot while a job's cars wait in the aisle. Only `staying` is left in the lane `from`.
-pub spec data Cleared { lanes: Lanes, from: LaneName, staying: [Car], is_for_clear: Bool = false }
+// The lot while a job's cars wait in the aisle. Only `staying` is left in the lane `from`. A job
+// that `spares_free_cars`, as a CLEAR's does, may refill a closed lane sooner than trap one.
+pub spec data MidJob {
+  lanes: Lanes,
+  from: LaneName,
+  staying: [Car],
+  spares_free_cars: Bool = false,
+}
 
-pub spec fn Cleared.cars_in(self, name: LaneName) -> [Car] {
+pub spec fn MidJob.cars_in(self, name: LaneName) -> [Car] {
   lane = @lanes.get(name) else return []
   if name == @from { @staying } else { lane.cars }
 }
 
 // The cars in a lane once these moves have been made.
-pub spec fn Cleared.cars_after(self, moves: [Move], name: LaneName) -> [Car] {
+pub spec fn MidJob.cars_after(self, moves: [Move], name: LaneName) -> [Car] {
   @cars_in(name) + moves.filter(move => move.to == name).map(move => move.car)
 }
 
 // Whether, once these moves have been made, the lane is open and has room for the car.
-spec fn Cleared.has_room(self, moves: [Move], car: Car, name: LaneName) -> Bool {
+spec fn MidJob.has_room(self, moves: [Move], car: Car, name: LaneName) -> Bool {
   lane = @lanes.get(name) else return false
   not lane.is_closed
     and @cars_after(moves, name).sum(parked => parked.length) + car.length <= lane.length
 }
 
 // Whether it also has no earlier departure.
-spec fn Cleared.is_good_lane(self, moves: [Move], car: Car, name: LaneName) -> Bool {
+spec fn MidJob.is_good_lane(self, moves: [Move], car: Car, name: LaneName) -> Bool {
   @has_room(moves, car, name) and traps_nobody(car, @cars_after(moves, name))
 }
 
 // Whether the next move traps nobody, or else has no good lane to go to.
-pub spec fn Cleared.allows(self, made: [Move], next: Move) -> Bool {
+pub spec fn MidJob.allows(self, made: [Move], next: Move) -> Bool {
   opaque
   traps_nobody(next.car, @cars_after(made, next.to))
     or every name: LaneName { not @is_good_lane(made, next.car, name) }
 }
 
-pub spec fn Cleared.traps_only_if_forced(self, moves: [Move]) -> Bool {
+pub spec fn MidJob.traps_only_if_forced(self, moves: [Move]) -> Bool {
   every turn, move in moves { @allows(moves[..turn], move) }
 }
 
 // Whether the next move is to an open lane, or else back where the car came from since no open lane
-// has room. For a CLEAR, room where it would trap a car that's free doesn't count.
-pub spec fn Cleared.respects_closures(self, made: [Move], next: Move) -> Bool {
+// has room. If the job spares free cars, room where it would trap one doesn't count.
+pub spec fn MidJob.respects_closures(self, made: [Move], next: Move) -> Bool {
   opaque
   is_open(@lanes, next.to)
     or (next.to == @from and every name: LaneName {
       not @has_room(made, next.car, name)
-        or (@is_for_clear and not traps_nobody_new(next.car, @cars_after(made, name)))
+        or (@spares_free_cars and not traps_nobody_new(next.car, @cars_after(made, name)))
     })
 }
 
-pub spec fn Cleared.refills_only_if_forced(self, moves: [Move]) -> Bool {
+pub spec fn MidJob.refills_only_if_forced(self, moves: [Move]) -> Bool {
   every turn, move in moves { @respects_closures(moves[..turn], move) }
 }
 
 // Whether these moves lead to `after`, with no other change to any lane or car.
-pub spec fn Cleared.leads_to(self, moves: [Move], after: Lanes) -> Bool {
+pub spec fn MidJob.leads_to(self, moves: [Move], after: Lanes) -> Bool {
   (every move in moves { @lanes.has(move.to) }) and every name: LaneName {
     after.get(name)?.length == @lanes.get(name)?.length
       and is_open(after, name) == is_open(@lanes, name)
@@ -112,7 +118,7 @@ pub spec fn Cleared.leads_to(self, moves: [Move], after: Lanes) -> Bool {
 }
 
 // Whether these moves park each car from the aisle once, by the rules, and that leads to `after`.
-pub spec fn Cleared.parks(self, aisle: [Car], moves: [Move], after: Lanes) -> Bool {
+pub spec fn MidJob.parks(self, aisle: [Car], moves: [Move], after: Lanes) -> Bool {
   opaque
   is_permutation(moves.map(move => move.car), aisle)
     and @traps_only_if_forced(moves)
@@ -126,8 +132,8 @@ pub spec fn is_fetch(before: Lanes, plate: Str, job: Job, after: Lanes) -> Bool 
   position = lane.cars.size - job.moves.size - 1
   if position < 0 or lane.cars[position].plate != plate { return false }
 
-  cleared = Cleared { lanes: before, from: job.from, staying: lane.cars[..position] }
-  cleared.parks(lane.cars[position + 1..], job.moves, after)
+  mid_job = MidJob { lanes: before, from: job.from, staying: lane.cars[..position] }
+  mid_job.parks(lane.cars[position + 1..], job.moves, after)
 }
 
 // A lane's cars once this one has its new time.
@@ -137,7 +143,7 @@ pub spec fn retimed(cars: [Car], plate: Str, leaves: Moment) -> [Car] {
 }
 
 // Whether each car that moves was in front of an earlier departure, and no longer is.
-pub spec fn Cleared.only_frees(self, moves: [Move]) -> Bool {
+pub spec fn MidJob.only_frees(self, moves: [Move]) -> Bool {
   opaque
   every turn, move in moves {
     not traps_nobody(move.car, @staying)
@@ -148,7 +154,7 @@ pub spec fn Cleared.only_frees(self, moves: [Move]) -> Bool {
 // Whether the last of a lane's cars traps nobody there, or else has no good lane to go to.
 pub spec fn front_may_stay(lanes: Lanes, from: LaneName, cars: [Car]) -> Bool {
   car = cars.last() else return true
-  Cleared { lanes, from, staying: cars[..cars.size - 1] }.allows([], Move { car, to: from })
+  MidJob { lanes, from, staying: cars[..cars.size - 1] }.allows([], Move { car, to: from })
 }
 
 // The car gets its new time. The job backs blockers out of its lane, and they're parked again. It
@@ -161,8 +167,8 @@ pub spec fn is_update(before: Lanes, plate: Str, leaves: Moment, job: Job, after
 
   if job.moves.is_empty() and not front_may_stay(before, job.from, cars) { return false }
 
-  cleared = Cleared { lanes: before, from: job.from, staying: cars[..depth] }
-  cleared.parks(cars[depth..], job.moves, after) and cleared.only_frees(job.moves)
+  mid_job = MidJob { lanes: before, from: job.from, staying: cars[..depth] }
+  mid_job.parks(cars[depth..], job.moves, after) and mid_job.only_frees(job.moves)
 }
 
 // Whether any car in front of this one leaves later.
@@ -208,14 +214,14 @@ pub spec fn is_clear(before: Lanes, due_by: Moment, job: Job, after: Lanes) -> B
   depth = lane.cars.size - job.moves.size
   if not any position in 0..=depth { is_trapped_due(lane.cars, due_by, position) } { return false }
 
-  cleared = Cleared {
+  mid_job = MidJob {
     lanes: before,
     from: job.from,
     staying: lane.cars[..depth],
-    is_for_clear: true,
+    spares_free_cars: true,
   }
 
-  cleared.parks(lane.cars[depth..], job.moves, after)
+  mid_job.parks(lane.cars[depth..], job.moves, after)
     and not needs_clearing(after, due_by, job.from)
     and traps_no_more(before, after)
 }

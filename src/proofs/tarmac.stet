@@ -2,50 +2,50 @@
 part of tarmac
 
 // A job's rules follow from parking its cars one at a time.
-pub proof fn one_more_move(cleared: Cleared, moves: [Move], move: Move, now: Lanes, next: Lanes) {
-  require cleared.traps_only_if_forced(moves), cleared.leads_to(moves, now)
+pub proof fn one_more_move(mid_job: MidJob, moves: [Move], move: Move, now: Lanes, next: Lanes) {
+  require mid_job.traps_only_if_forced(moves), mid_job.leads_to(moves, now)
   require is_placed(now, move.car, move.to, next)
 
-  claim cleared.traps_only_if_forced(moves + [move])
-  claim cleared.leads_to(moves + [move], next)
+  claim mid_job.traps_only_if_forced(moves + [move])
+  claim mid_job.leads_to(moves + [move], next)
 
-  prove cleared.allows(moves, move)
+  prove mid_job.allows(moves, move)
 }
 
-pub proof fn one_more_refill(cleared: Cleared, moves: [Move], move: Move, now: Lanes) {
-  require cleared.refills_only_if_forced(moves), cleared.leads_to(moves, now)
+pub proof fn one_more_refill(mid_job: MidJob, moves: [Move], move: Move, now: Lanes) {
+  require mid_job.refills_only_if_forced(moves), mid_job.leads_to(moves, now)
   require is_open(now, move.to)
-    or (move.to == cleared.from and every name: LaneName {
+    or (move.to == mid_job.from and every name: LaneName {
       if now.get(name) is some(lane) and has_room_for(move.car, lane) {
-        cleared.is_for_clear and not traps_nobody_new(move.car, lane.cars)
+        mid_job.spares_free_cars and not traps_nobody_new(move.car, lane.cars)
       }
     })
 
-  claim cleared.refills_only_if_forced(moves + [move])
+  claim mid_job.refills_only_if_forced(moves + [move])
 }
 
-pub spec fn starts_alike(a: Cleared, b: Cleared) -> Bool {
-  a.from == b.from and a.is_for_clear == b.is_for_clear and every name: LaneName {
+pub spec fn starts_alike(a: MidJob, b: MidJob) -> Bool {
+  a.from == b.from and a.spares_free_cars == b.spares_free_cars and every name: LaneName {
     a.lanes.get(name)?.length == b.lanes.get(name)?.length
       and is_open(a.lanes, name) == is_open(b.lanes, name)
       and identical(a.cars_in(name), b.cars_in(name))
   }
 }
 
-proof fn allows_alike(a: Cleared, b: Cleared, moves: [Move], move: Move) {
+proof fn allows_alike(a: MidJob, b: MidJob, moves: [Move], move: Move) {
   require starts_alike(a, b), a.allows(moves, move)
 
   claim b.allows(moves, move)
 }
 
-proof fn closures_alike(a: Cleared, b: Cleared, moves: [Move], move: Move) {
+proof fn closures_alike(a: MidJob, b: MidJob, moves: [Move], move: Move) {
   require starts_alike(a, b), a.respects_closures(moves, move)
 
   claim b.respects_closures(moves, move)
 }
 
 // A job is judged only by each lane's length, whether it's open, and the cars that stay in it.
-pub proof fn parks_alike(a: Cleared, b: Cleared, aisle: [Car], moves: [Move], after: Lanes) {
+pub proof fn parks_alike(a: MidJob, b: MidJob, aisle: [Car], moves: [Move], after: Lanes) {
   require starts_alike(a, b), a.parks(aisle, moves, after)
 
   claim b.parks(aisle, moves, after)
@@ -74,33 +74,33 @@ pub spec fn is_latest_first(moves: [Move]) -> Bool {
 }
 
 // Cars that are parked latest first don't trap each other.
-pub proof fn frees(cleared: Cleared, aisle: [Car], moves: [Move], after: Lanes) {
-  require cleared.parks(aisle, moves, after), is_latest_first(moves)
-  require every car in aisle { not traps_nobody(car, cleared.staying) }
-  require every move in moves { traps_nobody(move.car, cleared.cars_in(move.to)) }
+pub proof fn frees(mid_job: MidJob, aisle: [Car], moves: [Move], after: Lanes) {
+  require mid_job.parks(aisle, moves, after), is_latest_first(moves)
+  require every car in aisle { not traps_nobody(car, mid_job.staying) }
+  require every move in moves { traps_nobody(move.car, mid_job.cars_in(move.to)) }
 
-  claim cleared.only_frees(moves)
+  claim mid_job.only_frees(moves)
 
   prove every move in moves { aisle.has(move.car) }
 }
 
 // Whether each car goes back where it came from, or else traps no free car that stays put.
-pub spec fn Cleared.traps_only_at_home(self, moves: [Move]) -> Bool {
+pub spec fn MidJob.traps_only_at_home(self, moves: [Move]) -> Bool {
   every move in moves {
     move.to == @from or traps_nobody_new(move.car, @cars_in(move.to))
   }
 }
 
 // The cars that have been added trapped nobody new, so whoever is trapped now was trapped before.
-pub proof fn spares_those_staying(cleared: Cleared, moves: [Move], move: Move) {
-  require cleared.traps_only_at_home(moves)
-  require move.to == cleared.from or traps_nobody_new(move.car, cleared.cars_after(moves, move.to))
+pub proof fn spares_those_staying(mid_job: MidJob, moves: [Move], move: Move) {
+  require mid_job.traps_only_at_home(moves)
+  require move.to == mid_job.from or traps_nobody_new(move.car, mid_job.cars_after(moves, move.to))
 
-  claim cleared.traps_only_at_home(moves + [move])
+  claim mid_job.traps_only_at_home(moves + [move])
 
-  if move.to != cleared.from {
+  if move.to != mid_job.from {
     added = moves.filter(made => made.to == move.to).map(made => made.car)
-    lane_spares_those_staying(cleared.cars_in(move.to), added, move.car)
+    lane_spares_those_staying(mid_job.cars_in(move.to), added, move.car)
   }
 }
 
@@ -128,28 +128,28 @@ proof fn lane_traps_no_more(staying: [Car], aisle: [Car], added: [Car]) {
   }
 }
 
-pub proof fn goes_back_safely(cleared: Cleared, aisle: [Car], moves: [Move], after: Lanes) {
-  require cleared.parks(aisle, moves, after), is_latest_first(moves)
-  require cleared.traps_only_at_home(moves)
-  require cleared.lanes.get(cleared.from) is some(lane) and lane.cars == cleared.staying + aisle
+pub proof fn goes_back_safely(mid_job: MidJob, aisle: [Car], moves: [Move], after: Lanes) {
+  require mid_job.parks(aisle, moves, after), is_latest_first(moves)
+  require mid_job.traps_only_at_home(moves)
+  require mid_job.lanes.get(mid_job.from) is some(lane) and lane.cars == mid_job.staying + aisle
 
-  claim traps_no_more(cleared.lanes, after)
-  claim after.get(cleared.from) is some(lane) and every position in 0..lane.cars.size {
-    if is_trapped(lane.cars, position) { position < cleared.staying.size }
+  claim traps_no_more(mid_job.lanes, after)
+  claim after.get(mid_job.from) is some(lane) and every position in 0..lane.cars.size {
+    if is_trapped(lane.cars, position) { position < mid_job.staying.size }
   }
 
   prove every move in moves { aisle.has(move.car) }
   prove every name: LaneName {
     if after.get(name) is some(lane) {
-      cleared.lanes.get(name) is some(was)
+      mid_job.lanes.get(name) is some(was)
         and was_trapped_already(was.cars, lane.cars)
         and every position in 0..lane.cars.size {
-          if is_trapped(lane.cars, position) { position < cleared.cars_in(name).size }
+          if is_trapped(lane.cars, position) { position < mid_job.cars_in(name).size }
         }
     }
   } by {
     added = moves.filter(move => move.to == name).map(move => move.car)
-    lane_traps_no_more(cleared.cars_in(name), if name == cleared.from { aisle } else { [] }, added)
+    lane_traps_no_more(mid_job.cars_in(name), if name == mid_job.from { aisle } else { [] }, added)
   }
 }
 
@@ -161,15 +161,15 @@ pub proof fn leaves_alone(before: Lanes, command: CarCommand, outcome: Outcome, 
   }
 }
 
-proof fn gains_only_from_aisle(cleared: Cleared, aisle: [Car], moves: [Move], after: Lanes) {
-  require cleared.parks(aisle, moves, after)
-  require cleared.lanes.get(cleared.from) is some(lane)
-    and every car in cleared.staying + aisle { lane.cars.any(was => was.plate == car.plate) }
+proof fn gains_only_from_aisle(mid_job: MidJob, aisle: [Car], moves: [Move], after: Lanes) {
+  require mid_job.parks(aisle, moves, after)
+  require mid_job.lanes.get(mid_job.from) is some(lane)
+    and every car in mid_job.staying + aisle { lane.cars.any(was => was.plate == car.plate) }
 
-  claim keeps_closures(cleared.lanes, after)
+  claim keeps_closures(mid_job.lanes, after)
 
   prove every move in moves { aisle.has(move.car) }
-  prove every move in moves { is_open(cleared.lanes, move.to) or move.to == cleared.from }
+  prove every move in moves { is_open(mid_job.lanes, move.to) or move.to == mid_job.from }
 }
 
 pub proof fn closed_lanes_only_empty(
@@ -187,8 +187,14 @@ pub proof fn closed_lanes_only_empty(
     cars = if command is :update(plate, leaves) { retimed(parked, plate, leaves) } else { parked }
     depth = cars.size - job.moves.size
     staying = cars[..depth - Int(command is :fetch(_))]
-    cleared = Cleared { lanes: before, from: job.from, staying, is_for_clear: command is :clear(_) }
-    gains_only_from_aisle(cleared, cars[depth..], job.moves, after)
+    mid_job = MidJob {
+      lanes: before,
+      from: job.from,
+      staying,
+      spares_free_cars: command is :clear(_),
+    }
+
+    gains_only_from_aisle(mid_job, cars[depth..], job.moves, after)
   }
 }
 
@@ -220,8 +226,8 @@ proof fn fetch_alike(a: Lanes, b: Lanes, plate: Str, job: Job, after_a: Lanes, a
 
   cars = a.get(job.from)?.cars else []
   position = cars.size - job.moves.size - 1
-  cleared = Cleared { lanes: a, from: job.from, staying: cars[..position] }
-  parks_alike(cleared, Cleared { ..cleared, lanes: b }, cars[position + 1..], job.moves, after_b)
+  mid_job = MidJob { lanes: a, from: job.from, staying: cars[..position] }
+  parks_alike(mid_job, MidJob { ..mid_job, lanes: b }, cars[position + 1..], job.moves, after_b)
 }
 
 proof fn update_alike(
@@ -239,8 +245,8 @@ proof fn update_alike(
 
   cars = retimed(a.get(job.from)?.cars else [], plate, leaves)
   depth = cars.size - job.moves.size
-  cleared = Cleared { lanes: a, from: job.from, staying: cars[..depth] }
-  parks_alike(cleared, Cleared { ..cleared, lanes: b }, cars[depth..], job.moves, after_b)
+  mid_job = MidJob { lanes: a, from: job.from, staying: cars[..depth] }
+  parks_alike(mid_job, MidJob { ..mid_job, lanes: b }, cars[depth..], job.moves, after_b)
   if job.moves.is_empty() { front_alike(a, b, job.from, cars) }
 }
 
@@ -251,6 +257,6 @@ proof fn clear_alike(a: Lanes, b: Lanes, due_by: Moment, job: Job, after_a: Lane
 
   cars = a.get(job.from)?.cars else []
   depth = cars.size - job.moves.size
-  cleared = Cleared { lanes: a, from: job.from, staying: cars[..depth], is_for_clear: true }
-  parks_alike(cleared, Cleared { ..cleared, lanes: b }, cars[depth..], job.moves, after_b)
+  mid_job = MidJob { lanes: a, from: job.from, staying: cars[..depth], spares_free_cars: true }
+  parks_alike(mid_job, MidJob { ..mid_job, lanes: b }, cars[depth..], job.moves, after_b)
 }
