@@ -1,7 +1,7 @@
 // Carries out a command that isn't a repeat.
 import ./holds { lanes_needed, take_over }
 import ./lane { LaneName }
-import ./ledger { is_answer, is_put_off }
+import ./ledger { is_carried_out_or_put_off, is_put_off }
 import ./lot { Lot, Outcome }
 import ./protocol { CarCommand, Command }
 import ./replies { busy_reply, reply_to }
@@ -25,7 +25,7 @@ pub fn run(edit state: State, handheld: Text, command: Command) -> Answer {
 // Works out the job on a copy of the lot, and saves that unless the job needs a held lane. The
 // handheld's own last job isn't in the way, since this command ends it.
 fn run_car_command(edit state: State, handheld: Text, command: CarCommand) -> Answer {
-  claim is_answer(old state, handheld, command, result, state.lanes.contents())
+  claim is_carried_out_or_put_off(old state, handheld, command, result, state.lanes.contents())
   claim every name: LaneName {
     result.holds.has(name)
       or is_undisturbed(old state.lanes.contents(), state.lanes.contents(), name)

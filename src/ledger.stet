@@ -17,7 +17,7 @@ pub spec fn is_settled(state: State, submission: Submission) -> Bool {
 }
 
 // Whether this is its handheld's latest command, and got this reply.
-spec fn is_answered(state: State, submission: Submission, reply: Str) -> Bool {
+spec fn has_receipt(state: State, submission: Submission, reply: Str) -> Bool {
   state.receipts.row(submission.handheld) is some(last)
     and last.number == submission.number
     and last.wording == submission.wording
@@ -42,11 +42,11 @@ pub spec fn repeats_first_reply(
   reply: Str,
   after: State,
 ) -> Bool {
-  if not is_settled(before, submission) { return is_answered(after, submission, reply) }
+  if not is_settled(before, submission) { return has_receipt(after, submission, reply) }
 
-  (is_answered(before, submission, reply) or reply is "ERR stale" | "ERR number_reused")
+  (has_receipt(before, submission, reply) or reply is "ERR stale" | "ERR number_reused")
     and every saved: Text {
-      if is_answered(before, submission, saved) { reply == saved }
+      if has_receipt(before, submission, saved) { reply == saved }
     }
 }
 
@@ -89,7 +89,7 @@ pub spec fn is_put_off(
 }
 
 // There's an outcome that follows the rules. It was either saved, or put off with no change.
-pub spec fn is_answer(
+pub spec fn is_carried_out_or_put_off(
   before: State,
   handheld: Text,
   command: CarCommand,
@@ -132,7 +132,13 @@ pub spec fn does_what_it_says(
   match submission.command {
     :car(command) => {
       answer = Answer { reply, holds: receipt.holds }
-      is_answer(before, submission.handheld, command, answer, after.lanes.contents())
+      is_carried_out_or_put_off(
+        before,
+        submission.handheld,
+        command,
+        answer,
+        after.lanes.contents(),
+      )
     }
     :done(takeover) => receipt.holds.is_empty()
       and identical(after.lanes, before.lanes)

@@ -13,7 +13,7 @@ import server/rules
 import server/saved_state
 import ./handhelds
 import ./receipts
-import ./state { database, LaneHeld, LaneInUse, Layout, State }
+import ./state { database, HeldLaneLeftOut, NoRoomForCars, Layout, State }
 import ./talk
 
 // No car moves, and no lane is closed or opened, without a receipt.
@@ -41,9 +41,9 @@ fn apply_layout(layout: Layout) {
 
   database.change(rules.no_caller(), (state, _) => state.set_layout(layout)) catch e {
     match e {
-      LaneHeld { name, holder } =>
+      HeldLaneLeftOut { name, holder } =>
         fail config.invalid("--lanes", "leaves out lane {name}, which {holder} holds")
-      LaneInUse { name } =>
+      NoRoomForCars { name } =>
         fail config.invalid("--lanes", "has no room for the cars that are in lane {name}")
       else => fail e
     }

@@ -62,13 +62,13 @@ pub fn State.new() -> State { State {} }
 
 pub State is saved_state.Stored {
   fn rules(before: State, after: State, edit tx: saved_state.Tx) {
-    numbers_rise = after.receipts.all_changes(before.receipts, (_, earlier, later) => {
+    receipts_advance = after.receipts.all_changes(before.receipts, (_, earlier, later) => {
       later is some(receipt) and (earlier is not some(last) or last.may_become(receipt))
     })
 
-    kept_numbers_rise =
-      tx.keeps_rule("a receipt only gives way to a higher number, or a takeover", numbers_rise)
-    proved require kept_numbers_rise
+    kept_receipts_advance =
+      tx.keeps_rule("a receipt only gives way to a higher number, or a takeover", receipts_advance)
+    proved require kept_receipts_advance
 
     if not tx.skips_proof {
       proved require if before.jobs_are_apart() { after.jobs_are_apart() }
@@ -173,12 +173,12 @@ pub fn State.has_layout(self, layout: Layout) -> Bool {
 }
 
 // The layout has no room for the cars in this lane.
-pub data LaneInUse { name: LaneName }
+pub data NoRoomForCars { name: LaneName }
 
 // The layout leaves out a lane of this handheld's open job.
-pub data LaneHeld { name: LaneName, holder: Text }
+pub data HeldLaneLeftOut { name: LaneName, holder: Text }
 
-fn State.hold_outside(self, layout: Layout) -> LaneHeld? {
+fn State.hold_outside(self, layout: Layout) -> HeldLaneLeftOut? {
   claim if result is some(held) {
     @is_holding(held.holder, held.name) and not layout.has(held.name)
   }
@@ -191,14 +191,14 @@ fn State.hold_outside(self, layout: Layout) -> LaneHeld? {
 
   for (holder, receipt) in @receipts.all().to_list() {
     name = receipt.holds.keys().first_where(it => not layout.has(it)) else continue
-    return LaneHeld { name, holder }
+    return HeldLaneLeftOut { name, holder }
   }
 
   none
 }
 
 // Adds, resizes and removes lanes, and leaves every car where it is.
-pub fn State.set_layout(edit self, layout: Layout) fails LaneHeld | LaneInUse {
+pub fn State.set_layout(edit self, layout: Layout) fails HeldLaneLeftOut | NoRoomForCars {
   claim if succeeds {
     every name: LaneName { @lanes.row(name)?.length == layout.get(name) }
   }
@@ -221,11 +221,11 @@ pub fn State.set_layout(edit self, layout: Layout) fails LaneHeld | LaneInUse {
   }
 
   // If it leaves out a held lane, it's refused for that, with such a lane and its holder.
-  claim (fails LaneHeld(_)) == any handheld: Text, name: LaneName {
+  claim (fails HeldLaneLeftOut(_)) == any handheld: Text, name: LaneName {
     (old self).is_holding(handheld, name) and not layout.has(name)
   }
 
-  claim if fails LaneHeld(held) {
+  claim if fails HeldLaneLeftOut(held) {
     @is_holding(held.holder, held.name) and not layout.has(held.name)
   }
 
@@ -233,13 +233,13 @@ pub fn State.set_layout(edit self, layout: Layout) fails LaneHeld | LaneInUse {
 
   for (name, lane) in @lanes.all().to_list() {
     if layout.has(name) { continue }
-    if not lane.cars.is_empty() { fail LaneInUse { name } }
+    if not lane.cars.is_empty() { fail NoRoomForCars { name } }
     @lanes.remove(name)
   }
 
   for name, length in layout {
     var lane = @lanes.get(name) else Lane(length)
-    if not lane.resize(length) { fail LaneInUse { name } }
+    if not lane.resize(length) { fail NoRoomForCars { name } }
     @save_lane(name, lane)
   }
 }

@@ -17,8 +17,8 @@ test "a new layout adds, resizes and removes lanes around the cars" {
 
 test "a layout can't take the ground from under a car" {
   var state = state_of("95_ 7")
-  expect state.set_layout(Map.of_pairs([("A", 1500)])) fails LaneInUse { name: "B" }
-  expect state.set_layout(Map.of_pairs([("A", 999), ("B", 500)])) fails LaneInUse { name: "A" }
+  expect state.set_layout(Map.of_pairs([("A", 1500)])) fails NoRoomForCars { name: "B" }
+  expect state.set_layout(Map.of_pairs([("A", 999), ("B", 500)])) fails NoRoomForCars { name: "A" }
 }
 
 test "the store has no room for a plate in two lanes" {
@@ -33,8 +33,15 @@ fn fetching(holds: [LaneName]) -> Receipt {
 test "a layout can't leave out any of a job's lanes, with or without cars, but can resize them" {
   var state = state_of("9 _ 7")
   state.receipts.put("ann", fetching(["B", "C"]))
-  expect state.set_layout(Map.of_pairs([("C", 500)])) fails LaneHeld { name: "B", holder: "ann" }
-  expect state.set_layout(Map.of_pairs([("B", 500)])) fails LaneHeld { name: "C", holder: "ann" }
+  expect state.set_layout(Map.of_pairs([("C", 500)])) fails HeldLaneLeftOut {
+    name: "B",
+    holder: "ann",
+  }
+
+  expect state.set_layout(Map.of_pairs([("B", 500)])) fails HeldLaneLeftOut {
+    name: "C",
+    holder: "ann",
+  }
 
   state.set_layout(Map.of_pairs([("A", 500), ("B", 100), ("C", 900)]))
   expect state.held_by_others("bo") == Set.of<LaneName>(["B", "C"])

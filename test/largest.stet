@@ -139,26 +139,28 @@ fn check_all_due() {
   })
 }
 
-// Every lane has room, but an early car at its open end. In the last lane, it's at the closed end.
-fn fill_for_dropped_try() {
+// A lot in which a CLEAR has to dig a second time, down to the due car itself. Every lane has room,
+// but an early car at its open end. In the last lane, it's at the closed end.
+fn fill_for_second_dig() {
   fill_lot(99, (lane, depth) => {
     is_early = depth == if lane == 9_999 { 0 } else { 98 }
     in_2030(seconds_early: if is_early { 1 + lane } else { 0 })
   })
 }
 
-fn dropped_try_job() -> Text {
+fn second_dig_job() -> Text {
   going_back = List.filled_by(98, index => "\n{plate(9_999, index + 1)} {lane_name(9_999)}")
   "OK {lane_name(9_999)} 99{going_back.join("")}\n{plate(9_999, 0)} {lane_name(9_998)}"
 }
 
-// This is the slowest CLEAR. 98 cars are each weighed against the whole lot and go back, and that's
-// done again with the car that they trap.
-fn check_dropped_try() {
-  fill_for_dropped_try()
+// This is the slowest CLEAR, since it's worked out twice. The first dig backs out the 98 cars in
+// the due car's way. Each is weighed against the whole lot and goes back, which leaves that car
+// trapped. So that plan is thrown away, and a second dig backs out the due car too.
+fn check_second_dig() {
+  fill_for_second_dig()
   with_server(socket => {
     clear = "CLEAR 2031-01-01T00:00:00Z"
-    check(socket, 10, clear, dropped_try_job())
+    check(socket, 10, clear, second_dig_job())
     check(socket, 11, clear, "OK")
   })
 }
@@ -166,11 +168,11 @@ fn check_dropped_try() {
 // The same lot, but the cars come out of a closed lane. A CLEAR has to put them back, since they'd
 // trap a free car anywhere else, and a FETCH spreads them over the others.
 fn check_closed_lane() {
-  fill_for_dropped_try()
+  fill_for_second_dig()
   lane = lane_name(9_999)
   with_server(socket => {
     check(socket, 12, "CLOSE {lane}", "OK")
-    check(socket, 13, "CLEAR 2031-01-01T00:00:00Z", dropped_try_job())
+    check(socket, 13, "CLEAR 2031-01-01T00:00:00Z", second_dig_job())
     moves = List.filled_by(97, index => "\n{plate(9_999, index + 2)} {lane_name(index)}")
     check(socket, 14, "FETCH {plate(9_999, 1)}", "OK {lane} 97{moves.join("")}")
   })
@@ -188,6 +190,6 @@ fn main() {
   check_one_space_per_lane()
   check_full_lot()
   check_all_due()
-  check_dropped_try()
+  check_second_dig()
   check_closed_lane()
 }
