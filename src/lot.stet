@@ -1,8 +1,9 @@
 // The whole lot, and the ways in which its cars come, go and move.
 import ./lane { Car, Lane, LaneName, Plate }
-import ./placement { MayTrap, choose_lane, fits, has_room_for, traps_nobody, will_do }
+import ./placement { MayTrap, choose_lane }
 import ./tarmac {
-  MidJob, Lanes, has_car, is_clear, is_fetch, is_park, is_placed, is_update, needs_clearing,
+  Lanes, MidJob, fits, has_car, has_room_for, is_clear, is_fetch, is_park, is_placed, is_update,
+  needs_clearing, traps_nobody, will_do,
 }
 
 // `held` has the lanes where other attendants are at work, which a car avoids if it can.
@@ -249,7 +250,7 @@ fn Lot.move_front(edit self, from: LaneName, count: Int, may_trap: MayTrap = :an
   spec before = (old @lanes)[from].cars
   spec spares_free_cars = may_trap is not :anyone
   spec mid_job = MidJob { ..(old self).mid_job(from, count), spares_free_cars }
-  claim tarmac.is_latest_first(result.moves)
+  claim tarmac.is_latest_first(result.moves.map(move => move.car))
   claim result.from == from and result.moves.size == count and 0 <= count <= before.size
   claim mid_job.parks(before[before.size - count..], result.moves, @contents())
 
@@ -298,7 +299,7 @@ fn Lot.repark(edit self, from: LaneName, take cars: List<Car>, may_trap: MayTrap
     spares_free_cars,
   }
 
-  claim tarmac.is_latest_first(result.moves)
+  claim tarmac.is_latest_first(result.moves.map(move => move.car))
   claim result.from == from and result.moves.size == old cars.size
   claim mid_job.parks(old cars, result.moves, @contents())
   claim if spares_free_cars { mid_job.traps_only_at_home(result.moves) }

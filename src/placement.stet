@@ -1,6 +1,6 @@
 // Chooses the lane for a car, whether it has just arrived or is being moved.
 import ./lane { Car, Lane, LaneName }
-import ./tarmac { is_trapped }
+import ./tarmac { has_room_for, may_stand_before, traps_nobody, will_do }
 
 // How well a lane suits a car. Lower is better, and earlier fields count first.
 data Rank is Ordered {
@@ -36,39 +36,13 @@ fn rank(lane: Lane, is_held: Bool, car: Car) -> Rank {
 pub type MayTrap = anyone | already_trapped | nobody
 
 fn MayTrap.allows_trapping(self, lane: Lane, car: Car) -> Bool {
-  claim traps_nobody(car, lane.cars) or result == @permits(car, lane.cars)
+  claim traps_nobody(car, lane.cars) or result == may_stand_before(car, lane.cars, self)
 
   match self {
     :anyone => true
     :already_trapped => not lane.is_newly_trapped_by(car)
     :nobody => false
   }
-}
-
-pub spec fn fits(car: Car, lane: Lane) -> Bool {
-  lane.cars.sum(parked => parked.length) + car.length <= lane.length
-}
-
-pub spec fn has_room_for(car: Car, lane: Lane) -> Bool { not lane.is_closed and fits(car, lane) }
-
-pub spec fn traps_nobody(car: Car, behind: [Car]) -> Bool {
-  every parked in behind { car.leaves <= parked.leaves }
-}
-
-pub spec fn traps_nobody_new(car: Car, behind: [Car]) -> Bool {
-  every position, parked in behind { car.leaves <= parked.leaves or is_trapped(behind, position) }
-}
-
-pub spec fn MayTrap.permits(self, car: Car, behind: [Car]) -> Bool {
-  match self {
-    :anyone => true
-    :already_trapped => traps_nobody_new(car, behind)
-    :nobody => traps_nobody(car, behind)
-  }
-}
-
-pub spec fn will_do(car: Car, lane: Lane, may_trap: MayTrap) -> Bool {
-  has_room_for(car, lane) and may_trap.permits(car, lane.cars)
 }
 
 // Returns none if no open lane will do. Of equally good lanes, it takes the first.

@@ -1,16 +1,71 @@
-// What each command has to do to the cars on the ground. Only claims use this module. It says what
-// the lanes hold before and after, and shares no code with the functions that it describes.
+// What each command has to do to the cars on the ground, and the terms in which claims say so. Only
+// claims use this module. It takes just types from the code, and shares no function with it.
 part proofs/tarmac
 
 import ./lane { Car, Lane, LaneName }
 import ./lot { Job, Move, Outcome }
-import ./placement { has_room_for, traps_nobody, traps_nobody_new }
+import ./placement { MayTrap }
 import ./protocol { CarCommand }
+
+// ## One lane
+
+pub spec fn fits(car: Car, lane: Lane) -> Bool {
+  lane.cars.sum(parked => parked.length) + car.length <= lane.length
+}
+
+pub spec fn has_room_for(car: Car, lane: Lane) -> Bool { not lane.is_closed and fits(car, lane) }
+
+// Whether any car in front of this one leaves later.
+pub spec fn is_trapped(cars: [Car], position: Int) -> Bool {
+  0 <= position
+    and any front in position + 1..cars.size { cars[position].leaves < cars[front].leaves }
+}
+
+pub spec fn is_trapped_due(cars: [Car], due_by: Moment, position: Int) -> Bool {
+  0 <= position < cars.size and cars[position].leaves <= due_by and is_trapped(cars, position)
+}
+
+pub spec fn has_trapped_due(cars: [Car], due_by: Moment) -> Bool {
+  any position in 0..cars.size { is_trapped_due(cars, due_by, position) }
+}
+
+pub spec fn traps_nobody(car: Car, behind: [Car]) -> Bool {
+  every parked in behind { car.leaves <= parked.leaves }
+}
+
+pub spec fn traps_nobody_new(car: Car, behind: [Car]) -> Bool {
+  every position, parked in behind { car.leaves <= parked.leaves or is_trapped(behind, position) }
+}
+
+pub spec fn may_stand_before(car: Car, behind: [Car], may_trap: MayTrap) -> Bool {
+  match may_trap {
+    :anyone => true
+    :already_trapped => traps_nobody_new(car, behind)
+    :nobody => traps_nobody(car, behind)
+  }
+}
+
+pub spec fn will_do(car: Car, lane: Lane, may_trap: MayTrap) -> Bool {
+  has_room_for(car, lane) and may_stand_before(car, lane.cars, may_trap)
+}
+
+// Cars that are parked in this order don't trap each other.
+pub spec fn is_latest_first(cars: [Car]) -> Bool {
+  every later in 0..cars.size {
+    every earlier in 0..later { cars[later].leaves <= cars[earlier].leaves }
+  }
+}
+
+// ## The whole lot
 
 pub type Lanes = SpecMap<LaneName, Lane>
 
 pub spec fn are_same(a: Lanes, b: Lanes) -> Bool {
   every name: LaneName { identical(a.get(name), b.get(name)) }
+}
+
+pub spec fn is_open(lanes: Lanes, name: LaneName) -> Bool {
+  lanes.get(name) is some(lane) and not lane.is_closed
 }
 
 pub spec fn has_car(lanes: Lanes, plate: Str) -> Bool {
@@ -22,6 +77,8 @@ pub spec fn has_car(lanes: Lanes, plate: Str) -> Bool {
 pub spec fn has_room(lanes: Lanes, car: Car) -> Bool {
   any name: LaneName { lanes.get(name) is some(lane) and has_room_for(car, lane) }
 }
+
+// ## PARK
 
 // The car goes at the open end of the lane `to`, and nothing else changes. It traps nobody there
 // unless it would in every open lane with room.
@@ -42,14 +99,12 @@ pub spec fn is_placed(before: Lanes, car: Car, to: LaneName, after: Lanes) -> Bo
   is_added and is_alone and (traps_nobody(car, chosen.cars) or is_forced)
 }
 
-pub spec fn is_open(lanes: Lanes, name: LaneName) -> Bool {
-  lanes.get(name) is some(lane) and not lane.is_closed
-}
-
 // An arriving car is never given a closed lane.
 pub spec fn is_park(before: Lanes, car: Car, to: LaneName, after: Lanes) -> Bool {
   is_open(before, to) and is_placed(before, car, to, after)
 }
+
+// ## A job's moves
 
 // The lot while a job's cars wait in the aisle. Only `staying` is left in the lane `from`. A job
 // that `spares_free_cars`, as a CLEAR's does, may refill a closed lane sooner than trap one.
@@ -126,6 +181,8 @@ pub spec fn MidJob.parks(self, aisle: [Car], moves: [Move], after: Lanes) -> Boo
     and @leads_to(moves, after)
 }
 
+// ## FETCH
+
 // The job backs out just the cars in front of this one. It leaves, and they're parked again.
 pub spec fn is_fetch(before: Lanes, plate: Str, job: Job, after: Lanes) -> Bool {
   lane = before.get(job.from) else return false
@@ -135,6 +192,8 @@ pub spec fn is_fetch(before: Lanes, plate: Str, job: Job, after: Lanes) -> Bool 
   mid_job = MidJob { lanes: before, from: job.from, staying: lane.cars[..position] }
   mid_job.parks(lane.cars[position + 1..], job.moves, after)
 }
+
+// ## UPDATE
 
 // A lane's cars once this one has its new time.
 pub spec fn retimed(cars: [Car], plate: Str, leaves: Moment) -> [Car] {
@@ -171,22 +230,30 @@ pub spec fn is_update(before: Lanes, plate: Str, leaves: Moment, job: Job, after
   mid_job.parks(cars[depth..], job.moves, after) and mid_job.only_frees(job.moves)
 }
 
-// Whether any car in front of this one leaves later.
-pub spec fn is_trapped(cars: [Car], position: Int) -> Bool {
-  0 <= position
-    and any front in position + 1..cars.size { cars[position].leaves < cars[front].leaves }
+// An UPDATE never sends a car to a closed lane, even its own.
+pub proof fn update_uses_open_lanes(
+  before: Lanes,
+  plate: Str,
+  leaves: Moment,
+  job: Job,
+  after: Lanes,
+) {
+  require is_update(before, plate, leaves, job, after)
+
+  claim every move in job.moves { is_open(before, move.to) }
 }
 
-pub spec fn is_trapped_due(cars: [Car], due_by: Moment, position: Int) -> Bool {
-  0 <= position < cars.size and cars[position].leaves <= due_by and is_trapped(cars, position)
-}
-
-pub spec fn has_trapped_due(cars: [Car], due_by: Moment) -> Bool {
-  any position in 0..cars.size { is_trapped_due(cars, due_by, position) }
-}
+// ## CLEAR
 
 pub spec fn needs_clearing(lanes: Lanes, due_by: Moment, name: LaneName) -> Bool {
   lanes.get(name) is some(lane) and has_trapped_due(lane.cars, due_by)
+}
+
+// Whether each car goes back where it came from, or else traps no free car that stays put.
+pub spec fn MidJob.traps_only_at_home(self, moves: [Move]) -> Bool {
+  every move in moves {
+    move.to == @from or traps_nobody_new(move.car, @cars_in(move.to))
+  }
 }
 
 // Whether each car that's trapped afterward was already trapped, and is still in the same place.
@@ -236,6 +303,8 @@ pub proof fn clearing_ends(before: Lanes, due_by: Moment, job: Job, after: Lanes
   }
 }
 
+// ## CLOSE and OPEN
+
 // The lane, if there is one, is closed or open as asked, and nothing else changes.
 pub spec fn is_set_closed(before: Lanes, name: LaneName, is_closed: Bool, after: Lanes) -> Bool {
   was = before.get(name) else return are_same(before, after)
@@ -246,12 +315,6 @@ pub spec fn is_set_closed(before: Lanes, name: LaneName, is_closed: Bool, after:
     and every other: LaneName {
       other == name or identical(after.get(other), before.get(other))
     }
-}
-
-// Whether an attendant would find the same cars in this lane, in the same order.
-pub spec fn is_undisturbed(before: Lanes, after: Lanes, name: LaneName) -> Bool {
-  (before.get(name)?.cars else []).map(car => car.plate)
-    == (after.get(name)?.cars else []).map(car => car.plate)
 }
 
 // Whether each car that's in this lane afterward was in it before.
@@ -270,17 +333,12 @@ pub spec fn keeps_closures(before: Lanes, after: Lanes) -> Bool {
   }
 }
 
-// An UPDATE never sends a car to a closed lane, even its own.
-pub proof fn update_uses_open_lanes(
-  before: Lanes,
-  plate: Str,
-  leaves: Moment,
-  job: Job,
-  after: Lanes,
-) {
-  require is_update(before, plate, leaves, job, after)
+// ## Any command for cars
 
-  claim every move in job.moves { is_open(before, move.to) }
+// Whether an attendant would find the same cars in this lane, in the same order.
+pub spec fn is_undisturbed(before: Lanes, after: Lanes, name: LaneName) -> Bool {
+  (before.get(name)?.cars else []).map(car => car.plate)
+    == (after.get(name)?.cars else []).map(car => car.plate)
 }
 
 // Whether the command opens a job, and its reply names this lane.

@@ -67,28 +67,15 @@ pub proof fn front_alike(a: Lanes, b: Lanes, from: LaneName, cars: [Car]) {
   claim front_may_stay(b, from, cars)
 }
 
-pub spec fn is_latest_first(moves: [Move]) -> Bool {
-  every later in 0..moves.size {
-    every earlier in 0..later { moves[later].car.leaves <= moves[earlier].car.leaves }
-  }
-}
-
 // Cars that are parked latest first don't trap each other.
 pub proof fn frees(mid_job: MidJob, aisle: [Car], moves: [Move], after: Lanes) {
-  require mid_job.parks(aisle, moves, after), is_latest_first(moves)
+  require mid_job.parks(aisle, moves, after), is_latest_first(moves.map(move => move.car))
   require every car in aisle { not traps_nobody(car, mid_job.staying) }
   require every move in moves { traps_nobody(move.car, mid_job.cars_in(move.to)) }
 
   claim mid_job.only_frees(moves)
 
   prove every move in moves { aisle.has(move.car) }
-}
-
-// Whether each car goes back where it came from, or else traps no free car that stays put.
-pub spec fn MidJob.traps_only_at_home(self, moves: [Move]) -> Bool {
-  every move in moves {
-    move.to == @from or traps_nobody_new(move.car, @cars_in(move.to))
-  }
 }
 
 // The cars that have been added trapped nobody new, so whoever is trapped now was trapped before.
@@ -111,15 +98,9 @@ proof fn lane_spares_those_staying(staying: [Car], added: [Car], next: Car) {
   claim traps_nobody_new(next, staying)
 }
 
-spec fn is_falling(cars: [Car]) -> Bool {
-  every later in 0..cars.size {
-    every earlier in 0..later { cars[later].leaves <= cars[earlier].leaves }
-  }
-}
-
 // A car that goes back is only in front of those that it was in front of before.
 proof fn lane_traps_no_more(staying: [Car], aisle: [Car], added: [Car]) {
-  require is_falling(added)
+  require is_latest_first(added)
   require every car in added { aisle.has(car) or traps_nobody_new(car, staying) }
 
   claim was_trapped_already(staying + aisle, staying + added)
@@ -129,7 +110,7 @@ proof fn lane_traps_no_more(staying: [Car], aisle: [Car], added: [Car]) {
 }
 
 pub proof fn goes_back_safely(mid_job: MidJob, aisle: [Car], moves: [Move], after: Lanes) {
-  require mid_job.parks(aisle, moves, after), is_latest_first(moves)
+  require mid_job.parks(aisle, moves, after), is_latest_first(moves.map(move => move.car))
   require mid_job.traps_only_at_home(moves)
   require mid_job.lanes.get(mid_job.from) is some(lane) and lane.cars == mid_job.staying + aisle
 
