@@ -1,9 +1,13 @@
 // The whole lot, and the ways in which its cars come, go and move.
+//
+// The claims on the four commands are the promises, in tarmac's terms. Each says exactly what the
+// command does, and beside that, that no car is lost or doubled. The claims on their helpers, and
+// the lines that begin with `spec`, `prove`, `proof` or `invariant`, are only steps toward those.
 import ./lane { Car, Lane, LaneName, Plate }
 import ./placement { MayTrap, choose_lane }
 import ./tarmac {
-  Lanes, MidJob, fits, has_car, has_room_for, is_clear, is_fetch, is_park, is_placed, is_update,
-  needs_clearing, traps_nobody, will_do,
+  Lanes, MidJob, fits, has_car, has_room, is_clear, is_fetch, is_park, is_placed, is_update,
+  needs_clearing, places, will_do,
 }
 
 // `held` has the lanes where other attendants are at work, which a car avoids if it can.
@@ -32,41 +36,22 @@ spec fn Lot.mid_job(self, from: LaneName, count: Int) -> MidJob {
   MidJob { lanes: @contents(), from, staying: cars[..(cars.size - count).clamp(0, cars.size)] }
 }
 
-// The number of places that have a car with this plate.
-pub spec fn Lot.places(self, plate: Str) -> Int {
-  @lanes.values().sum(lane => lane.cars.count(car => car.plate == plate))
-}
-
-// Whether each of these cars is in the lane that its move names.
-pub spec fn Lot.agrees_with(self, moves: [Move]) -> Bool {
-  every move in moves { @lanes.has(move.to) and @lanes[move.to].cars.has(move.car) }
-}
+// ## The commands
 
 // Returns the lane that the car should be driven into.
 pub fn Lot.park(edit self, car: Car) -> LaneName fails Refusal {
-  // A car is taken exactly when it isn't here yet and an open lane has room. No other is added or
-  // lost.
-  claim succeeds
-    == (old @places(car.plate) == 0 and any _, lane in old @lanes { has_room_for(car, lane) })
+  claim if has_car(old @contents(), car.plate) {
+    fails :already_parked
+  } else if has_room(old @contents(), car) {
+    succeeds and is_park(old @contents(), car, result, @contents())
+  } else {
+    fails :no_room
+  }
+
   claim if fails { identical(self, old self) }
   claim every plate: Text {
-    @places(plate) == old @places(plate) + Int(succeeds and plate == car.plate)
+    places(self, plate) == places(old self, plate) + Int(succeeds and plate == car.plate)
   }
-
-  // It's in the lane that's returned, and traps nobody there unless it would in any lane with room.
-  claim if succeeds { @lanes[result].cars == (old @lanes)[result].cars + [car] }
-  claim if succeeds and not traps_nobody(car, (old @lanes)[result].cars) {
-    every _, lane in old @lanes {
-      not (has_room_for(car, lane) and traps_nobody(car, lane.cars))
-    }
-  }
-
-  // A refusal gives the true reason.
-  claim (fails :already_parked) == has_car(old @contents(), car.plate)
-  claim never fails :no_such_car
-
-  // No other car or lane changes.
-  claim if succeeds { is_park(old @contents(), car, result, @contents()) }
 
   if @locate(car.plate) is not none { fail :already_parked }
   @place(car) else fail :no_room
@@ -74,18 +59,16 @@ pub fn Lot.park(edit self, car: Car) -> LaneName fails Refusal {
 
 // The car leaves once those in front of it are out, and before they're parked again.
 pub fn Lot.fetch(edit self, plate: Plate) -> Job fails Refusal {
-  // Any car that's here can be fetched. No other is added or lost.
   claim never panics
-  claim succeeds == (old @places(plate) > 0)
-  claim succeeds or (fails :no_such_car and not has_car(old @contents(), plate))
-  claim if succeeds { @agrees_with(result.moves) }
-  claim if fails { identical(self, old self) }
-  claim every other: Text {
-    @places(other) == old @places(other) - Int(succeeds and other == plate)
+  claim if has_car(old @contents(), plate) {
+    succeeds and is_fetch(old @contents(), plate, result, @contents())
+  } else {
+    fails :no_such_car and identical(self, old self)
   }
 
-  // Only the cars in its way move, and each traps nobody unless it would in any lane with room.
-  claim if succeeds { is_fetch(old @contents(), plate, result, @contents()) }
+  claim every other: Text {
+    places(self, other) == places(old self, other) - Int(succeeds and other == plate)
+  }
 
   (from, position) = @locate(plate) else fail :no_such_car
   in_front = @lanes[from].pull_from(position + 1)
@@ -96,8 +79,8 @@ pub fn Lot.fetch(edit self, plate: Plate) -> Job fails Refusal {
   prove identical(in_front, before[position + 1..])
   prove in_front.sum(car => car.length) <= @lanes[from].room()
   prove every other: Text {
-    @places(other) + in_front.count(car => car.plate == other)
-      == old @places(other) - Int(other == plate)
+    places(self, other) + in_front.count(car => car.plate == other)
+      == places(old self, other) - Int(other == plate)
   }
 
   prove tarmac.starts_alike(pulled, mid_job)
@@ -109,16 +92,13 @@ pub fn Lot.fetch(edit self, plate: Plate) -> Job fails Refusal {
 // Changes a car's return time, and moves blockers out of its lane before an owner is waiting. It
 // never digs for one, since that would move cars that could have stayed where they are.
 pub fn Lot.update(edit self, plate: Plate, leaves: Moment) -> Job fails Refusal {
-  claim succeeds == (old @places(plate) > 0)
-  claim succeeds or (fails :no_such_car and not has_car(old @contents(), plate))
-  claim if succeeds { @agrees_with(result.moves) }
-  claim if fails { identical(self, old self) }
-  claim every other: Text { @places(other) == old @places(other) }
-
-  // Its time changes. Only blockers move, and only to where they trap nobody.
-  claim if succeeds {
-    is_update(old @contents(), plate, leaves, result, @contents())
+  claim if has_car(old @contents(), plate) {
+    succeeds and is_update(old @contents(), plate, leaves, result, @contents())
+  } else {
+    fails :no_such_car and identical(self, old self)
   }
+
+  claim every other: Text { places(self, other) == places(old self, other) }
 
   (from, position) = @locate(plate) else fail :no_such_car
   @lanes[from].set_departure(position, leaves)
@@ -153,7 +133,7 @@ pub fn Lot.clear(edit self, due_by: Moment) -> Outcome {
   }
 
   claim result is :job(_) or identical(self, old self)
-  claim every plate: Text { @places(plate) == old @places(plate) }
+  claim every plate: Text { places(self, plate) == places(old self, plate) }
 
   from = @lane_to_clear(due_by) else return :all_clear
   if @held.has(from) { return :waits_for(from) }
@@ -172,6 +152,8 @@ pub fn Lot.clear(edit self, due_by: Moment) -> Outcome {
 
   :job(@move_front(from, size - @lanes[from].trapped_due(due_by)[0], may_trap))
 }
+
+// ## Their helpers
 
 // Returns the free lane with the earliest trapped due car, or else the first held lane that has
 // one.
@@ -244,8 +226,7 @@ fn Lot.move_front(edit self, from: LaneName, count: Int, may_trap: MayTrap = :an
   proved require may_trap is not :nobody or tarmac.is_open(@contents(), from)
 
   claim never panics
-  claim @agrees_with(result.moves)
-  claim every plate: Text { @places(plate) == old @places(plate) }
+  claim every plate: Text { places(self, plate) == places(old self, plate) }
 
   spec before = (old @lanes)[from].cars
   spec spares_free_cars = may_trap is not :anyone
@@ -286,9 +267,8 @@ fn Lot.repark(edit self, from: LaneName, take cars: List<Car>, may_trap: MayTrap
   proved require may_trap is not :nobody or tarmac.is_open(@contents(), from)
 
   claim never panics
-  claim @agrees_with(result.moves)
   claim every plate: Text {
-    @places(plate) == old @places(plate) + (old cars).count(car => car.plate == plate)
+    places(self, plate) == places(old self, plate) + (old cars).count(car => car.plate == plate)
   }
 
   spec spares_free_cars = may_trap is not :anyone
@@ -309,20 +289,19 @@ fn Lot.repark(edit self, from: LaneName, take cars: List<Car>, may_trap: MayTrap
   for done, car in cars {
     invariant @lanes.has(from)
       and cars[done..].sum(waiting => waiting.length) <= @lanes[from].room()
-    invariant @agrees_with(moves)
     invariant moves.map(move => move.car) == cars[..done]
     invariant mid_job.leads_to(moves, @contents())
     invariant mid_job.traps_only_if_forced(moves)
     invariant mid_job.refills_only_if_forced(moves)
     invariant if spares_free_cars { mid_job.traps_only_at_home(moves) }
     invariant every plate: Text {
-      @places(plate) == old @places(plate) + cars[..done].count(parked => parked.plate == plate)
+      places(self, plate)
+        == places(old self, plate) + cars[..done].count(parked => parked.plate == plate)
     }
 
     spec now = @contents()
     to = @place(car, home: from, may_trap) else panic("the lane that it came from has room")
     prove is_placed(now, car, to, @contents())
-    prove @agrees_with(moves)
     proof {
       move = Move { car, to }
       tarmac.one_more_move(mid_job, moves, move, now, @contents())
@@ -338,7 +317,7 @@ fn Lot.repark(edit self, from: LaneName, take cars: List<Car>, may_trap: MayTrap
 
 // Returns a car's lane, and how many cars are behind it there.
 fn Lot.locate(self, plate: Plate) -> (LaneName, Int)? {
-  claim (result is none) == (@places(plate) == 0)
+  claim (result is none) == (places(self, plate) == 0)
   claim (result is none) == not has_car(@contents(), plate)
   claim if result is some((name, position)) {
     @lanes.has(name)
@@ -367,19 +346,11 @@ fn Lot.place(
   claim (result is none)
     == (home is none and every _, lane in old @lanes { not will_do(car, lane, may_trap) })
   claim every plate: Text {
-    @places(plate) == old @places(plate) + Int(result is not none and plate == car.plate)
+    places(self, plate) == places(old self, plate) + Int(result is not none and plate == car.plate)
   }
 
   claim every name, lane in old @lanes {
     @lanes.has(name) and @lanes[name].room() >= lane.room() - car.length
-  }
-
-  // It ends up in front of an earlier departure only if it would have in every lane with room.
-  claim if result is some(name) { @lanes[name].cars == (old @lanes)[name].cars + [car] }
-  claim if result is some(name) and not traps_nobody(car, (old @lanes)[name].cars) {
-    every _, lane in old @lanes {
-      not (has_room_for(car, lane) and traps_nobody(car, lane.cars))
-    }
   }
 
   claim if result is some(name) and not will_do(car, (old @lanes)[name], may_trap) {

@@ -3,7 +3,7 @@
 part proofs/tarmac
 
 import ./lane { Car, Lane, LaneName }
-import ./lot { Job, Move, Outcome }
+import ./lot { Job, Lot, Move, Outcome }
 import ./placement { MayTrap }
 import ./protocol { CarCommand }
 
@@ -72,6 +72,11 @@ pub spec fn has_car(lanes: Lanes, plate: Str) -> Bool {
   any name: LaneName {
     lanes.get(name) is some(lane) and lane.cars.any(car => car.plate == plate)
   }
+}
+
+// The number of places that have a car with this plate.
+pub spec fn places(lot: Lot, plate: Str) -> Int {
+  lot.lanes.values().sum(lane => lane.cars.count(car => car.plate == plate))
 }
 
 pub spec fn has_room(lanes: Lanes, car: Car) -> Bool {
