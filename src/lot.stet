@@ -6,8 +6,8 @@
 import ./lane { Car, Lane, LaneName, Plate }
 import ./placement { MayTrap, choose_lane }
 import ./tarmac {
-  Lanes, MidJob, fits, has_car, has_room, is_clear, is_fetch, is_park, is_placed, is_update,
-  needs_clearing, places, will_do,
+  Lanes, MidJob, backed_out, fits, has_car, has_room, is_clear, is_fetch, is_park, is_placed,
+  is_update, needs_clearing, places, will_do,
 }
 
 // `held` has the lanes where other attendants are at work, which a car avoids if it can.
@@ -29,12 +29,6 @@ pub type Outcome =
   | waits_for(LaneName)  // Every lane with a trapped due car is held, and this is the first.
 
 pub spec fn Lot.contents(self) -> Lanes { SpecMap.of(@lanes) }
-
-// The lot as it would be with this many cars backed out of a lane.
-spec fn Lot.mid_job(self, from: LaneName, count: Int) -> MidJob {
-  cars = @lanes.get(from)?.cars else []
-  MidJob { lanes: @contents(), from, staying: cars[..(cars.size - count).clamp(0, cars.size)] }
-}
 
 // ## The commands
 
@@ -73,19 +67,18 @@ pub fn Lot.fetch(edit self, plate: Plate) -> Job fails Refusal {
   (from, position) = @locate(plate) else fail :no_such_car
   in_front = @lanes[from].pull_from(position + 1)
   _ = @lanes[from].pull_from(position)
-  spec before = (old @lanes)[from].cars
-  spec pulled = MidJob { lanes: @contents(), from, staying: @lanes[from].cars }
-  spec mid_job = MidJob { lanes: old @contents(), from, staying: before[..position] }
-  prove identical(in_front, before[position + 1..])
-  prove in_front.sum(car => car.length) <= @lanes[from].room()
-  prove every other: Text {
-    places(self, other) + in_front.count(car => car.plate == other)
-      == places(old self, other) - Int(other == plate)
+  spec pulled = @contents()
+  proof {
+    prove identical(in_front, (old @lanes)[from].cars[position + 1..])
+    prove in_front.sum(car => car.length) <= @lanes[from].room()
+    prove every other: Text {
+      places(self, other) + in_front.count(car => car.plate == other)
+        == places(old self, other) - Int(other == plate)
+    }
   }
 
-  prove tarmac.starts_alike(pulled, mid_job)
   job = @repark(from, in_front)
-  proof tarmac.parks_alike(pulled, mid_job, before[position + 1..], job.moves, @contents())
+  proof tarmac.makes_fetch(old @contents(), position, pulled, job, @contents())
   job
 }
 
@@ -102,20 +95,9 @@ pub fn Lot.update(edit self, plate: Plate, leaves: Moment) -> Job fails Refusal 
 
   (from, position) = @locate(plate) else fail :no_such_car
   @lanes[from].set_departure(position, leaves)
-  spec retimed = self
+  spec retimed = @contents()
   job = @move_front(from, @movable_count(from))
-  proof {
-    cars = retimed.lanes[from].cars
-    aisle = cars[cars.size - job.moves.size..]
-    mid_job = retimed.mid_job(from, job.moves.size)
-    from_start = MidJob { ..mid_job, lanes: old @contents() }
-    tarmac.parks_alike(mid_job, from_start, aisle, job.moves, @contents())
-    tarmac.frees(from_start, aisle, job.moves, @contents())
-    if job.moves.is_empty() {
-      tarmac.front_alike(retimed.contents(), old @contents(), from, cars)
-    }
-  }
-
+  proof tarmac.makes_update(old @contents(), plate, leaves, retimed, job, @contents())
   job
 }
 
@@ -210,7 +192,7 @@ fn Lot.can_move_front(self, from: LaneName, count: Int) -> Bool {
   prove if count == 1 {
     job.moves.size == 1
       and identical(job.moves[0].car, cars[cars.size - 1])
-      and @mid_job(from, 1).allows([], job.moves[0])
+      and backed_out(@contents(), from, 1).allows([], job.moves[0])
   }
 
   job.moves.all(move => not @lanes[move.to].is_trapped_by(move.car))
@@ -230,7 +212,7 @@ fn Lot.move_front(edit self, from: LaneName, count: Int, may_trap: MayTrap = :an
 
   spec before = (old @lanes)[from].cars
   spec spares_free_cars = may_trap is not :anyone
-  spec mid_job = MidJob { ..(old self).mid_job(from, count), spares_free_cars }
+  spec mid_job = MidJob { ..backed_out(old @contents(), from, count), spares_free_cars }
   claim tarmac.is_latest_first(result.moves.map(move => move.car))
   claim result.from == from and result.moves.size == count and 0 <= count <= before.size
   claim mid_job.parks(before[before.size - count..], result.moves, @contents())

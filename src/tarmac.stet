@@ -120,6 +120,12 @@ pub spec data MidJob {
   spares_free_cars: Bool = false,
 }
 
+// The lot as it would be with this many cars backed out of a lane.
+pub spec fn backed_out(lanes: Lanes, from: LaneName, count: Int) -> MidJob {
+  cars = lanes.get(from)?.cars else []
+  MidJob { lanes, from, staying: cars[..(cars.size - count).clamp(0, cars.size)] }
+}
+
 pub spec fn MidJob.cars_in(self, name: LaneName) -> [Car] {
   lane = @lanes.get(name) else return []
   if name == @from { @staying } else { lane.cars }

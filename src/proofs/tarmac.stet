@@ -59,7 +59,7 @@ pub proof fn parks_alike(a: MidJob, b: MidJob, aisle: [Car], moves: [Move], afte
   }
 }
 
-pub proof fn front_alike(a: Lanes, b: Lanes, from: LaneName, cars: [Car]) {
+proof fn front_alike(a: Lanes, b: Lanes, from: LaneName, cars: [Car]) {
   require front_may_stay(a, from, cars), a.get(from)?.length == b.get(from)?.length
   require is_open(a, from) == is_open(b, from)
   require every name: LaneName { name == from or identical(a.get(name), b.get(name)) }
@@ -68,7 +68,7 @@ pub proof fn front_alike(a: Lanes, b: Lanes, from: LaneName, cars: [Car]) {
 }
 
 // Cars that are parked latest first don't trap each other.
-pub proof fn frees(mid_job: MidJob, aisle: [Car], moves: [Move], after: Lanes) {
+proof fn frees(mid_job: MidJob, aisle: [Car], moves: [Move], after: Lanes) {
   require mid_job.parks(aisle, moves, after), is_latest_first(moves.map(move => move.car))
   require every car in aisle { not traps_nobody(car, mid_job.staying) }
   require every move in moves { traps_nobody(move.car, mid_job.cars_in(move.to)) }
@@ -76,6 +76,63 @@ pub proof fn frees(mid_job: MidJob, aisle: [Car], moves: [Move], after: Lanes) {
   claim mid_job.only_frees(moves)
 
   prove every move in moves { aisle.has(move.car) }
+}
+
+// Taking out a car and those in front of it, and parking those again, is a FETCH.
+pub proof fn makes_fetch(before: Lanes, position: Int, pulled: Lanes, job: Job, after: Lanes) {
+  spec cars = before.get(job.from)?.cars else []
+
+  require 0 <= position < cars.size and only_sets_cars(before, job.from, cars[..position], pulled)
+  require MidJob { lanes: pulled, from: job.from, staying: cars[..position] }.parks(
+    cars[position + 1..],
+    job.moves,
+    after,
+  )
+
+  claim is_fetch(before, cars[position].plate, job, after)
+
+  mid_job = MidJob { lanes: before, from: job.from, staying: cars[..position] }
+  parks_alike(MidJob { ..mid_job, lanes: pulled }, mid_job, cars[position + 1..], job.moves, after)
+}
+
+// Setting a car's time, and then moving blockers to where they trap nobody, is an UPDATE.
+pub proof fn makes_update(
+  before: Lanes,
+  plate: Str,
+  leaves: Moment,
+  timed: Lanes,
+  job: Job,
+  after: Lanes,
+) {
+  spec parked = before.get(job.from)?.cars else []
+  spec cars = retimed(parked, plate, leaves)
+  spec depth = cars.size - job.moves.size
+  spec mid_job = backed_out(timed, job.from, job.moves.size)
+
+  require parked.any(car => car.plate == plate) and only_sets_cars(before, job.from, cars, timed)
+  require depth >= 0 and mid_job.parks(cars[depth..], job.moves, after)
+  require is_latest_first(job.moves.map(move => move.car))
+  require every car in cars[depth..] { not traps_nobody(car, mid_job.staying) }
+  require every move in job.moves { traps_nobody(move.car, mid_job.cars_in(move.to)) }
+  require if job.moves.is_empty() { front_may_stay(timed, job.from, cars) }
+
+  claim is_update(before, plate, leaves, job, after)
+
+  from_start = MidJob { ..mid_job, lanes: before }
+  parks_alike(mid_job, from_start, cars[depth..], job.moves, after)
+  frees(from_start, cars[depth..], job.moves, after)
+  if job.moves.is_empty() { front_alike(timed, before, job.from, cars) }
+}
+
+// Whether this lane now has these cars, and nothing else has changed.
+spec fn only_sets_cars(before: Lanes, name: LaneName, cars: [Car], after: Lanes) -> Bool {
+  after.get(name) is some(lane)
+    and identical(lane.cars, cars)
+    and before.get(name)?.length == lane.length
+    and is_open(before, name) == is_open(after, name)
+    and every other: LaneName {
+      other == name or identical(after.get(other), before.get(other))
+    }
 }
 
 // The cars that have been added trapped nobody new, so whoever is trapped now was trapped before.
