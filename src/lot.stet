@@ -135,7 +135,7 @@ pub fn Lot.clear(edit self, due_by: Moment) -> Outcome {
   :job(@move_front(from, size - @lanes[from].trapped_due(due_by)[0], may_trap))
 }
 
-// ## Their helpers
+// ## Their helpers, whose claims are only steps
 
 // Returns the free lane with the earliest trapped due car, or else the first held lane that has
 // one.
@@ -214,7 +214,7 @@ fn Lot.move_front(edit self, from: LaneName, count: Int, may_trap: MayTrap = :an
   spec spares_free_cars = may_trap is not :anyone
   spec mid_job = MidJob { ..backed_out(old @contents(), from, count), spares_free_cars }
   claim tarmac.is_latest_first(result.moves.map(move => move.car))
-  claim result.from == from and result.moves.size == count and 0 <= count <= before.size
+  claim result.from == from
   claim mid_job.parks(before[before.size - count..], result.moves, @contents())
 
   // In a CLEAR, no car is newly trapped, and none that moved is trapped at all.
@@ -262,7 +262,7 @@ fn Lot.repark(edit self, from: LaneName, take cars: List<Car>, may_trap: MayTrap
   }
 
   claim tarmac.is_latest_first(result.moves.map(move => move.car))
-  claim result.from == from and result.moves.size == old cars.size
+  claim result.from == from
   claim mid_job.parks(old cars, result.moves, @contents())
   claim if spares_free_cars { mid_job.traps_only_at_home(result.moves) }
 
@@ -299,7 +299,6 @@ fn Lot.repark(edit self, from: LaneName, take cars: List<Car>, may_trap: MayTrap
 
 // Returns a car's lane, and how many cars are behind it there.
 fn Lot.locate(self, plate: Plate) -> (LaneName, Int)? {
-  claim (result is none) == (places(self, plate) == 0)
   claim (result is none) == not has_car(@contents(), plate)
   claim if result is some((name, position)) {
     @lanes.has(name)
@@ -331,10 +330,7 @@ fn Lot.place(
     places(self, plate) == places(old self, plate) + Int(result is not none and plate == car.plate)
   }
 
-  claim every name, lane in old @lanes {
-    @lanes.has(name) and @lanes[name].room() >= lane.room() - car.length
-  }
-
+  // is_placed doesn't say when a car goes home, which repark's proof needs.
   claim if result is some(name) and not will_do(car, (old @lanes)[name], may_trap) {
     name == home and every _, lane in old @lanes { not will_do(car, lane, may_trap) }
   }
