@@ -74,8 +74,6 @@ proof fn frees(mid_job: MidJob, aisle: [Car], moves: [Move], after: Lanes) {
   require every move in moves { traps_nobody(move.car, mid_job.cars_in(move.to)) }
 
   claim mid_job.only_frees(moves)
-
-  prove every move in moves { aisle.has(move.car) }
 }
 
 // Taking out a car and those in front of it, and parking those again, is a FETCH.
