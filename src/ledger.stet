@@ -1,5 +1,6 @@
 // What each command has to do to the handhelds' receipts and holds, as tarmac says for the cars.
-// Only claims use this module.
+// Only claims use this module. It takes the words of a reply from the code, so those are only
+// tested.
 import ./commands { Answer }
 import ./lane { LaneName }
 import ./lot { Outcome }

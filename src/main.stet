@@ -13,7 +13,7 @@ import server/rules
 import server/saved_state
 import ./handhelds
 import ./receipts
-import ./state { database, HeldLaneLeftOut, NoRoomForCars, Layout, State }
+import ./state { database, HeldLaneLeftOut, Layout, NoRoomForCars, State }
 import ./talk
 
 // No car moves, and no lane is closed or opened, without a receipt.

@@ -1,9 +1,10 @@
 // How a request is split into words, and how a command's words become its wording.
 //
 // The wording is kept in the command's receipt. A command with the same number is only a repeat if
-// it has the same wording, and LAST and `busy` show it. It's the words as they were sent, so
-// spacing between them doesn't count, but another spelling of a plate or a time does. Receipts
-// outlast an upgrade, so a change here could turn a handheld's repeat into `number_reused`.
+// it has the same wording, and LAST and `busy` show it. It's the words as they were sent, joined
+// by single spaces. So a repeat may space its words differently, but not spell a plate or a time
+// differently. Receipts outlast an upgrade, so a change here could turn a handheld's repeat into
+// `number_reused`.
 import ./protocol { max_request_size }
 
 // Words are split at white space, except that all that follows a DONE's lane is one word. That's
